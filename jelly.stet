@@ -1,0 +1,1 @@
+// Soft outlines that wobble, split and fuse in time with music.
