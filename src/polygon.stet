@@ -1,0 +1,145 @@
+// Geometry of closed polygons, whose last corner joins their first.
+//
+// The y axis points down, as on a screen, so a polygon that runs clockwise has a positive area.
+
+import vectors { Vec2 }
+
+pub type Point = Vec2<F64>
+
+pub const zero = Point { x: 0.0, y: 0.0 }
+
+// The index that follows `at` in a ring of `size` items.
+pub fn after(at: Int, size: Int) -> Int {
+  if at + 1 == size { 0 } else { at + 1 }
+}
+
+// The index that comes before `at` in a ring of `size` items.
+pub fn before(at: Int, size: Int) -> Int {
+  if at == 0 { size - 1 } else { at - 1 }
+}
+
+// Turns the direction of a clockwise polygon's edge so that it points outside. It keeps its length.
+pub fn outward(along: Point) -> Point { Point { x: along.y, y: -along.x } }
+
+pub fn signed_area(corners: [Point]) -> F64 {
+  // Measuring from a corner keeps a small polygon's area accurate far from the origin.
+  origin = corners.first() else return 0.0
+  var twice = 0.0
+  for at in 2..corners.size {
+    twice += (corners[at - 1] - origin).cross(corners[at] - origin)
+  }
+
+  twice / 2.0
+}
+
+pub fn perimeter(corners: [Point]) -> F64 {
+  var length = 0.0
+  for at, corner in corners {
+    length += (corners[after(at, corners.size)] - corner).length()
+  }
+
+  length
+}
+
+pub fn mean(points: [Point]) -> Point {
+  var sum = zero
+  for point in points { sum += point }
+  sum / F64(points.size)
+}
+
+// Counts how many times the polygon goes clockwise around the point, which is 0 if it's outside.
+pub fn winding(corners: [Point], point: Point) -> Int {
+  var turns = 0
+  for at, from in corners {
+    to = corners[after(at, corners.size)]
+    if (from.y <= point.y) == (to.y <= point.y) { continue }
+    side = (to - from).cross(point - from)
+    if from.y < to.y and side > 0.0 { turns += 1 }
+    if from.y > to.y and side < 0.0 { turns -= 1 }
+  }
+
+  turns
+}
+
+// A place on a polygon: the edge from corner `edge` to the next, and the fraction of the way along.
+pub data Place { edge: Int, along: F64 }
+
+// Reads a value at a place, from a list that has one for each corner.
+pub fn Place.between(self, values: [Point]) -> Point {
+  values[@edge].mix(values[after(@edge, values.size)], @along)
+}
+
+// Returns `count` places at equal distances around a polygon, starting at its first corner.
+pub fn even_places(corners: [Point], count: Size) -> List<Place> {
+  stride = perimeter(corners) / F64(count)
+  var places = List<Place>(), covered = 0.0
+  for edge, corner in corners {
+    length = (corners[after(edge, corners.size)] - corner).length()
+    while places.size < count and F64(places.size) * stride < covered + length {
+      places.push(Place { edge, along: (F64(places.size) * stride - covered) / length })
+    }
+
+    covered += length
+  }
+
+  places
+}
+
+data Edge { polygon: Size, index: Size, from: Point, to: Point }
+
+fn Edge.left(self) -> F64 { min(@from.x, @to.x) }
+fn Edge.right(self) -> F64 { max(@from.x, @to.x) }
+fn Edge.top(self) -> F64 { min(@from.y, @to.y) }
+fn Edge.bottom(self) -> F64 { max(@from.y, @to.y) }
+
+// Whether the other edge touches or crosses the line through this one.
+fn Edge.divides(self, other: Edge) -> Bool {
+  along = @to - @from
+  along.cross(other.from - @from) * along.cross(other.to - @from) <= 0.0
+}
+
+fn Edge.meets(self, other: Edge) -> Bool {
+  @left() <= other.right()
+    and other.left() <= @right()
+    and @top() <= other.bottom()
+    and other.top() <= @bottom()
+    and @divides(other)
+    and other.divides(self)
+}
+
+// Finds two polygons that touch or overlap, the earlier one first. They're the same one if a
+// polygon touches itself. No polygon may have the same corner twice in a row.
+pub fn find_overlap(polygons: [List<Point>]) -> (Size, Size)? {
+  var edges = List<Edge>()
+  for polygon, corners in polygons {
+    for index, from in corners {
+      edges.push(Edge { polygon, index, from, to: corners[after(index, corners.size)] })
+    }
+  }
+
+  edges.sort_by(edge => edge.left())
+  for at, edge in edges {
+    size = polygons[edge.polygon].size
+    for other in edges[at + 1..] {
+      if other.left() > edge.right() { break }
+      is_next_door = other.polygon == edge.polygon
+        and (other.index == after(edge.index, size) or other.index == before(edge.index, size))
+
+      if not is_next_door and edge.meets(other) {
+        return (min(edge.polygon, other.polygon), max(edge.polygon, other.polygon))
+      }
+    }
+  }
+
+  // No edges meet, so a polygon is inside another if any of its corners is.
+  for inner, corners in polygons {
+    corner = corners.first() else continue
+    for outer, around in polygons {
+      if outer != inner and winding(around, corner) != 0 {
+        return (min(inner, outer), max(inner, outer))
+      }
+    }
+  }
+
+  none
+}

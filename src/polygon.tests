@@ -1,0 +1,38 @@
+import ./shapes { box, point }
+
+test "a clockwise polygon has a positive area" {
+  expect signed_area(box(5.0, 7.0, 30.0, 20.0)) == 600.0
+  expect signed_area(box(5.0, 7.0, 30.0, 20.0).reversed()) == -600.0
+  expect signed_area([]) == 0.0
+}
+
+test "the notch in a polygon is outside it" {
+  notched = box(0.0, 0.0, 10.0, 10.0) + [point(5.0, 5.0)]
+  expect winding(notched, point(7.0, 5.0)) == 1
+  expect winding(notched, point(2.0, 5.0)) == 0
+  expect winding(notched, point(12.0, 5.0)) == 0
+  expect winding(notched.reversed(), point(7.0, 5.0)) == -1
+}
+
+test "places are spread evenly, whatever the edges' lengths" {
+  corners = box(0.0, 0.0, 4.0, 2.0)
+  expect even_places(corners, 4).map(place => place.between(corners))
+    == [point(0.0, 0.0), point(3.0, 0.0), point(4.0, 2.0), point(1.0, 2.0)]
+}
+
+test "a polygon that crosses itself overlaps itself" {
+  var bow_tie = box(20.0, 0.0, 10.0, 10.0)
+  bow_tie.swap(0, 1)
+  expect find_overlap([box(0.0, 0.0, 10.0, 10.0), bow_tie]) == (1, 1)
+}
+
+test "two boxes overlap just when they share a point" {
+  (x, y, side) = (F64(each(0..10)), F64(each(0..10)), each(1.0, 9.0))
+  overlap = find_overlap([box(3.0, 3.0, 4.0, 4.0), box(x, y, side, side)])
+  expect overlap
+    == if x <= 7.0 and x + side >= 3.0 and y <= 7.0 and y + side >= 3.0 {
+      some((0, 1))
+    } else {
+      none
+    }
+}
