@@ -1,0 +1,96 @@
+// Shape memory: what a body looks like at rest, and how far a ring of points has strayed from that.
+//
+// A shape has six modes, which are the smoothest ways for it to move: it can slide, stretch and
+// bend. Jelly gives way easily in those, and hardly at all in any other way. That's why a letter
+// wobbles as a whole, and its strokes keep their thickness.
+
+import ./polygon { Point, zero }
+import ./pose { Stretch }
+
+const mode_count = 6
+
+// How far one point moves with each mode.
+type Weights = [F64; mode_count]
+
+// How much there is of each mode in a ring. The first is its position, and the next two its
+// stretch.
+pub type Modes = [Point; mode_count]
+
+pub type Shape {
+  // There's an item for each point. Over all the points, the modes are orthonormal.
+  weights: List<Weights>,
+  at_rest: Modes,
+}
+
+// The shape of these points, scaled to enclose `area`. Their own area has to be positive.
+pub fn Shape.new(points: [Point], area: F64) -> Shape {
+  (center, scale) = (polygon.mean(points), (area / polygon.signed_area(points)).sqrt())
+  centered = points.map(point => (point - center) * scale)
+  var weights: List<Weights> = centered.map(p => [1.0, p.x, p.y, p.x * p.x, p.x * p.y, p.y * p.y])
+  for mode in 0..mode_count { make_orthonormal(edit weights, mode) }
+  Shape { at_rest: project(weights, centered), weights }
+}
+
+// One step of the Gram-Schmidt process.
+fn make_orthonormal(edit weights: [Weights], mode: Int) {
+  whole = product(weights, mode, mode)
+  for earlier in 0..mode {
+    shared = product(weights, mode, earlier)
+    for edit weight in weights { weight[mode] -= shared * weight[earlier] }
+  }
+
+  // On an ellipse, one mode is a mix of the others. Only rounding is left of it, so it's dropped.
+  left = product(weights, mode, mode)
+  scale = if left > whole * 1e-14 { 1.0 / left.sqrt() } else { 0.0 }
+  for edit weight in weights { weight[mode] *= scale }
+}
+
+fn product(weights: [Weights], a: Int, b: Int) -> F64 {
+  var sum = 0.0
+  for weight in weights { sum += weight[a] * weight[b] }
+  sum
+}
+
+fn project(weights: [Weights], points: [Point]) -> Modes {
+  var modes = [zero; mode_count]
+  for at, point in points {
+    for mode in 0..mode_count { modes[mode] += point * weights[at][mode] }
+  }
+
+  modes
+}
+
+// The modes that come closest to these points.
+pub fn Shape.fit(self, points: [Point]) -> Modes { project(@weights, points) }
+
+// Where these modes put one point.
+pub inline fn Shape.point(self, modes: Modes, at: Int) -> Point {
+  var point = zero
+  for mode in 0..mode_count { point += modes[mode] * @weights[at][mode] }
+  point
+}
+
+// Moves modes a `fraction` of the way to the resting shape, turned to match them and then
+// stretched.
+pub fn Shape.relax(self, modes: Modes, stretch: Stretch, fraction: F64) -> Modes {
+  var turn = zero
+  for mode in 1..=2 {
+    pulled = stretch.apply(modes[mode])
+    turn += Point { x: @at_rest[mode].dot(pulled), y: @at_rest[mode].cross(pulled) }
+  }
+
+  turn = turn.normalize() else Point { x: 1.0, y: 0.0 }
+  var errors = [zero; mode_count], strain = 0.0, size = 0.0
+  for mode in 1..mode_count {
+    goal = stretch.apply(@at_rest[mode].rotate(turn))
+    errors[mode] = goal - modes[mode]
+    strain += errors[mode].length_squared()
+    size += goal.length_squared()
+  }
+
+  // Like rubber, it stiffens the further it's bent, so that a heavy pile can't fold it over.
+  stiffened = min(fraction * (1.0 + 60.0 * strain / size), 1.0)
+  var relaxed = modes
+  for mode in 1..mode_count { relaxed[mode] += errors[mode] * stiffened }
+  relaxed
+}
