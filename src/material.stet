@@ -1,0 +1,8 @@
+// What a body is made of.
+
+pub data Material {
+  // How firmly it returns to its shape, from 0 (barely set) to 1 (like a gumdrop).
+  stiffness: F64 = 0.5,
+  // How soon a wobble dies away, from 0 to 1.
+  damping: F64 = 0.1,
+}

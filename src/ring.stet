@@ -1,0 +1,167 @@
+// A ring of points that moves under pressure and shape memory.
+
+import math { tau }
+import ./material { Material }
+import ./polygon { Point, after, outward, zero }
+import ./pose { Pose, Stretch }
+import ./shape { Shape }
+import ./ticks { step_seconds, steps_per_tick }
+
+// The fewest points that a ring is given, however small it is.
+const min_points = 8
+
+// Contacts are found once a tick, so a point that went further could pass through a body unseen.
+const max_spacings_per_tick = 1.5
+
+// How many times a second the softest and the stiffest jelly wobble.
+const slowest_wobble = 1.5
+const fastest_wobble = 9.0
+
+// Each step mends these fractions of a dent, of a kink in a dent, and of an error in the area.
+const dent_recovery = 0.08
+const kink_recovery = 0.4
+const area_recovery = 0.5
+
+// The three lists have an item for each point, in clockwise order.
+pub data Trace {
+  positions: List<Point> = [],
+  // How far each point moves in a step.
+  motions: List<Point> = [],
+  // Which of the score's outlines each point came from.
+  sources: List<Size> = [],
+}
+
+pub type Ring {
+  pub positions: List<Point>,
+  pub motions: List<Point>,
+  pub readonly sources: List<Size>,
+  // A shape never changes, so all the saved copies of a ring share it.
+  shape: Frozen<Shape>,
+}
+
+// Spreads points evenly along a trace, about `spacing` apart.
+pub fn Trace.resampled(self, spacing: F64) -> Trace {
+  count = (polygon.perimeter(@positions) / spacing).round().to_int(0, 1 << 48)
+    else panic("a trace lies on the stage, so its length is finite")
+
+  places = polygon.even_places(@positions, max(count, min_points))
+  Trace {
+    positions: places.map(place => place.between(@positions)),
+    motions: places.map(place => place.between(@motions)),
+    sources: places.map(place => @sources[place.edge]),
+  }
+}
+
+// Makes a ring that follows a trace, and remembers `memory` as its shape. That has a point for each
+// of the trace's, and a positive area.
+pub fn Ring.new(take trace: Trace, memory: [Point], rest_area: Int) -> Ring {
+  Trace { positions, motions, sources } = take trace
+  Ring { positions, motions, sources, shape: Frozen.of(Shape.new(memory, F64(rest_area))) }
+}
+
+pub fn Ring.size(self) -> Size { @positions.size }
+
+// Moves a point, and changes its speed to match.
+pub inline fn Ring.nudge(edit self, at: Int, by: Point) {
+  @positions[at] += by
+  @motions[at] += by
+}
+
+// What acts on a ring throughout a tick, as amounts for each step.
+pub type Drive {
+  pull: Point,
+  max_motion: F64,
+  damping: F64,
+  shape_recovery: F64,
+  stretch: Stretch,
+  area: F64,
+}
+
+pub fn Drive.new(
+  material: Material,
+  rest_area: Int,
+  pose: Pose,
+  acceleration: Point,
+  spacing: F64,
+) -> Drive {
+  wobble = slowest_wobble + (fastest_wobble - slowest_wobble) * material.stiffness
+  radians = tau * wobble * step_seconds
+  stretch = pose.stretch()
+  Drive {
+    pull: acceleration * (step_seconds * step_seconds),
+    max_motion: max_spacings_per_tick * spacing / F64(steps_per_tick),
+    damping: material.damping * radians,
+    shape_recovery: radians * radians,
+    stretch,
+    area: F64(rest_area) * stretch.area_factor(),
+  }
+}
+
+pub fn Ring.step(edit self, drive: Drive) {
+  @coast(drive)
+  @remember_shape(drive)
+  @keep_area(drive)
+}
+
+// Damping only slows the wobble, so a body still flies and spins freely.
+fn Ring.coast(edit self, drive: Drive) {
+  (center, drift) = (polygon.mean(@positions), polygon.mean(@motions))
+  var momentum = 0.0, inertia = 0.0
+  for at, position in @positions {
+    momentum += (position - center).cross(@motions[at])
+    inertia += (position - center).length_squared()
+  }
+
+  spin = if inertia > 0.0 { momentum / inertia } else { 0.0 }
+  for at in 0..@size() {
+    rigid = drift + (@positions[at] - center).perpendicular() * spin
+    var motion = @motions[at] + (rigid - @motions[at]) * drive.damping + drive.pull
+    if motion.length_squared() > drive.max_motion * drive.max_motion {
+      motion *= drive.max_motion / motion.length()
+    }
+
+    @motions[at] = motion
+    @positions[at] += motion
+  }
+}
+
+// A dent is how far a point is from where the shape's modes would put it.
+fn Ring.remember_shape(edit self, drive: Drive) {
+  fitted = @shape.fit(@positions)
+  var change = @shape.relax(fitted, drive.stretch, drive.shape_recovery)
+  for mode, edit amount in change { amount -= fitted[mode] }
+
+  last = @size() - 1
+  first_dent = @positions[0] - @shape.point(fitted, 0)
+  var previous = @positions[last] - @shape.point(fitted, last), dent = first_dent
+  for at in 0..@size() {
+    next = if at == last { first_dent } else { @positions[at + 1] - @shape.point(fitted, at + 1) }
+    kink = dent - (previous + next) * 0.5
+    @nudge(at, @shape.point(change, at) - dent * dent_recovery - kink * kink_recovery)
+    (previous, dent) = (dent, next)
+  }
+}
+
+// Pressure pushes all the points out, or draws them in, by as much as the area is off.
+fn Ring.keep_area(edit self, drive: Drive) {
+  last = @size() - 1
+  var reach = 0.0, previous = @positions[last]
+  for at, position in @positions {
+    reach += (@positions[after(at, @size())] - previous).length_squared()
+    previous = position
+  }
+
+  if reach == 0.0 { return }
+  pressure = 2.0 * area_recovery * (drive.area - polygon.signed_area(@positions)) / reach
+
+  // A body that's crushed far below its size would otherwise burst through its neighbors.
+  limit = drive.max_motion / (reach / F64(@size())).sqrt()
+  push = pressure.clamp(-limit, limit)
+
+  first = @positions[0]
+  for at in 0..@size() {
+    (position, next) = (@positions[at], if at == last { first } else { @positions[at + 1] })
+    @nudge(at, outward(next - previous) * push)
+    previous = position
+  }
+}
