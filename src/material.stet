@@ -6,3 +6,5 @@ pub data Material {
   // How soon a wobble dies away, from 0 to 1.
   damping: F64 = 0.1,
 }
+
+pub fn Material.is_valid(self) -> Bool { 0.0 <= @stiffness <= 1.0 and 0.0 <= @damping <= 1.0 }

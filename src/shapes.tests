@@ -1,10 +1,23 @@
-// Shapes that several modules' tests use.
+// Shapes and scores that several modules' tests use.
 
+import ./material { Material }
 import ./polygon { Point }
+import ./score { Outline, Score, Stage }
 
 pub fn point(x: F64, y: F64) -> Point { Point { x, y } }
 
 pub fn box(left: F64, top: F64, width: F64, height: F64) -> List<Point> {
   (right, bottom) = (left + width, top + height)
   [point(left, top), point(right, top), point(right, bottom), point(left, bottom)]
+}
+
+// A score with no gravity, in which a beat is a second.
+pub fn score_of(polygons: [List<Point>]) -> Score {
+  Score {
+    stage: Stage { width: 400.0, height: 300.0, spacing: 6.0 },
+    beats_per_minute: 60.0,
+    beats: 100.0,
+    materials: [Material {}],
+    outlines: polygons.map(corners => Outline { corners }),
+  }
 }

@@ -1,0 +1,125 @@
+// What the caller supplies, and the tests that it has to pass.
+
+import ./material { Material }
+import ./polygon { Point, zero }
+import ./ring { Trace }
+import ./ticks { ticks_per_second }
+
+// The longest side that a stage can have. Every area is then exact in a float.
+export const max_side = 1_000_000.0
+
+// The strongest acceleration, in units a second squared. It's enough to cross any stage in a tick.
+export const max_acceleration = 1e12
+
+// A box with solid walls. Its top left corner is (0, 0), and y points down.
+pub data Stage {
+  width: F64,
+  height: F64,
+  // The distance between a body's points, at least 1. Aim for a quarter of a letter's stroke.
+  spacing: F64,
+  // In units a second squared.
+  gravity: Point = zero,
+}
+
+// A body, as it is when the show begins and when it's at rest.
+pub data Outline {
+  // A closed polygon, in either direction.
+  corners: List<Point>,
+  // An index into the score's materials.
+  material: Int = 0,
+}
+
+pub data Score {
+  stage: Stage,
+  beats_per_minute: F64,
+  // How long the show is. It runs from beat 0 to this one.
+  beats: F64,
+  materials: List<Material>,
+  outlines: List<Outline>,
+}
+
+// Why a score is refused. Each number is an index into one of its lists.
+pub type BadScore =
+  // A side isn't from the spacing to max_side, the spacing is under 1, or gravity is too strong.
+  | stage
+  // The tempo isn't a positive number, or the length is negative or too long to count in ticks.
+  | timing
+  // One of a material's fields is out of its range.
+  | material(Size)
+  // An outline names a material that doesn't exist.
+  | unknown_material(Size)
+  // An outline has a corner outside the stage.
+  | off_stage(Size)
+  // An outline is too small or too thin for points at the stage's spacing to follow it.
+  | too_small(Size)
+  // An outline touches or crosses itself.
+  | tangled(Size)
+  // Two outlines touch or overlap.
+  | overlap(Size, Size)
+
+pub type Tick = Int where 0 <= it <= 1 << 48
+
+// The tick that's nearest to a beat, or none if that isn't a time.
+pub fn Score.tick_at(self, beat: F64) -> Tick? {
+  if not beat >= 0.0 { return none }
+  ticks = beat * 60.0 / @beats_per_minute * F64(ticks_per_second)
+  Tick.of(try ticks.round().to_int())
+}
+
+pub fn Stage.has(self, point: Point) -> Bool {
+  0.0 <= point.x <= @width and 0.0 <= point.y <= @height
+}
+
+// An outline's corners, clockwise and without repeats. Fonts often repeat their first corner last.
+fn Outline.clockwise(self) -> List<Point> {
+  var corners = copy @corners
+  corners.dedup()
+  if corners.size > 1 and corners[0] == corners[corners.size - 1] { _ = corners.pop() }
+  if polygon.signed_area(corners) < 0.0 { corners.reverse() }
+  corners
+}
+
+// The area that an outline encloses, to the nearest whole unit.
+pub fn Outline.area(self) -> Int {
+  polygon.signed_area(@corners).abs().round().to_int() else panic("an outline is on the stage")
+}
+
+// The points that an outline's body starts with.
+pub fn Outline.trace(self, source: Size, spacing: F64) -> Trace {
+  positions = @clockwise()
+  count = positions.size
+  Trace {
+    positions,
+    motions: List.filled(count, zero),
+    sources: List.filled(count, source),
+  }.resampled(spacing)
+}
+
+// Each test is written so that a NaN fails it.
+pub fn Score.check(self) fails BadScore {
+  if not @stage.is_valid() { fail :stage }
+  if not 0.0 < @beats_per_minute < F64.infinity() or @tick_at(@beats) is none { fail :timing }
+  if @materials.find_where(each_one => not each_one.is_valid()) is some(at) { fail :material(at) }
+
+  for at, outline in @outlines {
+    if not 0 <= outline.material < @materials.size { fail :unknown_material(at) }
+    if not outline.corners.all(corner => @stage.has(corner)) { fail :off_stage(at) }
+  }
+
+  if polygon.find_overlap(@outlines.map(outline => outline.clockwise())) is some((a, b)) {
+    fail if a == b { :tangled(a) } else { :overlap(a, b) }
+  }
+
+  for at, outline in @outlines {
+    area = F64(outline.area())
+    if area < @stage.spacing * @stage.spacing { fail :too_small(at) }
+    followed = polygon.signed_area(outline.trace(at, @stage.spacing).positions)
+    if followed < area / 2.0 { fail :too_small(at) }
+  }
+}
+
+fn Stage.is_valid(self) -> Bool {
+  1.0 <= @spacing <= @width <= max_side
+    and @spacing <= @height <= max_side
+    and @gravity.length() <= max_acceleration
+}

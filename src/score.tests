@@ -1,0 +1,64 @@
+import ./shapes { box, point, score_of }
+
+fn two_boxes() -> Score {
+  score_of([box(0.0, 0.0, 50.0, 50.0), box(350.0, 250.0, 50.0, 50.0)])
+}
+
+test "an outline may run either way, and repeat a corner" {
+  corners = box(10.0, 10.0, 50.0, 20.5)
+  score = score_of([each(corners.reversed(), corners + [corners[0]], [corners[0]] + corners)])
+  expect score.check() succeeds
+  expect score.outlines[0].area() == 1025
+  expect polygon.signed_area(score.outlines[0].trace(0, 6.0).positions) > 1000.0
+}
+
+test "a beat goes to its nearest tick" {
+  score = Score { ..two_boxes(), beats_per_minute: 140.0 }
+  expect score.tick_at(0.0) == 0 and score.tick_at(1.0) == 51 and score.tick_at(2.0) == 103
+  expect score.tick_at(each(-0.001, F64.nan(), 1e300)) is none
+}
+
+test "a number that's out of range is refused, wherever it is" {
+  var score = two_boxes()
+  expect score.check() succeeds
+
+  bad = each(F64.nan(), F64.infinity(), -1e300)
+  var problem = BadScore.stage
+  match each(0..9) {
+    0 => score.stage.width = bad
+    1 => score.stage.height = bad
+    2 => score.stage.spacing = bad
+    3 => score.stage.gravity.y = bad
+    4 => (score.beats_per_minute, problem) = (bad, :timing)
+    5 => (score.beats, problem) = (bad, :timing)
+    6 => (score.materials[0].stiffness, problem) = (bad, :material(0))
+    7 => (score.materials[0].damping, problem) = (bad, :material(0))
+    else => (score.outlines[1].corners[2].x, problem) = (bad, :off_stage(1))
+  }
+
+  expect problem_with(score) == problem
+}
+
+fn problem_with(score: Score) -> BadScore? {
+  score.check() catch problem { return problem }
+  none
+}
+
+test "an outline's material has to exist" {
+  var score = two_boxes()
+  score.outlines[1].material = each(-1, 1)
+  expect score.check() fails :unknown_material(1)
+}
+
+test "an outline that the points can't follow is refused" {
+  dot = [point(9.0, 9.0)]
+  expect score_of([each([], dot, dot + [point(90.0, 9.0)], box(9.0, 9.0, 5.0, 5.0))])
+    .check() fails :too_small(0)
+}
+
+test "outlines may not cross" {
+  var bow_tie = box(10.0, 10.0, 50.0, 50.0)
+  expect score_of([bow_tie, box(40.0, 40.0, 50.0, 50.0)]).check() fails :overlap(0, 1)
+  bow_tie.swap(0, 1)
+  expect score_of([bow_tie]).check() fails :tangled(0)
+}
