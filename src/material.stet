@@ -5,6 +5,10 @@ pub data Material {
   stiffness: F64 = 0.5,
   // How soon a wobble dies away, from 0 to 1.
   damping: F64 = 0.1,
+  // How well it grips, from 0 (like ice) to 1.
+  friction: F64 = 0.5,
 }
 
-pub fn Material.is_valid(self) -> Bool { 0.0 <= @stiffness <= 1.0 and 0.0 <= @damping <= 1.0 }
+pub fn Material.is_valid(self) -> Bool {
+  0.0 <= @stiffness <= 1.0 and 0.0 <= @damping <= 1.0 and 0.0 <= @friction <= 1.0
+}

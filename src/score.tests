@@ -24,7 +24,7 @@ test "a number that's out of range is refused, wherever it is" {
 
   bad = each(F64.nan(), F64.infinity(), -1e300)
   var problem = BadScore.stage
-  match each(0..9) {
+  match each(0..10) {
     0 => score.stage.width = bad
     1 => score.stage.height = bad
     2 => score.stage.spacing = bad
@@ -33,6 +33,7 @@ test "a number that's out of range is refused, wherever it is" {
     5 => (score.beats, problem) = (bad, :timing)
     6 => (score.materials[0].stiffness, problem) = (bad, :material(0))
     7 => (score.materials[0].damping, problem) = (bad, :material(0))
+    8 => (score.materials[0].friction, problem) = (bad, :material(0))
     else => (score.outlines[1].corners[2].x, problem) = (bad, :off_stage(1))
   }
 

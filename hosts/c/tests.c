@@ -1,0 +1,68 @@
+// Tests the library as a C program sees it.
+#include <math.h>
+#include <stdio.h>
+#include <stdlib.h>
+#include <string.h>
+#include "jelly.h"
+
+#define LIST(array) {array, sizeof array / sizeof *array, 0}
+#define BOX(x, y, w, h) {{x, y}, {x + w, y}, {x + w, y + h}, {x, y + h}}
+#define EXPECT(condition) expect(condition, #condition, __LINE__)
+
+static void expect(bool is_true, const char *condition, int line) {
+  if (is_true) return;
+  fprintf(stderr, "tests.c:%d: failed: %s\n", line, condition);
+  exit(1);
+}
+
+static jelly_Vec2F64 lower_box[] = BOX(140, 230, 120, 60), upper_box[] = BOX(160, 100, 80, 50);
+static jelly_Outline boxes[] = {{.corners = LIST(lower_box)}, {.corners = LIST(upper_box)}};
+static jelly_Material plain[] = {{.stiffness = 0.5, .damping = 0.1, .friction = 0.5}};
+
+// Two boxes, one above the other, which fall to the floor.
+static jelly_Score falling_boxes(void) {
+  return (jelly_Score){
+    .stage = {.width = 400, .height = 300, .spacing = 6, .gravity = {0, 800}},
+    .beats_per_minute = 120,
+    .beats = 16,
+    .materials = LIST(plain),
+    .outlines = LIST(boxes),
+  };
+}
+
+static jelly_Show begin(jelly_Score score) {
+  jelly_ShowOrBadScore made = jelly_Show_new(&score);
+  EXPECT(made.kind == jelly_ShowOrBadScore_ok);
+  return made.ok;
+}
+
+static void test_a_show_plays_to_its_end(void) {
+  jelly_Show show = begin(falling_boxes());
+  while (jelly_Show_step(&show)) {}
+  EXPECT(jelly_Show_tick(&show) == 8 * jelly_ticks_per_second);
+
+  jelly_BlobList blobs = jelly_Show_blobs(&show);
+  EXPECT(blobs.size == 2 && blobs.data[0].rest_area == 7200 && blobs.data[1].rest_area == 4000);
+  double bottom = 0;
+  for (size_t i = 0; i < blobs.data[0].points.size; i++) {
+    bottom = fmax(bottom, blobs.data[0].points.data[i].y);
+  }
+  EXPECT(bottom == 300);
+
+  jelly_drop_BlobList(&blobs);
+  jelly_drop_Show(&show);
+}
+
+static void test_a_bad_score_is_refused(void) {
+  jelly_Score score = falling_boxes();
+  score.stage.height = 200;
+  jelly_ShowOrBadScore made = jelly_Show_new(&score);
+  EXPECT(made.kind == jelly_ShowOrBadScore_failed);
+  EXPECT(made.failed.kind == jelly_BadScore_off_stage && made.failed.off_stage == 0);
+}
+
+int main(void) {
+  test_a_show_plays_to_its_end();
+  test_a_bad_score_is_refused();
+  puts("The C tests passed.");
+}

@@ -1,0 +1,25 @@
+// One piece of jelly.
+
+import ./ring { Ring }
+import ./score { Outline }
+
+// Each body has its own id, which is never used again.
+pub type Id = Int
+
+pub type Body {
+  pub readonly id: Id,
+  // The area that pressure holds it to, in whole units.
+  pub readonly rest_area: Int,
+  // An index into the score's materials.
+  pub material: Int,
+  pub ring: Ring,
+}
+
+// The body that an outline starts as. Its id is the outline's index.
+pub fn Body.of_outline(outline: Outline, index: Size, spacing: F64) -> Body {
+  (trace, rest_area) = (outline.trace(index, spacing), outline.area())
+  ring = Ring.new(trace, trace.positions, rest_area)
+  Body { id: index, rest_area, material: outline.material, ring }
+}
+
+pub spec fn total_area(bodies: [Body]) -> Int { bodies.sum(body => body.rest_area) }
