@@ -18,22 +18,77 @@ pub data Blob {
   sources: List<Size>,
 }
 
-// A score that's being played.
-pub type Show { score: Score, last_tick: Tick, tick: Tick, world: World }
+// Why a show can't go to a beat: it's negative, past the last tick, or not a number.
+pub type BadBeat = outside_show
 
-// Begins a show at beat 0. It keeps its own copy of the score.
-export fn Show.new(score: Score) -> Show fails BadScore {
+// The world that you get by playing a score from its start, one tick at a time.
+spec fn played(score: Score, ticks: Int) -> World {
+  if ticks <= 0 { World.new(score) } else { played(score, ticks - 1).stepped(score) }
+}
+
+// A score that's being played.
+pub type Show {
+  score: Score,
+  last_tick: Tick,
+  tick: Tick,
+  world: World,
+  save_every: Int,
+  saved: List<World>,
+} where save_every >= 1, saved.size >= 1
+  // **Seeking is the same as playing.** Whatever calls led to this tick, the world is the same.
+  claim identical(@world, played(@score, @tick))
+  claim every at, moment in @saved { identical(moment, played(@score, at * @save_every)) }
+  claim @score.tick_at(@score.beats) == @last_tick and @tick <= @last_tick
+  claim every method { identical(@score, old @score) }
+
+// Begins a show at beat 0, with its own copy of the score. As it plays, it saves a moment every
+// `save_every` ticks. Saving more often makes seeking quicker, and takes more memory.
+export fn Show.new(score: Score, save_every: Int) -> Show fails BadScore {
+  claim if succeeds { identical(result.score, score) and result.tick == 0 }
+
   score.check()
   last_tick = score.tick_at(score.beats) else fail :timing
-  Show { score, last_tick, tick: 0, world: World.new(score) }
+  if save_every < 1 { fail :timing }
+  world = World.new(score)
+  Show { score, last_tick, tick: 0, world, save_every, saved: [world] }
 }
 
 // Plays one tick. At the end of the show, it does nothing and returns false.
 export fn Show.step(edit self) -> Bool {
+  claim result == (old @tick < @last_tick)
+  claim @tick == old @tick + Int(result)
+
   if @tick >= @last_tick { return false }
   @world.step(@score)
   @tick += 1
+  if @tick % @save_every == 0 and @tick / @save_every == @saved.size { @saved.push(@world) }
   true
+}
+
+// Goes to the tick that's nearest to a beat, forward or back. It replays from the last saved moment
+// before that, or from the present if that's closer, so it can be called for every frame.
+export fn Show.seek(edit self, beat: F64) fails BadBeat {
+  claim succeeds == (@score.tick_at(beat) is some(tick) and tick <= @last_tick)
+  claim if succeeds { @score.tick_at(beat) == @tick } else { identical(self, old self) }
+
+  target = @score.tick_at(beat) else fail :outside_show
+  if target > @last_tick { fail :outside_show }
+
+  nearest = min(target / @save_every, @saved.size - 1)
+  if not nearest * @save_every <= @tick <= target {
+    @world = @saved[nearest]
+    @tick = nearest * @save_every
+  }
+
+  while @tick < target { _ = @step() }
+}
+
+// Two shows of one score have exactly the same outlines at a tick, however each of them got there,
+// and however often they save.
+pub proof fn seeking_equals_playing(a: Show, b: Show) {
+  require identical(a.score, b.score), a.tick() == b.tick()
+
+  claim identical(a.blobs(), b.blobs())
 }
 
 // How many ticks the show is from its start.

@@ -42,7 +42,7 @@ pub data Score {
 pub type BadScore =
   // A side isn't from the spacing to max_side, the spacing is under 1, or gravity is too strong.
   | stage
-  // The tempo isn't a positive number, or the length is negative or too long to count in ticks.
+  // The tempo or the time between saves isn't positive, or the length is negative or uncountable.
   | timing
   // One of a material's fields is out of its range.
   | material(Size)

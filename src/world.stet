@@ -27,6 +27,13 @@ pub fn World.step(edit self, score: Score) {
   move(edit @bodies, score)
 }
 
+// `step` as a function of the world, which is how claims refer to it.
+pub fn World.stepped(self, score: Score) -> World {
+  var next = self
+  next.step(score)
+  next
+}
+
 fn move(edit bodies: [Body], score: Score) {
   stage = score.stage
   drives = bodies.map(body => {

@@ -31,7 +31,7 @@ static jelly_Score falling_boxes(void) {
 }
 
 static jelly_Show begin(jelly_Score score) {
-  jelly_ShowOrBadScore made = jelly_Show_new(&score);
+  jelly_ShowOrBadScore made = jelly_Show_new(&score, jelly_ticks_per_second);
   EXPECT(made.kind == jelly_ShowOrBadScore_ok);
   return made.ok;
 }
@@ -56,13 +56,43 @@ static void test_a_show_plays_to_its_end(void) {
 static void test_a_bad_score_is_refused(void) {
   jelly_Score score = falling_boxes();
   score.stage.height = 200;
-  jelly_ShowOrBadScore made = jelly_Show_new(&score);
+  jelly_ShowOrBadScore made = jelly_Show_new(&score, jelly_ticks_per_second);
   EXPECT(made.kind == jelly_ShowOrBadScore_failed);
   EXPECT(made.failed.kind == jelly_BadScore_off_stage && made.failed.off_stage == 0);
+}
+
+static bool look_the_same(const jelly_Show *first, const jelly_Show *second) {
+  jelly_BlobList a = jelly_Show_blobs(first), b = jelly_Show_blobs(second);
+  bool is_same = a.size == b.size;
+  for (size_t i = 0; is_same && i < a.size; i++) {
+    jelly_Vec2F64List p = a.data[i].points, q = b.data[i].points;
+    is_same = p.size == q.size && memcmp(p.data, q.data, p.size * sizeof *p.data) == 0;
+  }
+  jelly_drop_BlobList(&a);
+  jelly_drop_BlobList(&b);
+  return is_same;
+}
+
+static void seek(jelly_Show *show, double beat) {
+  EXPECT(jelly_Show_seek(show, beat).kind == jelly_NothingOrBadBeat_ok);
+}
+
+static void test_seeking_gives_the_same_bits_as_playing(void) {
+  jelly_Show played = begin(falling_boxes()), scrubbed = begin(falling_boxes());
+  for (int beat = 1; beat <= 16; beat++) {
+    for (int tick = 0; tick < jelly_ticks_per_second / 2; tick++) jelly_Show_step(&played);
+    seek(&scrubbed, beat * 7 % 16 + 0.3);
+    EXPECT(!look_the_same(&played, &scrubbed));
+    seek(&scrubbed, beat);
+    EXPECT(look_the_same(&played, &scrubbed));
+  }
+  jelly_drop_Show(&played);
+  jelly_drop_Show(&scrubbed);
 }
 
 int main(void) {
   test_a_show_plays_to_its_end();
   test_a_bad_score_is_refused();
+  test_seeking_gives_the_same_bits_as_playing();
   puts("The C tests passed.");
 }
