@@ -22,4 +22,7 @@ pub fn Body.of_outline(outline: Outline, index: Size, spacing: F64) -> Body {
   Body { id: index, rest_area, material: outline.material, ring }
 }
 
+// All jelly is equally dense, and a body's mass is spread evenly over its points.
+pub fn Body.point_mass(self) -> F64 { F64(@rest_area) / F64(@ring.size()) }
+
 pub spec fn total_area(bodies: [Body]) -> Int { bodies.sum(body => body.rest_area) }

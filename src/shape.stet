@@ -20,6 +20,8 @@ pub type Shape {
   // There's an item for each point. Over all the points, the modes are orthonormal.
   weights: List<Weights>,
   at_rest: Modes,
+  // The square of the most that a unit of each mode strains any edge.
+  steepness: [F64; mode_count],
 }
 
 // The shape of these points, scaled to enclose `area`. Their own area has to be positive.
@@ -28,7 +30,19 @@ pub fn Shape.new(points: [Point], area: F64) -> Shape {
   centered = points.map(point => (point - center) * scale)
   var weights: List<Weights> = centered.map(p => [1.0, p.x, p.y, p.x * p.x, p.x * p.y, p.y * p.y])
   for mode in 0..mode_count { make_orthonormal(edit weights, mode) }
-  Shape { at_rest: project(weights, centered), weights }
+
+  var steepness = [0.0; mode_count]
+  for at, point in centered {
+    next = polygon.after(at, centered.size)
+    length_squared = (centered[next] - point).length_squared()
+    if length_squared == 0.0 { continue }
+    for mode in 0..mode_count {
+      rise = weights[next][mode] - weights[at][mode]
+      steepness[mode] = max(steepness[mode], rise * rise / length_squared)
+    }
+  }
+
+  Shape { at_rest: project(weights, centered), steepness, weights }
 }
 
 // One step of the Gram-Schmidt process.
@@ -80,16 +94,15 @@ pub fn Shape.relax(self, modes: Modes, stretch: Stretch, fraction: F64) -> Modes
   }
 
   turn = turn.normalize() else Point { x: 1.0, y: 0.0 }
-  var errors = [zero; mode_count], strain = 0.0, size = 0.0
+  var errors = [zero; mode_count], strain = 0.0
   for mode in 1..mode_count {
     goal = stretch.apply(@at_rest[mode].rotate(turn))
     errors[mode] = goal - modes[mode]
-    strain += errors[mode].length_squared()
-    size += goal.length_squared()
+    strain += errors[mode].length_squared() * @steepness[mode]
   }
 
   // Like rubber, it stiffens the further it's bent, so that a heavy pile can't fold it over.
-  stiffened = min(fraction * (1.0 + 60.0 * strain / size), 1.0)
+  stiffened = min(fraction * (1.0 + 10.0 * strain) + strain * strain * strain, 1.0)
   var relaxed = modes
   for mode in 1..mode_count { relaxed[mode] += errors[mode] * stiffened }
   relaxed

@@ -21,3 +21,11 @@ pub fn score_of(polygons: [List<Point>]) -> Score {
     outlines: polygons.map(corners => Outline { corners }),
   }
 }
+
+// A letter C with a thick back and long arms, which are `gap` apart.
+pub fn clamp_shape(left: F64, top: F64, gap: F64) -> List<Point> {
+  (inner, bottom) = (24.0 + gap, 48.0 + gap)
+  xs = [0.0, 120.0, 120.0, 30.0, 30.0, 120.0, 120.0, 0.0]
+  ys = [0.0, 0.0, 24.0, 24.0, inner, inner, bottom, bottom]
+  List.filled_by(8, at => point(left + xs[at], top + ys[at]))
+}

@@ -1,6 +1,8 @@
 // Everything that changes during a show, and the tick that changes it.
 
 import ./body { Body, total_area }
+import ./contacts
+import ./neighbors
 import ./pose { Pose }
 import ./ring { Drive }
 import ./score { Score }
@@ -40,8 +42,11 @@ fn move(edit bodies: [Body], score: Score) {
     Drive.new(score.materials[body.material], body.rest_area, Pose {}, stage.gravity, stage.spacing)
   })
 
+  near = neighbors.find(bodies, stage.width, stage.spacing, contacts.reach * stage.spacing)
+  var watched = contacts.find(bodies, near)
   for _ in 0..steps_per_tick {
     for at, edit body in bodies { body.ring.step(drives[at]) }
+    contacts.resolve(edit bodies, edit watched, score.materials, stage.spacing)
     for edit body in bodies {
       walls.confine(edit body.ring, stage, score.materials[body.material].friction)
     }

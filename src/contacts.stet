@@ -1,0 +1,124 @@
+// Keeps bodies out of each other, and each part of a body out of the rest of it.
+
+import ./body { Body }
+import ./material { Material }
+import ./neighbors { Neighbor, edges_between }
+import ./polygon { Place, Point, after, before, outward }
+import ./walls { drag }
+
+// These are in spacings. Surfaces are held a skin apart, so that a hard push doesn't tangle them.
+const skin = 0.25
+const max_push = 0.5
+
+// How far away, in spacings, a point starts to be watched.
+pub const reach = 2.0
+
+// A point that may run into an edge during this tick. Bodies are given by their indexes.
+pub data Contact { body: Int, point: Int, other: Int, edge: Int }
+
+// Where a point is in relation to a ring. The gap is negative if it's inside.
+pub data Approach { place: Place, normal: Point, gap: F64 }
+
+// How far along an edge's line a point is, where the edge runs from 0 to 1.
+inline fn fraction_along(ring: [Point], edge: Int, point: Point) -> F64 {
+  along = ring[after(edge, ring.size)] - ring[edge]
+  length_squared = along.length_squared()
+  if length_squared > 0.0 { (point - ring[edge]).dot(along) / length_squared } else { 0.0 }
+}
+
+// Slides along a ring from an edge for as long as that comes nearer to the point.
+inline fn nearest_place(ring: [Point], start: Int, point: Point) -> Place {
+  var edge = start, along = fraction_along(ring, edge, point)
+  for _ in 0..3 {
+    if 0.0 <= along <= 1.0 { break }
+    next = if along < 0.0 { before(edge, ring.size) } else { after(edge, ring.size) }
+    next_along = fraction_along(ring, next, point)
+    if along < 0.0 and next_along >= 1.0 { break }
+    if along > 1.0 and next_along <= 0.0 { break }
+    (edge, along) = (next, next_along)
+  }
+
+  if along >= 1.0 { return Place { edge: after(edge, ring.size), along: 0.0 } }
+  Place { edge, along: max(along, 0.0) }
+}
+
+inline fn approach(ring: [Point], place: Place, point: Point) -> Approach {
+  corner = ring[place.edge]
+  ahead = unit(ring[after(place.edge, ring.size)] - corner)
+  if place.along > 0.0 {
+    return Approach { place, normal: outward(ahead), gap: (point - corner).dot(outward(ahead)) }
+  }
+
+  // At a sharp corner, neither edge alone can tell inside from outside.
+  facing = outward(ahead + unit(corner - ring[before(place.edge, ring.size)]))
+  offset = point - corner
+  side = if offset.dot(facing) < 0.0 { -1.0 } else { 1.0 }
+  Approach { place, normal: unit(offset) * side, gap: offset.length() * side }
+}
+
+// Like normalize_or_zero, but without its care for lengths that no stage has.
+inline fn unit(vector: Point) -> Point {
+  length = vector.length()
+  if length > 0.0 { vector * (1.0 / length) } else { vector }
+}
+
+// Measures from a point to the nearer of the two edges that meet at its neighbor.
+pub fn measure(bodies: [Body], neighbor: Neighbor) -> Approach {
+  point = bodies[neighbor.body].ring.positions[neighbor.point]
+  ring = bodies[neighbor.other].ring.positions[..]
+  ahead = nearest_place(ring, neighbor.other_point, point)
+  behind = nearest_place(ring, before(neighbor.other_point, ring.size), point)
+  is_ahead = (ahead.between(ring) - point).length_squared()
+    <= (behind.between(ring) - point).length_squared()
+
+  approach(ring, if is_ahead { ahead } else { behind }, point)
+}
+
+pub fn find(bodies: [Body], neighbors: [Neighbor]) -> List<Contact> {
+  var contacts = List<Contact>()
+  for neighbor in neighbors {
+    Approach { place, gap, .. } = measure(bodies, neighbor)
+
+    Neighbor { body, point, other, .. } = neighbor
+
+    // A point can be behind an edge without having run into it. It may be across a thin stroke of
+    // its own body, or beside a tip that has been bent inside out. A contact would glue it there.
+    if gap <= 0.0 {
+      position = bodies[body].ring.positions[point]
+      if body == other or polygon.winding(bodies[other].ring.positions, position) <= 0 { continue }
+    }
+
+    contacts.push(Contact { body, point, other, edge: place.edge })
+  }
+
+  contacts
+}
+
+// Pushes apart the points and edges that are too close, for one step.
+pub fn resolve(edit bodies: [Body], edit contacts: [Contact], materials: [Material], spacing: F64) {
+  for edit contact in contacts {
+    Contact { body, point, other, .. } = contact
+    position = bodies[body].ring.positions[point]
+    size = bodies[other].ring.size()
+    place = nearest_place(bodies[other].ring.positions, contact.edge, position)
+    if body == other and edges_between(point, place.edge, size) <= 1 { continue }
+    contact.edge = place.edge
+
+    Approach { normal, gap, .. } = approach(bodies[other].ring.positions, place, position)
+    if gap >= skin * spacing { continue }
+
+    depth = min(skin * spacing - gap, max_push * spacing)
+    motion = bodies[body].ring.motions[point] - place.between(bodies[other].ring.motions)
+    friction =
+      min(materials[bodies[body].material].friction, materials[bodies[other].material].friction)
+    push = normal * depth + drag(motion, normal, depth * friction)
+
+    // Each side moves in proportion to the other's mass, so momentum is kept.
+    (mass, other_mass) = (bodies[body].point_mass(), bodies[other].point_mass())
+    (near, far) = (1.0 - place.along, place.along)
+    share = push / (other_mass + mass * (near * near + far * far))
+    bodies[body].ring.nudge(point, share * other_mass)
+    bodies[other].ring.nudge(place.edge, share * (-mass * near))
+    bodies[other].ring.nudge(after(place.edge, size), share * (-mass * far))
+  }
+}
