@@ -23,7 +23,8 @@ pub type BadBeat = outside_show
 
 // The world that you get by playing a score from its start, one tick at a time.
 spec fn played(score: Score, ticks: Int) -> World {
-  if ticks <= 0 { World.new(score) } else { played(score, ticks - 1).stepped(score) }
+  previous = Tick.of(ticks - 1) else return World.new(score)
+  played(score, previous).stepped(score, previous)
 }
 
 // A score that's being played.
@@ -59,7 +60,7 @@ export fn Show.step(edit self) -> Bool {
   claim @tick == old @tick + Int(result)
 
   if @tick >= @last_tick { return false }
-  @world.step(@score)
+  @world.step(@score, @tick)
   @tick += 1
   if @tick % @save_every == 0 and @tick / @save_every == @saved.size { @saved.push(@world) }
   true

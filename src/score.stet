@@ -1,7 +1,9 @@
 // What the caller supplies, and the tests that it has to pass.
 
+import ./cues { Cue, Playing }
 import ./material { Material }
 import ./polygon { Point, zero }
+import ./pose { max_distortion }
 import ./ring { Trace }
 import ./ticks { ticks_per_second }
 
@@ -36,6 +38,8 @@ pub data Score {
   beats: F64,
   materials: List<Material>,
   outlines: List<Outline>,
+  // They may be in any order. Those that start on one tick act in the order that they're listed.
+  cues: List<Cue> = [],
 }
 
 // Why a score is refused. Each number is an index into one of its lists.
@@ -56,6 +60,8 @@ pub type BadScore =
   | tangled(Size)
   // Two outlines touch or overlap.
   | overlap(Size, Size)
+  // A cue has a number out of range, or names an outline or a material that doesn't exist.
+  | cue(Size)
 
 pub type Tick = Int where 0 <= it <= 1 << 48
 
@@ -64,6 +70,23 @@ pub fn Score.tick_at(self, beat: F64) -> Tick? {
   if not beat >= 0.0 { return none }
   ticks = beat * 60.0 / @beats_per_minute * F64(ticks_per_second)
   Tick.of(try ticks.round().to_int())
+}
+
+// The cues that act on the step from this tick to the next.
+pub fn Score.playing_at(self, tick: Tick) -> List<Playing> {
+  var playing = List<Playing>()
+  for cue in @cues {
+    (start, ticks) = @span(cue) else panic("a score's cues have been checked")
+    if start <= tick < start + ticks { playing.push(Playing { cue, elapsed: tick - start, ticks }) }
+  }
+
+  playing
+}
+
+// A cue's first tick, and how many it lasts.
+fn Score.span(self, cue: Cue) -> (Int, Int)? {
+  (start, end) = (try @tick_at(cue.beat), try @tick_at(cue.beat + cue.beats))
+  if cue.beats >= 0.0 { (start, max(end - start, 1)) } else { none }
 }
 
 pub fn Stage.has(self, point: Point) -> Bool {
@@ -100,6 +123,7 @@ pub fn Score.check(self) fails BadScore {
   if not @stage.is_valid() { fail :stage }
   if not 0.0 < @beats_per_minute < F64.infinity() or @tick_at(@beats) is none { fail :timing }
   if @materials.find_where(each_one => not each_one.is_valid()) is some(at) { fail :material(at) }
+  if @cues.find_where(cue => not @allows(cue)) is some(at) { fail :cue(at) }
 
   for at, outline in @outlines {
     if not 0 <= outline.material < @materials.size { fail :unknown_material(at) }
@@ -123,3 +147,17 @@ fn Stage.is_valid(self) -> Bool {
     and @spacing <= @height <= max_side
     and @gravity.length() <= max_acceleration
 }
+
+fn Score.allows(self, cue: Cue) -> Bool {
+  if @span(cue) is none { return false }
+  if cue.outline is some(outline) and not 0 <= outline < @outlines.size { return false }
+  match cue.action {
+    :squash(squash) => squash.axis.normalize() is not none and is_factor(squash.factor)
+    :inflate(factor) => is_factor(factor)
+    :push(acceleration) => acceleration.length() <= max_acceleration
+    :pull(pull) => @stage.has(pull.toward) and pull.acceleration.abs() <= max_acceleration
+    :become(material) => 0 <= material < @materials.size
+  }
+}
+
+fn is_factor(factor: F64) -> Bool { 1.0 / max_distortion <= factor <= max_distortion }

@@ -1,3 +1,4 @@
+import ./cues { Action, Pull, Squash }
 import ./shapes { box, point, score_of }
 
 fn two_boxes() -> Score {
@@ -62,4 +63,29 @@ test "outlines may not cross" {
   expect score_of([bow_tie, box(40.0, 40.0, 50.0, 50.0)]).check() fails :overlap(0, 1)
   bow_tie.swap(0, 1)
   expect score_of([bow_tie]).check() fails :tangled(0)
+}
+
+test "a cue that makes no sense is refused" {
+  (good, nan) = (Cue { beat: 1.0, beats: 1.0, outline: 1, action: :inflate(4.0) }, F64.nan())
+  action = each(
+    Action.inflate(0.0),
+    :inflate(nan),
+    :squash(Squash { axis: zero, factor: 0.5 }),
+    :squash(Squash { axis: point(nan, 1.0), factor: 0.5 }),
+    :squash(Squash { axis: point(0.0, 1.0), factor: 4.1 }),
+    :push(point(nan, 0.0)),
+    :pull(Pull { toward: point(nan, 0.0), acceleration: 1.0 }),
+    :pull(Pull { toward: zero, acceleration: nan }),
+    :become(1),
+  )
+
+  bad = each(
+    Cue { ..good, action },
+    Cue { ..good, beat: -1.0 },
+    Cue { ..good, beats: -0.5 },
+    Cue { ..good, beats: F64.infinity() },
+    Cue { ..good, outline: 2 },
+  )
+
+  expect Score { ..two_boxes(), cues: [good, bad] }.check() fails :cue(1)
 }

@@ -2,10 +2,11 @@
 
 import ./body { Body, total_area }
 import ./contacts
+import ./cues { Influence, Playing }
 import ./neighbors
-import ./pose { Pose }
+import ./polygon
 import ./ring { Drive }
-import ./score { Score }
+import ./score { Score, Tick }
 import ./ticks { steps_per_tick }
 import ./walls
 
@@ -23,25 +24,45 @@ pub fn World.new(score: Score) -> World {
   World { bodies }
 }
 
-pub fn World.step(edit self, score: Score) {
+// Plays from `tick` to the next.
+pub fn World.step(edit self, score: Score, tick: Tick) {
   claim total_area(@bodies) == total_area(old @bodies)
 
-  move(edit @bodies, score)
+  playing = score.playing_at(tick)
+  for edit body in @bodies { start_cues(edit body, playing) }
+  move(edit @bodies, score, playing)
 }
 
 // `step` as a function of the world, which is how claims refer to it.
-pub fn World.stepped(self, score: Score) -> World {
+pub fn World.stepped(self, score: Score, tick: Tick) -> World {
   var next = self
-  next.step(score)
+  next.step(score, tick)
   next
 }
 
-fn move(edit bodies: [Body], score: Score) {
-  stage = score.stage
-  drives = bodies.map(body => {
-    Drive.new(score.materials[body.material], body.rest_area, Pose {}, stage.gravity, stage.spacing)
-  })
+// Carries out the cues that only act as they start.
+fn start_cues(edit body: Body, playing: [Playing]) {
+  for one in playing {
+    if one.elapsed > 0 or not body.obeys(one.cue) { continue }
+    if one.cue.action is :become(material) { body.material = material }
+  }
+}
 
+fn drive_for(body: Body, score: Score, playing: [Playing]) -> Drive {
+  center = polygon.mean(body.ring.positions)
+  var influence = Influence { acceleration: score.stage.gravity }
+  for one in playing {
+    if body.obeys(one.cue) { influence.add(one, center) }
+  }
+
+  material = score.materials[body.material]
+  pose = influence.pose.limited()
+  Drive.new(material, body.rest_area, pose, influence.acceleration, score.stage.spacing)
+}
+
+fn move(edit bodies: [Body], score: Score, playing: [Playing]) {
+  stage = score.stage
+  drives = bodies.map(body => drive_for(body, score, playing))
   near = neighbors.find(bodies, stage.width, stage.spacing, contacts.reach * stage.spacing)
   var watched = contacts.find(bodies, near)
   for _ in 0..steps_per_tick {

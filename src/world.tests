@@ -1,9 +1,11 @@
+import ./cues { Action, Cue, Pull, Squash }
+import ./material { Material }
 import ./polygon { Point }
 import ./shapes { box, clamp_shape, point, score_of }
 
 fn played(score: Score, ticks: Int) -> World {
   var world = World.new(score)
-  for _ in 0..ticks { world.step(score) }
+  for tick in 0..ticks { world.step(score, tick) }
   world
 }
 
@@ -57,8 +59,8 @@ test "bodies that meet at top speed bounce, and keep their momentum" {
   world.bodies[0].ring.motions.fill(point(2.9, 0.0))
   world.bodies[1].ring.motions.fill(point(-2.9, 0.0))
   middle = world.center(0) + world.center(1)
-  for _ in 0..20 {
-    world.step(score)
+  for tick in 0..20 {
+    world.step(score, tick)
     expect world.center(0).x < world.center(1).x
   }
 
@@ -72,8 +74,61 @@ test "a load doesn't push one arm of a body through the other" {
   score.stage.gravity = point(0.0, 1500.0)
   score.materials[0].stiffness = 0.0
   var world = World.new(score)
-  for _ in 0..120 {
-    world.step(score)
+  for tick in 0..120 {
+    world.step(score, tick)
     expect world.is_untangled()
   }
+}
+
+// Two squares with sides of 60, of which the first gets a cue from tick 60 to tick 180.
+fn cued(action: Action) -> Score {
+  var score = score_of([box(70.0, 120.0, 60.0, 60.0), box(300.0, 120.0, 60.0, 60.0)])
+  score.materials.push(Material { stiffness: 1.0 })
+  score.cues.push(Cue { beat: 0.5, beats: 1.0, outline: 0, action })
+  score
+}
+
+fn World.area(self, at: Int) -> F64 { polygon.signed_area(@bodies[at].ring.positions) }
+
+fn World.height(self, at: Int) -> F64 {
+  heights = @bodies[at].ring.positions.map(position => position.y).sorted()
+  heights[heights.size - 1] - heights[0]
+}
+
+test "a squash flattens just its own outline, on the beat, and keeps the area throughout" {
+  score = cued(:squash(Squash { axis: point(0.0, 5.0), factor: 0.5 }))
+  var world = World.new(score)
+  for tick in 0..360 {
+    if tick == 60 or tick == 359 { expect world.height(0).is_near(60.0, 0.5) }
+    if tick == 90 { expect world.height(0).is_near(30.0, 5.0) }
+    expect world.area(0).is_near(3600.0, 36.0) and world.height(1).is_near(60.0, 0.01)
+    world.step(score, tick)
+  }
+}
+
+test "an inflated body returns to its resting area" {
+  score = cued(:inflate(2.0))
+  expect played(score, 84).area(0).is_near(7200.0, 72.0)
+  expect played(score, 190).area(0).is_near(3600.0, 36.0)
+  expect played(score, 84).bodies[0].rest_area == 3600
+}
+
+test "a push and a pull accelerate a body for as long as they last" {
+  action = each(
+    Action.push(point(40.0, 0.0)),
+    :pull(Pull { toward: point(400.0, 150.0), acceleration: 40.0 }),
+    :pull(Pull { toward: point(0.0, 150.0), acceleration: -40.0 }),
+  )
+
+  expect (played(cued(action), 300).center(0) - point(160.0, 150.0)).length() < 0.2
+}
+
+test "a body changes material on its cue, and of two at once the later one wins" {
+  var score = cued(:become(1))
+  expect played(score, 60).bodies.map(body => body.material) == [0, 0]
+  expect played(score, 61).bodies.map(body => body.material) == [1, 0]
+
+  score.cues.insert(0, Cue { beat: 0.5, beats: 0.0, action: :become(1) })
+  score.cues[1].action = :become(0)
+  expect played(score, 61).bodies.map(body => body.material) == [0, 1]
 }

@@ -1,0 +1,66 @@
+// What the music does to the bodies.
+
+import ./polygon { Point, zero }
+import ./pose { Pose }
+
+pub data Squash {
+  // The direction to squash along. Only its direction matters.
+  axis: Point,
+  // What lengths along it are multiplied by, from 1/4 to 4. Over 1, it's a stretch.
+  factor: F64,
+}
+
+pub data Pull {
+  toward: Point,
+  // In units a second squared. A negative one blows bodies away.
+  acceleration: F64,
+}
+
+pub type Action =
+  // Flattens a body, and keeps its area. It peaks a fifth of the way through, and then eases off.
+  | squash(Squash)
+  // Multiplies a body's area by a factor from 1/4 to 4. It peaks and eases off as a squash does.
+  | inflate(F64)
+  // Accelerates a body, in units a second squared.
+  | push(Point)
+  // Accelerates a body toward a point on the stage.
+  | pull(Pull)
+  // Changes a body's material for good, as the cue starts.
+  | become(Int)
+
+pub data Cue {
+  beat: F64,
+  // How long it lasts. Every cue gets at least one tick.
+  beats: F64,
+  // It acts on each body that has a part of this outline, or on all of them if there's none.
+  outline: Int? = none,
+  action: Action,
+}
+
+// A cue that acts on this tick, which is number `elapsed` of its `ticks`, counting from 0.
+pub data Playing { cue: Cue, elapsed: Int, ticks: Int }
+
+// The fraction of a squash or an inflation that it spends rising.
+const attack = 0.2
+
+// How much of a squash or an inflation applies, from 0 to 1.
+fn Playing.level(self) -> F64 {
+  progress = (F64(@elapsed) + 0.5) / F64(@ticks)
+  linear = min(progress / attack, (1.0 - progress) / (1.0 - attack))
+  linear * linear * (3.0 - 2.0 * linear)
+}
+
+// The combined effect of cues on one body.
+pub data Influence { pose: Pose = Pose {}, acceleration: Point = zero }
+
+pub fn Influence.add(edit self, playing: Playing, center: Point) {
+  match playing.cue.action {
+    :squash(squash) => {
+      @pose += Pose.squashed(squash.axis.normalize_or_zero(), squash.factor) * playing.level()
+    }
+    :inflate(factor) => @pose += Pose.inflated(factor) * playing.level()
+    :push(acceleration) => @acceleration += acceleration
+    :pull(pull) => @acceleration += (pull.toward - center).normalize_or_zero() * pull.acceleration
+    :become(_) => {}
+  }
+}
