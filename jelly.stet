@@ -3,6 +3,7 @@
 import ./src/body { Id }
 import ./src/polygon { Point }
 import ./src/score { BadScore, Score, Tick }
+import ./src/touches { Impact }
 import ./src/world { World }
 
 // A body, as it's drawn.
@@ -84,12 +85,13 @@ export fn Show.seek(edit self, beat: F64) fails BadBeat {
   while @tick < target { _ = @step() }
 }
 
-// Two shows of one score have exactly the same outlines at a tick, however each of them got there,
-// and however often they save.
-pub proof fn seeking_equals_playing(a: Show, b: Show) {
+// Two shows of one score have exactly the same outlines and impacts at a tick, however each of them
+// got there, and however often they save.
+pub proof fn seeking_equals_playing(a: Show, b: Show, since: Int) {
   require identical(a.score, b.score), a.tick() == b.tick()
 
   claim identical(a.blobs(), b.blobs())
+  claim identical(a.impacts(since), b.impacts(since))
 }
 
 // How many ticks the show is from its start.
@@ -104,4 +106,10 @@ export fn Show.blobs(self) -> List<Blob> {
     points: body.ring.positions,
     sources: body.ring.sources,
   })
+}
+
+// The impacts after the tick `since`, oldest first, going back at most a second. To get each one
+// once, pass the tick of the previous frame.
+export fn Show.impacts(self, since: Int) -> List<Impact> {
+  @world.impacts.filter(impact => impact.tick > since)
 }

@@ -53,3 +53,15 @@ test "a beat outside the show is refused, and the show stays where it was" {
   expect show.seek(each(-0.1, 1.005, F64.nan(), F64.infinity())) fails :outside_show
   expect show.tick() == 60
 }
+
+test "a caller gets each impact once, at any frame rate" {
+  var show = Show.new(busy_score(), 50), seen = List<Impact>()
+  stride = each(1, 2, 7, 120)
+  while show.tick() < 120 {
+    previous = show.tick()
+    for _ in 0..stride { _ = show.step() }
+    seen.append(show.impacts(previous))
+  }
+
+  expect seen.size >= 2 and seen == show.impacts(0)
+}

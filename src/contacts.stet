@@ -4,6 +4,8 @@ import ./body { Body }
 import ./material { Material }
 import ./neighbors { Neighbor, edges_between }
 import ./polygon { Place, Point, after, before, outward }
+import ./ticks { step_seconds }
+import ./touches { Pair, Press, touch_distance }
 import ./walls { drag }
 
 // These are in spacings. Surfaces are held a skin apart, so that a hard push doesn't tangle them.
@@ -14,7 +16,14 @@ const max_push = 0.5
 pub const reach = 2.0
 
 // A point that may run into an edge during this tick. Bodies are given by their indexes.
-pub data Contact { body: Int, point: Int, other: Int, edge: Int }
+pub data Contact {
+  body: Int,
+  point: Int,
+  other: Int,
+  edge: Int,
+  // If they've touched, the most that they were closing by in a step.
+  closing: F64? = none,
+}
 
 // Where a point is in relation to a ring. The gap is negative if it's inside.
 pub data Approach { place: Place, normal: Point, gap: F64 }
@@ -105,10 +114,13 @@ pub fn resolve(edit bodies: [Body], edit contacts: [Contact], materials: [Materi
     contact.edge = place.edge
 
     Approach { normal, gap, .. } = approach(bodies[other].ring.positions, place, position)
+    if gap > touch_distance * spacing { continue }
+
+    motion = bodies[body].ring.motions[point] - place.between(bodies[other].ring.motions)
+    contact.closing = max(contact.closing else 0.0, -motion.dot(normal))
     if gap >= skin * spacing { continue }
 
     depth = min(skin * spacing - gap, max_push * spacing)
-    motion = bodies[body].ring.motions[point] - place.between(bodies[other].ring.motions)
     friction =
       min(materials[bodies[body].material].friction, materials[bodies[other].material].friction)
     push = normal * depth + drag(motion, normal, depth * friction)
@@ -121,4 +133,20 @@ pub fn resolve(edit bodies: [Body], edit contacts: [Contact], materials: [Materi
     bodies[other].ring.nudge(place.edge, share * (-mass * near))
     bodies[other].ring.nudge(after(place.edge, size), share * (-mass * far))
   }
+}
+
+// The places where two different bodies have touched.
+pub fn presses(bodies: [Body], contacts: [Contact]) -> List<Press> {
+  contacts.filter_map(contact => {
+    closing = try contact.closing
+    if contact.body == contact.other { return none }
+    body = bodies[contact.body]
+    other = bodies[contact.other]
+    Press {
+      pair: Pair.of_bodies(body.id, other.id),
+      position: body.ring.positions[contact.point],
+      speed: closing / step_seconds,
+      mass: 1.0 / (1.0 / F64(body.rest_area) + 1.0 / F64(other.rest_area)),
+    }
+  })
 }

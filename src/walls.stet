@@ -1,21 +1,43 @@
-// Keeps rings on the stage.
+// Keeps bodies on the stage.
 
+import ./body { Body }
 import ./polygon { Point, zero }
-import ./ring { Ring }
 import ./score { Stage }
+import ./ticks { step_seconds }
+import ./touches { Pair, Press, Wall, touch_distance }
 
-pub fn confine(edit ring: Ring, stage: Stage, friction: F64) {
+// Moves a body's points back inside the walls, and notes where they touch.
+pub fn confine(edit body: Body, stage: Stage, friction: F64, edit presses: List<Press>) {
   corner = Point { x: stage.width, y: stage.height }
-  for at in 0..ring.size() {
-    position = ring.positions[at]
-    if stage.has(position) { continue }
+  margin = touch_distance * stage.spacing
+  for at in 0..body.ring.size() {
+    position = body.ring.positions[at]
+    if margin < position.x < corner.x - margin and margin < position.y < corner.y - margin {
+      continue
+    }
 
-    push = position.max(zero).min(corner) - position
-    normal = push.normalize_or_zero()
-    ring.nudge(at, push + drag(ring.motions[at], normal, push.length() * friction))
+    motion = body.ring.motions[at]
+    inside = position.max(zero).min(corner)
+    for wall in Wall.all {
+      (gap, closing) = match wall {
+        :left => (position.x, -motion.x)
+        :right => (corner.x - position.x, motion.x)
+        :top => (position.y, -motion.y)
+        :bottom => (corner.y - position.y, motion.y)
+      }
+
+      if gap <= margin {
+        pair = Pair { body: body.id, against: :wall(wall) }
+        (speed, mass) = (closing / step_seconds, F64(body.rest_area))
+        presses.push(Press { pair, position: inside, speed, mass })
+      }
+    }
+
+    push = inside - position
+    body.ring.nudge(at, push + drag(motion, push.normalize_or_zero(), push.length() * friction))
 
     // Friction, or just rounding, may have left it outside.
-    ring.positions[at] = ring.positions[at].max(zero).min(corner)
+    body.ring.positions[at] = body.ring.positions[at].max(zero).min(corner)
   }
 }
 

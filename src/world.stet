@@ -7,10 +7,16 @@ import ./neighbors
 import ./polygon
 import ./ring { Drive }
 import ./score { Score, Tick }
-import ./ticks { steps_per_tick }
+import ./ticks { steps_per_tick, ticks_per_second }
+import ./touches { Impact, Press, Touches }
 import ./walls
 
-pub type World { pub readonly bodies: List<Body> }
+pub type World {
+  pub readonly bodies: List<Body>,
+  touches: Touches = Map(),
+  // Those of the last second, oldest first, so that a caller that skips ticks doesn't miss any.
+  pub readonly impacts: List<Impact> = [],
+}
 
 // The world at beat 0 of a score that has been checked.
 pub fn World.new(score: Score) -> World {
@@ -30,7 +36,12 @@ pub fn World.step(edit self, score: Score, tick: Tick) {
 
   playing = score.playing_at(tick)
   for edit body in @bodies { start_cues(edit body, playing) }
-  move(edit @bodies, score, playing)
+  pressing = touches.fastest(move(edit @bodies, score, playing))
+
+  now = tick + 1
+  @impacts.retain(impact => impact.tick > now - ticks_per_second)
+  @impacts.append(touches.impacts(@touches, pressing, now, score.stage.spacing))
+  @touches = touches.continued(@touches, pressing, now)
 }
 
 // `step` as a function of the world, which is how claims refer to it.
@@ -60,16 +71,19 @@ fn drive_for(body: Body, score: Score, playing: [Playing]) -> Drive {
   Drive.new(material, body.rest_area, pose, influence.acceleration, score.stage.spacing)
 }
 
-fn move(edit bodies: [Body], score: Score, playing: [Playing]) {
+// Moves the bodies for a tick, and returns where they touched.
+fn move(edit bodies: [Body], score: Score, playing: [Playing]) -> List<Press> {
   stage = score.stage
   drives = bodies.map(body => drive_for(body, score, playing))
   near = neighbors.find(bodies, stage.width, stage.spacing, contacts.reach * stage.spacing)
-  var watched = contacts.find(bodies, near)
+  var watched = contacts.find(bodies, near), presses = List<Press>()
   for _ in 0..steps_per_tick {
     for at, edit body in bodies { body.ring.step(drives[at]) }
     contacts.resolve(edit bodies, edit watched, score.materials, stage.spacing)
     for edit body in bodies {
-      walls.confine(edit body.ring, stage, score.materials[body.material].friction)
+      walls.confine(edit body, stage, score.materials[body.material].friction, edit presses)
     }
   }
+
+  presses + contacts.presses(bodies, watched)
 }

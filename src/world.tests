@@ -132,3 +132,23 @@ test "a body changes material on its cue, and of two at once the later one wins"
   score.cues[1].action = :become(0)
   expect played(score, 61).bodies.map(body => body.material) == [0, 1]
 }
+
+test "a landing's strength is the body's momentum, and resting isn't an impact" {
+  var score = score_of([box(100.0, 160.0, 60.0, 40.0)])
+  score.stage.gravity = point(0.0, 800.0)
+  expect played(score, 58).impacts.is_empty()
+
+  // It falls 100 units in half a second.
+  [landing] = played(score, 64).impacts else panic("there should be one impact")
+  expect landing.body == 0 and landing.against == :wall(:bottom) and 59 <= landing.tick <= 60
+  expect landing.strength.is_near(2400.0 * 400.0, 2400.0 * 10.0) and landing.position.y > 297.0
+  expect played(score, 600).impacts.is_empty()
+}
+
+test "two bodies that collide make one impact" {
+  var score = score_of([box(200.0, 100.0, 60.0, 60.0), box(50.0, 100.0, 60.0, 60.0)])
+  score.cues.push(Cue { beat: 0.0, beats: 0.25, outline: 1, action: :push(point(800.0, 0.0)) })
+  [hit] = played(score, 90).impacts else panic("there should be one impact")
+  expect hit.body == 0 and hit.against == :body(1) and hit.position.x.is_near(200.0, 5.0)
+  expect hit.strength.is_near(1800.0 * 200.0, 1800.0 * 5.0)
+}

@@ -1,0 +1,81 @@
+// What is touching what, since when, and how hard it hit.
+
+import ./body { Id }
+import ./polygon { Point }
+import ./score { Tick }
+
+// Surfaces touch when they're within this many spacings.
+pub const touch_distance = 0.4
+
+// In spacings a second. Anything slower is just jelly settling, and isn't an impact.
+const slowest_impact = 5.0
+
+pub type Wall = left | right | top | bottom
+pub type Surface = body(Id) | wall(Wall)
+
+// Of two bodies, the one with the lower id is `body`.
+pub data Pair { body: Id, against: Surface }
+
+pub fn Pair.of_bodies(a: Id, b: Id) -> Pair { Pair { body: min(a, b), against: :body(max(a, b)) } }
+
+// One place where a pair touched during a tick.
+pub data Press {
+  pair: Pair,
+  position: Point,
+  // How fast the surfaces were closing, in units a second.
+  speed: F64,
+  // The pair's reduced mass, which against a wall is the body's own.
+  mass: F64,
+}
+
+// The moment when a body ran into a wall, or into a body that it wasn't touching.
+pub data Impact {
+  // The first tick at which they touch.
+  tick: Int,
+  body: Id,
+  against: Surface,
+  position: Point,
+  // The momentum of the hit, which is a resting area times a speed in units a second.
+  strength: F64,
+}
+
+// Keeps the fastest press of each pair.
+pub fn fastest(presses: [Press]) -> Map<Pair, Press> {
+  var found = Map<Pair, Press>()
+  for press in presses {
+    edit held = found.get_or_insert(press.pair, press)
+    if press.speed > held.speed { held = press }
+  }
+
+  found
+}
+
+// For each pair that's touching, the tick since which it has done so without a break.
+pub type Touches = Map<Pair, Tick>
+
+pub fn continued(earlier: Touches, pressing: Map<Pair, Press>, now: Tick) -> Touches {
+  // A pair that parts for even one tick starts again.
+  claim every pair: Pair {
+    result.get(pair) == if pressing.has(pair) { some(earlier.get(pair) else now) } else { none }
+  }
+
+  var touches = Map<Pair, Tick>()
+  for pair, _ in pressing { touches[pair] = earlier.get(pair) else now }
+  touches
+}
+
+pub fn impacts(
+  earlier: Touches,
+  pressing: Map<Pair, Press>,
+  now: Tick,
+  spacing: F64,
+) -> List<Impact> {
+  var found = List<Impact>()
+  for pair, press in pressing {
+    if earlier.has(pair) or press.speed < slowest_impact * spacing { continue }
+    (Pair { body, against }, position) = (pair, press.position)
+    found.push(Impact { tick: now, body, against, position, strength: press.mass * press.speed })
+  }
+
+  found
+}
