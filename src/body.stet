@@ -1,7 +1,9 @@
 // One piece of jelly.
 
 import ./cues { Cue }
-import ./ring { Ring }
+import ./polygon
+import ./pose { Pose }
+import ./ring { Ring, Trace }
 import ./score { Outline }
 
 // Each body has its own id, which is never used again.
@@ -14,6 +16,7 @@ pub type Body {
   // An index into the score's materials.
   pub material: Int,
   pub ring: Ring,
+  pub pose: Pose = Pose {},
   // The outlines that its points came from, each listed once.
   outlines: List<Size>,
 }
@@ -23,6 +26,23 @@ pub fn Body.of_outline(outline: Outline, index: Size, spacing: F64) -> Body {
   (trace, rest_area) = (outline.trace(index, spacing), outline.area())
   ring = Ring.new(trace, trace.positions, rest_area)
   Body { id: index, rest_area, material: outline.material, ring, outlines: [index] }
+}
+
+// Makes a body of the same jelly that follows a trace, or none if that encloses nothing. It rests
+// in the shape that it's born with, a little rounded, and without what a cue is doing to it just
+// now.
+pub fn Body.remade(self, id: Id, trace: Trace, rest_area: Int, spacing: F64) -> Body? {
+  claim if result is some(made) { made.rest_area == rest_area }
+
+  if not polygon.signed_area(trace.positions) > 0.0 { return none }
+  even = trace.resampled(spacing)
+  unpose = (-@pose).stretch()
+  memory = polygon.smoothed(polygon.smoothed(even.positions)).map(point => unpose.apply(point))
+  if not polygon.signed_area(memory) >= 1.0 { return none }
+
+  outlines = Set.of(even.sources).keys()
+  ring = Ring.new(even, memory, rest_area)
+  Body { id, rest_area, material: @material, ring, pose: @pose, outlines }
 }
 
 pub fn Body.obeys(self, cue: Cue) -> Bool {

@@ -7,8 +7,13 @@ pub data Material {
   damping: F64 = 0.1,
   // How well it grips, from 0 (like ice) to 1.
   friction: F64 = 0.5,
+  // It splits where it's thinner than this, so keep it under a letter's stroke. At 0 it never does.
+  neck_width: F64 = 0.0,
 }
 
 pub fn Material.is_valid(self) -> Bool {
-  0.0 <= @stiffness <= 1.0 and 0.0 <= @damping <= 1.0 and 0.0 <= @friction <= 1.0
+  0.0 <= @stiffness <= 1.0
+    and 0.0 <= @damping <= 1.0
+    and 0.0 <= @friction <= 1.0
+    and 0.0 <= @neck_width < F64.infinity()
 }

@@ -61,6 +61,14 @@ pub fn winding(corners: [Point], point: Point) -> Int {
   turns
 }
 
+// Rounds off a polygon's corners a little.
+pub fn smoothed(corners: [Point]) -> List<Point> {
+  List.filled_by(corners.size, at => {
+    between = corners[before(at, corners.size)].mix(corners[after(at, corners.size)], 0.5)
+    corners[at].mix(between, 0.5)
+  })
+}
+
 // A place on a polygon: the edge from corner `edge` to the next, and the fraction of the way along.
 pub data Place { edge: Int, along: F64 }
 

@@ -61,6 +61,15 @@ pub fn Ring.new(take trace: Trace, memory: [Point], rest_area: Int) -> Ring {
 
 pub fn Ring.size(self) -> Size { @positions.size }
 
+// The trace of some of its points.
+pub fn Ring.trace(self, points: [Int]) -> Trace {
+  Trace {
+    positions: points.map(at => @positions[at]),
+    motions: points.map(at => @motions[at]),
+    sources: points.map(at => @sources[at]),
+  }
+}
+
 // Moves a point, and changes its speed to match.
 pub inline fn Ring.nudge(edit self, at: Int, by: Point) {
   @positions[at] += by

@@ -25,7 +25,7 @@ test "a number that's out of range is refused, wherever it is" {
 
   bad = each(F64.nan(), F64.infinity(), -1e300)
   var problem = BadScore.stage
-  match each(0..10) {
+  match each(0..11) {
     0 => score.stage.width = bad
     1 => score.stage.height = bad
     2 => score.stage.spacing = bad
@@ -35,6 +35,7 @@ test "a number that's out of range is refused, wherever it is" {
     6 => (score.materials[0].stiffness, problem) = (bad, :material(0))
     7 => (score.materials[0].damping, problem) = (bad, :material(0))
     8 => (score.materials[0].friction, problem) = (bad, :material(0))
+    9 => (score.materials[0].neck_width, problem) = (bad, :material(0))
     else => (score.outlines[1].corners[2].x, problem) = (bad, :off_stage(1))
   }
 

@@ -3,6 +3,7 @@
 import ./material { Material }
 import ./polygon { Point }
 import ./score { Outline, Score, Stage }
+import ./world { World }
 
 pub fn point(x: F64, y: F64) -> Point { Point { x, y } }
 
@@ -22,10 +23,24 @@ pub fn score_of(polygons: [List<Point>]) -> Score {
   }
 }
 
+pub fn played(score: Score, ticks: Int) -> World {
+  var world = World.new(score)
+  for tick in 0..ticks { world.step(score, tick) }
+  world
+}
+
 // A letter C with a thick back and long arms, which are `gap` apart.
 pub fn clamp_shape(left: F64, top: F64, gap: F64) -> List<Point> {
   (inner, bottom) = (24.0 + gap, 48.0 + gap)
   xs = [0.0, 120.0, 120.0, 30.0, 30.0, 120.0, 120.0, 0.0]
   ys = [0.0, 0.0, 24.0, 24.0, inner, inner, bottom, bottom]
   List.filled_by(8, at => point(left + xs[at], top + ys[at]))
+}
+
+// A square of side 60 and one of side 40, which are joined by a bar that's 20 long.
+pub fn dumbbell(thickness: F64) -> List<Point> {
+  (above, below) = (150.0 - thickness / 2.0, 150.0 + thickness / 2.0)
+  xs = [100.0, 160.0, 160.0, 180.0, 180.0, 220.0, 220.0, 180.0, 180.0, 160.0, 160.0, 100.0]
+  ys = [120.0, 120.0, above, above, 130.0, 130.0, 170.0, 170.0, below, below, 180.0, 180.0]
+  List.filled_by(12, at => point(xs[at], ys[at]))
 }

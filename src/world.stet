@@ -1,18 +1,20 @@
 // Everything that changes during a show, and the tick that changes it.
 
-import ./body { Body, total_area }
+import ./body { Body, Id, total_area }
 import ./contacts
 import ./cues { Influence, Playing }
-import ./neighbors
+import ./neighbors { Neighbor }
 import ./polygon
 import ./ring { Drive }
 import ./score { Score, Tick }
+import ./splitting { Neck }
 import ./ticks { steps_per_tick, ticks_per_second }
 import ./touches { Impact, Press, Touches }
 import ./walls
 
 pub type World {
   pub readonly bodies: List<Body>,
+  next_id: Id,
   touches: Touches = Map(),
   // Those of the last second, oldest first, so that a caller that skips ticks doesn't miss any.
   pub readonly impacts: List<Impact> = [],
@@ -27,7 +29,7 @@ pub fn World.new(score: Score) -> World {
     bodies.push(Body.of_outline(outline, index, score.stage.spacing))
   }
 
-  World { bodies }
+  World { next_id: bodies.size, bodies }
 }
 
 // Plays from `tick` to the next.
@@ -36,12 +38,15 @@ pub fn World.step(edit self, score: Score, tick: Tick) {
 
   playing = score.playing_at(tick)
   for edit body in @bodies { start_cues(edit body, playing) }
-  pressing = touches.fastest(move(edit @bodies, score, playing))
+  near = neighbors.find(@bodies, score.stage.width, score.stage.spacing, reach(score))
+  pressing = touches.fastest(move(edit @bodies, near, score, playing))
 
   now = tick + 1
   @impacts.retain(impact => impact.tick > now - ticks_per_second)
   @impacts.append(touches.impacts(@touches, pressing, now, score.stage.spacing))
   @touches = touches.continued(@touches, pressing, now)
+
+  for (index, neck) in find_necks(@bodies, near, score) { @split(index, neck, score) }
 }
 
 // `step` as a function of the world, which is how claims refer to it.
@@ -49,6 +54,37 @@ pub fn World.stepped(self, score: Score, tick: Tick) -> World {
   var next = self
   next.step(score, tick)
   next
+}
+
+// How far apart two points can be, and still make a contact or a neck.
+fn reach(score: Score) -> F64 {
+  var reach = contacts.reach * score.stage.spacing
+  for material in score.materials { reach = max(reach, material.neck_width) }
+  reach
+}
+
+// Gives the index of each body that has a neck.
+fn find_necks(bodies: [Body], near: [Neighbor], score: Score) -> List<(Int, Neck)> {
+  var necks = List<(Int, Neck)>()
+  for own in near.chunks_by(neighbor => neighbor.body) {
+    body = bodies[own[0].body]
+    max_width = score.materials[body.material].neck_width
+    if splitting.find_neck(body, own, max_width, score.stage.spacing) is some(neck) {
+      necks.push((own[0].body, neck))
+    }
+  }
+
+  necks
+}
+
+// The other bodies keep their indexes.
+fn World.split(edit self, index: Int, neck: Neck, score: Score) {
+  claim total_area(@bodies) == total_area(old @bodies)
+
+  (first, second) = splitting.split(@bodies[index], neck, @next_id, score.stage.spacing) else return
+  @bodies[index] = first
+  @bodies.push(second)
+  @next_id += 2
 }
 
 // Carries out the cues that only act as they start.
@@ -59,7 +95,8 @@ fn start_cues(edit body: Body, playing: [Playing]) {
   }
 }
 
-fn drive_for(body: Body, score: Score, playing: [Playing]) -> Drive {
+// Puts a body in the pose that the cues ask for, and works out what acts on it.
+fn direct(edit body: Body, score: Score, playing: [Playing]) -> Drive {
   center = polygon.mean(body.ring.positions)
   var influence = Influence { acceleration: score.stage.gravity }
   for one in playing {
@@ -67,15 +104,16 @@ fn drive_for(body: Body, score: Score, playing: [Playing]) -> Drive {
   }
 
   material = score.materials[body.material]
-  pose = influence.pose.limited()
-  Drive.new(material, body.rest_area, pose, influence.acceleration, score.stage.spacing)
+  body.pose = influence.pose.limited()
+  Drive.new(material, body.rest_area, body.pose, influence.acceleration, score.stage.spacing)
 }
 
 // Moves the bodies for a tick, and returns where they touched.
-fn move(edit bodies: [Body], score: Score, playing: [Playing]) -> List<Press> {
+fn move(edit bodies: [Body], near: [Neighbor], score: Score, playing: [Playing]) -> List<Press> {
   stage = score.stage
-  drives = bodies.map(body => drive_for(body, score, playing))
-  near = neighbors.find(bodies, stage.width, stage.spacing, contacts.reach * stage.spacing)
+  var drives = List<Drive>()
+  for edit body in bodies { drives.push(direct(edit body, score, playing)) }
+
   var watched = contacts.find(bodies, near), presses = List<Press>()
   for _ in 0..steps_per_tick {
     for at, edit body in bodies { body.ring.step(drives[at]) }

@@ -1,13 +1,7 @@
 import ./cues { Action, Cue, Pull, Squash }
 import ./material { Material }
 import ./polygon { Point }
-import ./shapes { box, clamp_shape, point, score_of }
-
-fn played(score: Score, ticks: Int) -> World {
-  var world = World.new(score)
-  for tick in 0..ticks { world.step(score, tick) }
-  world
-}
+import ./shapes { box, clamp_shape, played, point, score_of }
 
 fn World.center(self, at: Int) -> Point { polygon.mean(@bodies[at].ring.positions) }
 

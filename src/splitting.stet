@@ -1,0 +1,82 @@
+// Splits a body in two where it has a thin neck.
+
+import ./body { Body, Id }
+import ./neighbors { Neighbor }
+import ./polygon { Point, after, before, outward }
+import ./ticks { step_seconds }
+
+// The speed at which the pieces spring apart, in spacings a second.
+const recoil = 10.0
+
+// Two points of a ring that face each other across its inside.
+pub data Neck { first: Int, second: Int }
+
+// The points that lie strictly between two others, going clockwise.
+pub fn span(from: Int, to: Int, size: Int) -> List<Int> {
+  List.filled_by((to - from - 1).floor_mod(size), offset => (from + 1 + offset) % size)
+}
+
+// The areas on the two sides of a neck.
+pub fn Neck.areas(self, ring: [Point]) -> (F64, F64) {
+  (low, high) = (min(@first, @second), max(@first, @second))
+  inner = polygon.signed_area(ring[low..=high])
+  outer = polygon.signed_area(ring) - inner
+  if @first < @second { (inner, outer) } else { (outer, inner) }
+}
+
+fn Neck.width(self, ring: [Point]) -> F64 { (ring[@first] - ring[@second]).length() }
+
+fn has_behind(ring: [Point], at: Int, point: Point) -> Bool {
+  facing = outward(ring[after(at, ring.size)] - ring[before(at, ring.size)])
+  facing.dot(point - ring[at]) < 0.0
+}
+
+// The thinnest neck that's under `max_width`, among a body's neighbors on its own ring. A tapering
+// tip isn't a neck, so each side has to be a sizable piece.
+pub fn find_neck(body: Body, neighbors: [Neighbor], max_width: F64, spacing: F64) -> Neck? {
+  ring = body.ring.positions[..]
+  smallest_piece = max(2.0 * max_width * max_width, 6.0 * spacing * spacing)
+  var thinnest: Neck? = none, width = max_width
+  for neighbor in neighbors {
+    if neighbor.other != neighbor.body { continue }
+    neck = Neck { first: neighbor.point, second: neighbor.other_point }
+    (a, b) = (ring[neck.first], ring[neck.second])
+    if neck.width(ring) >= width { continue }
+    if not has_behind(ring, neck.first, b) or not has_behind(ring, neck.second, a) { continue }
+
+    // Two arms that have been forced through each other look like a neck, but wind around it twice.
+    (one, other) = neck.areas(ring)
+    if min(one, other) >= smallest_piece and polygon.winding(ring, a.mix(b, 0.5)) == 1 {
+      (thinnest, width) = (neck, neck.width(ring))
+    }
+  }
+
+  thinnest
+}
+
+// Cuts a body at a neck, and shares its resting area in proportion to the sizes of the pieces. They
+// get `id` and the one after. It returns none if a piece would be too small to hold together.
+pub fn split(body: Body, neck: Neck, id: Id, spacing: F64) -> (Body, Body)? {
+  claim if result is some((a, b)) { a.rest_area + b.rest_area == body.rest_area }
+  claim if result is some((a, b)) { a.rest_area >= 1 and b.rest_area >= 1 }
+
+  (one, other) = neck.areas(body.ring.positions)
+  first_share = one / (one + other)
+  first_area = try (F64(body.rest_area) * first_share).round().to_int()
+  if not 0 < first_area < body.rest_area { return none }
+
+  // Neither piece gets the neck's own points, so they start clear of each other.
+  size = body.ring.size()
+  var first = body.ring.trace(span(neck.first, neck.second, size))
+  var second = body.ring.trace(span(neck.second, neck.first, size))
+
+  across = body.ring.positions[neck.second] - body.ring.positions[neck.first]
+  kick = outward(across).normalize_or_zero() * (recoil * spacing * step_seconds)
+  for edit motion in first.motions { motion += kick * (1.0 - first_share) }
+  for edit motion in second.motions { motion -= kick * first_share }
+
+  (
+    try body.remade(id, first, first_area, spacing),
+    try body.remade(id + 1, second, body.rest_area - first_area, spacing),
+  )
+}

@@ -1,0 +1,39 @@
+import ./score { Score }
+import ./shapes { box, clamp_shape, dumbbell, played, point, score_of }
+
+fn brittle(corners: List<Point>, neck_width: F64) -> Score {
+  var score = score_of([corners])
+  score.materials[0].neck_width = neck_width
+  score
+}
+
+test "a body splits at a thin neck, and its pieces share its area and drift apart" {
+  score = brittle(dumbbell(each(7.0, 14.0)), each(16.0, 20.0))
+  pieces = played(score, 120).bodies.sorted_by(piece => piece.rest_area)
+  expect pieces.size == 2 and pieces.map(piece => piece.id).sorted() == [1, 2]
+  expect pieces[0].rest_area + pieces[1].rest_area == score.outlines[0].area()
+  expect 1550 <= pieces[0].rest_area <= 1950
+
+  for piece in pieces {
+    expect polygon.signed_area(piece.ring.positions).is_near(F64(piece.rest_area), 5.0)
+  }
+
+  expect polygon.mean(pieces[0].ring.positions).x > 220.0
+  expect polygon.mean(pieces[1].ring.positions).x < 125.0
+}
+
+test "a neck that's thick enough for its material holds" {
+  expect played(brittle(dumbbell(7.0), each(0.0, 6.5)), 10).bodies.size == 1
+}
+
+test "a slit, a corner and a sharp tip aren't necks" {
+  spike: List<Point> = [point(50.0, 100.0), point(200.0, 120.0), point(50.0, 140.0)]
+  corners = each(clamp_shape(50.0, 50.0, 3.0), box(50.0, 50.0, 60.0, 60.0), spike)
+  expect played(brittle(corners, 8.0), 10).bodies.size == 1
+}
+
+test "a thread breaks into drops, and then stops breaking" {
+  score = brittle(box(20.0, 100.0, 360.0, 7.0), 10.0)
+  drops = played(score, 60).bodies
+  expect 4 <= drops.size <= 12 and drops.sum(drop => drop.rest_area) == 2520
+}
