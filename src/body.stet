@@ -1,6 +1,7 @@
 // One piece of jelly.
 
 import ./cues { Cue }
+import ./pinching { Pinch }
 import ./polygon
 import ./pose { Pose }
 import ./ring { Ring, Trace }
@@ -17,6 +18,7 @@ pub type Body {
   pub material: Int,
   pub ring: Ring,
   pub pose: Pose = Pose {},
+  pub pinch: Pinch? = none,
   // The outlines that its points came from, each listed once.
   outlines: List<Size>,
 }

@@ -25,6 +25,9 @@ pub type Action =
   | push(Point)
   // Accelerates a body toward a point on the stage.
   | pull(Pull)
+  // Squeezes a body along a line through its middle, in this direction. By the end of the cue it's
+  // thin enough to split there, unless its material never splits.
+  | pinch(Point)
   // Changes a body's material for good, as the cue starts.
   | become(Int)
 
@@ -61,6 +64,6 @@ pub fn Influence.add(edit self, playing: Playing, center: Point) {
     :inflate(factor) => @pose += Pose.inflated(factor) * playing.level()
     :push(acceleration) => @acceleration += acceleration
     :pull(pull) => @acceleration += (pull.toward - center).normalize_or_zero() * pull.acceleration
-    :become(_) => {}
+    :pinch(_) | :become(_) => {}
   }
 }

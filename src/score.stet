@@ -156,6 +156,7 @@ fn Score.allows(self, cue: Cue) -> Bool {
     :inflate(factor) => is_factor(factor)
     :push(acceleration) => acceleration.length() <= max_acceleration
     :pull(pull) => @stage.has(pull.toward) and pull.acceleration.abs() <= max_acceleration
+    :pinch(axis) => axis.normalize() is not none
     :become(material) => 0 <= material < @materials.size
   }
 }

@@ -77,6 +77,7 @@ test "a cue that makes no sense is refused" {
     :push(point(nan, 0.0)),
     :pull(Pull { toward: point(nan, 0.0), acceleration: 1.0 }),
     :pull(Pull { toward: zero, acceleration: nan }),
+    :pinch(zero),
     :become(1),
   )
 

@@ -5,7 +5,7 @@ import ./neighbors { Neighbor }
 import ./polygon { Point, after, before, outward }
 import ./ticks { step_seconds }
 
-// The speed at which the pieces spring apart, in spacings a second.
+// The least speed at which the pieces spring apart, in spacings a second.
 const recoil = 10.0
 
 // Two points of a ring that face each other across its inside.
@@ -31,11 +31,21 @@ fn has_behind(ring: [Point], at: Int, point: Point) -> Bool {
   facing.dot(point - ring[at]) < 0.0
 }
 
-// The thinnest neck that's under `max_width`, among a body's neighbors on its own ring. A tapering
-// tip isn't a neck, so each side has to be a sizable piece.
+// Whether a neck is thin enough to split. A tapering tip isn't, so each side has to be sizable.
+fn Neck.can_split(self, ring: [Point], max_width: F64, spacing: F64) -> Bool {
+  if not @width(ring) < max_width { return false }
+  (one, other) = @areas(ring)
+  min(one, other) >= max(2.0 * max_width * max_width, 6.0 * spacing * spacing)
+}
+
+// Where a body should split. That's where it's being pinched, or else its thinnest neck that's
+// under `max_width`, among its neighbors on its own ring.
 pub fn find_neck(body: Body, neighbors: [Neighbor], max_width: F64, spacing: F64) -> Neck? {
   ring = body.ring.positions[..]
-  smallest_piece = max(2.0 * max_width * max_width, 6.0 * spacing * spacing)
+  if body.pinch is some(pinch) and pinch.grip.can_split(ring, max_width, spacing) {
+    return pinch.grip
+  }
+
   var thinnest: Neck? = none, width = max_width
   for neighbor in neighbors {
     if neighbor.other != neighbor.body { continue }
@@ -45,8 +55,7 @@ pub fn find_neck(body: Body, neighbors: [Neighbor], max_width: F64, spacing: F64
     if not has_behind(ring, neck.first, b) or not has_behind(ring, neck.second, a) { continue }
 
     // Two arms that have been forced through each other look like a neck, but wind around it twice.
-    (one, other) = neck.areas(ring)
-    if min(one, other) >= smallest_piece and polygon.winding(ring, a.mix(b, 0.5)) == 1 {
+    if neck.can_split(ring, max_width, spacing) and polygon.winding(ring, a.mix(b, 0.5)) == 1 {
       (thinnest, width) = (neck, neck.width(ring))
     }
   }
@@ -71,7 +80,9 @@ pub fn split(body: Body, neck: Neck, id: Id, spacing: F64) -> (Body, Body)? {
   var second = body.ring.trace(span(neck.second, neck.first, size))
 
   across = body.ring.positions[neck.second] - body.ring.positions[neck.first]
-  kick = outward(across).normalize_or_zero() * (recoil * spacing * step_seconds)
+  apart = outward(across).normalize_or_zero()
+  parting = (polygon.mean(first.motions) - polygon.mean(second.motions)).dot(apart)
+  kick = apart * max(recoil * spacing * step_seconds - parting, 0.0)
   for edit motion in first.motions { motion += kick * (1.0 - first_share) }
   for edit motion in second.motions { motion -= kick * first_share }
 

@@ -4,6 +4,7 @@ import ./body { Body, Id, total_area }
 import ./contacts
 import ./cues { Influence, Playing }
 import ./neighbors { Neighbor }
+import ./pinching { Pinch }
 import ./polygon
 import ./ring { Drive }
 import ./score { Score, Tick }
@@ -37,7 +38,7 @@ pub fn World.step(edit self, score: Score, tick: Tick) {
   claim total_area(@bodies) == total_area(old @bodies)
 
   playing = score.playing_at(tick)
-  for edit body in @bodies { start_cues(edit body, playing) }
+  for edit body in @bodies { start_cues(edit body, playing, score) }
   near = neighbors.find(@bodies, score.stage.width, score.stage.spacing, reach(score))
   pressing = touches.fastest(move(edit @bodies, near, score, playing))
 
@@ -65,13 +66,15 @@ fn reach(score: Score) -> F64 {
 
 // Gives the index of each body that has a neck.
 fn find_necks(bodies: [Body], near: [Neighbor], score: Score) -> List<(Int, Neck)> {
-  var necks = List<(Int, Neck)>()
-  for own in near.chunks_by(neighbor => neighbor.body) {
-    body = bodies[own[0].body]
+  var necks = List<(Int, Neck)>(), start = 0
+  for index, body in bodies {
+    end = near.partition_point(neighbor => neighbor.body <= index)
     max_width = score.materials[body.material].neck_width
-    if splitting.find_neck(body, own, max_width, score.stage.spacing) is some(neck) {
-      necks.push((own[0].body, neck))
+    if splitting.find_neck(body, near[start..end], max_width, score.stage.spacing) is some(neck) {
+      necks.push((index, neck))
     }
+
+    start = end
   }
 
   necks
@@ -88,10 +91,17 @@ fn World.split(edit self, index: Int, neck: Neck, score: Score) {
 }
 
 // Carries out the cues that only act as they start.
-fn start_cues(edit body: Body, playing: [Playing]) {
+fn start_cues(edit body: Body, playing: [Playing], score: Score) {
   for one in playing {
     if one.elapsed > 0 or not body.obeys(one.cue) { continue }
-    if one.cue.action is :become(material) { body.material = material }
+    match one.cue.action {
+      :become(material) => body.material = material
+      :pinch(axis) => {
+        (neck_width, spacing) = (score.materials[body.material].neck_width, score.stage.spacing)
+        body.pinch = Pinch.new(body.ring.positions, axis, one.ticks, neck_width, spacing)
+      }
+      :squash(_) | :inflate(_) | :push(_) | :pull(_) => {}
+    }
   }
 }
 
@@ -104,6 +114,7 @@ fn direct(edit body: Body, score: Score, playing: [Playing]) -> Drive {
   }
 
   material = score.materials[body.material]
+  body.pinch = body.pinch?.next()
   body.pose = influence.pose.limited()
   Drive.new(material, body.rest_area, body.pose, influence.acceleration, score.stage.spacing)
 }
@@ -116,7 +127,11 @@ fn move(edit bodies: [Body], near: [Neighbor], score: Score, playing: [Playing])
 
   var watched = contacts.find(bodies, near), presses = List<Press>()
   for _ in 0..steps_per_tick {
-    for at, edit body in bodies { body.ring.step(drives[at]) }
+    for at, edit body in bodies {
+      body.ring.step(drives[at])
+      if body.pinch is some(pinch) { pinch.squeeze(edit body.ring, stage.spacing) }
+    }
+
     contacts.resolve(edit bodies, edit watched, score.materials, stage.spacing)
     for edit body in bodies {
       walls.confine(edit body, stage, score.materials[body.material].friction, edit presses)

@@ -1,0 +1,74 @@
+// Squeezes a waist into a body, as a finger and thumb would. If that makes a neck, it then splits.
+
+import ./polygon { Point, after }
+import ./ring { Ring }
+import ./splitting { Neck }
+
+// The most that a waist narrows by in a tick, in spacings.
+const max_closing = 0.75
+
+pub type Pinch {
+  pub readonly grip: Neck,
+  // How wide the waist was at first, how wide it may be now, and how much it narrows each tick.
+  full_width: F64,
+  width: F64,
+  closing: F64,
+  ticks_left: Int,
+}
+
+// Grips a ring on the line through its middle along `axis`, to narrow it to just under `neck_width`
+// over some ticks. It returns none if the ring has collapsed so that the line misses it.
+pub fn Pinch.new(ring: [Point], axis: Point, ticks: Int, neck_width: F64, spacing: F64) -> Pinch? {
+  grip = try find_grip(ring, axis.normalize_or_zero())
+  width = (ring[grip.first] - ring[grip.second]).length()
+  distance = max(width - if neck_width > 0.0 { 0.9 * neck_width } else { spacing }, 0.0)
+  ticks_left = max(ticks, Int(distance / (max_closing * spacing)) + 1)
+  Pinch { grip, full_width: width, width, closing: distance / F64(ticks_left), ticks_left }
+}
+
+// The line may cross several strokes. This picks the one that divides the area most evenly.
+fn find_grip(ring: [Point], axis: Point) -> Neck? {
+  center = polygon.mean(ring)
+  var crossings = List<(F64, Int)>()
+  for at, from in ring {
+    next = after(at, ring.size)
+    (side, next_side) = (axis.cross(from - center), axis.cross(ring[next] - center))
+    if (side < 0.0) == (next_side < 0.0) { continue }
+    along = side / (side - next_side)
+    crossings.push((axis.dot(from.mix(ring[next], along)), if along < 0.5 { at } else { next }))
+  }
+
+  crossings.sort_by(crossing => crossing.0)
+  strokes = List.filled_by(crossings.size / 2, at => {
+    Neck { first: crossings[2 * at].1, second: crossings[2 * at + 1].1 }
+  })
+
+  strokes.max_by(stroke => {
+    (one, other) = stroke.areas(ring)
+    min(one, other)
+  })
+}
+
+// The pinch as it is on the next tick, or none if it lets go.
+pub fn Pinch.next(self) -> Pinch? {
+  if @ticks_left == 0 { return none }
+  Pinch { ..self, width: @width - @closing, ticks_left: @ticks_left - 1 }
+}
+
+// Draws facing points together for one step. They may be wider apart the further they are from the
+// grip, which gives the waist its curve.
+pub fn Pinch.squeeze(self, edit ring: Ring, spacing: F64) {
+  size = ring.size()
+  finger = min(Int(0.7 * @full_width / spacing) + 2, size / 4)
+  for offset in -finger..=finger {
+    (a, b) = ((@grip.first + offset).floor_mod(size), (@grip.second - offset).floor_mod(size))
+    slope = F64(offset) / F64(finger)
+    allowed = @width + 2.0 * @full_width * slope * slope
+    across = ring.positions[b] - ring.positions[a]
+    if across.length() <= allowed { continue }
+
+    pull = across.normalize_or_zero() * ((across.length() - allowed) / 2.0)
+    ring.nudge(a, pull)
+    ring.nudge(b, -pull)
+  }
+}
