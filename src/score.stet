@@ -122,7 +122,10 @@ pub fn Outline.trace(self, source: Size, spacing: F64) -> Trace {
 pub fn Score.check(self) fails BadScore {
   if not @stage.is_valid() { fail :stage }
   if not 0.0 < @beats_per_minute < F64.infinity() or @tick_at(@beats) is none { fail :timing }
-  if @materials.find_where(each_one => not each_one.is_valid()) is some(at) { fail :material(at) }
+  if @materials.find_where(material => not material.is_valid(@materials.size)) is some(at) {
+    fail :material(at)
+  }
+
   if @cues.find_where(cue => not @allows(cue)) is some(at) { fail :cue(at) }
 
   for at, outline in @outlines {

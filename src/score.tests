@@ -91,3 +91,8 @@ test "a cue that makes no sense is refused" {
 
   expect Score { ..two_boxes(), cues: [good, bad] }.check() fails :cue(1)
 }
+
+test "a material can only fuse with ones that exist, after a time that isn't negative" {
+  material = each(Material { fuses_with: [0, each(-1, 1)] }, Material { fuse_ticks: -1 })
+  expect Score { ..two_boxes(), materials: [material] }.check() fails :material(0)
+}

@@ -13,7 +13,7 @@ pub data Neck { first: Int, second: Int }
 
 // The points that lie strictly between two others, going clockwise.
 pub fn span(from: Int, to: Int, size: Int) -> List<Int> {
-  List.filled_by((to - from - 1).floor_mod(size), offset => (from + 1 + offset) % size)
+  List.filled_by((to - from - 1).floor_mod(size), offset => (from + 1 + offset).floor_mod(size))
 }
 
 // The areas on the two sides of a neck.

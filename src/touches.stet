@@ -18,6 +18,11 @@ pub data Pair { body: Id, against: Surface }
 
 pub fn Pair.of_bodies(a: Id, b: Id) -> Pair { Pair { body: min(a, b), against: :body(max(a, b)) } }
 
+// The id of the pair's younger body.
+pub fn Pair.youngest(self) -> Id {
+  if @against is :body(other) { other } else { @body }
+}
+
 // One place where a pair touched during a tick.
 pub data Press {
   pair: Pair,
@@ -37,6 +42,13 @@ pub data Impact {
   position: Point,
   // The momentum of the hit, which is a resting area times a speed in units a second.
   strength: F64,
+}
+
+// The impact that a pair's first press makes, if it's fast enough to be one.
+pub fn Press.impact(self, tick: Tick, spacing: F64) -> Impact? {
+  if @speed < slowest_impact * spacing { return none }
+  Pair { body, against } = @pair
+  Impact { tick, body, against, position: @position, strength: @mass * @speed }
 }
 
 // Keeps the fastest press of each pair.
@@ -62,20 +74,4 @@ pub fn continued(earlier: Touches, pressing: Map<Pair, Press>, now: Tick) -> Tou
   var touches = Map<Pair, Tick>()
   for pair, _ in pressing { touches[pair] = earlier.get(pair) else now }
   touches
-}
-
-pub fn impacts(
-  earlier: Touches,
-  pressing: Map<Pair, Press>,
-  now: Tick,
-  spacing: F64,
-) -> List<Impact> {
-  var found = List<Impact>()
-  for pair, press in pressing {
-    if earlier.has(pair) or press.speed < slowest_impact * spacing { continue }
-    (Pair { body, against }, position) = (pair, press.position)
-    found.push(Impact { tick: now, body, against, position, strength: press.mass * press.speed })
-  }
-
-  found
 }

@@ -3,19 +3,22 @@
 import ./body { Body, Id, total_area }
 import ./contacts
 import ./cues { Influence, Playing }
+import ./fusing
 import ./neighbors { Neighbor }
 import ./pinching { Pinch }
-import ./polygon
+import ./polygon { Point }
 import ./ring { Drive }
 import ./score { Score, Tick }
 import ./splitting { Neck }
 import ./ticks { steps_per_tick, ticks_per_second }
-import ./touches { Impact, Press, Touches }
+import ./touches { Impact, Pair, Press, Touches }
 import ./walls
 
 pub type World {
   pub readonly bodies: List<Body>,
   next_id: Id,
+  // Bodies from this id on were made in the last tick.
+  first_newborn: Id,
   touches: Touches = Map(),
   // Those of the last second, oldest first, so that a caller that skips ticks doesn't miss any.
   pub readonly impacts: List<Impact> = [],
@@ -30,7 +33,7 @@ pub fn World.new(score: Score) -> World {
     bodies.push(Body.of_outline(outline, index, score.stage.spacing))
   }
 
-  World { next_id: bodies.size, bodies }
+  World { next_id: bodies.size, first_newborn: bodies.size, bodies }
 }
 
 // Plays from `tick` to the next.
@@ -44,10 +47,18 @@ pub fn World.step(edit self, score: Score, tick: Tick) {
 
   now = tick + 1
   @impacts.retain(impact => impact.tick > now - ticks_per_second)
-  @impacts.append(touches.impacts(@touches, pressing, now, score.stage.spacing))
-  @touches = touches.continued(@touches, pressing, now)
+  for pair, press in pressing {
+    // What a new body touches is new to it, but its parents were already leaning on that.
+    if @touches.has(pair) or pair.youngest() >= @first_newborn { continue }
+    if press.impact(now, score.stage.spacing) is some(impact) { @impacts.push(impact) }
+  }
 
+  @touches = touches.continued(@touches, pressing, now)
+  @first_newborn = @next_id
   for (index, neck) in find_necks(@bodies, near, score) { @split(index, neck, score) }
+  for pair, press in pressing {
+    if @find_fusion(pair, score, now) is some((a, b)) { @fuse(a, b, press.position, score) }
+  }
 }
 
 // `step` as a function of the world, which is how claims refer to it.
@@ -88,6 +99,32 @@ fn World.split(edit self, index: Int, neck: Neck, score: Score) {
   @bodies[index] = first
   @bodies.push(second)
   @next_id += 2
+}
+
+// The indexes of a pair's bodies, if they're ready to fuse. One may have just split or fused.
+fn World.find_fusion(self, pair: Pair, score: Score, now: Tick) -> (Size, Size)? {
+  :body(other) = pair.against else return none
+  a = try @bodies.find_where(body => body.id == pair.body)
+  b = try @bodies.find_where(body => body.id == other)
+  ticks = now - try @touches.get(pair)
+
+  // A pinch grips points of one ring, so it has to finish first.
+  if @bodies[a].pinch is not none or @bodies[b].pinch is not none { return none }
+  if not fusing.may_fuse(score.materials, @bodies[a].material, @bodies[b].material, ticks) {
+    return none
+  }
+
+  (a, b)
+}
+
+fn World.fuse(edit self, a: Size, b: Size, site: Point, score: Score) {
+  claim total_area(@bodies) == total_area(old @bodies)
+
+  fused = fusing.fuse(@bodies[a], @bodies[b], site, @next_id, score.materials, score.stage.spacing)
+    else return
+  @bodies[a] = fused
+  @bodies.remove(b)
+  @next_id += 1
 }
 
 // Carries out the cues that only act as they start.

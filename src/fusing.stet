@@ -1,0 +1,89 @@
+// Joins two bodies that have been pressed together.
+
+import ./body { Body, Id }
+import ./material { Material }
+import ./polygon { Point }
+import ./ring { Trace }
+import ./splitting { span }
+
+// Two surfaces are one seam for as far as they're within this many spacings of each other.
+const seam_gap = 1.5
+
+// Whether bodies of two materials may fuse, when they've been touching for some ticks.
+pub fn may_fuse(materials: [Material], a: Int, b: Int, ticks: Int) -> Bool {
+  materials[a].fuses_with.has(b)
+    and materials[b].fuses_with.has(a)
+    and ticks >= max(materials[a].fuse_ticks, materials[b].fuse_ticks)
+}
+
+// A point on each ring, at one end of their seam. The indexes may run past either end of the ring.
+data End { a: Int, b: Int }
+
+fn point_at(ring: [Point], at: Int) -> Point { ring[at.floor_mod(ring.size)] }
+
+fn End.gap(self, a: [Point], b: [Point]) -> F64 { (point_at(a, @a) - point_at(b, @b)).length() }
+
+fn nearest_point(ring: [Point], to: Point) -> Int {
+  ring.find_min_by(point => (point - to).length_squared()) else panic("a ring has points")
+}
+
+// A seam takes at most 3/8 of a ring in each direction, so some of each ring is always left.
+fn End.is_in_reach(self, start: End, a: [Point], b: [Point]) -> Bool {
+  (@a - start.a).abs() <= a.size * 3 / 8 and (@b - start.b).abs() <= b.size * 3 / 8
+}
+
+// Follows a seam like a zipper. Both rings are clockwise, so they run opposite ways along it.
+fn seam_end(a: [Point], b: [Point], start: End, direction: Int, max_gap: F64) -> End {
+  var end = End { a: start.a + direction, b: start.b - direction }
+  loop {
+    on_a = End { ..end, a: end.a + direction }
+    on_b = End { ..end, b: end.b - direction }
+    next = if on_a.gap(a, b) <= on_b.gap(a, b) { on_a } else { on_b }
+    if next.gap(a, b) > max_gap or not next.is_in_reach(start, a, b) { return end }
+    end = next
+  }
+}
+
+// The outline around two bodies, without their seam at `site`.
+fn joined_trace(first: Body, second: Body, site: Point, min_width: F64, spacing: F64) -> Trace {
+  (a, b) = (first.ring.positions[..], second.ring.positions[..])
+  start = End { a: nearest_point(a, site), b: nearest_point(b, site) }
+  var ahead = seam_end(a, b, start, 1, seam_gap * spacing)
+  var behind = seam_end(a, b, start, -1, seam_gap * spacing)
+
+  // A joint that was a neck would split again at once, so it's widened where there's room.
+  loop {
+    width = min(
+      (point_at(a, ahead.a) - point_at(a, behind.a)).length(),
+      (point_at(b, ahead.b) - point_at(b, behind.b)).length(),
+    )
+
+    wider = (End { a: ahead.a + 1, b: ahead.b - 1 }, End { a: behind.a - 1, b: behind.b + 1 })
+    has_room = wider.0.is_in_reach(start, a, b) and wider.1.is_in_reach(start, a, b)
+    if width >= min_width or not has_room { break }
+    (ahead, behind) = wider
+  }
+
+  one = first.ring.trace(span(ahead.a - 1, behind.a + 1, a.size))
+  other = second.ring.trace(span(behind.b - 1, ahead.b + 1, b.size))
+  Trace {
+    positions: one.positions + other.positions,
+    motions: one.motions + other.motions,
+    sources: one.sources + other.sources,
+  }
+}
+
+// Makes one body of two that touch at `site`. It has the material of the larger, or in a tie of the
+// first. It returns none if they're so crushed that together they enclose nothing.
+pub fn fuse(a: Body, b: Body, site: Point, id: Id, materials: [Material], spacing: F64) -> Body? {
+  claim if result is some(fused) { fused.rest_area == a.rest_area + b.rest_area }
+
+  larger = if a.rest_area >= b.rest_area { a } else { b }
+  min_width = 1.5 * materials[larger.material].neck_width + 2.0 * spacing
+  larger.remade(
+    id,
+    joined_trace(a, b, site, min_width, spacing),
+    a.rest_area + b.rest_area,
+    spacing,
+  )
+}
