@@ -30,6 +30,16 @@ pub fn Pose.limited(self) -> Pose {
   }
 }
 
+// The pose that's as close to `goal` as can be reached by changing the logarithm of any length by
+// about `limit`.
+pub fn Pose.toward(self, goal: Pose, limit: F64) -> Pose {
+  (squash, swell) = (goal.squash - @squash, goal.swell - @swell)
+  Pose {
+    squash: @squash + squash * (limit / max(squash.length(), limit)),
+    swell: @swell + swell.clamp(-2.0 * limit, 2.0 * limit),
+  }
+}
+
 // A linear map, given by where it takes the two axes.
 pub data Stretch { x: Point, y: Point }
 

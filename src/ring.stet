@@ -22,6 +22,14 @@ const dent_recovery = 0.08
 const kink_recovery = 0.4
 const area_recovery = 0.5
 
+// This much of a change of pose is made directly. Left to shape memory, it would come late and then
+// overshoot. The rest makes the body wobble.
+const direct_share = 0.85
+
+// The most that inflating pushes a point in a step, in spacings. A body that's hemmed in stays
+// small, and doesn't burst through its neighbors.
+const max_swelling_push = 0.02
+
 // The three lists have an item for each point, in clockwise order.
 pub data Trace {
   positions: List<Point> = [],
@@ -82,27 +90,31 @@ pub type Drive {
   max_motion: F64,
   damping: F64,
   shape_recovery: F64,
+  flow: Stretch,
   stretch: Stretch,
-  area: F64,
+  rest_area: F64,
+  max_swelling_push: F64,
 }
 
 pub fn Drive.new(
   material: Material,
   rest_area: Int,
+  last_pose: Pose,
   pose: Pose,
   acceleration: Point,
   spacing: F64,
 ) -> Drive {
   wobble = slowest_wobble + (fastest_wobble - slowest_wobble) * material.stiffness
   radians = tau * wobble * step_seconds
-  stretch = pose.stretch()
   Drive {
     pull: acceleration * (step_seconds * step_seconds),
     max_motion: max_spacings_per_tick * spacing / F64(steps_per_tick),
     damping: material.damping * radians,
     shape_recovery: radians * radians,
-    stretch,
-    area: F64(rest_area) * stretch.area_factor(),
+    flow: ((pose - last_pose) * (direct_share / F64(steps_per_tick))).stretch(),
+    stretch: pose.stretch(),
+    rest_area: F64(rest_area),
+    max_swelling_push: max_swelling_push * spacing,
   }
 }
 
@@ -123,15 +135,16 @@ fn Ring.coast(edit self, drive: Drive) {
 
   spin = if inertia > 0.0 { momentum / inertia } else { 0.0 }
   for at in 0..@size() {
-    rigid = drift + (@positions[at] - center).perpendicular() * spin
-    var motion = @motions[at] + (rigid - @motions[at]) * drive.damping + drive.pull
-    if motion.length_squared() > drive.max_motion * drive.max_motion {
-      motion *= drive.max_motion / motion.length()
-    }
-
-    @motions[at] = motion
-    @positions[at] += motion
+    offset = @positions[at] - center
+    rigid = drift + offset.perpendicular() * spin
+    motion = @motions[at] + (rigid - @motions[at]) * drive.damping + drive.pull
+    @motions[at] = shortened(motion, drive.max_motion)
+    @positions[at] += shortened(@motions[at] + drive.flow.apply(offset) - offset, drive.max_motion)
   }
+}
+
+inline fn shortened(motion: Point, limit: F64) -> Point {
+  if motion.length_squared() > limit * limit { motion * (limit / motion.length()) } else { motion }
 }
 
 // A dent is how far a point is from where the shape's modes would put it.
@@ -161,11 +174,11 @@ fn Ring.keep_area(edit self, drive: Drive) {
   }
 
   if reach == 0.0 { return }
-  pressure = 2.0 * area_recovery * (drive.area - polygon.signed_area(@positions)) / reach
-
-  // A body that's crushed far below its size would otherwise burst through its neighbors.
-  limit = drive.max_motion / (reach / F64(@size())).sqrt()
-  push = pressure.clamp(-limit, limit)
+  area = polygon.signed_area(@positions)
+  (per_area, span) = (2.0 * area_recovery / reach, (reach / F64(@size())).sqrt())
+  wanted = (drive.rest_area * drive.stretch.area_factor() - area) * per_area
+  most = max((drive.rest_area - area) * per_area, drive.max_swelling_push / span)
+  push = min(wanted, most).clamp(-drive.max_motion / span, drive.max_motion / span)
 
   first = @positions[0]
   for at in 0..@size() {

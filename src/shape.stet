@@ -87,21 +87,26 @@ pub inline fn Shape.point(self, modes: Modes, at: Int) -> Point {
 // Moves modes a `fraction` of the way to the resting shape, turned to match them and then
 // stretched.
 pub fn Shape.relax(self, modes: Modes, stretch: Stretch, fraction: F64) -> Modes {
+  // This is the turn at which the pull has no torque. With any other, a squash would spin the body.
   var turn = zero
   for mode in 1..=2 {
-    pulled = stretch.apply(modes[mode])
-    turn += Point { x: @at_rest[mode].dot(pulled), y: @at_rest[mode].cross(pulled) }
+    turn.x += modes[mode].cross(stretch.apply(@at_rest[mode].perpendicular()))
+    turn.y -= modes[mode].cross(stretch.apply(@at_rest[mode]))
   }
 
   turn = turn.normalize() else Point { x: 1.0, y: 0.0 }
-  var errors = [zero; mode_count], strain = 0.0
+  var errors = [zero; mode_count], posed_strain = 0.0, plain_strain = 0.0
   for mode in 1..mode_count {
-    goal = stretch.apply(@at_rest[mode].rotate(turn))
-    errors[mode] = goal - modes[mode]
-    strain += errors[mode].length_squared() * @steepness[mode]
+    plain = @at_rest[mode].rotate(turn)
+    errors[mode] = stretch.apply(plain) - modes[mode]
+    posed_strain += errors[mode].length_squared() * @steepness[mode]
+    plain_strain += (plain - modes[mode]).length_squared() * @steepness[mode]
   }
 
-  // Like rubber, it stiffens the further it's bent, so that a heavy pile can't fold it over.
+  // Like rubber, it stiffens the further it's bent, so that a heavy pile can't fold it over. It
+  // doesn't for a pose that it has no room to take, or it would force its way through its
+  // neighbors.
+  strain = min(posed_strain, plain_strain)
   stiffened = min(fraction * (1.0 + 10.0 * strain) + strain * strain * strain, 1.0)
   var relaxed = modes
   for mode in 1..mode_count { relaxed[mode] += errors[mode] * stiffened }

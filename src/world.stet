@@ -14,6 +14,9 @@ import ./ticks { steps_per_tick, ticks_per_second }
 import ./touches { Impact, Pair, Press, Touches }
 import ./walls
 
+// A body takes a sixth of a second to halve its height. Any faster, and it shatters its neighbors.
+const max_pose_change = 4.0 / F64(ticks_per_second)
+
 pub type World {
   pub readonly bodies: List<Body>,
   next_id: Id,
@@ -152,8 +155,11 @@ fn direct(edit body: Body, score: Score, playing: [Playing]) -> Drive {
 
   material = score.materials[body.material]
   body.pinch = body.pinch?.next()
-  body.pose = influence.pose.limited()
-  Drive.new(material, body.rest_area, body.pose, influence.acceleration, score.stage.spacing)
+  last_pose = body.pose
+  body.pose = last_pose.toward(influence.pose.limited(), max_pose_change)
+  Drive.new(
+    material, body.rest_area, last_pose, body.pose, influence.acceleration, score.stage.spacing,
+  )
 }
 
 // Moves the bodies for a tick, and returns where they touched.

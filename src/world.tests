@@ -146,3 +146,42 @@ test "two bodies that collide make one impact" {
   expect hit.body == 0 and hit.against == :body(1) and hit.position.x.is_near(200.0, 5.0)
   expect hit.strength.is_near(1800.0 * 200.0, 1800.0 * 5.0)
 }
+
+test "a sudden squash doesn't overshoot" {
+  var score = cued(:squash(Squash { axis: point(0.0, 1.0), factor: 0.5 }))
+  score.cues[0].beats = each(0.0, 0.1, 0.3, 0.5)
+  score.materials[0].stiffness = each(0.0, 0.5)
+  var world = World.new(score)
+  for tick in 0..180 {
+    world.step(score, tick)
+    expect world.height(0) > 27.0
+  }
+}
+
+test "bodies with no room to inflate don't burst into each other" {
+  var score = score_of([box(1.0, 1.0, 60.0, 60.0), box(64.0, 1.0, 60.0, 60.0)])
+  (score.stage.width, score.stage.height) = (126.0, 64.0)
+  score.cues.push(Cue { beat: 0.0, beats: 1.0, action: :inflate(4.0) })
+  var world = World.new(score)
+  for tick in 0..140 {
+    world.step(score, tick)
+    expect world.center(0).x.is_near(31.0, 5.0) and world.center(1).x.is_near(95.0, 5.0)
+  }
+
+  expect world.is_untangled()
+}
+
+test "a squash doesn't spin a tall letter that leans a little" {
+  leaning =
+    box(-15.0, -60.0, 30.0, 120.0).map(p => p.rotate(point(0.995, 0.1)) + point(200.0, 150.0))
+  var score = score_of([leaning])
+  score.cues.push(Cue {
+    beat: 0.0,
+    beats: 0.5,
+    action: :squash(Squash { axis: point(0.0, 1.0), factor: 0.7 }),
+  })
+
+  (start, end) =
+    (played(score, 0).bodies[0].ring.positions[0], played(score, 120).bodies[0].ring.positions[0])
+  expect (end - start).length() < 6.0
+}

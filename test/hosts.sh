@@ -10,3 +10,8 @@ compile() {
 
 compile tests
 dist/tests
+
+# The demo's last frame is the same whether it plays up to it or seeks.
+compile demo
+dist/demo 32 > dist/sought.ppm
+dist/demo | tail -c "$(wc -c < dist/sought.ppm)" | cmp - dist/sought.ppm
