@@ -4,8 +4,11 @@ import ./cues { Cue }
 import ./pinching { Pinch }
 import ./polygon
 import ./pose { Pose }
-import ./ring { Ring, Trace }
+import ./ring { Ring }
+import ./trace { Trace }
 import ./score { Outline }
+
+const rounding_passes = 4
 
 // Each body has its own id, which is never used again.
 pub type Id = Int
@@ -30,16 +33,16 @@ pub fn Body.of_outline(outline: Outline, index: Size, spacing: F64) -> Body {
   Body { id: index, rest_area, material: outline.material, ring, outlines: [index] }
 }
 
-// Makes a body of the same jelly that follows a trace, or none if that encloses nothing. It rests
-// in the shape that it's born with, a little rounded, and without what a cue is doing to it just
-// now.
+// Makes a body of the same jelly that follows a trace, or none if that's tangled or crushed. It
+// rests in the shape that it's born with, a little rounded, and without what a cue is doing to it
+// just now.
 pub fn Body.remade(self, id: Id, trace: Trace, rest_area: Int, spacing: F64) -> Body? {
   claim if result is some(made) { made.rest_area == rest_area }
 
-  if not polygon.signed_area(trace.positions) > 0.0 { return none }
-  even = trace.resampled(spacing)
+  even = try trace.tidied(spacing)
   unpose = (-@pose).stretch()
-  memory = polygon.smoothed(polygon.smoothed(even.positions)).map(point => unpose.apply(point))
+  var memory = even.positions.map(point => unpose.apply(point))
+  for _ in 0..rounding_passes { memory = polygon.smoothed(memory) }
   if not polygon.signed_area(memory) >= 1.0 { return none }
 
   outlines = Set.of(even.sources).keys()

@@ -3,7 +3,7 @@
 import ./body { Body, Id }
 import ./material { Material }
 import ./polygon { Point }
-import ./ring { Trace }
+import ./trace { Trace }
 import ./splitting { span }
 
 // Two surfaces are one seam for as far as they're within this many spacings of each other.
@@ -74,7 +74,7 @@ fn joined_trace(first: Body, second: Body, site: Point, min_width: F64, spacing:
 }
 
 // Makes one body of two that touch at `site`. It has the material of the larger, or in a tie of the
-// first. It returns none if they're so crushed that together they enclose nothing.
+// first. It returns none if they're too tangled or crushed for one ring to go around them.
 pub fn fuse(a: Body, b: Body, site: Point, id: Id, materials: [Material], spacing: F64) -> Body? {
   claim if result is some(fused) { fused.rest_area == a.rest_area + b.rest_area }
 

@@ -27,8 +27,8 @@ test "bodies fuse as soon as they've touched for the longer of their times" {
   expect polygon.find_overlap([fused.ring.positions]) is none
   expect fused.ring.sources.has(0) and fused.ring.sources.has(1)
 
-  // The seam is gone, and the outline is about that of the two boxes together.
-  expect polygon.perimeter(fused.ring.positions).is_near(400.0, 30.0)
+  // The seam is gone, which leaves 408 around the two boxes, less about 5 for each rounded corner.
+  expect polygon.perimeter(fused.ring.positions).is_near(368.0, 15.0)
 }
 
 test "both materials have to allow it" {

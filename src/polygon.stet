@@ -115,9 +115,8 @@ fn Edge.meets(self, other: Edge) -> Bool {
     and other.divides(self)
 }
 
-// Finds two polygons that touch or overlap, the earlier one first. They're the same one if a
-// polygon touches itself. No polygon may have the same corner twice in a row.
-pub fn find_overlap(polygons: [List<Point>]) -> (Size, Size)? {
+// Finds two edges that meet, other than those that share a corner.
+fn find_meeting(polygons: [List<Point>]) -> (Edge, Edge)? {
   var edges = List<Edge>()
   for polygon, corners in polygons {
     for index, from in corners {
@@ -133,10 +132,24 @@ pub fn find_overlap(polygons: [List<Point>]) -> (Size, Size)? {
       is_next_door = other.polygon == edge.polygon
         and (other.index == after(edge.index, size) or other.index == before(edge.index, size))
 
-      if not is_next_door and edge.meets(other) {
-        return (min(edge.polygon, other.polygon), max(edge.polygon, other.polygon))
-      }
+      if not is_next_door and edge.meets(other) { return (edge, other) }
     }
+  }
+
+  none
+}
+
+// Finds two edges at which a polygon touches or crosses itself, the earlier one first.
+pub fn find_crossing(corners: List<Point>) -> (Size, Size)? {
+  (a, b) = try find_meeting([corners])
+  (min(a.index, b.index), max(a.index, b.index))
+}
+
+// Finds two polygons that touch or overlap, the earlier one first. They're the same one if a
+// polygon touches itself. No polygon may have the same corner twice in a row.
+pub fn find_overlap(polygons: [List<Point>]) -> (Size, Size)? {
+  if find_meeting(polygons) is some((a, b)) {
+    return (min(a.polygon, b.polygon), max(a.polygon, b.polygon))
   }
 
   // No edges meet, so a polygon is inside another if any of its corners is.

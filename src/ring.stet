@@ -2,13 +2,11 @@
 
 import math { tau }
 import ./material { Material }
-import ./polygon { Point, after, outward, zero }
+import ./polygon { Point, after, outward }
 import ./pose { Pose, Stretch }
 import ./shape { Shape }
 import ./ticks { step_seconds, steps_per_tick }
-
-// The fewest points that a ring is given, however small it is.
-const min_points = 8
+import ./trace { Trace }
 
 // Contacts are found once a tick, so a point that went further could pass through a body unseen.
 const max_spacings_per_tick = 1.5
@@ -30,34 +28,12 @@ const direct_share = 0.85
 // small, and doesn't burst through its neighbors.
 const max_swelling_push = 0.02
 
-// The three lists have an item for each point, in clockwise order.
-pub data Trace {
-  positions: List<Point> = [],
-  // How far each point moves in a step.
-  motions: List<Point> = [],
-  // Which of the score's outlines each point came from.
-  sources: List<Size> = [],
-}
-
 pub type Ring {
   pub positions: List<Point>,
   pub motions: List<Point>,
   pub readonly sources: List<Size>,
   // A shape never changes, so all the saved copies of a ring share it.
   shape: Frozen<Shape>,
-}
-
-// Spreads points evenly along a trace, about `spacing` apart.
-pub fn Trace.resampled(self, spacing: F64) -> Trace {
-  count = (polygon.perimeter(@positions) / spacing).round().to_int(0, 1 << 48)
-    else panic("a trace lies on the stage, so its length is finite")
-
-  places = polygon.even_places(@positions, max(count, min_points))
-  Trace {
-    positions: places.map(place => place.between(@positions)),
-    motions: places.map(place => place.between(@motions)),
-    sources: places.map(place => @sources[place.edge]),
-  }
 }
 
 // Makes a ring that follows a trace, and remembers `memory` as its shape. That has a point for each

@@ -1,3 +1,4 @@
+import ./polygon { zero }
 import ./shapes { box, point }
 
 fn bar() -> Ring {

@@ -4,7 +4,7 @@ import ./cues { Cue, Playing }
 import ./material { Material }
 import ./polygon { Point, zero }
 import ./pose { max_distortion }
-import ./ring { Trace }
+import ./trace { Trace }
 import ./ticks { ticks_per_second }
 
 // The longest side that a stage can have. Every area is then exact in a float.

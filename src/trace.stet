@@ -1,0 +1,78 @@
+// The loose outline that a ring is made from.
+
+import ./polygon { Point, after, before }
+
+// The fewest points that a ring is given, however small it is.
+const min_points = 8
+
+// A loop of at most this many points is a twist in a tip. A longer one may have a body inside it.
+const max_twist = 12
+
+// A point is on a whisker if those on each side of it are within this many edges of each other. At
+// a square corner, they're 1.41 apart.
+const whisker_span = 1.25
+
+// The three lists have an item for each point, in clockwise order.
+pub data Trace {
+  positions: List<Point> = [],
+  // How far each point moves in a step.
+  motions: List<Point> = [],
+  // Which of the score's outlines each point came from.
+  sources: List<Size> = [],
+}
+
+// Spreads points evenly along a trace, about `spacing` apart.
+pub fn Trace.resampled(self, spacing: F64) -> Trace {
+  count = (polygon.perimeter(@positions) / spacing).round().to_int(0, 1 << 48)
+    else panic("a trace lies on the stage, so its length is finite")
+
+  places = polygon.even_places(@positions, max(count, min_points))
+  Trace {
+    positions: places.map(place => place.between(@positions)),
+    motions: places.map(place => place.between(@motions)),
+    sources: places.map(place => @sources[place.edge]),
+  }
+}
+
+// Spreads the points evenly, without the whiskers, cracks and twists that surgery leaves, since a
+// new body would keep those for good. It returns none if the trace is too tangled or crushed for
+// that.
+pub fn Trace.tidied(self, spacing: F64) -> Trace? {
+  if not polygon.signed_area(@positions) > 0.0 { return none }
+  var trace = @resampled(spacing)
+  trace.trim_whiskers()
+  while polygon.find_crossing(trace.positions) is some((first, second)) {
+    (inside, outside) = (second - first, trace.positions.size - (second - first))
+    if min(inside, outside) > max_twist { return none }
+    if inside <= outside {
+      trace.remove_range(first + 1, second + 1)
+    } else {
+      trace.remove_range(second + 1, trace.positions.size)
+      trace.remove_range(0, first + 1)
+    }
+  }
+
+  if polygon.signed_area(trace.positions) > 0.0 { trace.resampled(spacing) } else { none }
+}
+
+// Removing a whisker's tip makes a tip of the next point, until it's wide enough to stay. A crack
+// is a whisker that points inward.
+fn Trace.trim_whiskers(edit self) {
+  limit = whisker_span * polygon.perimeter(@positions) / F64(@positions.size)
+  var at = 0, passed = 0
+  while passed < @positions.size and @positions.size > min_points {
+    size = @positions.size
+    if (@positions[after(at, size)] - @positions[before(at, size)]).length() < limit {
+      @remove_range(at, at + 1)
+      (at, passed) = (before(at, size - 1), 0)
+    } else {
+      (at, passed) = (after(at, size), passed + 1)
+    }
+  }
+}
+
+fn Trace.remove_range(edit self, from: Int, to: Int) {
+  @positions.remove_range(from, to)
+  @motions.remove_range(from, to)
+  @sources.remove_range(from, to)
+}
