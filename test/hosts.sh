@@ -15,3 +15,6 @@ dist/tests
 compile demo
 dist/demo 32 > dist/sought.ppm
 dist/demo | tail -c "$(wc -c < dist/sought.ppm)" | cmp - dist/sought.ppm
+
+compile crowd
+dist/crowd

@@ -1,0 +1,125 @@
+// Plays a full screen of letters through every kind of cue, checks each beat, and times it.
+#include <math.h>
+#include <stdio.h>
+#include <stdlib.h>
+#include <time.h>
+#include "letters.h"
+
+enum { WIDTH = 1920, HEIGHT = 1080, COLUMNS = 20, ROWS = 8, LETTERS = COLUMNS * ROWS, BEATS = 40 };
+enum { FIRM, BRITTLE, MELTED };
+
+static void check(bool is_true, const char *problem) {
+  if (is_true) return;
+  fprintf(stderr, "Failed: %s.\n", problem);
+  exit(1);
+}
+
+static jelly_Show make_show(void) {
+  static jelly_Vec2F64 corners[LETTERS][MAX_CORNERS];
+  static jelly_Outline outlines[LETTERS];
+  static jelly_Cue cues[LETTERS + BEATS];
+  size_t count = 0;
+  for (int i = 0; i < LETTERS; i++) {
+    double x = 10 + i % COLUMNS * 95 + i * 7 % 13, y = 100 + i / COLUMNS * 122;
+    outlines[i] = letter("JELLYBEAT"[i % 9], x, y, 110, corners[i]);
+    jelly_Action inflate = {.kind = jelly_Action_inflate, .inflate = 1.5};
+    cues[count++] = (jelly_Cue){8 + i * 0.025, 1, {true, i}, inflate};
+  }
+
+  jelly_Action squash = {.kind = jelly_Action_squash, .squash = {{0, 1}, 0.8}};
+  for (int beat = 4; beat < 8; beat++) cues[count++] = (jelly_Cue){beat, 1, .action = squash};
+  cues[count++] = (jelly_Cue){16, 0, .action = {jelly_Action_become, .become = BRITTLE}};
+  cues[count++] = (jelly_Cue){16, 1, .action = {jelly_Action_pinch, .pinch = {1, 0}}};
+  cues[count++] = (jelly_Cue){20, 0, .action = {jelly_Action_become, .become = MELTED}};
+  cues[count++] = (jelly_Cue){34, 0, .action = {jelly_Action_become, .become = BRITTLE}};
+  cues[count++] = (jelly_Cue){34, 2, .action = {jelly_Action_pinch, .pinch = {0, 1}}};
+
+  int64_t melted = MELTED;
+  jelly_Material materials[] = {
+    [FIRM] = {.stiffness = 0.6, .damping = 0.2, .friction = 0.3},
+    [BRITTLE] = {.stiffness = 0.6, .damping = 0.2, .friction = 0.3, .neck_width = 6},
+    [MELTED] = {.stiffness = 0.3, .damping = 0.2, .fuses_with = {&melted, 1, 0}, .fuse_ticks = 30},
+  };
+  jelly_Score score = {
+    .stage = {.width = WIDTH, .height = HEIGHT, .spacing = 6, .gravity = {0, 500}},
+    .beats_per_minute = 120,
+    .beats = BEATS,
+    .materials = {materials, 3, 0},
+    .outlines = {outlines, LETTERS, 0},
+    .cues = {cues, count, 0},
+  };
+  jelly_ShowOrBadScore made = jelly_Show_new(&score, jelly_ticks_per_second / 2);
+  check(made.kind == jelly_ShowOrBadScore_ok, "the score was refused");
+  return made.ok;
+}
+
+// How far a point is inside an outline, which is 0 if it's outside.
+static double depth_in(jelly_Vec2F64List ring, jelly_Vec2F64 p) {
+  bool is_inside = false;
+  for (size_t i = 0, j = ring.size - 1; i < ring.size; j = i++) {
+    jelly_Vec2F64 a = ring.data[i], b = ring.data[j];
+    if ((a.y < p.y) != (b.y < p.y)) is_inside ^= p.x < a.x + (b.x - a.x) * (p.y - a.y) / (b.y - a.y);
+  }
+  if (!is_inside) return 0;
+
+  double depth = INFINITY;
+  for (size_t i = 0; i < ring.size; i++) {
+    depth = fmin(depth, hypot(ring.data[i].x - p.x, ring.data[i].y - p.y));
+  }
+  return depth;
+}
+
+typedef struct {
+  size_t bodies, points, off_stage, sunk;
+  int64_t rest_area;
+  double area;
+} Survey;
+
+static Survey survey(const jelly_Show *show) {
+  jelly_BlobList blobs = jelly_Show_blobs(show);
+  Survey found = {.bodies = blobs.size};
+  for (size_t b = 0; b < blobs.size; b++) {
+    jelly_Vec2F64List ring = blobs.data[b].points;
+    found.rest_area += blobs.data[b].rest_area;
+    found.points += ring.size;
+    for (size_t i = 0, j = ring.size - 1; i < ring.size; j = i++) {
+      jelly_Vec2F64 p = ring.data[i];
+      found.area += (ring.data[j].x * p.y - p.x * ring.data[j].y) / 2;
+      found.off_stage += !(p.x >= 0 && p.x <= WIDTH && p.y >= 0 && p.y <= HEIGHT);
+      for (size_t other = 0; other < blobs.size; other++) {
+        found.sunk += other != b && depth_in(blobs.data[other].points, p) > 6;
+      }
+    }
+  }
+  jelly_drop_BlobList(&blobs);
+  return found;
+}
+
+static double timed_seek(jelly_Show *show, double beat) {
+  clock_t start = clock();
+  check(jelly_Show_seek(show, beat).kind == jelly_NothingOrBadBeat_ok, "a beat was refused");
+  return 1000.0 * (clock() - start) / CLOCKS_PER_SEC;
+}
+
+int main(void) {
+  jelly_Show show = make_show();
+  int64_t rest_area = survey(&show).rest_area;
+  for (int beat = 1; beat <= BEATS; beat++) {
+    double ms = timed_seek(&show, beat) / 30;
+    Survey now = survey(&show);
+    printf("beat %2d: %3zu bodies, %5zu points, area %.3f, %.1f ms a frame at 60 Hz\n",
+           beat, now.bodies, now.points, now.area / rest_area, ms);
+
+    bool is_inflated = beat > 8 && beat <= 13;
+    check(now.rest_area == rest_area, "the total resting area has changed");
+    check(is_inflated || fabs(now.area / rest_area - 1) < 0.03, "the enclosed area is 3% off");
+    check(now.off_stage == 0, "a point has left the stage");
+    check(now.sunk == 0, "a point is over a spacing deep in another body");
+    check(beat > 16 || now.bodies == LETTERS, "a firm letter has split or fused");
+    check(beat != 20 || now.bodies > LETTERS * 19 / 10, "too few letters were pinched in two");
+    check(beat != 34 || now.bodies == 1, "the melted pieces haven't all fused");
+  }
+
+  printf("Seeking back to just before a saved moment: %.0f ms\n", timed_seek(&show, 14.98));
+  jelly_drop_Show(&show);
+}
