@@ -8,15 +8,17 @@ import ./polygon { Point }
 pub data Neighbor { body: Int, point: Int, other: Int, other_point: Int }
 
 // How many edges lie between two points of a ring, by the shorter way.
-pub fn edges_between(a: Int, b: Int, size: Int) -> Int { min((a - b).abs(), size - (a - b).abs()) }
+pub fn edges_between(a: Size, b: Size, size: Size) -> Int {
+  min((a - b).abs(), size - (a - b).abs())
+}
 
 // Whether a ring has doubled back, so that it's over twice as far around as it is straight across.
 fn doubles_back(edges: Int, distance_squared: F64, spacing: F64) -> Bool {
   around = F64(edges) * spacing
-  edges >= 3 and around * around > 4.0 * distance_squared
+  (edges >= 3) & (around * around > 4.0 * distance_squared)
 }
 
-data Entry { position: Point, body: Int, point: Int }
+data Entry { position: Point, body: u32, point: u32 }
 
 // Every point, sorted by the square cell that it's in. The cells are numbered row by row, and wrap
 // around a table whose size suits the number of points, so a large stage costs nothing.
@@ -57,7 +59,7 @@ fn Grid.new(bodies: [Body], width: F64, cell_side: F64) -> Grid {
     for point, position in body.ring.positions {
       slot = grid.cell(position) & grid.mask
       grid.starts[slot] -= 1
-      grid.entries[grid.starts[slot]] = Entry { position, body: index, point }
+      grid.entries[grid.starts[slot]] = Entry { position, body: u32(index), point: u32(point) }
     }
   }
 
@@ -77,28 +79,31 @@ inline fn Grid.each_around(self, position: Point, visit: fn(Entry)) {
   }
 }
 
-data Candidate { body: Int, point: Int, distance_squared: F64 }
+data Candidate { body: u32, point: u32, distance_squared: F64 }
 
 // Lists the neighbors that are less than `reach` apart, in order of body and then point. The bodies
 // have to be on a stage of that `width`.
 pub fn find(bodies: [Body], width: F64, spacing: F64, reach: F64) -> List<Neighbor> {
   grid = Grid.new(bodies, width, reach)
   var neighbors = List<Neighbor>(), nearest = List<Candidate>()
+
+  // In a small table, all three rows may visit the same entry.
+  var candidates =
+    List.filled(3 * grid.entries.size, Candidate { body: 0, point: 0, distance_squared: 0.0 })
   for index, body in bodies {
     size = body.ring.size()
     for point, position in body.ring.positions {
-      nearest.clear()
+      // Which entries qualify is hard to predict, so each is stored, and only counted if it does.
+      var count = 0
       grid.each_around(position, entry => {
         distance_squared = (entry.position - position).length_squared()
-        is_candidate = distance_squared < reach * reach
-          and (entry.body != index
-            or doubles_back(edges_between(point, entry.point, size), distance_squared, spacing))
-
-        if is_candidate {
-          offer(edit nearest, Candidate { body: entry.body, point: entry.point, distance_squared })
-        }
+        is_across = doubles_back(edges_between(point, entry.point, size), distance_squared, spacing)
+        candidates[count] = Candidate { body: entry.body, point: entry.point, distance_squared }
+        count += Int((distance_squared < reach * reach) & ((entry.body != index) | is_across))
       })
 
+      nearest.clear()
+      for candidate in candidates[..count] { offer(edit nearest, candidate) }
       for found in nearest {
         neighbors.push(Neighbor { body: index, point, other: found.body, other_point: found.point })
       }
