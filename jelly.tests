@@ -1,3 +1,8 @@
+import math { tau }
+import random { Rng }
+import ./src/cues { Action, Cue, Pull, Squash }
+import ./src/material { Material }
+import ./src/score { Outline, Stage, max_acceleration }
 import ./src/shapes { box, point, score_of }
 
 test "a show starts with a body for each outline" {
@@ -64,4 +69,76 @@ test "a caller gets each impact once, at any frame rate" {
   }
 
   expect seen.size >= 2 and seen == show.impacts(0)
+}
+
+fn pick(edit rng: Rng, choices: [F64]) -> F64 { choices[rng.below(choices.size)] }
+
+fn direction(turns: F64) -> Point { point((turns * tau).cos(), (turns * tau).sin()) }
+
+fn wild_action(edit rng: Rng, stage: Stage) -> Action {
+  axis = direction(rng.float())
+  factor = pick(edit rng, [0.25, 0.7, 1.5, 4.0])
+  acceleration = pick(edit rng, [-3000.0, 500.0, 3000.0, max_acceleration * 0.99])
+  match rng.below(6) {
+    0 => :squash(Squash { axis, factor })
+    1 => :inflate(factor)
+    2 => :push(axis * acceleration)
+    3 => :pull(Pull { toward: point(stage.width, stage.height) * rng.float(), acceleration })
+    4 => :pinch(axis)
+    else => :become(rng.below(2))
+  }
+}
+
+// Jagged bodies on a cramped stage, with settings from the ends of their ranges.
+fn wild_score(seed: u32) -> Score {
+  var rng = random.new(seed), score = Score { ..score_of([]), beats: 1.0, materials: [] }
+  (spacing, count) = (pick(edit rng, [1.0, 6.0, 10_000.0]), 1 + rng.below(4))
+  cell = spacing * pick(edit rng, [5.0, 12.0, 20.0])
+  gravity = direction(rng.float()) * pick(edit rng, [0.0, 200.0, 1e5]) * spacing
+  score.stage = Stage { width: cell * F64(count), height: cell, spacing, gravity }
+
+  for _ in 0..2 {
+    score.materials.push(Material {
+      stiffness: pick(edit rng, [0.0, 0.5, 1.0]),
+      damping: pick(edit rng, [0.0, 0.2, 1.0]),
+      friction: pick(edit rng, [0.0, 1.0]),
+      neck_width: pick(edit rng, [0.0, 0.1, 1.0, 2.0, 1e300]) * spacing,
+      fuses_with: [0, 1].filter(_ => rng.below(4) > 0),
+      fuse_ticks: [0, 3, 20, Int.max_value()][rng.below(4)],
+    })
+  }
+
+  for at in 0..count {
+    (center, corner_count) = (point(F64(at) + 0.5, 0.5) * cell, 4 + rng.below(8))
+    corners = List.filled_by(corner_count, corner => {
+      center + direction(F64(corner) / F64(corner_count)) * (cell * (0.2 + 0.29 * rng.float()))
+    })
+
+    score.outlines.push(Outline { corners, material: rng.below(2) })
+  }
+
+  for _ in 0..rng.below(12) {
+    (beat, beats) = (rng.float() * 0.8, pick(edit rng, [0.0, 0.1, 0.5]))
+    outline: Int? = if rng.below(2) == 0 { rng.below(count) } else { none }
+    score.cues.push(Cue { beat, beats, outline, action: wild_action(edit rng, score.stage) })
+  }
+
+  score
+}
+
+test "a wild score keeps its jelly on the stage, and can be replayed" (seed: u32) {
+  score = wild_score(seed)
+  var show = Show.new(score, 25), halfway = List<Blob>()
+  total = show.blobs().sum(blob => blob.rest_area)
+  while show.step() {
+    blobs = show.blobs()
+    expect blobs.sum(blob => blob.rest_area) == total
+    expect Set.of(blobs.map(blob => blob.id)).size == blobs.size
+    expect blobs.all(blob => blob.points.all(position => score.stage.has(position)))
+    expect show.impacts(show.tick() - 1).all(impact => 0.0 < impact.strength < F64.infinity())
+    if show.tick() == 60 { halfway = blobs }
+  }
+
+  show.seek(0.5)
+  expect show.blobs() == halfway
 }
