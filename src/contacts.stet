@@ -26,7 +26,7 @@ pub data Contact {
 }
 
 // Where a point is in relation to a ring. The gap is negative if it's inside.
-pub data Approach { place: Place, normal: Point, gap: F64 }
+data Approach { place: Place, normal: Point, gap: F64 }
 
 // How far along an edge's line a point is, where the edge runs from 0 to 1.
 inline fn fraction_along(ring: [Point], edge: Int, point: Point) -> F64 {
@@ -72,7 +72,7 @@ inline fn unit(vector: Point) -> Point {
 }
 
 // Measures from a point to the nearer of the two edges that meet at its neighbor.
-pub fn measure(bodies: [Body], neighbor: Neighbor) -> Approach {
+fn measure(bodies: [Body], neighbor: Neighbor) -> Approach {
   point = bodies[neighbor.body].ring.positions[neighbor.point]
   ring = bodies[neighbor.other].ring.positions[..]
   ahead = nearest_place(ring, neighbor.other_point, point)
@@ -83,12 +83,15 @@ pub fn measure(bodies: [Body], neighbor: Neighbor) -> Approach {
   approach(ring, if is_ahead { ahead } else { behind }, point)
 }
 
-pub fn find(bodies: [Body], neighbors: [Neighbor]) -> List<Contact> {
+pub fn find(bodies: [Body], neighbors: [Neighbor], spacing: F64) -> List<Contact> {
   var contacts = List<Contact>()
   for neighbor in neighbors {
     Approach { place, gap, .. } = measure(bodies, neighbor)
 
     Neighbor { body, point, other, .. } = neighbor
+
+    // A material with a wide neck brings in neighbors that are too far off to matter here.
+    if gap > reach * spacing { continue }
 
     // A point can be behind an edge without having run into it. It may be across a thin stroke of
     // its own body, or beside a tip that has been bent inside out. A contact would glue it there.

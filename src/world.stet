@@ -168,7 +168,7 @@ fn move(edit bodies: [Body], near: [Neighbor], score: Score, playing: [Playing])
   var drives = List<Drive>()
   for edit body in bodies { drives.push(direct(edit body, score, playing)) }
 
-  var watched = contacts.find(bodies, near), presses = List<Press>()
+  var watched = contacts.find(bodies, near, stage.spacing), presses = List<Press>()
   for _ in 0..steps_per_tick {
     for at, edit body in bodies {
       body.ring.step(drives[at])
