@@ -1,6 +1,6 @@
 // Soft outlines that wobble, split and fuse in time with music.
 
-import ./src/body { Id }
+import ./src/body { Id, total_area }
 import ./src/polygon { Point }
 import ./src/score { BadScore, Score, Tick }
 import ./src/touches { Impact }
@@ -23,10 +23,11 @@ pub data Blob {
 pub type BadBeat = outside_show
 
 // The world that you get by playing a score from its start, one tick at a time.
-spec fn played(score: Score, ticks: Int) -> World {
-  previous = Tick.of(ticks - 1) else return World.new(score)
-  played(score, previous).stepped(score, previous)
+spec fn played(score: Score, ticks: Tick) -> World {
+  if ticks <= 0 { World.new(score) } else { played(score, ticks - 1).stepped(score, ticks - 1) }
 }
+
+spec fn supplied_area(score: Score) -> Int { score.outlines.sum(outline => outline.area()) }
 
 // A score that's being played.
 pub type Show {
@@ -39,8 +40,12 @@ pub type Show {
 } where save_every >= 1, saved.size >= 1
   // **Seeking is the same as playing.** Whatever calls led to this tick, the world is the same.
   claim identical(@world, played(@score, @tick))
+  claim (@saved.size - 1) * @save_every <= @last_tick
   claim every at, moment in @saved { identical(moment, played(@score, at * @save_every)) }
   claim @score.tick_at(@score.beats) == @last_tick and @tick <= @last_tick
+  // **No jelly is made or lost.**
+  claim total_area(@world.bodies) == supplied_area(@score)
+  claim every moment in @saved { total_area(moment.bodies) == supplied_area(@score) }
   claim every method { identical(@score, old @score) }
 
 // Begins a show at beat 0, with its own copy of the score. As it plays, it saves a moment every
@@ -99,6 +104,8 @@ export fn Show.tick(self) -> Int { @tick }
 
 // The bodies as they are now.
 export fn Show.blobs(self) -> List<Blob> {
+  claim result.sum(blob => blob.rest_area) == supplied_area(@score)
+
   @world.bodies.map(body => Blob {
     id: body.id,
     material: body.material,

@@ -3,8 +3,10 @@
 import ./body { Body, Id }
 import ./material { Material }
 import ./polygon { Point }
-import ./trace { Trace }
+import ./score { Tick }
 import ./splitting { span }
+import ./touches { Pair, Touches }
+import ./trace { Trace }
 
 // Two surfaces are one seam for as far as they're within this many spacings of each other.
 const seam_gap = 1.5
@@ -14,6 +16,29 @@ pub fn may_fuse(materials: [Material], a: Int, b: Int, ticks: Int) -> Bool {
   materials[a].fuses_with.has(b)
     and materials[b].fuses_with.has(a)
     and ticks >= max(materials[a].fuse_ticks, materials[b].fuse_ticks)
+}
+
+// The same rule as SPEC.md gives it, for the bodies themselves.
+pub spec fn is_allowed(
+  a: Body,
+  b: Body,
+  materials: [Material],
+  touches: Touches,
+  now: Tick,
+) -> Bool {
+  consents(a, b, materials, touches, now) and consents(b, a, materials, touches, now)
+}
+
+spec fn consents(
+  body: Body,
+  other: Body,
+  materials: [Material],
+  touches: Touches,
+  now: Tick,
+) -> Bool {
+  material = materials.get(body.material) else return false
+  since = touches.get(Pair.of_bodies(body.id, other.id)) else return false
+  material.fuses_with.has(other.material) and now - since >= material.fuse_ticks
 }
 
 // A point on each ring, at one end of their seam. The indexes may run past either end of the ring.

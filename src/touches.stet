@@ -14,7 +14,7 @@ pub type Wall = left | right | top | bottom
 pub type Surface = body(Id) | wall(Wall)
 
 // Of two bodies, the one with the lower id is `body`.
-pub data Pair { body: Id, against: Surface }
+pub data Pair { body: Id, against: Surface } where not (against is :body(other) and other <= body)
 
 pub fn Pair.of_bodies(a: Id, b: Id) -> Pair { Pair { body: min(a, b), against: :body(max(a, b)) } }
 

@@ -41,7 +41,16 @@ pub fn World.new(score: Score) -> World {
 
 // Plays from `tick` to the next.
 pub fn World.step(edit self, score: Score, tick: Tick) {
+  // **No jelly is made or lost.**
   claim total_area(@bodies) == total_area(old @bodies)
+
+  // No contact is backdated: it was there on the last tick too, or it counts from this one.
+  claim every pair, since in @touches { since == ((old @touches).get(pair) else tick + 1) }
+
+  // If no material is sticky, nothing is ever swallowed.
+  claim if score.materials.all(material => material.fuses_with.is_empty()) {
+    @bodies.size >= old @bodies.size
+  }
 
   playing = score.playing_at(tick)
   for edit body in @bodies { start_cues(edit body, playing, score) }
@@ -60,7 +69,7 @@ pub fn World.step(edit self, score: Score, tick: Tick) {
   @first_newborn = @next_id
   for (index, neck) in find_necks(@bodies, near, score) { @split(index, neck, score) }
   for pair, press in pressing {
-    if @find_fusion(pair, score, now) is some((a, b)) { @fuse(a, b, press.position, score) }
+    if @find_fusion(pair, score, now) is some((a, b)) { @fuse(a, b, press.position, score, now) }
   }
 }
 
@@ -104,8 +113,17 @@ fn World.split(edit self, index: Int, neck: Neck, score: Score) {
   @next_id += 2
 }
 
+spec fn World.can_fuse(self, a: Size, b: Size, score: Score, now: Tick) -> Bool {
+  a != b
+    and a < @bodies.size
+    and b < @bodies.size
+    and fusing.is_allowed(@bodies[a], @bodies[b], score.materials, @touches, now)
+}
+
 // The indexes of a pair's bodies, if they're ready to fuse. One may have just split or fused.
 fn World.find_fusion(self, pair: Pair, score: Score, now: Tick) -> (Size, Size)? {
+  claim if result is some((a, b)) { @can_fuse(a, b, score, now) }
+
   :body(other) = pair.against else return none
   a = try @bodies.find_where(body => body.id == pair.body)
   b = try @bodies.find_where(body => body.id == other)
@@ -120,7 +138,9 @@ fn World.find_fusion(self, pair: Pair, score: Score, now: Tick) -> (Size, Size)?
   (a, b)
 }
 
-fn World.fuse(edit self, a: Size, b: Size, site: Point, score: Score) {
+fn World.fuse(edit self, a: Size, b: Size, site: Point, score: Score, now: Tick) {
+  // **Bodies fuse only when they may.** Nothing else joins two bodies.
+  proved require @can_fuse(a, b, score, now)
   claim total_area(@bodies) == total_area(old @bodies)
 
   fused = fusing.fuse(@bodies[a], @bodies[b], site, @next_id, score.materials, score.stage.spacing)
