@@ -73,3 +73,10 @@ test "a body that's being pinched waits to fuse" {
   // A level pinch tosses the upper box, so it needs time to land.
   expect played(score, 60).bodies.size == 2 and played(score, 240).bodies.size == 1
 }
+
+test "a fused body doesn't hit the floor that its parent was on" {
+  var score = stacked(sticky(130), sticky(130))
+  score.cues.push(Cue { beat: 1.05, beats: 0.1, action: :push(point(0.0, 3000.0)) })
+  world = played(score, 135)
+  expect world.bodies.size == 1 and world.impacts.is_empty()
+}

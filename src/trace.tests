@@ -26,6 +26,15 @@ test "tidying removes a whisker, a crack or a twist" {
   expect polygon.signed_area(tidy.positions).is_near(3600.0, 80.0)
 }
 
+test "tidying removes a twist that the trace starts in" {
+  twist = [point(100.0, 135.0), point(85.0, 120.0), point(85.0, 140.0), point(100.0, 125.0)]
+  var trace = square_with(twist)
+  trace.positions = trace.positions[6..] + trace.positions[..6]
+  tidy = trace.tidied(6.0) else panic("it's only a little tangled")
+  expect polygon.signed_area(tidy.positions).is_near(3600.0, 80.0)
+  expect tidy.positions.all(position => position.x > 94.0)
+}
+
 test "a large loop or an outline that's inside out can't be tidied" {
   var trace = square_with([])
   trace.positions.reverse()

@@ -90,9 +90,35 @@ static void test_seeking_gives_the_same_bits_as_playing(void) {
   jelly_drop_Show(&scrubbed);
 }
 
+static void test_a_beat_outside_the_show_is_refused(void) {
+  jelly_Show show = begin(falling_boxes());
+  double beats[] = {-1, 16.1, NAN, INFINITY};
+  for (int i = 0; i < 4; i++) {
+    EXPECT(jelly_Show_seek(&show, beats[i]).kind == jelly_NothingOrBadBeat_failed);
+  }
+  EXPECT(jelly_Show_tick(&show) == 0);
+  jelly_drop_Show(&show);
+}
+
+static void test_the_boxes_hit_the_floor_and_then_each_other(void) {
+  jelly_Show show = begin(falling_boxes());
+  seek(&show, 1.2);
+  jelly_ImpactList hits = jelly_Show_impacts(&show, 0);
+  EXPECT(hits.size >= 2);
+
+  jelly_Impact first = hits.data[0], last = hits.data[hits.size - 1];
+  EXPECT(first.against.kind == jelly_Surface_wall && first.against.wall == jelly_Wall_bottom);
+  EXPECT(last.body == 0 && last.against.kind == jelly_Surface_body && last.against.body == 1);
+  EXPECT(first.tick < last.tick && first.strength > 0 && last.strength > 0);
+  jelly_drop_ImpactList(&hits);
+  jelly_drop_Show(&show);
+}
+
 int main(void) {
   test_a_show_plays_to_its_end();
   test_a_bad_score_is_refused();
   test_seeking_gives_the_same_bits_as_playing();
+  test_a_beat_outside_the_show_is_refused();
+  test_the_boxes_hit_the_floor_and_then_each_other();
   puts("The C tests passed.");
 }
