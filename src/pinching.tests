@@ -1,6 +1,7 @@
 import ./cues { Cue }
-import ./score { Score }
-import ./shapes { box, clamp_shape, played, point, score_of }
+import ./score { Score, Stage }
+import ./shapes { Letter, box, clamp_shape, played, point, score_of }
+import ./world { World }
 
 // The pinch lasts from tick 30 to tick 90.
 fn pinched(corners: List<Point>, axis: Point, neck_width: F64) -> Score {
@@ -44,4 +45,85 @@ test "jelly that never splits gets a waist, and then springs back" {
 
   [body] = played(score, 300).bodies else panic("it has split")
   expect (body.ring.positions[grip.first] - body.ring.positions[grip.second]).length() > 68.0
+}
+
+// A lone, weightless body, in a show of 240 ticks. The pinch lasts from tick 60 to tick 120.
+fn pinched_alone(corners: List<Point>, axis: Point, neck_width: F64) -> Score {
+  var score = Score { ..score_of([corners]), beats_per_minute: 120.0, beats: 4.0 }
+  score.stage = Stage { width: 640.0, height: 360.0, spacing: 6.0 }
+  (score.materials[0].damping, score.materials[0].neck_width) = (0.15, neck_width)
+  score.cues.push(Cue { beat: 1.0, beats: 1.0, action: :pinch(axis) })
+  score
+}
+
+// This compares every pair of edges, so that it shares nothing with the code that it checks.
+fn crosses_itself(ring: [Point]) -> Bool {
+  for first in 2..ring.size {
+    (a, b) = (ring[first], ring[(first + 1) % ring.size])
+    for second in 0..first - 1 {
+      (c, d) = (ring[second], ring[second + 1])
+      if (b - a).cross(c - a) * (b - a).cross(d - a) >= -1e-9 { continue }
+      if (d - c).cross(a - c) * (d - c).cross(b - c) < -1e-9 { return true }
+    }
+  }
+
+  false
+}
+
+// Plays a score, and returns its world at each tick. From its first cue on, every body has to
+// enclose within 10% of its resting area, without crossing itself.
+fn played_whole(score: Score) -> List<World> {
+  start = score.tick_at(score.cues[0].beat) else panic("the cue has a tick")
+  end = score.tick_at(score.beats) else panic("the show has an end")
+  var world = World.new(score)
+  var worlds: List<World> = [world]
+  for tick in 0..end {
+    world.step(score, tick)
+    worlds.push(world)
+    if tick < start { continue }
+    for body in world.bodies {
+      expect 0.9 <= polygon.signed_area(body.ring.positions) / F64(body.rest_area) <= 1.1
+      expect not crosses_itself(body.ring.positions)
+    }
+  }
+
+  worlds
+}
+
+// The distance between the points that the pinch gripped on tick 61, at some tick.
+fn waist(worlds: [World], tick: Int) -> F64 {
+  grip = (worlds[61].bodies[0].pinch else panic("it isn't being pinched")).grip
+  ring = worlds[tick].bodies[0].ring.positions
+  (ring[grip.first] - ring[grip.second]).length()
+}
+
+test "a letter that never splits stays whole when it's pinched down its stem" {
+  (letter, area) = each((Letter.t, 4984), (Letter.l, 5040))
+  worlds = played_whole(pinched_alone(letter.corners(), point(0.0, 1.0), 0.0))
+  expect worlds.all(world => world.bodies.map(body => body.rest_area) == [area])
+  expect waist(worlds, 120) < 70.0 and waist(worlds, 240).is_near(120.0, 2.0)
+}
+
+test "a letter that splits stays whole, and so do its pieces" {
+  (letter, axis, area) = each(
+    (Letter.t, point(0.0, 1.0), 4984),
+    (Letter.i, point(1.0, 4.0), 3600),
+    (Letter.f, point(1.0, 0.0), 5716),
+  )
+
+  worlds = played_whole(pinched_alone(letter.corners(), axis, 6.0))
+  for pieces in [worlds[120].bodies, worlds[180].bodies] {
+    expect pieces.size == 2 and pieces.sum(piece => piece.rest_area) == area
+  }
+}
+
+test "a slab is pinched into halves on the beat" {
+  worlds = played_whole(pinched_alone(box(240.0, 140.0, 160.0, 80.0), point(0.0, 1.0), 6.0))
+  [one, other] = worlds[120].bodies else panic("not two")
+  expect one.rest_area + other.rest_area == 12_800 and min(one.rest_area, other.rest_area) >= 5800
+}
+
+test "a slab that never splits is pinched all the way" {
+  worlds = played_whole(pinched_alone(box(240.0, 140.0, 160.0, 80.0), point(0.0, 1.0), 0.0))
+  expect waist(worlds, 120) < 8.0 and worlds.all(world => world.bodies.size == 1)
 }

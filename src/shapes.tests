@@ -44,3 +44,22 @@ pub fn dumbbell(thickness: F64) -> List<Point> {
   ys = [120.0, 120.0, above, above, 130.0, 130.0, 170.0, 170.0, below, below, 180.0, 180.0]
   List.filled_by(12, at => point(xs[at], ys[at]))
 }
+
+// Block letters that are 120 high, in the middle of a stage of 640 by 360.
+pub type Letter = t | l | i | f
+
+pub fn Letter.corners(self) -> List<Point> {
+  match self {
+    :t => zipped([280, 364, 364, 336, 336, 308, 308, 280], [120, 120, 149, 149, 240, 240, 149, 149])
+    :l => zipped([280, 310, 310, 358, 358, 280], [120, 120, 210, 210, 240, 240])
+    :i => box(304.0, 120.0, 30.0, 120.0)
+    :f => zipped(
+      [280, 358, 358, 309, 309, 346, 346, 309, 309, 280],
+      [120, 120, 146, 146, 167, 167, 193, 193, 240, 240],
+    )
+  }
+}
+
+fn zipped(xs: [Int], ys: [Int]) -> List<Point> {
+  List.filled_by(xs.size, at => point(F64(xs[at]), F64(ys[at])))
+}
