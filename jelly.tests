@@ -1,9 +1,8 @@
-import math { tau }
 import random { Rng }
 import ./src/cues { Action, Cue, Pull, Squash }
 import ./src/material { Material }
 import ./src/score { Outline, Stage, max_acceleration }
-import ./src/shapes { box, point, score_of }
+import ./src/shapes { box, direction, pick, point, score_of }
 
 test "a show starts with a body for each outline" {
   show = Show.new(score_of([box(10.0, 10.0, 60.0, 30.0), box(100.0, 10.0, 30.0, 30.02)]), 120)
@@ -70,10 +69,6 @@ test "a caller gets each impact once, at any frame rate" {
 
   expect seen.size >= 2 and seen == show.impacts(0)
 }
-
-fn pick(edit rng: Rng, choices: [F64]) -> F64 { choices[rng.below(choices.size)] }
-
-fn direction(turns: F64) -> Point { point((turns * tau).cos(), (turns * tau).sin()) }
 
 fn wild_action(edit rng: Rng, stage: Stage) -> Action {
   axis = direction(rng.float())

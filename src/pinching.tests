@@ -1,6 +1,8 @@
+import random { Rng }
 import ./cues { Cue }
+import ./material { Material }
 import ./score { Score, Stage }
-import ./shapes { Letter, box, clamp_shape, played, point, score_of }
+import ./shapes { Letter, box, clamp_shape, direction, pick, played, point, score_of }
 import ./world { World }
 
 // The pinch lasts from tick 30 to tick 90.
@@ -126,4 +128,70 @@ test "a slab is pinched into halves on the beat" {
 test "a slab that never splits is pinched all the way" {
   worlds = played_whole(pinched_alone(box(240.0, 140.0, 160.0, 80.0), point(0.0, 1.0), 0.0))
   expect waist(worlds, 120) < 8.0 and worlds.all(world => world.bodies.size == 1)
+}
+
+test "a letter that never splits gets a waist in any direction, and springs back" {
+  set_time_limit(120s)
+  axis = direction(F64(each(0..12)) / 24.0)
+  worlds = played_whole(pinched_alone(each(Letter.all).corners(), axis, 0.0))
+  expect waist(worlds, 120) < 0.6 * waist(worlds, 60)
+
+  // It may have moved and turned, so this compares each point's distance from the middle.
+  (before, now) = (worlds[60].bodies[0].ring.positions, worlds[240].bodies[0].ring.positions)
+  (middle_before, middle) = (polygon.mean(before), polygon.mean(now))
+  for at, position in now {
+    expect (position - middle).length().is_near((before[at] - middle_before).length(), 4.0)
+  }
+}
+
+test "a letter splits by the end of the cue in any direction" {
+  set_time_limit(120s)
+  axis = direction(F64(each(0..12)) / 24.0)
+  worlds = played_whole(pinched_alone(each(Letter.all).corners(), axis, 6.0))
+  expect worlds[120].bodies.size == 2 and worlds[240].bodies.size == 2
+}
+
+// A stretched letter, a bar, a C with a slit or a jagged star.
+fn wild_shape(edit rng: Rng) -> List<Point> {
+  middle = point(320.0, 180.0)
+  match rng.below(4) {
+    0 => {
+      (wide, tall) = (pick(edit rng, [0.5, 1.0, 1.5]), pick(edit rng, [0.5, 1.0, 1.5]))
+      offsets = Letter.all[rng.below(Letter.all.size)].corners().map(corner => corner - middle)
+      offsets.map(offset => middle + point(offset.x * wide, offset.y * tall))
+    }
+    1 => box(260.0, 100.0, pick(edit rng, [12.0, 30.0, 90.0]), pick(edit rng, [12.0, 40.0, 160.0]))
+    2 => clamp_shape(260.0, 140.0, pick(edit rng, [1.0, 4.0, 30.0]))
+    else => {
+      (count, radius) = (4 + rng.below(12), pick(edit rng, [30.0, 80.0]))
+      List.filled_by(count, at => {
+        middle + direction(F64(at) / F64(count)) * (radius * (0.3 + 0.7 * rng.float()))
+      })
+    }
+  }
+}
+
+test "a body stays whole, whatever its shape and material and however it's pinched" (seed: u32) {
+  set_time_limit(120s)
+  var rng = random.new(seed)
+  var score = Score { ..pinched_alone(wild_shape(edit rng), point(0.0, 1.0), 0.0), cues: [] }
+  score.stage.spacing = pick(edit rng, [4.0, 6.0, 10.0])
+  score.materials[0] = Material {
+    stiffness: pick(edit rng, [0.0, 0.5, 1.0]),
+    damping: pick(edit rng, [0.0, 0.15, 1.0]),
+    friction: pick(edit rng, [0.0, 1.0]),
+    neck_width: pick(edit rng, [0.0, 0.0, 0.1, 6.0, 12.0]),
+    fuses_with: [0].filter(_ => rng.below(4) == 0),
+  }
+
+  // A second pinch may interrupt the first, or find the body springing back or in pieces.
+  for beat in [0.0, 1.5 * rng.float()].first_items(1 + rng.below(2)) {
+    // Half are level or upright, since a pinch straight down a stroke goes the furthest.
+    turns = pick(edit rng, [0.0, 0.25, rng.float(), rng.float()])
+    beats = pick(edit rng, [0.0, 0.25, 1.0, 2.0])
+    score.cues.push(Cue { beat, beats, action: :pinch(direction(turns)) })
+  }
+
+  score.check()
+  _ = played_whole(score)
 }

@@ -1,11 +1,17 @@
 // Shapes and scores that several modules' tests use.
 
+import math { tau }
+import random { Rng }
 import ./material { Material }
 import ./polygon { Point }
 import ./score { Outline, Score, Stage }
 import ./world { World }
 
 pub fn point(x: F64, y: F64) -> Point { Point { x, y } }
+
+pub fn direction(turns: F64) -> Point { point((turns * tau).cos(), (turns * tau).sin()) }
+
+pub fn pick(edit rng: Rng, choices: [F64]) -> F64 { choices[rng.below(choices.size)] }
 
 pub fn box(left: F64, top: F64, width: F64, height: F64) -> List<Point> {
   (right, bottom) = (left + width, top + height)
