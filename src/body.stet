@@ -1,12 +1,13 @@
 // One piece of jelly.
 
 import ./cues { Cue }
+import ./mending
 import ./pinching { Pinch }
-import ./polygon
+import ./polygon { Point }
 import ./pose { Pose }
 import ./ring { Ring }
 import ./trace { Trace }
-import ./score { Outline }
+import ./score { Outline, Stage }
 
 const rounding_passes = 4
 
@@ -22,6 +23,8 @@ pub type Body {
   pub ring: Ring,
   pub pose: Pose = Pose {},
   pub pinch: Pinch? = none,
+  // A pinch sets this, and the bodies that are made from this one inherit it.
+  pub needs_mending: Bool = false,
   // The outlines that its points came from, each listed once.
   outlines: List<Size>,
 }
@@ -35,11 +38,13 @@ pub fn Body.of_outline(outline: Outline, index: Size, spacing: F64) -> Body {
 
 // Makes a body of the same jelly that follows a trace, or none if that's tangled or crushed. It
 // rests in the shape that it's born with, a little rounded, and without what a cue is doing to it
-// just now.
-pub fn Body.remade(self, id: Id, trace: Trace, rest_area: Int, spacing: F64) -> Body? {
+// just now. If it has to grow to its resting area, it grows away from `site`.
+pub fn Body.remade(self, id: Id, trace: Trace, rest_area: Int, site: Point, stage: Stage) -> Body? {
   claim if result is some(made) { made.rest_area == rest_area }
 
-  even = try trace.tidied(spacing)
+  even = try trace.tidied(stage.spacing)
+  if @needs_mending and polygon.find_crossing(even.positions) is not none { return none }
+
   unpose = (-@pose).stretch()
   var memory = even.positions.map(point => unpose.apply(point))
   for _ in 0..rounding_passes { memory = polygon.smoothed(memory) }
@@ -47,7 +52,9 @@ pub fn Body.remade(self, id: Id, trace: Trace, rest_area: Int, spacing: F64) -> 
 
   outlines = Set.of(even.sources).keys()
   ring = Ring.new(even, memory, rest_area)
-  Body { id, rest_area, material: @material, ring, pose: @pose, outlines }
+  var made = Body { ..self, id, rest_area, ring, pinch: none, outlines }
+  if @needs_mending { mending.resize(edit made, site, stage) }
+  made
 }
 
 pub fn Body.obeys(self, cue: Cue) -> Bool {

@@ -25,8 +25,8 @@ pub type Action =
   | push(Point)
   // Accelerates a body toward a point on the stage.
   | pull(Pull)
-  // Squeezes a body along a line through its middle, in this direction. By the end of the cue it's
-  // thin enough to split there, unless its material never splits.
+  // Squeezes a body along a line through its middle, in this direction. By the end of the cue it
+  // has split, unless its material never splits. Either way, it keeps its size and doesn't tangle.
   | pinch(Point)
   // Changes a body's material for good, as the cue starts.
   | become(Int)

@@ -3,7 +3,7 @@
 import ./body { Body, Id }
 import ./material { Material }
 import ./polygon { Point }
-import ./score { Tick }
+import ./score { Stage, Tick }
 import ./splitting { span }
 import ./touches { Pair, Touches }
 import ./trace { Trace }
@@ -100,15 +100,16 @@ fn joined_trace(first: Body, second: Body, site: Point, min_width: F64, spacing:
 
 // Makes one body of two that touch at `site`. It has the material of the larger, or in a tie of the
 // first. It returns none if they're too tangled or crushed for one ring to go around them.
-pub fn fuse(a: Body, b: Body, site: Point, id: Id, materials: [Material], spacing: F64) -> Body? {
+pub fn fuse(a: Body, b: Body, site: Point, id: Id, materials: [Material], stage: Stage) -> Body? {
   claim if result is some(fused) { fused.rest_area == a.rest_area + b.rest_area }
 
   larger = if a.rest_area >= b.rest_area { a } else { b }
-  min_width = 1.5 * materials[larger.material].neck_width + 2.0 * spacing
+  min_width = 1.5 * materials[larger.material].neck_width + 2.0 * stage.spacing
   larger.remade(
     id,
-    joined_trace(a, b, site, min_width, spacing),
+    joined_trace(a, b, site, min_width, stage.spacing),
     a.rest_area + b.rest_area,
-    spacing,
+    site,
+    stage,
   )
 }

@@ -14,6 +14,8 @@ pub type Pinch {
   width: F64,
   closing: F64,
   ticks_left: Int,
+  // Whether it has run into a tangle that keeps its waist from closing.
+  is_blocked: Bool = false,
 }
 
 // Grips a ring on the line through its middle along `axis`, to narrow it to just under `neck_width`
@@ -55,9 +57,26 @@ pub fn Pinch.next(self) -> Pinch? {
   Pinch { ..self, width: @width - @closing, ticks_left: @ticks_left - 1 }
 }
 
-// Draws facing points together for one step. They may be wider apart the further they are from the
-// grip, which gives the waist its curve.
+// The pinch without this tick's closing, for when that went too far.
+pub fn Pinch.stalled(self) -> Pinch { Pinch { ..self, width: @width + @closing } }
+
+pub fn Pinch.blocked(self) -> Pinch { Pinch { ..self, is_blocked: true } }
+
+// Whether it has used up its time, or has found that it can close no further.
+pub fn Pinch.has_closed(self) -> Bool { @ticks_left == 0 or @is_blocked }
+
+// Squeezes a ring for one step. The jelly that's pressed out of the waist swells the rest, and the
+// little of it that comes back to the waist is pressed out again.
 pub fn Pinch.squeeze(self, edit ring: Ring, spacing: F64) {
+  area = polygon.signed_area(ring.positions)
+  @narrow(edit ring, spacing)
+  ring.swell(area - polygon.signed_area(ring.positions))
+  @narrow(edit ring, spacing)
+}
+
+// Draws facing points together. They may be wider apart the further they are from the grip, which
+// gives the waist its curve.
+fn Pinch.narrow(self, edit ring: Ring, spacing: F64) {
   size = ring.size()
   finger = min(Int(0.7 * @full_width / spacing) + 2, size / 4)
   for offset in -finger..=finger {

@@ -2,7 +2,7 @@ import random { Rng }
 import ./cues { Cue }
 import ./material { Material }
 import ./score { Score, Stage }
-import ./shapes { Letter, box, clamp_shape, direction, pick, played, point, score_of }
+import ./shapes { Letter, box, clamp_shape, direction, pick, played, point, score_of, zipped }
 import ./world { World }
 
 // The pinch lasts from tick 30 to tick 90.
@@ -104,6 +104,9 @@ test "a letter that never splits stays whole when it's pinched down its stem" {
   worlds = played_whole(pinched_alone(letter.corners(), point(0.0, 1.0), 0.0))
   expect worlds.all(world => world.bodies.map(body => body.rest_area) == [area])
   expect waist(worlds, 120) < 70.0 and waist(worlds, 240).is_near(120.0, 2.0)
+
+  // It stops short, where its sides meet at an inside corner.
+  expect waist(worlds, 120) > 40.0
 }
 
 test "a letter that splits stays whole, and so do its pieces" {
@@ -194,4 +197,33 @@ test "a body stays whole, whatever its shape and material and however it's pinch
 
   score.check()
   _ = played_whole(score)
+}
+
+test "a pinch that can close no further cuts jelly that splits" {
+  // At this spacing, the arms' necks close between two points, so they aren't seen as necks.
+  var score = Score { ..pinched_alone(Letter.t.corners(), point(0.0, 1.0), 0.1), beats: 2.5 }
+  score.stage.spacing = 2.0
+  worlds = played_whole(score)
+  expect worlds[110].bodies.size == 2 and worlds[110].bodies.all(piece => piece.rest_area > 2000)
+}
+
+test "a pinch presses jelly aside, and hardly changes the area" {
+  worlds = played_whole(pinched_alone(Letter.t.corners(), point(0.0, 1.0), 0.0))
+  expect worlds.all(world => polygon.signed_area(world.bodies[0].ring.positions) > 0.96 * 4984.0)
+}
+
+test "a pinch cuts on the beat, even if the waist can't get as thin as a neck" {
+  var score = pinched_alone(each(Letter.all).corners(), direction(F64(each(0..12)) / 24.0), 0.001)
+  score.beats = 2.0
+  expect played_whole(score)[120].bodies.size == 2
+}
+
+test "a pinch goes on closing until it can make a clean cut" {
+  // A comb with three thin teeth, which is pinched down the middle one.
+  xs = [220, 228, 228, 233, 233, 241, 241, 246, 246, 254, 254, 220]
+  ys = [120, 120, 210, 210, 120, 120, 210, 210, 120, 120, 218, 218]
+  var score = pinched_alone(zipped(xs, ys), point(0.0, 1.0), 1.0)
+  (score.stage.spacing, score.materials[0].damping) = (3.0, 0.0)
+  (score.cues[0].beat, score.cues[0].beats, score.beats) = (0.0, 0.1, 1.0)
+  expect played_whole(score)[44].bodies.size >= 2
 }

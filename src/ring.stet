@@ -140,23 +140,44 @@ fn Ring.remember_shape(edit self, drive: Drive) {
   }
 }
 
+// Where the shape's modes would put each point.
+pub fn Ring.without_dents(self) -> List<Point> {
+  fitted = @shape.fit(@positions)
+  List.filled_by(@size(), at => @shape.point(fitted, at))
+}
+
 // Pressure pushes all the points out, or draws them in, by as much as the area is off.
 fn Ring.keep_area(edit self, drive: Drive) {
-  last = @size() - 1
-  var reach = 0.0, previous = @positions[last]
-  for at, position in @positions {
-    reach += (@positions[after(at, @size())] - previous).length_squared()
-    previous = position
-  }
-
+  reach = @reach()
   if reach == 0.0 { return }
   area = polygon.signed_area(@positions)
   (per_area, span) = (2.0 * area_recovery / reach, (reach / F64(@size())).sqrt())
   wanted = (drive.rest_area * drive.stretch.area_factor() - area) * per_area
   most = max((drive.rest_area - area) * per_area, drive.max_swelling_push / span)
-  push = min(wanted, most).clamp(-drive.max_motion / span, drive.max_motion / span)
+  @push_out(min(wanted, most).clamp(-drive.max_motion / span, drive.max_motion / span))
+}
 
-  first = @positions[0]
+// Adds about this much to the area that a ring encloses, all at once.
+pub fn Ring.swell(edit self, area: F64) {
+  reach = @reach()
+  if reach > 0.0 { @push_out(2.0 * area / reach) }
+}
+
+// Twice the area that a ring gains for each unit of `push_out`.
+inline fn Ring.reach(self) -> F64 {
+  var reach = 0.0, previous = @positions[@size() - 1]
+  for at, position in @positions {
+    reach += (@positions[after(at, @size())] - previous).length_squared()
+    previous = position
+  }
+
+  reach
+}
+
+// Pushes each point out by a multiple of the distance between those on each side of it.
+inline fn Ring.push_out(edit self, push: F64) {
+  (first, last) = (@positions[0], @size() - 1)
+  var previous = @positions[last]
   for at in 0..@size() {
     (position, next) = (@positions[at], if at == last { first } else { @positions[at + 1] })
     @nudge(at, outward(next - previous) * push)

@@ -66,6 +66,6 @@ pub fn Letter.corners(self) -> List<Point> {
   }
 }
 
-fn zipped(xs: [Int], ys: [Int]) -> List<Point> {
+pub fn zipped(xs: [Int], ys: [Int]) -> List<Point> {
   List.filled_by(xs.size, at => point(F64(xs[at]), F64(ys[at])))
 }

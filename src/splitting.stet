@@ -3,6 +3,7 @@
 import ./body { Body, Id }
 import ./neighbors { Neighbor }
 import ./polygon { Point, after, before, outward }
+import ./score { Stage }
 import ./ticks { step_seconds }
 
 // The least speed at which the pieces spring apart, in spacings a second.
@@ -31,9 +32,8 @@ fn has_behind(ring: [Point], at: Int, point: Point) -> Bool {
   facing.dot(point - ring[at]) < 0.0
 }
 
-// Whether a neck is thin enough to split. A tapering tip isn't, so each side has to be sizable.
-fn Neck.can_split(self, ring: [Point], max_width: F64, spacing: F64) -> Bool {
-  if not @width(ring) < max_width { return false }
+// A tapering tip is thin but isn't a neck, so each side has to be sizable.
+fn Neck.has_sizable_sides(self, ring: [Point], max_width: F64, spacing: F64) -> Bool {
   (one, other) = @areas(ring)
   min(one, other) >= max(2.0 * max_width * max_width, 6.0 * spacing * spacing)
 }
@@ -42,8 +42,10 @@ fn Neck.can_split(self, ring: [Point], max_width: F64, spacing: F64) -> Bool {
 // under `max_width`, among its neighbors on its own ring.
 pub fn find_neck(body: Body, neighbors: [Neighbor], max_width: F64, spacing: F64) -> Neck? {
   ring = body.ring.positions[..]
-  if body.pinch is some(pinch) and pinch.grip.can_split(ring, max_width, spacing) {
-    return pinch.grip
+  if body.pinch is some(pinch) and max_width > 0.0 {
+    // A tangle can hold the waist open, so a pinch that has closed cuts whatever is left.
+    is_due = pinch.grip.width(ring) < max_width or pinch.has_closed()
+    if is_due and pinch.grip.has_sizable_sides(ring, max_width, spacing) { return pinch.grip }
   }
 
   var thinnest: Neck? = none, width = max_width
@@ -55,7 +57,8 @@ pub fn find_neck(body: Body, neighbors: [Neighbor], max_width: F64, spacing: F64
     if not has_behind(ring, neck.first, b) or not has_behind(ring, neck.second, a) { continue }
 
     // Two arms that have been forced through each other look like a neck, but wind around it twice.
-    if neck.can_split(ring, max_width, spacing) and polygon.winding(ring, a.mix(b, 0.5)) == 1 {
+    if neck.has_sizable_sides(ring, max_width, spacing)
+        and polygon.winding(ring, a.mix(b, 0.5)) == 1 {
       (thinnest, width) = (neck, neck.width(ring))
     }
   }
@@ -65,7 +68,7 @@ pub fn find_neck(body: Body, neighbors: [Neighbor], max_width: F64, spacing: F64
 
 // Cuts a body at a neck, and shares its resting area in proportion to the sizes of the pieces. They
 // get `id` and the one after. It returns none if a piece would be too small to hold together.
-pub fn split(body: Body, neck: Neck, id: Id, spacing: F64) -> (Body, Body)? {
+pub fn split(body: Body, neck: Neck, id: Id, stage: Stage) -> (Body, Body)? {
   claim if result is some((a, b)) { a.rest_area + b.rest_area == body.rest_area }
   claim if result is some((a, b)) { a.rest_area >= 1 and b.rest_area >= 1 }
 
@@ -82,12 +85,13 @@ pub fn split(body: Body, neck: Neck, id: Id, spacing: F64) -> (Body, Body)? {
   across = body.ring.positions[neck.second] - body.ring.positions[neck.first]
   apart = outward(across).normalize_or_zero()
   parting = (polygon.mean(first.motions) - polygon.mean(second.motions)).dot(apart)
-  kick = apart * max(recoil * spacing * step_seconds - parting, 0.0)
+  kick = apart * max(recoil * stage.spacing * step_seconds - parting, 0.0)
   for edit motion in first.motions { motion += kick * (1.0 - first_share) }
   for edit motion in second.motions { motion -= kick * first_share }
 
+  middle = body.ring.positions[neck.first] + across / 2.0
   (
-    try body.remade(id, first, first_area, spacing),
-    try body.remade(id + 1, second, body.rest_area - first_area, spacing),
+    try body.remade(id, first, first_area, middle, stage),
+    try body.remade(id + 1, second, body.rest_area - first_area, middle, stage),
   )
 }

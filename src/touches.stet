@@ -75,3 +75,10 @@ pub fn continued(earlier: Touches, pressing: Map<Pair, Press>, now: Tick) -> Tou
   for pair, _ in pressing { touches[pair] = earlier.get(pair) else now }
   touches
 }
+
+// Whether another body has been touching this one since a tick, or for longer.
+pub fn is_leaned_on(touches: Touches, id: Id, tick: Int) -> Bool {
+  touches.any((pair, since) => {
+    since <= tick and pair.against is :body(other) and (pair.body == id or other == id)
+  })
+}

@@ -6,7 +6,7 @@ import ./polygon { Point, after, before }
 const min_points = 8
 
 // A loop of at most this many points is a twist in a tip. A longer one may have a body inside it.
-const max_twist = 12
+pub const max_twist = 12
 
 // A point is on a whisker if those on each side of it are within this many edges of each other. At
 // a square corner, they're 1.41 apart.

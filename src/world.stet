@@ -4,6 +4,7 @@ import ./body { Body, Id, total_area }
 import ./contacts
 import ./cues { Influence, Playing }
 import ./fusing
+import ./mending
 import ./neighbors { Neighbor }
 import ./pinching { Pinch }
 import ./polygon { Point }
@@ -54,6 +55,7 @@ pub fn World.step(edit self, score: Score, tick: Tick) {
 
   playing = score.playing_at(tick)
   for edit body in @bodies { start_cues(edit body, playing, score) }
+  earlier = @bodies.map(body => if body.needs_mending { some(body.ring.positions) } else { none })
   near = neighbors.find(@bodies, score.stage.width, score.stage.spacing, reach(score))
   pressing = touches.fastest(move(edit @bodies, near, score, playing))
 
@@ -66,6 +68,10 @@ pub fn World.step(edit self, score: Score, tick: Tick) {
   }
 
   @touches = touches.continued(@touches, pressing, now)
+  for at, edit body in @bodies {
+    if earlier[at] is some(outline) { mending.mend(edit body, outline, score, @touches, now) }
+  }
+
   @first_newborn = @next_id
   for (index, neck) in find_necks(@bodies, near, score) { @split(index, neck, score) }
   for pair, press in pressing {
@@ -107,7 +113,7 @@ fn find_necks(bodies: [Body], near: [Neighbor], score: Score) -> List<(Int, Neck
 fn World.split(edit self, index: Int, neck: Neck, score: Score) {
   claim total_area(@bodies) == total_area(old @bodies)
 
-  (first, second) = splitting.split(@bodies[index], neck, @next_id, score.stage.spacing) else return
+  (first, second) = splitting.split(@bodies[index], neck, @next_id, score.stage) else return
   @bodies[index] = first
   @bodies.push(second)
   @next_id += 2
@@ -143,8 +149,8 @@ fn World.fuse(edit self, a: Size, b: Size, site: Point, score: Score, now: Tick)
   proved require @can_fuse(a, b, score, now)
   claim total_area(@bodies) == total_area(old @bodies)
 
-  fused = fusing.fuse(@bodies[a], @bodies[b], site, @next_id, score.materials, score.stage.spacing)
-    else return
+  fused =
+    fusing.fuse(@bodies[a], @bodies[b], site, @next_id, score.materials, score.stage) else return
   @bodies[a] = fused
   @bodies.remove(b)
   @next_id += 1
@@ -159,6 +165,7 @@ fn start_cues(edit body: Body, playing: [Playing], score: Score) {
       :pinch(axis) => {
         (neck_width, spacing) = (score.materials[body.material].neck_width, score.stage.spacing)
         body.pinch = Pinch.new(body.ring.positions, axis, one.ticks, neck_width, spacing)
+        body.needs_mending = true
       }
       :squash(_) | :inflate(_) | :push(_) | :pull(_) => {}
     }

@@ -1,0 +1,68 @@
+import ./cues { Action, Cue }
+import ./shapes { box, played, point, score_of }
+
+// A square of side 60 that has been pinched. Its points start at its top left corner, 6 apart.
+fn square(left: F64) -> (Body, Score) {
+  score = score_of([box(left, 100.0, 60.0, 60.0)])
+  var body = Body.of_outline(score.outlines[0], 0, 6.0)
+  body.needs_mending = true
+  (body, score)
+}
+
+fn area(body: Body) -> F64 { polygon.signed_area(body.ring.positions) }
+
+test "a twist is held where it was, and the rest of the ring moves on" {
+  (body, score) = square(100.0)
+  var ring = copy body.ring
+  for edit position in ring.positions { position.y += 3.0 }
+  wanted = copy ring.positions
+  (ring.positions[4], ring.positions[5]) =
+    (wanted[5] - point(0.0, 2.0), wanted[4] - point(0.0, 2.0))
+
+  expect hold_tangles(edit ring, body.ring.positions, score.stage) == 4
+  expect (ring.positions[4] - wanted[4]).length() < 2.0 and ring.positions[7..] == wanted[7..]
+}
+
+test "a ring that flips right over is put back" {
+  (body, score) = square(100.0)
+  var flipped = copy body
+  for edit position in flipped.ring.positions { position.x = 260.0 - position.x }
+  mend(edit flipped, body.ring.positions, score, Map(), 1)
+  expect flipped.ring.positions == body.ring.positions
+}
+
+test "a body beside a wall grows away from it" {
+  (body, score) = square(0.0)
+  var shrunk = copy body
+  for edit position in shrunk.ring.positions { position.x /= 2.0 }
+  mend(edit shrunk, body.ring.positions, score, Map(), 1)
+  expect area(shrunk).is_near(0.91 * 3600.0, 0.01)
+  expect shrunk.ring.positions.all(position => score.stage.has(position))
+}
+
+// Two slabs on the floor, one on the other. They're pinched at once, and get a cue on tick 120.
+fn pinched_and_then(action: Action) -> Score {
+  var score = score_of([box(100.0, 260.0, 120.0, 40.0), box(100.0, 218.0, 120.0, 40.0)])
+  score.stage.gravity = point(0.0, 500.0)
+  score.cues.push(Cue { beat: 0.0, beats: 0.25, action: :pinch(point(0.0, 1.0)) })
+  score.cues.push(Cue { beat: 1.0, beats: 1.0, action })
+  score
+}
+
+test "a body that has been pinched can still be inflated" {
+  factor = each(0.5, 1.5)
+  world = played(pinched_and_then(:inflate(factor)), 150)
+  expect area(world.bodies[1]).is_near(4800.0 * factor, 240.0) and world.bodies[1].needs_mending
+}
+
+test "a body is mended under a pile's weight, but not once it has been crushed" {
+  score = pinched_and_then(:push(point(0.0, 1e6)))
+  expect played(score, 120).bodies[0].needs_mending
+  expect not played(score, 150).bodies[0].needs_mending
+}
+
+test "a body that no pinch has reached isn't mended" {
+  var score = pinched_and_then(:push(point(0.0, 0.0)))
+  score.cues[0].outline = 1
+  expect played(score, 60).bodies.map(body => body.needs_mending) == [false, true]
+}
