@@ -1,9 +1,5 @@
 # Notes
 
-## Open questions
-- **Does inflating change the enclosed area?** SPEC.md says that outlines inflate "while keeping their enclosed area", and they can't do both at once. Here a body swells while the cue lasts, and then returns to its resting area, which the cue never changes.
-- **Can a letter have a hole?** SPEC.md speaks of rings of points, so a body is one ring. An O or an A has to be given as a stencil, with a slit that joins its hole to the outside.
-
 ## Rules that must always hold
 1. **No jelly is made or lost.** Splitting and fusing keep the total resting area exactly, in whole units.
 2. **Bodies fuse only when they may.** Both materials have to allow it, and the two have to have touched for long enough, without a break.
@@ -11,6 +7,7 @@
 4. **A body keeps its size.** However it's squashed, it encloses about its resting area, unless a cue is inflating it.
 5. **Jelly is solid.** Bodies don't pass through each other, or leave the stage.
 6. **Bad input never crashes the demo.** A score or a beat that makes no sense is refused, with the reason.
+7. **A pinch moves jelly aside.** It doesn't shrink a body or turn any of it inside out. On every tick of a pinch and after it, a body that nothing else is pressing on or inflating encloses within 10% of its resting area, and its outline doesn't cross itself. That goes for each of its pieces too, from the tick on which it's born.
 
 ## Other rules
 **Time and cues**
@@ -18,9 +15,11 @@
 - The score is fixed when the show is made, so cues can't be added as it plays.
 - A cue first shows on the tick after its beat. One that starts after the end is ignored.
 - A cue for an outline follows that outline's points through splits and fusions, and acts on the whole of each body that has any.
+- An inflation swells a body while its cue lasts, and never changes its resting area.
 - Squashes and inflations that overlap multiply, up to a factor of 4. A body takes at least 1/6 of a second to halve a length, so a very short cue doesn't reach its full factor. Nor does a body that has no room.
 
 **Motion**
+- A body is one ring, so a letter with a hole has to be a stencil, with a slit that joins the hole to the outside.
 - The stage's four walls are always solid.
 - Bodies coast at no more than 180 spacings a second.
 - Surfaces rest a quarter of a spacing apart, and count as touching within 0.4.
@@ -30,6 +29,10 @@
 **Splitting and fusing**
 - Any neck splits, whether it came from a pinch, from a crush or from the outline itself. But each side has to enclose at least 6 square spacings, and twice the square of `neck_width`.
 - A pinch cuts one stroke: of those on its line, the one that divides the area most evenly. It closes by at most 90 spacings a second, so it may outlast a short cue. It ends early if the body splits elsewhere or is pinched again.
+- In jelly that never splits, a pinch stops short where closing further would make the outline cross itself. It holds that waist until it ends, and the body springs back.
+- Jelly that splits is cut when the pinch ends, even if a fold has kept the waist wider than `neck_width`. It's cut sooner if the pinch runs into a tangle of more than 12 points. Each side still has to be large enough.
+- A body that has been pinched is kept untangled and within 9% of its size from then on, and so are its pieces, and a fused body of which it was the larger part. That stops if it's crushed: after the pinch, under gravity, a push or a pull, its area is over 9% off while another body has been touching it for a quarter of a second.
+- A pinch doesn't untangle a body that was already crossing itself.
 - A body doesn't fuse while it's being pinched. A body that's badly tangled waits to split or fuse until it isn't.
 - Time in contact counts from before a `become`, so bodies that are already together fuse on that cue. It starts again for a body that has just split or fused.
 - A fused body has the material of the larger one, or in a tie, of the one with the lower id.

@@ -51,7 +51,7 @@ out/jelly.h describes every field and its range. Leave each list's `capacity` 0,
 | `squash` | Flattens or stretches a body along an axis, and keeps its area |
 | `inflate` | Swells a body, and lets it back down |
 | `push`, `pull` | Accelerates a body in a direction, or toward a point |
-| `pinch` | Squeezes a waist into a body, which splits once that's under its material's `neck_width` |
+| `pinch` | Squeezes a waist into a body, and moves the jelly aside. The body splits once the waist is under its material's `neck_width`, or can close no further. If `neck_width` is 0, it springs back |
 | `become` | Changes a body's material, such as to one that fuses |
 
 Units are yours, and pixels suit it. Set `spacing` to about a quarter of a letter's stroke, since bodies much thinner than that can pass through each other. NOTES.md has the finer rules.
@@ -64,7 +64,7 @@ out/demo 16 > out/beat16.ppm
 ```
 
 ## Speed and memory
-hosts/c/crowd.c piles up 160 letters, with 12,000 points, on a 1920 by 1080 stage. On one core of the machine that it was written on, that takes about 7 ms for each frame at 60 Hz. A saved moment takes about 50 bytes a point, so saving that pile twice a second takes 70 MB for each minute played, and a seek back takes up to 0.2 s. A seek past what has been played has to play up to there, so seek to the end while loading if you need to jump around. Running out of memory ends the process, unless the call is inside `jelly_TRY`.
+hosts/c/crowd.c piles up 160 letters, with 12,000 points, on a 1920 by 1080 stage. On one core of the machine that it was written on, that takes about 7 ms for each frame at 60 Hz. Bodies that have been pinched are checked for tangles on every tick from then on, which adds a fifth to a half to their time. A saved moment takes about 50 bytes a point, so saving that pile twice a second takes 70 MB for each minute played, and a seek back takes up to 0.2 s. A seek past what has been played has to play up to there, so seek to the end while loading if you need to jump around. Running out of memory ends the process, unless the call is inside `jelly_TRY`.
 
 ## What's proved
 These hold for every call that returns.
@@ -72,7 +72,11 @@ These hold for every call that returns.
 - **Bodies fuse only when they may.** Each one's material lists the other's, and they've been recorded as touching, on every tick, for the longer of their two times. Detecting a touch is only tested, and so is that bodies do then fuse.
 - **Seeking is the same as playing.** Two shows of one score have exactly the same outlines and impacts at a tick, whatever steps and seeks took them there, and however often they save. A seek to a beat within the show ends on that beat's tick, and any other is refused and changes nothing. Turning a beat into a tick is only tested.
 
+One more rule is checked on every tick, and it's proved that the check's repairs meet it: if a body that has been pinched had an untangled outline, mending leaves it with one, unless other bodies have crushed it. Detecting a crossing is only tested, and so is that the right bodies are mended.
+
 ## What's only tested
 The motion itself: that bodies keep their enclosed area (the full pile is within 3% on each beat), stay on the stage and out of each other, follow their cues, split at necks, and report the right impacts. Jelly is soft, so forces far beyond a pile's weight can crush bodies or push them into each other.
+
+That a pinch leaves a lone body and its pieces within 10% of their resting areas and never crossing themselves is tested on every tick, with generated shapes, materials and cues. That it makes a waist and springs back, or splits on time, is tested with four letters in twelve directions.
 
 That a bad score is refused, and that no accepted one crashes, is tested with extreme and generated scores. Indexes and arithmetic are checked at run time, and a failed check would end the process. So would an action whose `kind` isn't one of the header's.
