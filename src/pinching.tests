@@ -1,6 +1,7 @@
 import random { Rng }
 import ./cues { Cue }
 import ./material { Material }
+import ./measures { crosses_itself, enclosed_area }
 import ./score { Score, Stage }
 import ./shapes { Letter, box, clamp_shape, direction, pick, played, point, score_of, zipped }
 import ./world { World }
@@ -58,20 +59,6 @@ fn pinched_alone(corners: List<Point>, axis: Point, neck_width: F64) -> Score {
   score
 }
 
-// This compares every pair of edges, so that it shares nothing with the code that it checks.
-fn crosses_itself(ring: [Point]) -> Bool {
-  for first in 2..ring.size {
-    (a, b) = (ring[first], ring[(first + 1) % ring.size])
-    for second in 0..first - 1 {
-      (c, d) = (ring[second], ring[second + 1])
-      if (b - a).cross(c - a) * (b - a).cross(d - a) >= -1e-9 { continue }
-      if (d - c).cross(a - c) * (d - c).cross(b - c) < -1e-9 { return true }
-    }
-  }
-
-  false
-}
-
 // Plays a score, and returns its world at each tick. From its first cue on, every body has to
 // enclose within 10% of its resting area, without crossing itself.
 fn played_whole(score: Score) -> List<World> {
@@ -84,7 +71,7 @@ fn played_whole(score: Score) -> List<World> {
     worlds.push(world)
     if tick < start { continue }
     for body in world.bodies {
-      expect 0.9 <= polygon.signed_area(body.ring.positions) / F64(body.rest_area) <= 1.1
+      expect 0.9 <= enclosed_area(body.ring.positions) / F64(body.rest_area) <= 1.1
       expect not crosses_itself(body.ring.positions)
     }
   }

@@ -1,4 +1,6 @@
-import ./shapes { box, point }
+import random
+import ./measures
+import ./shapes { box, direction, point }
 
 test "a clockwise polygon has a positive area" {
   expect signed_area(box(5.0, 7.0, 30.0, 20.0)) == 600.0
@@ -35,4 +37,20 @@ test "two boxes overlap just when they share a point" {
     } else {
       none
     }
+}
+
+// The claims on mending and on area trust these two functions.
+test "crossings and areas are what the plainest measures give" (seed: u32) {
+  var rng = random.new(seed)
+  for _ in 0..20 {
+    // Each corner strays from its place on a circle, by enough that about half of these cross.
+    count = 3 + rng.below(12)
+    corners = List.filled_by(count, at => {
+      turns = (F64(at) + 1.8 * rng.float()) / F64(count)
+      point(500.0, 300.0) + direction(turns) * (10.0 + 90.0 * rng.float())
+    })
+
+    expect (find_crossing(corners) is not none) == measures.crosses_itself(corners)
+    expect signed_area(corners).is_near(measures.enclosed_area(corners), 1e-6)
+  }
 }
