@@ -25,6 +25,8 @@ pub type Body {
   pub pinch: Pinch? = none,
   // A pinch sets this, and the bodies that are made from this one inherit it.
   pub needs_mending: Bool = false,
+  // While this is set, mending keeps the body untangled, but doesn't hold it to its size.
+  pub is_crushed: Bool = false,
   // The outlines that its points came from, each listed once.
   outlines: List<Size>,
 }

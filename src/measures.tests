@@ -29,6 +29,37 @@ pub fn crosses_itself(ring: [Point]) -> Bool {
   false
 }
 
+fn is_inside(point: Point, ring: [Point]) -> Bool {
+  var is_in = false
+  for at in 0..ring.size {
+    (a, b) = edge(ring, at)
+    if (a.y < point.y) == (b.y < point.y) { continue }
+    if point.x < a.x + (b.x - a.x) * (point.y - a.y) / (b.y - a.y) { is_in = not is_in }
+  }
+
+  is_in
+}
+
+// How far a point is from an outline. It's negative if the point is inside.
+fn clearance(point: Point, ring: [Point]) -> F64 {
+  var least = F64.infinity()
+  for at in 0..ring.size {
+    (a, b) = edge(ring, at)
+    along = if a == b { 0.0 } else { (point - a).dot(b - a) / (b - a).length_squared() }
+    least = min(least, (a.mix(b, along.clamp(0.0, 1.0)) - point).length_squared())
+  }
+
+  if is_inside(point, ring) { -least.sqrt() } else { least.sqrt() }
+}
+
+// The distance between two outlines. If they overlap, it's minus the depth of the deepest point.
+pub fn gap(one: [Point], other: [Point]) -> F64 {
+  var least = F64.infinity()
+  for point in one { least = min(least, clearance(point, other)) }
+  for point in other { least = min(least, clearance(point, one)) }
+  least
+}
+
 test "a bow tie crosses itself, and a box doesn't" {
   var corners = box(10.0, 10.0, 30.0, 20.0)
   expect enclosed_area(corners) == 600.0 and not crosses_itself(corners)
@@ -37,4 +68,10 @@ test "a bow tie crosses itself, and a box doesn't" {
   at = each(0..4)
   corners.swap(at, (at + 1) % 4)
   expect crosses_itself(corners)
+}
+
+test "the gap between two boxes is negative once they overlap" {
+  (left, expected) = each((47.0, 7.0), (40.0, 0.0), (36.0, -4.0))
+  (large, small) = (box(10.0, 10.0, 30.0, 30.0), box(left, 20.0, 10.0, 10.0))
+  expect gap(large, small).is_near(expected, 1e-9) and gap(small, large).is_near(expected, 1e-9)
 }

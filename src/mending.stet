@@ -21,25 +21,28 @@ const leaning_ticks = ticks_per_second / 4
 
 // Mends what a tick has done to a body, whose outline was `earlier`.
 pub fn mend(edit body: Body, earlier: List<Point>, score: Score, touching: Touches, now: Tick) {
-  claim if body.needs_mending and is_untangled(earlier) { is_untangled(body.ring.positions) }
+  claim if is_untangled(earlier) { is_untangled(body.ring.positions) }
 
-  // A body that others are crushing has to give way like any other, or they'd be forced into it.
-  is_crushed = body.pinch is none
-    and wanted_scale(body) is not none
-    and has_weight(score, now)
-    and touches.is_leaned_on(touching, body.id, now - leaning_ticks)
-
-  if is_crushed {
-    body.needs_mending = false
-    return
-  }
+  body.is_crushed = is_being_crushed(body, score, touching, now)
 
   // A body that was already tangled is left to work itself free.
   if not is_untangled(body.ring.positions) and is_untangled(earlier) {
     untangle(edit body, earlier, score)
   }
 
-  resize(edit body, polygon.mean(body.ring.positions), score.stage)
+  // A body that others are crushing has to give way like any other, or they'd be forced into it.
+  if not body.is_crushed {
+    resize(edit body, polygon.mean(body.ring.positions), score.stage)
+  }
+}
+
+// A crush lasts until the body is free, since it would otherwise spring back into its neighbors.
+fn is_being_crushed(body: Body, score: Score, touching: Touches, now: Tick) -> Bool {
+  if body.is_crushed { return touches.is_leaned_on(touching, body.id, now) }
+  body.pinch is none
+    and wanted_scale(body) is not none
+    and has_weight(score, now)
+    and touches.is_leaned_on(touching, body.id, now - leaning_ticks)
 }
 
 // Whether anything gives jelly weight. If not, pieces that touch are only caught on each other.
@@ -56,8 +59,11 @@ fn is_untangled(outline: List<Point>) -> Bool {
 fn untangle(edit body: Body, earlier: List<Point>, score: Score) {
   claim if is_untangled(earlier) { is_untangled(body.ring.positions) }
 
-  // Holding alone would keep a fold hooked for good, but ironing would open a pinch's waist.
-  if body.pinch is none and ironed(body.ring, score.stage) is some(outline) {
+  // Holding alone would keep a fold hooked for good, but ironing would open a pinch's waist, or
+  // push a crushed body into its neighbors.
+  if body.pinch is none
+      and not body.is_crushed
+      and ironed(body.ring, score.stage) is some(outline) {
     body.ring.positions = outline
     return
   }

@@ -55,10 +55,21 @@ test "a body that has been pinched can still be inflated" {
   expect area(world.bodies[1]).is_near(4800.0 * factor, 240.0) and world.bodies[1].needs_mending
 }
 
-test "a body is mended under a pile's weight, but not once it has been crushed" {
+test "a body keeps its size under a pile's weight, and gives way when it's crushed" {
   score = pinched_and_then(:push(point(0.0, 1e6)))
-  expect played(score, 120).bodies[0].needs_mending
-  expect not played(score, 150).bodies[0].needs_mending
+  expect not played(score, 120).bodies[0].is_crushed
+
+  crushed = played(score, 150).bodies[0]
+  expect crushed.is_crushed and area(crushed) < 0.9 * 4800.0
+}
+
+test "a crush ends when the load is lifted" {
+  var score = pinched_and_then(:push(point(0.0, 1e5)))
+  expect played(score, 170).bodies[0].is_crushed
+
+  score.cues.push(Cue { beat: 2.0, beats: 1.0, outline: 1, action: :push(point(0.0, -3000.0)) })
+  freed = played(score, 300).bodies[0]
+  expect freed.needs_mending and not freed.is_crushed
 }
 
 test "a body that no pinch has reached isn't mended" {

@@ -1,7 +1,8 @@
 import random { Rng }
-import ./cues { Cue }
+import ../jelly { Show }
+import ./cues { Cue, Squash }
 import ./material { Material }
-import ./measures { crosses_itself, enclosed_area }
+import ./measures { crosses_itself, enclosed_area, gap }
 import ./score { Score, Stage }
 import ./shapes { Letter, box, clamp_shape, direction, pick, played, point, score_of, zipped }
 import ./world { World }
@@ -213,4 +214,34 @@ test "a pinch goes on closing until it can make a clean cut" {
   (score.stage.spacing, score.materials[0].damping) = (3.0, 0.0)
   (score.cues[0].beat, score.cues[0].beats, score.beats) = (0.0, 0.1, 1.0)
   expect played_whole(score)[44].bodies.size >= 2
+}
+
+// Plays a score as a caller would. From its first cue on, no outline may cross itself, and each has
+// to enclose within 10% of its resting area, unless another body is near enough to be pressing it.
+fn expect_whole_when_free(score: Score) {
+  var show = Show.new(score, 1000)
+  show.seek(score.cues[0].beat)
+  while show.step() {
+    blobs = show.blobs()
+    for blob in blobs {
+      expect not crosses_itself(blob.points)
+      if 0.9 <= enclosed_area(blob.points) / F64(blob.rest_area) <= 1.1 { continue }
+      expect blobs.any(other => {
+        other.id != blob.id and gap(other.points, blob.points) < 2.0 * score.stage.spacing
+      })
+    }
+  }
+}
+
+fn squash(beat: F64, beats: F64, axis: Point, factor: F64) -> Cue {
+  Cue { beat, beats, action: :squash(Squash { axis, factor }) }
+}
+
+test "a piece that its sibling has crushed doesn't stay tangled or shriveled" {
+  var score = pinched_alone(clamp_shape(0.0, 140.0, 30.0), point(0.0, 1.0), 0.1)
+  (score.stage.spacing, score.stage.gravity) = (10.0, point(0.0, 300.0))
+  (score.materials[0].damping, score.materials[0].friction) = (0.0, 0.0)
+  (score.cues[0].beat, score.cues[0].beats) = (0.0, 0.0)
+  score.cues.push(squash(0.7, 2.0, point(0.3619882462001905, -0.9321826589316657), 0.25))
+  expect_whole_when_free(score)
 }
