@@ -55,7 +55,11 @@ pub fn Body.remade(self, id: Id, trace: Trace, rest_area: Int, site: Point, stag
   outlines = Set.of(even.sources).keys()
   ring = Ring.new(even, memory, rest_area)
   var made = Body { ..self, id, rest_area, ring, pinch: none, outlines }
-  if @needs_mending { mending.resize(edit made, site, stage) }
+  if @needs_mending {
+    mending.resize(edit made, site, stage)
+    if mending.is_wrong_size(made) { return none }
+  }
+
   made
 }
 

@@ -31,8 +31,12 @@ pub fn mend(edit body: Body, earlier: List<Point>, score: Score, touching: Touch
   }
 
   // A body that others are crushing has to give way like any other, or they'd be forced into it.
-  if not body.is_crushed {
-    resize(edit body, polygon.mean(body.ring.positions), score.stage)
+  if body.is_crushed { return }
+  resize(edit body, polygon.mean(body.ring.positions), score.stage)
+
+  // Scaling can't help a body that reaches across the stage, or that has closed to a sliver.
+  if is_wrong_size(body) and is_whole(earlier, body.rest_area) {
+    hold_whole(edit body.ring, earlier, body.rest_area, score.stage)
   }
 }
 
@@ -54,6 +58,20 @@ fn has_weight(score: Score, tick: Tick) -> Bool {
 // Whether an outline runs clockwise without meeting itself.
 fn is_untangled(outline: List<Point>) -> Bool {
   polygon.signed_area(outline) > 0.0 and polygon.find_crossing(outline) is none
+}
+
+// Whether an outline encloses what a caller is promised.
+fn is_sized(outline: List<Point>, rest_area: Int) -> Bool {
+  0.9 * F64(rest_area) <= polygon.signed_area(outline) <= 1.1 * F64(rest_area)
+}
+
+fn is_whole(outline: List<Point>, rest_area: Int) -> Bool {
+  is_sized(outline, rest_area) and is_untangled(outline)
+}
+
+// Whether a body is too large or too small, with no inflation to account for that.
+pub fn is_wrong_size(body: Body) -> Bool {
+  body.pose.swell == 0.0 and not is_sized(body.ring.positions, body.rest_area)
 }
 
 fn untangle(edit body: Body, earlier: List<Point>, score: Score) {
@@ -116,6 +134,12 @@ fn hold_tangles(edit ring: Ring, earlier: List<Point>, stage: Stage) -> Int {
   // The ring has flipped right over, or rounding has made a clump meet itself.
   ring.positions = earlier
   size
+}
+
+// The ring moves on for this tick, in the shape that it had `earlier`.
+fn hold_whole(edit ring: Ring, earlier: List<Point>, rest_area: Int, stage: Stage) {
+  move_as_one(edit ring, List.filled_by(ring.size(), at => at), earlier, stage)
+  if not is_whole(ring.positions, rest_area) { ring.positions = earlier }
 }
 
 // Gives some points the shape that they had `earlier`. They keep their middle and their momentum.

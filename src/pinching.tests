@@ -245,3 +245,32 @@ test "a piece that its sibling has crushed doesn't stay tangled or shriveled" {
   score.cues.push(squash(0.7, 2.0, point(0.3619882462001905, -0.9321826589316657), 0.25))
   expect_whole_when_free(score)
 }
+
+test "a body that's stretched from floor to ceiling keeps its size" {
+  var score = pinched_alone(box(0.0, 200.0, 90.0, 160.0), point(1.0, 0.0), 0.0)
+  (score.materials[0].stiffness, score.materials[0].friction) = (0.0, 0.0)
+  (score.cues[0].beat, score.beats) = (0.0, 8.0)
+  score.cues.push(squash(0.5, 2.0, point(0.0, 1.0), 4.0))
+  worlds = played_whole(score)
+
+  // Holding it there doesn't freeze it.
+  expect polygon.perimeter(worlds[480].bodies[0].ring.positions).is_near(500.0, 20.0)
+}
+
+test "a small body that's pinched to a sliver keeps its size" {
+  (middle, level) = (624.6747473086918, 336.827774034445)
+  diamond: List<Point> = [
+    point(640.0, level),
+    point(middle, 360.0),
+    point(608.478121763875, level),
+    point(middle, 311.40075700144587),
+  ]
+
+  var score = pinched_alone(diamond, point(1.0, 0.0), 0.1)
+  score.stage.spacing = 10.0
+  score.materials[0] = Material { stiffness: 1.0, damping: 1.0, friction: 1.0, neck_width: 0.1 }
+  (score.cues[0].beat, score.cues[0].beats) = (0.75, 0.0)
+  axis = point(-0.921798235088497, 0.38766998050884993)
+  score.cues.push(Cue { beat: 0.84, beats: 1.0, action: :pinch(axis) })
+  _ = played_whole(score)
+}
