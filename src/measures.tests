@@ -52,6 +52,18 @@ fn clearance(point: Point, ring: [Point]) -> F64 {
   if is_inside(point, ring) { -least.sqrt() } else { least.sqrt() }
 }
 
+// Whether an outline crosses itself, or has a point on an edge that isn't one of its own two.
+pub fn touches_itself(ring: [Point]) -> Bool {
+  for at, point in ring {
+    for other in at + 1..at + ring.size - 1 {
+      (a, b) = edge(ring, other % ring.size)
+      if clearance(point, [a, b]).abs() < 1e-9 { return true }
+    }
+  }
+
+  crosses_itself(ring)
+}
+
 // The distance between two outlines. If they overlap, it's minus the depth of the deepest point.
 pub fn gap(one: [Point], other: [Point]) -> F64 {
   var least = F64.infinity()
@@ -62,7 +74,7 @@ pub fn gap(one: [Point], other: [Point]) -> F64 {
 
 test "a bow tie crosses itself, and a box doesn't" {
   var corners = box(10.0, 10.0, 30.0, 20.0)
-  expect enclosed_area(corners) == 600.0 and not crosses_itself(corners)
+  expect enclosed_area(corners) == 600.0 and not touches_itself(corners)
   expect enclosed_area(corners.reversed()) == -600.0
 
   at = each(0..4)

@@ -25,9 +25,13 @@ pub fn mend(edit body: Body, earlier: List<Point>, score: Score, touching: Touch
 
   body.is_crushed = is_being_crushed(body, score, touching, now)
 
-  // A body that was already tangled is left to work itself free.
-  if not is_untangled(body.ring.positions) and is_untangled(earlier) {
-    untangle(edit body, earlier, score)
+  if not is_untangled(body.ring.positions) {
+    if is_untangled(earlier) {
+      untangle(edit body, earlier, score)
+    } else if ironed(body.ring, score.stage) is some(outline) {
+      // It was tangled before its pinch, so it has no shape to go back to.
+      body.ring.positions = outline
+    }
   }
 
   // A body that others are crushing has to give way like any other, or they'd be forced into it.

@@ -2,7 +2,7 @@ import random { Rng }
 import ../jelly { Show }
 import ./cues { Cue, Squash }
 import ./material { Material }
-import ./measures { crosses_itself, enclosed_area, gap }
+import ./measures { crosses_itself, enclosed_area, gap, touches_itself }
 import ./score { Score, Stage }
 import ./shapes { Letter, box, clamp_shape, direction, pick, played, point, score_of, zipped }
 import ./world { World }
@@ -162,9 +162,8 @@ fn wild_shape(edit rng: Rng) -> List<Point> {
   }
 }
 
-test "a body stays whole, whatever its shape and material and however it's pinched" (seed: u32) {
-  set_time_limit(120s)
-  var rng = random.new(seed)
+// A lone, weightless body of any shape and material, which is pinched at once.
+fn wild_pinch(edit rng: Rng) -> Score {
   var score = Score { ..pinched_alone(wild_shape(edit rng), point(0.0, 1.0), 0.0), cues: [] }
   score.stage.spacing = pick(edit rng, [4.0, 6.0, 10.0])
   score.materials[0] = Material {
@@ -183,6 +182,13 @@ test "a body stays whole, whatever its shape and material and however it's pinch
     score.cues.push(Cue { beat, beats, action: :pinch(direction(turns)) })
   }
 
+  score
+}
+
+test "a body stays whole, whatever its shape and material and however it's pinched" (seed: u32) {
+  set_time_limit(120s)
+  var rng = random.new(seed)
+  score = wild_pinch(edit rng)
   score.check()
   _ = played_whole(score)
 }
@@ -217,7 +223,7 @@ test "a pinch goes on closing until it can make a clean cut" {
 }
 
 // Plays a score as a caller would. From its first cue on, no outline may cross itself, and each has
-// to enclose within 10% of its resting area, unless another body is near enough to be pressing it.
+// to enclose within 10% of its resting area, unless something may be pressing on it.
 fn expect_whole_when_free(score: Score) {
   var show = Show.new(score, 1000)
   show.seek(score.cues[0].beat)
@@ -226,11 +232,17 @@ fn expect_whole_when_free(score: Score) {
     for blob in blobs {
       expect not crosses_itself(blob.points)
       if 0.9 <= enclosed_area(blob.points) / F64(blob.rest_area) <= 1.1 { continue }
-      expect blobs.any(other => {
+      expect is_wedged(blob.points, score.stage) or blobs.any(other => {
         other.id != blob.id and gap(other.points, blob.points) < 2.0 * score.stage.spacing
       })
     }
   }
+}
+
+// Whether an outline reaches from one wall to the opposite one.
+fn is_wedged(ring: [Point], stage: Stage) -> Bool {
+  (ring.any(p => p.x < 2.0) and ring.any(p => p.x > stage.width - 2.0))
+    or (ring.any(p => p.y < 2.0) and ring.any(p => p.y > stage.height - 2.0))
 }
 
 fn squash(beat: F64, beats: F64, axis: Point, factor: F64) -> Cue {
@@ -273,4 +285,49 @@ test "a small body that's pinched to a sliver keeps its size" {
   axis = point(-0.921798235088497, 0.38766998050884993)
   score.cues.push(Cue { beat: 0.84, beats: 1.0, action: :pinch(axis) })
   _ = played_whole(score)
+}
+
+test "a body that a wall has folded flat is untangled as its pinch starts" {
+  xs = [601.0, 640.0, 640.0, 615.5, 615.5, 634.0, 634.0, 615.5, 615.5, 601.0]
+  ys = [0.0, 0.0, 39.0, 39.0, 70.5, 70.5, 109.5, 109.5, 180.0, 180.0]
+  var score = pinched_alone(List.filled_by(10, at => point(xs[at], ys[at])), point(1.0, 0.0), 6.0)
+  (score.stage.spacing, score.stage.gravity) = (4.0, point(-173.63592922897647, 1992.4483842952593))
+  (score.materials[0].friction, score.cues[0].beat, score.cues[0].beats) = (0.0, 0.9726, 0.25)
+  expect_whole_when_free(score)
+}
+
+// Slides an outline up against a wall or into a corner, or leaves it where it is.
+fn against_walls(edit rng: Rng, corners: [Point], stage: Stage) -> List<Point> {
+  var low = corners[0], high = corners[0]
+  for corner in corners { (low, high) = (low.min(corner), high.max(corner)) }
+  far = point(stage.width, stage.height)
+  shift = point(
+    pick(edit rng, [0.0, -low.x, far.x - high.x]),
+    pick(edit rng, [0.0, -low.y, far.y - high.y]),
+  )
+
+  corners.map(corner => (corner + shift).min(far))
+}
+
+test "a pinched body stays whole under gravity, against walls and through squashes" (seed: u32) {
+  set_time_limit(120s)
+  var rng = random.new(seed)
+  var score = wild_pinch(edit rng)
+  score.outlines[0].corners = against_walls(edit rng, score.outlines[0].corners, score.stage)
+  down = direction(pick(edit rng, [0.25, rng.float()]))
+  score.stage.gravity = down * pick(edit rng, [0.0, 300.0, 700.0, 2000.0])
+
+  // The pinch may find the body landing, or already squashed.
+  delay = pick(edit rng, [0.0, rng.float()])
+  for edit cue in score.cues { cue.beat += delay }
+  for _ in 0..rng.below(3) {
+    axis = direction(pick(edit rng, [0.0, 0.25, rng.float()]))
+    factor = pick(edit rng, [0.25, 0.5, 0.75, 1.5, 4.0])
+    score.cues.push(squash(2.0 * rng.float(), pick(edit rng, [0.25, 1.0, 2.0]), axis, factor))
+  }
+
+  // NOTES.md makes no promise for a body that's tangled before it's pinched.
+  start = score.tick_at(delay) else panic("the pinch has a tick")
+  if played(score, start).bodies.any(body => touches_itself(body.ring.positions)) { return }
+  expect_whole_when_free(score)
 }
