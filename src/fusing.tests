@@ -1,6 +1,10 @@
+import random { Rng }
+import ../jelly { Blob, Show }
 import ./cues { Cue, Pull }
+import ./measures { gap }
+import ./piles { add_cues, pile }
 import ./score { Score }
-import ./shapes { box, played, point, score_of }
+import ./shapes { box, pick, played, point, score_of }
 
 // A small box of material 1, which just touches the top of a large one of material 0.
 fn stacked(lower: Material, upper: Material) -> Score {
@@ -79,4 +83,101 @@ test "a fused body doesn't hit the floor that its parent was on" {
   score.cues.push(Cue { beat: 1.05, beats: 0.1, action: :push(point(0.0, 3000.0)) })
   world = played(score, 135)
   expect world.bodies.size == 1 and world.impacts.is_empty()
+}
+
+// The rest of these tests see only what a caller does, and take the rule from SPEC.md.
+
+fn sticky_pile(edit rng: Rng) -> Score {
+  var score = pile(edit rng)
+  for edit material in score.materials {
+    material.fuses_with = [0, 1].filter(_ => rng.below(4) > 0)
+    material.fuse_ticks = [0, 1, 5, 20, 60][rng.below(5)]
+  }
+
+  score
+}
+
+// How many ticks two bodies have to touch for, or none if their materials don't both allow it.
+fn ticks_to_fuse(score: Score, a: Blob, b: Blob) -> Int? {
+  (one, other) = (score.materials[a.material], score.materials[b.material])
+  if not one.fuses_with.has(b.material) or not other.fuses_with.has(a.material) { return none }
+  max(one.fuse_ticks, other.fuse_ticks)
+}
+
+// A body, with the material that the cues of a tick give it.
+fn after_cues(blob: Blob, score: Score, tick: Int) -> Blob {
+  var material = blob.material
+  for cue in score.cues {
+    if cue.outline is some(outline) and not blob.sources.has(outline) { continue }
+    if cue.action is :become(next) and score.tick_at(cue.beat) == tick { material = next }
+  }
+
+  Blob { ..blob, material }
+}
+
+// For each pair of ids, how many frames in a row have shown the two within some distance.
+type Streaks = Map<(Id, Id), Int>
+
+fn continued(streaks: Streaks, blobs: [Blob], distance: F64) -> Streaks {
+  var next = Map<(Id, Id), Int>()
+  for a in blobs {
+    for b in blobs {
+      if a.id < b.id and gap(a.points, b.points, distance) < distance {
+        next[(a.id, b.id)] = (streaks.get((a.id, b.id)) else 0) + 1
+      }
+    }
+  }
+
+  next
+}
+
+test "bodies that a caller sees fuse were allowed to, and were together long enough" (seed: u32) {
+  set_time_limit(120s)
+  var rng = random.new(seed)
+  var score = sticky_pile(edit rng)
+  for edit material in score.materials { material.neck_width = pick(edit rng, [0.0, 6.0]) }
+  add_cues(edit rng, edit score, [:push, :pull, :squash, :pinch, :become])
+
+  // Even bodies that fuse at once have to be near enough to meet within a tick.
+  reach = 2.0 * score.stage.spacing
+  var show = Show.new(score, 1000), streaks = Map<(Id, Id), Int>()
+  loop {
+    before = show.blobs().map(blob => after_cues(blob, score, show.tick()))
+    if not show.step() { break }
+    after = show.blobs()
+
+    // A touch may come partway through a tick, so the frame can show them a little further apart.
+    streaks = continued(streaks, before, score.stage.spacing)
+    gone = before.filter(blob => not after.any(other => other.id == blob.id))
+    born = after.filter(blob => not before.any(other => other.id == blob.id))
+    rightly_fused = born.count(blob => gone.any(a => gone.any(b => {
+      ticks = ticks_to_fuse(score, a, b) else return false
+      a.id < b.id
+        and a.rest_area + b.rest_area == blob.rest_area
+        and (streaks.get((a.id, b.id)) else 0) >= ticks
+        and gap(a.points, b.points, reach) < reach
+    })))
+
+    // A fusion takes two bodies and makes one, and a split takes one and makes two.
+    expect 3 * rightly_fused >= 2 * gone.size - born.size
+  }
+}
+
+test "bodies that a caller sees together for long enough do fuse" (seed: u32) {
+  set_time_limit(120s)
+  var rng = random.new(seed)
+  var score = sticky_pile(edit rng)
+  add_cues(edit rng, edit score, [:push, :pull])
+
+  var show = Show.new(score, 1000), streaks = Map<(Id, Id), Int>()
+  while show.step() {
+    blobs = show.blobs()
+    streaks = continued(streaks, blobs, 0.3 * score.stage.spacing)
+    for a in blobs {
+      for b in blobs {
+        ticks = ticks_to_fuse(score, a, b) else continue
+        expect (streaks.get((a.id, b.id)) else 0) <= ticks + 2
+      }
+    }
+  }
 }

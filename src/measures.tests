@@ -64,11 +64,28 @@ pub fn touches_itself(ring: [Point]) -> Bool {
   crosses_itself(ring)
 }
 
-// The distance between two outlines. If they overlap, it's minus the depth of the deepest point.
-pub fn gap(one: [Point], other: [Point]) -> F64 {
-  var least = F64.infinity()
-  for point in one { least = min(least, clearance(point, other)) }
-  for point in other { least = min(least, clearance(point, one)) }
+// The top left and bottom right corners of the box around an outline.
+pub fn bounds(ring: [Point]) -> (Point, Point) {
+  var low = ring[0], high = ring[0]
+  for point in ring { (low, high) = (low.min(point), high.max(point)) }
+  (low, high)
+}
+
+// The distance between two outlines, or `most` if that's less. If they overlap, it's minus the
+// depth of the deepest point.
+pub fn gap(one: [Point], other: [Point], most: F64) -> F64 {
+  min(least_clearance(one, other, most), least_clearance(other, one, most))
+}
+
+fn least_clearance(points: [Point], ring: [Point], most: F64) -> F64 {
+  (low, high) = bounds(ring)
+  var least = most
+  for point in points {
+    if low.x - most < point.x < high.x + most and low.y - most < point.y < high.y + most {
+      least = min(least, clearance(point, ring))
+    }
+  }
+
   least
 }
 
@@ -83,7 +100,8 @@ test "a bow tie crosses itself, and a box doesn't" {
 }
 
 test "the gap between two boxes is negative once they overlap" {
-  (left, expected) = each((47.0, 7.0), (40.0, 0.0), (36.0, -4.0))
+  (left, expected) = each((60.0, 9.0), (47.0, 7.0), (40.0, 0.0), (36.0, -4.0))
   (large, small) = (box(10.0, 10.0, 30.0, 30.0), box(left, 20.0, 10.0, 10.0))
-  expect gap(large, small).is_near(expected, 1e-9) and gap(small, large).is_near(expected, 1e-9)
+  expect gap(large, small, 9.0).is_near(expected, 1e-9)
+    and gap(small, large, 9.0).is_near(expected, 1e-9)
 }

@@ -2,7 +2,7 @@ import random { Rng }
 import ../jelly { Show }
 import ./cues { Cue, Squash }
 import ./material { Material }
-import ./measures { crosses_itself, enclosed_area, gap, touches_itself }
+import ./measures { bounds, crosses_itself, enclosed_area, gap, touches_itself }
 import ./score { Score, Stage }
 import ./shapes { Letter, box, clamp_shape, direction, pick, played, point, score_of, zipped }
 import ./world { World }
@@ -225,6 +225,7 @@ test "a pinch goes on closing until it can make a clean cut" {
 // Plays a score as a caller would. From its first cue on, no outline may cross itself, and each has
 // to enclose within 10% of its resting area, unless something may be pressing on it.
 fn expect_whole_when_free(score: Score) {
+  near = 2.0 * score.stage.spacing
   var show = Show.new(score, 1000)
   show.seek(score.cues[0].beat)
   while show.step() {
@@ -233,7 +234,7 @@ fn expect_whole_when_free(score: Score) {
       expect not crosses_itself(blob.points)
       if 0.9 <= enclosed_area(blob.points) / F64(blob.rest_area) <= 1.1 { continue }
       expect is_wedged(blob.points, score.stage) or blobs.any(other => {
-        other.id != blob.id and gap(other.points, blob.points) < 2.0 * score.stage.spacing
+        other.id != blob.id and gap(other.points, blob.points, near) < near
       })
     }
   }
@@ -241,8 +242,8 @@ fn expect_whole_when_free(score: Score) {
 
 // Whether an outline reaches from one wall to the opposite one.
 fn is_wedged(ring: [Point], stage: Stage) -> Bool {
-  (ring.any(p => p.x < 2.0) and ring.any(p => p.x > stage.width - 2.0))
-    or (ring.any(p => p.y < 2.0) and ring.any(p => p.y > stage.height - 2.0))
+  (low, high) = bounds(ring)
+  (low.x < 2.0 and high.x > stage.width - 2.0) or (low.y < 2.0 and high.y > stage.height - 2.0)
 }
 
 fn squash(beat: F64, beats: F64, axis: Point, factor: F64) -> Cue {
@@ -298,8 +299,7 @@ test "a body that a wall has folded flat is untangled as its pinch starts" {
 
 // Slides an outline up against a wall or into a corner, or leaves it where it is.
 fn against_walls(edit rng: Rng, corners: [Point], stage: Stage) -> List<Point> {
-  var low = corners[0], high = corners[0]
-  for corner in corners { (low, high) = (low.min(corner), high.max(corner)) }
+  (low, high) = bounds(corners)
   far = point(stage.width, stage.height)
   shift = point(
     pick(edit rng, [0.0, -low.x, far.x - high.x]),

@@ -1,0 +1,77 @@
+// Generates scores in which several bodies fall into a pile, with forces that a demo might use.
+
+import random { Rng }
+import ./cues { Action, Cue, Pull, Squash }
+import ./material { Material }
+import ./polygon { Point }
+import ./score { Outline, Score, Stage }
+import ./shapes { Letter, box, direction, pick, point, score_of }
+
+// Each body starts in its own square with sides this long.
+const cell = 150.0
+
+// A letter, a block or a lump, around the origin. README.md asks for strokes of four spacings.
+fn any_shape(edit rng: Rng) -> List<Point> {
+  match rng.below(3) {
+    0 => Letter.all[rng.below(Letter.all.size)].corners().map(at => at - point(320.0, 180.0))
+    1 => {
+      (width, height) = (24.0 + 70.0 * rng.float(), 24.0 + 70.0 * rng.float())
+      box(-width / 2.0, -height / 2.0, width, height)
+    }
+    else => {
+      count = 5 + rng.below(6)
+      List.filled_by(count, at => direction(F64(at) / F64(count)) * (30.0 + 30.0 * rng.float()))
+    }
+  }
+}
+
+// From two to nine bodies of two materials, which last two seconds and neither split nor fuse.
+pub fn pile(edit rng: Rng) -> Score {
+  (columns, rows) = (1 + rng.below(3), 2 + rng.below(2))
+  gravity = direction(pick(edit rng, [0.25, rng.float()])) * pick(edit rng, [300.0, 700.0, 1000.0])
+  var score = Score { ..score_of([]), beats: 2.0, materials: [] }
+  score.stage = Stage {
+    width: cell * F64(columns),
+    height: cell * F64(rows),
+    spacing: 6.0,
+    gravity,
+  }
+
+  for _ in 0..2 {
+    score.materials.push(Material {
+      stiffness: pick(edit rng, [0.0, 0.5, 1.0]),
+      damping: pick(edit rng, [0.0, 0.15, 1.0]),
+      friction: pick(edit rng, [0.0, 0.5, 1.0]),
+    })
+  }
+
+  for at in 0..columns * rows {
+    center = point(F64(at % columns) + 0.5, F64(at / columns) + 0.5) * cell
+    turn = direction(pick(edit rng, [0.0, rng.float()]))
+    corners = any_shape(edit rng).map(corner => center + corner.rotate(turn))
+    score.outlines.push(Outline { corners, material: rng.below(2) })
+  }
+
+  score
+}
+
+pub type Kind = push | pull | squash | pinch | become
+
+// Adds up to four cues of these kinds, each for one body or for all of them.
+pub fn add_cues(edit rng: Rng, edit score: Score, kinds: [Kind]) {
+  for _ in 0..rng.below(5) {
+    axis = direction(pick(edit rng, [0.0, 0.25, rng.float()]))
+    toward = point(score.stage.width, score.stage.height) * rng.float()
+    action: Action = match kinds[rng.below(kinds.size)] {
+      :push => :push(axis * 1000.0)
+      :pull => :pull(Pull { toward, acceleration: 1000.0 })
+      :squash => :squash(Squash { axis, factor: pick(edit rng, [0.5, 0.75, 1.5]) })
+      :pinch => :pinch(axis)
+      :become => :become(rng.below(2))
+    }
+
+    outline: Int? = if rng.below(2) == 0 { rng.below(score.outlines.size) } else { none }
+    (beat, beats) = (1.5 * rng.float(), pick(edit rng, [0.25, 0.5]))
+    score.cues.push(Cue { beat, beats, outline, action })
+  }
+}
