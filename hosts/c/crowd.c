@@ -73,23 +73,28 @@ typedef struct {
   size_t bodies, points, off_stage, sunk;
   int64_t rest_area;
   double area;
+  double least, most;  // Of each body's enclosed area, as a share of its resting area.
 } Survey;
 
 static Survey survey(const jelly_Show *show) {
   jelly_BlobList blobs = jelly_Show_blobs(show);
-  Survey found = {.bodies = blobs.size};
+  Survey found = {.bodies = blobs.size, .least = INFINITY};
   for (size_t b = 0; b < blobs.size; b++) {
     jelly_Vec2F64List ring = blobs.data[b].points;
     found.rest_area += blobs.data[b].rest_area;
     found.points += ring.size;
+    double area = 0;
     for (size_t i = 0, j = ring.size - 1; i < ring.size; j = i++) {
       jelly_Vec2F64 p = ring.data[i];
-      found.area += (ring.data[j].x * p.y - p.x * ring.data[j].y) / 2;
+      area += (ring.data[j].x * p.y - p.x * ring.data[j].y) / 2;
       found.off_stage += !(p.x >= 0 && p.x <= WIDTH && p.y >= 0 && p.y <= HEIGHT);
       for (size_t other = 0; other < blobs.size; other++) {
         found.sunk += other != b && depth_in(blobs.data[other].points, p) > 6;
       }
     }
+    found.area += area;
+    found.least = fmin(found.least, area / blobs.data[b].rest_area);
+    found.most = fmax(found.most, area / blobs.data[b].rest_area);
   }
   jelly_drop_BlobList(&blobs);
   return found;
@@ -107,12 +112,17 @@ int main(void) {
   for (int beat = 1; beat <= BEATS; beat++) {
     double ms = timed_seek(&show, beat) / 30;
     Survey now = survey(&show);
-    printf("beat %2d: %3zu bodies, %5zu points, area %.3f, %.1f ms a frame at 60 Hz\n",
-           beat, now.bodies, now.points, now.area / rest_area, ms);
+    printf("beat %2d: %3zu bodies, %5zu points, area %.3f (%.2f to %.2f), %.1f ms a frame at 60 Hz\n",
+           beat, now.bodies, now.points, now.area / rest_area, now.least, now.most, ms);
 
     bool is_inflated = beat > 8 && beat <= 13;
     check(now.rest_area == rest_area, "the total resting area has changed");
     check(is_inflated || fabs(now.area / rest_area - 1) < 0.03, "the enclosed area is 3% off");
+
+    // The smallest pieces give way under the pile, until they've fused.
+    bool is_in_pieces = beat >= 19 && beat <= 21;
+    check(now.least > (is_in_pieces ? 0.65 : 0.9), "a body has been crushed");
+    check(now.most < (is_inflated ? 1.55 : 1.1), "a body has swollen");
     check(now.off_stage == 0, "a point has left the stage");
     check(now.sunk == 0, "a point is over a spacing deep in another body");
     check(beat > 16 || now.bodies == LETTERS, "a firm letter has split or fused");

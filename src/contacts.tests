@@ -1,0 +1,78 @@
+// Watches each body in generated piles, on every tick, as a caller sees it.
+
+import random
+import ../jelly { Blob, Show }
+import ./body { Id }
+import ./measures { enclosed_area, gap }
+import ./piles { add_cues, pile }
+import ./score { Score }
+import ./shapes { pick }
+import ./ticks { ticks_per_second }
+
+// What share of its resting area a body has lost or gained.
+fn area_error(blob: Blob) -> F64 {
+  (enclosed_area(blob.points) / F64(blob.rest_area) - 1.0).abs()
+}
+
+// How far a body is inside any other, in spacings.
+fn depth(blob: Blob, blobs: [Blob], score: Score) -> F64 {
+  var deepest = 0.0
+  for other in blobs {
+    if other.id != blob.id { deepest = max(deepest, -gap(blob.points, other.points, 0.0)) }
+  }
+
+  deepest / score.stage.spacing
+}
+
+// A hard landing can halve a small body, and a squash that has no room can force a tip into a
+// neighbor. Both have to pass. A long search finds piles where they don't: see NOTES.md.
+test "in a pile, no body stays crushed, and none stays inside another" (seed: u32) {
+  set_time_limit(120s)
+  var rng = random.new(seed)
+  var score = pile(edit rng)
+  for edit material in score.materials {
+    material.neck_width = pick(edit rng, [0.0, 6.0])
+    (material.fuses_with, material.fuse_ticks) = ([0, 1].filter(_ => rng.below(2) == 0), 20)
+  }
+
+  add_cues(edit rng, edit score, [:push, :pull, :squash, :pinch])
+
+  // The last tick on which each body was well, or was born.
+  var show = Show.new(score, 1000), last_sized = Map<Id, Int>(), last_clear = Map<Id, Int>()
+  while show.step() {
+    (blobs, now) = (show.blobs(), show.tick())
+    for blob in blobs {
+      expect area_error(blob) < 0.6
+      if area_error(blob) <= 0.1 { last_sized[blob.id] = now }
+      if depth(blob, blobs, score) <= 1.0 { last_clear[blob.id] = now }
+      expect now - last_sized.get_or_insert(blob.id, now) <= ticks_per_second / 3
+      expect now - last_clear.get_or_insert(blob.id, now) <= ticks_per_second / 4
+    }
+  }
+}
+
+// Those limits allow for the worst pile in thousands, so this would notice a milder change.
+test "in most piles, every body stays near its size and clear of the others" {
+  set_time_limit(120s)
+  var errors = List<F64>(), depths = List<F64>()
+  for seed in 0..30 {
+    var rng = random.new(u32(seed))
+    var score = pile(edit rng)
+    add_cues(edit rng, edit score, [:push, :pull, :squash])
+
+    var show = Show.new(score, 1000), worst_error = 0.0, worst_depth = 0.0
+    while show.step() {
+      blobs = show.blobs()
+      for blob in blobs {
+        worst_error = max(worst_error, area_error(blob))
+        worst_depth = max(worst_depth, depth(blob, blobs, score))
+      }
+    }
+
+    errors.push(worst_error)
+    depths.push(worst_depth)
+  }
+
+  expect errors.count(error => error < 0.05) >= 18 and errors.count(error => error < 0.15) >= 27
+  expect depths.count(deepest => deepest == 0.0) >= 26 and depths.all(deepest => deepest < 1.0)
+}
