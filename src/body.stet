@@ -43,9 +43,10 @@ pub fn Body.of_outline(outline: Outline, index: Size, spacing: F64) -> Body {
 // just now. If it has to grow to its resting area, it grows away from `site`.
 pub fn Body.remade(self, id: Id, trace: Trace, rest_area: Int, site: Point, stage: Stage) -> Body? {
   claim if result is some(made) { made.rest_area == rest_area }
+  claim if result is some(made) { made.id == id and made.is_heir_of(self) }
 
   even = try trace.tidied(stage.spacing)
-  if @needs_mending and polygon.find_crossing(even.positions) is not none { return none }
+  if @needs_mending and not mending.is_untangled(even.positions) { return none }
 
   unpose = (-@pose).stretch()
   var memory = even.positions.map(point => unpose.apply(point))
@@ -61,6 +62,11 @@ pub fn Body.remade(self, id: Id, trace: Trace, rest_area: Int, site: Point, stag
   }
 
   made
+}
+
+// A body that's made from a pinched one is whole, and is mended in its turn.
+pub spec fn Body.is_heir_of(self, parent: Body) -> Bool {
+  @needs_mending == parent.needs_mending and (if @needs_mending { mending.is_born_whole(self) })
 }
 
 pub fn Body.obeys(self, cue: Cue) -> Bool {

@@ -102,6 +102,9 @@ fn joined_trace(first: Body, second: Body, site: Point, min_width: F64, spacing:
 // first. It returns none if they're too tangled or crushed for one ring to go around them.
 pub fn fuse(a: Body, b: Body, site: Point, id: Id, materials: [Material], stage: Stage) -> Body? {
   claim if result is some(fused) { fused.rest_area == a.rest_area + b.rest_area }
+  claim if result is some(fused) {
+    fused.id == id and fused.is_heir_of(if a.rest_area >= b.rest_area { a } else { b })
+  }
 
   larger = if a.rest_area >= b.rest_area { a } else { b }
   min_width = 1.5 * materials[larger.material].neck_width + 2.0 * stage.spacing

@@ -19,9 +19,35 @@ const ironing_passes = 5
 // Bodies that touch for this long are leaning on each other, and haven't just bumped.
 const leaning_ticks = ticks_per_second / 4
 
+// **A pinch moves jelly aside.** This is what a tick may do to a body whose outline was `earlier`.
+pub spec fn stays_whole(earlier: List<Point>, body: Body) -> Bool {
+  (if is_untangled(earlier) { is_untangled(body.ring.positions) })
+    and (if is_whole(earlier, body.rest_area) and not body.is_crushed { has_its_size(body) })
+}
+
+// A piece has no earlier outline, so it has to be whole from the start.
+pub spec fn is_born_whole(body: Body) -> Bool {
+  is_untangled(body.ring.positions) and has_its_size(body)
+}
+
+// It's within 10% of its resting area, unless it's being inflated.
+spec fn has_its_size(body: Body) -> Bool {
+  (area, rest_area) = (polygon.signed_area(body.ring.positions), F64(body.rest_area))
+  body.pose.swell != 0.0 or 0.9 * rest_area <= area <= 1.1 * rest_area
+}
+
 // Mends what a tick has done to a body, whose outline was `earlier`.
 pub fn mend(edit body: Body, earlier: List<Point>, score: Score, touching: Touches, now: Tick) {
-  claim if is_untangled(earlier) { is_untangled(body.ring.positions) }
+  claim stays_whole(earlier, body)
+
+  // Only a body that another is touching is let off its size. To be crushed in the first place, it
+  // has to be past its pinch, have weight, and have been leaned on for a quarter of a second.
+  claim if body.is_crushed { touches.has_touched_a_body(touching, body.id, now) }
+  claim if body.is_crushed and not old body.is_crushed {
+    old body.pinch is none
+      and has_weight(score, now)
+      and touches.has_touched_a_body(touching, body.id, now - 30)
+  }
 
   body.is_crushed = is_being_crushed(body, score, touching, now)
 
@@ -60,7 +86,7 @@ fn has_weight(score: Score, tick: Tick) -> Bool {
 }
 
 // Whether an outline runs clockwise without meeting itself.
-fn is_untangled(outline: List<Point>) -> Bool {
+pub fn is_untangled(outline: List<Point>) -> Bool {
   polygon.signed_area(outline) > 0.0 and polygon.find_crossing(outline) is none
 }
 

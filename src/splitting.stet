@@ -71,6 +71,8 @@ pub fn find_neck(body: Body, neighbors: [Neighbor], max_width: F64, spacing: F64
 pub fn split(body: Body, neck: Neck, id: Id, stage: Stage) -> (Body, Body)? {
   claim if result is some((a, b)) { a.rest_area + b.rest_area == body.rest_area }
   claim if result is some((a, b)) { a.rest_area >= 1 and b.rest_area >= 1 }
+  claim if result is some((a, b)) { a.id == id and b.id == id + 1 }
+  claim if result is some((a, b)) { a.is_heir_of(body) and b.is_heir_of(body) }
 
   (one, other) = neck.areas(body.ring.positions)
   first_share = one / (one + other)

@@ -78,7 +78,15 @@ pub fn continued(earlier: Touches, pressing: Map<Pair, Press>, now: Tick) -> Tou
 
 // Whether another body has been touching this one since a tick, or for longer.
 pub fn is_leaned_on(touches: Touches, id: Id, tick: Int) -> Bool {
+  claim result == has_touched_a_body(touches, id, tick)
+
   touches.any((pair, since) => {
     since <= tick and pair.against is :body(other) and (pair.body == id or other == id)
   })
+}
+
+pub spec fn has_touched_a_body(touches: Touches, id: Id, tick: Int) -> Bool {
+  any pair, since in touches {
+    since <= tick and pair.against is :body(_) and (pair.body == id or pair.against == :body(id))
+  }
 }
