@@ -1,6 +1,7 @@
 // Soft outlines that wobble, split and fuse in time with music.
 
 import ./src/body { Id, total_area }
+import ./src/mending
 import ./src/polygon { Point }
 import ./src/score { BadScore, Score, Tick }
 import ./src/touches { Impact }
@@ -29,6 +30,26 @@ spec fn played(score: Score, ticks: Tick) -> World {
 
 spec fn supplied_area(score: Score) -> Int { score.outlines.sum(outline => outline.area()) }
 
+// Whether a cue that pinches every body has shown by this tick.
+spec fn has_pinched_all(score: Score, tick: Int) -> Bool {
+  any cue in score.cues {
+    cue.action is :pinch(_)
+      and cue.outline is none
+      and score.tick_at(cue.beat) is some(start)
+      and start < tick
+  }
+}
+
+spec fn is_mending_all_if_due(world: World, score: Score, tick: Int) -> Bool {
+  if has_pinched_all(score, tick) {
+    every body in world.bodies { body.needs_mending }
+  }
+}
+
+spec fn are_untangled(blobs: [Blob]) -> Bool {
+  every blob in blobs { mending.is_untangled(blob.points) }
+}
+
 // A score that's being played.
 pub type Show {
   score: Score,
@@ -46,6 +67,8 @@ pub type Show {
   // **No jelly is made or lost.**
   claim total_area(@world.bodies) == supplied_area(@score)
   claim every moment in @saved { total_area(moment.bodies) == supplied_area(@score) }
+  claim is_mending_all_if_due(@world, @score, @tick)
+  claim every at, moment in @saved { is_mending_all_if_due(moment, @score, at * @save_every) }
   claim every method { identical(@score, old @score) }
 
 // Begins a show at beat 0, with its own copy of the score. As it plays, it saves a moment every
@@ -64,6 +87,13 @@ export fn Show.new(score: Score, save_every: Int) -> Show fails BadScore {
 export fn Show.step(edit self) -> Bool {
   claim result == (old @tick < @last_tick)
   claim @tick == old @tick + Int(result)
+
+  // **A pinch moves jelly aside.** The first claim is about each pinched body. The second is what
+  // follows from it for a pinch of them all, in just the terms that a caller has.
+  claim if result { @world.is_mended_from(old @world, @score, old @tick) }
+  claim if has_pinched_all(@score, @tick) and are_untangled((old self).blobs()) {
+    are_untangled(@blobs())
+  }
 
   if @tick >= @last_tick { return false }
   @world.step(@score, @tick)
@@ -105,6 +135,15 @@ export fn Show.tick(self) -> Int { @tick }
 // The bodies as they are now.
 export fn Show.blobs(self) -> List<Blob> {
   claim result.sum(blob => blob.rest_area) == supplied_area(@score)
+
+  // What's claimed of the bodies is true of what the caller draws.
+  claim result.size == @world.bodies.size
+  claim every at, body in @world.bodies {
+    result[at].id == body.id
+      and result[at].material == body.material
+      and result[at].rest_area == body.rest_area
+      and identical(result[at].points, body.ring.positions)
+  }
 
   @world.bodies.map(body => Blob {
     id: body.id,

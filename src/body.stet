@@ -77,4 +77,16 @@ pub fn Body.obeys(self, cue: Cue) -> Bool {
 // All jelly is equally dense, and a body's mass is spread evenly over its points.
 pub fn Body.point_mass(self) -> F64 { F64(@rest_area) / F64(@ring.size()) }
 
+// Whether it's the same body as `before`, however it has moved.
+pub spec fn Body.is_same(self, before: Body) -> Bool {
+  @id == before.id
+    and @rest_area == before.rest_area
+    and @material == before.material
+    and @needs_mending == before.needs_mending
+}
+
+pub spec fn are_same(bodies: [Body], earlier: [Body]) -> Bool {
+  bodies.size == earlier.size and every at, body in bodies { body.is_same(earlier[at]) }
+}
+
 pub spec fn total_area(bodies: [Body]) -> Int { bodies.sum(body => body.rest_area) }

@@ -74,6 +74,20 @@ pub fn Score.tick_at(self, beat: F64) -> Tick? {
 
 // The cues that act on the step from this tick to the next.
 pub fn Score.playing_at(self, tick: Tick) -> List<Playing> {
+  // Each cue starts on its own beat.
+  claim every cue in @cues {
+    if @tick_at(cue.beat) == tick {
+      any one in result { identical(one.cue, cue) and one.elapsed == 0 }
+    }
+  }
+
+  claim every one in result {
+    (any cue in @cues { identical(one.cue, cue) })
+      and one.elapsed >= 0
+      and @tick_at(one.cue.beat) is some(start)
+      and start + one.elapsed == tick
+  }
+
   var playing = List<Playing>()
   for cue in @cues {
     (start, ticks) = @span(cue) else panic("a score's cues have been checked")

@@ -1,6 +1,6 @@
 // Everything that changes during a show, and the tick that changes it.
 
-import ./body { Body, Id, total_area }
+import ./body { Body, Id, are_same, total_area }
 import ./contacts
 import ./cues { Influence, Playing }
 import ./fusing
@@ -53,8 +53,15 @@ pub fn World.step(edit self, score: Score, tick: Tick) {
     @bodies.size >= old @bodies.size
   }
 
+  // **A pinch moves jelly aside.**
+  claim @is_mended_from(old self, score, tick)
+
   playing = score.playing_at(tick)
   for edit body in @bodies { start_cues(edit body, playing, score) }
+  prove every at, body in @bodies {
+    body.needs_mending == is_pinched((old @bodies)[at], score, tick)
+  }
+
   earlier = @bodies.map(body => if body.needs_mending { some(body.ring.positions) } else { none })
   near = neighbors.find(@bodies, score.stage.width, score.stage.spacing, reach(score))
   pressing = touches.fastest(move(edit @bodies, near, score, playing))
@@ -68,14 +75,51 @@ pub fn World.step(edit self, score: Score, tick: Tick) {
   }
 
   @touches = touches.continued(@touches, pressing, now)
+  spec moved = @bodies
   for at, edit body in @bodies {
+    invariant every index in 0..at {
+      follows(@bodies[index], (old @bodies)[index], score, @touches, tick)
+    }
+
     if earlier[at] is some(outline) { mending.mend(edit body, outline, score, @touches, now) }
   }
 
+  prove every at, body in @bodies { follows(body, (old @bodies)[at], score, @touches, tick) }
   @first_newborn = @next_id
-  for (index, neck) in find_necks(@bodies, near, score) { @split(index, neck, score) }
-  for pair, press in pressing {
-    if @find_fusion(pair, score, now) is some((a, b)) { @fuse(a, b, press.position, score, now) }
+  @split_and_fuse(near, pressing, score, now)
+}
+
+// What mending promises of a whole tick. A pinch that has reached every body goes on covering them
+// all, however they split and fuse.
+pub spec fn World.is_mended_from(self, earlier: World, score: Score, tick: Tick) -> Bool {
+  (every body in @bodies {
+    is_newborn(body, earlier.next_id)
+      or any before in earlier.bodies { follows(body, before, score, @touches, tick) }
+  })
+    and (if every before in earlier.bodies { is_pinched(before, score, tick) } {
+      every body in @bodies { body.needs_mending }
+    })
+}
+
+spec fn is_newborn(body: Body, first_id: Id) -> Bool {
+  body.id >= first_id and (if body.needs_mending { mending.is_born_whole(body) })
+}
+
+// A body is mended from its first pinch on, and only another body's touch lets it off its size.
+spec fn follows(body: Body, before: Body, score: Score, touching: Touches, tick: Tick) -> Bool {
+  body.id == before.id
+    and body.rest_area == before.rest_area
+    and body.needs_mending == is_pinched(before, score, tick)
+    and (if body.needs_mending {
+      mending.stays_whole(before.ring.positions, body)
+        and (if body.is_crushed { touches.has_touched_a_body(touching, body.id, tick + 1) })
+    })
+}
+
+// Whether a pinch has reached a body, or starts to on this tick.
+spec fn is_pinched(body: Body, score: Score, tick: Tick) -> Bool {
+  body.needs_mending or any cue in score.cues {
+    cue.action is :pinch(_) and score.tick_at(cue.beat) == tick and body.obeys(cue)
   }
 }
 
@@ -109,9 +153,40 @@ fn find_necks(bodies: [Body], near: [Neighbor], score: Score) -> List<(Int, Neck
   necks
 }
 
+fn World.split_and_fuse(
+  edit self,
+  near: [Neighbor],
+  pressing: Map<Pair, Press>,
+  score: Score,
+  now: Tick,
+) {
+  claim total_area(@bodies) == total_area(old @bodies)
+  claim @is_remade_from(old self)
+  claim if score.materials.all(material => material.fuses_with.is_empty()) {
+    @bodies.size >= old @bodies.size
+  }
+
+  for (index, neck) in find_necks(@bodies, near, score) { @split(index, neck, score) }
+  for pair, press in pressing {
+    if @find_fusion(pair, score, now) is some((a, b)) { @fuse(a, b, press.position, score, now) }
+  }
+}
+
+// Each body is either new, or just as it was.
+spec fn World.is_remade_from(self, earlier: World) -> Bool {
+  @next_id >= earlier.next_id
+    and (every body in @bodies {
+      is_newborn(body, earlier.next_id) or any before in earlier.bodies { identical(body, before) }
+    })
+    and (if every before in earlier.bodies { before.needs_mending } {
+      every body in @bodies { body.needs_mending }
+    })
+}
+
 // The other bodies keep their indexes.
 fn World.split(edit self, index: Int, neck: Neck, score: Score) {
   claim total_area(@bodies) == total_area(old @bodies)
+  claim @is_remade_from(old self)
 
   (first, second) = splitting.split(@bodies[index], neck, @next_id, score.stage) else return
   @bodies[index] = first
@@ -148,6 +223,7 @@ fn World.fuse(edit self, a: Size, b: Size, site: Point, score: Score, now: Tick)
   // **Bodies fuse only when they may.** Nothing else joins two bodies.
   proved require @can_fuse(a, b, score, now)
   claim total_area(@bodies) == total_area(old @bodies)
+  claim @is_remade_from(old self)
 
   fused =
     fusing.fuse(@bodies[a], @bodies[b], site, @next_id, score.materials, score.stage) else return
@@ -158,6 +234,11 @@ fn World.fuse(edit self, a: Size, b: Size, site: Point, score: Score, now: Tick)
 
 // Carries out the cues that only act as they start.
 fn start_cues(edit body: Body, playing: [Playing], score: Score) {
+  claim body.needs_mending
+    == (old body.needs_mending or any one in playing {
+      one.elapsed <= 0 and one.cue.action is :pinch(_) and (old body).obeys(one.cue)
+    })
+
   for one in playing {
     if one.elapsed > 0 or not body.obeys(one.cue) { continue }
     match one.cue.action {
@@ -191,6 +272,8 @@ fn direct(edit body: Body, score: Score, playing: [Playing]) -> Drive {
 
 // Moves the bodies for a tick, and returns where they touched.
 fn move(edit bodies: [Body], near: [Neighbor], score: Score, playing: [Playing]) -> List<Press> {
+  claim are_same(bodies, old bodies)
+
   stage = score.stage
   var drives = List<Drive>()
   for edit body in bodies { drives.push(direct(edit body, score, playing)) }
