@@ -25,7 +25,13 @@ pub type BadBeat = outside_show
 
 // The world that you get by playing a score from its start, one tick at a time.
 spec fn played(score: Score, ticks: Tick) -> World {
-  if ticks <= 0 { World.new(score) } else { played(score, ticks - 1).stepped(score, ticks - 1) }
+  require score.is_playable()
+
+  if ticks <= 0 { return World.new(score) }
+  world = played(score, ticks - 1)
+
+  // It's always sound, as Show claims, but a spec has to be defined without knowing that.
+  if world.is_sound(score) { world.stepped(score, ticks - 1) } else { world }
 }
 
 spec fn supplied_area(score: Score) -> Int { score.outlines.sum(outline => outline.area()) }
@@ -59,6 +65,9 @@ pub type Show {
   save_every: Int,
   saved: List<World>,
 } where save_every >= 1, saved.size >= 1
+  // Every index into the score, or into a ring, is in range, and each body has its own id.
+  claim @score.is_playable() and @world.is_sound(@score)
+  claim every moment in @saved { moment.is_sound(@score) }
   // **Seeking is the same as playing.** Whatever calls led to this tick, the world is the same.
   claim identical(@world, played(@score, @tick))
   claim (@saved.size - 1) * @save_every <= @last_tick

@@ -1,7 +1,8 @@
 import random { Rng }
 import ./src/cues { Action, Cue, Pull, Squash }
+import ./src/limits { max_acceleration }
 import ./src/material { Material }
-import ./src/score { Outline, Stage, max_acceleration }
+import ./src/score { Outline, Stage }
 import ./src/shapes { box, direction, pick, point, score_of }
 
 test "a show starts with a body for each outline" {

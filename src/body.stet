@@ -7,7 +7,7 @@ import ./polygon { Point }
 import ./pose { Pose }
 import ./ring { Ring }
 import ./trace { Trace }
-import ./score { Outline, Stage }
+import ./score { Outline, Score, Stage }
 
 const rounding_passes = 4
 
@@ -33,6 +33,8 @@ pub type Body {
 
 // The body that an outline starts as. Its id is the outline's index.
 pub fn Body.of_outline(outline: Outline, index: Size, spacing: F64) -> Body {
+  proved require outline.has_points(index, spacing)
+
   (trace, rest_area) = (outline.trace(index, spacing), outline.area())
   ring = Ring.new(trace, trace.positions, rest_area)
   Body { id: index, rest_area, material: outline.material, ring, outlines: [index] }
@@ -66,7 +68,10 @@ pub fn Body.remade(self, id: Id, trace: Trace, rest_area: Int, site: Point, stag
 
 // A body that's made from a pinched one is whole, and is mended in its turn.
 pub spec fn Body.is_heir_of(self, parent: Body) -> Bool {
-  @needs_mending == parent.needs_mending and (if @needs_mending { mending.is_born_whole(self) })
+  @material == parent.material
+    and @pinch is none
+    and @needs_mending == parent.needs_mending
+    and (if @needs_mending { mending.is_born_whole(self) })
 }
 
 pub fn Body.obeys(self, cue: Cue) -> Bool {
@@ -77,16 +82,41 @@ pub fn Body.obeys(self, cue: Cue) -> Bool {
 // All jelly is equally dense, and a body's mass is spread evenly over its points.
 pub fn Body.point_mass(self) -> F64 { F64(@rest_area) / F64(@ring.size()) }
 
+// Whether the indexes that it keeps can be used with a score.
+pub spec fn Body.fits(self, score: Score) -> Bool {
+  0 <= @material < score.materials.size and @has_its_grip()
+}
+
+pub spec fn Body.has_its_grip(self) -> Bool {
+  if @pinch is some(pinch) { pinch.grip.is_on(@ring.positions) }
+}
+
 // Whether it's the same body as `before`, however it has moved.
 pub spec fn Body.is_same(self, before: Body) -> Bool {
   @id == before.id
     and @rest_area == before.rest_area
     and @material == before.material
     and @needs_mending == before.needs_mending
+    and @ring.size() == before.ring.size()
+    and (if before.has_its_grip() { @has_its_grip() })
 }
 
 pub spec fn are_same(bodies: [Body], earlier: [Body]) -> Bool {
   bodies.size == earlier.size and every at, body in bodies { body.is_same(earlier[at]) }
+}
+
+pub spec fn has_point(bodies: [Body], index: Int, point: Int) -> Bool {
+  0 <= index < bodies.size and 0 <= point < bodies[index].ring.size()
+}
+
+pub spec fn all_fit(bodies: [Body], score: Score) -> Bool {
+  every body in bodies { body.fits(score) }
+}
+
+pub spec fn have_own_ids(bodies: [Body]) -> Bool {
+  every a in 0..bodies.size {
+    every b in 0..a { bodies[a].id != bodies[b].id }
+  }
 }
 
 pub spec fn total_area(bodies: [Body]) -> Int { bodies.sum(body => body.rest_area) }

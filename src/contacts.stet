@@ -1,6 +1,6 @@
 // Keeps bodies out of each other, and each part of a body out of the rest of it.
 
-import ./body { Body }
+import ./body { Body, are_same, has_point, have_own_ids }
 import ./material { Material }
 import ./neighbors { Neighbor, edges_between }
 import ./polygon { Place, Point, after, before, outward }
@@ -17,12 +17,19 @@ pub const reach = 2.0
 
 // A point that may run into an edge during this tick. Bodies are given by their indexes.
 pub data Contact {
-  body: Int,
-  point: Int,
-  other: Int,
-  edge: Int,
+  body: Size,
+  point: Size,
+  other: Size,
+  edge: Size,
   // If they've touched, the most that they were closing by in a step.
   closing: F64? = none,
+}
+
+pub spec fn are_in(contacts: [Contact], bodies: [Body]) -> Bool {
+  every contact in contacts {
+    has_point(bodies, contact.body, contact.point)
+      and has_point(bodies, contact.other, contact.edge)
+  }
 }
 
 // Where a point is in relation to a ring. The gap is negative if it's inside.
@@ -36,7 +43,10 @@ inline fn fraction_along(ring: [Point], edge: Int, point: Point) -> F64 {
 }
 
 // Slides along a ring from an edge for as long as that comes nearer to the point.
-inline fn nearest_place(ring: [Point], start: Int, point: Point) -> Place {
+inline fn nearest_place(ring: [Point], start: Size, point: Point) -> Place {
+  require start < ring.size
+  claim result.edge < ring.size
+
   var edge = start, along = fraction_along(ring, edge, point)
   for _ in 0..3 {
     if 0.0 <= along <= 1.0 { break }
@@ -73,6 +83,9 @@ inline fn unit(vector: Point) -> Point {
 
 // Measures from a point to the nearer of the two edges that meet at its neighbor.
 fn measure(bodies: [Body], neighbor: Neighbor) -> Approach {
+  proved require neighbor.is_in(bodies)
+  claim has_point(bodies, neighbor.other, result.place.edge)
+
   point = bodies[neighbor.body].ring.positions[neighbor.point]
   ring = bodies[neighbor.other].ring.positions[..]
   ahead = nearest_place(ring, neighbor.other_point, point)
@@ -84,6 +97,9 @@ fn measure(bodies: [Body], neighbor: Neighbor) -> Approach {
 }
 
 pub fn find(bodies: [Body], neighbors: [Neighbor], spacing: F64) -> List<Contact> {
+  proved require every neighbor in neighbors { neighbor.is_in(bodies) }
+  claim are_in(result, bodies)
+
   var contacts = List<Contact>()
   for neighbor in neighbors {
     Approach { place, gap, .. } = measure(bodies, neighbor)
@@ -108,7 +124,13 @@ pub fn find(bodies: [Body], neighbors: [Neighbor], spacing: F64) -> List<Contact
 
 // Pushes apart the points and edges that are too close, for one step.
 pub fn resolve(edit bodies: [Body], edit contacts: [Contact], materials: [Material], spacing: F64) {
+  proved require are_in(contacts, bodies)
+  proved require every body in bodies { 0 <= body.material < materials.size }
+  claim are_in(contacts, bodies) and are_same(bodies, old bodies)
+
   for edit contact in contacts {
+    invariant are_in(contacts, bodies) and are_same(bodies, old bodies)
+
     Contact { body, point, other, .. } = contact
     position = bodies[body].ring.positions[point]
     size = bodies[other].ring.size()
@@ -140,6 +162,8 @@ pub fn resolve(edit bodies: [Body], edit contacts: [Contact], materials: [Materi
 
 // The places where two different bodies have touched.
 pub fn presses(bodies: [Body], contacts: [Contact]) -> List<Press> {
+  proved require are_in(contacts, bodies) and have_own_ids(bodies)
+
   contacts.filter_map(contact => {
     closing = try contact.closing
     if contact.body == contact.other { return none }

@@ -2,6 +2,7 @@
 
 import ./polygon { Point, zero }
 import ./pose { Pose }
+import ./score { Tick }
 
 pub data Squash {
   // The direction to squash along. Only its direction matters.
@@ -41,7 +42,7 @@ pub data Cue {
 }
 
 // A cue that acts on this tick, which is number `elapsed` of its `ticks`, counting from 0.
-pub data Playing { cue: Cue, elapsed: Int, ticks: Int }
+pub data Playing { cue: Cue, elapsed: Tick, ticks: Tick }
 
 // The fraction of a squash or an inflation that it spends rising.
 const attack = 0.2

@@ -13,6 +13,8 @@ const seam_gap = 1.5
 
 // Whether bodies of two materials may fuse, when they've been touching for some ticks.
 pub fn may_fuse(materials: [Material], a: Int, b: Int, ticks: Int) -> Bool {
+  require 0 <= a < materials.size, 0 <= b < materials.size
+
   materials[a].fuses_with.has(b)
     and materials[b].fuses_with.has(a)
     and ticks >= max(materials[a].fuse_ticks, materials[b].fuse_ticks)
@@ -26,7 +28,9 @@ pub spec fn is_allowed(
   touches: Touches,
   now: Tick,
 ) -> Bool {
-  consents(a, b, materials, touches, now) and consents(b, a, materials, touches, now)
+  a.id != b.id
+    and consents(a, b, materials, touches, now)
+    and consents(b, a, materials, touches, now)
 }
 
 spec fn consents(
@@ -36,6 +40,8 @@ spec fn consents(
   touches: Touches,
   now: Tick,
 ) -> Bool {
+  require body.id != other.id
+
   material = materials.get(body.material) else return false
   since = touches.get(Pair.of_bodies(body.id, other.id)) else return false
   material.fuses_with.has(other.material) and now - since >= material.fuse_ticks
@@ -44,23 +50,46 @@ spec fn consents(
 // A point on each ring, at one end of their seam. The indexes may run past either end of the ring.
 data End { a: Int, b: Int }
 
-fn point_at(ring: [Point], at: Int) -> Point { ring[at.floor_mod(ring.size)] }
+fn point_at(ring: [Point], at: Int) -> Point {
+  require ring.size >= 1
 
-fn End.gap(self, a: [Point], b: [Point]) -> F64 { (point_at(a, @a) - point_at(b, @b)).length() }
+  ring[at.floor_mod(ring.size)]
+}
+
+fn End.gap(self, a: [Point], b: [Point]) -> F64 {
+  require a.size >= 1, b.size >= 1
+
+  (point_at(a, @a) - point_at(b, @b)).length()
+}
 
 fn nearest_point(ring: [Point], to: Point) -> Int {
-  ring.find_min_by(point => (point - to).length_squared()) else panic("a ring has points")
+  require ring.size >= 1
+  claim 0 <= result < ring.size
+
+  ring.find_min_by(point => (point - to).length_squared()) else never
+}
+
+// Whether it's at most this many laps past the ends of its rings.
+spec fn End.is_within(self, laps: Int, a: [Point], b: [Point]) -> Bool {
+  -laps * a.size <= @a < (laps + 1) * a.size and -laps * b.size <= @b < (laps + 1) * b.size
 }
 
 // A seam takes at most 3/8 of a ring in each direction, so some of each ring is always left.
 fn End.is_in_reach(self, start: End, a: [Point], b: [Point]) -> Bool {
+  proved require @is_within(4, a, b) and start.is_within(0, a, b)
+
   (@a - start.a).abs() <= a.size * 3 / 8 and (@b - start.b).abs() <= b.size * 3 / 8
 }
 
 // Follows a seam like a zipper. Both rings are clockwise, so they run opposite ways along it.
 fn seam_end(a: [Point], b: [Point], start: End, direction: Int, max_gap: F64) -> End {
+  proved require start.is_within(0, a, b) and -1 <= direction <= 1
+  claim result.is_within(1, a, b)
+
   var end = End { a: start.a + direction, b: start.b - direction }
   loop {
+    invariant end.is_within(1, a, b)
+
     on_a = End { ..end, a: end.a + direction }
     on_b = End { ..end, b: end.b - direction }
     next = if on_a.gap(a, b) <= on_b.gap(a, b) { on_a } else { on_b }
@@ -78,6 +107,8 @@ fn joined_trace(first: Body, second: Body, site: Point, min_width: F64, spacing:
 
   // A joint that was a neck would split again at once, so it's widened where there's room.
   loop {
+    invariant ahead.is_within(1, a, b) and behind.is_within(1, a, b)
+
     width = min(
       (point_at(a, ahead.a) - point_at(a, behind.a)).length(),
       (point_at(b, ahead.b) - point_at(b, behind.b)).length(),
@@ -101,6 +132,7 @@ fn joined_trace(first: Body, second: Body, site: Point, min_width: F64, spacing:
 // Makes one body of two that touch at `site`. It has the material of the larger, or in a tie of the
 // first. It returns none if they're too tangled or crushed for one ring to go around them.
 pub fn fuse(a: Body, b: Body, site: Point, id: Id, materials: [Material], stage: Stage) -> Body? {
+  require 0 <= a.material < materials.size, 0 <= b.material < materials.size
   claim if result is some(fused) { fused.rest_area == a.rest_area + b.rest_area }
   claim if result is some(fused) {
     fused.id == id and fused.is_heir_of(if a.rest_area >= b.rest_area { a } else { b })
@@ -108,11 +140,7 @@ pub fn fuse(a: Body, b: Body, site: Point, id: Id, materials: [Material], stage:
 
   larger = if a.rest_area >= b.rest_area { a } else { b }
   min_width = 1.5 * materials[larger.material].neck_width + 2.0 * stage.spacing
-  larger.remade(
-    id,
-    joined_trace(a, b, site, min_width, stage.spacing),
-    a.rest_area + b.rest_area,
-    site,
-    stage,
-  )
+  rest_area = a.rest_area.checked_add(b.rest_area)
+    else panic("outlines don't overlap, so their areas add up to about the stage's at most")
+  larger.remade(id, joined_trace(a, b, site, min_width, stage.spacing), rest_area, site, stage)
 }

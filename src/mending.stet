@@ -38,6 +38,8 @@ spec fn has_its_size(body: Body) -> Bool {
 
 // Mends what a tick has done to a body, whose outline was `earlier`.
 pub fn mend(edit body: Body, earlier: List<Point>, score: Score, touching: Touches, now: Tick) {
+  proved require score.is_playable() and body.fits(score) and earlier.size == body.ring.size()
+  claim body.is_same(old body)
   claim stays_whole(earlier, body)
 
   // Only a body that another is touching is let off its size. To be crushed in the first place, it
@@ -72,6 +74,8 @@ pub fn mend(edit body: Body, earlier: List<Point>, score: Score, touching: Touch
 
 // A crush lasts until the body is free, since it would otherwise spring back into its neighbors.
 fn is_being_crushed(body: Body, score: Score, touching: Touches, now: Tick) -> Bool {
+  proved require score.is_playable()
+
   if body.is_crushed { return touches.is_leaned_on(touching, body.id, now) }
   body.pinch is none
     and wanted_scale(body) is not none
@@ -81,6 +85,8 @@ fn is_being_crushed(body: Body, score: Score, touching: Touches, now: Tick) -> B
 
 // Whether anything gives jelly weight. If not, pieces that touch are only caught on each other.
 fn has_weight(score: Score, tick: Tick) -> Bool {
+  proved require score.is_playable()
+
   score.stage.gravity != zero
     or score.playing_at(tick).any(playing => playing.cue.action is :push(_) | :pull(_))
 }
@@ -105,6 +111,7 @@ pub fn is_wrong_size(body: Body) -> Bool {
 }
 
 fn untangle(edit body: Body, earlier: List<Point>, score: Score) {
+  proved require body.fits(score) and earlier.size == body.ring.size()
   claim if is_untangled(earlier) { is_untangled(body.ring.positions) }
 
   // Holding alone would keep a fold hooked for good, but ironing would open a pinch's waist, or
@@ -127,7 +134,7 @@ fn untangle(edit body: Body, earlier: List<Point>, score: Score) {
 
 // A ring's outline with just enough of its dents taken out to untangle it, if that does.
 fn ironed(ring: Ring, stage: Stage) -> List<Point>? {
-  claim if result is some(outline) { is_untangled(outline) }
+  claim if result is some(outline) { is_untangled(outline) and outline.size == ring.size() }
 
   smooth = ring.without_dents()
   var outline = copy ring.positions
@@ -144,6 +151,7 @@ fn ironed(ring: Ring, stage: Stage) -> List<Point>? {
 // `earlier`. Clumps that then cross are joined, so at worst the whole ring keeps its shape. It
 // returns how many points it held.
 fn hold_tangles(edit ring: Ring, earlier: List<Point>, stage: Stage) -> Int {
+  proved require earlier.size == ring.size()
   claim if is_untangled(earlier) { is_untangled(ring.positions) }
 
   size = ring.size()
@@ -168,12 +176,16 @@ fn hold_tangles(edit ring: Ring, earlier: List<Point>, stage: Stage) -> Int {
 
 // The ring moves on for this tick, in the shape that it had `earlier`.
 fn hold_whole(edit ring: Ring, earlier: List<Point>, rest_area: Int, stage: Stage) {
+  proved require earlier.size == ring.size()
+
   move_as_one(edit ring, List.filled_by(ring.size(), at => at), earlier, stage)
   if not is_whole(ring.positions, rest_area) { ring.positions = earlier }
 }
 
 // Gives some points the shape that they had `earlier`. They keep their middle and their momentum.
 fn move_as_one(edit ring: Ring, points: [Int], earlier: [Point], stage: Stage) {
+  proved require earlier.size == ring.size() and every at in points { 0 <= at < ring.size() }
+
   (trace, shape) = (ring.trace(points), points.map(at => earlier[at]))
   moved = moved_on_stage(shape, polygon.mean(trace.positions) - polygon.mean(shape), stage)
   motion = polygon.mean(trace.motions)

@@ -1,11 +1,19 @@
 // Finds the points that are close to each other. Contacts and necks both start from these.
 
-import ./body { Body }
+import ./body { Body, has_point }
 import ./polygon { Point }
 
 // A point of one body, and the nearest point of another, or of a distant part of its own ring.
 // Bodies are given by their indexes.
-pub data Neighbor { body: Int, point: Int, other: Int, other_point: Int }
+pub data Neighbor { body: Size, point: Size, other: Size, other_point: Size }
+
+pub spec fn Neighbor.is_in(self, bodies: [Body]) -> Bool {
+  has_point(bodies, @body, @point) and has_point(bodies, @other, @other_point)
+}
+
+pub spec fn are_in(neighbors: [Neighbor], bodies: [Body]) -> Bool {
+  every neighbor in neighbors { neighbor.is_in(bodies) }
+}
 
 // How many edges lie between two points of a ring, by the shorter way.
 pub fn edges_between(a: Size, b: Size, size: Size) -> Int {
@@ -37,6 +45,8 @@ fn Grid.cell(self, position: Point) -> Int {
 }
 
 fn Grid.new(bodies: [Body], width: F64, cell_side: F64) -> Grid {
+  claim every entry in result.entries { has_point(bodies, entry.body, entry.point) }
+
   count = bodies.sum(body => body.ring.size())
   var slots = 16
   while slots < 2 * count { slots *= 2 }
@@ -84,6 +94,8 @@ data Candidate { body: u32, point: u32, distance_squared: F64 }
 // Lists the neighbors that are less than `reach` apart, in order of body and then point. The bodies
 // have to be on a stage of that `width`.
 pub fn find(bodies: [Body], width: F64, spacing: F64, reach: F64) -> List<Neighbor> {
+  claim are_in(result, bodies)
+
   grid = Grid.new(bodies, width, reach)
   var neighbors = List<Neighbor>(), nearest = List<Candidate>()
 
@@ -91,11 +103,19 @@ pub fn find(bodies: [Body], width: F64, spacing: F64, reach: F64) -> List<Neighb
   var candidates =
     List.filled(3 * grid.entries.size, Candidate { body: 0, point: 0, distance_squared: 0.0 })
   for index, body in bodies {
+    invariant are_in(neighbors, bodies)
+
     size = body.ring.size()
     for point, position in body.ring.positions {
+      invariant are_in(neighbors, bodies)
+
       // Which entries qualify is hard to predict, so each is stored, and only counted if it does.
       var count = 0
       grid.each_around(position, entry => {
+        invariant every at in 0..count {
+          has_point(bodies, candidates[at].body, candidates[at].point)
+        }
+
         distance_squared = (entry.position - position).length_squared()
         is_across = doubles_back(edges_between(point, entry.point, size), distance_squared, spacing)
         candidates[count] = Candidate { body: entry.body, point: entry.point, distance_squared }
@@ -103,7 +123,12 @@ pub fn find(bodies: [Body], width: F64, spacing: F64, reach: F64) -> List<Neighb
       })
 
       nearest.clear()
-      for candidate in candidates[..count] { offer(edit nearest, candidate) }
+      for candidate in candidates[..count] {
+        invariant every held in nearest { has_point(bodies, held.body, held.point) }
+
+        offer(edit nearest, candidate)
+      }
+
       for found in nearest {
         neighbors.push(Neighbor { body: index, point, other: found.body, other_point: found.point })
       }

@@ -2,6 +2,7 @@
 
 import ./polygon { Point, after }
 import ./ring { Ring }
+import ./score { Tick }
 import ./splitting { Neck }
 
 // The most that a waist narrows by in a tick, in spacings.
@@ -13,26 +14,34 @@ pub type Pinch {
   full_width: F64,
   width: F64,
   closing: F64,
-  ticks_left: Int,
+  ticks_left: Size,
   // Whether it has run into a tangle that keeps its waist from closing.
   is_blocked: Bool = false,
 }
 
 // Grips a ring on the line through its middle along `axis`, to narrow it to just under `neck_width`
 // over some ticks. It returns none if the ring has collapsed so that the line misses it.
-pub fn Pinch.new(ring: [Point], axis: Point, ticks: Int, neck_width: F64, spacing: F64) -> Pinch? {
+pub fn Pinch.new(ring: [Point], axis: Point, ticks: Tick, neck_width: F64, spacing: F64) -> Pinch? {
+  claim if result is some(pinch) { pinch.grip.is_on(ring) }
+
   grip = try find_grip(ring, axis.normalize_or_zero())
   width = (ring[grip.first] - ring[grip.second]).length()
   distance = max(width - if neck_width > 0.0 { 0.9 * neck_width } else { spacing }, 0.0)
-  ticks_left = max(ticks, Int(distance / (max_closing * spacing)) + 1)
+  needed = (distance / (max_closing * spacing)).to_int(0, 1 << 48)
+    else panic("a ring is on the stage, so its width is finite")
+  ticks_left = max(ticks, needed + 1)
   Pinch { grip, full_width: width, width, closing: distance / F64(ticks_left), ticks_left }
 }
 
 // The line may cross several strokes. This picks the one that divides the area most evenly.
 fn find_grip(ring: [Point], axis: Point) -> Neck? {
+  claim if result is some(neck) { neck.is_on(ring) }
+
   center = polygon.mean(ring)
-  var crossings = List<(F64, Int)>()
+  var crossings = List<(F64, Size)>()
   for at, from in ring {
+    invariant every crossing in crossings { crossing.1 < ring.size }
+
     next = after(at, ring.size)
     (side, next_side) = (axis.cross(from - center), axis.cross(ring[next] - center))
     if (side < 0.0) == (next_side < 0.0) { continue }
@@ -41,10 +50,12 @@ fn find_grip(ring: [Point], axis: Point) -> Neck? {
   }
 
   crossings.sort_by(crossing => crossing.0)
+  prove every crossing in crossings { crossing.1 < ring.size }
   strokes = List.filled_by(crossings.size / 2, at => {
     Neck { first: crossings[2 * at].1, second: crossings[2 * at + 1].1 }
   })
 
+  prove every stroke in strokes { stroke.is_on(ring) }
   strokes.max_by(stroke => {
     (one, other) = stroke.areas(ring)
     min(one, other)
@@ -78,7 +89,7 @@ pub fn Pinch.squeeze(self, edit ring: Ring, spacing: F64) {
 // gives the waist its curve.
 fn Pinch.narrow(self, edit ring: Ring, spacing: F64) {
   size = ring.size()
-  finger = min(Int(0.7 * @full_width / spacing) + 2, size / 4)
+  finger = min((0.7 * @full_width / spacing).to_int_clamped(0, size) + 2, size / 4)
   for offset in -finger..=finger {
     (a, b) = ((@grip.first + offset).floor_mod(size), (@grip.second - offset).floor_mod(size))
     slope = F64(offset) / F64(finger)

@@ -9,12 +9,12 @@ pub type Point = Vec2<F64>
 pub const zero = Point { x: 0.0, y: 0.0 }
 
 // The index that follows `at` in a ring of `size` items.
-pub fn after(at: Int, size: Int) -> Int {
+pub fn after(at: Size, size: Size) -> Int {
   if at + 1 == size { 0 } else { at + 1 }
 }
 
 // The index that comes before `at` in a ring of `size` items.
-pub fn before(at: Int, size: Int) -> Int {
+pub fn before(at: Size, size: Size) -> Int {
   if at == 0 { size - 1 } else { at - 1 }
 }
 
@@ -63,6 +63,8 @@ pub fn winding(corners: [Point], point: Point) -> Int {
 
 // Rounds off a polygon's corners a little.
 pub fn smoothed(corners: [Point]) -> List<Point> {
+  claim result.size == corners.size
+
   List.filled_by(corners.size, at => {
     between = corners[before(at, corners.size)].mix(corners[after(at, corners.size)], 0.5)
     corners[at].mix(between, 0.5)
@@ -70,15 +72,19 @@ pub fn smoothed(corners: [Point]) -> List<Point> {
 }
 
 // A place on a polygon: the edge from corner `edge` to the next, and the fraction of the way along.
-pub data Place { edge: Int, along: F64 }
+pub data Place { edge: Size, along: F64 }
 
 // Reads a value at a place, from a list that has one for each corner.
 pub fn Place.between(self, values: [Point]) -> Point {
+  require @edge < values.size
+
   values[@edge].mix(values[after(@edge, values.size)], @along)
 }
 
 // Returns `count` places at equal distances around a polygon, starting at its first corner.
 pub fn even_places(corners: [Point], count: Size) -> List<Place> {
+  claim result.all(place => place.edge < corners.size)
+
   stride = perimeter(corners) / F64(count)
   var places = List<Place>(), covered = 0.0
   for edge, corner in corners {
@@ -115,16 +121,27 @@ fn Edge.meets(self, other: Edge) -> Bool {
     and other.divides(self)
 }
 
+spec fn Edge.is_in(self, polygons: [List<Point>]) -> Bool {
+  @polygon < polygons.size and @index < polygons[@polygon].size
+}
+
 // Finds two edges that meet, other than those that share a corner.
 fn find_meeting(polygons: [List<Point>]) -> (Edge, Edge)? {
+  claim if result is some((a, b)) { a.is_in(polygons) and b.is_in(polygons) }
+
   var edges = List<Edge>()
   for polygon, corners in polygons {
+    invariant every edge in edges { edge.is_in(polygons) }
+
     for index, from in corners {
+      invariant every edge in edges { edge.is_in(polygons) }
+
       edges.push(Edge { polygon, index, from, to: corners[after(index, corners.size)] })
     }
   }
 
   edges.sort_by(edge => edge.left())
+  prove every edge in edges { edge.is_in(polygons) }
   for at, edge in edges {
     size = polygons[edge.polygon].size
     for other in edges[at + 1..] {
@@ -141,6 +158,8 @@ fn find_meeting(polygons: [List<Point>]) -> (Edge, Edge)? {
 
 // Finds two edges at which a polygon touches or crosses itself, the earlier one first.
 pub fn find_crossing(corners: List<Point>) -> (Size, Size)? {
+  claim if result is some((first, second)) { first <= second < corners.size }
+
   (a, b) = try find_meeting([corners])
   (min(a.index, b.index), max(a.index, b.index))
 }

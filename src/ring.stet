@@ -35,10 +35,16 @@ pub type Ring {
   // A shape never changes, so all the saved copies of a ring share it.
   shape: Frozen<Shape>,
 }
+  where positions.size >= 1,
+    motions.size == positions.size,
+    sources.size == positions.size,
+    shape.weights.size == positions.size
 
-// Makes a ring that follows a trace, and remembers `memory` as its shape. That has a point for each
-// of the trace's, and a positive area.
+// Makes a ring that follows a trace, and remembers `memory` as its shape. That has to have a
+// positive area.
 pub fn Ring.new(take trace: Trace, memory: [Point], rest_area: Int) -> Ring {
+  proved require memory.size == trace.positions.size >= 1
+
   Trace { positions, motions, sources } = take trace
   Ring { positions, motions, sources, shape: Frozen.of(Shape.new(memory, F64(rest_area))) }
 }
@@ -47,6 +53,9 @@ pub fn Ring.size(self) -> Size { @positions.size }
 
 // The trace of some of its points.
 pub fn Ring.trace(self, points: [Int]) -> Trace {
+  proved require every at in points { 0 <= at < @size() }
+  claim result.positions.size == points.size
+
   Trace {
     positions: points.map(at => @positions[at]),
     motions: points.map(at => @motions[at]),
@@ -142,6 +151,8 @@ fn Ring.remember_shape(edit self, drive: Drive) {
 
 // Where the shape's modes would put each point.
 pub fn Ring.without_dents(self) -> List<Point> {
+  claim result.size == @size()
+
   fitted = @shape.fit(@positions)
   List.filled_by(@size(), at => @shape.point(fitted, at))
 }

@@ -1,17 +1,12 @@
 // What the caller supplies, and the tests that it has to pass.
 
 import ./cues { Cue, Playing }
+import ./limits { max_acceleration, max_side }
 import ./material { Material }
 import ./polygon { Point, zero }
 import ./pose { max_distortion }
 import ./trace { Trace }
 import ./ticks { ticks_per_second }
-
-// The longest side that a stage can have. Every area is then exact in a float.
-export const max_side = 1_000_000.0
-
-// The strongest acceleration, in units a second squared. It's enough to cross any stage in a tick.
-export const max_acceleration = 1e12
 
 // A box with solid walls. Its top left corner is (0, 0), and y points down.
 pub data Stage {
@@ -74,6 +69,8 @@ pub fn Score.tick_at(self, beat: F64) -> Tick? {
 
 // The cues that act on the step from this tick to the next.
 pub fn Score.playing_at(self, tick: Tick) -> List<Playing> {
+  proved require @is_playable()
+
   // Each cue starts on its own beat.
   claim every cue in @cues {
     if @tick_at(cue.beat) == tick {
@@ -90,7 +87,7 @@ pub fn Score.playing_at(self, tick: Tick) -> List<Playing> {
 
   var playing = List<Playing>()
   for cue in @cues {
-    (start, ticks) = @span(cue) else panic("a score's cues have been checked")
+    (start, ticks) = @span(cue) else never
     if start <= tick < start + ticks { playing.push(Playing { cue, elapsed: tick - start, ticks }) }
   }
 
@@ -132,8 +129,25 @@ pub fn Outline.trace(self, source: Size, spacing: F64) -> Trace {
   }.resampled(spacing)
 }
 
+pub spec fn Outline.has_points(self, source: Size, spacing: F64) -> Bool {
+  if @trace(source, spacing) returns trace { trace.positions.size >= 1 }
+}
+
+// What playing relies on, of all that `check` tests.
+pub spec fn Score.is_playable(self) -> Bool {
+  (every cue in @cues {
+    @span(cue) is not none
+      and (if cue.action is :become(material) { 0 <= material < @materials.size })
+  })
+    and every at, outline in @outlines {
+      0 <= outline.material < @materials.size and outline.has_points(at, @stage.spacing)
+    }
+}
+
 // Each test is written so that a NaN fails it.
 pub fn Score.check(self) fails BadScore {
+  claim if succeeds { @is_playable() }
+
   if not @stage.is_valid() { fail :stage }
   if not 0.0 < @beats_per_minute < F64.infinity() or @tick_at(@beats) is none { fail :timing }
   if @materials.find_where(material => not material.is_valid(@materials.size)) is some(at) {
@@ -152,6 +166,8 @@ pub fn Score.check(self) fails BadScore {
   }
 
   for at, outline in @outlines {
+    invariant every done in 0..at { @outlines[done].has_points(done, @stage.spacing) }
+
     area = F64(outline.area())
     if area < @stage.spacing * @stage.spacing { fail :too_small(at) }
     followed = polygon.signed_area(outline.trace(at, @stage.spacing).positions)

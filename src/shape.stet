@@ -9,8 +9,10 @@ import ./pose { Stretch }
 
 const mode_count = 6
 
+type Mode = Int where 0 <= it < mode_count
+
 // How far one point moves with each mode.
-type Weights = [F64; mode_count]
+pub type Weights = [F64; mode_count]
 
 // How much there is of each mode in a ring. The first is its position, and the next two its
 // stretch.
@@ -18,7 +20,7 @@ pub type Modes = [Point; mode_count]
 
 pub type Shape {
   // There's an item for each point. Over all the points, the modes are orthonormal.
-  weights: List<Weights>,
+  pub readonly weights: List<Weights>,
   at_rest: Modes,
   // The square of the most that a unit of each mode strains any edge.
   steepness: [F64; mode_count],
@@ -26,6 +28,8 @@ pub type Shape {
 
 // The shape of these points, scaled to enclose `area`. Their own area has to be positive.
 pub fn Shape.new(points: [Point], area: F64) -> Shape {
+  claim result.weights.size == points.size
+
   (center, scale) = (polygon.mean(points), (area / polygon.signed_area(points)).sqrt())
   centered = points.map(point => (point - center) * scale)
   var weights: List<Weights> = centered.map(p => [1.0, p.x, p.y, p.x * p.x, p.x * p.y, p.y * p.y])
@@ -46,7 +50,7 @@ pub fn Shape.new(points: [Point], area: F64) -> Shape {
 }
 
 // One step of the Gram-Schmidt process.
-fn make_orthonormal(edit weights: [Weights], mode: Int) {
+fn make_orthonormal(edit weights: [Weights], mode: Mode) {
   whole = product(weights, mode, mode)
   for earlier in 0..mode {
     shared = product(weights, mode, earlier)
@@ -59,13 +63,15 @@ fn make_orthonormal(edit weights: [Weights], mode: Int) {
   for edit weight in weights { weight[mode] *= scale }
 }
 
-fn product(weights: [Weights], a: Int, b: Int) -> F64 {
+fn product(weights: [Weights], a: Mode, b: Mode) -> F64 {
   var sum = 0.0
   for weight in weights { sum += weight[a] * weight[b] }
   sum
 }
 
 fn project(weights: [Weights], points: [Point]) -> Modes {
+  require points.size == weights.size
+
   var modes = [zero; mode_count]
   for at, point in points {
     for mode in 0..mode_count { modes[mode] += point * weights[at][mode] }
@@ -75,7 +81,11 @@ fn project(weights: [Weights], points: [Point]) -> Modes {
 }
 
 // The modes that come closest to these points.
-pub fn Shape.fit(self, points: [Point]) -> Modes { project(@weights, points) }
+pub fn Shape.fit(self, points: [Point]) -> Modes {
+  require points.size == @weights.size
+
+  project(@weights, points)
+}
 
 // Where these modes put one point.
 pub inline fn Shape.point(self, modes: Modes, at: Int) -> Point {

@@ -10,30 +10,45 @@ import ./ticks { step_seconds }
 const recoil = 10.0
 
 // Two points of a ring that face each other across its inside.
-pub data Neck { first: Int, second: Int }
+pub data Neck { first: Size, second: Size }
+
+pub spec fn Neck.is_on(self, ring: [Point]) -> Bool { @first < ring.size and @second < ring.size }
 
 // The points that lie strictly between two others, going clockwise.
-pub fn span(from: Int, to: Int, size: Int) -> List<Int> {
+pub fn span(from: Int, to: Int, size: Size) -> List<Int> {
+  require size >= 1, -4 * size <= from <= 4 * size, -4 * size <= to <= 4 * size
+  claim every at in result { 0 <= at < size }
+
   List.filled_by((to - from - 1).floor_mod(size), offset => (from + 1 + offset).floor_mod(size))
 }
 
 // The areas on the two sides of a neck.
 pub fn Neck.areas(self, ring: [Point]) -> (F64, F64) {
+  proved require @is_on(ring)
+
   (low, high) = (min(@first, @second), max(@first, @second))
   inner = polygon.signed_area(ring[low..=high])
   outer = polygon.signed_area(ring) - inner
   if @first < @second { (inner, outer) } else { (outer, inner) }
 }
 
-fn Neck.width(self, ring: [Point]) -> F64 { (ring[@first] - ring[@second]).length() }
+fn Neck.width(self, ring: [Point]) -> F64 {
+  proved require @is_on(ring)
 
-fn has_behind(ring: [Point], at: Int, point: Point) -> Bool {
+  (ring[@first] - ring[@second]).length()
+}
+
+fn has_behind(ring: [Point], at: Size, point: Point) -> Bool {
+  require at < ring.size
+
   facing = outward(ring[after(at, ring.size)] - ring[before(at, ring.size)])
   facing.dot(point - ring[at]) < 0.0
 }
 
 // A tapering tip is thin but isn't a neck, so each side has to be sizable.
 fn Neck.has_sizable_sides(self, ring: [Point], max_width: F64, spacing: F64) -> Bool {
+  proved require @is_on(ring)
+
   (one, other) = @areas(ring)
   min(one, other) >= max(2.0 * max_width * max_width, 6.0 * spacing * spacing)
 }
@@ -41,6 +56,15 @@ fn Neck.has_sizable_sides(self, ring: [Point], max_width: F64, spacing: F64) -> 
 // Where a body should split. That's where it's being pinched, or else its thinnest neck that's
 // under `max_width`, among its neighbors on its own ring.
 pub fn find_neck(body: Body, neighbors: [Neighbor], max_width: F64, spacing: F64) -> Neck? {
+  proved require body.has_its_grip()
+  proved require every neighbor in neighbors {
+    if neighbor.other == neighbor.body {
+      neighbor.point < body.ring.size() and neighbor.other_point < body.ring.size()
+    }
+  }
+
+  claim if result is some(neck) { neck.is_on(body.ring.positions) }
+
   ring = body.ring.positions[..]
   if body.pinch is some(pinch) and max_width > 0.0 {
     // A tangle can hold the waist open, so a pinch that has closed cuts whatever is left.
@@ -69,6 +93,7 @@ pub fn find_neck(body: Body, neighbors: [Neighbor], max_width: F64, spacing: F64
 // Cuts a body at a neck, and shares its resting area in proportion to the sizes of the pieces. They
 // get `id` and the one after. It returns none if a piece would be too small to hold together.
 pub fn split(body: Body, neck: Neck, id: Id, stage: Stage) -> (Body, Body)? {
+  proved require neck.is_on(body.ring.positions) and id < Int.max_value()
   claim if result is some((a, b)) { a.rest_area + b.rest_area == body.rest_area }
   claim if result is some((a, b)) { a.rest_area >= 1 and b.rest_area >= 1 }
   claim if result is some((a, b)) { a.id == id and b.id == id + 1 }

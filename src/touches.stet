@@ -16,7 +16,11 @@ pub type Surface = body(Id) | wall(Wall)
 // Of two bodies, the one with the lower id is `body`.
 pub data Pair { body: Id, against: Surface } where not (against is :body(other) and other <= body)
 
-pub fn Pair.of_bodies(a: Id, b: Id) -> Pair { Pair { body: min(a, b), against: :body(max(a, b)) } }
+pub fn Pair.of_bodies(a: Id, b: Id) -> Pair {
+  require a != b
+
+  Pair { body: min(a, b), against: :body(max(a, b)) }
+}
 
 // The id of the pair's younger body.
 pub fn Pair.youngest(self) -> Id {

@@ -12,14 +12,14 @@ pub const max_twist = 12
 // a square corner, they're 1.41 apart.
 const whisker_span = 1.25
 
-// The three lists have an item for each point, in clockwise order.
+// The points are in clockwise order.
 pub data Trace {
   positions: List<Point> = [],
   // How far each point moves in a step.
   motions: List<Point> = [],
   // Which of the score's outlines each point came from.
   sources: List<Size> = [],
-}
+} where motions.size == positions.size, sources.size == positions.size
 
 // Spreads points evenly along a trace, about `spacing` apart.
 pub fn Trace.resampled(self, spacing: F64) -> Trace {
@@ -72,6 +72,8 @@ fn Trace.trim_whiskers(edit self) {
 }
 
 fn Trace.remove_range(edit self, from: Int, to: Int) {
+  require 0 <= from <= to <= @positions.size
+
   @positions.remove_range(from, to)
   @motions.remove_range(from, to)
   @sources.remove_range(from, to)

@@ -1,6 +1,6 @@
 // Everything that changes during a show, and the tick that changes it.
 
-import ./body { Body, Id, are_same, total_area }
+import ./body { Body, Id, all_fit, are_same, have_own_ids, total_area }
 import ./contacts
 import ./cues { Influence, Playing }
 import ./fusing
@@ -28,8 +28,15 @@ pub type World {
   pub readonly impacts: List<Impact> = [],
 }
 
+// Whether every index that it keeps is in range, and no id is used twice or will be.
+pub spec fn World.is_sound(self, score: Score) -> Bool {
+  all_fit(@bodies, score) and have_own_ids(@bodies) and every body in @bodies { body.id < @next_id }
+}
+
 // The world at beat 0 of a score that has been checked.
 pub fn World.new(score: Score) -> World {
+  proved require score.is_playable()
+  claim result.is_sound(score)
   claim total_area(result.bodies) == score.outlines.sum(outline => outline.area())
 
   var bodies = List<Body>()
@@ -40,8 +47,15 @@ pub fn World.new(score: Score) -> World {
   World { next_id: bodies.size, first_newborn: bodies.size, bodies }
 }
 
+spec fn World.can_play(self, score: Score, tick: Tick) -> Bool {
+  score.is_playable() and @is_sound(score) and Tick.of(tick + 1) is not none
+}
+
 // Plays from `tick` to the next.
 pub fn World.step(edit self, score: Score, tick: Tick) {
+  proved require @can_play(score, tick)
+  claim @is_sound(score)
+
   // **No jelly is made or lost.**
   claim total_area(@bodies) == total_area(old @bodies)
 
@@ -75,7 +89,6 @@ pub fn World.step(edit self, score: Score, tick: Tick) {
   }
 
   @touches = touches.continued(@touches, pressing, now)
-  spec moved = @bodies
   for at, edit body in @bodies {
     invariant every index in 0..at {
       follows(@bodies[index], (old @bodies)[index], score, @touches, tick)
@@ -125,6 +138,8 @@ spec fn is_pinched(body: Body, score: Score, tick: Tick) -> Bool {
 
 // `step` as a function of the world, which is how claims refer to it.
 pub fn World.stepped(self, score: Score, tick: Tick) -> World {
+  proved require @can_play(score, tick)
+
   var next = self
   next.step(score, tick)
   next
@@ -137,17 +152,20 @@ fn reach(score: Score) -> F64 {
   reach
 }
 
-// Gives the index of each body that has a neck.
-fn find_necks(bodies: [Body], near: [Neighbor], score: Score) -> List<(Int, Neck)> {
-  var necks = List<(Int, Neck)>(), start = 0
-  for index, body in bodies {
-    end = near.partition_point(neighbor => neighbor.body <= index)
-    max_width = score.materials[body.material].neck_width
-    if splitting.find_neck(body, near[start..end], max_width, score.stage.spacing) is some(neck) {
-      necks.push((index, neck))
-    }
+// Gives the neck of each body, if it has one.
+fn find_necks(bodies: [Body], near: [Neighbor], score: Score) -> List<Neck?> {
+  proved require all_fit(bodies, score) and neighbors.are_in(near, bodies)
+  claim result.size == bodies.size
+  claim every at, body in bodies {
+    if result[at] is some(neck) { neck.is_on(body.ring.positions) }
+  }
 
+  var necks = List<Neck?>(), end = 0
+  for index, body in bodies {
     start = end
+    while end < near.size and near[end].body == index { end += 1 }
+    max_width = score.materials[body.material].neck_width
+    necks.push(splitting.find_neck(body, near[start..end], max_width, score.stage.spacing))
   }
 
   necks
@@ -160,13 +178,22 @@ fn World.split_and_fuse(
   score: Score,
   now: Tick,
 ) {
+  proved require @is_sound(score) and neighbors.are_in(near, @bodies)
+  claim @is_sound(score)
   claim total_area(@bodies) == total_area(old @bodies)
   claim @is_remade_from(old self)
   claim if score.materials.all(material => material.fuses_with.is_empty()) {
     @bodies.size >= old @bodies.size
   }
 
-  for (index, neck) in find_necks(@bodies, near, score) { @split(index, neck, score) }
+  necks = find_necks(@bodies, near, score)
+  for index, found in necks {
+    invariant @bodies.size >= necks.size
+      and every at in index..necks.size { identical(@bodies[at], (old @bodies)[at]) }
+
+    if found is some(neck) { @split(index, neck, score) }
+  }
+
   for pair, press in pressing {
     if @find_fusion(pair, score, now) is some((a, b)) { @fuse(a, b, press.position, score, now) }
   }
@@ -184,14 +211,18 @@ spec fn World.is_remade_from(self, earlier: World) -> Bool {
 }
 
 // The other bodies keep their indexes.
-fn World.split(edit self, index: Int, neck: Neck, score: Score) {
+fn World.split(edit self, index: Size, neck: Neck, score: Score) {
+  proved require @is_sound(score)
+  proved require index < @bodies.size and neck.is_on(@bodies[index].ring.positions)
+  claim @is_sound(score)
   claim total_area(@bodies) == total_area(old @bodies)
   claim @is_remade_from(old self)
 
+  next_id = @next_id.checked_add(2) else panic("no show lasts long enough to use up the ids")
   (first, second) = splitting.split(@bodies[index], neck, @next_id, score.stage) else return
   @bodies[index] = first
   @bodies.push(second)
-  @next_id += 2
+  @next_id = next_id
 }
 
 spec fn World.can_fuse(self, a: Size, b: Size, score: Score, now: Tick) -> Bool {
@@ -203,6 +234,7 @@ spec fn World.can_fuse(self, a: Size, b: Size, score: Score, now: Tick) -> Bool 
 
 // The indexes of a pair's bodies, if they're ready to fuse. One may have just split or fused.
 fn World.find_fusion(self, pair: Pair, score: Score, now: Tick) -> (Size, Size)? {
+  proved require @is_sound(score)
   claim if result is some((a, b)) { @can_fuse(a, b, score, now) }
 
   :body(other) = pair.against else return none
@@ -222,6 +254,8 @@ fn World.find_fusion(self, pair: Pair, score: Score, now: Tick) -> (Size, Size)?
 fn World.fuse(edit self, a: Size, b: Size, site: Point, score: Score, now: Tick) {
   // **Bodies fuse only when they may.** Nothing else joins two bodies.
   proved require @can_fuse(a, b, score, now)
+  proved require @is_sound(score)
+  claim @is_sound(score)
   claim total_area(@bodies) == total_area(old @bodies)
   claim @is_remade_from(old self)
 
@@ -234,6 +268,12 @@ fn World.fuse(edit self, a: Size, b: Size, site: Point, score: Score, now: Tick)
 
 // Carries out the cues that only act as they start.
 fn start_cues(edit body: Body, playing: [Playing], score: Score) {
+  proved require body.fits(score)
+  proved require every one in playing {
+    if one.cue.action is :become(material) { 0 <= material < score.materials.size }
+  }
+
+  claim body.fits(score)
   claim body.needs_mending
     == (old body.needs_mending or any one in playing {
       one.elapsed <= 0 and one.cue.action is :pinch(_) and (old body).obeys(one.cue)
@@ -255,6 +295,9 @@ fn start_cues(edit body: Body, playing: [Playing], score: Score) {
 
 // Puts a body in the pose that the cues ask for, and works out what acts on it.
 fn direct(edit body: Body, score: Score, playing: [Playing]) -> Drive {
+  proved require body.fits(score)
+  claim body.is_same(old body)
+
   center = polygon.mean(body.ring.positions)
   var influence = Influence { acceleration: score.stage.gravity }
   for one in playing {
@@ -272,21 +315,32 @@ fn direct(edit body: Body, score: Score, playing: [Playing]) -> Drive {
 
 // Moves the bodies for a tick, and returns where they touched.
 fn move(edit bodies: [Body], near: [Neighbor], score: Score, playing: [Playing]) -> List<Press> {
+  proved require all_fit(bodies, score) and have_own_ids(bodies) and neighbors.are_in(near, bodies)
   claim are_same(bodies, old bodies)
 
   stage = score.stage
   var drives = List<Drive>()
-  for edit body in bodies { drives.push(direct(edit body, score, playing)) }
+  for edit body in bodies {
+    invariant are_same(bodies, old bodies)
+
+    drives.push(direct(edit body, score, playing))
+  }
 
   var watched = contacts.find(bodies, near, stage.spacing), presses = List<Press>()
   for _ in 0..steps_per_tick {
+    invariant are_same(bodies, old bodies) and contacts.are_in(watched, bodies)
+
     for at, edit body in bodies {
+      invariant are_same(bodies, old bodies)
+
       body.ring.step(drives[at])
       if body.pinch is some(pinch) { pinch.squeeze(edit body.ring, stage.spacing) }
     }
 
     contacts.resolve(edit bodies, edit watched, score.materials, stage.spacing)
     for edit body in bodies {
+      invariant are_same(bodies, old bodies)
+
       walls.confine(edit body, stage, score.materials[body.material].friction, edit presses)
     }
   }
