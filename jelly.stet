@@ -1,5 +1,8 @@
 // Soft outlines that wobble, split and fuse in time with music.
 
+// A panic would end the demo, so every index and every sum is proved to be in range.
+must only panic explicitly
+
 import ./src/body { Id, total_area }
 import ./src/mending
 import ./src/polygon { Point }
