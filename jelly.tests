@@ -1,6 +1,6 @@
 import random { Rng }
 import ./src/cues { Action, Cue, Pull, Squash }
-import ./src/limits { max_acceleration }
+import ./src/limits { max_acceleration, max_side }
 import ./src/material { Material }
 import ./src/score { Outline, Stage }
 import ./src/shapes { box, direction, pick, point, score_of }
@@ -122,8 +122,7 @@ fn wild_score(seed: u32) -> Score {
   score
 }
 
-test "a wild score keeps its jelly on the stage, and can be replayed" (seed: u32) {
-  score = wild_score(seed)
+fn expect_to_survive(score: Score) {
   var show = Show.new(score, 25), halfway = List<Blob>()
   total = show.blobs().sum(blob => blob.rest_area)
   while show.step() {
@@ -137,4 +136,35 @@ test "a wild score keeps its jelly on the stage, and can be replayed" (seed: u32
 
   show.seek(0.5)
   expect show.blobs() == halfway
+}
+
+test "a wild score keeps its jelly on the stage, and can be replayed" (seed: u32) {
+  expect_to_survive(wild_score(seed))
+}
+
+// The proofs assume that positions stay finite, so this looks for a division by almost nothing.
+// A scrap of jelly, on a stage that it may fill, is driven into a corner under a heap of cues.
+fn crushing_score(seed: u32) -> Score {
+  var rng = random.new(seed), score = wild_score(seed)
+  spacing = pick(edit rng, [1.0, 6.0, max_side / 40.0])
+  (width, height) = (pick(edit rng, [1.5, 3.0, 12.0]), pick(edit rng, [1.5, 3.0, 40.0]))
+  gravity = direction(pick(edit rng, [0.625, 0.125, 0.5, rng.float()])) * (max_acceleration * 0.99)
+  score.stage = Stage { width: width * spacing, height: height * spacing, spacing, gravity }
+  for edit material in score.materials {
+    material.neck_width = pick(edit rng, [0.0, 1e-300, spacing, F64.max_value()])
+  }
+
+  far = point(score.stage.width, score.stage.height)
+  (wide, tall) = (pick(edit rng, [1.5 * spacing, far.x]), pick(edit rng, [1.5 * spacing, far.y]))
+  score.outlines = [Outline { corners: box(0.0, 0.0, wide, tall).first_items(3 + rng.below(2)) }]
+  score.cues = List.filled_by(rng.below(30), _ => {
+    (beat, beats) = (rng.float() * 0.8, pick(edit rng, [0.0, 0.1, 0.5, 1e12]))
+    Cue { beat, beats, action: wild_action(edit rng, score.stage) }
+  })
+
+  score
+}
+
+test "jelly that's crushed into a corner stays on the stage" (seed: u32) {
+  expect_to_survive(crushing_score(seed))
 }
