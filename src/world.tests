@@ -1,12 +1,14 @@
+import random
 import ./cues { Action, Cue, Pull, Squash }
 import ./material { Material }
+import ./measures { enclosed_area }
 import ./polygon { Point }
-import ./shapes { box, clamp_shape, played, point, score_of }
+import ./shapes { Letter, box, clamp_shape, direction, pick, played, point, score_of }
 
 fn World.center(self, at: Int) -> Point { polygon.mean(@bodies[at].ring.positions) }
 
 test "a body comes to rest against the wall that it falls toward" {
-  (direction, rest) = each(
+  (down, rest) = each(
     (point(0.0, 1.0), point(200.0, 280.0)),
     (point(0.0, -1.0), point(200.0, 20.0)),
     (point(1.0, 0.0), point(380.0, 150.0)),
@@ -15,7 +17,7 @@ test "a body comes to rest against the wall that it falls toward" {
 
   var score = score_of([box(180.0, 130.0, 40.0, 40.0)])
   score.stage.spacing = 5.0
-  score.stage.gravity = direction * 800.0
+  score.stage.gravity = down * 800.0
   world = played(score, 360)
   expect (world.center(0) - rest).length() < 2.0
   expect world.bodies[0].ring.positions.all(position => score.stage.has(position))
@@ -184,4 +186,29 @@ test "a squash doesn't spin a tall letter that leans a little" {
   (start, end) =
     (played(score, 0).bodies[0].ring.positions[0], played(score, 120).bodies[0].ring.positions[0])
   expect (end - start).length() < 6.0
+}
+
+test "a letter that has room keeps its size, however it's squashed" (seed: u32) {
+  var rng = random.new(seed)
+  letter = Letter.all[rng.below(Letter.all.size)]
+  var score = score_of([letter.corners().map(corner => corner + point(180.0, 320.0))])
+  (score.stage.width, score.stage.height) = (1000.0, 1000.0)
+  score.materials[0].stiffness = pick(edit rng, [0.0, 0.5, 1.0])
+  score.materials[0].damping = pick(edit rng, [0.0, 0.15, 1.0])
+  for _ in 0..=rng.below(3) {
+    (axis, factor) = (direction(rng.float()), pick(edit rng, [0.25, 0.5, 0.75, 1.5, 4.0]))
+    beats = pick(edit rng, [0.0, 0.1, 0.5, 1.0])
+    score.cues.push(Cue {
+      beat: 0.5 * rng.float(),
+      beats,
+      action: :squash(Squash { axis, factor }),
+    })
+  }
+
+  var world = World.new(score)
+  for tick in 0..200 {
+    world.step(score, tick)
+    body = world.bodies[0]
+    expect (enclosed_area(body.ring.positions) / F64(body.rest_area)).is_near(1.0, 0.03)
+  }
 }
