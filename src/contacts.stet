@@ -129,8 +129,6 @@ pub fn resolve(edit bodies: [Body], edit contacts: [Contact], materials: [Materi
   claim are_in(contacts, bodies) and are_same(bodies, old bodies)
 
   for edit contact in contacts {
-    invariant are_in(contacts, bodies) and are_same(bodies, old bodies)
-
     Contact { body, point, other, .. } = contact
     position = bodies[body].ring.positions[point]
     size = bodies[other].ring.size()

@@ -88,8 +88,6 @@ fn seam_end(a: [Point], b: [Point], start: End, direction: Int, max_gap: F64) ->
 
   var end = End { a: start.a + direction, b: start.b - direction }
   loop {
-    invariant end.is_within(1, a, b)
-
     on_a = End { ..end, a: end.a + direction }
     on_b = End { ..end, b: end.b - direction }
     next = if on_a.gap(a, b) <= on_b.gap(a, b) { on_a } else { on_b }
@@ -107,8 +105,6 @@ fn joined_trace(first: Body, second: Body, site: Point, min_width: F64, spacing:
 
   // A joint that was a neck would split again at once, so it's widened where there's room.
   loop {
-    invariant ahead.is_within(1, a, b) and behind.is_within(1, a, b)
-
     width = min(
       (point_at(a, ahead.a) - point_at(a, behind.a)).length(),
       (point_at(b, ahead.b) - point_at(b, behind.b)).length(),

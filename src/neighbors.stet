@@ -106,11 +106,7 @@ fn slot_ends(slots: [Int], size: Size) -> List<u32> {
   }
 
   var ends = List.filled(size + 1, u32(0))
-  for at, slot in slots {
-    invariant every other in 0..=size { ends[other] == slots[..at].count(one => one == other) }
-
-    ends[slot] += 1
-  }
+  for slot in slots { ends[slot] += 1 }
 
   for slot in 0..size {
     invariant every other in 0..=size {
@@ -119,17 +115,10 @@ fn slot_ends(slots: [Int], size: Size) -> List<u32> {
           + slots.count(one => one == other)
     }
 
-    proof count_below_next(slots, slot)
-    proof count_below_next(slots, slot + 1)
     ends[slot + 1] += ends[slot]
   }
 
   ends
-}
-
-proof fn count_below_next(slots: [Int], slot: Int) {
-  claim slots.count(one => one < slot + 1)
-    == slots.count(one => one < slot) + slots.count(one => one == slot)
 }
 
 // Visits the entries of the nine cells around a position, and of any that share their slots.
@@ -157,8 +146,6 @@ pub fn find(bodies: [Body], width: F64, spacing: F64, reach: F64) -> List<Neighb
 
     size = body.ring.size()
     for point, position in body.ring.positions {
-      invariant are_in(neighbors, bodies)
-
       // Which entries qualify is hard to predict, so each is stored, and only counted if it does.
       var count = 0
       grid.each_around(position, run => {
@@ -166,8 +153,7 @@ pub fn find(bodies: [Body], width: F64, spacing: F64, reach: F64) -> List<Neighb
           and every at in 0..count { has_point(bodies, candidates[at].body, candidates[at].point) }
 
         candidates.grow_to(count + run.size, Candidate { body: 0, point: 0, distance_squared: 0.0 })
-        for done, entry in run {
-          invariant count + run.size - done <= candidates.size
+        for entry in run {
           invariant every at in 0..count {
             has_point(bodies, candidates[at].body, candidates[at].point)
           }

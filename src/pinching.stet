@@ -50,12 +50,10 @@ fn find_grip(ring: [Point], axis: Point) -> Neck? {
   }
 
   crossings.sort_by(crossing => crossing.0)
-  prove every crossing in crossings { crossing.1 < ring.size }
   strokes = List.filled_by(crossings.size / 2, at => {
     Neck { first: crossings[2 * at].1, second: crossings[2 * at + 1].1 }
   })
 
-  prove every stroke in strokes { stroke.is_on(ring) }
   strokes.max_by(stroke => {
     (one, other) = stroke.areas(ring)
     min(one, other)

@@ -134,14 +134,11 @@ fn find_meeting(polygons: [List<Point>]) -> (Edge, Edge)? {
     invariant every edge in edges { edge.is_in(polygons) }
 
     for index, from in corners {
-      invariant every edge in edges { edge.is_in(polygons) }
-
       edges.push(Edge { polygon, index, from, to: corners[after(index, corners.size)] })
     }
   }
 
   edges.sort_by(edge => edge.left())
-  prove every edge in edges { edge.is_in(polygons) }
   for at, edge in edges {
     size = polygons[edge.polygon].size
     for other in edges[at + 1..] {

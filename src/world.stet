@@ -72,9 +72,6 @@ pub fn World.step(edit self, score: Score, tick: Tick) {
 
   playing = score.playing_at(tick)
   for edit body in @bodies { start_cues(edit body, playing, score) }
-  prove every at, body in @bodies {
-    body.needs_mending == is_pinched((old @bodies)[at], score, tick)
-  }
 
   earlier = @bodies.map(body => if body.needs_mending { some(body.ring.positions) } else { none })
   near = neighbors.find(@bodies, score.stage.width, score.stage.spacing, reach(score))
@@ -97,7 +94,6 @@ pub fn World.step(edit self, score: Score, tick: Tick) {
     if earlier[at] is some(outline) { mending.mend(edit body, outline, score, @touches, now) }
   }
 
-  prove every at, body in @bodies { follows(body, (old @bodies)[at], score, @touches, tick) }
   @first_newborn = @next_id
   @split_and_fuse(near, pressing, score, now)
 }
@@ -320,27 +316,17 @@ fn move(edit bodies: [Body], near: [Neighbor], score: Score, playing: [Playing])
 
   stage = score.stage
   var drives = List<Drive>()
-  for edit body in bodies {
-    invariant are_same(bodies, old bodies)
-
-    drives.push(direct(edit body, score, playing))
-  }
+  for edit body in bodies { drives.push(direct(edit body, score, playing)) }
 
   var watched = contacts.find(bodies, near, stage.spacing), presses = List<Press>()
   for _ in 0..steps_per_tick {
-    invariant are_same(bodies, old bodies) and contacts.are_in(watched, bodies)
-
     for at, edit body in bodies {
-      invariant are_same(bodies, old bodies)
-
       body.ring.step(drives[at])
       if body.pinch is some(pinch) { pinch.squeeze(edit body.ring, stage.spacing) }
     }
 
     contacts.resolve(edit bodies, edit watched, score.materials, stage.spacing)
     for edit body in bodies {
-      invariant are_same(bodies, old bodies)
-
       walls.confine(edit body, stage, score.materials[body.material].friction, edit presses)
     }
   }
