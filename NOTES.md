@@ -2,7 +2,7 @@
 
 ## Open questions
 - **Should a cue give way when a body has no room?** Rules 4 and 5 fail in about 1 generated pile in 1,300, under ordinary forces. A squash or a pinch in a tight spot can force one body into another, and contacts may then hold them there. A sliver that's caught in a neighbor stays too small, and so does a fused body that's wider than the stage. Mending this means weaker cues or a different way to resolve contacts, which would change how scores play. Seeds 6241, 16702 and 12846 of the generated test in src/contacts.tests show the three cases.
-- **How near is "about its resting area" in rule 4?** A hard landing takes over 10% from some body in about 1 pile in 12, and at worst over half. The tests allow that for a third of a second. In the full screen of hosts/c/crowd.c, the smallest pieces are up to 31% under their size for three beats.
+- **How near is "about its resting area" in rule 4?** A hard landing takes over 10% from some body in about 1 pile in 12, and at worst over half. It nearly always recovers within a third of a second, and that's taken to be near enough. In the full screen of hosts/c/crowd.c, the smallest pieces are up to 31% under their size for three beats.
 
 ## Rules that must always hold
 1. **No jelly is made or lost.** Splitting and fusing keep the total resting area exactly, in whole units.

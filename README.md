@@ -67,16 +67,34 @@ out/demo 16 > out/beat16.ppm
 hosts/c/crowd.c piles up 160 letters, with 12,000 points, on a 1920 by 1080 stage. On one core of the machine that it was written on, that takes about 7 ms for each frame at 60 Hz. Bodies that have been pinched are checked for tangles on every tick from then on, which adds a fifth to a half to their time. A saved moment takes about 50 bytes a point, so saving that pile twice a second takes 70 MB for each minute played, and a seek back takes up to 0.2 s. A seek past what has been played has to play up to there, so seek to the end while loading if you need to jump around. Running out of memory ends the process, unless the call is inside `jelly_TRY`.
 
 ## What's proved
-These hold for every call that returns.
+The first four hold for every call that returns.
 - **No jelly is made or lost.** At every tick, the resting areas of the bodies add up to exactly those of the score's outlines. Measuring and rounding an outline's area is only tested.
-- **Bodies fuse only when they may.** Each one's material lists the other's, and they've been recorded as touching, on every tick, for the longer of their two times. Detecting a touch is only tested, and so is that bodies do then fuse.
+- **Bodies fuse only when they may.** Each one's material lists the other's, and they've been recorded as touching, on every tick, for the longer of their two times. That the record matches the outlines is only tested, and so is that bodies do then fuse.
 - **Seeking is the same as playing.** Two shows of one score have exactly the same outlines and impacts at a tick, whatever steps and seeks took them there, and however often they save. A seek to a beat within the show ends on that beat's tick, and any other is refused and changes nothing. Turning a beat into a tick is only tested.
+- **No two bodies have the same id** at any tick.
+- **Every index is in range, and no sum overflows,** apart from the count of ids. That rests on seven checks that are made at run time, and would end the process. Four are that a position or a length is finite, which is only tested. The others are that the ids, the number of points and a fused body's area fit their integers, which they do in any show that fits in memory and time. It isn't proved that every call finishes.
 
-One more rule is checked on every tick, and it's proved that the check's repairs meet it: if a body that has been pinched had an untangled outline, mending leaves it with one, unless other bodies have crushed it. Detecting a crossing is only tested, and so is that the right bodies are mended.
+**A pinch moves jelly aside.** This is checked on every tick, and it's proved that the check and its repairs cover the outlines that you get. From the tick on which a pinch reaches a body:
+- If its outline was untangled before a tick, it is afterward. So once a cue has pinched every body, outlines that are all untangled stay that way to the end.
+- If it was also within 10% of its resting area, it still is, unless it's swollen or shrunk by an inflation, or another body is recorded as touching it. To be let off in the first place, it or the body that it came from has to have been crushed, as NOTES.md describes.
+- Its pieces are covered in the same way, and so is a fused body of which it was the larger part. They're born untangled, and within 10% unless they're being inflated.
+
+The proof stops at finding a crossing, measuring an area, which bodies have a part of a cue's outline, and that only an `inflate` cue inflates. Those are only tested. So is repairing a body that was tangled or the wrong size before the tick, and that a mended body goes on moving.
 
 ## What's only tested
-The motion itself: that bodies keep their enclosed area (the full pile is within 3% on each beat), stay on the stage and out of each other, follow their cues, split at necks, and report the right impacts. Jelly is soft, so forces far beyond a pile's weight can crush bodies or push them into each other.
+The motion itself: that bodies keep their enclosed area, stay on the stage and out of each other, follow their cues, split at necks, and report the right impacts. These tests measure outlines with their own geometry, on every tick of generated scores:
 
-That a pinch leaves a lone body and its pieces within 10% of their resting areas and never crossing themselves is tested on every tick, with generated shapes, materials and cues. That it makes a waist and springs back, or splits on time, is tested with four letters in twelve directions.
+| Score | What's expected |
+|-|-|
+| A letter with room, under any squashes | It's within 3% of its resting area |
+| A pile of up to nine bodies, with pushes, pulls, squashes, pinches and fusions | No body is 60% off its size, over 10% off for more than a third of a second, or over a spacing deep in another for more than a quarter of a second |
+| A pile that fuses | Bodies that fuse were allowed to, and were seen within a spacing of each other for their whole time. Under pushes and pulls, bodies that are seen within 0.3 spacings do fuse, at most two ticks late |
+| A lone, weightless body of any shape and material, pinched once or twice | It and its pieces are within 10% of their resting areas, and never cross themselves |
+| The same under gravity, against walls and through squashes | The same, except for the size of a body that's beside another or reaches across the stage, and for one that touched itself before its pinch |
+| Extreme settings and forces | Nothing crashes or leaves the stage |
 
-That a bad score is refused, and that no accepted one crashes, is tested with extreme and generated scores. Indexes and arithmetic are checked at run time, and a failed check would end the process. So would an action whose `kind` isn't one of the header's.
+**About 1 pile in 1,300 breaks those limits,** mostly where a squash or a pinch has no room. The usual test run doesn't meet one, but a long search does, and NOTES.md has the details. Forces far beyond a pile's weight often crush bodies or push them into each other.
+
+The full screen in hosts/c/crowd.c is checked on each beat. Apart from inflations, its total area is within 3% and each body's is within 10%, or 35% on the three beats when it's a heap of small pieces. That a pinch makes a waist and springs back, or splits on time, is tested with four letters in twelve directions.
+
+That a bad score is refused, with the right reason, is tested with examples. An action whose `kind` isn't one of the header's would end the process.
