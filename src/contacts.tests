@@ -3,10 +3,11 @@
 import random
 import ../jelly { Blob, Show }
 import ./body { Id }
-import ./measures { enclosed_area, gap }
+import ./cues { Cue }
+import ./measures { crosses_itself, enclosed_area, gap }
 import ./piles { add_cues, pile }
 import ./score { Score }
-import ./shapes { pick }
+import ./shapes { box, pick, point, score_of, stencil }
 import ./ticks { ticks_per_second }
 
 // What share of its resting area a body has lost or gained.
@@ -75,4 +76,23 @@ test "in most piles, every body stays near its size and clear of the others" {
 
   expect errors.count(error => error < 0.05) >= 18 and errors.count(error => error < 0.15) >= 27
   expect depths.count(deepest => deepest == 0.0) >= 26 and depths.all(deepest => deepest < 1.0)
+}
+
+// Two weightless bodies on a large stage, which are pushed at each other for half a second.
+fn head_on(left: List<Point>, right: List<Point>, acceleration: F64) -> Score {
+  var score = Score { ..score_of([left, right]), beats: 2.5 }
+  (score.stage.width, score.stage.height) = (4000.0, 4000.0)
+  for outline, way in [1.0, -1.0] {
+    push = point(way * acceleration, 0.0)
+    score.cues.push(Cue { beat: 0.0, beats: 0.5, outline, action: :push(push) })
+  }
+
+  score
+}
+
+test "a letter O that's hit hard doesn't stay inside out" {
+  score = head_on(box(1700.0, 2000.0, 80.0, 80.0), stencil(point(2300.0, 2000.0)), 2000.0)
+  var show = Show.new(score, 1000)
+  show.seek(score.beats)
+  expect not crosses_itself(show.blobs()[1].points)
 }

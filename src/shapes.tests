@@ -43,6 +43,12 @@ pub fn clamp_shape(left: F64, top: F64, gap: F64) -> List<Point> {
   List.filled_by(8, at => point(left + xs[at], top + ys[at]))
 }
 
+// A letter O that's 120 across, with a stroke of 26 and a slit on its right.
+pub fn stencil(center: Point) -> List<Point> {
+  around = List.filled_by(24, at => direction(0.005 + 0.99 * F64(at) / 23.0))
+  around.map(way => center + way * 60.0) + around.reversed().map(way => center + way * 34.0)
+}
+
 // A square of side 60 and one of side 40, which are joined by a bar that's 20 long.
 pub fn dumbbell(thickness: F64) -> List<Point> {
   (above, below) = (150.0 - thickness / 2.0, 150.0 + thickness / 2.0)
