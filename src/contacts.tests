@@ -5,9 +5,9 @@ import ../jelly { Blob, Show }
 import ./body { Id }
 import ./cues { Cue }
 import ./measures { crosses_itself, enclosed_area, gap }
-import ./piles { add_cues, pile }
+import ./piles { add_cues, any_shape, pile }
 import ./score { Score }
-import ./shapes { box, pick, point, score_of, stencil }
+import ./shapes { box, direction, pick, point, score_of, stencil }
 import ./ticks { ticks_per_second }
 
 // What share of its resting area a body has lost or gained.
@@ -95,4 +95,29 @@ test "a letter O that's hit hard doesn't stay inside out" {
   var show = Show.new(score, 1000)
   show.seek(score.beats)
   expect not crosses_itself(show.blobs()[1].points)
+}
+
+test "a body that's free again gets untangled, however it was hit" (seed: u32) {
+  set_time_limit(120s)
+  var rng = random.new(seed)
+  [left, right] = [1660.0, 2340.0].map(x => {
+    corners = if rng.below(2) == 0 { stencil(point(0.0, 0.0)) } else { any_shape(edit rng) }
+    (center, turn) = (point(x, 2000.0 + 60.0 * rng.float()), direction(rng.float()))
+    corners.map(corner => center + corner.rotate(turn))
+  }) else panic("there are two")
+
+  var score = head_on(left, right, pick(edit rng, [1000.0, 3000.0, 10_000.0]))
+  score.materials[0].stiffness = pick(edit rng, [0.0, 0.2, 0.5, 1.0])
+  score.materials[0].friction = pick(edit rng, [0.0, 0.5, 1.0])
+
+  // The last tick on which each body was untangled, or had the other within reach of it.
+  var show = Show.new(score, 1000), last_excused = [0, 0]
+  while show.step() {
+    blobs = show.blobs()
+    is_near = gap(blobs[0].points, blobs[1].points, 12.0) < 12.0
+    for at, blob in blobs {
+      if is_near or not crosses_itself(blob.points) { last_excused[at] = show.tick() }
+      expect show.tick() - last_excused[at] <= ticks_per_second / 4
+    }
+  }
 }

@@ -11,7 +11,7 @@ import ./shapes { Letter, box, direction, pick, point, score_of }
 const cell = 150.0
 
 // A letter, a block or a lump, around the origin. README.md asks for strokes of four spacings.
-fn any_shape(edit rng: Rng) -> List<Point> {
+pub fn any_shape(edit rng: Rng) -> List<Point> {
   match rng.below(3) {
     0 => Letter.all[rng.below(Letter.all.size)].corners().map(at => at - point(320.0, 180.0))
     1 => {
