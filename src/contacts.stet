@@ -4,6 +4,7 @@ import ./body { Body, are_same, has_point, have_own_ids }
 import ./material { Material }
 import ./neighbors { Neighbor, edges_between }
 import ./polygon { Place, Point, after, before, outward }
+import ./ring { Ring }
 import ./ticks { step_seconds }
 import ./touches { Pair, Press, touch_distance }
 import ./walls { drag }
@@ -96,11 +97,19 @@ fn measure(bodies: [Body], neighbor: Neighbor) -> Approach {
   approach(ring, if is_ahead { ahead } else { behind }, point)
 }
 
+// Whether a point is on the inner side of a place on its own ring, in the shape that it remembers.
+fn is_behind_at_rest(ring: Ring, point: Size, place: Place) -> Bool {
+  proved require point < ring.size() and place.edge < ring.size()
+
+  resting = ring.resting_points()
+  approach(resting, place, resting[point]).gap < 0.0
+}
+
 pub fn find(bodies: [Body], neighbors: [Neighbor], spacing: F64) -> List<Contact> {
   proved require every neighbor in neighbors { neighbor.is_in(bodies) }
   claim are_in(result, bodies)
 
-  var contacts = List<Contact>()
+  var contacts = List<Contact>(), is_tangled = Map<Size, Bool>()
   for neighbor in neighbors {
     Approach { place, gap, .. } = measure(bodies, neighbor)
 
@@ -114,6 +123,15 @@ pub fn find(bodies: [Body], neighbors: [Neighbor], spacing: F64) -> List<Contact
     if gap <= 0.0 {
       position = bodies[body].ring.positions[point]
       if body == other or polygon.winding(bodies[other].ring.positions, position) <= 0 { continue }
+    }
+
+    // Where a stroke or a tip has been turned inside out, its two sides face each other, and a
+    // contact would keep them so for good. So a tangled ring is free to go back to its shape.
+    if body == other and is_behind_at_rest(bodies[body].ring, point, place) {
+      outline = bodies[body].ring.positions
+      if is_tangled.get_or_insert_by(body, () => polygon.find_crossing(outline) is not none) {
+        continue
+      }
     }
 
     contacts.push(Contact { body, point, other, edge: place.edge })

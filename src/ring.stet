@@ -51,6 +51,13 @@ pub fn Ring.new(take trace: Trace, memory: [Point], rest_area: Int) -> Ring {
 
 pub fn Ring.size(self) -> Size { @positions.size }
 
+// The shape that it remembers, around the origin.
+pub fn Ring.resting_points(self) -> [Point] {
+  claim result.size == @size()
+
+  @shape.points
+}
+
 // The trace of some of its points.
 pub fn Ring.trace(self, points: [Int]) -> Trace {
   proved require every at in points { 0 <= at < @size() }

@@ -19,12 +19,14 @@ pub type Weights = [F64; mode_count]
 pub type Modes = [Point; mode_count]
 
 pub type Shape {
+  // Where the points are at rest, around the origin.
+  pub readonly points: List<Point>,
   // There's an item for each point. Over all the points, the modes are orthonormal.
   pub readonly weights: List<Weights>,
   at_rest: Modes,
   // The square of the most that a unit of each mode strains any edge.
   steepness: [F64; mode_count],
-}
+} where weights.size == points.size
 
 // The shape of these points, scaled to enclose `area`. Their own area has to be positive.
 pub fn Shape.new(points: [Point], area: F64) -> Shape {
@@ -46,7 +48,7 @@ pub fn Shape.new(points: [Point], area: F64) -> Shape {
     }
   }
 
-  Shape { at_rest: project(weights, centered), steepness, weights }
+  Shape { at_rest: project(weights, centered), steepness, weights, points: centered }
 }
 
 // One step of the Gram-Schmidt process.
