@@ -3,8 +3,8 @@ import ../jelly { Blob, Show }
 import ./cues { Cue, Pull }
 import ./measures { gap }
 import ./piles { add_cues, pile }
-import ./score { Score }
-import ./shapes { box, pick, played, point, score_of }
+import ./score { Outline, Score }
+import ./shapes { Letter, box, pick, played, point, score_of, zipped }
 
 // A small box of material 1, which just touches the top of a large one of material 0.
 fn stacked(lower: Material, upper: Material) -> Score {
@@ -83,6 +83,26 @@ test "a fused body doesn't hit the floor that its parent was on" {
   score.cues.push(Cue { beat: 1.05, beats: 0.1, action: :push(point(0.0, 3000.0)) })
   world = played(score, 135)
   expect world.bodies.size == 1 and world.impacts.is_empty()
+}
+
+// A shape that stands on a slab. Their strokes are wider than a neck, but not by much.
+fn on_slab(corners: List<Point>) -> Score {
+  var score = score_of([box(60.0, 240.0, 280.0, 60.0), corners])
+  score.stage.gravity = point(0.0, 300.0)
+  score.materials = [Material { fuses_with: [0], fuse_ticks: 10, neck_width: 20.0 }, Material {}]
+  score
+}
+
+test "a joint isn't widened through a body that's beside it" {
+  var score = on_slab(Letter.t.corners().map(corner => corner - point(122.0, 2.0)))
+  score.outlines.push(Outline { corners: box(220.0, 208.0, 30.0, 30.0), material: 1 })
+  [beside, fused] = played(score, 11).bodies.sorted_by(body => body.id) else panic("not two")
+  expect gap(beside.ring.positions, fused.ring.positions, 0.0) > -3.0
+}
+
+test "a letter that stands on two feet fuses on time" {
+  arch = zipped([161, 239, 239, 213, 213, 187, 187, 161], [118, 118, 238, 238, 150, 150, 238, 238])
+  expect played(on_slab(arch), 11).bodies.size == 1
 }
 
 // The rest of these tests see only what a caller does, and take the rule from SPEC.md.
