@@ -2,9 +2,9 @@ import random { Rng }
 import ../jelly { Blob, Show }
 import ./cues { Cue, Pull }
 import ./measures { gap }
-import ./piles { add_cues, pile }
-import ./score { Outline, Score }
-import ./shapes { Letter, box, pick, played, point, score_of, zipped }
+import ./piles { add_cues, any_shape, pile }
+import ./score { Outline, Score, Stage }
+import ./shapes { Letter, box, direction, pick, played, point, score_of, zipped }
 
 // A small box of material 1, which just touches the top of a large one of material 0.
 fn stacked(lower: Material, upper: Material) -> Score {
@@ -100,9 +100,14 @@ test "a joint isn't widened through a body that's beside it" {
   expect gap(beside.ring.positions, fused.ring.positions, 0.0) > -3.0
 }
 
+// It's 120 high around the origin, and its legs are 26 wide.
+fn arch() -> List<Point> {
+  zipped([-39, 39, 39, 13, 13, -13, -13, -39], [-60, -60, 60, 60, -28, -28, 60, 60])
+}
+
 test "a letter that stands on two feet fuses on time" {
-  arch = zipped([161, 239, 239, 213, 213, 187, 187, 161], [118, 118, 238, 238, 150, 150, 238, 238])
-  expect played(on_slab(arch), 11).bodies.size == 1
+  score = on_slab(arch().map(corner => corner + point(200.0, 178.0)))
+  expect played(score, 11).bodies.size == 1
 }
 
 // The rest of these tests see only what a caller does, and take the rule from SPEC.md.
@@ -188,16 +193,69 @@ test "bodies that a caller sees together for long enough do fuse" (seed: u32) {
   var rng = random.new(seed)
   var score = sticky_pile(edit rng)
   add_cues(edit rng, edit score, [:push, :pull])
+  expect_to_fuse_on_time(score)
+}
 
+fn expect_to_fuse_on_time(score: Score) {
   var show = Show.new(score, 1000), streaks = Map<(Id, Id), Int>()
   while show.step() {
     blobs = show.blobs()
-    streaks = continued(streaks, blobs, 0.3 * score.stage.spacing)
+    sticky_blobs = blobs.filter(blob => not score.materials[blob.material].fuses_with.is_empty())
+    streaks = continued(streaks, sticky_blobs, 0.3 * score.stage.spacing)
     for a in blobs {
       for b in blobs {
         ticks = ticks_to_fuse(score, a, b) else continue
         expect (streaks.get((a.id, b.id)) else 0) <= ticks + 2
       }
+    }
+  }
+}
+
+// Six bodies land in a narrow heap, and on beat 1.5 most of them melt. Their joints may have to be
+// wider than their strokes, and there's little room for that.
+fn melting_heap(edit rng: Rng) -> Score {
+  var score = Score { ..score_of([]), beats: 1.75 }
+  score.stage = Stage { width: 300.0, height: 450.0, spacing: 6.0, gravity: point(0.0, 700.0) }
+  score.materials.push(Material { neck_width: pick(edit rng, [6.0, 12.0, 20.0]), fuses_with: [1] })
+  for outline in 0..6 {
+    center = point(F64(outline % 2) + 0.5, F64(outline / 2) + 0.5) * 150.0
+    turn = direction(pick(edit rng, [0.0, rng.float()]))
+    corners = if rng.below(2) == 0 { arch() } else { any_shape(edit rng) }
+    score.outlines.push(Outline { corners: corners.map(corner => center + corner.rotate(turn)) })
+    if rng.below(4) > 0 {
+      score.cues.push(Cue { beat: 1.5, beats: 0.0, outline, action: :become(1) })
+    }
+  }
+
+  score
+}
+
+test "bodies fuse on time, however wide their joints have to be" (seed: u32) {
+  set_time_limit(120s)
+  var rng = random.new(seed)
+  expect_to_fuse_on_time(melting_heap(edit rng))
+}
+
+// How far an outline is inside any of these bodies.
+fn depth_in(blobs: [Blob], outline: [Point]) -> F64 {
+  blobs.map(blob => -gap(blob.points, outline, 0.0)).max() else 0.0
+}
+
+test "a fused body isn't born on top of another" (seed: u32) {
+  set_time_limit(120s)
+  var rng = random.new(seed)
+  score = melting_heap(edit rng)
+  var show = Show.new(score, 1000)
+  show.seek(1.5)
+  loop {
+    before = show.blobs()
+    if not show.step() { break }
+    after = show.blobs()
+    gone = before.filter(blob => not after.any(other => other.id == blob.id))
+    born = after.filter(blob => not before.any(other => other.id == blob.id))
+    for blob in after {
+      earlier = before.first_where(other => other.id == blob.id) else continue
+      expect depth_in(born, blob.points) <= depth_in(gone, earlier.points) + score.stage.spacing
     }
   }
 }
