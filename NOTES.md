@@ -43,6 +43,7 @@
 - Time in contact counts from before a `become`, so bodies that are already together fuse on that cue. It starts again for a body that has just split or fused.
 - A fused body has the material of the larger one, or in a tie, of the one with the lower id.
 - Bodies fuse along one seam. Where else they touched is left as a crack, since a body doesn't fuse with itself.
+- A joint is widened to two spacings more than 1.5 times `neck_width`, so that it holds. Where another body or a part of these two is in the way, it's left narrower, and may split again. Bodies that touch just at the mouth of a slit may fuse a few ticks late.
 - A body made by a split or a fusion has a new id. It rests in the shape that it was born with, a little rounded, and never returns to being a letter.
 
 **Impacts**

@@ -96,24 +96,56 @@ fn seam_end(a: [Point], b: [Point], start: End, direction: Int, max_gap: F64) ->
   }
 }
 
-// The outline around two bodies, without their seam at `site`.
-fn joined_trace(first: Body, second: Body, site: Point, min_width: F64, spacing: F64) -> Trace {
+// Whether an end can move out to `next` without covering a point of a third body.
+fn End.has_room(self, next: End, first: Body, second: Body, bodies: [Body]) -> Bool {
+  (a, b) = (first.ring.positions[..], second.ring.positions[..])
+  covered = [point_at(a, @a), point_at(a, next.a), point_at(b, next.b), point_at(b, @b)]
+  bodies.all(body => {
+    body.id == first.id
+      or body.id == second.id
+      or body.ring.positions.all(position => polygon.winding(covered, position) == 0)
+  })
+}
+
+// Which ends of a seam may move out to widen its joint.
+table Widening | moves_ahead: Bool | moves_behind: Bool {
+  both_ways    | true              | true
+  ahead_only   | true              | false
+  behind_only  | false             | true
+  neither      | false             | false
+}
+
+// The outline around two of the bodies, without their seam at `site`.
+fn joined_trace(
+  first: Body,
+  second: Body,
+  bodies: [Body],
+  site: Point,
+  min_width: F64,
+  widening: Widening,
+  spacing: F64,
+) -> Trace {
   (a, b) = (first.ring.positions[..], second.ring.positions[..])
   start = End { a: nearest_point(a, site), b: nearest_point(b, site) }
   var ahead = seam_end(a, b, start, 1, seam_gap * spacing)
   var behind = seam_end(a, b, start, -1, seam_gap * spacing)
 
   // A joint that was a neck would split again at once, so it's widened where there's room.
-  loop {
+  var moves_ahead = widening.moves_ahead, moves_behind = widening.moves_behind
+  while moves_ahead or moves_behind {
     width = min(
       (point_at(a, ahead.a) - point_at(a, behind.a)).length(),
       (point_at(b, ahead.b) - point_at(b, behind.b)).length(),
     )
 
     wider = (End { a: ahead.a + 1, b: ahead.b - 1 }, End { a: behind.a - 1, b: behind.b + 1 })
-    has_room = wider.0.is_in_reach(start, a, b) and wider.1.is_in_reach(start, a, b)
-    if width >= min_width or not has_room { break }
-    (ahead, behind) = wider
+    is_in_reach = wider.0.is_in_reach(start, a, b) and wider.1.is_in_reach(start, a, b)
+    if width >= min_width or not is_in_reach { break }
+
+    moves_ahead = moves_ahead and ahead.has_room(wider.0, first, second, bodies)
+    moves_behind = moves_behind and behind.has_room(wider.1, first, second, bodies)
+    if moves_ahead { ahead = wider.0 }
+    if moves_behind { behind = wider.1 }
   }
 
   one = first.ring.trace(span(ahead.a - 1, behind.a + 1, a.size))
@@ -125,9 +157,18 @@ fn joined_trace(first: Body, second: Body, site: Point, min_width: F64, spacing:
   }
 }
 
-// Makes one body of two that touch at `site`. It has the material of the larger, or in a tie of the
-// first. It returns none if they're too tangled or crushed for one ring to go around them.
-pub fn fuse(a: Body, b: Body, site: Point, id: Id, materials: [Material], stage: Stage) -> Body? {
+// Makes one of two bodies that touch at `site`, clear of the other `bodies`. It has the material of
+// the larger, or in a tie of the first. It returns none if they're too tangled or crushed for one
+// ring to go around them.
+pub fn fuse(
+  a: Body,
+  b: Body,
+  bodies: [Body],
+  site: Point,
+  id: Id,
+  materials: [Material],
+  stage: Stage,
+) -> Body? {
   require 0 <= a.material < materials.size, 0 <= b.material < materials.size
   claim if result is some(fused) { fused.rest_area == a.rest_area + b.rest_area }
   claim if result is some(fused) {
@@ -138,5 +179,12 @@ pub fn fuse(a: Body, b: Body, site: Point, id: Id, materials: [Material], stage:
   min_width = 1.5 * materials[larger.material].neck_width + 2.0 * stage.spacing
   rest_area = a.rest_area.checked_add(b.rest_area)
     else panic("outlines don't overlap, so their areas add up to about the stage's at most")
-  larger.remade(id, joined_trace(a, b, site, min_width, stage.spacing), rest_area, site, stage)
+
+  // A wide joint can also run into these two, as it does into a letter's other foot.
+  for widening in Widening.all {
+    trace = joined_trace(a, b, bodies, site, min_width, widening, stage.spacing)
+    if larger.remade(id, trace, rest_area, site, stage) is some(fused) { return fused }
+  }
+
+  none
 }

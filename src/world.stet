@@ -255,8 +255,8 @@ fn World.fuse(edit self, a: Size, b: Size, site: Point, score: Score, now: Tick)
   claim total_area(@bodies) == total_area(old @bodies)
   claim @is_remade_from(old self)
 
-  fused =
-    fusing.fuse(@bodies[a], @bodies[b], site, @next_id, score.materials, score.stage) else return
+  (materials, stage) = (score.materials[..], score.stage)
+  fused = fusing.fuse(@bodies[a], @bodies[b], @bodies, site, @next_id, materials, stage) else return
   @bodies[a] = fused
   @bodies.remove(b)
   @next_id += 1
