@@ -61,6 +61,16 @@ test "a cue for either outline acts on the fused body" {
   expect played(score, 61).bodies.map(body => body.material) == [1]
 }
 
+test "a cue still reaches an outline that has been buried in a fused body" {
+  var score = stacked(sticky(20), sticky(20))
+  score.outlines[1].corners = box(170.0, 200.0, 60.0, 36.0)
+  score.outlines.push(Outline { corners: box(194.0, 238.0, 12.0, 12.0) })
+  score.cues.push(Cue { beat: 1.0, beats: 0.0, outline: 2, action: :become(1) })
+
+  [fused] = played(score, 121).bodies else panic("they should all have fused")
+  expect not fused.ring.sources.has(2) and fused.material == 1
+}
+
 test "a joint at two corners is wide enough to hold" {
   var score = score_of([box(130.0, 80.0, 60.0, 60.0), box(200.0, 150.0, 60.0, 60.0)])
   score.materials = [Material { fuses_with: [0], neck_width: 12.0 }]
