@@ -3,7 +3,7 @@
 // A panic would end the demo, so every index and every sum is proved to be in range.
 must only panic explicitly
 
-import ./src/body { Id, total_area }
+import ./src/body { Id, have_every_outline, total_area }
 import ./src/mending
 import ./src/polygon { Point }
 import ./src/score { BadScore, Score, Tick }
@@ -79,6 +79,9 @@ pub type Show {
   // **No jelly is made or lost.**
   claim total_area(@world.bodies) == supplied_area(@score)
   claim every moment in @saved { total_area(moment.bodies) == supplied_area(@score) }
+  // **No cue is lost.** However bodies split and fuse, each outline has one for its cues to act on.
+  claim have_every_outline(@world.bodies, @score)
+  claim every moment in @saved { have_every_outline(moment.bodies, @score) }
   claim is_mending_all_if_due(@world, @score, @tick)
   claim every at, moment in @saved { is_mending_all_if_due(moment, @score, at * @save_every) }
   claim every method { identical(@score, old @score) }

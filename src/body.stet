@@ -34,6 +34,7 @@ pub type Body {
 // The body that an outline starts as. Its id is the outline's index.
 pub fn Body.of_outline(outline: Outline, index: Size, spacing: F64) -> Body {
   proved require outline.has_points(index, spacing)
+  claim result.has_part_of(index)
 
   (trace, rest_area) = (outline.trace(index, spacing), outline.area())
   ring = Ring.new(trace, trace.positions, rest_area)
@@ -76,8 +77,10 @@ pub spec fn Body.is_heir_of(self, parent: Body) -> Bool {
 
 pub fn Body.obeys(self, cue: Cue) -> Bool {
   wanted = cue.outline else return true
-  @outlines.any(outline => outline == wanted)
+  @has_part_of(wanted)
 }
+
+pub fn Body.has_part_of(self, outline: Int) -> Bool { @outlines.any(held => held == outline) }
 
 // All jelly is equally dense, and a body's mass is spread evenly over its points.
 pub fn Body.point_mass(self) -> F64 { F64(@rest_area) / F64(@ring.size()) }
@@ -97,6 +100,7 @@ pub spec fn Body.is_same(self, before: Body) -> Bool {
     and @rest_area == before.rest_area
     and @material == before.material
     and @needs_mending == before.needs_mending
+    and @outlines == before.outlines
     and @ring.size() == before.ring.size()
     and (if before.has_its_grip() { @has_its_grip() })
 }
@@ -116,6 +120,13 @@ pub spec fn all_fit(bodies: [Body], score: Score) -> Bool {
 pub spec fn have_own_ids(bodies: [Body]) -> Bool {
   every a in 0..bodies.size {
     every b in 0..a { bodies[a].id != bodies[b].id }
+  }
+}
+
+// Whether a cue for any of a score's outlines has a body to act on.
+pub spec fn have_every_outline(bodies: [Body], score: Score) -> Bool {
+  every outline in 0..score.outlines.size {
+    any body in bodies { body.has_part_of(outline) }
   }
 }
 

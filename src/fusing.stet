@@ -175,6 +175,12 @@ pub fn fuse(
     fused.id == id and fused.is_heir_of(if a.rest_area >= b.rest_area { a } else { b })
   }
 
+  claim if result is some(fused) {
+    every outline: Int {
+      fused.has_part_of(outline) == (a.has_part_of(outline) or b.has_part_of(outline))
+    }
+  }
+
   larger = if a.rest_area >= b.rest_area { a } else { b }
   min_width = 1.5 * materials[larger.material].neck_width + 2.0 * stage.spacing
   rest_area = a.rest_area.checked_add(b.rest_area)

@@ -98,6 +98,11 @@ pub fn split(body: Body, neck: Neck, id: Id, stage: Stage) -> (Body, Body)? {
   claim if result is some((a, b)) { a.rest_area >= 1 and b.rest_area >= 1 }
   claim if result is some((a, b)) { a.id == id and b.id == id + 1 }
   claim if result is some((a, b)) { a.is_heir_of(body) and b.is_heir_of(body) }
+  claim if result is some((a, b)) {
+    every outline: Int {
+      body.has_part_of(outline) == (a.has_part_of(outline) or b.has_part_of(outline))
+    }
+  }
 
   (one, other) = neck.areas(body.ring.positions)
   first_share = one / (one + other)

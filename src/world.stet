@@ -1,6 +1,6 @@
 // Everything that changes during a show, and the tick that changes it.
 
-import ./body { Body, Id, all_fit, are_same, have_own_ids, total_area }
+import ./body { Body, Id, all_fit, are_same, have_every_outline, have_own_ids, total_area }
 import ./contacts
 import ./cues { Influence, Playing }
 import ./fusing
@@ -36,7 +36,7 @@ pub spec fn World.is_sound(self, score: Score) -> Bool {
 // The world at beat 0 of a score that has been checked.
 pub fn World.new(score: Score) -> World {
   proved require score.is_playable()
-  claim result.is_sound(score)
+  claim result.is_sound(score) and have_every_outline(result.bodies, score)
   claim total_area(result.bodies) == score.outlines.sum(outline => outline.area())
 
   var bodies = List<Body>()
@@ -58,6 +58,9 @@ pub fn World.step(edit self, score: Score, tick: Tick) {
 
   // **No jelly is made or lost.**
   claim total_area(@bodies) == total_area(old @bodies)
+
+  // **No cue is lost.**
+  claim if have_every_outline(old @bodies, score) { have_every_outline(@bodies, score) }
 
   // No contact is backdated: it was there on the last tick too, or it counts from this one.
   claim every pair, since in @touches { since == ((old @touches).get(pair) else tick + 1) }
@@ -177,6 +180,7 @@ fn World.split_and_fuse(
   proved require @is_sound(score) and neighbors.are_in(near, @bodies)
   claim @is_sound(score)
   claim total_area(@bodies) == total_area(old @bodies)
+  claim if have_every_outline(old @bodies, score) { have_every_outline(@bodies, score) }
   claim @is_remade_from(old self)
   claim if score.materials.all(material => material.fuses_with.is_empty()) {
     @bodies.size >= old @bodies.size
@@ -212,6 +216,7 @@ fn World.split(edit self, index: Size, neck: Neck, score: Score) {
   proved require index < @bodies.size and neck.is_on(@bodies[index].ring.positions)
   claim @is_sound(score)
   claim total_area(@bodies) == total_area(old @bodies)
+  claim if have_every_outline(old @bodies, score) { have_every_outline(@bodies, score) }
   claim @is_remade_from(old self)
 
   next_id = @next_id.checked_add(2) else panic("no show lasts long enough to use up the ids")
@@ -253,6 +258,7 @@ fn World.fuse(edit self, a: Size, b: Size, site: Point, score: Score, now: Tick)
   proved require @is_sound(score)
   claim @is_sound(score)
   claim total_area(@bodies) == total_area(old @bodies)
+  claim if have_every_outline(old @bodies, score) { have_every_outline(@bodies, score) }
   claim @is_remade_from(old self)
 
   (materials, stage) = (score.materials[..], score.stage)
