@@ -12,13 +12,14 @@
 5. **Jelly is solid.** Bodies don't pass through each other, or leave the stage.
 6. **Bad input never crashes the demo.** A score or a beat that makes no sense is refused, with the reason.
 7. **A pinch moves jelly aside.** It doesn't shrink a body or turn any of it inside out. On every tick of a pinch and after it, a body that nothing else is pressing on or inflating encloses within 10% of its resting area, and its outline doesn't cross itself. That goes for each of its pieces too, from the tick on which it's born.
+8. **No cue is lost.** However bodies split and fuse, each outline has a body for its cues to act on.
 
 ## Other rules
 **Time and cues**
 - A tick is 1/120 of a second, and a beat goes to its nearest tick. A score has one tempo. For music whose tempo changes, set it to 60 and give times in seconds.
 - The score is fixed when the show is made, so cues can't be added as it plays.
 - A cue first shows on the tick after its beat. One that starts after the end is ignored.
-- A cue for an outline follows that outline's points through splits and fusions, and acts on the whole of each body that has any.
+- A cue for an outline follows that outline's points through splits and fusions, and acts on the whole of each body that has any. If a fusion buries them all, it acts on the fused body, and after a split on the larger piece.
 - An inflation swells a body while its cue lasts, and never changes its resting area.
 - Squashes and inflations that overlap multiply, up to a factor of 4. A body takes at least 1/6 of a second to halve a length, so a very short cue doesn't reach its full factor. Nor does a body that has no room.
 

@@ -67,10 +67,11 @@ out/demo 16 > out/beat16.ppm
 hosts/c/crowd.c piles up 160 letters, with 12,000 points, on a 1920 by 1080 stage. On one core of the machine that it was written on, that takes about 7 ms for each frame at 60 Hz. Bodies that have been pinched are checked for tangles on every tick from then on, which adds a fifth to a half to their time. A saved moment takes about 50 bytes a point, so saving that pile twice a second takes 70 MB for each minute played, and a seek back takes up to 0.2 s. A seek past what has been played has to play up to there, so seek to the end while loading if you need to jump around. Running out of memory ends the process, unless the call is inside `jelly_TRY`.
 
 ## What's proved
-The first four hold for every call that returns.
+The first five hold for every call that returns.
 - **No jelly is made or lost.** At every tick, the resting areas of the bodies add up to exactly those of the score's outlines. Measuring and rounding an outline's area is only tested.
 - **Bodies fuse only when they may.** Each one's material lists the other's, and they've been recorded as touching, on every tick, for the longer of their two times. That the record matches the outlines is only tested, and so is that bodies do then fuse.
 - **Seeking is the same as playing.** Two shows of one score have exactly the same outlines and impacts at a tick, whatever steps and seeks took them there, and however often they save. A seek to a beat within the show ends on that beat's tick, and any other is refused and changes nothing. Turning a beat into a tick is only tested.
+- **No cue is lost.** At every tick, each outline has a body for its cues to act on. A fused body takes the cues of both its parts, and no others. Which pieces of a split take them is only tested.
 - **No two bodies have the same id** at any tick.
 - **Every index is in range, and no sum overflows,** apart from the count of ids. That rests on seven checks that are made at run time, and would end the process. Four are that a position or a length is finite, which is only tested. The others are that the ids, the number of points and a fused body's area fit their integers, which they do in any show that fits in memory and time. It isn't proved that every call finishes.
 
@@ -79,7 +80,7 @@ The first four hold for every call that returns.
 - If it was also within 10% of its resting area, it still is, unless it's swollen or shrunk by an inflation, or another body is recorded as touching it. To be let off in the first place, it or the body that it came from has to have been crushed, as NOTES.md describes.
 - Its pieces are covered in the same way, and so is a fused body of which it was the larger part. They're born untangled, and within 10% unless they're being inflated.
 
-The proof stops at finding a crossing, measuring an area, which bodies have a part of a cue's outline, and that only an `inflate` cue inflates. Those are only tested. So is repairing a body that was tangled or the wrong size before the tick, and that a mended body goes on moving.
+The proof stops at finding a crossing, measuring an area, which pieces have a part of a cue's outline, and that only an `inflate` cue inflates. Those are only tested. So is repairing a body that was tangled or the wrong size before the tick, and that a mended body goes on moving.
 
 ## What's only tested
 The motion itself: that bodies keep their enclosed area, stay on the stage and out of each other, follow their cues, split at necks, and report the right impacts. These tests measure outlines with their own geometry, on every tick of generated scores:

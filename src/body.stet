@@ -27,8 +27,8 @@ pub type Body {
   pub needs_mending: Bool = false,
   // While this is set, mending keeps the body untangled, but doesn't hold it to its size.
   pub is_crushed: Bool = false,
-  // The outlines that its points came from, each listed once.
-  outlines: List<Size>,
+  // The outlines that its jelly came from, each listed once. A buried one has no points left.
+  pub readonly outlines: List<Size>,
 }
 
 // The body that an outline starts as. Its id is the outline's index.
@@ -44,8 +44,16 @@ pub fn Body.of_outline(outline: Outline, index: Size, spacing: F64) -> Body {
 // Makes a body of the same jelly that follows a trace, or none if that's tangled or crushed. It
 // rests in the shape that it's born with, a little rounded, and without what a cue is doing to it
 // just now. If it has to grow to its resting area, it grows away from `site`.
-pub fn Body.remade(self, id: Id, trace: Trace, rest_area: Int, site: Point, stage: Stage) -> Body? {
-  claim if result is some(made) { made.rest_area == rest_area }
+pub fn Body.remade(
+  self,
+  id: Id,
+  trace: Trace,
+  rest_area: Int,
+  outlines: List<Size>,
+  site: Point,
+  stage: Stage,
+) -> Body? {
+  claim if result is some(made) { made.rest_area == rest_area and made.outlines == outlines }
   claim if result is some(made) { made.id == id and made.is_heir_of(self) }
 
   even = try trace.tidied(stage.spacing)
@@ -56,7 +64,6 @@ pub fn Body.remade(self, id: Id, trace: Trace, rest_area: Int, site: Point, stag
   for _ in 0..rounding_passes { memory = polygon.smoothed(memory) }
   if not polygon.signed_area(memory) >= 1.0 { return none }
 
-  outlines = Set.of(even.sources).keys()
   ring = Ring.new(even, memory, rest_area)
   var made = Body { ..self, id, rest_area, ring, pinch: none, outlines }
   if @needs_mending {

@@ -185,11 +185,12 @@ pub fn fuse(
   min_width = 1.5 * materials[larger.material].neck_width + 2.0 * stage.spacing
   rest_area = a.rest_area.checked_add(b.rest_area)
     else panic("outlines don't overlap, so their areas add up to about the stage's at most")
+  outlines = a.outlines + b.outlines.filter(outline => not a.has_part_of(outline))
 
   // A wide joint can also run into these two, as it does into a letter's other foot.
   for widening in Widening.all {
     trace = joined_trace(a, b, bodies, site, min_width, widening, stage.spacing)
-    if larger.remade(id, trace, rest_area, site, stage) is some(fused) { return fused }
+    if larger.remade(id, trace, rest_area, outlines, site, stage) is some(fused) { return fused }
   }
 
   none

@@ -61,14 +61,37 @@ test "a cue for either outline acts on the fused body" {
   expect played(score, 61).bodies.map(body => body.material) == [1]
 }
 
-test "a cue still reaches an outline that has been buried in a fused body" {
+// A crumb, which is outline 2, gets buried between the two boxes.
+fn sandwich() -> Score {
   var score = stacked(sticky(20), sticky(20))
   score.outlines[1].corners = box(170.0, 200.0, 60.0, 36.0)
   score.outlines.push(Outline { corners: box(194.0, 238.0, 12.0, 12.0) })
+  score
+}
+
+test "a cue still reaches an outline that has been buried in a fused body" {
+  var score = sandwich()
   score.cues.push(Cue { beat: 1.0, beats: 0.0, outline: 2, action: :become(1) })
 
   [fused] = played(score, 121).bodies else panic("they should all have fused")
   expect not fused.ring.sources.has(2) and fused.material == 1
+}
+
+test "after a split, a cue reaches the piece with its points, or else the larger" {
+  var score = sandwich()
+  score.materials.append([Material { neck_width: 8.0 }, Material {}])
+
+  // The cut goes through the lower box, and the upper piece is the larger.
+  (outline, expected) = each((0, [true, true]), (1, [true, false]), (2, [true, false]))
+  score.cues = [
+    Cue { beat: 1.0, beats: 0.0, action: :become(2) },
+    Cue { beat: 1.0, beats: 0.5, action: :pinch(point(1.0, 0.0)) },
+    Cue { beat: 2.0, beats: 0.0, outline, action: :become(3) },
+  ]
+
+  pieces = played(score, 241).bodies.sorted_by(piece => -piece.rest_area)
+  expect pieces.map(piece => piece.material == 3) == expected
+  expect pieces.map(piece => Set.of(piece.ring.sources)) == [Set.of([0, 1]), Set.of([0])]
 }
 
 test "a joint at two corners is wide enough to hold" {
@@ -139,15 +162,33 @@ fn ticks_to_fuse(score: Score, a: Blob, b: Blob) -> Int? {
   max(one.fuse_ticks, other.fuse_ticks)
 }
 
-// A body, with the material that the cues of a tick give it.
-fn after_cues(blob: Blob, score: Score, tick: Int) -> Blob {
-  var material = blob.material
-  for cue in score.cues {
-    if cue.outline is some(outline) and not blob.sources.has(outline) { continue }
-    if cue.action is :become(next) and score.tick_at(cue.beat) == tick { material = next }
+// The bodies, with the materials that the cues of a tick give them.
+fn after_cues(blobs: [Blob], score: Score, tick: Int) -> List<Blob> {
+  var cued = copy blobs
+  for at, cue in score.cues {
+    :become(material) = cue.action else continue
+    if score.tick_at(cue.beat) != tick { continue }
+
+    reached = reached_by(score, at)
+    for edit blob in cued {
+      is_shown = cue.outline.map(outline => blob.sources.has(outline)) else true
+      if is_shown or reached.has(blob.id) { blob.material = material }
+    }
   }
 
-  Blob { ..blob, material }
+  cued
+}
+
+// No point shows where an outline is buried. So this plays up to a `become` again, with a new
+// material that neither splits nor fuses, and sees which bodies get that.
+fn reached_by(take score: Score, cue: Int) -> List<Id> {
+  marker = score.materials.size
+  score.materials.push(Material {})
+  score.cues[cue].action = :become(marker)
+  var show = Show.new(score, 1000)
+  show.seek(score.cues[cue].beat)
+  _ = show.step()
+  show.blobs().filter(blob => blob.material == marker).map(blob => blob.id)
 }
 
 // For each pair of ids, how many frames in a row have shown the two within some distance.
@@ -177,7 +218,7 @@ test "bodies that a caller sees fuse were allowed to, and were together long eno
   reach = 2.0 * score.stage.spacing
   var show = Show.new(score, 1000), streaks = Map<(Id, Id), Int>()
   loop {
-    before = show.blobs().map(blob => after_cues(blob, score, show.tick()))
+    before = after_cues(show.blobs(), score, show.tick())
     if not show.step() { break }
     after = show.blobs()
 

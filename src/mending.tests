@@ -43,8 +43,8 @@ test "a body beside a wall grows away from it" {
 test "no piece is born that has no room to reach its size" {
   (body, score) = square(100.0)
   trace = body.ring.trace(List.filled_by(40, at => at))
-  expect body.remade(1, trace, 100_000, zero, score.stage) is not none
-  expect body.remade(1, trace, 200_000, zero, score.stage) is none
+  expect body.remade(1, trace, 100_000, [0], zero, score.stage) is not none
+  expect body.remade(1, trace, 200_000, [0], zero, score.stage) is none
 }
 
 // Two slabs on the floor, one on the other. They're pinched at once, and get a cue on tick 120.

@@ -121,9 +121,19 @@ pub fn split(body: Body, neck: Neck, id: Id, stage: Stage) -> (Body, Body)? {
   for edit motion in first.motions { motion += kick * (1.0 - first_share) }
   for edit motion in second.motions { motion -= kick * first_share }
 
+  // An outline goes with each piece that has its points. If neither has, it goes with the larger.
+  is_first_larger = first_share >= 0.5
+  first_outlines = body.outlines.filter(outline => {
+    first.sources.has(outline) or (is_first_larger and not second.sources.has(outline))
+  })
+
+  second_outlines = body.outlines.filter(outline => {
+    second.sources.has(outline) or (not is_first_larger and not first.sources.has(outline))
+  })
+
   middle = body.ring.positions[neck.first] + across / 2.0
   (
-    try body.remade(id, first, first_area, middle, stage),
-    try body.remade(id + 1, second, body.rest_area - first_area, middle, stage),
+    try body.remade(id, first, first_area, first_outlines, middle, stage),
+    try body.remade(id + 1, second, body.rest_area - first_area, second_outlines, middle, stage),
   )
 }
