@@ -1,5 +1,6 @@
+import ./material { Material }
 import ./score { Score }
-import ./shapes { box, clamp_shape, dumbbell, played, point, score_of }
+import ./shapes { Letter, box, clamp_shape, dumbbell, played, point, score_of }
 
 fn brittle(corners: List<Point>, neck_width: F64) -> Score {
   var score = score_of([corners])
@@ -36,4 +37,17 @@ test "a thread breaks into drops, and then stops breaking" {
   score = brittle(box(20.0, 100.0, 360.0, 7.0), 10.0)
   drops = played(score, 60).bodies
   expect 4 <= drops.size <= 12 and drops.sum(drop => drop.rest_area) == 2520
+}
+
+// It takes well under a second, unless each of its 15,000 points is compared with all the others.
+test "a wide neck doesn't slow down the bodies of other materials" {
+  var score = score_of(List.filled_by(200, at => {
+    offset = point(F64(at % 20) * 95.0 - 270.0, F64(at / 20) * 125.0 - 115.0)
+    Letter.f.corners().map(corner => corner + offset)
+  }))
+
+  (score.stage.width, score.stage.height) = (1920.0, 1260.0)
+  score.materials.push(Material { neck_width: 2000.0 })
+  score.outlines[0].material = 1
+  expect played(score, 10).bodies.size == 200
 }
