@@ -168,3 +168,15 @@ fn crushing_score(seed: u32) -> Score {
 test "jelly that's crushed into a corner stays on the stage" (seed: u32) {
   expect_to_survive(crushing_score(seed))
 }
+
+test "a material that nothing is made of makes no difference" (seed: u32) {
+  var score = wild_score(seed)
+  for edit material in score.materials {
+    material.neck_width = min(material.neck_width, 2.0 * score.stage.spacing)
+  }
+
+  var plain = Show.new(score, 1000)
+  score.materials.push(Material { neck_width: 10.0 * score.stage.spacing })
+  var extended = Show.new(score, 1000)
+  while plain.step() and extended.step() { expect plain.blobs() == extended.blobs() }
+}
