@@ -105,7 +105,7 @@ fn is_behind_at_rest(ring: Ring, point: Size, place: Place) -> Bool {
   approach(resting, place, resting[point]).gap < 0.0
 }
 
-pub fn find(bodies: [Body], neighbors: [Neighbor], spacing: F64) -> List<Contact> {
+pub fn find(bodies: [Body], neighbors: [Neighbor]) -> List<Contact> {
   proved require every neighbor in neighbors { neighbor.is_in(bodies) }
   claim are_in(result, bodies)
 
@@ -114,9 +114,6 @@ pub fn find(bodies: [Body], neighbors: [Neighbor], spacing: F64) -> List<Contact
     Approach { place, gap, .. } = measure(bodies, neighbor)
 
     Neighbor { body, point, other, .. } = neighbor
-
-    // A material with a wide neck brings in neighbors that are too far off to matter here.
-    if gap > reach * spacing { continue }
 
     // A point can be behind an edge without having run into it. It may be across a thin stroke of
     // its own body, or beside a tip that has been bent inside out. A contact would glue it there.

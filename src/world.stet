@@ -9,7 +9,7 @@ import ./neighbors { Neighbor }
 import ./pinching { Pinch }
 import ./polygon { Point }
 import ./ring { Drive }
-import ./score { Score, Tick }
+import ./score { Score, Stage, Tick }
 import ./splitting { Neck }
 import ./ticks { steps_per_tick, ticks_per_second }
 import ./touches { Impact, Pair, Press, Touches }
@@ -77,7 +77,7 @@ pub fn World.step(edit self, score: Score, tick: Tick) {
   for edit body in @bodies { start_cues(edit body, playing, score) }
 
   earlier = @bodies.map(body => if body.needs_mending { some(body.ring.positions) } else { none })
-  near = neighbors.find(@bodies, score.stage.width, score.stage.spacing, reach(score))
+  near = neighbors.find(@bodies, score.stage.width, score.stage.spacing, reach(score.stage))
   pressing = touches.fastest(move(edit @bodies, near, score, playing))
 
   now = tick + 1
@@ -144,12 +144,8 @@ pub fn World.stepped(self, score: Score, tick: Tick) -> World {
   next
 }
 
-// How far apart two points can be, and still make a contact or a neck.
-fn reach(score: Score) -> F64 {
-  var reach = contacts.reach * score.stage.spacing
-  for material in score.materials { reach = max(reach, material.neck_width) }
-  reach
-}
+// How far apart two points can be, and still make a contact.
+fn reach(stage: Stage) -> F64 { contacts.reach * stage.spacing }
 
 // Gives the neck of each body, if it has one.
 fn find_necks(bodies: [Body], near: [Neighbor], score: Score) -> List<Neck?> {
@@ -159,12 +155,19 @@ fn find_necks(bodies: [Body], near: [Neighbor], score: Score) -> List<Neck?> {
     if result[at] is some(neck) { neck.is_on(body.ring.positions) }
   }
 
+  stage = score.stage
   var necks = List<Neck?>(), end = 0
   for index, body in bodies {
     start = end
     while end < near.size and near[end].body == index { end += 1 }
     max_width = score.materials[body.material].neck_width
-    necks.push(splitting.find_neck(body, near[start..end], max_width, score.stage.spacing))
+    if max_width <= reach(stage) {
+      necks.push(splitting.find_neck(body, near[start..end], max_width, stage.spacing))
+    } else {
+      // Searching the whole stage this far would slow every body, so this one is searched alone.
+      own = neighbors.find(bodies[index..=index], stage.width, stage.spacing, max_width)
+      necks.push(splitting.find_neck(body, own, max_width, stage.spacing))
+    }
   }
 
   necks
@@ -324,7 +327,7 @@ fn move(edit bodies: [Body], near: [Neighbor], score: Score, playing: [Playing])
   var drives = List<Drive>()
   for edit body in bodies { drives.push(direct(edit body, score, playing)) }
 
-  var watched = contacts.find(bodies, near, stage.spacing), presses = List<Press>()
+  var watched = contacts.find(bodies, near), presses = List<Press>()
   for _ in 0..steps_per_tick {
     for at, edit body in bodies {
       body.ring.step(drives[at])
