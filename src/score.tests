@@ -1,5 +1,5 @@
 import ./cues { Action, Pull, Squash }
-import ./shapes { box, point, score_of }
+import ./shapes { box, direction, point, score_of }
 
 fn two_boxes() -> Score {
   score_of([box(0.0, 0.0, 50.0, 50.0), box(350.0, 250.0, 50.0, 50.0)])
@@ -11,6 +11,11 @@ test "an outline may run either way, and repeat a corner" {
   expect score.check() succeeds
   expect score.outlines[0].area() == 1025
   expect polygon.signed_area(score.outlines[0].trace(0, 6.0).positions) > 1000.0
+}
+
+test "a circle may end where it began, as nearly as sines and cosines get there" {
+  corners = List.filled_by(33, at => point(100.0, 100.0) + direction(0.24 + F64(at) / 32.0) * 60.0)
+  expect score_of([corners]).check() succeeds
 }
 
 test "a beat goes to its nearest tick" {
