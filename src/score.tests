@@ -1,5 +1,7 @@
+import random
 import ./cues { Action, Pull, Squash }
-import ./shapes { box, direction, point, score_of }
+import ./piles { any_shape }
+import ./shapes { box, direction, pick, point, score_of }
 
 fn two_boxes() -> Score {
   score_of([box(0.0, 0.0, 50.0, 50.0), box(350.0, 250.0, 50.0, 50.0)])
@@ -16,6 +18,21 @@ test "an outline may run either way, and repeat a corner" {
 test "a circle may end where it began, as nearly as sines and cosines get there" {
   corners = List.filled_by(33, at => point(100.0, 100.0) + direction(0.24 + F64(at) / 32.0) * 60.0)
   expect score_of([corners]).check() succeeds
+}
+
+test "a corner may be repeated anywhere, as nearly as a 32-bit float would" (seed: u32) {
+  var rng = random.new(seed), corners = List<Point>()
+  plain = any_shape(edit rng).map(corner => corner + point(200.0, 150.0))
+  for corner in plain + [plain[0]] {
+    for _ in 0..=rng.below(3) {
+      corners.push(corner + direction(rng.float()) * pick(edit rng, [0.0, 1e-13, 2e-4]))
+    }
+  }
+
+  score = score_of([corners])
+  expect score.check() succeeds
+  expect (score.outlines[0].area() - Outline { corners: plain }.area()).abs() <= 1
+  expect score.outlines[0].clockwise().size == plain.size
 }
 
 test "a beat goes to its nearest tick" {
