@@ -28,6 +28,7 @@
 - The stage's four walls are always solid.
 - Bodies coast at no more than 180 spacings a second.
 - Surfaces rest a quarter of a spacing apart, and count as touching within 0.4.
+- A corner that's within 0.001 of the one before it counts as a repeat, and is ignored.
 - An outline's points are spread evenly, so they may cut its corners slightly.
 - A hard knock can make an outline cross itself, unless it has been pinched. It comes untangled within a quarter of a second of being free.
 - Between two bodies, the lower friction counts.

@@ -104,11 +104,17 @@ pub fn Stage.has(self, point: Point) -> Bool {
   0.0 <= point.x <= @width and 0.0 <= point.y <= @height
 }
 
+// Corners this close are one corner and a rounding error, which may point in any direction.
+fn is_repeat(a: Point, b: Point) -> Bool { (a - b).length() < 0.001 }
+
 // An outline's corners, clockwise and without repeats. Fonts often repeat their first corner last.
 fn Outline.clockwise(self) -> List<Point> {
-  var corners = copy @corners
-  corners.dedup()
-  if corners.size > 1 and corners[0] == corners[corners.size - 1] { _ = corners.pop() }
+  var corners = List<Point>()
+  for corner in @corners {
+    if not (corners.last() is some(last) and is_repeat(last, corner)) { corners.push(corner) }
+  }
+
+  while corners.size > 1 and is_repeat(corners[0], corners[corners.size - 1]) { _ = corners.pop() }
   if polygon.signed_area(corners) < 0.0 { corners.reverse() }
   corners
 }
