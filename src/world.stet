@@ -65,10 +65,8 @@ pub fn World.step(edit self, score: Score, tick: Tick) {
   // No contact is backdated: it was there on the last tick too, or it counts from this one.
   claim every pair, since in @touches { since == ((old @touches).get(pair) else tick + 1) }
 
-  // If no material is sticky, nothing is ever swallowed.
-  claim if score.materials.all(material => material.fuses_with.is_empty()) {
-    @bodies.size >= old @bodies.size
-  }
+  // Nothing is swallowed until some contact has lasted as long as some sticky material asks.
+  claim if is_too_soon_to_fuse(score, @touches, tick + 1) { @bodies.size >= old @bodies.size }
 
   // **A pinch moves jelly aside.**
   claim @is_mended_from(old self, score, tick)
@@ -99,6 +97,13 @@ pub fn World.step(edit self, score: Score, tick: Tick) {
 
   @first_newborn = @next_id
   @split_and_fuse(near, pressing, score, now)
+}
+
+spec fn is_too_soon_to_fuse(score: Score, touching: Touches, now: Int) -> Bool {
+  every material in score.materials {
+    material.fuses_with.is_empty()
+      or every _, since in touching { now - since < material.fuse_ticks }
+  }
 }
 
 // What mending promises of a whole tick. A pinch that has reached every body goes on covering them
@@ -185,9 +190,7 @@ fn World.split_and_fuse(
   claim total_area(@bodies) == total_area(old @bodies)
   claim if have_every_outline(old @bodies, score) { have_every_outline(@bodies, score) }
   claim @is_remade_from(old self)
-  claim if score.materials.all(material => material.fuses_with.is_empty()) {
-    @bodies.size >= old @bodies.size
-  }
+  claim if is_too_soon_to_fuse(score, @touches, now) { @bodies.size >= old @bodies.size }
 
   necks = find_necks(@bodies, near, score)
   for index, found in necks {
