@@ -26,8 +26,9 @@ pub type Action =
   | push(Point)
   // Accelerates a body toward a point on the stage.
   | pull(Pull)
-  // Squeezes a body along a line through its middle, in this direction. By the end of the cue it
-  // has split, unless its material never splits. Either way, it keeps its size and doesn't tangle.
+  // Squeezes a body along a line through its middle, in this direction. It splits by the end of the
+  // cue, or a little after a very short one, unless its material never splits or a piece would be
+  // too small. Either way, it keeps its size and doesn't tangle.
   | pinch(Point)
   // Changes a body's material for good, as the cue starts.
   | become(Int)
