@@ -4,7 +4,7 @@
 - **Should a cue give way when a body has no room?** Rules 4 and 5 fail in about 1 generated pile in 1,300, under ordinary forces. A squash or a pinch in a tight spot can force one body into another, and contacts may then hold them there. A sliver that's caught in a neighbor stays too small, and so does a fused body that's wider than the stage. Mending this means weaker cues or a different way to resolve contacts, which would change how scores play. Seeds 6241, 16702 and 12846 of the generated test in src/contacts.tests show the three cases.
 - **Should a small body hold up a much heavier one?** It doesn't, which breaks rules 4 and 5 for as long as the load stays. With a spacing of 6 and gravity of 700, a square of side 240 that falls 96 onto a drop 24 across leaves it at 45% of its size. One of side 480 that falls 88 onto a drop 32 across ends up with the drop inside it. This needs the same change to contacts. Ignoring contacts between surfaces that face the same way helps a little, but cures neither this nor the piles.
 - **How near is "about its resting area" in rule 4?** A hard landing takes over 10% from some body in about 1 pile in 12, and at worst over half. It nearly always recovers within a third of a second, and that's taken to be near enough. In the full screen of hosts/c/crowd.c, the smallest pieces are up to 31% under their size for three beats.
-- **Should jelly always come to rest?** About 1 body in 40 that's dropped alone, mostly with a stiffness of 0, is still shaking or creeping at over 100 units a second after 18 seconds. A weightless stencil whose slit is under a quarter of a spacing turns by itself. Putting slow bodies to sleep wouldn't stop either, so it would take more damping, or friction that can't add energy, and every score would play differently.
+- **Should jelly always come to rest?** About 1 body in 40 that's dropped alone, mostly with a stiffness of 0, is still shaking or creeping at over 100 units a second after 18 seconds. A weightless stencil whose slit is under a quarter of a spacing turns by itself. The cause isn't known, and more damping or different friction would change how every score plays.
 - **Should an action with an unknown `kind` be refused, as rule 6 says?** It ends the process, unless `jelly_Show_new` is called inside `jelly_TRY`, because the C interface tests it before the library sees it. Refusing it means making an action a plain struct with an integer for its kind, which changes the header.
 
 ## Rules that must always hold

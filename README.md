@@ -96,7 +96,7 @@ The motion itself: that bodies keep their enclosed area, stay on the stage and o
 | The same under gravity, against walls and through squashes | The same, except for the size of a body that's beside another or reaches across the stage, and for one that touched itself before its pinch |
 | Extreme settings and forces | Nothing crashes or leaves the stage |
 
-**About 1 pile in 1,300 breaks those limits,** mostly where a squash or a pinch has no room. The usual test run doesn't meet one, but a long search does, and NOTES.md has the details. Forces far beyond a pile's weight often crush bodies or push them into each other. **So does the weight of a body that's a hundred times as large,** even under ordinary gravity.
+**About 1 pile in 1,300 breaks those limits,** mostly where a squash or a pinch has no room. The usual test run doesn't meet one, but a long search does, and NOTES.md has the details. Forces far beyond a pile's weight often crush bodies or push them into each other. **So can the weight of a body with thirty times the area,** even under ordinary gravity.
 
 The full screen in hosts/c/crowd.c is checked on each beat. Apart from inflations, its total area is within 3% and each body's is within 10%, or 35% on the three beats when it's a heap of small pieces. That a pinch makes a waist and springs back, or splits on time, is tested with four letters in twelve directions.
 
