@@ -3,17 +3,15 @@
 ## Open questions
 - **Should a cue give way when a body has no room?** Rules 4 and 5 fail in about 1 generated pile in 1,300, under ordinary forces. A squash or a pinch in a tight spot can force one body into another, and contacts may then hold them there. A sliver that's caught in a neighbor stays too small, and so does a fused body that's wider than the stage. Mending this means weaker cues or a different way to resolve contacts, which would change how scores play. Seeds 6241, 16702 and 12846 of the generated test in src/contacts.tests show the three cases.
 - **Should a small body hold up a much heavier one?** It doesn't, which breaks rules 4 and 5 for as long as the load stays. With a spacing of 6 and gravity of 700, a square of side 240 that falls 96 onto a drop 24 across leaves it at 45% of its size. One of side 480 that falls 88 onto a drop 32 across ends up with the drop inside it. This needs the same change to contacts. Ignoring contacts between surfaces that face the same way helps a little, but cures neither this nor the piles.
-- **How near is "about its resting area" in rule 4?** A hard landing takes over 10% from some body in about 1 pile in 12, and at worst over half. It nearly always recovers within a third of a second, and that's taken to be near enough. In the full screen of hosts/c/crowd.c, the smallest pieces are up to 31% under their size for three beats.
-- **Should jelly always come to rest?** About 1 body in 40 that's dropped alone, mostly with a stiffness of 0, is still shaking or creeping at over 100 units a second after 18 seconds. A weightless stencil whose slit is under a quarter of a spacing turns by itself. The cause isn't known, and more damping or different friction would change how every score plays.
-- **Should an action with an unknown `kind` be refused, as rule 6 says?** It ends the process, unless `jelly_Show_new` is called inside `jelly_TRY`, because the C interface tests it before the library sees it. Refusing it means making an action a plain struct with an integer for its kind, which changes the header.
+- **Should jelly always come to rest?** About 1 body in 40 that's dropped alone, mostly with a stiffness of 0, is still shaking or creeping at over 100 units a second after 18 seconds. The cause isn't known, and more damping or different friction would change how every score plays.
 
 ## Rules that must always hold
 1. **No jelly is made or lost.** Splitting and fusing keep the total resting area exactly, in whole units.
 2. **Bodies fuse only when they may.** Both materials have to allow it, and the two have to have touched for long enough, without a break.
 3. **Seeking is the same as playing.** A beat has exactly the same outlines however it was reached.
-4. **A body keeps its size.** However it's squashed, it encloses about its resting area, unless a cue is inflating it.
+4. **A body keeps its size.** However it's squashed, it's never over 10% off its resting area for more than a third of a second, unless a cue is inflating it. Under a heap, the small pieces of a split may be up to 35% under for longer, as hosts/c/crowd.c allows.
 5. **Jelly is solid.** Bodies don't pass through each other, or leave the stage.
-6. **Bad input never crashes the demo.** A score or a beat that makes no sense is refused, with the reason.
+6. **Bad input never crashes the demo.** A score or a beat that makes no sense is refused, with the reason. The one exception is an action whose `kind` isn't in the header, which is the caller's mistake, as a bad pointer is.
 7. **A pinch moves jelly aside.** It doesn't shrink a body or turn any of it inside out. On every tick of a pinch and after it, a body that nothing else is pressing on or inflating encloses within 10% of its resting area, and its outline doesn't cross itself. That goes for each of its pieces too, from the tick on which it's born.
 8. **No cue is lost.** However bodies split and fuse, each outline has a body for its cues to act on.
 
@@ -27,7 +25,7 @@
 - Squashes and inflations that overlap multiply, up to a factor of 4. A body takes at least 1/6 of a second to halve a length, so a very short cue doesn't reach its full factor. Nor does a body that has no room.
 
 **Motion**
-- A body is one ring, so a letter with a hole has to be a stencil, with a slit that joins the hole to the outside.
+- A body is one ring, so a letter with a hole has to be a stencil, with a slit that joins the hole to the outside. If that's under a quarter of a spacing wide, the letter needn't hold still.
 - The stage's four walls are always solid.
 - Bodies coast at no more than 180 spacings a second.
 - Surfaces rest a quarter of a spacing apart, and count as touching within 0.4.

@@ -54,7 +54,7 @@ out/jelly.h describes every field and its range. Leave each list's `capacity` 0,
 | `pinch` | Squeezes a waist into a body, and moves the jelly aside. The body splits once the waist is under its material's `neck_width`, or can close no further. If `neck_width` is 0, it springs back |
 | `become` | Changes a body's material, such as to one that fuses |
 
-Units are yours, and pixels suit it. Set `spacing` to about a quarter of a letter's stroke, since bodies much thinner than that can pass through each other. NOTES.md has the finer rules.
+Units are yours, and pixels suit it. Set `spacing` to about a quarter of a letter's stroke, since bodies much thinner than that can pass through each other. Make a stencil's slits at least half a spacing wide. NOTES.md has the finer rules.
 
 ## The demo
 hosts/c/demo.c bounces the word JELLY, melts it into a lump and pinches that into drops. It writes PPM pictures: one for the beat that you name, or else a stream of 30 a second for a video player.
