@@ -1,34 +1,16 @@
 // Watches each body in generated piles, on every tick, as a caller sees it.
 
 import random
-import ../jelly { Blob, Show }
-import ./body { Id }
+import ../jelly { Show }
 import ./cues { Cue }
-import ./measures { crosses_itself, enclosed_area, gap }
+import ./measures { crosses_itself, gap }
 import ./piles { add_cues, any_shape, pile }
 import ./score { Score }
 import ./shapes { box, direction, pick, point, score_of, stencil }
+import ./solidity { area_error, depth, expect_solid }
 import ./ticks { ticks_per_second }
 
-// What share of its resting area a body has lost or gained.
-fn area_error(blob: Blob) -> F64 {
-  (enclosed_area(blob.points) / F64(blob.rest_area) - 1.0).abs()
-}
-
-// How far a body is inside any other, in spacings.
-fn depth(blob: Blob, blobs: [Blob], score: Score) -> F64 {
-  var deepest = 0.0
-  for other in blobs {
-    if other.id != blob.id { deepest = max(deepest, -gap(blob.points, other.points, 0.0)) }
-  }
-
-  deepest / score.stage.spacing
-}
-
-// A hard landing can halve a small body, and a squash that has no room can force a tip into a
-// neighbor. Both have to pass. A long search finds piles where they don't: see NOTES.md.
-test "in a pile, no body stays crushed, and none stays inside another" (seed: u32) {
-  set_time_limit(120s)
+fn cued_pile(seed: u32) -> Score {
   var rng = random.new(seed)
   var score = pile(edit rng)
   for edit material in score.materials {
@@ -37,19 +19,12 @@ test "in a pile, no body stays crushed, and none stays inside another" (seed: u3
   }
 
   add_cues(edit rng, edit score, [:push, :pull, :squash, :pinch])
+  score
+}
 
-  // The last tick on which each body was well, or was born.
-  var show = Show.new(score, 1000), last_sized = Map<Id, Int>(), last_clear = Map<Id, Int>()
-  while show.step() {
-    (blobs, now) = (show.blobs(), show.tick())
-    for blob in blobs {
-      expect area_error(blob) < 0.6
-      if area_error(blob) <= 0.1 { last_sized[blob.id] = now }
-      if depth(blob, blobs, score) <= 1.0 { last_clear[blob.id] = now }
-      expect now - last_sized.get_or_insert(blob.id, now) <= ticks_per_second / 3
-      expect now - last_clear.get_or_insert(blob.id, now) <= ticks_per_second / 4
-    }
-  }
+test "in a pile, no body stays crushed, and none stays inside another" (seed: u32) {
+  set_time_limit(120s)
+  expect_solid(cued_pile(seed))
 }
 
 // Those limits allow for the worst pile in thousands, so this would notice a milder change.
