@@ -27,6 +27,17 @@ test "in a pile, no body stays crushed, and none stays inside another" (seed: u3
   expect_solid(cued_pile(seed))
 }
 
+// A pile that a long search found. Its area and its count of cues show that it's still that one.
+fn found_pile(seed: u32, area: Int, cues: Int) -> Score {
+  score = cued_pile(seed)
+  expect (score.outlines.sum(outline => outline.area()), score.cues.size) == (area, cues)
+  score
+}
+
+test "a drop that a pinch left in a pile keeps its size" {
+  expect_solid(found_pile(1155370924, 36_502, 2))
+}
+
 // Those limits allow for the worst pile in thousands, so this would notice a milder change.
 test "in most piles, every body stays near its size and clear of the others" {
   set_time_limit(120s)
