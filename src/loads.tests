@@ -1,9 +1,13 @@
 // Drops large bodies on small ones.
 
+import random { Rng }
 import ../jelly { Show }
+import ./cues { Cue }
+import ./measures { bounds, enclosed_area }
+import ./piles { any_material, any_shape }
 import ./polygon { Point }
-import ./score { Score, Stage }
-import ./shapes { box, point, score_of }
+import ./score { Outline, Score, Stage }
+import ./shapes { box, direction, pick, point, score_of, standing }
 import ./solidity { expect_solid }
 
 fn dropped(large: List<Point>, small: List<Point>) -> Score {
@@ -33,4 +37,50 @@ test "seeking back to a body under a load gives what playing did" {
   sought.seek(1.5)
   for _ in 0..180 { _ = played.step() }
   expect sought.blobs() == played.blobs() and sought.impacts(0) == played.impacts(0)
+}
+
+// A square, a drop or a letter, which is at least four spacings across.
+fn small_shape(edit rng: Rng) -> List<Point> {
+  side = pick(edit rng, [24.0, 24.0 + 16.0 * rng.float()])
+  match rng.below(5) {
+    0 | 1 => box(0.0, 0.0, side, side)
+    2 | 3 => List.filled_by(24, at => direction(F64(at) / 24.0) * (side / 2.0))
+    else => any_shape(edit rng)
+  }
+}
+
+// A body falls up to 100 units onto a row of small ones, each of which has at least 1/250 of its
+// area. They may be the drops that a pinch has just left.
+fn heavy_fall(edit rng: Rng) -> Score {
+  gravity = point(0.0, pick(edit rng, [300.0, 700.0, 1000.0]))
+  var score = Score { ..score_of([]), beats: 2.0 }
+  score.stage = Stage { width: 4000.0, height: 4000.0, spacing: 6.0, gravity }
+  score.materials = [any_material(edit rng), any_material(edit rng)]
+
+  is_pinched = rng.below(5) == 0
+  small = if is_pinched { box(0.0, 0.0, 60.0, 28.0) } else { small_shape(edit rng) }
+  (low, high) = bounds(small)
+  for outline in 0..=rng.below(3) {
+    foot = point(2000.0 + F64(outline) * (high.x - low.x + 10.0), 4000.0)
+    score.outlines.push(Outline { corners: standing(small, foot), material: 1 })
+    if is_pinched {
+      score.materials[1].neck_width = 6.0
+      score.cues.push(Cue { beat: 0.0, beats: 0.2, outline, action: :pinch(point(0.0, 1.0)) })
+    }
+  }
+
+  small_area = enclosed_area(small) / if is_pinched { 2.0 } else { 1.0 }
+  (shape, ratio) = (any_shape(edit rng), pick(edit rng, [250.0, 10.0 + 240.0 * rng.float()]))
+  scale = (ratio * small_area / enclosed_area(shape)).sqrt()
+  turn = direction(pick(edit rng, [0.0, rng.float()]))
+  fall = if is_pinched { 100.0 } else { pick(edit rng, [100.0, 2.0 + 98.0 * rng.float()]) }
+  foot = point(2000.0 + scale * 20.0 * (rng.float() - 0.5), 4000.0 - (high.y - low.y) - fall)
+  score.outlines.push(Outline { corners: standing(shape.map(at => at.rotate(turn) * scale), foot) })
+  score
+}
+
+test "small bodies stay solid under one of up to 250 times their area" (seed: u32) {
+  set_time_limit(120s)
+  var rng = random.new(seed)
+  expect_solid(heavy_fall(edit rng))
 }

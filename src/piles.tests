@@ -25,6 +25,14 @@ pub fn any_shape(edit rng: Rng) -> List<Point> {
   }
 }
 
+pub fn any_material(edit rng: Rng) -> Material {
+  Material {
+    stiffness: pick(edit rng, [0.0, 0.5, 1.0]),
+    damping: pick(edit rng, [0.0, 0.15, 1.0]),
+    friction: pick(edit rng, [0.0, 0.5, 1.0]),
+  }
+}
+
 // From two to nine bodies of two materials, which last two seconds and neither split nor fuse.
 pub fn pile(edit rng: Rng) -> Score {
   (columns, rows) = (1 + rng.below(3), 2 + rng.below(2))
@@ -37,13 +45,7 @@ pub fn pile(edit rng: Rng) -> Score {
     gravity,
   }
 
-  for _ in 0..2 {
-    score.materials.push(Material {
-      stiffness: pick(edit rng, [0.0, 0.5, 1.0]),
-      damping: pick(edit rng, [0.0, 0.15, 1.0]),
-      friction: pick(edit rng, [0.0, 0.5, 1.0]),
-    })
-  }
+  for _ in 0..2 { score.materials.push(any_material(edit rng)) }
 
   for at in 0..columns * rows {
     center = point(F64(at % columns) + 0.5, F64(at / columns) + 0.5) * cell

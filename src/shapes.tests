@@ -3,6 +3,7 @@
 import math { tau }
 import random { Rng }
 import ./material { Material }
+import ./measures { bounds }
 import ./polygon { Point }
 import ./score { Outline, Score, Stage }
 import ./world { World }
@@ -16,6 +17,12 @@ pub fn pick(edit rng: Rng, choices: [F64]) -> F64 { choices[rng.below(choices.si
 pub fn box(left: F64, top: F64, width: F64, height: F64) -> List<Point> {
   (right, bottom) = (left + width, top + height)
   [point(left, top), point(right, top), point(right, bottom), point(left, bottom)]
+}
+
+// Moves an outline so that the middle of its bounds' bottom edge is at `foot`.
+pub fn standing(corners: [Point], foot: Point) -> List<Point> {
+  (low, high) = bounds(corners)
+  corners.map(corner => corner - point((low.x + high.x) / 2.0, high.y) + foot)
 }
 
 // A score with no gravity, in which a beat is a second.
