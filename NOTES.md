@@ -2,7 +2,6 @@
 
 ## Open questions
 - **Should a cue give way when a body has no room?** Rules 4 and 5 fail in about 1 generated pile in 1,300, under ordinary forces. A squash or a pinch in a tight spot can force one body into another, and contacts may then hold them there. A sliver that's caught in a neighbor stays too small, and so does a fused body that's wider than the stage. Mending this means weaker cues or a different way to resolve contacts, which would change how scores play. Seeds 6241, 16702 and 12846 of the generated test in src/contacts.tests show the three cases.
-- **Should a small body hold up a much heavier one?** It doesn't, which breaks rules 4 and 5 for as long as the load stays. With a spacing of 6 and gravity of 700, a square of side 240 that falls 96 onto a drop 24 across leaves it at 45% of its size. One of side 480 that falls 88 onto a drop 32 across ends up with the drop inside it. This needs the same change to contacts. Ignoring contacts between surfaces that face the same way helps a little, but cures neither this nor the piles.
 - **Should jelly always come to rest?** About 1 body in 40 that's dropped alone, mostly with a stiffness of 0, is still shaking or creeping at over 100 units a second after 18 seconds. The cause isn't known, and more damping or different friction would change how every score plays.
 
 ## Rules that must always hold
@@ -10,7 +9,7 @@
 2. **Bodies fuse only when they may.** Both materials have to allow it, and the two have to have touched for long enough, without a break.
 3. **Seeking is the same as playing.** A beat has exactly the same outlines however it was reached.
 4. **A body keeps its size.** However it's squashed, it's never over 10% off its resting area for more than a third of a second, unless a cue is inflating it. Under a heap, the small pieces of a split may be up to 35% under for longer, as hosts/c/crowd.c allows.
-5. **Jelly is solid.** Bodies don't pass through each other, or leave the stage.
+5. **Jelly is solid.** Bodies don't pass through each other, or leave the stage. None is over a spacing deep in another for more than a quarter of a second. This rule and rule 4 hold for a body that's at least four spacings across, under one of up to 250 times its area that falls up to 100 units, with gravity up to 1000 at a spacing of 6.
 6. **Bad input never crashes the demo.** A score or a beat that makes no sense is refused, with the reason. The one exception is an action whose `kind` isn't in the header, which is the caller's mistake, as a bad pointer is.
 7. **A pinch moves jelly aside.** It doesn't shrink a body or turn any of it inside out. On every tick of a pinch and after it, a body that nothing else is pressing on or inflating encloses within 10% of its resting area, and its outline doesn't cross itself. That goes for each of its pieces too, from the tick on which it's born.
 8. **No cue is lost.** However bodies split and fuse, each outline has a body for its cues to act on.
@@ -32,6 +31,7 @@
 - A corner that's within 0.001 of the one before it counts as a repeat, and is ignored.
 - An outline's points are spread evenly, so they may cut its corners slightly. Around a bend in a very narrow slit, that can make it cross itself as the show begins.
 - A hard knock can make an outline cross itself, unless it has been pinched. It comes untangled within a quarter of a second of being free.
+- A body that's squeezed from opposite sides firms up, until it pushes back as hard as the heaviest body that touches it. So a small one holds up or dents a large one, whatever its stiffness.
 - Between two bodies, the lower friction counts.
 
 **Splitting and fusing**

@@ -89,6 +89,7 @@ The motion itself: that bodies keep their enclosed area, stay on the stage and o
 |-|-|
 | A letter with room, under any squashes | It's within 3% of its resting area |
 | A pile of up to nine bodies, with pushes, pulls, squashes, pinches and fusions | No body is 60% off its size, over 10% off for more than a third of a second, or over a spacing deep in another for more than a quarter of a second |
+| Up to three small bodies, or their pinched drops, under one of up to 250 times the area that falls up to 100 units | The same |
 | A pile that fuses | Bodies that fuse were allowed to, and were seen within a spacing of each other for their whole time. Under pushes and pulls, bodies that are seen within 0.3 spacings do fuse, at most two ticks late |
 | A heap of letters that melts, with necks of up to three spacings | Those that touch fuse on time, and no fused body is born over a spacing deeper in another than its parts were |
 | Two bodies that collide head on | Each stops crossing itself within a quarter of a second of their parting |
@@ -96,7 +97,7 @@ The motion itself: that bodies keep their enclosed area, stay on the stage and o
 | The same under gravity, against walls and through squashes | The same, except for the size of a body that's beside another or reaches across the stage, and for one that touched itself before its pinch |
 | Extreme settings and forces | Nothing crashes or leaves the stage |
 
-**About 1 pile in 1,300 breaks those limits,** mostly where a squash or a pinch has no room. The usual test run doesn't meet one, but a long search does, and NOTES.md has the details. Forces far beyond a pile's weight often crush bodies or push them into each other. **So can the weight of a body with thirty times the area,** even under ordinary gravity.
+**About 1 pile in 1,300 breaks those limits,** mostly where a squash or a pinch has no room. The usual test run doesn't meet one, but a long search does, and NOTES.md has the details. Forces far beyond a pile's weight often crush bodies or push them into each other.
 
 The full screen in hosts/c/crowd.c is checked on each beat. Apart from inflations, its total area is within 3% and each body's is within 10%, or 35% on the three beats when it's a heap of small pieces. That a pinch makes a waist and springs back, or splits on time, is tested with four letters in twelve directions.
 

@@ -1,6 +1,7 @@
 // One piece of jelly.
 
 import ./cues { Cue }
+import ./loads { Load }
 import ./mending
 import ./pinching { Pinch }
 import ./polygon { Point }
@@ -23,6 +24,10 @@ pub type Body {
   pub ring: Ring,
   pub pose: Pose = Pose {},
   pub pinch: Pinch? = none,
+  // What has pressed on it since the last tick began.
+  pub load: Load = Load {},
+  // How many times its own mass it pushes back with. That's over 1 under a heavier body.
+  pub firmness: F64 = 1.0,
   // A pinch sets this, and the bodies that are made from this one inherit it.
   pub needs_mending: Bool = false,
   // While this is set, mending keeps the body untangled, but doesn't hold it to its size.
@@ -65,7 +70,7 @@ pub fn Body.remade(
   if not polygon.signed_area(memory) >= 1.0 { return none }
 
   ring = Ring.new(even, memory, rest_area)
-  var made = Body { ..self, id, rest_area, ring, pinch: none, outlines }
+  var made = Body { ..self, id, rest_area, ring, pinch: none, firmness: 1.0, outlines }
   if @needs_mending {
     mending.resize(edit made, site, stage)
     if mending.is_wrong_size(made) { return none }
@@ -89,8 +94,11 @@ pub fn Body.obeys(self, cue: Cue) -> Bool {
 
 pub fn Body.has_part_of(self, outline: Int) -> Bool { @outlines.any(held => held == outline) }
 
-// All jelly is equally dense, and a body's mass is spread evenly over its points.
-pub fn Body.point_mass(self) -> F64 { F64(@rest_area) / F64(@ring.size()) }
+// The mass that it pushes back with. All jelly is equally dense, until it firms up.
+pub fn Body.mass(self) -> F64 { @firmness * F64(@rest_area) }
+
+// That's spread evenly over its points.
+pub fn Body.point_mass(self) -> F64 { @mass() / F64(@ring.size()) }
 
 // Whether the indexes that it keeps can be used with a score.
 pub spec fn Body.fits(self, score: Score) -> Bool {

@@ -156,6 +156,12 @@ pub fn resolve(edit bodies: [Body], edit contacts: [Contact], materials: [Materi
 
     motion = bodies[body].ring.motions[point] - place.between(bodies[other].ring.motions)
     contact.closing = max(contact.closing else 0.0, -motion.dot(normal))
+    if body != other {
+      (mass, other_mass) = (bodies[body].mass(), bodies[other].mass())
+      bodies[body].load.add_body(normal, other_mass)
+      bodies[other].load.add_body(-normal, mass)
+    }
+
     if gap >= skin * spacing { continue }
 
     depth = min(skin * spacing - gap, max_push * spacing)

@@ -19,16 +19,17 @@ pub fn confine(edit body: Body, stage: Stage, friction: F64, edit presses: List<
     motion = body.ring.motions[at]
     inside = position.max(zero).min(corner)
     for wall in Wall.all {
-      (gap, closing) = match wall {
-        :left => (position.x, -motion.x)
-        :right => (corner.x - position.x, motion.x)
-        :top => (position.y, -motion.y)
-        :bottom => (corner.y - position.y, motion.y)
+      (gap, inward) = match wall {
+        :left => (position.x, Point { x: 1.0, y: 0.0 })
+        :right => (corner.x - position.x, Point { x: -1.0, y: 0.0 })
+        :top => (position.y, Point { x: 0.0, y: 1.0 })
+        :bottom => (corner.y - position.y, Point { x: 0.0, y: -1.0 })
       }
 
       if gap <= margin {
+        body.load.add(inward)
         pair = Pair { body: body.id, against: :wall(wall) }
-        (speed, mass) = (closing / step_seconds, F64(body.rest_area))
+        (speed, mass) = (-motion.dot(inward) / step_seconds, F64(body.rest_area))
         presses.push(Press { pair, position: inside, speed, mass })
       }
     }

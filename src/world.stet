@@ -4,6 +4,7 @@ import ./body { Body, Id, all_fit, are_same, have_every_outline, have_own_ids, t
 import ./contacts
 import ./cues { Influence, Playing }
 import ./fusing
+import ./loads { Load }
 import ./mending
 import ./neighbors { Neighbor }
 import ./pinching { Pinch }
@@ -326,14 +327,18 @@ fn move(edit bodies: [Body], near: [Neighbor], score: Score, playing: [Playing])
   proved require all_fit(bodies, score) and have_own_ids(bodies) and neighbors.are_in(near, bodies)
   claim are_same(bodies, old bodies)
 
-  stage = score.stage
+  (stage, last_loads) = (score.stage, bodies.map(body => body.load))
   var drives = List<Drive>()
-  for edit body in bodies { drives.push(direct(edit body, score, playing)) }
+  for edit body in bodies {
+    drives.push(direct(edit body, score, playing))
+    body.load = Load {}
+  }
 
   var watched = contacts.find(bodies, near), presses = List<Press>()
   for _ in 0..steps_per_tick {
     for at, edit body in bodies {
       body.ring.step(drives[at])
+      body.firmness = last_loads[at].firmness(body)
       if body.pinch is some(pinch) { pinch.squeeze(edit body.ring, stage.spacing) }
     }
 

@@ -65,6 +65,17 @@ test "bodies that meet at top speed bounce, and keep their momentum" {
   expect (world.center(0) + world.center(1) - middle).length() < 5.0
 }
 
+test "a small body that can get out of the way takes only its share of a hit" {
+  score = score_of([box(5.0, 30.0, 240.0, 240.0), box(260.0, 138.0, 24.0, 24.0)])
+  var world = World.new(score)
+  world.bodies[0].ring.motions.fill(point(1.2, 0.0))
+  for tick in 0..16 { world.step(score, tick) }
+
+  speeds = world.bodies.map(body => polygon.mean(body.ring.motions).x)
+  expect speeds[1] > 1.2
+  expect (speeds[0] * 57_600.0 + speeds[1] * 576.0).is_near(1.2 * 57_600.0, 1.0)
+}
+
 test "a load doesn't push one arm of a body through the other" {
   var score = score_of([clamp_shape(100.0, 240.0, each(3.0, 10.0)), box(160.0, 130.0, 70.0, 100.0)])
   score.stage.gravity = point(0.0, 1500.0)

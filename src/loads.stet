@@ -1,0 +1,43 @@
+// What presses on a body during a tick, and how it bears that on the next.
+
+import ./body { Body }
+import ./polygon { Point, zero }
+
+// A body starts to firm up once it has lost this share of its area.
+const slack = 0.0025
+
+pub data Load {
+  // The sum of the directions that it's pushed in.
+  pushes: Point = zero,
+  // Whether it's pushed from opposite sides. If not, it can move out of the way.
+  is_trapping: Bool = false,
+  // The greatest mass of any body that touches it.
+  heaviest: F64 = 0.0,
+}
+
+// Notes that something touches the body, and would push it in this direction.
+pub inline fn Load.add(edit self, direction: Point) {
+  if direction.dot(@pushes) < 0.0 { @is_trapping = true }
+  @pushes += direction
+}
+
+pub inline fn Load.add_body(edit self, direction: Point, mass: F64) {
+  @add(direction)
+  @heaviest = max(@heaviest, mass)
+}
+
+// How many times its own mass a body pushes back with. Pressure and shape memory are only as strong
+// as its points are heavy, so a far heavier body would otherwise crush it. This mustn't lag behind
+// the squeeze, or the body would give back more of a bounce than it took.
+pub fn Load.firmness(self, body: Body) -> F64 {
+  most = @heaviest / F64(body.rest_area)
+  if most <= 1.0 or not @is_trapping { return 1.0 }
+  squeeze = max(lost_share(body) / slack, 1.0)
+  min(squeeze * squeeze, most)
+}
+
+// The share of its area that a body has lost, other than to a cue that deflates it.
+fn lost_share(body: Body) -> F64 {
+  full = F64(body.rest_area) * min(body.pose.swell, 0.0).exp()
+  1.0 - polygon.signed_area(body.ring.positions) / full
+}
