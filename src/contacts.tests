@@ -38,6 +38,18 @@ test "a drop that a pinch left in a pile keeps its size" {
   expect_solid(found_pile(1155370924, 36_502, 2))
 }
 
+test "a squash doesn't leave one body of a pile inside another" {
+  expect_solid(found_pile(6241, 15_883, 3))
+}
+
+test "a squash doesn't leave a sliver caught in a neighbor" {
+  expect_solid(found_pile(16702, 24_548, 3))
+}
+
+test "a body that fuses while it's stretched isn't left too wide for the stage" {
+  expect_solid(found_pile(12846, 14_423, 4))
+}
+
 // Those limits allow for the worst pile in thousands, so this would notice a milder change.
 test "in most piles, every body stays near its size and clear of the others" {
   set_time_limit(120s)
