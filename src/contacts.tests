@@ -4,7 +4,7 @@ import random
 import ../jelly { Show }
 import ./cues { Cue }
 import ./measures { crosses_itself, gap }
-import ./piles { add_cues, any_shape, pile }
+import ./piles { add_cues, any_shape, packed, pile }
 import ./score { Score }
 import ./shapes { box, direction, pick, point, score_of, stencil }
 import ./solidity { area_error, depth, expect_solid }
@@ -74,6 +74,16 @@ test "in most piles, every body stays near its size and clear of the others" {
 
   expect errors.count(error => error < 0.05) >= 18 and errors.count(error => error < 0.15) >= 27
   expect depths.count(deepest => deepest == 0.0) >= 26 and depths.all(deepest => deepest < 1.0)
+}
+
+test "bodies that are packed tight stay solid, however they're squashed and pinched" (seed: u32) {
+  set_time_limit(120s)
+  var rng = random.new(seed)
+  var score = packed(edit rng)
+  for edit material in score.materials { material.neck_width = pick(edit rng, [0.0, 6.0]) }
+  add_cues(edit rng, edit score, [:squash, :pinch])
+  for edit cue in score.cues { cue.outline = none }
+  expect_solid(score)
 }
 
 // Two weightless bodies on a large stage, which are pushed at each other for half a second.

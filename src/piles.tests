@@ -57,6 +57,26 @@ pub fn pile(edit rng: Rng) -> Score {
   score
 }
 
+// From two to nine blocks and ovals, on a stage that they nearly fill.
+pub fn packed(edit rng: Rng) -> Score {
+  (columns, rows) = (1 + rng.below(3), 2 + rng.below(2))
+  half = point(20.0 + 30.0 * rng.float(), 20.0 + 30.0 * rng.float())
+  room = half * 2.0 + point(1.0, 1.0) * pick(edit rng, [2.0, 6.0, 20.0])
+  var score = Score { ..score_of([]), beats: 2.0 }
+  (score.stage.width, score.stage.height) = (room.x * F64(columns), room.y * F64(rows))
+  score.stage.gravity = point(0.0, pick(edit rng, [0.0, 700.0]))
+  score.materials = [any_material(edit rng), any_material(edit rng)]
+
+  shapes = [box(-1.0, -1.0, 2.0, 2.0), List.filled_by(24, at => direction(F64(at) / 24.0))]
+  for at in 0..columns * rows {
+    center = point((F64(at % columns) + 0.5) * room.x, (F64(at / columns) + 0.5) * room.y)
+    corners = shapes[rng.below(2)].map(way => center + point(way.x * half.x, way.y * half.y))
+    score.outlines.push(Outline { corners, material: rng.below(2) })
+  }
+
+  score
+}
+
 pub type Kind = push | pull | squash | pinch | become
 
 // Adds up to four cues of these kinds, each for one body or for all of them.

@@ -184,6 +184,39 @@ test "bodies with no room to inflate don't burst into each other" {
   expect world.is_untangled()
 }
 
+// How low the first body gets when they're all squashed, and the worst that any is off its size.
+fn squashed_flat(take score: Score, factor: F64) -> (F64, F64) {
+  squash = Squash { axis: point(0.0, 1.0), factor }
+  score.cues.push(Cue { beat: 0.0, beats: 1.0, action: :squash(squash) })
+  var world = World.new(score), least = world.height(0), worst = 0.0
+  for tick in 0..120 {
+    world.step(score, tick)
+    least = min(least, world.height(0))
+    for at, body in world.bodies {
+      worst = max(worst, (world.area(at) / F64(body.rest_area) - 1.0).abs())
+    }
+  }
+
+  (least, worst)
+}
+
+test "a squash keeps its full strength under one body and beside another" {
+  var score = score_of([
+    box(100.0, 240.0, 80.0, 60.0),
+    box(100.0, 178.0, 80.0, 60.0),
+    box(182.0, 240.0, 80.0, 60.0),
+  ])
+
+  score.stage.gravity = point(0.0, 700.0)
+  expect squashed_flat(score, 0.6).0.is_near(36.0, 2.0)
+}
+
+test "a squash gives way in a row that reaches from wall to wall" {
+  var score = score_of(List.filled_by(3, at => box(2.0 + 132.0 * F64(at), 100.0, 130.0, 60.0)))
+  score.materials[0].stiffness = each(0.5, 1.0)
+  expect squashed_flat(score, 0.25).1 < 0.1
+}
+
 test "a squash doesn't spin a tall letter that leans a little" {
   leaning =
     box(-15.0, -60.0, 30.0, 120.0).map(p => p.rotate(point(0.995, 0.1)) + point(200.0, 150.0))
