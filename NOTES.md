@@ -21,7 +21,8 @@
 - A cue first shows on the tick after its beat. One that starts after the end is ignored.
 - A cue for an outline follows that outline's points through splits and fusions, and acts on the whole of each body that has any. If a fusion buries them all, it acts on the fused body, and after a split on the larger piece.
 - An inflation swells a body while its cue lasts, and never changes its resting area.
-- Squashes and inflations that overlap multiply, up to a factor of 4. A body takes at least 1/6 of a second to halve a length, so a very short cue doesn't reach its full factor. Nor does a body that has no room.
+- Squashes and inflations that overlap multiply, up to a factor of 4. A body takes at least 1/6 of a second to halve a length, so a very short cue doesn't reach its full factor.
+- A squash or a pinch gives way where it has no room. While a body is jammed into another, its squash eases off and its pinch stops closing. A squash also eases off while the body is squeezed from opposite sides to 5% under its size. Each goes on when there's room again.
 
 **Motion**
 - A body is one ring, so a letter with a hole has to be a stencil, with a slit that joins the hole to the outside. If that's under a quarter of a spacing wide, the letter needn't hold still.

@@ -13,6 +13,9 @@ import ./walls { drag }
 const skin = 0.25
 const max_push = 0.5
 
+// Bodies are jammed together if a step takes a point this many spacings past the other's surface.
+const jam_depth = 0.1
+
 // How far away, in spacings, a point starts to be watched.
 pub const reach = 2.0
 
@@ -158,8 +161,9 @@ pub fn resolve(edit bodies: [Body], edit contacts: [Contact], materials: [Materi
     contact.closing = max(contact.closing else 0.0, -motion.dot(normal))
     if body != other {
       (mass, other_mass) = (bodies[body].mass(), bodies[other].mass())
-      bodies[body].load.add_body(normal, other_mass)
-      bodies[other].load.add_body(-normal, mass)
+      is_jammed = gap < -jam_depth * spacing
+      bodies[body].load.add_body(normal, other_mass, is_jammed)
+      bodies[other].load.add_body(-normal, mass, is_jammed)
     }
 
     if gap >= skin * spacing { continue }

@@ -6,6 +6,9 @@ import ./polygon { Point, zero }
 // A body starts to firm up once it has lost this share of its area.
 const slack = 0.0025
 
+// A trapped body that has lost this share has no room to spare.
+const cramped_loss = 0.05
+
 pub data Load {
   // The sum of the directions that it's pushed in.
   pushes: Point = zero,
@@ -13,6 +16,8 @@ pub data Load {
   is_trapping: Bool = false,
   // The greatest mass of any body that touches it.
   heaviest: F64 = 0.0,
+  // Whether it has been forced into another body, or another into it.
+  is_jammed: Bool = false,
 }
 
 // Notes that something touches the body, and would push it in this direction.
@@ -21,9 +26,10 @@ pub inline fn Load.add(edit self, direction: Point) {
   @pushes += direction
 }
 
-pub inline fn Load.add_body(edit self, direction: Point, mass: F64) {
+pub inline fn Load.add_body(edit self, direction: Point, mass: F64, is_jammed: Bool) {
   @add(direction)
   @heaviest = max(@heaviest, mass)
+  if is_jammed { @is_jammed = true }
 }
 
 // How many times its own mass a body pushes back with. Pressure and shape memory are only as strong
@@ -34,6 +40,12 @@ pub fn Load.firmness(self, body: Body) -> F64 {
   if most <= 1.0 or not @is_trapping { return 1.0 }
   squeeze = max(lost_share(body) / slack, 1.0)
   min(squeeze * squeeze, most)
+}
+
+// Whether a cue would have to force its way. A pinch takes some area by itself, so during one, the
+// area can't tell.
+pub fn Load.leaves_no_room(self, body: Body) -> Bool {
+  @is_jammed or (@is_trapping and body.pinch is none and lost_share(body) > cramped_loss)
 }
 
 // The share of its area that a body has lost, other than to a cue that deflates it.

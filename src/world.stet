@@ -19,6 +19,9 @@ import ./walls
 // A body takes a sixth of a second to halve its height. Any faster, and it shatters its neighbors.
 const max_pose_change = 4.0 / F64(ticks_per_second)
 
+// The share of a squash that a body gives up on each tick that it has no room for it.
+const squash_easing = 0.05
+
 pub type World {
   pub readonly bodies: List<Body>,
   next_id: Id,
@@ -313,10 +316,17 @@ fn direct(edit body: Body, score: Score, playing: [Playing]) -> Drive {
     if body.obeys(one.cue) { influence.add(one, center) }
   }
 
-  material = score.materials[body.material]
+  (material, last_pose) = (score.materials[body.material], body.pose)
+  var goal = influence.pose.limited()
+
+  // Solid jelly matters more than a cue's full strength.
+  if body.load.leaves_no_room(body) {
+    goal.squash = last_pose.squash * (1.0 - squash_easing)
+    body.pinch = body.pinch?.stalled()
+  }
+
   body.pinch = body.pinch?.next()
-  last_pose = body.pose
-  body.pose = last_pose.toward(influence.pose.limited(), max_pose_change)
+  body.pose = last_pose.toward(goal, max_pose_change)
   Drive.new(
     material, body.rest_area, last_pose, body.pose, influence.acceleration, score.stage.spacing,
   )
