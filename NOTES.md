@@ -49,7 +49,7 @@
 - A fused body has the material of the larger one, or in a tie, of the one with the lower id.
 - Bodies fuse along one seam. Where else they touched is left as a crack, since a body doesn't fuse with itself.
 - A joint is widened to two spacings more than 1.5 times `neck_width`, so that it holds. Where another body or a part of these two is in the way, it's left narrower, and may split again. Bodies that touch just at the mouth of a slit may fuse a few ticks late.
-- A body made by a split or a fusion has a new id. It rests in the shape that it was born with, a little rounded, and never returns to being a letter.
+- A body made by a split or a fusion has a new id. It rests in the shape that it was born with, a little rounded, and never returns to being a letter. It doesn't keep a squash that's acting then, unless it wouldn't fit on the stage without it.
 
 **Impacts**
 - An impact is reported when a body starts to touch another or a wall, at 5 spacings a second or more. Pressing harder on something that it already touches isn't one, and nor is anything that a body touches on its first tick after a split or a fusion.

@@ -4,7 +4,7 @@ import ./cues { Cue }
 import ./loads { Load }
 import ./mending
 import ./pinching { Pinch }
-import ./polygon { Point }
+import ./polygon { Point, zero }
 import ./pose { Pose }
 import ./ring { Ring }
 import ./trace { Trace }
@@ -64,19 +64,32 @@ pub fn Body.remade(
   even = try trace.tidied(stage.spacing)
   if @needs_mending and not mending.is_untangled(even.positions) { return none }
 
-  unpose = (-@pose).stretch()
-  var memory = even.positions.map(point => unpose.apply(point))
+  // One part of a fused body may never have been squashed. If undoing the squash would leave the
+  // body no room on the stage, it keeps that for good.
+  var pose = @pose, memory = unposed(even.positions, pose)
+  if not stage.has_room_for(memory) {
+    pose.squash = zero
+    memory = unposed(even.positions, pose)
+  }
+
   for _ in 0..rounding_passes { memory = polygon.smoothed(memory) }
   if not polygon.signed_area(memory) >= 1.0 { return none }
 
   ring = Ring.new(even, memory, rest_area)
-  var made = Body { ..self, id, rest_area, ring, pinch: none, firmness: 1.0, outlines }
+  var made = Body { ..self, id, rest_area, ring, pose, pinch: none, firmness: 1.0, outlines }
   if @needs_mending {
     mending.resize(edit made, site, stage)
     if mending.is_wrong_size(made) { return none }
   }
 
   made
+}
+
+fn unposed(points: [Point], pose: Pose) -> List<Point> {
+  claim result.size == points.size
+
+  undo = (-pose).stretch()
+  points.map(point => undo.apply(point))
 }
 
 // A body that's made from a pinched one is whole, and is mended in its turn.

@@ -1,7 +1,7 @@
 import random { Rng }
 import ../jelly { Blob, Show }
-import ./cues { Cue, Pull }
-import ./measures { gap }
+import ./cues { Cue, Pull, Squash }
+import ./measures { bounds, gap }
 import ./piles { add_cues, any_shape, pile }
 import ./score { Outline, Score, Stage }
 import ./shapes { Letter, box, direction, pick, played, point, score_of, zipped }
@@ -116,6 +116,18 @@ test "a fused body doesn't hit the floor that its parent was on" {
   score.cues.push(Cue { beat: 1.05, beats: 0.1, action: :push(point(0.0, 3000.0)) })
   world = played(score, 135)
   expect world.bodies.size == 1 and world.impacts.is_empty()
+}
+
+test "a body that fuses while a part of it is stretched still fits the stage" {
+  var score = score_of([box(30.0, 520.0, 90.0, 80.0), box(5.0, 488.0, 140.0, 30.0)])
+  score.stage = Stage { width: 150.0, height: 600.0, spacing: 6.0, gravity: point(0.0, 1000.0) }
+  score.materials = [Material { fuses_with: [0], fuse_ticks: 48 }]
+  stretch = Squash { axis: point(0.0, 1.0), factor: 1.5 }
+  score.cues.push(Cue { beat: 0.0, beats: 2.0, outline: 0, action: :squash(stretch) })
+
+  [fused] = played(score, 300).bodies else panic("they should have fused")
+  (low, high) = bounds(fused.ring.resting_points())
+  expect high.x - low.x < 155.0
 }
 
 // A shape that stands on a slab. Their strokes are wider than a neck, but not by much.

@@ -104,6 +104,13 @@ pub fn Stage.has(self, point: Point) -> Bool {
   0.0 <= point.x <= @width and 0.0 <= point.y <= @height
 }
 
+// Whether these points could be moved onto the stage, without turning them.
+pub fn Stage.has_room_for(self, points: [Point]) -> Bool {
+  var low = points.first() else return true
+  for point in points { low = low.min(point) }
+  points.all(point => @has(point - low))
+}
+
 // Corners this close are one corner and a rounding error, which may point in any direction.
 fn is_repeat(a: Point, b: Point) -> Bool { (a - b).length() < 0.001 }
 
