@@ -44,7 +44,7 @@
 - A body that has been pinched is kept untangled and within 9% of its size from then on, and so are its pieces, and a fused body of which it was the larger part. It isn't held to its size while it's crushed. That starts when, after the pinch and under gravity, a push or a pull, its area is over 9% off while another body has been touching it for a quarter of a second. It ends when no body touches it.
 - Where there's no room to scale a pinched body back to its size, it keeps its last shape until there is, and may be up to 10% off. A split or a fusion that would make one further off than that waits.
 - A body that already touches or crosses itself when its pinch starts has its dents smoothed out, if that untangles it. If not, it's left to work itself free.
-- A body doesn't fuse while it's being pinched. A body that's badly tangled waits to split or fuse until it isn't.
+- A body doesn't fuse while it's being pinched. A body that's badly tangled waits to split or fuse until it isn't. A split or a fusion also waits if it would make a body at under half its size.
 - Time in contact counts from before a `become`, so bodies that are already together fuse on that cue. It starts again for a body that has just split or fused.
 - A fused body has the material of the larger one, or in a tie, of the one with the lower id.
 - Bodies fuse along one seam. Where else they touched is left as a crack, since a body doesn't fuse with itself.

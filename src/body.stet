@@ -82,6 +82,8 @@ pub fn Body.remade(
     if mending.is_wrong_size(made) { return none }
   }
 
+  // A cut can take most of a sliver with it.
+  if made.lost_share() > 0.5 { return none }
   made
 }
 
@@ -106,6 +108,12 @@ pub fn Body.obeys(self, cue: Cue) -> Bool {
 }
 
 pub fn Body.has_part_of(self, outline: Int) -> Bool { @outlines.any(held => held == outline) }
+
+// The share of its area that it has lost, other than to a cue that deflates it.
+pub fn Body.lost_share(self) -> F64 {
+  full = F64(@rest_area) * min(@pose.swell, 0.0).exp()
+  1.0 - polygon.signed_area(@ring.positions) / full
+}
 
 // The mass that it pushes back with. All jelly is equally dense, until it firms up.
 pub fn Body.mass(self) -> F64 { @firmness * F64(@rest_area) }

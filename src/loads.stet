@@ -38,18 +38,12 @@ pub inline fn Load.add_body(edit self, direction: Point, mass: F64, is_jammed: B
 pub fn Load.firmness(self, body: Body) -> F64 {
   most = @heaviest / F64(body.rest_area)
   if most <= 1.0 or not @is_trapping { return 1.0 }
-  squeeze = max(lost_share(body) / slack, 1.0)
+  squeeze = max(body.lost_share() / slack, 1.0)
   min(squeeze * squeeze, most)
 }
 
 // Whether a cue would have to force its way. A pinch takes some area by itself, so during one, the
 // area can't tell.
 pub fn Load.leaves_no_room(self, body: Body) -> Bool {
-  @is_jammed or (@is_trapping and body.pinch is none and lost_share(body) > cramped_loss)
-}
-
-// The share of its area that a body has lost, other than to a cue that deflates it.
-fn lost_share(body: Body) -> F64 {
-  full = F64(body.rest_area) * min(body.pose.swell, 0.0).exp()
-  1.0 - polygon.signed_area(body.ring.positions) / full
+  @is_jammed or (@is_trapping and body.pinch is none and body.lost_share() > cramped_loss)
 }

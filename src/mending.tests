@@ -84,3 +84,12 @@ test "a body that no pinch has reached isn't mended" {
   score.cues[0].outline = 1
   expect played(score, 60).bodies.map(body => body.needs_mending) == [false, true]
 }
+
+test "no piece is born at under half its size, even if it has never been pinched" {
+  (pinched, score) = square(100.0)
+  var body = copy pinched
+  body.needs_mending = false
+  trace = body.ring.trace(List.filled_by(40, at => at))
+  expect body.remade(1, trace, 7000, [0], zero, score.stage) is not none
+  expect body.remade(1, trace, 7400, [0], zero, score.stage) is none
+}
