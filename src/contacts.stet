@@ -16,6 +16,9 @@ const max_push = 0.5
 // Bodies are jammed together if a step takes a point this many spacings past the other's surface.
 const jam_depth = 0.1
 
+// Surfaces face the same way if the cosine of the angle between them is over this.
+const same_way = 0.5
+
 // How far away, in spacings, a point starts to be watched.
 pub const reach = 2.0
 
@@ -73,9 +76,9 @@ inline fn approach(ring: [Point], place: Place, point: Point) -> Approach {
   }
 
   // At a sharp corner, neither edge alone can tell inside from outside.
-  facing = outward(ahead + unit(corner - ring[before(place.edge, ring.size)]))
+  outside = outward(ahead + unit(corner - ring[before(place.edge, ring.size)]))
   offset = point - corner
-  side = if offset.dot(facing) < 0.0 { -1.0 } else { 1.0 }
+  side = if offset.dot(outside) < 0.0 { -1.0 } else { 1.0 }
   Approach { place, normal: unit(offset) * side, gap: offset.length() * side }
 }
 
@@ -83,6 +86,13 @@ inline fn approach(ring: [Point], place: Place, point: Point) -> Approach {
 inline fn unit(vector: Point) -> Point {
   length = vector.length()
   if length > 0.0 { vector * (1.0 / length) } else { vector }
+}
+
+// The direction in which a ring's surface faces at one of its points.
+fn facing(ring: [Point], at: Size) -> Point {
+  require at < ring.size
+
+  unit(outward(ring[after(at, ring.size)] - ring[before(at, ring.size)]))
 }
 
 // Measures from a point to the nearer of the two edges that meet at its neighbor.
@@ -114,9 +124,15 @@ pub fn find(bodies: [Body], neighbors: [Neighbor]) -> List<Contact> {
 
   var contacts = List<Contact>(), is_tangled = Map<Size, Bool>()
   for neighbor in neighbors {
-    Approach { place, gap, .. } = measure(bodies, neighbor)
+    Approach { place, normal, gap } = measure(bodies, neighbor)
 
     Neighbor { body, point, other, .. } = neighbor
+
+    // Surfaces that meet face each other. If they face the same way, one has been forced past the
+    // other's near side, and a contact with the far side would hook it there.
+    if body != other and facing(bodies[body].ring.positions, point).dot(normal) > same_way {
+      continue
+    }
 
     // A point can be behind an edge without having run into it. It may be across a thin stroke of
     // its own body, or beside a tip that has been bent inside out. A contact would glue it there.

@@ -129,3 +129,13 @@ test "a body that's free again gets untangled, however it was hit" (seed: u32) {
     }
   }
 }
+
+test "a tip that has been forced through a body isn't hooked on its far side" {
+  // The bar's points 21 to 23 are across its tip, which is just short of that side or just past it.
+  bar = box(100.0 + each(29.0, 32.0), 140.0, 120.0, 24.0)
+  score = score_of([bar, box(220.0, 100.0, 30.0, 102.0)])
+  bodies = List.filled_by(2, at => Body.of_outline(score.outlines[at], at, 6.0))
+  found = find(bodies, neighbors.find(bodies, 400.0, 6.0, 12.0))
+  expect found.any(contact => contact.body == 0)
+  expect not found.any(contact => contact.body == 0 and 21 <= contact.point <= 23)
+}
