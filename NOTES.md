@@ -1,7 +1,6 @@
 # Notes
 
 ## Open questions
-- **Should a cue give way when a body has no room?** Rules 4 and 5 fail in about 1 generated pile in 1,300, under ordinary forces. A squash or a pinch in a tight spot can force one body into another, and contacts may then hold them there. A sliver that's caught in a neighbor stays too small, and so does a fused body that's wider than the stage. Mending this means weaker cues or a different way to resolve contacts, which would change how scores play. Seeds 6241, 16702 and 12846 of the generated test in src/contacts.tests show the three cases.
 - **Should jelly always come to rest?** About 1 body in 40 that's dropped alone, mostly with a stiffness of 0, is still shaking or creeping at over 100 units a second after 18 seconds. The cause isn't known, and more damping or different friction would change how every score plays.
 
 ## Rules that must always hold

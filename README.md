@@ -89,6 +89,7 @@ The motion itself: that bodies keep their enclosed area, stay on the stage and o
 |-|-|
 | A letter with room, under any squashes | It's within 3% of its resting area |
 | A pile of up to nine bodies, with pushes, pulls, squashes, pinches and fusions | No body is 60% off its size, over 10% off for more than a third of a second, or over a spacing deep in another for more than a quarter of a second |
+| Up to nine bodies that nearly fill the stage, and are all squashed and pinched | The same |
 | Up to three small bodies, or their pinched drops, under one of up to 250 times the area that falls up to 100 units | The same |
 | A pile that fuses | Bodies that fuse were allowed to, and were seen within a spacing of each other for their whole time. Under pushes and pulls, bodies that are seen within 0.3 spacings do fuse, at most two ticks late |
 | A heap of letters that melts, with necks of up to three spacings | Those that touch fuse on time, and no fused body is born over a spacing deeper in another than its parts were |

@@ -1,6 +1,7 @@
 // A ring of points that moves under pressure and shape memory.
 
 import math { tau }
+import ./loads { Load }
 import ./material { Material }
 import ./polygon { Point, after, outward }
 import ./pose { Pose, Stretch }
@@ -19,6 +20,10 @@ const fastest_wobble = 9.0
 const dent_recovery = 0.08
 const kink_recovery = 0.4
 const area_recovery = 0.5
+
+// However badly a trapped body is bent, a step mends at most this fraction of that. It's far less
+// than of its area, so a body that's wedged gives up its shape and keeps its size.
+const max_trapped_recovery = 0.06
 
 // This much of a change of pose is made directly. Left to shape memory, it would come late and then
 // overshoot. The rest makes the body wobble.
@@ -82,6 +87,7 @@ pub type Drive {
   max_motion: F64,
   damping: F64,
   shape_recovery: F64,
+  max_shape_recovery: F64,
   flow: Stretch,
   stretch: Stretch,
   rest_area: F64,
@@ -94,6 +100,7 @@ pub fn Drive.new(
   last_pose: Pose,
   pose: Pose,
   acceleration: Point,
+  load: Load,
   spacing: F64,
 ) -> Drive {
   wobble = slowest_wobble + (fastest_wobble - slowest_wobble) * material.stiffness
@@ -103,6 +110,7 @@ pub fn Drive.new(
     max_motion: max_spacings_per_tick * spacing / F64(steps_per_tick),
     damping: material.damping * radians,
     shape_recovery: radians * radians,
+    max_shape_recovery: if load.is_trapping { max_trapped_recovery } else { 1.0 },
     flow: ((pose - last_pose) * (direct_share / F64(steps_per_tick))).stretch(),
     stretch: pose.stretch(),
     rest_area: F64(rest_area),
@@ -142,7 +150,7 @@ inline fn shortened(motion: Point, limit: F64) -> Point {
 // A dent is how far a point is from where the shape's modes would put it.
 fn Ring.remember_shape(edit self, drive: Drive) {
   fitted = @shape.fit(@positions)
-  var change = @shape.relax(fitted, drive.stretch, drive.shape_recovery)
+  var change = @shape.relax(fitted, drive.stretch, drive.shape_recovery, drive.max_shape_recovery)
   for mode, edit amount in change { amount -= fitted[mode] }
 
   last = @size() - 1

@@ -8,7 +8,7 @@ fn bar() -> Ring {
 }
 
 fn Ring.run(edit self, seconds: F64, pose: Pose = Pose {}, acceleration: Point = zero) {
-  drive = Drive.new(Material {}, 3600, pose, pose, acceleration, 6.0)
+  drive = Drive.new(Material {}, 3600, pose, pose, acceleration, Load {}, 6.0)
   for _ in 0..Int((seconds / step_seconds).round()) { @step(drive) }
 }
 

@@ -97,8 +97,8 @@ pub inline fn Shape.point(self, modes: Modes, at: Int) -> Point {
 }
 
 // Moves modes a `fraction` of the way to the resting shape, turned to match them and then
-// stretched.
-pub fn Shape.relax(self, modes: Modes, stretch: Stretch, fraction: F64) -> Modes {
+// stretched. If they're badly bent it moves them further, up to `most` of the way.
+pub fn Shape.relax(self, modes: Modes, stretch: Stretch, fraction: F64, most: F64 = 1.0) -> Modes {
   // This is the turn at which the pull has no torque. With any other, a squash would spin the body.
   var turn = zero
   for mode in 1..=2 {
@@ -119,7 +119,7 @@ pub fn Shape.relax(self, modes: Modes, stretch: Stretch, fraction: F64) -> Modes
   // doesn't for a pose that it has no room to take, or it would force its way through its
   // neighbors.
   strain = min(posed_strain, plain_strain)
-  stiffened = min(fraction * (1.0 + 10.0 * strain) + strain * strain * strain, 1.0)
+  stiffened = min(fraction * (1.0 + 10.0 * strain) + strain * strain * strain, most)
   var relaxed = modes
   for mode in 1..mode_count { relaxed[mode] += errors[mode] * stiffened }
   relaxed

@@ -327,9 +327,8 @@ fn direct(edit body: Body, score: Score, playing: [Playing]) -> Drive {
 
   body.pinch = body.pinch?.next()
   body.pose = last_pose.toward(goal, max_pose_change)
-  Drive.new(
-    material, body.rest_area, last_pose, body.pose, influence.acceleration, score.stage.spacing,
-  )
+  (acceleration, spacing) = (influence.acceleration, score.stage.spacing)
+  Drive.new(material, body.rest_area, last_pose, body.pose, acceleration, body.load, spacing)
 }
 
 // Moves the bodies for a tick, and returns where they touched.
