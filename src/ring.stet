@@ -3,7 +3,7 @@
 import math { tau }
 import ./loads { Load }
 import ./material { Material }
-import ./polygon { Point, after, outward }
+import ./polygon { Point, after, before, outward }
 import ./pose { Pose, Stretch }
 import ./shape { Shape }
 import ./ticks { step_seconds, steps_per_tick }
@@ -11,6 +11,11 @@ import ./trace { Trace }
 
 // Contacts are found once a tick, so a point that went further could pass through a body unseen.
 const max_spacings_per_tick = 1.5
+
+// In a step, shape memory moves a point by at most this many times as far as it may coast. A body
+// that a pinch lets go of would otherwise spring right into its neighbors within a tick. Any less,
+// and a dent would be too weak to hold up a heavy body.
+const max_spring = 2.0
 
 // How many times a second the softest and the stiffest jelly wobble.
 const slowest_wobble = 1.5
@@ -150,18 +155,25 @@ inline fn shortened(motion: Point, limit: F64) -> Point {
 // A dent is how far a point is from where the shape's modes would put it.
 fn Ring.remember_shape(edit self, drive: Drive) {
   fitted = @shape.fit(@positions)
+  dents = List.filled_by(@size(), at => @positions[at] - @shape.point(fitted, at))
+  var pulls = List.filled_by(@size(), at => {
+    kink = dents[at] - (dents[before(at, dents.size)] + dents[after(at, dents.size)]) * 0.5
+    -dents[at] * dent_recovery - kink * kink_recovery
+  })
+
   var change = @shape.relax(fitted, drive.stretch, drive.shape_recovery, drive.max_shape_recovery)
   for mode, edit amount in change { amount -= fitted[mode] }
 
-  last = @size() - 1
-  first_dent = @positions[0] - @shape.point(fitted, 0)
-  var previous = @positions[last] - @shape.point(fitted, last), dent = first_dent
-  for at in 0..@size() {
-    next = if at == last { first_dent } else { @positions[at + 1] - @shape.point(fitted, at + 1) }
-    kink = dent - (previous + next) * 0.5
-    @nudge(at, @shape.point(change, at) - dent * dent_recovery - kink * kink_recovery)
-    (previous, dent) = (dent, next)
+  var longest_squared = 0.0
+  for at, edit pull in pulls {
+    pull += @shape.point(change, at)
+    longest_squared = max(longest_squared, pull.length_squared())
   }
+
+  // The pulls are all weakened alike, so that they still cancel out.
+  limit = max_spring * drive.max_motion
+  share = limit / max(longest_squared.sqrt(), limit)
+  for at, pull in pulls { @nudge(at, pull * share) }
 }
 
 // Where the shape's modes would put each point.

@@ -59,3 +59,11 @@ test "a dent heals" {
   ring.run(2.0)  // It's still wobbling after one.
   expect ring.height().is_near(30.0, 0.02)
 }
+
+test "a ring springs back from a deep dent by at most a spacing in a step" {
+  var ring = bar()
+  for at in 8..=12 { ring.positions[at].y += 60.0 }
+  ring.remember_shape(Drive.new(Material {}, 3600, Pose {}, Pose {}, zero, Load {}, 6.0))
+  expect ring.motions.map(motion => motion.length()).max() is some(most) and most.is_near(6.0, 1e-9)
+  expect polygon.mean(ring.motions).length() < 1e-9
+}
