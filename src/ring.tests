@@ -1,5 +1,8 @@
+import random
+import ./piles { any_material, any_shape }
 import ./polygon { zero }
-import ./shapes { box, point }
+import ./score { Outline }
+import ./shapes { box, direction, point }
 
 fn bar() -> Ring {
   trace = Trace { positions: box(0.0, 0.0, 120.0, 30.0), motions: [zero; 4], sources: [0; 4] }
@@ -66,4 +69,38 @@ test "a ring springs back from a deep dent by at most a spacing in a step" {
   ring.remember_shape(Drive.new(Material {}, 3600, Pose {}, Pose {}, zero, Load {}, 6.0))
   expect ring.motions.map(motion => motion.length()).max() is some(most) and most.is_near(6.0, 1e-9)
   expect polygon.mean(ring.motions).length() < 1e-9
+}
+
+// If it did any, a body that went around that way again and again would feed its own wobble.
+test "shape memory does no work on a body that's bent and comes back another way" (seed: u32) {
+  var rng = random.new(seed)
+  outline = Outline { corners: any_shape(edit rng) }
+  (even, area) = (outline.trace(0, 6.0), outline.area())
+  var ring = Ring.new(even, even.positions, area)
+  drive = Drive.new(any_material(edit rng), area, Pose {}, Pose {}, zero, Load {}, 6.0)
+
+  // Each of two ways to deform it is a shear, a bend and some dents.
+  ways = List.filled_by(2, _ => {
+    (shear, bend) = (direction(rng.float()) * 0.05, direction(rng.float()) * 0.001)
+    even.positions.map(p => shear * p.x + bend * (p.y * p.y) + direction(rng.float()) * 0.1)
+  })
+
+  var work = 0.0, effort = 0.0
+  for sample in 0..64 {
+    phase = direction(F64(sample) / 64.0)
+    for at, position in even.positions {
+      ring.positions[at] = position + ways[0][at] * (1.0 + phase.x) + ways[1][at] * phase.y
+    }
+
+    ring.motions.fill(zero)
+    ring.remember_shape(drive)
+    var power = 0.0
+    for at, pull in ring.motions {
+      power += pull.dot(ways[1][at] * phase.x - ways[0][at] * phase.y)
+    }
+
+    (work, effort) = (work + power, effort + power.abs())
+  }
+
+  expect work.abs() < 1e-6 * effort
 }

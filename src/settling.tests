@@ -1,11 +1,14 @@
 // Watches a lone body come to rest, and checks that it still bounces and wobbles on the way.
 
+import random
 import ../jelly { Show }
 import ./cues { Cue, Squash }
+import ./material { Material }
 import ./measures { bounds }
+import ./piles { add_cues, any_shape }
 import ./polygon { Point }
 import ./score { Score, Stage }
-import ./shapes { Letter, box, point, score_of }
+import ./shapes { Letter, box, direction, pick, point, score_of, standing }
 import ./ticks { ticks_per_second }
 
 fn alone(corners: List<Point>) -> Score {
@@ -31,6 +34,32 @@ test "a soft bar and a soft letter come to rest" {
   var show = Show.new(score, 100_000)
   show.seek(119.0)
   expect top_speed(edit show) <= 6.0
+}
+
+// On ice it may glide for good, so this one has some grip.
+test "a lone body comes to rest, whatever its shape and its cues" (seed: u32) {
+  set_time_limit(120s)
+  var rng = random.new(seed)
+  ball = List.filled_by(24, at => direction(F64(at) / 24.0) * 40.0)
+  shape = if rng.below(4) == 0 { ball } else { any_shape(edit rng) }
+  turn = direction(pick(edit rng, [0.0, rng.float()]))
+  foot = point(320.0, 359.0 - 100.0 * rng.float())
+  var score = alone(standing(shape.map(corner => corner.rotate(turn)), foot))
+  down = direction(pick(edit rng, [0.25, rng.float()]))
+  score.stage.gravity = down * pick(edit rng, [300.0, 700.0, 1000.0])
+  score.materials[0] = Material {
+    stiffness: pick(edit rng, [0.0, 0.0, 1.0, rng.float()]),
+    damping: pick(edit rng, [0.1, 0.1, 1.0]),
+    friction: pick(edit rng, [0.1, 0.5, 1.0]),
+  }
+
+  add_cues(edit rng, edit score, [:push, :pull, :squash, :pinch])
+  var show = Show.new(score, 100_000), still_seconds = 0
+  show.seek(2.0)
+  while still_seconds < 3 {
+    expect show.tick() < 60 * ticks_per_second
+    still_seconds = if top_speed(edit show) <= 6.0 { still_seconds + 1 } else { 0 }
+  }
 }
 
 test "a slab bounces clear of the floor" {
