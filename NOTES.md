@@ -1,7 +1,6 @@
 # Notes
 
 ## Open questions
-- **Should jelly always come to rest?** About 1 body in 40 that's dropped alone, mostly with a stiffness of 0, is still shaking or creeping at over 100 units a second after 18 seconds. The cause isn't known, and more damping or different friction would change how every score plays.
 
 ## Rules that must always hold
 1. **No jelly is made or lost.** Splitting and fusing keep the total resting area exactly, in whole units.
@@ -12,6 +11,7 @@
 6. **Bad input never crashes the demo.** A score or a beat that makes no sense is refused, with the reason. The one exception is an action whose `kind` isn't in the header, which is the caller's mistake, as a bad pointer is.
 7. **A pinch moves jelly aside.** It doesn't shrink a body or turn any of it inside out. On every tick of a pinch and after it, a body that nothing else is pressing on or inflating encloses within 10% of its resting area, and its outline doesn't cross itself. That goes for each of its pieces too, from the tick on which it's born.
 8. **No cue is lost.** However bodies split and fuse, each outline has a body for its cues to act on.
+9. **Jelly that's left alone makes no motion of its own.** A lone body with a damping of 0.1 or more settles once its cues are over. It may still topple, glide on ice, or coast and spin when it's weightless.
 
 ## Other rules
 **Time and cues**
@@ -32,6 +32,7 @@
 - An outline's points are spread evenly, so they may cut its corners slightly. Around a bend in a very narrow slit, that can make it cross itself as the show begins.
 - A hard knock can make an outline cross itself, unless it has been pinched. It comes untangled within a quarter of a second of being free.
 - A body that's squeezed from opposite sides firms up, until it pushes back as hard as the heaviest body that touches it. So a small one holds up or dents a large one, whatever its stiffness.
+- A body's spin dies away in a second or two while it touches anything, whatever its material. So a round one stops rolling.
 - Between two bodies, the lower friction counts.
 
 **Splitting and fusing**

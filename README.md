@@ -96,6 +96,7 @@ The motion itself: that bodies keep their enclosed area, stay on the stage and o
 | Two bodies that collide head on | Each stops crossing itself within a quarter of a second of their parting |
 | A lone, weightless body of any shape and material, pinched once or twice | It and its pieces are within 10% of their resting areas, and never cross themselves |
 | The same under gravity, against walls and through squashes | The same, except for the size of a body that's beside another or reaches across the stage, and for one that touched itself before its pinch |
+| A lone body with a damping of 0.1 or more, under gravity and not on ice | Within a minute, no point moves faster than a spacing a second |
 | Extreme settings and forces | Nothing crashes or leaves the stage |
 
 **About 1 pile in 1,300 breaks those limits,** mostly where a squash or a pinch has no room. The usual test run doesn't meet one, but a long search does, and NOTES.md has the details. Forces far beyond a pile's weight often crush bodies or push them into each other.

@@ -30,6 +30,11 @@ const area_recovery = 0.5
 // than of its area, so a body that's wedged gives up its shape and keeps its size.
 const max_trapped_recovery = 0.06
 
+// How fast a body loses its spin while it touches anything, as a share for each second. Without
+// this a round one would roll for good, since each step adds a little to the spin of a body that
+// bears weight.
+const rolling_resistance = 1.0
+
 // This much of a change of pose is made directly. Left to shape memory, it would come late and then
 // overshoot. The rest makes the body wobble.
 const direct_share = 0.85
@@ -91,6 +96,7 @@ pub type Drive {
   pull: Point,
   max_motion: F64,
   damping: F64,
+  spin_damping: F64,
   shape_recovery: F64,
   max_shape_recovery: F64,
   flow: Stretch,
@@ -114,6 +120,7 @@ pub fn Drive.new(
     pull: acceleration * (step_seconds * step_seconds),
     max_motion: max_spacings_per_tick * spacing / F64(steps_per_tick),
     damping: material.damping * radians,
+    spin_damping: if load.is_touching() { rolling_resistance * step_seconds } else { 0.0 },
     shape_recovery: radians * radians,
     max_shape_recovery: if load.is_trapping { max_trapped_recovery } else { 1.0 },
     flow: ((pose - last_pose) * (direct_share / F64(steps_per_tick))).stretch(),
@@ -129,7 +136,7 @@ pub fn Ring.step(edit self, drive: Drive) {
   @keep_area(drive)
 }
 
-// Damping only slows the wobble, so a body still flies and spins freely.
+// Damping only slows the wobble, so a body that touches nothing still flies and spins freely.
 fn Ring.coast(edit self, drive: Drive) {
   (center, drift) = (polygon.mean(@positions), polygon.mean(@motions))
   var momentum = 0.0, inertia = 0.0
@@ -141,8 +148,9 @@ fn Ring.coast(edit self, drive: Drive) {
   spin = if inertia > 0.0 { momentum / inertia } else { 0.0 }
   for at in 0..@size() {
     offset = @positions[at] - center
-    rigid = drift + offset.perpendicular() * spin
-    motion = @motions[at] + (rigid - @motions[at]) * drive.damping + drive.pull
+    turning = offset.perpendicular() * spin
+    wobble = @motions[at] - drift - turning
+    motion = @motions[at] - wobble * drive.damping - turning * drive.spin_damping + drive.pull
     @motions[at] = shortened(motion, drive.max_motion)
     @positions[at] += shortened(@motions[at] + drive.flow.apply(offset) - offset, drive.max_motion)
   }
@@ -161,8 +169,11 @@ fn Ring.remember_shape(edit self, drive: Drive) {
     -dents[at] * dent_recovery - kink * kink_recovery
   })
 
+  // Smoothing a kink would move the modes too. Moving them does nothing to a kink, so that would be
+  // work for nothing, which turns a body or keeps it shaking.
+  stray = @shape.fit(pulls)
   var change = @shape.relax(fitted, drive.stretch, drive.shape_recovery, drive.max_shape_recovery)
-  for mode, edit amount in change { amount -= fitted[mode] }
+  for mode, edit amount in change { amount -= fitted[mode] + stray[mode] }
 
   var longest_squared = 0.0
   for at, edit pull in pulls {

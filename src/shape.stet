@@ -24,8 +24,10 @@ pub type Shape {
   // There's an item for each point. Over all the points, the modes are orthonormal.
   pub readonly weights: List<Weights>,
   at_rest: Modes,
-  // The square of the most that a unit of each mode strains any edge.
-  steepness: [F64; mode_count],
+  // The square of the most that a unit of a mode strains any edge, averaged over the modes that
+  // deform it. They all stiffen alike, so they have to count alike toward the strain. Otherwise a
+  // round of bends could give back more than it took, and a wobble would never die away.
+  steepness: F64,
 } where weights.size == points.size
 
 // The shape of these points, scaled to enclose `area`. Their own area has to be positive.
@@ -37,17 +39,18 @@ pub fn Shape.new(points: [Point], area: F64) -> Shape {
   var weights: List<Weights> = centered.map(p => [1.0, p.x, p.y, p.x * p.x, p.x * p.y, p.y * p.y])
   for mode in 0..mode_count { make_orthonormal(edit weights, mode) }
 
-  var steepness = [0.0; mode_count]
+  var steepest = [0.0; mode_count]
   for at, point in centered {
     next = polygon.after(at, centered.size)
     length_squared = (centered[next] - point).length_squared()
     if length_squared == 0.0 { continue }
     for mode in 0..mode_count {
       rise = weights[next][mode] - weights[at][mode]
-      steepness[mode] = max(steepness[mode], rise * rise / length_squared)
+      steepest[mode] = max(steepest[mode], rise * rise / length_squared)
     }
   }
 
+  steepness = steepest[1..].sum() / F64(mode_count - 1)
   Shape { at_rest: project(weights, centered), steepness, weights, points: centered }
 }
 
@@ -107,20 +110,30 @@ pub fn Shape.relax(self, modes: Modes, stretch: Stretch, fraction: F64, most: F6
   }
 
   turn = turn.normalize() else Point { x: 1.0, y: 0.0 }
-  var errors = [zero; mode_count], posed_strain = 0.0, plain_strain = 0.0
+  var errors = [zero; mode_count], posing = [zero; mode_count]
   for mode in 1..mode_count {
     plain = @at_rest[mode].rotate(turn)
-    errors[mode] = stretch.apply(plain) - modes[mode]
-    posed_strain += errors[mode].length_squared() * @steepness[mode]
-    plain_strain += (plain - modes[mode]).length_squared() * @steepness[mode]
+    posed = stretch.apply(plain)
+    (errors[mode], posing[mode]) = (posed - modes[mode], posed - plain)
   }
 
   // Like rubber, it stiffens the further it's bent, so that a heavy pile can't fold it over. It
-  // doesn't for a pose that it has no room to take, or it would force its way through its
-  // neighbors.
-  strain = min(posed_strain, plain_strain)
+  // doesn't for the share of a pose that it has no room to take, or it would force its way through
+  // its neighbors.
+  whole_pose = dot(posing, posing)
+  untaken = if whole_pose > 0.0 { (dot(errors, posing) / whole_pose).clamp(0.0, 1.0) } else { 0.0 }
+  var bends = copy errors
+  for mode in 1..mode_count { bends[mode] -= posing[mode] * untaken }
+
+  strain = dot(bends, bends) * @steepness
   stiffened = min(fraction * (1.0 + 10.0 * strain) + strain * strain * strain, most)
   var relaxed = modes
   for mode in 1..mode_count { relaxed[mode] += errors[mode] * stiffened }
   relaxed
+}
+
+fn dot(a: Modes, b: Modes) -> F64 {
+  var sum = 0.0
+  for mode in 0..mode_count { sum += a[mode].dot(b[mode]) }
+  sum
 }
