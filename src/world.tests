@@ -217,6 +217,21 @@ test "a squash gives way in a row that reaches from wall to wall" {
   expect squashed_flat(score, 0.25).1 < 0.1
 }
 
+test "a pinch waits while its body is jammed, and then goes on closing" {
+  var score = cued(:pinch(point(0.0, 1.0)))
+  score.cues[0].beat = 0.0
+  var world = World.new(score)
+  for tick in 0..120 {
+    world.bodies[0].load.is_jammed = tick < 60
+    world.step(score, tick)
+    body = world.bodies[0]
+    grip = (body.pinch else panic("it has let go")).grip
+    waist = (body.ring.positions[grip.first] - body.ring.positions[grip.second]).length()
+    if tick == 59 { expect waist.is_near(60.0, 0.5) }
+    if tick == 119 { expect waist.is_near(33.0, 1.0) }
+  }
+}
+
 test "a squash doesn't spin a tall letter that leans a little" {
   leaning =
     box(-15.0, -60.0, 30.0, 120.0).map(p => p.rotate(point(0.995, 0.1)) + point(200.0, 150.0))
