@@ -1,6 +1,10 @@
 # Notes
 
 ## Open questions
+README.md has the counts for each of these.
+- **Does the load in rule 5 cover a small body that stands on other jelly?** It's met on the floor. On a slab, the load can drive a letter or a post right through like a nail, and rarely a drop. Letting the slab firm up where it's dented didn't help. It needs a way to pull apart bodies that have crossed.
+- **Should a pinch still split a body on a stage that's nearly full?** It's cut when the pinch ends, as the rules below say, even if the pinch gave way. The pieces may then have no room, which breaks rule 4 or 5 on about 1 such stage in 700. Much more rarely, a squash alone leaves bodies wedged like that.
+- **Does rule 9 ask a pile to be quite still?** It's taken to ask that of a lone body. About 1 pile in 45 keeps a slight tremble, and the cause isn't known.
 
 ## Rules that must always hold
 1. **No jelly is made or lost.** Splitting and fusing keep the total resting area exactly, in whole units.

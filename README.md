@@ -54,6 +54,8 @@ out/jelly.h describes every field and its range. Leave each list's `capacity` 0,
 | `pinch` | Squeezes a waist into a body, and moves the jelly aside. The body splits once the waist is under its material's `neck_width`, or can close no further. If `neck_width` is 0, it springs back |
 | `become` | Changes a body's material, such as to one that fuses |
 
+A squash or a pinch gives way where it has no room, so that the jelly stays solid.
+
 Units are yours, and pixels suit it. Set `spacing` to about a quarter of a letter's stroke, since bodies much thinner than that can pass through each other. Make a stencil's slits at least half a spacing wide. NOTES.md has the finer rules.
 
 ## The demo
@@ -99,8 +101,27 @@ The motion itself: that bodies keep their enclosed area, stay on the stage and o
 | A lone body with a damping of 0.1 or more, under gravity and not on ice | Within a minute, no point moves faster than a spacing a second |
 | Extreme settings and forces | Nothing crashes or leaves the stage |
 
-**About 1 pile in 1,300 breaks those limits,** mostly where a squash or a pinch has no room. The usual test run doesn't meet one, but a long search does, and NOTES.md has the details. Forces far beyond a pile's weight often crush bodies or push them into each other.
+### Measured limits
+These searches were run once, at a spacing of 6. A score fails if it breaks the pile's limits above.
 
+| Search | Failed |
+|-|-|
+| Generated piles, from the seeds 0 to 15,999 | None of 16,000 |
+| Small bodies on the floor, under up to 250 times their area, which falls up to 100 units with gravity up to 1000 | None of 4,000 |
+| 500, 1,000, 2,000 and 4,000 times their area | None of about 300 each |
+| 8,000 times | 4 of 176, mostly by staying too small |
+| 16,000 times | 13 of 123, in the same way |
+| 250 times, falling 200, 400 and 800 units | None of 300 each |
+| 250 times, with gravity of 2000, 4000 and 8000 | 1 of 900 |
+| Drops that stand on a slab of jelly 60 thick, under up to 250 times their area | 1 of 800. The drop is driven into the slab, and stays there |
+| Letters and posts on that slab | 12 of 200, in the same way |
+| Bodies that nearly fill the stage, and are all squashed and pinched | 11 of 8,000, all after a pinch. Most leave a piece wedged and too small, and two leave one body in another |
+
+So a small body holds up about **4,000 times its area**, if it stands on the floor. Forces far beyond a pile's weight often crush bodies or push them into each other.
+
+Of 2,755 lone bodies under gravity and not on ice, half settled within 8 seconds, 99% within 25, and all within 42. Bodies that lean on each other may go on trembling: after a minute, 9 of 400 piles had a point that moved at 7 to 50 units a second.
+
+### Other checks
 The full screen in hosts/c/crowd.c is checked on each beat. Apart from inflations, its total area is within 3% and each body's is within 10%, or 35% on the three beats when it's a heap of small pieces. That a pinch makes a waist and springs back, or splits on time, is tested with four letters in twelve directions.
 
 That a bad score is refused, with the right reason, is tested with examples. An action whose `kind` isn't one of the header's would end the process, unless the call is inside `jelly_TRY`.
