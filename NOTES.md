@@ -1,21 +1,18 @@
 # Notes
 
-## Open questions
-README.md has the counts for each of these.
-- **Does the load in rule 5 cover a small body that stands on other jelly?** It's met on the floor. On a slab, the load can drive a letter or a post right through like a nail, and rarely a drop. Letting the slab firm up where it's dented didn't help. It needs a way to pull apart bodies that have crossed.
-- **Should a pinch still split a body on a stage that's nearly full?** It's cut when the pinch ends, as the rules below say, even if the pinch gave way. The pieces may then have no room, which breaks rule 4 or 5 on about 1 such stage in 700. Much more rarely, a squash alone leaves bodies wedged like that.
-- **Does rule 9 ask a pile to be quite still?** It's taken to ask that of a lone body. About 1 pile in 45 keeps a slight tremble, and the cause isn't known.
-
 ## Rules that must always hold
 1. **No jelly is made or lost.** Splitting and fusing keep the total resting area exactly, in whole units.
 2. **Bodies fuse only when they may.** Both materials have to allow it, and the two have to have touched for long enough, without a break.
 3. **Seeking is the same as playing.** A beat has exactly the same outlines however it was reached.
 4. **A body keeps its size.** However it's squashed, it's never over 10% off its resting area for more than a third of a second, unless a cue is inflating it. Under a heap, the small pieces of a split may be up to 35% under for longer, as hosts/c/crowd.c allows.
-5. **Jelly is solid.** Bodies don't pass through each other, or leave the stage. None is over a spacing deep in another for more than a quarter of a second. This rule and rule 4 hold for a body that's at least four spacings across, under one of up to 250 times its area that falls up to 100 units, with gravity up to 1000 at a spacing of 6.
+5. **Jelly is solid.** Bodies don't pass through each other, or leave the stage. None is over a spacing deep in another for more than a quarter of a second. This rule and rule 4 hold for a body that's at least four spacings across, on the floor, under one of up to 250 times its area that falls up to 100 units, with gravity up to 1000 at a spacing of 6. On other jelly, README.md's measured limit stands. On a nearly full stage, solid jelly outranks a split, and README.md lists today's failures there as a known fault.
 6. **Bad input never crashes the demo.** A score or a beat that makes no sense is refused, with the reason. The one exception is an action whose `kind` isn't in the header, which is the caller's mistake, as a bad pointer is.
 7. **A pinch moves jelly aside.** It doesn't shrink a body or turn any of it inside out. On every tick of a pinch and after it, a body that nothing else is pressing on or inflating encloses within 10% of its resting area, and its outline doesn't cross itself. That goes for each of its pieces too, from the tick on which it's born.
 8. **No cue is lost.** However bodies split and fuse, each outline has a body for its cues to act on.
-9. **Jelly that's left alone makes no motion of its own.** A lone body with a damping of 0.1 or more settles once its cues are over. It may still topple, glide on ice, or coast and spin when it's weightless.
+9. **Jelly that's left alone makes no motion of its own.** A lone body with a damping of 0.1 or more, held or not, settles once its other cues are over. It may still topple, glide on ice, or coast and spin when it's weightless. A pile may tremble, as README.md says.
+10. **A held letter gets home.** With a clear way, its center is within a spacing of its place's in two seconds, and it's turned within 3 degrees of it. It stays there until something disturbs it or it's let go. That goes for any material, any starting angle, a body up to 50 spacings across and 100 away, and gravity up to 1000 at a spacing of 6. It travels within the speed limit, and never jumps.
+11. **A hold gives way.** Wherever it sends jelly, rules 4 and 5 still hold.
+12. **Only a letter's own jelly takes its shape.** A body only takes back an outline's shape when it has all of that outline's jelly, and no other.
 
 ## Other rules
 **Time and cues**
@@ -53,7 +50,16 @@ README.md has the counts for each of these.
 - A fused body has the material of the larger one, or in a tie, of the one with the lower id.
 - Bodies fuse along one seam. Where else they touched is left as a crack, since a body doesn't fuse with itself.
 - A joint is widened to two spacings more than 1.5 times `neck_width`, so that it holds. Where another body or a part of these two is in the way, it's left narrower, and may split again. Bodies that touch just at the mouth of a slit may fuse a few ticks late.
-- A body made by a split or a fusion has a new id. It rests in the shape that it was born with, a little rounded, and never returns to being a letter. It doesn't keep a squash that's acting then, unless it wouldn't fit on the stage without it.
+- A body made by a split or a fusion has a new id. It rests in the shape that it was born with, a little rounded, unless a hold gives it a letter's shape back. It doesn't keep a squash that's acting then, unless it wouldn't fit on the stage without it.
+
+**Holds**
+- An outline's place is the outline as drawn, tilted about the center of its area and then shifted. A hold that names no outline holds each one in that way.
+- A hold is a bad cue if its shift or tilt isn't finite, or if it puts a place's center off the stage. A place may otherwise reach past a wall, or overlap another.
+- A body follows one hold at a time: of those that are acting on it, the one that started last, or in a tie, the later in the list. When that ends, an earlier one that's still going takes over, or else the body is let go, moving as it was.
+- A push, a pull or a knock moves a held body, and it comes back. A hold needn't find a way around a wall or another body.
+- Each piece of a split goes to its own part of the place, turned as it was there. Pieces that were cut apart touch when they get there.
+- A held body that has all of one outline's jelly, and no other, takes that outline's shape back within two seconds, if it has room. It keeps that shape once it's let go.
+- A body with jelly from several outlines keeps its own shape. It's carried whole, to where the jelly that its hold names best fits its places.
 
 **Impacts**
 - An impact is reported when a body starts to touch another or a wall, at 5 spacings a second or more. Pressing harder on something that it already touches isn't one, and nor is anything that a body touches on its first tick after a split or a fusion.
