@@ -17,6 +17,15 @@ pub data Pull {
   acceleration: F64,
 }
 
+// Where a hold puts an outline. Its place is the outline as drawn, tilted about its own center and
+// then shifted. That center has to stay on the stage.
+pub data Hold {
+  shift: Point = zero,
+  // In degrees, clockwise on a screen.
+  tilt: F64 = 0.0,
+}
+
+// A C program knows these by their numbers, so a new one goes last.
 pub type Action =
   // Flattens a body, and keeps its area. It peaks a fifth of the way through, and then eases off.
   | squash(Squash)
@@ -32,6 +41,8 @@ pub type Action =
   | pinch(Point)
   // Changes a body's material for good, as the cue starts.
   | become(Int)
+  // Carries a body to its place, and keeps it there while the cue lasts, even in mid-air.
+  | hold(Hold)
 
 pub data Cue {
   beat: F64,
@@ -66,6 +77,6 @@ pub fn Influence.add(edit self, playing: Playing, center: Point) {
     :inflate(factor) => @pose += Pose.inflated(factor) * playing.level()
     :push(acceleration) => @acceleration += acceleration
     :pull(pull) => @acceleration += (pull.toward - center).normalize_or_zero() * pull.acceleration
-    :pinch(_) | :become(_) => {}
+    :pinch(_) | :become(_) | :hold(_) => {}
   }
 }

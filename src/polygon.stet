@@ -32,6 +32,19 @@ pub fn signed_area(corners: [Point]) -> F64 {
   twice / 2.0
 }
 
+// The center of the area that a polygon encloses. It isn't a number if there's no area.
+pub fn center(corners: [Point]) -> Point {
+  origin = corners.first() else zero
+  var moment = zero, twice = 0.0
+  for at in 2..corners.size {
+    (a, b) = (corners[at - 1] - origin, corners[at] - origin)
+    moment += (a + b) * a.cross(b)
+    twice += a.cross(b)
+  }
+
+  origin + moment / (3.0 * twice)
+}
+
 pub fn perimeter(corners: [Point]) -> F64 {
   var length = 0.0
   for at, corner in corners {

@@ -54,3 +54,8 @@ test "crossings and areas are what the plainest measures give" (seed: u32) {
     expect signed_area(corners).is_near(measures.enclosed_area(corners), 1e-6)
   }
 }
+
+test "a polygon's center is that of its area, whichever way it runs" {
+  corners = box(10.0, 20.0, 60.0, 30.0).first_items(3) + [point(40.0, 35.0)]
+  expect center(each(corners, corners.reversed())) == point(50.0, 30.0)
+}

@@ -1,6 +1,6 @@
 // What the caller supplies, and the tests that it has to pass.
 
-import ./cues { Cue, Playing }
+import ./cues { Cue, Hold, Playing }
 import ./limits { max_acceleration, max_side }
 import ./material { Material }
 import ./polygon { Point, zero }
@@ -55,7 +55,8 @@ pub type BadScore =
   | tangled(Size)
   // Two outlines touch or overlap.
   | overlap(Size, Size)
-  // A cue has a number out of range, or names an outline or a material that doesn't exist.
+  // A cue has a number out of range, or names an outline or a material that doesn't exist. Or it's
+  // a hold that puts the center of a place off the stage.
   | cue(Size)
 
 pub type Tick = Int where 0 <= it <= 1 << 48
@@ -204,7 +205,20 @@ fn Score.allows(self, cue: Cue) -> Bool {
     :pull(pull) => @stage.has(pull.toward) and pull.acceleration.abs() <= max_acceleration
     :pinch(axis) => axis.normalize() is not none
     :become(material) => 0 <= material < @materials.size
+    :hold(hold) => @allows_hold(hold, cue.outline)
   }
+}
+
+fn Score.allows_hold(self, hold: Hold, named: Int?) -> Bool {
+  for at, outline in @outlines {
+    if named is some(wanted) and wanted != at { continue }
+
+    // An outline whose own center isn't on the stage is refused later, with a better reason.
+    center = polygon.center(outline.corners)
+    if @stage.has(center) and not @stage.has(center + hold.shift) { return false }
+  }
+
+  hold.shift.is_finite() and hold.tilt.is_finite()
 }
 
 fn is_factor(factor: F64) -> Bool { 1.0 / max_distortion <= factor <= max_distortion }

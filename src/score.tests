@@ -1,7 +1,7 @@
 import random
 import ./cues { Action, Pull, Squash }
 import ./piles { any_shape }
-import ./shapes { box, direction, pick, point, score_of }
+import ./shapes { Letter, box, direction, pick, point, score_of }
 
 fn two_boxes() -> Score {
   score_of([box(0.0, 0.0, 50.0, 50.0), box(350.0, 250.0, 50.0, 50.0)])
@@ -117,4 +117,43 @@ test "a cue that makes no sense is refused" {
 test "a material can only fuse with ones that exist, after a time that isn't negative" {
   material = each(Material { fuses_with: [0, each(-1, 1)] }, Material { fuse_ticks: -1 })
   expect Score { ..two_boxes(), materials: [material] }.check() fails :material(0)
+}
+
+fn holding_the_t(hold: Hold) -> Score {
+  squash = Squash { axis: point(0.0, 1.0), factor: 0.6 }
+  cues = [Action.squash(squash), :hold(hold)].map(action => Cue { beat: 0.0, beats: 4.0, action })
+  stage = Stage { width: 640.0, height: 360.0, spacing: 6.0 }
+  Score { ..score_of([Letter.t.corners()]), stage, cues }
+}
+
+test "a hold's shift and tilt have to be finite, even with nothing to hold" {
+  bad = each(F64.nan(), F64.infinity(), -F64.infinity())
+  var score = holding_the_t(
+    each(Hold { tilt: bad }, Hold { shift: point(bad, 0.0) }, Hold { shift: point(0.0, bad) })
+  )
+
+  if each(false, true) { score.outlines.clear() }
+  expect score.check() fails :cue(1)
+}
+
+// The T's center is (322, 165.2), and the middle of its bounds is (322, 180).
+test "a place may reach past a wall, but its center has to be on the stage" {
+  tilt = each(0.0, -720.0, 90.0, 1e300)
+  inside = each(point(317.0, 0.0), point(318.0, 194.0), point(-322.0, -165.0))
+  expect holding_the_t(Hold { shift: inside, tilt }).check() succeeds
+
+  outside = each(point(319.0, 0.0), point(-323.0, 0.0), point(0.0, 195.0), point(0.0, -166.0))
+  expect holding_the_t(Hold { shift: outside, tilt }).check() fails :cue(1)
+}
+
+test "only the places of the outlines that a hold names have to be on the stage" {
+  (outline, problem) = each((some(0), none), (some(1), some(BadScore.cue(0))), (none, :cue(0)))
+  cue = Cue { beat: 0.0, beats: 1.0, outline, action: :hold(Hold { shift: point(30.0, 0.0) }) }
+  expect problem_with(Score { ..two_boxes(), cues: [cue] }) == problem
+}
+
+test "a hold isn't blamed for an outline that has no center" {
+  var score = holding_the_t(Hold {})
+  score.outlines[0].corners = each([], [point(9.0, 9.0), point(90.0, 9.0)])
+  expect score.check() fails :too_small(0)
 }

@@ -300,7 +300,7 @@ fn start_cues(edit body: Body, playing: [Playing], score: Score) {
         body.pinch = Pinch.new(body.ring.positions, axis, one.ticks, neck_width, spacing)
         body.needs_mending = true
       }
-      :squash(_) | :inflate(_) | :push(_) | :pull(_) => {}
+      :squash(_) | :inflate(_) | :push(_) | :pull(_) | :hold(_) => {}
     }
   }
 }
