@@ -154,6 +154,7 @@ fn joined_trace(
     positions: one.positions + other.positions,
     motions: one.motions + other.motions,
     sources: one.sources + other.sources,
+    origins: one.origins + other.origins,
   }
 }
 

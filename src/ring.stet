@@ -7,7 +7,7 @@ import ./polygon { Point, after, before, outward }
 import ./pose { Pose, Stretch }
 import ./shape { Shape }
 import ./ticks { step_seconds, steps_per_tick }
-import ./trace { Trace }
+import ./trace { Origin, Trace }
 
 // Contacts are found once a tick, so a point that went further could pass through a body unseen.
 const max_spacings_per_tick = 1.5
@@ -47,12 +47,14 @@ pub type Ring {
   pub positions: List<Point>,
   pub motions: List<Point>,
   pub readonly sources: List<Size>,
-  // A shape never changes, so all the saved copies of a ring share it.
+  // These never change, so all the saved copies of a ring share them.
+  pub readonly origins: Frozen<List<Origin>>,
   shape: Frozen<Shape>,
 }
   where positions.size >= 1,
     motions.size == positions.size,
     sources.size == positions.size,
+    origins.size == positions.size,
     shape.weights.size == positions.size
 
 // Makes a ring that follows a trace, and remembers `memory` as its shape. That has to have a
@@ -60,8 +62,9 @@ pub type Ring {
 pub fn Ring.new(take trace: Trace, memory: [Point], rest_area: Int) -> Ring {
   proved require memory.size == trace.positions.size >= 1
 
-  Trace { positions, motions, sources } = take trace
-  Ring { positions, motions, sources, shape: Frozen.of(Shape.new(memory, F64(rest_area))) }
+  Trace { positions, motions, sources, origins } = take trace
+  shape = Frozen.of(Shape.new(memory, F64(rest_area)))
+  Ring { positions, motions, sources, origins: Frozen.of(origins), shape }
 }
 
 pub fn Ring.size(self) -> Size { @positions.size }
@@ -82,6 +85,7 @@ pub fn Ring.trace(self, points: [Int]) -> Trace {
     positions: points.map(at => @positions[at]),
     motions: points.map(at => @motions[at]),
     sources: points.map(at => @sources[at]),
+    origins: points.map(at => @origins[at]),
   }
 }
 

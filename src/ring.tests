@@ -5,8 +5,7 @@ import ./score { Outline }
 import ./shapes { box, direction, point }
 
 fn bar() -> Ring {
-  trace = Trace { positions: box(0.0, 0.0, 120.0, 30.0), motions: [zero; 4], sources: [0; 4] }
-  even = trace.resampled(6.0)
+  even = Trace.drawn(box(0.0, 0.0, 120.0, 30.0), 0).resampled(6.0)
   Ring.new(even, even.positions, 3600)
 }
 

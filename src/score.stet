@@ -134,13 +134,7 @@ pub fn Outline.area(self) -> Int {
 
 // The points that an outline's body starts with.
 pub fn Outline.trace(self, source: Size, spacing: F64) -> Trace {
-  positions = @clockwise()
-  count = positions.size
-  Trace {
-    positions,
-    motions: List.filled(count, zero),
-    sources: List.filled(count, source),
-  }.resampled(spacing)
+  Trace.drawn(@clockwise(), source).resampled(spacing)
 }
 
 pub spec fn Outline.has_points(self, source: Size, spacing: F64) -> Bool {

@@ -1,6 +1,6 @@
 // The loose outline that a ring is made from.
 
-import ./polygon { Point, after, before }
+import ./polygon { Place, Point, after, before, zero }
 
 // The fewest points that a ring is given, however small it is.
 const min_points = 8
@@ -12,6 +12,9 @@ pub const max_twist = 12
 // a square corner, they're 1.41 apart.
 const whisker_span = 1.25
 
+// Where a point's jelly was drawn: the center of its outline, and the way from there.
+pub data Origin { center: Point, offset: Point }
+
 // The points are in clockwise order.
 pub data Trace {
   positions: List<Point> = [],
@@ -19,7 +22,22 @@ pub data Trace {
   motions: List<Point> = [],
   // Which of the score's outlines each point came from.
   sources: List<Size> = [],
-} where motions.size == positions.size, sources.size == positions.size
+  origins: List<Origin> = [],
+}
+  where motions.size == positions.size,
+    sources.size == positions.size,
+    origins.size == positions.size
+
+// The trace of a clockwise polygon that's at rest where it was drawn.
+pub fn Trace.drawn(corners: List<Point>, source: Size) -> Trace {
+  center = polygon.center(corners)
+  Trace {
+    positions: corners,
+    motions: List.filled(corners.size, zero),
+    sources: List.filled(corners.size, source),
+    origins: corners.map(corner => Origin { center, offset: corner - center }),
+  }
+}
 
 // Spreads points evenly along a trace, about `spacing` apart.
 pub fn Trace.resampled(self, spacing: F64) -> Trace {
@@ -31,7 +49,17 @@ pub fn Trace.resampled(self, spacing: F64) -> Trace {
     positions: places.map(place => place.between(@positions)),
     motions: places.map(place => place.between(@motions)),
     sources: places.map(place => @sources[place.edge]),
+    origins: places.map(place => @origin_at(place)),
   }
+}
+
+// An edge that joins two outlines' jelly counts as the first one's.
+fn Trace.origin_at(self, place: Place) -> Origin {
+  require place.edge < @positions.size
+
+  (origin, next) = (@origins[place.edge], after(place.edge, @positions.size))
+  if @sources[next] != @sources[place.edge] { return origin }
+  Origin { ..origin, offset: origin.offset.mix(@origins[next].offset, place.along) }
 }
 
 // Spreads the points evenly, without the whiskers, cracks and twists that surgery leaves, since a
@@ -77,4 +105,5 @@ fn Trace.remove_range(edit self, from: Int, to: Int) {
   @positions.remove_range(from, to)
   @motions.remove_range(from, to)
   @sources.remove_range(from, to)
+  @origins.remove_range(from, to)
 }

@@ -1,11 +1,7 @@
-import ./polygon { zero }
 import ./shapes { box, point }
 
 // A square of side 60, with more corners in the middle of its left side.
-fn square_with(detour: [Point]) -> Trace {
-  positions = box(100.0, 100.0, 60.0, 60.0) + detour
-  Trace { positions, motions: positions.map(_ => zero), sources: positions.map(_ => 0) }
-}
+fn square_with(detour: [Point]) -> Trace { Trace.drawn(box(100.0, 100.0, 60.0, 60.0) + detour, 0) }
 
 test "tidying leaves a square as it is" {
   tidy = square_with([]).tidied(6.0) else panic("it's not tangled")
@@ -42,4 +38,22 @@ test "a large loop or an outline that's inside out can't be tidied" {
 
   loop_back = [point(100.0, 135.0), point(60.0, 100.0), point(60.0, 160.0), point(100.0, 125.0)]
   expect square_with(loop_back).tidied(6.0) is none
+}
+
+test "each point knows where it was drawn, however it's moved and respread" {
+  var trace = square_with([]).resampled(6.0)
+  for edit position in trace.positions { position += point(50.0, 7.0) }
+  tidy = trace.tidied(5.0) else panic("it's not tangled")
+  for at, origin in tidy.origins {
+    expect origin.center == point(130.0, 130.0)
+    expect (point(180.0, 137.0) + origin.offset - tidy.positions[at]).length() < 1e-9
+  }
+}
+
+test "a point between two outlines' jelly comes from just one of them" {
+  var trace = square_with([])
+  (trace.sources[1], trace.origins[1]) = (1, Origin { center: zero, offset: zero })
+  even = trace.resampled(6.0)
+  expect even.origins[..10] == [trace.origins[0]; 10]
+  expect even.origins[10..20] == [trace.origins[1]; 10] and even.sources[10..20] == [1; 10]
 }

@@ -1,0 +1,25 @@
+// Ways to turn and move a shape without bending it.
+
+import ./polygon { Point, zero }
+
+// Turns points about the origin, and then shifts them. The turn is a cosine and a sine.
+pub data Placement { turn: Point, shift: Point }
+
+pub fn Placement.apply(self, point: Point) -> Point { point.rotate(@turn) + @shift }
+
+// The turn that undoes another.
+pub fn reversed(turn: Point) -> Point { Point { x: turn.x, y: -turn.y } }
+
+// The placement that takes some points nearest to others. If any turn would do, it makes none.
+pub fn fit(from: [Point], to: [Point]) -> Placement {
+  require from.size == to.size
+
+  (from_middle, to_middle) = (polygon.mean(from), polygon.mean(to))
+  var agreement = zero
+  for at, point in from {
+    agreement += (to[at] - to_middle).rotate(reversed(point - from_middle))
+  }
+
+  turn = agreement.normalize() else Point { x: 1.0, y: 0.0 }
+  Placement { turn, shift: to_middle - from_middle.rotate(turn) }
+}
