@@ -16,6 +16,37 @@ pub fn enclosed_area(ring: [Point]) -> F64 {
   twice / 2.0
 }
 
+// The center of the area that an outline encloses.
+pub fn center_of(ring: [Point]) -> Point {
+  var sum = Point { x: 0.0, y: 0.0 }
+  for at in 0..ring.size {
+    (a, b) = edge(ring, at)
+    sum += (a + b) * (a.x * b.y - b.x * a.y)
+  }
+
+  sum / (6.0 * enclosed_area(ring))
+}
+
+// How many degrees an outline is from `tilt`, by the clockwise turn that best fits the points that
+// were `drawn` to its own.
+pub fn degrees_off(ring: [Point], drawn: [Point], tilt: F64) -> F64 {
+  (center, drawn_center) = (center_of(ring), center_of(drawn))
+  var along = 0.0, across = 0.0
+  for at, point in ring {
+    (from, to) = (drawn[at] - drawn_center, point - center)
+    along += from.x * to.x + from.y * to.y
+    across += from.x * to.y - from.y * to.x
+  }
+
+  ((across.atan2(along).to_degrees() - tilt + 180.0).floor_mod(360.0) - 180.0).abs()
+}
+
+// The width and the height of the box around an outline.
+pub fn extent(ring: [Point]) -> Point {
+  (low, high) = bounds(ring)
+  high - low
+}
+
 pub fn crosses_itself(ring: [Point]) -> Bool {
   for first in 2..ring.size {
     (a, b) = edge(ring, first)

@@ -140,16 +140,21 @@ pub fn Ring.step(edit self, drive: Drive) {
   @keep_area(drive)
 }
 
-// Damping only slows the wobble, so a body that touches nothing still flies and spins freely.
-fn Ring.coast(edit self, drive: Drive) {
-  (center, drift) = (polygon.mean(@positions), polygon.mean(@motions))
+// How far it turns about its middle in a step, in radians.
+pub inline fn Ring.spin(self, center: Point) -> F64 {
   var momentum = 0.0, inertia = 0.0
   for at, position in @positions {
     momentum += (position - center).cross(@motions[at])
     inertia += (position - center).length_squared()
   }
 
-  spin = if inertia > 0.0 { momentum / inertia } else { 0.0 }
+  if inertia > 0.0 { momentum / inertia } else { 0.0 }
+}
+
+// Damping only slows the wobble, so a body that touches nothing still flies and spins freely.
+fn Ring.coast(edit self, drive: Drive) {
+  (center, drift) = (polygon.mean(@positions), polygon.mean(@motions))
+  spin = @spin(center)
   for at in 0..@size() {
     offset = @positions[at] - center
     turning = offset.perpendicular() * spin

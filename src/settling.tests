@@ -17,7 +17,7 @@ fn alone(corners: List<Point>) -> Score {
 }
 
 // Plays a second, and returns the greatest speed of any point.
-fn top_speed(edit show: Show) -> F64 {
+pub fn top_speed(edit show: Show) -> F64 {
   var fastest = 0.0
   for _ in 0..ticks_per_second {
     before = show.blobs()[0].points

@@ -2,9 +2,10 @@
 
 import math { tau }
 import random { Rng }
+import ./cues { Cue, Hold }
 import ./material { Material }
 import ./measures { bounds }
-import ./polygon { Point }
+import ./polygon { Point, zero }
 import ./score { Outline, Score, Stage }
 import ./world { World }
 
@@ -34,6 +35,17 @@ pub fn score_of(polygons: [List<Point>]) -> Score {
     materials: [Material {}],
     outlines: polygons.map(corners => Outline { corners }),
   }
+}
+
+// The same on a stage of 640 by 360, with gravity.
+pub fn staged(polygons: [List<Point>], take cues: List<Cue>) -> Score {
+  stage = Stage { width: 640.0, height: 360.0, spacing: 6.0, gravity: point(0.0, 700.0) }
+  Score { ..score_of(polygons), stage, cues }
+}
+
+// A hold from one beat to another.
+pub fn hold(from: F64, to: F64, shift: Point = zero, tilt: F64 = 0.0, outline: Int? = none) -> Cue {
+  Cue { beat: from, beats: to - from, outline, action: :hold(Hold { shift, tilt }) }
 }
 
 pub fn played(score: Score, ticks: Int) -> World {
@@ -77,6 +89,27 @@ pub fn Letter.corners(self) -> List<Point> {
       [120, 120, 146, 146, 167, 167, 193, 193, 240, 240],
     )
   }
+}
+
+// The five letters of hosts/c/demo.c.
+pub fn demo_word() -> List<List<Point>> {
+  j = zipped(
+    [40, 65, 65, 50, 15, 0, 0, 22, 22, 26, 36, 40],
+    [0, 0, 85, 100, 100, 85, 60, 60, 74, 78, 78, 74],
+  )
+
+  e = zipped(
+    [0, 65, 65, 24, 24, 55, 55, 24, 24, 65, 65, 0],
+    [0, 0, 22, 22, 39, 39, 61, 61, 78, 78, 100, 100],
+  )
+
+  l = zipped([0, 25, 25, 65, 65, 0], [0, 0, 76, 76, 100, 100])
+  var y = zipped([0, 24, 32, 41, 65, 46, 49, 16, 19], [0, 0, 30, 0, 0, 58, 100, 100, 58])
+  y[2].x += 0.5
+  letters = [j, e, l, l, y]
+  List.filled_by(5, at => {
+    letters[at].map(corner => corner * 1.2 + point(45.0 + 118.0 * F64(at), 220.0 - 12.0 * F64(at)))
+  })
 }
 
 pub fn zipped(xs: [Int], ys: [Int]) -> List<Point> {

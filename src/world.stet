@@ -4,11 +4,12 @@ import ./body { Body, Id, all_fit, are_same, have_every_outline, have_own_ids, t
 import ./contacts
 import ./cues { Influence, Playing }
 import ./fusing
+import ./holding
 import ./loads { Load }
 import ./mending
 import ./neighbors { Neighbor }
 import ./pinching { Pinch }
-import ./polygon { Point }
+import ./polygon { Point, zero }
 import ./ring { Drive }
 import ./score { Score, Stage, Tick }
 import ./splitting { Neck }
@@ -312,6 +313,12 @@ fn direct(edit body: Body, score: Score, playing: [Playing]) -> Drive {
 
   center = polygon.mean(body.ring.positions)
   var influence = Influence { acceleration: score.stage.gravity }
+  if holding.order_for(body, playing) is some(order) {
+    // A hold bears all of a body's weight, so it doesn't sag.
+    influence.acceleration = zero
+    holding.carry(edit body, order.goal(body), score.stage.spacing)
+  }
+
   for one in playing {
     if body.obeys(one.cue) { influence.add(one, center) }
   }

@@ -1,0 +1,109 @@
+// Carries bodies to their places. A hold moves and turns a body as a whole, so it's still free to
+// wobble and squash.
+
+import ./body { Body }
+import ./cues { Hold, Playing }
+import ./placement { Placement, reversed }
+import ./polygon { Point, zero }
+import ./ticks { step_seconds, steps_per_tick }
+
+// How a hold closes a distance, in spacings and seconds.
+data Pace {
+  // It aims for a speed of this many times the distance, and makes up `response` times the speed
+  // that it lacks. That's a spring which comes home without swinging past.
+  eagerness: F64,
+  response: F64,
+  top_speed: F64,
+  // The most that it speeds up by, which is how hard it presses on anything in its way.
+  thrust: F64,
+}
+
+// These are for a body's middle, and for its furthest point as it turns. Their top speeds add up to
+// just under the speed limit, which would otherwise bend the body.
+const travel = Pace { eagerness: 4.0, response: 14.0, top_speed: 90.0, thrust: 200.0 }
+const turning = Pace { eagerness: 6.0, response: 20.0, top_speed: 88.0, thrust: 600.0 }
+
+// In radians a second. Any faster, and a small, soft body would be flung out of shape.
+const max_spin = 4.0
+
+// A large body with no damping can wobble so widely that it's never home. While its center is
+// swung over this many spacings, it loses a share of its wobble on each tick.
+const max_sway = 0.5
+const sway_damping = 0.1
+
+// The hold that a body follows, and the outline that it names.
+pub data Order { hold: Hold, outline: Int? }
+
+// Of the holds that act on a body, it follows the one that started last, and then the last listed.
+pub fn order_for(body: Body, playing: [Playing]) -> Order? {
+  var order: Order? = none, youngest = 0
+  for one in playing {
+    :hold(hold) = one.cue.action else continue
+    if body.obeys(one.cue) and (order is none or one.elapsed <= youngest) {
+      (order, youngest) = (Order { hold, outline: one.cue.outline }, one.elapsed)
+    }
+  }
+
+  order
+}
+
+// Where a body's resting shape goes, for the jelly that's named to best fit its places.
+pub fn Order.goal(self, body: Body) -> Placement {
+  radians = @hold.tilt.floor_mod(360.0).to_radians()
+  turn = Point { x: radians.cos(), y: radians.sin() }
+  is_buried = @outline is some(named) and not body.ring.sources.any(source => source == named)
+  var resting = List<Point>(), places = List<Point>()
+  for at, point in body.ring.resting_points() {
+    if @outline is some(named) and body.ring.sources[at] != named and not is_buried { continue }
+    origin = body.ring.origins[at]
+    resting.push(point)
+    places.push(origin.center + @hold.shift + origin.offset.rotate(turn))
+  }
+
+  placement.fit(resting, places)
+}
+
+// Changes how a body moves for a tick, to bring its resting shape to `goal`.
+pub fn carry(edit body: Body, goal: Placement, spacing: F64) {
+  claim body.is_same(old body)
+
+  (center, drift) = (polygon.mean(body.ring.positions), polygon.mean(body.ring.motions))
+  way = (goal.shift - center) / spacing
+  acceleration = travel.acceleration(way, drift / (spacing * step_seconds)) * spacing
+
+  now = placement.fit(body.ring.resting_points(), body.ring.positions)
+  spin = body.ring.spin(center) / step_seconds
+  radius = body.ring.positions.map(at => (at - center).length_squared()).max() else never
+  twist = twist_for(goal.turn.rotate(reversed(now.turn)), spin, max(radius.sqrt() / spacing, 1.0))
+  calming = if sway(body, now) > max_sway * spacing { sway_damping } else { 0.0 }
+
+  per_tick = step_seconds * step_seconds * F64(steps_per_tick)
+  for at, position in body.ring.positions {
+    // Each point is drawn around its circle too, or a soft body would arrive wobbling.
+    offset = position - center
+    circling = offset.perpendicular() * twist - offset * (spin * spin)
+    wobble = body.ring.motions[at] - drift - offset.perpendicular() * (spin * step_seconds)
+    body.ring.motions[at] += (acceleration + circling) * per_tick - wobble * calming
+  }
+}
+
+// The angular acceleration that makes a turn, for a body that reaches this many spacings.
+fn twist_for(turn: Point, spin: F64, radius: F64) -> F64 {
+  pace = Pace { ..turning, top_speed: min(turning.top_speed, max_spin * radius) }
+  rim = Point { x: radius, y: 0.0 }
+  pace.acceleration(rim * turn.y.atan2(turn.x), rim * spin).x / radius
+}
+
+// How far a wobble has taken the center of a body's area from where its placement has that.
+fn sway(body: Body, now: Placement) -> F64 {
+  posed = body.pose.stretch().apply(polygon.center(body.ring.resting_points()).rotate(now.turn))
+  (polygon.center(body.ring.positions) - now.shift - posed).length()
+}
+
+// Only speeding up is limited, so a body can always stop in time.
+fn Pace.acceleration(self, way: Point, velocity: Point) -> Point {
+  heading = way.normalize_or_zero()
+  within_reach = max(velocity.dot(heading), 0.0) + @thrust / @response
+  speed = min(min(way.length() * @eagerness, @top_speed), within_reach)
+  (heading * speed - velocity) * @response
+}
