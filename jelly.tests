@@ -1,7 +1,8 @@
 import random { Rng }
-import ./src/cues { Action, Cue, Pull, Squash }
+import ./src/cues { Action, Cue, Hold, Pull, Squash }
 import ./src/limits { max_acceleration, max_side }
 import ./src/material { Material }
+import ./src/measures { center_of }
 import ./src/score { Outline, Stage }
 import ./src/shapes { box, direction, pick, point, score_of }
 
@@ -122,6 +123,21 @@ fn wild_score(seed: u32) -> Score {
   score
 }
 
+// Adds holds that send outlines to a corner, or anywhere else, at any angle.
+fn with_holds(take score: Score, seed: u32) -> Score {
+  var rng = random.new(seed), held = score
+  for _ in 0..=rng.below(4) {
+    outline = rng.below(held.outlines.size)
+    place = point(held.stage.width, held.stage.height) * pick(edit rng, [0.001, 0.999, rng.float()])
+    shift = place - center_of(held.outlines[outline].corners)
+    hold = Hold { shift, tilt: pick(edit rng, [0.0, 180.0, -1e300]) }
+    (beat, beats) = (rng.float() * 0.6, pick(edit rng, [0.0, 0.2, 1e12]))
+    held.cues.push(Cue { beat, beats, outline, action: :hold(hold) })
+  }
+
+  held
+}
+
 fn expect_to_survive(score: Score) {
   var show = Show.new(score, 25), halfway = List<Blob>()
   total = show.blobs().sum(blob => blob.rest_area)
@@ -167,6 +183,10 @@ fn crushing_score(seed: u32) -> Score {
 
 test "jelly that's crushed into a corner stays on the stage" (seed: u32) {
   expect_to_survive(crushing_score(seed))
+}
+
+test "held jelly stays on the stage, and can be replayed, however wild its score" (seed: u32) {
+  expect_to_survive(with_holds(each(wild_score(seed), crushing_score(seed)), seed))
 }
 
 test "a material that nothing is made of makes no difference" (seed: u32) {

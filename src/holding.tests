@@ -3,9 +3,10 @@ import ../jelly { Show }
 import ./cues { Action, Cue, Pull, Squash }
 import ./material { Material }
 import ./measures { bounds, center_of, degrees_off, extent }
-import ./piles { any_material, any_shape }
+import ./piles { add_cues, add_holds, any_material, any_shape, pile }
 import ./score { Score }
 import ./settling { top_speed }
+import ./solidity { expect_solid }
 import ./shapes { Letter, box, demo_word, direction, hold, pick, point, staged }
 
 // Whether a body that has never split or fused is within a spacing and 3 degrees of its place.
@@ -206,4 +207,41 @@ test "a lump is tilted about the center of the outline that's named" {
   var show = Show.new(sticky(boxes, [hold(2.0, 6.0, point(0.0, -150.0), 90.0, outline)]), 1000)
   expect (show.center_at(5.0) - center).length() <= 6.0
   expect 155.0 <= extent(show.first_outline()).y <= 175.0
+}
+
+test "bodies with the same place meet, and stay two solid bodies" {
+  boxes = [box(100.0, 140.0, 80.0, 80.0), box(460.0, 140.0, 80.0, 80.0)]
+  holds = [
+    hold(0.0, 10.0, point(180.0, 0.0), outline: 0),
+    hold(0.0, 10.0, point(-180.0, 0.0), outline: 1),
+  ]
+  score = Score { ..staged(boxes, holds), beats: 10.0 }
+  expect_solid(score)
+
+  var show = Show.new(score, 1000)
+  show.seek(1.0)
+  expect show.impacts(0).any(hit => hit.body == 0 and hit.against == :body(1))
+  show.seek(10.0)
+  expect show.blobs().size == 2
+}
+
+test "a large body that's sent into the floor doesn't crush a small one in its way" {
+  boxes = [box(280.0, 300.0, 240.0, 240.0), box(388.0, 696.0, 24.0, 24.0)]
+  var score = staged(boxes, [hold(0.0, 10.0, point(0.0, 250.0), outline: 0)])
+  (score.stage.width, score.stage.height, score.beats) = (800.0, 720.0, 10.0)
+  expect_solid(score)
+}
+
+test "a pile stays solid, wherever holds send it" (seed: u32) {
+  set_time_limit(120s)
+  var rng = random.new(seed), score = pile(edit rng)
+  if rng.below(3) == 0 { score.stage.gravity = zero }
+  for edit material in score.materials {
+    material.neck_width = pick(edit rng, [0.0, 8.0])
+    (material.fuses_with, material.fuse_ticks) = ([0, 1].filter(_ => rng.below(2) == 0), 30)
+  }
+
+  add_cues(edit rng, edit score, [:push, :pull, :squash, :pinch, :become])
+  add_holds(edit rng, edit score)
+  expect_solid(score)
 }

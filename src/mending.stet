@@ -88,7 +88,7 @@ fn has_weight(score: Score, tick: Tick) -> Bool {
   proved require score.is_playable()
 
   score.stage.gravity != zero
-    or score.playing_at(tick).any(playing => playing.cue.action is :push(_) | :pull(_))
+    or score.playing_at(tick).any(playing => playing.cue.action is :push(_) | :pull(_) | :hold(_))
 }
 
 // Whether an outline runs clockwise without meeting itself.

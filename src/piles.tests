@@ -3,9 +3,10 @@
 import random { Rng }
 import ./cues { Action, Cue, Pull, Squash }
 import ./material { Material }
+import ./measures { center_of }
 import ./polygon { Point }
 import ./score { Outline, Score, Stage }
-import ./shapes { Letter, box, direction, pick, point, score_of }
+import ./shapes { Letter, box, direction, hold, pick, point, score_of }
 
 // Each body starts in its own square with sides this long.
 const cell = 150.0
@@ -95,5 +96,18 @@ pub fn add_cues(edit rng: Rng, edit score: Score, kinds: [Kind]) {
     outline: Int? = if rng.below(2) == 0 { rng.below(score.outlines.size) } else { none }
     (beat, beats) = (1.5 * rng.float(), pick(edit rng, [0.25, 0.5]))
     score.cues.push(Cue { beat, beats, outline, action })
+  }
+}
+
+// Holds most of the outlines. They may be sent into a wall, or all to one spot.
+pub fn add_holds(edit rng: Rng, edit score: Score) {
+  (meeting, do_meet) = (point(rng.float(), rng.float()), rng.below(2) == 0)
+  for at, outline in score.outlines {
+    if rng.below(4) == 0 { continue }
+    own = point(pick(edit rng, [0.001, 0.999, rng.float()]), pick(edit rng, [0.999, rng.float()]))
+    place = point(score.stage.width, score.stage.height).times(if do_meet { meeting } else { own })
+    (beat, tilt) = (pick(edit rng, [0.0, rng.float()]), pick(edit rng, [0.0, 360.0 * rng.float()]))
+    end = beat + pick(edit rng, [1.0, 9.0, 9.0])
+    score.cues.push(hold(beat, end, place - center_of(outline.corners), tilt, at))
   }
 }
