@@ -1,6 +1,7 @@
 // One piece of jelly.
 
 import ./cues { Cue }
+import ./cuts { Lip }
 import ./loads { Load }
 import ./mending
 import ./pinching { Pinch }
@@ -34,6 +35,10 @@ pub type Body {
   pub is_crushed: Bool = false,
   // The outlines that its jelly came from, each listed once. A buried one has no points left.
   pub readonly outlines: List<Size>,
+  // Where it was cut from other bodies, and how far from its place a hold moves it to meet them.
+  // That's measured in its resting shape, so that it turns with the place.
+  pub lips: List<Lip> = [],
+  pub lean: Point = zero,
 }
 
 // The body that an outline starts as. Its id is the outline's index.
@@ -76,7 +81,18 @@ pub fn Body.remade(
   if not polygon.signed_area(memory) >= 1.0 { return none }
 
   ring = Ring.new(even, memory, rest_area)
-  var made = Body { ..self, id, rest_area, ring, pose, pinch: none, firmness: 1.0, outlines }
+  var made = Body {
+    ..self,
+    id,
+    rest_area,
+    ring,
+    pose,
+    pinch: none,
+    firmness: 1.0,
+    outlines,
+    lean: zero,
+  }
+
   if @needs_mending {
     mending.resize(edit made, site, stage)
     if mending.is_wrong_size(made) { return none }

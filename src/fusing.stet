@@ -1,6 +1,7 @@
 // Joins two bodies that have been pressed together.
 
 import ./body { Body, Id }
+import ./cuts
 import ./material { Material }
 import ./polygon { Point }
 import ./score { Stage, Tick }
@@ -62,13 +63,6 @@ fn End.gap(self, a: [Point], b: [Point]) -> F64 {
   (point_at(a, @a) - point_at(b, @b)).length()
 }
 
-fn nearest_point(ring: [Point], to: Point) -> Int {
-  require ring.size >= 1
-  claim 0 <= result < ring.size
-
-  ring.find_min_by(point => (point - to).length_squared()) else never
-}
-
 // Whether it's at most this many laps past the ends of its rings.
 spec fn End.is_within(self, laps: Int, a: [Point], b: [Point]) -> Bool {
   -laps * a.size <= @a < (laps + 1) * a.size and -laps * b.size <= @b < (laps + 1) * b.size
@@ -126,7 +120,7 @@ fn joined_trace(
   spacing: F64,
 ) -> Trace {
   (a, b) = (first.ring.positions[..], second.ring.positions[..])
-  start = End { a: nearest_point(a, site), b: nearest_point(b, site) }
+  start = End { a: polygon.nearest(a, site), b: polygon.nearest(b, site) }
   var ahead = seam_end(a, b, start, 1, seam_gap * spacing)
   var behind = seam_end(a, b, start, -1, seam_gap * spacing)
 
@@ -191,7 +185,9 @@ pub fn fuse(
   // A wide joint can also run into these two, as it does into a letter's other foot.
   for widening in Widening.all {
     trace = joined_trace(a, b, bodies, site, min_width, widening, stage.spacing)
-    if larger.remade(id, trace, rest_area, outlines, site, stage) is some(fused) { return fused }
+    var fused = larger.remade(id, trace, rest_area, outlines, site, stage) else continue
+    fused.lips = cuts.after_fusion(a, b)
+    return fused
   }
 
   none

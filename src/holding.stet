@@ -1,11 +1,15 @@
 // Carries bodies to their places. A hold moves and turns a body as a whole, so it's still free to
 // wobble and squash.
 
-import ./body { Body }
+import ./body { Body, Id, are_same, have_own_ids }
 import ./cues { Hold, Playing }
+import ./cuts { Lip }
+import ./mending { moved_on_stage }
 import ./placement { Placement, reversed }
 import ./polygon { Point, zero }
+import ./score { Stage }
 import ./ticks { step_seconds, steps_per_tick }
+import ./touches { Pair, Touches }
 
 // How a hold closes a distance, in spacings and seconds.
 data Pace {
@@ -21,7 +25,7 @@ data Pace {
 // These are for a body's middle, and for its furthest point as it turns. Their top speeds add up to
 // just under the speed limit, which would otherwise bend the body.
 const travel = Pace { eagerness: 4.0, response: 14.0, top_speed: 90.0, thrust: 200.0 }
-const turning = Pace { eagerness: 6.0, response: 20.0, top_speed: 88.0, thrust: 600.0 }
+const turning = Pace { eagerness: 10.0, response: 36.0, top_speed: 88.0, thrust: 600.0 }
 
 // In radians a second. Any faster, and a small, soft body would be flung out of shape.
 const max_spin = 4.0
@@ -31,11 +35,14 @@ const max_spin = 4.0
 const max_sway = 0.5
 const sway_damping = 0.1
 
+// The share of its lean that a body gives up on each tick, so that it keeps only what it needs.
+const lean_fading = 0.001
+
 // The hold that a body follows, and the outline that it names.
-pub data Order { hold: Hold, outline: Int? }
+data Order { hold: Hold, outline: Int? }
 
 // Of the holds that act on a body, it follows the one that started last, and then the last listed.
-pub fn order_for(body: Body, playing: [Playing]) -> Order? {
+fn order_for(body: Body, playing: [Playing]) -> Order? {
   var order: Order? = none, youngest = 0
   for one in playing {
     :hold(hold) = one.cue.action else continue
@@ -48,7 +55,7 @@ pub fn order_for(body: Body, playing: [Playing]) -> Order? {
 }
 
 // Where a body's resting shape goes, for the jelly that's named to best fit its places.
-pub fn Order.goal(self, body: Body) -> Placement {
+fn Order.goal(self, body: Body) -> Placement {
   radians = @hold.tilt.floor_mod(360.0).to_radians()
   turn = Point { x: radians.cos(), y: radians.sin() }
   is_buried = @outline is some(named) and not body.ring.sources.any(source => source == named)
@@ -61,6 +68,76 @@ pub fn Order.goal(self, body: Body) -> Placement {
   }
 
   placement.fit(resting, places)
+}
+
+// Where each body's resting shape is to go, if it's held.
+pub fn goals(
+  edit bodies: [Body],
+  playing: [Playing],
+  touching: Touches,
+  stage: Stage,
+) -> List<Placement?> {
+  proved require have_own_ids(bodies)
+  claim are_same(bodies, old bodies) and result.size == bodies.size
+
+  orders = bodies.map(body => order_for(body, playing))
+  var goals = List.filled_by(bodies.size, at => orders[at]?.goal(bodies[at]))
+  meetings = find_meetings(bodies, orders)
+  var does_meet = List.filled(bodies.size, false)
+  for meeting in meetings {
+    Meeting { lip, one, other } = meeting
+    (one_goal, other_goal) = (goals[one] else continue, goals[other] else continue)
+    (a, b) = (bodies[one], bodies[other])
+    are_touching = touching.has(Pair.of_bodies(a.id, b.id))
+    closing = lip.closing(
+      a,
+      one_goal.moved(a.lean),
+      b,
+      other_goal.moved(b.lean),
+      are_touching,
+      stage.spacing,
+    )
+    share = F64(b.rest_area) / (F64(a.rest_area) + F64(b.rest_area))
+    bodies[one].lean += (closing * share).rotate(reversed(one_goal.turn))
+    bodies[other].lean -= (closing * (1.0 - share)).rotate(reversed(other_goal.turn))
+    (does_meet[one], does_meet[other]) = (true, true)
+  }
+
+  for at, edit body in bodies {
+    goal = goals[at] else continue
+    body.lean = if does_meet[at] { eased_lean(body, goal, stage) } else { zero }
+    goals[at] = goal.moved(body.lean)
+  }
+
+  goals
+}
+
+// A piece also leans away from a wall, whose friction would keep it from the others.
+fn eased_lean(body: Body, goal: Placement, stage: Stage) -> Point {
+  points = goal.moved(body.lean).apply_to(body.ring.resting_points())
+  inward = polygon.mean(moved_on_stage(points, zero, stage)) - polygon.mean(points)
+  body.lean * (1.0 - lean_fading) + inward.rotate(reversed(goal.turn))
+}
+
+// Two bodies that were cut apart at a lip, by their indexes.
+data Meeting { lip: Lip, one: Size, other: Size }
+
+// Finds the lips that are held in the same place from both sides.
+fn find_meetings(bodies: [Body], orders: [Order?]) -> List<Meeting> {
+  proved require orders.size == bodies.size
+  claim every meeting in result { meeting.one < meeting.other < bodies.size }
+
+  var meetings = List<Meeting>(), seen = Map<Id, (Size, Hold)>()
+  for at, body in bodies {
+    order = orders[at] else continue
+    for lip in body.lips {
+      if order.outline is some(named) and named != lip.source { continue }
+      (one, hold) = seen.get_or_insert(lip.id, (at, order.hold))
+      if one < at and hold == order.hold { meetings.push(Meeting { lip, one, other: at }) }
+    }
+  }
+
+  meetings
 }
 
 // Changes how a body moves for a tick, to bring its resting shape to `goal`.

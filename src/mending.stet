@@ -215,7 +215,7 @@ fn wanted_scale(body: Body) -> F64? {
 
 // Moves points together, by as near to `wanted` as leaves them on the stage. If they span more than
 // the stage, its walls flatten them.
-fn moved_on_stage(points: [Point], wanted: Point, stage: Stage) -> List<Point> {
+pub fn moved_on_stage(points: [Point], wanted: Point, stage: Stage) -> List<Point> {
   corner = Point { x: stage.width, y: stage.height }
   var shift = wanted
   for point in points { shift = shift.max(-point).min(corner - point) }

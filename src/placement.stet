@@ -7,6 +7,15 @@ pub data Placement { turn: Point, shift: Point }
 
 pub fn Placement.apply(self, point: Point) -> Point { point.rotate(@turn) + @shift }
 
+pub fn Placement.apply_to(self, points: [Point]) -> List<Point> {
+  claim result.size == points.size
+
+  points.map(point => @apply(point))
+}
+
+// The placement that moves a shape first, and then does what this one does.
+pub fn Placement.moved(self, by: Point) -> Placement { Placement { ..self, shift: @apply(by) } }
+
 // The turn that undoes another.
 pub fn reversed(turn: Point) -> Point { Point { x: turn.x, y: -turn.y } }
 

@@ -60,6 +60,14 @@ pub fn mean(points: [Point]) -> Point {
   sum / F64(points.size)
 }
 
+// The index of the corner that's nearest to a point.
+pub fn nearest(corners: [Point], to: Point) -> Size {
+  require corners.size >= 1
+  claim result < corners.size
+
+  corners.find_min_by(corner => (corner - to).length_squared()) else never
+}
+
 // Counts how many times the polygon goes clockwise around the point, which is 0 if it's outside.
 pub fn winding(corners: [Point], point: Point) -> Int {
   var turns = 0

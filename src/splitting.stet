@@ -1,6 +1,7 @@
 // Splits a body in two where it has a thin neck.
 
 import ./body { Body, Id }
+import ./cuts
 import ./neighbors { Neighbor }
 import ./polygon { Point, after, before, outward }
 import ./score { Stage }
@@ -132,8 +133,9 @@ pub fn split(body: Body, neck: Neck, id: Id, stage: Stage) -> (Body, Body)? {
   })
 
   middle = body.ring.positions[neck.first] + across / 2.0
-  (
-    try body.remade(id, first, first_area, first_outlines, middle, stage),
-    try body.remade(id + 1, second, body.rest_area - first_area, second_outlines, middle, stage),
-  )
+  var a = try body.remade(id, first, first_area, first_outlines, middle, stage)
+  var b =
+    try body.remade(id + 1, second, body.rest_area - first_area, second_outlines, middle, stage)
+  (a.lips, b.lips) = cuts.after_split(body, [neck.first, neck.second], a, b)
+  (a, b)
 }

@@ -9,6 +9,7 @@ import ./loads { Load }
 import ./mending
 import ./neighbors { Neighbor }
 import ./pinching { Pinch }
+import ./placement { Placement }
 import ./polygon { Point, zero }
 import ./ring { Drive }
 import ./score { Score, Stage, Tick }
@@ -81,7 +82,7 @@ pub fn World.step(edit self, score: Score, tick: Tick) {
 
   earlier = @bodies.map(body => if body.needs_mending { some(body.ring.positions) } else { none })
   near = neighbors.find(@bodies, score.stage.width, score.stage.spacing, reach(score.stage))
-  pressing = touches.fastest(move(edit @bodies, near, score, playing))
+  pressing = touches.fastest(move(edit @bodies, near, score, playing, @touches))
 
   now = tick + 1
   @impacts.retain(impact => impact.tick > now - ticks_per_second)
@@ -307,16 +308,16 @@ fn start_cues(edit body: Body, playing: [Playing], score: Score) {
 }
 
 // Puts a body in the pose that the cues ask for, and works out what acts on it.
-fn direct(edit body: Body, score: Score, playing: [Playing]) -> Drive {
+fn direct(edit body: Body, score: Score, playing: [Playing], place: Placement?) -> Drive {
   proved require body.fits(score)
   claim body.is_same(old body)
 
   center = polygon.mean(body.ring.positions)
   var influence = Influence { acceleration: score.stage.gravity }
-  if holding.order_for(body, playing) is some(order) {
+  if place is some(held) {
     // A hold bears all of a body's weight, so it doesn't sag.
     influence.acceleration = zero
-    holding.carry(edit body, order.goal(body), score.stage.spacing)
+    holding.carry(edit body, held, score.stage.spacing)
   }
 
   for one in playing {
@@ -339,14 +340,21 @@ fn direct(edit body: Body, score: Score, playing: [Playing]) -> Drive {
 }
 
 // Moves the bodies for a tick, and returns where they touched.
-fn move(edit bodies: [Body], near: [Neighbor], score: Score, playing: [Playing]) -> List<Press> {
+fn move(
+  edit bodies: [Body],
+  near: [Neighbor],
+  score: Score,
+  playing: [Playing],
+  touching: Touches,
+) -> List<Press> {
   proved require all_fit(bodies, score) and have_own_ids(bodies) and neighbors.are_in(near, bodies)
   claim are_same(bodies, old bodies)
 
   (stage, last_loads) = (score.stage, bodies.map(body => body.load))
+  places = holding.goals(edit bodies, playing, touching, stage)
   var drives = List<Drive>()
-  for edit body in bodies {
-    drives.push(direct(edit body, score, playing))
+  for at, edit body in bodies {
+    drives.push(direct(edit body, score, playing, places[at]))
     body.load = Load {}
   }
 

@@ -1,0 +1,98 @@
+import random
+import ../jelly { Blob, Show }
+import ./cues { Cue, Pull }
+import ./material { Material }
+import ./measures { bounds, center_of, extent }
+import ./piles { any_material, any_shape }
+import ./score { Score }
+import ./settling { top_speed }
+import ./shapes { Letter, box, direction, hold, pick, pinch, point, staged }
+
+fn brittle(polygons: [List<Point>], take cues: List<Cue>) -> Score {
+  Score { ..staged(polygons, cues), materials: [Material { neck_width: 8.0 }] }
+}
+
+// The bodies at a beat, from left to right.
+fn blobs_at(score: Score, beat: F64) -> List<Blob> {
+  var show = Show.new(score, 1000)
+  show.seek(beat)
+  show.blobs().sorted_by(blob => center_of(blob.points).x)
+}
+
+fn touch(one: Blob, other: Blob) -> Bool { measures.gap(one.points, other.points, 9.0) <= 2.4 }
+
+test "fallen pieces go to their own halves of the place, and touch there" {
+  cues = [pinch(0.0, point(0.0, 1.0)), hold(4.0, 10.0)]
+  score = brittle([box(240.0, 140.0, 160.0, 80.0)], cues)
+  [left, right] = blobs_at(score, 8.0) else panic("it should be in two pieces")
+  expect left.rest_area == 6400 and right.rest_area == 6400 and touch(left, right)
+  expect (center_of(left.points) - point(280.0, 180.0)).length() <= 15.0
+  expect (center_of(right.points) - point(360.0, 180.0)).length() <= 15.0
+
+  var show = Show.new(score, 1000)
+  show.seek(8.0)
+  expect top_speed(edit show) <= 6.0
+}
+
+test "each piece is turned as it was in the place" {
+  cues = [pinch(0.0, point(1.0, 0.0)), hold(0.0, 4.0), hold(4.0, 9.0, point(100.0, 0.0), 90.0)]
+  score = brittle([Letter.t.corners()], cues)
+  upright = blobs_at(score, 4.0).sorted_by(blob => blob.rest_area)
+  [stem, bar] = blobs_at(score, 7.0) else panic("it should be in two pieces")
+  for at, piece in [stem, bar] {
+    (before, after) = (extent(upright[at].points), extent(piece.points))
+    expect after.x.is_near(before.y, 3.0) and after.y.is_near(before.x, 3.0)
+    expect center_of(piece.points).y.is_near(165.2, 6.0)
+  }
+
+  expect touch(stem, bar)
+}
+
+test "the two pieces of any body come to touch, even if they stand on the floor" (seed: u32) {
+  set_time_limit(120s)
+  var rng = random.new(seed)
+  corners = any_shape(edit rng).map(corner => corner + point(320.0, 180.0))
+  drop = point(0.0, pick(edit rng, [0.0, 360.0 - bounds(corners).1.y]))
+  axis = direction(pick(edit rng, [0.0, 0.25, rng.float()]))
+  var score = brittle([corners], [hold(0.0, 9.0, drop), pinch(1.0, axis)])
+  score.materials[0] = Material { ..any_material(edit rng), neck_width: 8.0 }
+  if blobs_at(score, 5.0) is [one, other] { expect touch(one, other) }
+}
+
+test "pieces that are cut again all touch" {
+  cues = [
+    hold(0.0, 9.0),
+    pinch(0.0, point(0.0, 1.0)),
+    pinch(2.0, each(point(0.0, 1.0), point(1.0, 0.0))),
+  ]
+  pieces = blobs_at(brittle([box(200.0, 140.0, 240.0, 80.0)], cues), 6.0)
+  var reached = [pieces[0]] + List<Blob>()
+  for _ in 0..3 {
+    reached = pieces.filter(piece => reached.any(one => one == piece or touch(one, piece)))
+  }
+
+  expect pieces.size == 4 and reached.size == 4
+}
+
+test "letters that fused and were cut apart go to their own places, and not to each other" {
+  pull = Cue {
+    beat: 0.0,
+    beats: 2.0,
+    action: :pull(Pull { toward: point(320.0, 180.0), acceleration: 200.0 }),
+  }
+
+  cues = [
+    pull,
+    Cue { beat: 2.0, beats: 0.0, action: :become(1) },
+    pinch(2.0, point(0.0, 1.0)),
+    hold(3.5, 9.0),
+  ]
+  var score = staged([box(140.0, 150.0, 80.0, 60.0), box(420.0, 150.0, 80.0, 60.0)], cues)
+  score.stage.gravity = zero
+  score.materials = [Material { fuses_with: [0] }, Material { neck_width: 8.0 }]
+  expect blobs_at(score, 2.0).size == 1
+
+  [left, right] = blobs_at(score, 7.0) else panic("it should be in two pieces")
+  expect (center_of(left.points) - point(180.0, 180.0)).length() <= 30.0
+  expect (center_of(right.points) - point(460.0, 180.0)).length() <= 30.0
+}
