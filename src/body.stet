@@ -1,5 +1,6 @@
 // One piece of jelly.
 
+import ./burials { Burial }
 import ./cues { Cue }
 import ./cuts { Lip }
 import ./loads { Load }
@@ -35,6 +36,7 @@ pub type Body {
   pub is_crushed: Bool = false,
   // The outlines that its jelly came from, each listed once. A buried one has no points left.
   pub readonly outlines: List<Size>,
+  pub burials: List<Burial> = [],
   // Where it was cut from other bodies, and how far from its place a hold moves it to meet them.
   // That's measured in its resting shape, so that it turns with the place.
   pub lips: List<Lip> = [],
@@ -100,6 +102,7 @@ pub fn Body.remade(
 
   // A cut can take most of a sliver with it.
   if made.lost_share() > 0.5 { return none }
+  made.burials = burials.inherited(self, made)
   made
 }
 

@@ -1,6 +1,7 @@
 // Joins two bodies that have been pressed together.
 
 import ./body { Body, Id }
+import ./burials
 import ./cuts
 import ./material { Material }
 import ./polygon { Point }
@@ -177,6 +178,7 @@ pub fn fuse(
   }
 
   larger = if a.rest_area >= b.rest_area { a } else { b }
+  smaller = if a.rest_area >= b.rest_area { b } else { a }
   min_width = 1.5 * materials[larger.material].neck_width + 2.0 * stage.spacing
   rest_area = a.rest_area.checked_add(b.rest_area)
     else panic("outlines don't overlap, so their areas add up to about the stage's at most")
@@ -187,6 +189,7 @@ pub fn fuse(
     trace = joined_trace(a, b, bodies, site, min_width, widening, stage.spacing)
     var fused = larger.remade(id, trace, rest_area, outlines, site, stage) else continue
     fused.lips = cuts.after_fusion(a, b)
+    fused.burials.append(burials.inherited(smaller, fused))
     return fused
   }
 

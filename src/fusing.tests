@@ -62,7 +62,7 @@ test "a cue for either outline acts on the fused body" {
 }
 
 // A crumb, which is outline 2, gets buried between the two boxes.
-fn sandwich() -> Score {
+pub fn sandwich() -> Score {
   var score = stacked(sticky(20), sticky(20))
   score.outlines[1].corners = box(170.0, 200.0, 60.0, 36.0)
   score.outlines.push(Outline { corners: box(194.0, 238.0, 12.0, 12.0) })

@@ -58,16 +58,14 @@ fn order_for(body: Body, playing: [Playing]) -> Order? {
 fn Order.goal(self, body: Body) -> Placement {
   radians = @hold.tilt.floor_mod(360.0).to_radians()
   turn = Point { x: radians.cos(), y: radians.sin() }
-  is_buried = @outline is some(named) and not body.ring.sources.any(source => source == named)
-  var resting = List<Point>(), places = List<Point>()
-  for at, point in body.ring.resting_points() {
-    if @outline is some(named) and body.ring.sources[at] != named and not is_buried { continue }
-    origin = body.ring.origins[at]
-    resting.push(point)
-    places.push(origin.center + @hold.shift + origin.offset.rotate(turn))
+  if body.burials.first_where(burial => @outline == burial.outline) is some(burial) {
+    return burial.placement.then(Placement { turn, shift: burial.center + @hold.shift })
   }
 
-  placement.fit(resting, places)
+  (named, resting) = (body.ring.points_from(@outline), body.ring.resting_points())
+  origins = named.map(at => body.ring.origins[at])
+  places = origins.map(origin => origin.center + @hold.shift + origin.offset.rotate(turn))
+  placement.fit(named.map(at => resting[at]), places)
 }
 
 // Where each body's resting shape is to go, if it's held.

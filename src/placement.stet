@@ -16,6 +16,11 @@ pub fn Placement.apply_to(self, points: [Point]) -> List<Point> {
 // The placement that moves a shape first, and then does what this one does.
 pub fn Placement.moved(self, by: Point) -> Placement { Placement { ..self, shift: @apply(by) } }
 
+// This placement, followed by another.
+pub fn Placement.then(self, next: Placement) -> Placement {
+  Placement { turn: @turn.rotate(next.turn), shift: next.apply(@shift) }
+}
+
 // The turn that undoes another.
 pub fn reversed(turn: Point) -> Point { Point { x: turn.x, y: -turn.y } }
 

@@ -76,6 +76,13 @@ pub fn Ring.resting_points(self) -> [Point] {
   @shape.points
 }
 
+// The indexes of the points that came from an outline, or from any if there's none.
+pub fn Ring.points_from(self, outline: Int?) -> List<Int> {
+  claim every at in result { 0 <= at < @size() }
+
+  List.filled_by(@size(), at => at).filter(at => outline is none or outline == @sources[at])
+}
+
 // The trace of some of its points.
 pub fn Ring.trace(self, points: [Int]) -> Trace {
   proved require every at in points { 0 <= at < @size() }
