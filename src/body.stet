@@ -8,6 +8,7 @@ import ./mending
 import ./pinching { Pinch }
 import ./polygon { Point, zero }
 import ./pose { Pose }
+import ./reforming { Form }
 import ./ring { Ring }
 import ./trace { Trace }
 import ./score { Outline, Score, Stage }
@@ -24,6 +25,7 @@ pub type Body {
   // An index into the score's materials.
   pub material: Int,
   pub ring: Ring,
+  pub form: Form = :drawn,
   pub pose: Pose = Pose {},
   pub pinch: Pinch? = none,
   // What has pressed on it since the last tick began.
@@ -88,6 +90,7 @@ pub fn Body.remade(
     id,
     rest_area,
     ring,
+    form: :remade,
     pose,
     pinch: none,
     firmness: 1.0,
@@ -106,7 +109,7 @@ pub fn Body.remade(
   made
 }
 
-fn unposed(points: [Point], pose: Pose) -> List<Point> {
+pub fn unposed(points: [Point], pose: Pose) -> List<Point> {
   claim result.size == points.size
 
   undo = (-pose).stretch()

@@ -31,7 +31,8 @@ const turning = Pace { eagerness: 10.0, response: 36.0, top_speed: 88.0, thrust:
 const max_spin = 4.0
 
 // A large body with no damping can wobble so widely that it's never home. While its center is
-// swung over this many spacings, it loses a share of its wobble on each tick.
+// swung over this many spacings, it loses a share of its wobble on each tick. So does one that's
+// taking a letter's shape back.
 const max_sway = 0.5
 const sway_damping = 0.1
 
@@ -53,6 +54,8 @@ fn order_for(body: Body, playing: [Playing]) -> Order? {
 
   order
 }
+
+pub fn is_held(body: Body, playing: [Playing]) -> Bool { order_for(body, playing) is not none }
 
 // Where a body's resting shape goes, for the jelly that's named to best fit its places.
 fn Order.goal(self, body: Body) -> Placement {
@@ -150,7 +153,8 @@ pub fn carry(edit body: Body, goal: Placement, spacing: F64) {
   spin = body.ring.spin(center) / step_seconds
   radius = body.ring.positions.map(at => (at - center).length_squared()).max() else never
   twist = twist_for(goal.turn.rotate(reversed(now.turn)), spin, max(radius.sqrt() / spacing, 1.0))
-  calming = if sway(body, now) > max_sway * spacing { sway_damping } else { 0.0 }
+  is_wild = body.form is :returning(_) or sway(body, now) > max_sway * spacing
+  calming = if is_wild { sway_damping } else { 0.0 }
 
   per_tick = step_seconds * step_seconds * F64(steps_per_tick)
   for at, position in body.ring.positions {

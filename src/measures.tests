@@ -108,6 +108,14 @@ pub fn gap(one: [Point], other: [Point], most: F64) -> F64 {
   min(least_clearance(one, other, most), least_clearance(other, one, most))
 }
 
+// The furthest that a point of either outline is from the other.
+pub fn mismatch(one: [Point], other: [Point]) -> F64 {
+  var most = 0.0
+  for point in one { most = max(most, clearance(point, other).abs()) }
+  for point in other { most = max(most, clearance(point, one).abs()) }
+  most
+}
+
 fn least_clearance(points: [Point], ring: [Point], most: F64) -> F64 {
   (low, high) = bounds(ring)
   var least = most

@@ -97,7 +97,7 @@ pub fn is_untangled(outline: List<Point>) -> Bool {
 }
 
 // Whether an outline encloses what a caller is promised.
-fn is_sized(outline: List<Point>, rest_area: Int) -> Bool {
+pub fn is_sized(outline: List<Point>, rest_area: Int) -> Bool {
   0.9 * F64(rest_area) <= polygon.signed_area(outline) <= 1.1 * F64(rest_area)
 }
 

@@ -76,6 +76,13 @@ pub fn Ring.resting_points(self) -> [Point] {
   @shape.points
 }
 
+// Changes the shape that it remembers. That has to have a positive area.
+pub fn Ring.remember(edit self, memory: [Point], rest_area: Int) {
+  require memory.size == @size()
+
+  @shape = Frozen.of(Shape.new(memory, F64(rest_area)))
+}
+
 // The indexes of the points that came from an outline, or from any if there's none.
 pub fn Ring.points_from(self, outline: Int?) -> List<Int> {
   claim every at in result { 0 <= at < @size() }

@@ -50,6 +50,10 @@ pub fn hold(from: F64, to: F64, shift: Point = zero, tilt: F64 = 0.0, outline: I
 
 pub fn pinch(beat: F64, axis: Point) -> Cue { Cue { beat, beats: 1.0, action: :pinch(axis) } }
 
+pub fn become(beat: F64, material: Int) -> Cue {
+  Cue { beat, beats: 0.0, action: :become(material) }
+}
+
 pub fn played(score: Score, ticks: Int) -> World {
   var world = World.new(score)
   for tick in 0..ticks { world.step(score, tick) }

@@ -44,7 +44,12 @@ pub fn Trace.resampled(self, spacing: F64) -> Trace {
   count = (polygon.perimeter(@positions) / spacing).round().to_int(0, 1 << 48)
     else panic("a trace lies on the stage, so its length is finite")
 
-  places = polygon.even_places(@positions, max(count, min_points))
+  @spread(max(count, min_points))
+}
+
+// Spreads this many points evenly along a trace.
+pub fn Trace.spread(self, count: Size) -> Trace {
+  places = polygon.even_places(@positions, count)
   Trace {
     positions: places.map(place => place.between(@positions)),
     motions: places.map(place => place.between(@motions)),

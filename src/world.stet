@@ -11,6 +11,7 @@ import ./neighbors { Neighbor }
 import ./pinching { Pinch }
 import ./placement { Placement }
 import ./polygon { Point, zero }
+import ./reforming
 import ./ring { Drive }
 import ./score { Score, Stage, Tick }
 import ./splitting { Neck }
@@ -103,6 +104,7 @@ pub fn World.step(edit self, score: Score, tick: Tick) {
 
   @first_newborn = @next_id
   @split_and_fuse(near, pressing, score, now)
+  reforming.reform(edit @bodies, playing, score)
 }
 
 spec fn is_too_soon_to_fuse(score: Score, touching: Touches, now: Int) -> Bool {
@@ -172,7 +174,10 @@ fn find_necks(bodies: [Body], near: [Neighbor], score: Score) -> List<Neck?> {
     start = end
     while end < near.size and near[end].body == index { end += 1 }
     max_width = score.materials[body.material].neck_width
-    if max_width <= reach(stage) {
+    if body.pinch is none and reforming.is_under_way(body) {
+      // A shape that's halfway to a letter can have a neck that neither of them has.
+      necks.push(none)
+    } else if max_width <= reach(stage) {
       necks.push(splitting.find_neck(body, near[start..end], max_width, stage.spacing))
     } else {
       // Searching the whole stage this far would slow every body, so this one is searched alone.

@@ -1,0 +1,128 @@
+// Gives a letter its shape back, once all its pieces have fused and it's held.
+
+import ./body { Body, all_fit, unposed }
+import ./cues { Playing }
+import ./holding
+import ./mending
+import ./placement
+import ./polygon { Point }
+import ./ring { Ring }
+import ./score { Score }
+import ./ticks { ticks_per_second }
+import ./trace { Trace }
+
+// How many ticks it takes a resting shape to change, if it has room, and for the body to follow.
+const changing_ticks = ticks_per_second * 3 / 4
+const reforming_ticks = ticks_per_second * 5 / 4
+
+// How many ways are tried of matching a ring's points with an outline's.
+const max_matchings = 128
+
+// How much it counts in a match that jelly goes back to where it was drawn. Without this, a box
+// might take its shape upside down, and then have to be turned over.
+const origin_weight = 0.25
+
+// The shape that a body rests in.
+pub type Form = drawn | remade | returning(Morph)
+
+// A resting shape on its way from one set of points to another.
+pub type Morph { from: Frozen<List<Point>>, to: Frozen<List<Point>>, ticks: Size }
+  where from.size == to.size, ticks < reforming_ticks
+
+// Whether a body is on its way back to a letter, and has room to go on.
+pub fn is_under_way(body: Body) -> Bool {
+  body.form is :returning(_) and not body.load.leaves_no_room(body)
+}
+
+// Starts the bodies that are ready on their way back, and takes the others a tick further.
+pub fn reform(edit bodies: [Body], playing: [Playing], score: Score) {
+  for at in 0..bodies.size {
+    body = bodies[at]
+    match body.form {
+      :drawn => {}
+      :returning(morph) => if is_under_way(body) { advance(edit bodies[at], morph) }
+      :remade => {
+        // A pinch grips points of the ring, so it has to finish first.
+        if body.pinch is not none or not holding.is_held(body, playing) { continue }
+        if whole_outline(bodies, at, score) is some(source) {
+          begin(edit bodies, at, source, score)
+        }
+      }
+    }
+  }
+}
+
+// The outline whose jelly a body has, if it has all of that and no other.
+fn whole_outline(bodies: [Body], index: Size, score: Score) -> Size? {
+  body = bodies[index]
+  [source] = body.outlines else return none
+  if body.rest_area != score.outlines[source].area() { return none }
+  for at, other in bodies {
+    if at != index and other.has_part_of(source) { return none }
+  }
+
+  source
+}
+
+// Gives a body the points that its outline began with, spread around the shape that it has now. It
+// does nothing if that would be tangled or the wrong size.
+fn begin(edit bodies: [Body], index: Size, source: Size, score: Score) {
+  edit body = bodies[index]
+  drawn = score.outlines[source].trace(source, score.stage.spacing)
+  even = respread(body.ring, drawn.positions.size, score.stage.spacing) else return
+  memory = unposed(even.positions, body.pose)
+  start = best_start(memory, even, drawn)
+
+  (positions, motions) = (starting_at(even.positions, start), starting_at(even.motions, start))
+  if not mending.is_untangled(positions) { return }
+  if body.pose.swell == 0.0 and not mending.is_sized(positions, body.rest_area) { return }
+
+  shape = starting_at(memory, start)
+  from = Frozen.of(placement.fit(shape, drawn.positions).apply_to(shape))
+  body.form = :returning(Morph { from, to: Frozen.of(drawn.positions), ticks: 0 })
+  body.ring = Ring.new(Trace { ..drawn, positions, motions }, shape, body.rest_area)
+}
+
+// Respreading can cross the sides of a crack, and then that's tidied away first.
+fn respread(ring: Ring, count: Size, spacing: F64) -> Trace? {
+  trace = ring.trace(ring.points_from(none))
+  var even = trace.spread(count)
+  if not mending.is_untangled(even.positions) { even = (try trace.tidied(spacing)).spread(count) }
+  if even.positions.size == count { even } else { none }
+}
+
+fn starting_at(ring: [Point], start: Size) -> List<Point> {
+  require start <= ring.size
+
+  ring[start..] + ring[..start]
+}
+
+// Which point of a trace, whose shape is `memory`, should become the first that was drawn.
+fn best_start(memory: [Point], even: Trace, drawn: Trace) -> Size {
+  offsets = even.origins.map(origin => origin.offset)
+  var best: Size = 0, least = F64.infinity()
+  for start in 0..memory.size by memory.size / max_matchings + 1 {
+    (from, came_from) = (starting_at(memory, start), starting_at(offsets, start))
+    upright = placement.fit(from, drawn.positions)
+    var error = 0.0
+    for at, point in drawn.positions {
+      error += (upright.apply(from[at]) - point).length_squared()
+      error += (came_from[at] - drawn.origins[at].offset).length_squared() * origin_weight
+    }
+
+    if error < least { (best, least) = (start, error) }
+  }
+
+  best
+}
+
+fn advance(edit body: Body, morph: Morph) {
+  ticks = morph.ticks + 1
+  linear = min(F64(ticks) / F64(changing_ticks), 1.0)
+  share = linear * linear * (3.0 - 2.0 * linear)
+  memory = List.filled_by(morph.to.size, at => morph.from[at].mix(morph.to[at], share))
+
+  // Two shapes that are nothing alike may have no area between them, and then it skips that part.
+  if polygon.signed_area(memory) > 0.0 { body.ring.remember(memory, body.rest_area) }
+  body.form = if ticks < reforming_ticks { :returning(Morph { ..morph, ticks }) } else { :drawn }
+}
