@@ -22,12 +22,10 @@ const max_matchings = 128
 // might take its shape upside down, and then have to be turned over.
 const origin_weight = 0.25
 
-// The shape that a body rests in.
-pub type Form = drawn | remade | returning(Morph)
+type Progress = Int where 0 <= it < reforming_ticks
 
-// A resting shape on its way from one set of points to another.
-pub type Morph { from: Frozen<List<Point>>, to: Frozen<List<Point>>, ticks: Size }
-  where from.size == to.size, ticks < reforming_ticks
+// The shape that a body rests in. One that's returning has had room for this many ticks so far.
+pub type Form = drawn | remade | returning(Progress)
 
 // Whether a body is on its way back to a letter, and has room to go on.
 pub fn is_under_way(body: Body) -> Bool {
@@ -40,7 +38,7 @@ pub fn reform(edit bodies: [Body], playing: [Playing], score: Score) {
     body = bodies[at]
     match body.form {
       :drawn => {}
-      :returning(morph) => if is_under_way(body) { advance(edit bodies[at], morph) }
+      :returning(ticks) => if is_under_way(body) { advance(edit bodies[at], ticks) }
       :remade => {
         // A pinch grips points of the ring, so it has to finish first.
         if body.pinch is not none or not holding.is_held(body, playing) { continue }
@@ -78,9 +76,9 @@ fn begin(edit bodies: [Body], index: Size, source: Size, score: Score) {
   if body.pose.swell == 0.0 and not mending.is_sized(positions, body.rest_area) { return }
 
   shape = starting_at(memory, start)
-  from = Frozen.of(placement.fit(shape, drawn.positions).apply_to(shape))
-  body.form = :returning(Morph { from, to: Frozen.of(drawn.positions), ticks: 0 })
-  body.ring = Ring.new(Trace { ..drawn, positions, motions }, shape, body.rest_area)
+  upright = placement.fit(shape, drawn.positions).apply_to(shape)
+  body.ring = Ring.new(Trace { ..drawn, positions, motions }, upright, body.rest_area)
+  body.form = :returning(0)
 }
 
 // Respreading can cross the sides of a crack, and then that's tidied away first.
@@ -116,13 +114,21 @@ fn best_start(memory: [Point], even: Trace, drawn: Trace) -> Size {
   best
 }
 
-fn advance(edit body: Body, morph: Morph) {
-  ticks = morph.ticks + 1
-  linear = min(F64(ticks) / F64(changing_ticks), 1.0)
-  share = linear * linear * (3.0 - 2.0 * linear)
-  memory = List.filled_by(morph.to.size, at => morph.from[at].mix(morph.to[at], share))
+// Takes a resting shape a tick nearer to where its points were drawn. It starts and ends gently.
+fn advance(edit body: Body, ticks: Progress) {
+  if ticks < changing_ticks {
+    share = 1.0 - share_left(ticks + 1) / share_left(ticks)
+    (resting, origins) = (body.ring.resting_points(), body.ring.origins)
+    memory = List.filled_by(resting.size, at => resting[at].mix(origins[at].offset, share))
 
-  // Two shapes that are nothing alike may have no area between them, and then it skips that part.
-  if polygon.signed_area(memory) > 0.0 { body.ring.remember(memory, body.rest_area) }
-  body.form = if ticks < reforming_ticks { :returning(Morph { ..morph, ticks }) } else { :drawn }
+    // Two shapes that are nothing alike may have no area between them, and then it skips that part.
+    if polygon.signed_area(memory) > 0.0 { body.ring.remember(memory, body.rest_area) }
+  }
+
+  body.form = if ticks + 1 < reforming_ticks { :returning(ticks + 1) } else { :drawn }
+}
+
+fn share_left(ticks: Int) -> F64 {
+  done = F64(ticks) / F64(changing_ticks)
+  1.0 - done * done * (3.0 - 2.0 * done)
 }
