@@ -48,7 +48,7 @@ pub type Body {
 // The body that an outline starts as. Its id is the outline's index.
 pub fn Body.of_outline(outline: Outline, index: Size, spacing: F64) -> Body {
   proved require outline.has_points(index, spacing)
-  claim result.has_part_of(index)
+  claim result.outlines == [index]
 
   (trace, rest_area) = (outline.trace(index, spacing), outline.area())
   ring = Ring.new(trace, trace.positions, rest_area)
@@ -145,7 +145,9 @@ pub fn Body.point_mass(self) -> F64 { @mass() / F64(@ring.size()) }
 
 // Whether the indexes that it keeps can be used with a score.
 pub spec fn Body.fits(self, score: Score) -> Bool {
-  0 <= @material < score.materials.size and @has_its_grip()
+  0 <= @material < score.materials.size and @has_its_grip() and every outline: Int {
+    if @has_part_of(outline) { outline < score.outlines.size }
+  }
 }
 
 pub spec fn Body.has_its_grip(self) -> Bool {

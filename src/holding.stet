@@ -42,17 +42,46 @@ const lean_fading = 0.001
 // The hold that a body follows, and the outline that it names.
 data Order { hold: Hold, outline: Int? }
 
-// Of the holds that act on a body, it follows the one that started last, and then the last listed.
+spec fn is_holding(one: Playing, body: Body) -> Bool {
+  one.cue.action is :hold(_) and body.obeys(one.cue)
+}
+
 fn order_for(body: Body, playing: [Playing]) -> Order? {
-  var order: Order? = none, youngest = 0
-  for one in playing {
-    :hold(hold) = one.cue.action else continue
-    if body.obeys(one.cue) and (order is none or one.elapsed <= youngest) {
-      (order, youngest) = (Order { hold, outline: one.cue.outline }, one.elapsed)
+  // Of the holds that act on a body, it follows the one that started last, and then the last
+  // listed.
+  claim (result is none) == every one in playing { not is_holding(one, body) }
+  claim if result is some(order) {
+    any at, one in playing {
+      is_holding(one, body)
+        and identical(one.cue.action, :hold(order.hold))
+        and one.cue.outline == order.outline
+        and every other_at, other in playing {
+          not is_holding(other, body)
+            or other.elapsed > one.elapsed
+            or (other.elapsed == one.elapsed and other_at <= at)
+        }
     }
   }
 
-  order
+  var followed: Size? = none
+  for at, one in playing {
+    invariant (followed is none) == every done in 0..at { not is_holding(playing[done], body) }
+    invariant if followed is some(best) {
+      best < at and is_holding(playing[best], body) and every done in 0..at {
+        not is_holding(playing[done], body)
+          or playing[done].elapsed > playing[best].elapsed
+          or (playing[done].elapsed == playing[best].elapsed and done <= best)
+      }
+    }
+
+    if one.cue.action is not :hold(_) or not body.obeys(one.cue) { continue }
+    if followed is some(best) and playing[best].elapsed < one.elapsed { continue }
+    followed = at
+  }
+
+  cue = playing[try followed].cue
+  :hold(hold) = cue.action else never
+  Order { hold, outline: cue.outline }
 }
 
 pub fn is_held(body: Body, playing: [Playing]) -> Bool { order_for(body, playing) is not none }

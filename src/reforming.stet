@@ -32,8 +32,32 @@ pub fn is_under_way(body: Body) -> Bool {
   body.form is :returning(_) and not body.load.leaves_no_room(body)
 }
 
+// **Only a letter's own jelly takes its shape.** A body has all of an outline's, and no other.
+spec fn has_exactly(bodies: [Body], index: Int, source: Int, score: Score) -> Bool {
+  0 <= index < bodies.size
+    and 0 <= source < score.outlines.size
+    and bodies[index].rest_area == score.outlines[source].area()
+    and (every outline: Int { bodies[index].has_part_of(outline) == (outline == source) })
+    and every at, other in bodies { at == index or not other.has_part_of(source) }
+}
+
+// It's the same body, and if its outline has been respread, that's whole.
+pub spec fn is_kept(body: Body, before: Body) -> Bool {
+  body.id == before.id
+    and body.rest_area == before.rest_area
+    and body.outlines == before.outlines
+    and body.needs_mending == before.needs_mending
+    and body.is_crushed == before.is_crushed
+    and identical(body.pose, before.pose)
+    and (identical(body.ring.positions, before.ring.positions) or mending.is_born_whole(body))
+}
+
 // Starts the bodies that are ready on their way back, and takes the others a tick further.
 pub fn reform(edit bodies: [Body], playing: [Playing], score: Score) {
+  proved require score.is_playable() and all_fit(bodies, score)
+  claim all_fit(bodies, score) and bodies.size == old bodies.size
+  claim every at, body in bodies { is_kept(body, (old bodies)[at]) }
+
   for at in 0..bodies.size {
     body = bodies[at]
     match body.form {
@@ -52,6 +76,9 @@ pub fn reform(edit bodies: [Body], playing: [Playing], score: Score) {
 
 // The outline whose jelly a body has, if it has all of that and no other.
 fn whole_outline(bodies: [Body], index: Size, score: Score) -> Size? {
+  proved require all_fit(bodies, score) and index < bodies.size
+  claim if result is some(source) { has_exactly(bodies, index, source, score) }
+
   body = bodies[index]
   [source] = body.outlines else return none
   if body.rest_area != score.outlines[source].area() { return none }
@@ -65,6 +92,13 @@ fn whole_outline(bodies: [Body], index: Size, score: Score) -> Size? {
 // Gives a body the points that its outline began with, spread around the shape that it has now. It
 // does nothing if that would be tangled or the wrong size.
 fn begin(edit bodies: [Body], index: Size, source: Size, score: Score) {
+  // Nothing else starts a body on its way back.
+  proved require has_exactly(bodies, index, source, score)
+  proved require score.is_playable() and all_fit(bodies, score) and bodies[index].pinch is none
+  claim all_fit(bodies, score) and bodies.size == old bodies.size
+  claim is_kept(bodies[index], (old bodies)[index])
+  claim every at, body in bodies { at == index or identical(body, (old bodies)[at]) }
+
   edit body = bodies[index]
   drawn = score.outlines[source].trace(source, score.stage.spacing)
   even = respread(body.ring, drawn.positions.size, score.stage.spacing) else return
@@ -83,6 +117,8 @@ fn begin(edit bodies: [Body], index: Size, source: Size, score: Score) {
 
 // Respreading can cross the sides of a crack, and then that's tidied away first.
 fn respread(ring: Ring, count: Size, spacing: F64) -> Trace? {
+  claim if result is some(even) { even.positions.size == count }
+
   trace = ring.trace(ring.points_from(none))
   var even = trace.spread(count)
   if not mending.is_untangled(even.positions) { even = (try trace.tidied(spacing)).spread(count) }
@@ -91,12 +127,16 @@ fn respread(ring: Ring, count: Size, spacing: F64) -> Trace? {
 
 fn starting_at(ring: [Point], start: Size) -> List<Point> {
   require start <= ring.size
+  claim result.size == ring.size
 
   ring[start..] + ring[..start]
 }
 
 // Which point of a trace, whose shape is `memory`, should become the first that was drawn.
 fn best_start(memory: [Point], even: Trace, drawn: Trace) -> Size {
+  proved require memory.size == even.positions.size == drawn.positions.size
+  claim result <= memory.size
+
   offsets = even.origins.map(origin => origin.offset)
   var best: Size = 0, least = F64.infinity()
   for start in 0..memory.size by memory.size / max_matchings + 1 {
@@ -116,6 +156,8 @@ fn best_start(memory: [Point], even: Trace, drawn: Trace) -> Size {
 
 // Takes a resting shape a tick nearer to where its points were drawn. It starts and ends gently.
 fn advance(edit body: Body, ticks: Progress) {
+  claim body.is_same(old body) and is_kept(body, old body)
+
   if ticks < changing_ticks {
     share = 1.0 - share_left(ticks + 1) / share_left(ticks)
     (resting, origins) = (body.ring.resting_points(), body.ring.origins)
