@@ -18,3 +18,4 @@ dist/demo | tail -c "$(wc -c < dist/sought.ppm)" | cmp - dist/sought.ppm
 
 compile crowd
 dist/crowd
+dist/crowd held

@@ -1,4 +1,7 @@
 // Plays a full screen of letters through every kind of cue, checks each beat, and times it.
+//
+//   crowd        lets them fall into a pile
+//   crowd held   holds each one in its place until they melt
 #include <math.h>
 #include <stdio.h>
 #include <stdlib.h>
@@ -14,16 +17,17 @@ static void check(bool is_true, const char *problem) {
   exit(1);
 }
 
-static jelly_Show make_show(void) {
+static jelly_Show make_show(bool is_held) {
   static jelly_Vec2F64 corners[LETTERS][MAX_CORNERS];
   static jelly_Outline outlines[LETTERS];
-  static jelly_Cue cues[LETTERS + BEATS];
+  static jelly_Cue cues[2 * LETTERS + BEATS];
   size_t count = 0;
   for (int i = 0; i < LETTERS; i++) {
     double x = 10 + i % COLUMNS * 95 + i * 7 % 13, y = 100 + i / COLUMNS * 122;
     outlines[i] = letter("JELLYBEAT"[i % 9], x, y, 110, corners[i]);
     jelly_Action inflate = {.kind = jelly_Action_inflate, .inflate = 1.5};
     cues[count++] = (jelly_Cue){8 + i * 0.025, 1, {true, i}, inflate};
+    if (is_held) cues[count++] = (jelly_Cue){0, 20, {true, i}, {.kind = jelly_Action_hold}};
   }
 
   jelly_Action squash = {.kind = jelly_Action_squash, .squash = {{0, 1}, 0.8}};
@@ -106,8 +110,24 @@ static double timed_seek(jelly_Show *show, double beat) {
   return 1000.0 * (clock() - start) / CLOCKS_PER_SEC;
 }
 
-int main(void) {
-  jelly_Show show = make_show();
+// The furthest that any point is from where it was drawn. No body may have split or fused.
+static double furthest_from(jelly_BlobList drawn, const jelly_Show *show) {
+  jelly_BlobList blobs = jelly_Show_blobs(show);
+  double furthest = 0;
+  for (size_t b = 0; b < blobs.size; b++) {
+    for (size_t i = 0; i < blobs.data[b].points.size; i++) {
+      jelly_Vec2F64 p = blobs.data[b].points.data[i], q = drawn.data[b].points.data[i];
+      furthest = fmax(furthest, hypot(p.x - q.x, p.y - q.y));
+    }
+  }
+  jelly_drop_BlobList(&blobs);
+  return furthest;
+}
+
+int main(int argc, char **argv) {
+  bool is_held = argc > 1 && strcmp(argv[1], "held") == 0;
+  jelly_Show show = make_show(is_held);
+  jelly_BlobList drawn = jelly_Show_blobs(&show);
   int64_t rest_area = survey(&show).rest_area;
   for (int beat = 1; beat <= BEATS; beat++) {
     double ms = timed_seek(&show, beat) / 30;
@@ -126,10 +146,12 @@ int main(void) {
     check(now.off_stage == 0, "a point has left the stage");
     check(now.sunk == 0, "a point is over a spacing deep in another body");
     check(beat > 16 || now.bodies == LETTERS, "a firm letter has split or fused");
+    check(!is_held || beat != 16 || furthest_from(drawn, &show) < 6, "a held letter isn't home");
     check(beat != 20 || now.bodies > LETTERS * 19 / 10, "too few letters were pinched in two");
     check(beat != 34 || now.bodies == 1, "the melted pieces haven't all fused");
   }
 
   printf("Seeking back to just before a saved moment: %.0f ms\n", timed_seek(&show, 14.98));
+  jelly_drop_BlobList(&drawn);
   jelly_drop_Show(&show);
 }

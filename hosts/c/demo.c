@@ -28,7 +28,8 @@ static jelly_Action pull(double acceleration) {
 }
 
 static void write_cues(void) {
-  // The word bounces on the kick drum, and then a swell runs along it.
+  // The word is held until it melts. It bounces on the kick drum, and then a swell runs along it.
+  cue(0, 15, -1, (jelly_Action){.kind = jelly_Action_hold});
   for (int beat = 2; beat < 8; beat++) cue(beat, 1, -1, squash(0.75));
   for (int i = 0; i < LETTERS; i++) {
     cue(8 + i * 0.75, 1.5, i, (jelly_Action){.kind = jelly_Action_inflate, .inflate = 1.6});

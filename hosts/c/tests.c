@@ -114,11 +114,33 @@ static void test_the_boxes_hit_the_floor_and_then_each_other(void) {
   jelly_drop_Show(&show);
 }
 
+static void test_a_hold_lifts_and_tilts_a_box_or_is_refused(void) {
+  jelly_Action hold = {.kind = jelly_Action_hold, .hold = {.shift = {130, 0}, .tilt = 90}};
+  jelly_Cue cues[] = {{.beat = 0, .beats = 16, .outline = {true, 1}, .action = hold}};
+  jelly_Score score = falling_boxes();
+  score.cues = (jelly_CueList)LIST(cues);
+  jelly_Show show = begin(score);
+  seek(&show, 8);
+
+  // The box's top left corner has gone around to the top right.
+  jelly_BlobList blobs = jelly_Show_blobs(&show);
+  jelly_Vec2F64 corner = blobs.data[1].points.data[0];
+  EXPECT(hypot(corner.x - 355, corner.y - 85) < 1);
+  jelly_drop_BlobList(&blobs);
+  jelly_drop_Show(&show);
+
+  cues[0].action.hold.shift.x = 201;
+  jelly_ShowOrBadScore made = jelly_Show_new(&score, jelly_ticks_per_second);
+  EXPECT(made.kind == jelly_ShowOrBadScore_failed);
+  EXPECT(made.failed.kind == jelly_BadScore_cue && made.failed.cue == 0);
+}
+
 int main(void) {
   test_a_show_plays_to_its_end();
   test_a_bad_score_is_refused();
   test_seeking_gives_the_same_bits_as_playing();
   test_a_beat_outside_the_show_is_refused();
   test_the_boxes_hit_the_floor_and_then_each_other();
+  test_a_hold_lifts_and_tilts_a_box_or_is_refused();
   puts("The C tests passed.");
 }
