@@ -23,9 +23,10 @@ data Pace {
 }
 
 // These are for a body's middle, and for its furthest point as it turns. Their top speeds add up to
-// just under the speed limit, which would otherwise bend the body.
+// just under the speed limit, which would otherwise bend the body. Turning is the stronger, so that
+// a bar can lever itself over on the floor.
 const travel = Pace { eagerness: 4.0, response: 14.0, top_speed: 90.0, thrust: 200.0 }
-const turning = Pace { eagerness: 10.0, response: 36.0, top_speed: 88.0, thrust: 600.0 }
+const turning = Pace { eagerness: 10.0, response: 36.0, top_speed: 88.0, thrust: 900.0 }
 
 // In radians a second. Any faster, and a small, soft body would be flung out of shape.
 const max_spin = 4.0

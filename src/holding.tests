@@ -172,6 +172,17 @@ test "a large letter with no damping stays home, though it has just hit the floo
   }
 }
 
+// The floor is in its way, so it isn't promised two seconds.
+test "a long bar that lies on the floor levers itself over" {
+  corners = box(170.0, 336.0, 300.0, 24.0)
+  var score = staged([corners], [hold(0.0, 9.0, tilt: 180.0)])
+  score.materials[0].friction = each(0.0, 0.5, 1.0)
+  var show = Show.new(score, 1000)
+  drawn = show.first_outline()
+  show.seek(5.0)
+  expect is_home(show.first_outline(), drawn, center_of(corners), 180.0)
+}
+
 test "a lone body settles, even if it's held against a wall" (seed: u32) {
   set_time_limit(120s)
   var rng = random.new(seed)
