@@ -1,5 +1,9 @@
 # Notes
 
+## Open questions
+- **Should a piece take the shape of its part of the letter?** It's taken that only a whole letter gets a shape back. A piece keeps the rounded shape that its pinch gave it, so a letter in two pieces can be read, and one in eight often can't.
+- **Does a held body with no damping have to settle?** A hold is to settle "any material", but the body is to wobble by today's rules. So a hold only damps a wobble that would take the body from home. What's left dies away as it does today, which in the softest jelly can take over ten seconds.
+
 ## Rules that must always hold
 1. **No jelly is made or lost.** Splitting and fusing keep the total resting area exactly, in whole units.
 2. **Bodies fuse only when they may.** Both materials have to allow it, and the two have to have touched for long enough, without a break.
@@ -42,7 +46,7 @@
 - A pinch cuts one stroke: of those on its line, the one that divides the area most evenly. It closes by at most 90 spacings a second, so it may outlast a short cue. It ends early if the body splits elsewhere or is pinched again.
 - In jelly that never splits, a pinch stops short where closing further would make the outline cross itself. It holds that waist until it ends, and the body springs back.
 - Jelly that splits is cut when the pinch ends, even if a fold has kept the waist wider than `neck_width`. It's cut sooner if the pinch runs into a tangle of more than 12 points. Each side still has to be large enough.
-- A body that has been pinched is kept untangled and within 9% of its size from then on, and so are its pieces, and a fused body of which it was the larger part. It isn't held to its size while it's crushed. That starts when, after the pinch and under gravity, a push or a pull, its area is over 9% off while another body has been touching it for a quarter of a second. It ends when no body touches it.
+- A body that has been pinched is kept untangled and within 9% of its size from then on, and so are its pieces, and a fused body of which it was the larger part. It isn't held to its size while it's crushed. That starts when, after the pinch and under gravity, a push, a pull or a hold, its area is over 9% off while another body has been touching it for a quarter of a second. It ends when no body touches it.
 - Where there's no room to scale a pinched body back to its size, it keeps its last shape until there is, and may be up to 10% off. A split or a fusion that would make one further off than that waits.
 - A body that already touches or crosses itself when its pinch starts has its dents smoothed out, if that untangles it. If not, it's left to work itself free.
 - A body doesn't fuse while it's being pinched. A body that's badly tangled waits to split or fuse until it isn't. A split or a fusion also waits if it would make a body at under half its size.
@@ -56,10 +60,15 @@
 - An outline's place is the outline as drawn, tilted about the center of its area and then shifted. A hold that names no outline holds each one in that way.
 - A hold is a bad cue if its shift or tilt isn't finite, or if it puts a place's center off the stage. A place may otherwise reach past a wall, or overlap another.
 - A body follows one hold at a time: of those that are acting on it, the one that started last, or in a tie, the later in the list. When that ends, an earlier one that's still going takes over, or else the body is let go, moving as it was.
-- A push, a pull or a knock moves a held body, and it comes back. A hold needn't find a way around a wall or another body.
-- Each piece of a split goes to its own part of the place, turned as it was there. Pieces that were cut apart touch when they get there.
+- Holds that start on the same tick count as a tie.
+- A held body feels no gravity. A push, a pull or a knock moves it, and it comes back. A steady push of 1000 moves it about 18 units.
+- A hold carries a body at up to 90 spacings a second, and presses it on whatever is in its way as a gravity of 200 spacings a second squared would. It turns it by the shorter way, and needn't find a way around a wall or another body.
+- A held body's wobble is damped while it swings the body's center by over half a spacing, and while the body takes a letter's shape back.
+- Each piece of a split goes to its own part of the place, turned as it was there. Pieces that were cut apart touch when they get there, and move toward each other and away from a wall as far as that takes. If either is a lump, they only close a gap of up to four spacings.
 - A held body that has all of one outline's jelly, and no other, takes that outline's shape back within two seconds, if it has room. It keeps that shape once it's let go.
-- A body with jelly from several outlines keeps its own shape. It's carried whole, to where the jelly that its hold names best fits its places.
+- A body starts to take a shape back once any pinch of it is over, and finishes even if it's let go meanwhile. It keeps its id, but gets as many points as the outline began with. It waits while it has no room, as a squash does. While it's changing, only a pinch splits it.
+- The pieces of a lump only count as one outline's jelly if their resting area is exactly the outline's. So letters that have fused with each other seldom get their shapes back.
+- A body with jelly from several outlines keeps its own shape. It's carried whole, to where the jelly that its hold names best fits its places. That's judged by the points of its outline. A hold for an outline that's buried, or nearly, goes by where that was buried.
 
 **Impacts**
 - An impact is reported when a body starts to touch another or a wall, at 5 spacings a second or more. Pressing harder on something that it already touches isn't one, and nor is anything that a body touches on its first tick after a split or a fusion.
