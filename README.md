@@ -77,7 +77,7 @@ The first seven hold for every call that returns.
 - **Bodies fuse only when they may.** Each one's material lists the other's, and they've been recorded as touching, on every tick, for the longer of their two times. That the record matches the outlines is only tested, and so is that bodies do then fuse.
 - **Seeking is the same as playing.** Two shows of one score have exactly the same outlines and impacts at a tick, whatever steps and seeks took them there, and however often they save. A seek to a beat within the show ends on that beat's tick, and any other is refused and changes nothing. Turning a beat into a tick is only tested.
 - **No cue is lost.** At every tick, each outline has a body for its cues to act on. A fused body takes the cues of both its parts, and no others. Which pieces of a split take them is only tested.
-- **A body follows the right hold.** Of the holds that act on it, the one that's chosen started last, or in a tie is the later of those that are playing. That the body then goes to that place is only tested.
+- **A body follows the right hold.** Of the holds that act on it, the one that's chosen started last, or in a tie comes later among the tick's cues. That those are in the score's order is only tested, and so is that the body goes to the place.
 - **Only a letter's own jelly takes its shape.** A body only starts to take an outline's shape back when its resting area is exactly the outline's, it's recorded as having jelly from that outline alone, and no other body is recorded as having any. Which pieces of a split get that record is only tested, and so is that the body does take the shape.
 - **No two bodies have the same id** at any tick.
 - **Every index is in range, and no sum overflows,** apart from the count of ids. That rests on seven checks that are made at run time, and would end the process. Four are that a position or a length is finite, which is only tested. The others are that the ids, the number of points and a fused body's area fit their integers, which they do in any show that fits in memory and time. It isn't proved that every call finishes.

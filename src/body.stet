@@ -38,6 +38,7 @@ pub type Body {
   pub is_crushed: Bool = false,
   // The outlines that its jelly came from, each listed once. A buried one has no points left.
   pub readonly outlines: List<Size>,
+  // Where those are that have few points left, or none.
   pub burials: List<Burial> = [],
   // Where it was cut from other bodies, and how far from its place a hold moves it to meet them.
   // That's measured in its resting shape, so that it turns with the place.

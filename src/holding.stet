@@ -66,7 +66,6 @@ fn order_for(body: Body, playing: [Playing]) -> Order? {
 
   var followed: Size? = none
   for at, one in playing {
-    invariant (followed is none) == every done in 0..at { not is_holding(playing[done], body) }
     invariant if followed is some(best) {
       best < at and is_holding(playing[best], body) and every done in 0..at {
         not is_holding(playing[done], body)

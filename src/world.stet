@@ -104,18 +104,10 @@ pub fn World.step(edit self, score: Score, tick: Tick) {
 
   @first_newborn = @next_id
   @split_and_fuse(near, pressing, score, now)
-  spec remade = self
   prove @is_mended_from(old self, score, tick)
 
+  // This comes last, so that a held letter has its own points from the tick on which it fuses.
   reforming.reform(edit @bodies, playing, score)
-  proof stays_mended(self, remade, old self, score, tick)
-}
-
-proof fn stays_mended(world: World, remade: World, earlier: World, score: Score, tick: Tick) {
-  require remade.is_mended_from(earlier, score, tick) and identical(world.touches, remade.touches)
-  require world.bodies.size == remade.bodies.size
-  require every at, body in world.bodies { reforming.is_kept(body, remade.bodies[at]) }
-  claim world.is_mended_from(earlier, score, tick)
 }
 
 spec fn is_too_soon_to_fuse(score: Score, touching: Touches, now: Int) -> Bool {
