@@ -1,8 +1,7 @@
 # Notes
 
 ## Open questions
-- **Should a piece take the shape of its part of the letter?** It's taken that only a whole letter gets a shape back. A piece keeps the rounded shape that its pinch gave it, so a letter in two pieces can be read, and one in eight often can't.
-- **Does a held body with no damping have to settle?** A hold is to settle "any material", but the body is to wobble by today's rules. So a hold only damps a wobble that would take the body from home. What's left dies away as it does today, which in the softest jelly can take over ten seconds.
+- **What should a snap do when other jelly is in its place?** The ticket doesn't say, and landing inside it would break rules 5 and 11. It's taken that the snap gives way: the body lands as near as there's room, and the hold presses on from there. The other choice is to make whatever is in the way jump aside.
 
 ## Rules that must always hold
 1. **No jelly is made or lost.** Splitting and fusing keep the total resting area exactly, in whole units.
@@ -13,10 +12,11 @@
 6. **Bad input never crashes the demo.** A score or a beat that makes no sense is refused, with the reason. The one exception is an action whose `kind` isn't in the header, which is the caller's mistake, as a bad pointer is.
 7. **A pinch moves jelly aside.** It doesn't shrink a body or turn any of it inside out. On every tick of a pinch and after it, a body that nothing else is pressing on or inflating encloses within 10% of its resting area, and its outline doesn't cross itself. That goes for each of its pieces too, from the tick on which it's born.
 8. **No cue is lost.** However bodies split and fuse, each outline has a body for its cues to act on.
-9. **Jelly that's left alone makes no motion of its own.** A lone body with a damping of 0.1 or more, held or not, settles once its other cues are over. It may still topple, glide on ice, or coast and spin when it's weightless. A pile may tremble, as README.md says.
-10. **A held letter gets home.** With a clear way, its center is within a spacing of its place's in two seconds, and it's turned within 3 degrees of it. It stays there until something disturbs it or it's let go. That goes for any material, any starting angle, a body up to 50 spacings across and 100 away, and gravity up to 1000 at a spacing of 6. It travels within the speed limit, and never jumps.
-11. **A hold gives way.** Wherever it sends jelly, rules 4 and 5 still hold.
-12. **Only a letter's own jelly takes its shape.** A body only takes back an outline's shape when it has all of that outline's jelly, and no other.
+9. **Jelly that's left alone makes no motion of its own.** A lone body with a damping of 0.1 or more, held or not, settles once its other cues are over. It may still topple, glide on ice, or coast and spin when it's weightless. A held body with less damping has to stay home, but may go on wobbling. A pile may tremble, as README.md says.
+10. **A held letter gets home.** With a clear way, its center is within a spacing of its place's in two seconds, and it's turned within 3 degrees of it. It stays there until something disturbs it or it's let go. That goes for any material, any starting angle, a body up to 50 spacings across and 100 away, and gravity up to 1000 at a spacing of 6. The floor counts as in the way of a bar that has to lever itself over. Apart from a snap's one move, it travels within the speed limit, and never jumps.
+11. **A hold gives way.** Wherever it sends or snaps jelly, rules 4 and 5 still hold.
+12. **Only a letter's own jelly takes its shape.** A body only takes back an outline's shape when it has all of that outline's jelly, and no other. A piece keeps its rounded shape.
+13. **A snap only moves a body.** It never changes its id, its resting area or its number of points. A score without a snap has exactly the outlines and impacts that it would if there were no such switch.
 
 ## Other rules
 **Time and cues**
@@ -69,6 +69,12 @@
 - A body starts to take a shape back once any pinch of it is over, and finishes even if it's let go meanwhile. It keeps its id, but gets as many points as the outline began with. It waits while it has no room, as a squash does. While it's changing, only a pinch splits it.
 - The pieces of a lump only count as one outline's jelly if their resting area is exactly the outline's. So letters that have fused with each other seldom get their shapes back.
 - A body with jelly from several outlines keeps its own shape. It's carried whole, to where the jelly that its hold names best fits its places. That's judged by the points of its outline. A hold for an outline that's buried, or nearly, goes by where that was buried.
+
+**Snaps**
+- On the first tick that a snapping hold shows, each body that follows it is where the hold would have carried it, and turned as it would be there. That goes for pieces and lumps too. From then on, it's an ordinary hold.
+- A hold only snaps as it starts, so not when it takes over again from a later one, or if it loses a tie.
+- A body snaps as a whole, and loses its drift and its spin. It keeps its wobble, and any squash, inflation or pinch goes on.
+- It touches nothing along the way, and the trip makes no impact. Bodies that snap on the same tick go together, so they can trade places.
 
 **Impacts**
 - An impact is reported when a body starts to touch another or a wall, at 5 spacings a second or more. Pressing harder on something that it already touches isn't one, and nor is anything that a body touches on its first tick after a split or a fusion.
