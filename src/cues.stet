@@ -23,6 +23,8 @@ pub data Hold {
   shift: Point = zero,
   // In degrees, clockwise on a screen.
   tilt: F64 = 0.0,
+  // Whether a body skips the trip, and is in its place on the hold's first tick.
+  snap: Bool = false,
 }
 
 // A C program knows these by their numbers, so a new one goes last.
@@ -55,6 +57,10 @@ pub data Cue {
 
 // A cue that acts on this tick, which is number `elapsed` of its `ticks`, counting from 0.
 pub data Playing { cue: Cue, elapsed: Tick, ticks: Tick }
+
+pub fn Playing.starts_snap(self) -> Bool {
+  @elapsed == 0 and @cue.action is :hold(hold) and hold.snap
+}
 
 // The fraction of a squash or an inflation that it spends rising.
 const attack = 0.2

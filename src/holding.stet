@@ -40,8 +40,8 @@ const sway_damping = 0.1
 // The share of its lean that a body gives up on each tick, so that it keeps only what it needs.
 const lean_fading = 0.001
 
-// The hold that a body follows, and the outline that it names.
-data Order { hold: Hold, outline: Int? }
+// The hold that a body follows, the outline that it names, and whether it snaps on this tick.
+data Order { hold: Hold, outline: Int?, is_snapping: Bool }
 
 spec fn is_holding(one: Playing, body: Body) -> Bool {
   one.cue.action is :hold(_) and body.obeys(one.cue)
@@ -79,12 +79,16 @@ fn order_for(body: Body, playing: [Playing]) -> Order? {
     followed = at
   }
 
-  cue = playing[try followed].cue
-  :hold(hold) = cue.action else never
-  Order { hold, outline: cue.outline }
+  chosen = playing[try followed]
+  :hold(hold) = chosen.cue.action else never
+  Order { hold, outline: chosen.cue.outline, is_snapping: chosen.starts_snap() }
 }
 
 pub fn is_held(body: Body, playing: [Playing]) -> Bool { order_for(body, playing) is not none }
+
+pub fn is_snapping(body: Body, playing: [Playing]) -> Bool {
+  order_for(body, playing) is some(order) and order.is_snapping
+}
 
 // Where a body's resting shape goes, for the jelly that's named to best fit its places.
 fn Order.goal(self, body: Body) -> Placement {

@@ -10,7 +10,7 @@ import ./solidity { expect_solid }
 import ./shapes { Letter, box, demo_word, direction, hold, pick, point, staged }
 
 // Whether a body that has never split or fused is within a spacing and 3 degrees of its place.
-fn is_home(ring: [Point], drawn: [Point], center: Point, tilt: F64 = 0.0) -> Bool {
+pub fn is_home(ring: [Point], drawn: [Point], center: Point, tilt: F64 = 0.0) -> Bool {
   (center_of(ring) - center).length() <= 6.0 and degrees_off(ring, drawn, tilt) <= 3.0
 }
 
@@ -197,7 +197,7 @@ test "a lone body settles, even if it's held against a wall" (seed: u32) {
   }
 }
 
-fn sticky(polygons: [List<Point>], take cues: List<Cue>) -> Score {
+pub fn sticky(polygons: [List<Point>], take cues: List<Cue>) -> Score {
   Score { ..staged(polygons, cues), materials: [Material { fuses_with: [0], fuse_ticks: 12 }] }
 }
 

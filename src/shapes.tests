@@ -48,6 +48,10 @@ pub fn hold(from: F64, to: F64, shift: Point = zero, tilt: F64 = 0.0, outline: I
   Cue { beat: from, beats: to - from, outline, action: :hold(Hold { shift, tilt }) }
 }
 
+pub fn snap(from: F64, to: F64, shift: Point = zero, tilt: F64 = 0.0, outline: Int? = none) -> Cue {
+  Cue { ..hold(from, to, outline: outline), action: :hold(Hold { shift, tilt, snap: true }) }
+}
+
 pub fn pinch(beat: F64, axis: Point) -> Cue { Cue { beat, beats: 1.0, action: :pinch(axis) } }
 
 pub fn become(beat: F64, material: Int) -> Cue {

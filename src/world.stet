@@ -14,6 +14,7 @@ import ./polygon { Point, zero }
 import ./reforming
 import ./ring { Drive }
 import ./score { Score, Stage, Tick }
+import ./snapping
 import ./splitting { Neck }
 import ./ticks { steps_per_tick, ticks_per_second }
 import ./touches { Impact, Pair, Press, Touches }
@@ -78,7 +79,9 @@ pub fn World.step(edit self, score: Score, tick: Tick) {
   // **A pinch moves jelly aside.**
   claim @is_mended_from(old self, score, tick)
 
+  // A snap comes first, so that nothing else in the tick sees where a body came from.
   playing = score.playing_at(tick)
+  snapping.land(edit @bodies, playing, @touches, score.stage)
   for edit body in @bodies { start_cues(edit body, playing, score) }
 
   earlier = @bodies.map(body => if body.needs_mending { some(body.ring.positions) } else { none })

@@ -1,0 +1,174 @@
+import random
+import ../jelly { Show }
+import ./cues { Action, Cue, Squash }
+import ./holding { is_home, sticky }
+import ./material { Material }
+import ./measures { bounds, center_of, degrees_off, extent }
+import ./piles { any_material, any_shape }
+import ./score { Score }
+import ./shapes { Letter, box, demo_word, direction, hold, pick, point, snap, staged }
+
+fn weightless(polygons: [List<Point>], take cues: List<Cue>) -> Score {
+  var score = staged(polygons, cues)
+  score.stage.gravity = zero
+  score
+}
+
+fn show_at(score: Score, tick: Int) -> Show {
+  var show = Show.new(score, 1000)
+  for _ in 0..tick { expect show.step() }
+  show
+}
+
+fn Show.first_outline(self) -> List<Point> { @blobs()[0].points }
+
+fn Show.distance(self, body: Int, place: Point) -> F64 {
+  (center_of(@blobs()[body].points) - place).length()
+}
+
+fn squash(beat: F64, beats: F64) -> Cue {
+  Cue { beat, beats, action: :squash(Squash { axis: point(0.0, 1.0), factor: 0.6 }) }
+}
+
+fn fallen_t() -> Score {
+  score = staged([Letter.t.corners()], [snap(3.0, 10.0, point(200.0, -60.0), 90.0)])
+  Score { ..score, beats: 10.0 }
+}
+
+test "a fallen letter is in its place on a snap's first tick, and stays there" {
+  drawn = show_at(fallen_t(), 0).first_outline()
+  var show = show_at(fallen_t(), 360)
+  expect bounds(show.first_outline()).1.y > 359.0
+  while show.step() {
+    expect is_home(show.first_outline(), drawn, point(522.0, 105.2), 90.0)
+    expect show.impacts(360).is_empty()
+  }
+}
+
+test "seeking back to either side of a snap gives what playing did" {
+  var sought = Show.new(fallen_t(), each(60, 361, 1000))
+  sought.seek(10.0)
+  for tick in each([360, 361], [361, 360]) {
+    sought.seek(F64(tick) / 120.0)
+    stepped = show_at(fallen_t(), tick)
+    expect sought.blobs() == stepped.blobs() and sought.impacts(0) == stepped.impacts(0)
+  }
+}
+
+test "a word snaps home from a heap" {
+  kicks = List.filled_by(31, at => squash(F64(at + 1), 0.9))
+  score = Score { ..staged(demo_word(), kicks + [snap(34.0, 36.0)]), beats_per_minute: 128.0 }
+  var show = Show.new(score, 1000)
+  (drawn, places) = (show.blobs(), demo_word().map(corners => center_of(corners)))
+  show.seek(34.0)
+  for at, place in places { expect show.distance(at, place) > 50.0 }
+
+  expect show.step()
+  for at, blob in show.blobs() {
+    expect show.distance(at, places[at]) <= 12.0
+    expect degrees_off(blob.points, drawn[at].points, 0.0) <= 3.0
+  }
+
+  show.seek(36.0)
+  for at, blob in show.blobs() { expect is_home(blob.points, drawn[at].points, places[at]) }
+}
+
+test "two bodies trade places, and don't touch what's between them" {
+  boxes = [
+    box(100.0, 140.0, 80.0, 80.0),
+    box(460.0, 140.0, 80.0, 80.0),
+    box(300.0, 10.0, 40.0, 340.0),
+  ]
+  snaps = [
+    snap(1.0, 3.0, point(360.0, 0.0), outline: 0),
+    snap(1.0, 3.0, point(-360.0, 0.0), outline: 1),
+  ]
+  var show = show_at(Score { ..weightless(boxes, snaps), beats: 3.0 }, 120)
+  while show.step() {
+    expect show.distance(0, point(500.0, 180.0)) <= 6.0
+    expect show.distance(1, point(140.0, 180.0)) <= 6.0
+    expect show.distance(2, point(320.0, 180.0)) <= 0.1 and show.impacts(0).is_empty()
+  }
+}
+
+test "a body that's let go as it snaps falls again from rest" {
+  score = staged([Letter.t.corners()], [snap(0.5, 0.5)])
+  expect show_at(score, 61).distance(0, point(322.0, 165.2)) <= 6.0
+  expect show_at(score, 90).distance(0, point(322.0, 185.7)) <= 4.0
+}
+
+test "a snap takes away a body's drift and its spin" {
+  cues = [hold(0.0, 0.25, point(200.0, 0.0), 170.0), snap(0.5, 0.5)]
+  score = weightless([box(100.0, 100.0, 80.0, 60.0)], cues)
+  (drawn, later) = (show_at(score, 0).first_outline(), show_at(score, 300).first_outline())
+  expect degrees_off(show_at(score, 60).first_outline(), drawn, 0.0) > 45.0
+  expect is_home(later, drawn, point(140.0, 130.0))
+}
+
+test "a body wobbles after a snap just as it would have, but turned" {
+  var score = weightless([box(240.0, 140.0, 162.0, 78.0)], [squash(0.0, 0.2)])
+  score.materials[0] = Material { stiffness: 0.1, damping: 0.0 }
+  var free = show_at(score, 60), heights = List<F64>()
+  score.cues.push(snap(0.5, 9.0, point(150.0, 0.0), 90.0))
+  var snapped = show_at(score, 60)
+  for _ in 0..120 {
+    expect free.step() and snapped.step()
+    (plain, turned) = (extent(free.first_outline()), extent(snapped.first_outline()))
+    expect turned.x.is_near(plain.y, 0.1) and turned.y.is_near(plain.x, 0.1)
+    heights.push(plain.y)
+  }
+
+  expect heights.any(height => height < 76.0) and heights.any(height => height > 80.0)
+}
+
+test "a squash goes on through a snap" {
+  cues = [squash(0.0, 2.0), snap(0.5, 3.5, point(280.0, 0.0))]
+  score = weightless([box(100.0, 140.0, 160.0, 80.0)], cues)
+  show = show_at(score, 61)
+  expect show.distance(0, point(460.0, 180.0)) <= 6.0
+  expect 46.0 <= extent(show.first_outline()).y <= 51.0
+  expect 77.0 <= extent(show_at(score, 420).first_outline()).y <= 83.0
+}
+
+// Plays up to a tick, and expects the first body never to move over 10 units at once.
+fn Show.glide_to(edit self, tick: Int) {
+  while @tick() < tick {
+    before = center_of(@first_outline())
+    expect @step() and @distance(0, before) <= 10.0
+  }
+}
+
+test "a hold doesn't snap when it takes over again" {
+  cues = [snap(1.0, 10.0, point(300.0, 0.0)), hold(3.0, 6.0)]
+  var show = show_at(weightless([box(100.0, 100.0, 80.0, 60.0)], cues), 121)
+  for (tick, x) in [(121, 440.0), (660, 140.0), (1020, 440.0), (1200, 440.0)] {
+    show.glide_to(tick)
+    expect show.distance(0, point(x, 130.0)) <= 6.0
+  }
+}
+
+test "a hold doesn't snap if it loses a tie, and does if it wins one" {
+  var score = weightless(
+    [box(100.0, 100.0, 80.0, 60.0)],
+    [snap(1.0, 10.0, point(300.0, 0.0)), hold(1.0, 6.0)],
+  )
+  var show = show_at(score, 0)
+  for tick in 1..=720 {
+    show.glide_to(tick)
+    expect show.distance(0, point(140.0, 130.0)) <= 6.0
+  }
+
+  show.glide_to(1200)
+  score.cues.reverse()
+  expect show_at(score, 121).distance(0, point(440.0, 130.0)) <= 6.0
+}
+
+test "a lump snaps whole, by the jelly that its hold names" {
+  boxes = [box(200.0, 280.0, 100.0, 80.0), box(302.0, 280.0, 60.0, 80.0)]
+  (tilt, outline, center) = each((0.0, 0, point(281.0, 170.0)), (90.0, 1, point(332.0, 119.0)))
+  score = sticky(boxes, [snap(2.0, 6.0, point(0.0, -150.0), tilt, outline)])
+  expect show_at(score, 120).blobs().size == 1
+
+  show = show_at(score, 241)
+  expect show.blobs().map(blob => blob.rest_area) == [12_800] and show.distance(0, center) <= 12.0
+}
