@@ -1,6 +1,6 @@
 // Puts bodies straight in their places, on the first tick of a hold that snaps.
 
-import ./body { Body }
+import ./body { Body, unposed }
 import ./cues { Playing }
 import ./holding
 import ./loads { Load }
@@ -26,14 +26,18 @@ pub fn land(edit bodies: [Body], playing: [Playing], touching: Touches, stage: S
 
 // A body as it would be if it had been carried to `goal`, with only its wobble left of its motion.
 fn put_at(take body: Body, goal: Placement) -> Body {
-  trip = placement.fit(body.ring.positions, goal.apply_to(body.ring.resting_points()))
+  // A squash's axis is fixed to the stage, so the squash is taken off for the turn, and put back.
+  (squash, unsquash) = (body.pose.stretch(), (-body.pose).stretch())
+  wanted = goal.apply_to(body.ring.resting_points())
+  turn = placement.fit(unposed(body.ring.positions, body.pose), unposed(wanted, body.pose)).turn
+
   (center, drift) = (polygon.mean(body.ring.positions), polygon.mean(body.ring.motions))
   spin = body.ring.spin(center)
   for at in 0..body.ring.size() {
     offset = body.ring.positions[at] - center
     wobble = body.ring.motions[at] - drift - offset.perpendicular() * spin
-    body.ring.positions[at] = goal.shift + offset.rotate(trip.turn)
-    body.ring.motions[at] = wobble.rotate(trip.turn)
+    body.ring.positions[at] = goal.shift + squash.apply(unsquash.apply(offset).rotate(turn))
+    body.ring.motions[at] = squash.apply(unsquash.apply(wobble).rotate(turn))
   }
 
   // What pressed on it has been left behind.

@@ -1,12 +1,12 @@
 import random
 import ../jelly { Show }
-import ./cues { Action, Cue, Squash }
+import ./cues { Cue, Squash }
 import ./holding { is_home, sticky }
 import ./material { Material }
-import ./measures { bounds, center_of, degrees_off, extent }
+import ./measures { bounds, center_of, degrees_off, enclosed_area, extent, mismatch }
 import ./piles { any_material, any_shape }
 import ./score { Score }
-import ./shapes { Letter, box, demo_word, direction, hold, pick, point, snap, staged }
+import ./shapes { Letter, box, demo_word, direction, hold, pick, pinch, point, snap, staged }
 
 fn weightless(polygons: [List<Point>], take cues: List<Cue>) -> Score {
   var score = staged(polygons, cues)
@@ -128,6 +128,50 @@ test "a squash goes on through a snap" {
   expect show.distance(0, point(460.0, 180.0)) <= 6.0
   expect 46.0 <= extent(show.first_outline()).y <= 51.0
   expect 77.0 <= extent(show_at(score, 420).first_outline()).y <= 83.0
+}
+
+test "a squashed body that's tilted by a snap is as a plain hold would have it" {
+  (axis, tilt) = (direction(each(0.25, 0.1)), each(90.0, 40.0, 180.0))
+  flatten = Cue { beat: 2.0, beats: 5.0, action: :squash(Squash { axis, factor: 0.6 }) }
+  (letter, shift) = (Letter.l.corners(), point(150.0, 0.0))
+  var held = show_at(weightless([letter], [flatten, hold(0.0, 9.0, shift, tilt)]), 360)
+  var snapped = show_at(weightless([letter], [flatten, snap(3.0, 9.0, shift, tilt)]), 360)
+  for _ in 0..60 {
+    expect held.step() and snapped.step()
+    expect mismatch(held.first_outline(), snapped.first_outline()) <= 2.0
+  }
+}
+
+test "an inflation goes on through a snap" {
+  swell = Cue { beat: 0.0, beats: 2.0, action: :inflate(1.5) }
+  (boxes, turned) = ([box(100.0, 140.0, 160.0, 80.0)], snap(0.5, 9.0, point(280.0, 0.0), 90.0))
+  var free = show_at(weightless(boxes, [swell]), 60)
+  var snapped = show_at(weightless(boxes, [swell, turned]), 60)
+  for _ in 0..200 {
+    expect free.step() and snapped.step()
+    expect enclosed_area(snapped.first_outline()).is_near(enclosed_area(free.first_outline()), 10.0)
+  }
+}
+
+test "a pinch goes on through a snap, and its pieces are born in the place" {
+  cues = [pinch(0.0, point(0.0, 1.0)), snap(each(0.1, 0.5, 0.8), 9.0, point(280.0, 0.0), 90.0)]
+  var score = weightless([box(100.0, 140.0, 160.0, 80.0)], cues)
+  score.materials[0].neck_width = 8.0
+  var show = show_at(score, 0)
+  while show.blobs().size == 1 { expect show.step() and show.tick() <= 121 }
+  expect show.tick() > 108
+  for blob in show.blobs() {
+    expect 6300 < blob.rest_area < 6500 and center_of(blob.points).x.is_near(460.0, 6.0)
+  }
+}
+
+test "a pinch that starts with a snap grips the body as it's turned in its place" {
+  var cues = [pinch(1.0, point(1.0, 0.0)), snap(1.0, 9.0, point(280.0, 0.0), 90.0)]
+  if each(false, true) { cues.reverse() }
+  var score = weightless([box(100.0, 140.0, 160.0, 80.0)], cues)
+  score.materials[0].neck_width = 8.0
+  pieces = show_at(score, 300).blobs()
+  expect pieces.size == 2 and pieces.all(blob => center_of(blob.points).x.is_near(460.0, 6.0))
 }
 
 // Plays up to a tick, and expects the first body never to move over 10 units at once.
