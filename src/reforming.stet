@@ -66,6 +66,9 @@ pub fn reform(edit bodies: [Body], playing: [Playing], score: Score) {
       :remade => {
         // A pinch grips points of the ring, so it has to finish first.
         if body.pinch is not none or not holding.is_held(body, playing) { continue }
+
+        // Taking a shape back changes a body's number of points, which a snap mustn't.
+        if holding.is_snapping(body, playing) { continue }
         if whole_outline(bodies, at, score) is some(source) {
           begin(edit bodies, at, source, score)
         }

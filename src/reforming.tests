@@ -5,7 +5,7 @@ import ./material { Material }
 import ./measures { bounds, center_of, crosses_itself, mismatch }
 import ./piles { any_material, any_shape }
 import ./polygon { zero }
-import ./shapes { Letter, become, box, direction, hold, pick, pinch, played, point, staged }
+import ./shapes { Letter, become, box, direction, hold, pick, pinch, played, point, snap, staged }
 import ./solidity { expect_solid }
 
 // Material 0 splits, and material 1 fuses too.
@@ -76,6 +76,22 @@ test "a fused letter that isn't held keeps the shape that it was born with" {
   var show = Show.new(score, 1000)
   show.seek(8.0)
   expect show.blobs().size == 1 and mismatch(show.blobs()[0].points, Letter.t.corners()) > 9.0
+}
+
+test "a fused letter keeps its points as it snaps, and then takes its shape back" {
+  var score = healed_t()
+  score.cues[0].beats = 4.0
+  score.cues.push(snap(6.0, 9.0, point(100.0, 0.0)))
+  var show = Show.new(score, 1000)
+  show.seek(6.0)
+  before = show.blobs().map(blob => (blob.id, blob.rest_area, blob.points.size))
+  expect show.step() and center_of(show.blobs()[0].points).x.is_near(422.0, 6.0)
+  expect show.blobs().map(blob => (blob.id, blob.rest_area, blob.points.size)) == before
+
+  show.seek(8.0)
+  [letter] = show.blobs() else panic("it should be in one piece")
+  expect letter.points.size != before[0].2
+  expect mismatch(letter.points, Letter.t.corners().map(at => at + point(100.0, 0.0))) <= 6.0
 }
 
 test "neither a piece nor a lump takes a letter's shape" {

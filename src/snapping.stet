@@ -1,6 +1,6 @@
 // Puts bodies straight in their places, on the first tick of a hold that snaps.
 
-import ./body { Body, unposed }
+import ./body { Body, Id, unposed }
 import ./cues { Playing }
 import ./holding
 import ./loads { Load }
@@ -10,9 +10,10 @@ import ./polygon { Point, zero }
 import ./score { Stage }
 import ./touches { Touches }
 
-// Moves each body whose hold snaps on this tick.
-pub fn land(edit bodies: [Body], playing: [Playing], touching: Touches, stage: Stage) {
-  if not playing.any(one => one.starts_snap()) { return }
+// Moves each body whose hold snaps on this tick, and returns the ids of those that it moved.
+pub fn land(edit bodies: [Body], playing: [Playing], touching: Touches, stage: Stage) -> Set<Id> {
+  var landed = Set<Id>()
+  if not playing.any(one => one.starts_snap()) { return landed }
 
   var planned = copy bodies
   goals = holding.goals(edit planned, playing, touching, stage)
@@ -21,7 +22,10 @@ pub fn land(edit bodies: [Body], playing: [Playing], touching: Touches, stage: S
     goal = goals[at] else continue
     body = put_at(planned[at], goal)
     body.ring.positions = moved_on_stage(body.ring.positions, zero, stage)
+    landed.add(body.id)
   }
+
+  landed
 }
 
 // A body as it would be if it had been carried to `goal`, with only its wobble left of its motion.

@@ -216,3 +216,46 @@ test "a lump snaps whole, by the jelly that its hold names" {
   show = show_at(score, 241)
   expect show.blobs().map(blob => blob.rest_area) == [12_800] and show.distance(0, center) <= 12.0
 }
+
+test "pieces snap to their own parts of the place, and keep their ids" {
+  cues = [hold(0.0, 4.0), pinch(0.0, point(0.0, 1.0)), snap(4.0, 8.0, point(-150.0, -60.0))]
+  var score = staged([box(240.0, 140.0, 160.0, 80.0)], cues)
+  score.materials[0].neck_width = 8.0
+  (before, after) = (show_at(score, 480).blobs(), show_at(score, 481).blobs())
+  expect after.map(blob => blob.id) == before.map(blob => blob.id)
+
+  [left, right] = after.map(blob => center_of(blob.points)).sorted_by(center => center.x)
+    else panic("it should be in two pieces")
+  expect (left - point(130.0, 120.0)).length() <= 20.0
+  expect (right - point(210.0, 120.0)).length() <= 20.0
+}
+
+test "a wobbling body that snaps onto the floor makes no impact as it gets there" {
+  cues = [squash(0.0, 0.2), snap(F64(each(24..48)) / 120.0, 9.0, point(0.0, 215.0))]
+  var score = weightless([box(100.0, 100.0, 80.0, 80.0)], cues)
+  score.materials[0] = Material { stiffness: 0.1, damping: 0.0 }
+  var show = Show.new(score, 1000)
+  show.seek(cues[1].beat)
+  expect show.step() and bounds(show.first_outline()).1.y > 357.6
+  expect show.impacts(0).is_empty()
+}
+
+// It's called while it's falling, bouncing or at rest. A bounce may have bent it, which takes its
+// center aside for a moment, so at first it has the 12 units that a letter from a heap has.
+test "any body is home on a snap's first tick, and stays there" (seed: u32) {
+  var rng = random.new(seed)
+  corners = any_shape(edit rng).map(corner => corner + point(320.0, 180.0))
+  place = point(100.0, 100.0) + point(440.0 * rng.float(), 160.0 * rng.float())
+  (tick, tilt) = (rng.below(150), pick(edit rng, [0.0, 180.0, 720.0 * rng.float()]))
+  var score = staged([corners], [snap(F64(tick) / 120.0, 9.0, place - center_of(corners), tilt)])
+  score.materials[0] = any_material(edit rng)
+  drawn = show_at(score, 0).blobs()[0]
+  var show = show_at(score, tick)
+  for _ in 0..120 {
+    expect show.step() and show.impacts(tick).is_empty()
+    [blob] = show.blobs() else panic("it should be in one piece")
+    expect blob.id == 0 and blob.rest_area == drawn.rest_area and blob.sources == drawn.sources
+    expect show.distance(0, place) <= if show.tick() <= tick + 30 { 12.0 } else { 6.0 }
+    expect degrees_off(blob.points, drawn.points, tilt) <= 3.0
+  }
+}

@@ -27,6 +27,8 @@ pub fn Pair.youngest(self) -> Id {
   if @against is :body(other) { other } else { @body }
 }
 
+pub fn Pair.has_any(self, ids: Set<Id>) -> Bool { ids.has(@body) or ids.has(@youngest()) }
+
 // One place where a pair touched during a tick.
 pub data Press {
   pair: Pair,

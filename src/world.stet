@@ -81,7 +81,7 @@ pub fn World.step(edit self, score: Score, tick: Tick) {
 
   // A snap comes first, so that nothing else in the tick sees where a body came from.
   playing = score.playing_at(tick)
-  snapping.land(edit @bodies, playing, @touches, score.stage)
+  landed = snapping.land(edit @bodies, playing, @touches, score.stage)
   for edit body in @bodies { start_cues(edit body, playing, score) }
 
   earlier = @bodies.map(body => if body.needs_mending { some(body.ring.positions) } else { none })
@@ -93,6 +93,9 @@ pub fn World.step(edit self, score: Score, tick: Tick) {
   for pair, press in pressing {
     // What a new body touches is new to it, but its parents were already leaning on that.
     if @touches.has(pair) or pair.youngest() >= @first_newborn { continue }
+
+    // Nor has a body run into what a snap has put it beside.
+    if pair.has_any(landed) { continue }
     if press.impact(now, score.stage.spacing) is some(impact) { @impacts.push(impact) }
   }
 
