@@ -89,7 +89,7 @@ inline fn unit(vector: Point) -> Point {
 }
 
 // The direction in which a ring's surface faces at one of its points.
-fn facing(ring: [Point], at: Size) -> Point {
+pub fn facing(ring: [Point], at: Size) -> Point {
   require at < ring.size
 
   unit(outward(ring[after(at, ring.size)] - ring[before(at, ring.size)]))
@@ -108,6 +108,14 @@ fn measure(bodies: [Body], neighbor: Neighbor) -> Approach {
     <= (behind.between(ring) - point).length_squared()
 
   approach(ring, if is_ahead { ahead } else { behind }, point)
+}
+
+// How far a point has to move to be a skin outside a ring, which is zero if it's that far already.
+pub fn way_out(ring: [Point], point: Point, spacing: F64) -> Point {
+  require ring.size >= 1
+
+  found = approach(ring, nearest_place(ring, polygon.nearest(ring, point), point), point)
+  found.normal * max(skin * spacing - found.gap, 0.0)
 }
 
 // Whether a point is on the inner side of a place on its own ring, in the shape that it remembers.

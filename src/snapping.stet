@@ -7,25 +7,55 @@ import ./loads { Load }
 import ./mending { moved_on_stage }
 import ./placement { Placement }
 import ./polygon { Point, zero }
+import ./room
 import ./score { Stage }
 import ./touches { Touches }
 
+// A hold closes up a row of pieces over several ticks. A snap does that at once, for at most this
+// many, or until no piece's goal moves over `closed` spacings.
+const closing_ticks = 32
+const closed = 0.1
+
+// A body as it's going to be, and its index.
+data Arrival { index: Size, body: Body }
+
 // Moves each body whose hold snaps on this tick, and returns the ids of those that it moved.
 pub fn land(edit bodies: [Body], playing: [Playing], touching: Touches, stage: Stage) -> Set<Id> {
-  var landed = Set<Id>()
-  if not playing.any(one => one.starts_snap()) { return landed }
+  if not playing.any(one => one.starts_snap()) { return Set() }
 
-  var planned = copy bodies
-  goals = holding.goals(edit planned, playing, touching, stage)
-  for at, edit body in bodies {
-    if not holding.is_snapping(body, playing) { continue }
-    goal = goals[at] else continue
-    body = put_at(planned[at], goal)
-    body.ring.positions = moved_on_stage(body.ring.positions, zero, stage)
-    landed.add(body.id)
+  arrivals = plan(bodies, playing, touching, stage)
+  landed = Set.of(arrivals.map(arrival => arrival.body.id))
+  wanted = arrivals.map(arrival => arrival.body.ring.positions)
+  staying = bodies.filter(body => not landed.has(body.id)).map(body => body.ring.positions)
+  for at, outline in room.arrange(wanted, staying, stage) {
+    edit body = bodies[arrivals[at].index]
+    body = arrivals[at].body
+    body.ring.positions = outline
   }
 
   landed
+}
+
+// Each body that snaps, as it would be in its place if it had the stage to itself.
+fn plan(bodies: [Body], playing: [Playing], touching: Touches, stage: Stage) -> List<Arrival> {
+  var planned = copy bodies, goals = List<Placement?>()
+  for _ in 0..closing_ticks {
+    leans = planned.map(body => body.lean)
+    goals = holding.goals(edit planned, playing, touching, stage)
+    moves = List.filled_by(leans.size, at => (planned[at].lean - leans[at]).length())
+    if moves.all(move => move <= closed * stage.spacing) { break }
+  }
+
+  var arrivals = List<Arrival>()
+  for index, body in planned {
+    if holding.is_snapping(body, playing) and goals[index] is some(goal) {
+      var moved = put_at(body, goal)
+      moved.ring.positions = moved_on_stage(moved.ring.positions, zero, stage)
+      arrivals.push(Arrival { index, body: moved })
+    }
+  }
+
+  arrivals
 }
 
 // A body as it would be if it had been carried to `goal`, with only its wobble left of its motion.

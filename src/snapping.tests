@@ -8,13 +8,13 @@ import ./piles { any_material, any_shape }
 import ./score { Score }
 import ./shapes { Letter, box, demo_word, direction, hold, pick, pinch, point, snap, staged }
 
-fn weightless(polygons: [List<Point>], take cues: List<Cue>) -> Score {
+pub fn weightless(polygons: [List<Point>], take cues: List<Cue>) -> Score {
   var score = staged(polygons, cues)
   score.stage.gravity = zero
   score
 }
 
-fn show_at(score: Score, tick: Int) -> Show {
+pub fn show_at(score: Score, tick: Int) -> Show {
   var show = Show.new(score, 1000)
   for _ in 0..tick { expect show.step() }
   show
@@ -26,7 +26,7 @@ fn Show.distance(self, body: Int, place: Point) -> F64 {
   (center_of(@blobs()[body].points) - place).length()
 }
 
-fn squash(beat: F64, beats: F64) -> Cue {
+pub fn squash(beat: F64, beats: F64) -> Cue {
   Cue { beat, beats, action: :squash(Squash { axis: point(0.0, 1.0), factor: 0.6 }) }
 }
 

@@ -1,0 +1,115 @@
+// Finds room for bodies that skip their trip. Contacts only keep surfaces apart as they meet, so
+// they couldn't free a body that was put deep inside another.
+
+import ./contacts
+import ./mending { moved_on_stage }
+import ./polygon { Point, zero }
+import ./score { Stage }
+
+// An outline that's over this many spacings deep in another is too deep for contacts to free.
+const max_depth = 0.75
+
+// Outlines are eased apart for at most this many rounds, or until none has to move over `at_ease`
+// spacings.
+const easing_rounds = 32
+const at_ease = 0.05
+
+// The way that outlines part if they have much the same middle.
+const sideways = Point { x: 1.0, y: 0.0 }
+
+// An outline, and the corners of the box around it.
+type Spot { points: List<Point>, low: Point, high: Point } where points.size >= 1
+
+fn Spot.new(take points: List<Point>) -> Spot {
+  require points.size >= 1
+
+  var low = points[0], high = points[0]
+  for point in points { (low, high) = (low.min(point), high.max(point)) }
+  Spot { points, low, high }
+}
+
+fn Spot.moved(self, by: Point, stage: Stage) -> Spot {
+  Spot.new(moved_on_stage(@points, by, stage))
+}
+
+// Whether its box comes within `margin` of another.
+fn Spot.is_near(self, low: Point, high: Point, margin: F64) -> Bool {
+  max(max(low.x - @high.x, @low.x - high.x), max(low.y - @high.y, @low.y - high.y)) <= margin
+}
+
+// Whether either of two outlines is too deep in the other.
+fn Spot.clashes_with(self, other: Spot, spacing: F64) -> Bool {
+  @is_near(other.low, other.high, 0.0) and (@is_in(other, spacing) or other.is_in(self, spacing))
+}
+
+// This looks just under the surface, since outlines that coincide have no point inside each other.
+fn Spot.is_in(self, other: Spot, spacing: F64) -> Bool {
+  for at, point in @points {
+    if not other.is_near(point, point, 0.0) { continue }
+    under = point - contacts.facing(@points, at) * (max_depth * spacing)
+    if polygon.winding(other.points, under) != 0 { return true }
+  }
+
+  false
+}
+
+// A step that takes it toward resting against another. It's zero if they're that far apart.
+fn Spot.way_out_of(self, other: Spot, spacing: F64) -> Point {
+  if not @is_near(other.low, other.high, spacing) { return zero }
+
+  // Deep inside, the nearest surface may be on the far side.
+  if @clashes_with(other, spacing) {
+    away = polygon.mean(@points) - polygon.mean(other.points)
+    is_centered = away.length() <= at_ease * spacing
+    return (if is_centered { sideways } else { away.normalize_or_zero() }) * spacing
+  }
+
+  // This is a mean in which the deepest points count most.
+  var sum = zero, weight = 0.0
+  for way in @ways_out_of(other, spacing) + other.ways_out_of(self, spacing).map(way => -way) {
+    sum += way * way.length_squared()
+    weight += way.length_squared()
+  }
+
+  if weight > 0.0 { sum / weight } else { zero }
+}
+
+fn Spot.ways_out_of(self, other: Spot, spacing: F64) -> List<Point> {
+  near = @points.filter(point => other.is_near(point, point, spacing))
+  near.map(point => contacts.way_out(other.points, point, spacing))
+}
+
+// Moves outlines off each other, and off those that stay. As when they're pressed together, the
+// smaller of two moves further.
+fn ease_apart(edit spots: [Spot], staying: [Spot], stage: Stage) {
+  areas = spots.map(spot => max(polygon.signed_area(spot.points), 1.0))
+  for _ in 0..easing_rounds {
+    var is_done = true
+    for at in 0..spots.size {
+      for earlier in 0..at {
+        way = spots[at].way_out_of(spots[earlier], stage.spacing)
+        if way.length() <= at_ease * stage.spacing { continue }
+        share = areas[earlier] / (areas[at] + areas[earlier])
+        spots[at] = spots[at].moved(way * share, stage)
+        spots[earlier] = spots[earlier].moved(way * (share - 1.0), stage)
+        is_done = false
+      }
+
+      for other in staying {
+        way = spots[at].way_out_of(other, stage.spacing)
+        if way.length() <= at_ease * stage.spacing { continue }
+        spots[at] = spots[at].moved(way, stage)
+        is_done = false
+      }
+    }
+
+    if is_done { return }
+  }
+}
+
+// Moves the `wanted` outlines as little as makes room for them, beside those that are `staying`.
+pub fn arrange(wanted: [List<Point>], staying: [List<Point>], stage: Stage) -> List<List<Point>> {
+  var spots = wanted.map(points => Spot.new(points))
+  ease_apart(edit spots, staying.map(points => Spot.new(points)), stage)
+  spots.map(spot => spot.points)
+}
