@@ -1,6 +1,7 @@
 // Finds room for bodies that skip their trip. Contacts only keep surfaces apart as they meet, so
 // they couldn't free a body that was put deep inside another.
 
+import math { tau }
 import ./contacts
 import ./mending { moved_on_stage }
 import ./polygon { Point, zero }
@@ -13,6 +14,11 @@ const max_depth = 0.75
 // spacings.
 const easing_rounds = 32
 const at_ease = 0.05
+
+// A search for room tries this many directions on each circle. The next is a spacing wider, or this
+// share if that's more, so that a large stage costs little.
+const directions = 16
+const widening = 1.0 / 16.0
 
 // The way that outlines part if they have much the same middle.
 const sideways = Point { x: 1.0, y: 0.0 }
@@ -107,9 +113,71 @@ fn ease_apart(edit spots: [Spot], staying: [Spot], stage: Stage) {
   }
 }
 
-// Moves the `wanted` outlines as little as makes room for them, beside those that are `staying`.
-pub fn arrange(wanted: [List<Point>], staying: [List<Point>], stage: Stage) -> List<List<Point>> {
-  var spots = wanted.map(points => Spot.new(points))
-  ease_apart(edit spots, staying.map(points => Spot.new(points)), stage)
-  spots.map(spot => spot.points)
+fn Spot.has_room(self, taken: [Spot], spacing: F64) -> Bool {
+  not taken.any(other => @clashes_with(other, spacing))
+}
+
+// Looks for room in ever wider circles, and rests it against whatever is nearest there.
+fn Spot.find_room(self, taken: [Spot], stage: Stage) -> Spot? {
+  var radius = stage.spacing
+  while radius < stage.width + stage.height {
+    around = List.filled_by(directions, at => {
+      radians = tau * F64(at) / F64(directions)
+      @moved(Point { x: radians.cos(), y: radians.sin() } * radius, stage)
+    })
+
+    roomy = around.filter(spot => spot.has_room(taken, stage.spacing))
+    if roomy.min_by(spot => spot.crowding(taken, stage.spacing)) is some(best) {
+      var eased = [best]
+      ease_apart(edit eased, taken, stage)
+      return if eased[0].has_room(taken, stage.spacing) { eased[0] } else { best }
+    }
+
+    radius += max(stage.spacing, radius * widening)
+  }
+
+  none
+}
+
+fn Spot.crowding(self, taken: [Spot], spacing: F64) -> F64 {
+  var sum = 0.0
+  for other in taken { sum += @way_out_of(other, spacing).length() }
+  sum
+}
+
+// Gives a spot to each outline that gets room just by being eased off the others. One that doesn't
+// is left out from the start, so that it can't crowd the rest out of their places.
+fn settle(wanted: [Spot], staying: [Spot], stage: Stage) -> List<Spot?> {
+  var settling =
+    List.filled_by(wanted.size, at => at).filter(at => wanted[at].has_room(staying, stage.spacing))
+
+  loop {
+    var spots = settling.map(at => wanted[at])
+    ease_apart(edit spots, staying, stage)
+
+    var settled = List<Spot?>.filled(wanted.size, none), taken = copy staying
+    for at, spot in spots {
+      if not spot.has_room(taken, stage.spacing) { continue }
+      settled[settling[at]] = spot
+      taken.push(spot)
+    }
+
+    settling.retain(at => settled[at] is not none)
+    if settling.size == spots.size { return settled }
+  }
+}
+
+// How far each of the `wanted` outlines has to move to be clear of the others, and of those that
+// are `staying`. That's none if no room was found for it.
+pub fn find(wanted: [List<Point>], staying: [List<Point>], stage: Stage) -> List<Point?> {
+  places = wanted.map(points => Spot.new(points))
+  var taken = staying.map(points => Spot.new(points)), spots = settle(places, taken, stage)
+  taken.append(spots.filter_map(spot => spot))
+  for at, edit spot in spots {
+    if spot is not none { continue }
+    spot = places[at].find_room(taken, stage)
+    if spot is some(found) { taken.push(found) }
+  }
+
+  List.filled_by(places.size, at => spots[at].map(spot => spot.low - places[at].low))
 }

@@ -1,8 +1,10 @@
+import random
 import ../jelly { Show }
-import ./cues { Cue }
+import ./cues { Hold }
 import ./measures { center_of, gap }
+import ./piles { add_cues, add_holds, packed, pile }
 import ./score { Score }
-import ./shapes { box, demo_word, hold, pinch, point, snap, staged }
+import ./shapes { box, demo_word, hold, pick, pinch, point, snap, staged }
 import ./snapping { show_at, squash, weightless }
 import ./solidity { depth, expect_solid }
 
@@ -62,4 +64,64 @@ test "a body snaps beside one that reaches into its place, and doesn't move it" 
   show = expect_room(weightless(boxes, [snap(1.0, 9.0, shift, outline: 0)]), 121)
   expect (centers(show)[0] - point(358.5, 180.0)).length() <= 2.0
   expect (centers(show)[1] - point(440.0, 180.0)).length() <= 0.1
+}
+
+test "a letter whose place is taken lands nearby, and the rest of its word is home" {
+  (word, lodger) =
+    (demo_word(), each(box(150.0, 270.0, 60.0, 90.0), box(140.0, 330.0, 110.0, 30.0)))
+  var score = staged([word[0], word[2], word[3], lodger], [])
+  for outline in 0..3 {
+    score.cues.push(snap(2.0, 9.0, point(118.0, 15.0), outline: outline))
+  }
+
+  places = score.outlines.map(outline => center_of(outline.corners) + point(118.0, 15.0))
+  landed = centers(expect_room(score, 241))
+  expect 12.0 < (landed[0] - places[0]).length() < 60.0
+  expect (landed[1] - places[1]).length() <= 6.0 and (landed[2] - places[2]).length() <= 6.0
+}
+
+test "a body doesn't snap inside a larger one, or around a smaller one" {
+  boxes = [box(40.0, 160.0, 40.0, 40.0), box(300.0, 100.0, 240.0, 160.0)]
+  (outline, shift) = each((0, 360.0), (1, -360.0))
+  score = weightless(boxes, [snap(1.0, 9.0, point(shift, 0.0), outline: outline)])
+  landed = centers(expect_room(score, 121))
+  expect (landed[0] - landed[1]).length() < 150.0
+}
+
+test "a body that has no room anywhere is carried as by a plain hold" {
+  boxes = [box(2.0, 2.0, 200.0, 60.0), box(2.0, 64.0, 200.0, 140.0)]
+  var held = weightless(boxes, [hold(1.0, 9.0, tilt: 90.0, outline: 0)])
+  (held.stage.width, held.stage.height) = (204.0, 206.0)
+  snapped = Score { ..held, cues: [snap(1.0, 9.0, tilt: 90.0, outline: 0)] }
+  expect expect_room(snapped, 150).blobs() == show_at(held, 150).blobs()
+}
+
+test "no body lands where one that couldn't snap has stayed" {
+  boxes = [box(2.0, 2.0, 200.0, 60.0), box(2.0, 64.0, 150.0, 140.0), box(160.0, 160.0, 40.0, 40.0)]
+  snaps = [snap(1.0, 9.0, tilt: 90.0, outline: 0), snap(1.0, 9.0, point(-80.0, -148.0), outline: 2)]
+  var score = weightless(boxes, snaps)
+  (score.stage.width, score.stage.height) = (204.0, 206.0)
+  expect (centers(expect_room(score, 121))[0] - point(102.0, 32.0)).length() <= 1.0
+}
+
+test "jelly stays solid, wherever snaps send it" (seed: u32) {
+  set_time_limit(120s)
+  var rng = random.new(seed)
+  var score = if rng.below(4) == 0 { packed(edit rng) } else { pile(edit rng) }
+  if rng.below(3) == 0 { score.stage.gravity = zero }
+  for edit material in score.materials {
+    material.neck_width = pick(edit rng, [0.0, 8.0])
+    (material.fuses_with, material.fuse_ticks) = ([0, 1].filter(_ => rng.below(2) == 0), 30)
+  }
+
+  add_cues(edit rng, edit score, [:push, :pull, :squash, :pinch, :become])
+  add_holds(edit rng, edit score)
+  together = rng.float()
+  for edit cue in score.cues {
+    :hold(plain) = cue.action else continue
+    cue.action = :hold(Hold { ..plain, snap: rng.below(4) > 0 })
+    cue.beat = pick(edit rng, [cue.beat, together])
+  }
+
+  expect_solid(score)
 }

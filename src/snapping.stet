@@ -23,17 +23,34 @@ data Arrival { index: Size, body: Body }
 pub fn land(edit bodies: [Body], playing: [Playing], touching: Touches, stage: Stage) -> Set<Id> {
   if not playing.any(one => one.starts_snap()) { return Set() }
 
-  arrivals = plan(bodies, playing, touching, stage)
-  landed = Set.of(arrivals.map(arrival => arrival.body.id))
-  wanted = arrivals.map(arrival => arrival.body.ring.positions)
-  staying = bodies.filter(body => not landed.has(body.id)).map(body => body.ring.positions)
-  for at, outline in room.arrange(wanted, staying, stage) {
-    edit body = bodies[arrivals[at].index]
-    body = arrivals[at].body
-    body.ring.positions = outline
+  // One that finds no room stays where it is, and then the others have to keep clear of that.
+  var planned = plan(bodies, playing, touching, stage), arrivals = fit_in(planned, bodies, stage)
+  while arrivals.size < planned.size {
+    planned.retain(one => arrivals.any(arrival => arrival.index == one.index))
+    arrivals = fit_in(planned, bodies, stage)
   }
 
-  landed
+  for arrival in arrivals { bodies[arrival.index] = arrival.body }
+  ids_of(arrivals)
+}
+
+fn ids_of(arrivals: [Arrival]) -> Set<Id> { Set.of(arrivals.map(arrival => arrival.body.id)) }
+
+// Moves arrivals clear of each other and of the other bodies, and leaves out those with no room.
+fn fit_in(planned: [Arrival], bodies: [Body], stage: Stage) -> List<Arrival> {
+  moving = ids_of(planned)
+  staying = bodies.filter(body => not moving.has(body.id)).map(body => body.ring.positions)
+  shifts = room.find(planned.map(arrival => arrival.body.ring.positions), staying, stage)
+
+  var arrivals = List<Arrival>()
+  for at, one in planned {
+    var arrival = one
+    shift = shifts[at] else continue
+    arrival.body.ring.positions = moved_on_stage(one.body.ring.positions, shift, stage)
+    arrivals.push(arrival)
+  }
+
+  arrivals
 }
 
 // Each body that snaps, as it would be in its place if it had the stage to itself.
