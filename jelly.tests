@@ -124,13 +124,13 @@ fn wild_score(seed: u32) -> Score {
 }
 
 // Adds holds that send outlines to a corner, or anywhere else, at any angle.
-fn with_holds(take score: Score, seed: u32) -> Score {
+fn with_holds(take score: Score, seed: u32, snap: Bool) -> Score {
   var rng = random.new(seed), held = score
   for _ in 0..=rng.below(4) {
     outline = rng.below(held.outlines.size)
     place = point(held.stage.width, held.stage.height) * pick(edit rng, [0.001, 0.999, rng.float()])
     shift = place - center_of(held.outlines[outline].corners)
-    hold = Hold { shift, tilt: pick(edit rng, [0.0, 180.0, -1e300]) }
+    hold = Hold { shift, tilt: pick(edit rng, [0.0, 180.0, -1e300]), snap }
     (beat, beats) = (rng.float() * 0.6, pick(edit rng, [0.0, 0.2, 1e12]))
     held.cues.push(Cue { beat, beats, outline, action: :hold(hold) })
   }
@@ -186,7 +186,9 @@ test "jelly that's crushed into a corner stays on the stage" (seed: u32) {
 }
 
 test "held jelly stays on the stage, and can be replayed, however wild its score" (seed: u32) {
-  expect_to_survive(with_holds(each(wild_score(seed), crushing_score(seed)), seed))
+  expect_to_survive(
+    with_holds(each(wild_score(seed), crushing_score(seed)), seed, each(false, true))
+  )
 }
 
 test "a material that nothing is made of makes no difference" (seed: u32) {

@@ -105,6 +105,13 @@ fn is_whole(outline: List<Point>, rest_area: Int) -> Bool {
   is_sized(outline, rest_area) and is_untangled(outline)
 }
 
+// Whether a body would be no less whole with this outline.
+pub fn is_as_whole(outline: List<Point>, body: Body) -> Bool {
+  if not is_untangled(body.ring.positions) { return true }
+  is_untangled(outline)
+    and (is_sized(outline, body.rest_area) or not is_sized(body.ring.positions, body.rest_area))
+}
+
 // Whether a body is too large or too small, with no inflation to account for that.
 pub fn is_wrong_size(body: Body) -> Bool {
   body.pose.swell == 0.0 and not is_sized(body.ring.positions, body.rest_area)

@@ -1,12 +1,13 @@
 import random
 import ../jelly { Show }
 import ./cues { Hold }
-import ./measures { center_of, gap }
+import ./holding { is_home }
+import ./measures { center_of, degrees_off, gap }
 import ./piles { add_cues, add_holds, packed, pile }
 import ./score { Score }
 import ./shapes { box, demo_word, hold, pick, pinch, point, snap, staged }
 import ./snapping { show_at, squash, weightless }
-import ./solidity { depth, expect_solid }
+import ./solidity { area_error, depth, expect_solid }
 
 fn centers(show: Show) -> List<Point> { show.blobs().map(blob => center_of(blob.points)) }
 
@@ -102,6 +103,27 @@ test "no body lands where one that couldn't snap has stayed" {
   var score = weightless(boxes, snaps)
   (score.stage.width, score.stage.height) = (204.0, 206.0)
   expect (centers(expect_room(score, 121))[0] - point(102.0, 32.0)).length() <= 1.0
+}
+
+test "a body whose place reaches past a wall snaps up against that wall" {
+  (shift, center) =
+    each((point(0.0, 229.0), point(140.0, 330.0)), (point(499.0, -129.0), point(600.0, 30.0)))
+  show = expect_room(staged([box(100.0, 100.0, 80.0, 60.0)], [snap(0.2, 9.0, shift)]), 25)
+  expect (centers(show)[0] - center).length() <= 1.0 and show.impacts(0).is_empty()
+}
+
+test "a bar that's too long to stand up snaps to its place, turned as far as it fits" {
+  score = staged([box(20.0, 320.0, 420.0, 36.0)], [snap(1.0, 9.0, point(100.0, -158.0), 90.0)])
+  (drawn, bar) = (show_at(score, 0).blobs()[0], expect_room(score, 121).blobs()[0])
+  expect (center_of(bar.points) - point(330.0, 180.0)).length() <= 6.0 and area_error(bar) < 0.01
+  expect degrees_off(bar.points, drawn.points, 54.0) <= 3.0
+}
+
+test "a slab that reaches across the stage snaps, and can be turned over" {
+  tilt = each(0.0, 180.0)
+  score = staged([box(0.0, 100.0, 640.0, 60.0)], [snap(2.0, 9.0, tilt: tilt)])
+  (drawn, slab) = (show_at(score, 0).blobs()[0], expect_room(score, 241).blobs()[0])
+  expect is_home(slab.points, drawn.points, point(320.0, 130.0), tilt)
 }
 
 test "jelly stays solid, wherever snaps send it" (seed: u32) {

@@ -5,7 +5,7 @@ import ./cues { Playing }
 import ./holding
 import ./loads { Load }
 import ./mending { moved_on_stage }
-import ./placement { Placement }
+import ./placement { Placement, reversed }
 import ./polygon { Point, zero }
 import ./room
 import ./score { Stage }
@@ -15,6 +15,9 @@ import ./touches { Touches }
 // many, or until no piece's goal moves over `closed` spacings.
 const closing_ticks = 32
 const closed = 0.1
+
+// How many smaller turns are tried for a body that doesn't fit between the walls.
+const turning_steps = 32
 
 // A body as it's going to be, and its index.
 data Arrival { index: Size, body: Body }
@@ -47,7 +50,11 @@ fn fit_in(planned: [Arrival], bodies: [Body], stage: Stage) -> List<Arrival> {
     var arrival = one
     shift = shifts[at] else continue
     arrival.body.ring.positions = moved_on_stage(one.body.ring.positions, shift, stage)
-    arrivals.push(arrival)
+
+    // The walls can fold a tip over, and even rounding could close a slit.
+    if mending.is_as_whole(arrival.body.ring.positions, bodies[one.index]) {
+      arrivals.push(arrival)
+    }
   }
 
   arrivals
@@ -65,14 +72,36 @@ fn plan(bodies: [Body], playing: [Playing], touching: Touches, stage: Stage) -> 
 
   var arrivals = List<Arrival>()
   for index, body in planned {
-    if holding.is_snapping(body, playing) and goals[index] is some(goal) {
-      var moved = put_at(body, goal)
-      moved.ring.positions = moved_on_stage(moved.ring.positions, zero, stage)
+    if not holding.is_snapping(body, playing) { continue }
+    if goals[index] is some(goal) and put_within_walls(body, goal, stage) is some(moved) {
       arrivals.push(Arrival { index, body: moved })
     }
   }
 
   arrivals
+}
+
+// A body that's too long for the stage only turns as far as it fits, as a hold would leave it.
+fn put_within_walls(body: Body, goal: Placement, stage: Stage) -> Body? {
+  // The walls may flatten it by a spacing, so that one that reaches across the stage can turn over.
+  roomier = Stage {
+    ..stage,
+    width: stage.width + stage.spacing,
+    height: stage.height + stage.spacing,
+  }
+
+  back =
+    placement.fit(body.ring.resting_points(), body.ring.positions).turn.rotate(reversed(goal.turn))
+  for step in 0..=turning_steps {
+    radians = back.y.atan2(back.x) * F64(step) / F64(turning_steps)
+    turn = goal.turn.rotate(Point { x: radians.cos(), y: radians.sin() })
+    var moved = put_at(body, Placement { ..goal, turn })
+    if not roomier.has_room_for(moved.ring.positions) { continue }
+    moved.ring.positions = moved_on_stage(moved.ring.positions, zero, stage)
+    return moved
+  }
+
+  none
 }
 
 // A body as it would be if it had been carried to `goal`, with only its wobble left of its motion.
