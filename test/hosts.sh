@@ -19,3 +19,4 @@ dist/demo | tail -c "$(wc -c < dist/sought.ppm)" | cmp - dist/sought.ppm
 compile crowd
 dist/crowd
 dist/crowd held
+dist/crowd snapped

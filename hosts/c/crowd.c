@@ -1,7 +1,8 @@
 // Plays a full screen of letters through every kind of cue, checks each beat, and times it.
 //
-//   crowd        lets them fall into a pile
-//   crowd held   holds each one in its place until they melt
+//   crowd           lets them fall into a pile
+//   crowd held      holds each one in its place until they melt
+//   crowd snapped   snaps the letters home from the pile, and later their pieces and their lump
 #include <math.h>
 #include <stdio.h>
 #include <stdlib.h>
@@ -17,7 +18,9 @@ static void check(bool is_true, const char *problem) {
   exit(1);
 }
 
-static jelly_Show make_show(bool is_held) {
+static bool is_snap_beat(int beat) { return beat == 2 || beat == 19 || beat == 32; }
+
+static jelly_Show make_show(bool is_held, bool is_snapped) {
   static jelly_Vec2F64 corners[LETTERS][MAX_CORNERS];
   static jelly_Outline outlines[LETTERS];
   static jelly_Cue cues[2 * LETTERS + BEATS];
@@ -37,6 +40,11 @@ static jelly_Show make_show(bool is_held) {
   cues[count++] = (jelly_Cue){20, 0, .action = {jelly_Action_become, .become = MELTED}};
   cues[count++] = (jelly_Cue){34, 0, .action = {jelly_Action_become, .become = BRITTLE}};
   cues[count++] = (jelly_Cue){34, 2, .action = {jelly_Action_pinch, .pinch = {0, 1}}};
+
+  jelly_Action snap = {.kind = jelly_Action_hold, .hold = {.snap = true}};
+  for (int beat = 0; is_snapped && beat < BEATS; beat++) {
+    if (is_snap_beat(beat)) cues[count++] = (jelly_Cue){beat, 2, .action = snap};
+  }
 
   int64_t melted = MELTED;
   jelly_Material materials[] = {
@@ -126,7 +134,8 @@ static double furthest_from(jelly_BlobList drawn, const jelly_Show *show) {
 
 int main(int argc, char **argv) {
   bool is_held = argc > 1 && strcmp(argv[1], "held") == 0;
-  jelly_Show show = make_show(is_held);
+  bool is_snapped = argc > 1 && strcmp(argv[1], "snapped") == 0;
+  jelly_Show show = make_show(is_held, is_snapped);
   jelly_BlobList drawn = jelly_Show_blobs(&show);
   int64_t rest_area = survey(&show).rest_area;
   for (int beat = 1; beat <= BEATS; beat++) {
@@ -146,9 +155,17 @@ int main(int argc, char **argv) {
     check(now.off_stage == 0, "a point has left the stage");
     check(now.sunk == 0, "a point is over a spacing deep in another body");
     check(beat > 16 || now.bodies == LETTERS, "a firm letter has split or fused");
-    check(!is_held || beat != 16 || furthest_from(drawn, &show) < 6, "a held letter isn't home");
+    bool is_home = (is_held && beat == 16) || (is_snapped && beat == 4);
+    check(!is_home || furthest_from(drawn, &show) < 6, "a held letter isn't home");
     check(beat != 20 || now.bodies > LETTERS * 19 / 10, "too few letters were pinched in two");
     check(beat != 34 || now.bodies == 1, "the melted pieces haven't all fused");
+
+    if (is_snapped && is_snap_beat(beat)) {
+      double next_tick = beat + 2.0 / jelly_ticks_per_second;
+      printf("The tick of the snap: %.0f ms\n", timed_seek(&show, next_tick));
+      check(survey(&show).sunk == 0, "a body has snapped into another");
+      check(beat != 2 || furthest_from(drawn, &show) < 18, "a letter hasn't snapped home");
+    }
   }
 
   printf("Seeking back to just before a saved moment: %.0f ms\n", timed_seek(&show, 14.98));

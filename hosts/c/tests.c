@@ -135,6 +135,29 @@ static void test_a_hold_lifts_and_tilts_a_box_or_is_refused(void) {
   EXPECT(made.failed.kind == jelly_BadScore_cue && made.failed.cue == 0);
 }
 
+static double first_x_on_the_tick_after(jelly_Cue cue) {
+  jelly_Score score = falling_boxes();
+  score.cues = (jelly_CueList){&cue, 1, 0};
+  jelly_Show show = begin(score);
+  seek(&show, cue.beat);
+  EXPECT(jelly_Show_step(&show));
+
+  jelly_BlobList blobs = jelly_Show_blobs(&show);
+  double x = blobs.data[1].points.data[0].x;
+  jelly_drop_BlobList(&blobs);
+  jelly_drop_Show(&show);
+  return x;
+}
+
+// The hold is written as it was before there was a switch, with its fields in order.
+static void test_a_hold_only_snaps_if_that_is_set(void) {
+  jelly_Cue cue = {8, 1, {true, 1}, {jelly_Action_hold, .hold = {{130, 0}, 90}}};
+  EXPECT(first_x_on_the_tick_after(cue) < 200);
+
+  cue.action.hold.snap = true;
+  EXPECT(fabs(first_x_on_the_tick_after(cue) - 355) < 3);
+}
+
 int main(void) {
   test_a_show_plays_to_its_end();
   test_a_bad_score_is_refused();
@@ -142,5 +165,6 @@ int main(void) {
   test_a_beat_outside_the_show_is_refused();
   test_the_boxes_hit_the_floor_and_then_each_other();
   test_a_hold_lifts_and_tilts_a_box_or_is_refused();
+  test_a_hold_only_snaps_if_that_is_set();
   puts("The C tests passed.");
 }
