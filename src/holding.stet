@@ -49,13 +49,14 @@ spec fn is_holding(one: Playing, body: Body) -> Bool {
 
 fn order_for(body: Body, playing: [Playing]) -> Order? {
   // Of the holds that act on a body, it follows the one that started last, and then the last
-  // listed.
+  // listed. It only snaps if that one does, and is just starting.
   claim (result is none) == every one in playing { not is_holding(one, body) }
   claim if result is some(order) {
     any at, one in playing {
       is_holding(one, body)
         and identical(one.cue.action, :hold(order.hold))
         and one.cue.outline == order.outline
+        and order.is_snapping == (order.hold.snap and one.elapsed == 0)
         and every other_at, other in playing {
           not is_holding(other, body)
             or other.elapsed > one.elapsed

@@ -57,6 +57,9 @@ pub fn reform(edit bodies: [Body], playing: [Playing], score: Score) {
   proved require score.is_playable() and all_fit(bodies, score)
   claim all_fit(bodies, score) and bodies.size == old bodies.size
   claim every at, body in bodies { is_kept(body, (old bodies)[at]) }
+  claim every at, before in old bodies {
+    if holding.is_snapping(before, playing) { bodies[at].ring.size() == before.ring.size() }
+  }
 
   for at in 0..bodies.size {
     body = bodies[at]

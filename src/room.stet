@@ -148,6 +148,8 @@ fn Spot.crowding(self, taken: [Spot], spacing: F64) -> F64 {
 // Gives a spot to each outline that gets room just by being eased off the others. One that doesn't
 // is left out from the start, so that it can't crowd the rest out of their places.
 fn settle(wanted: [Spot], staying: [Spot], stage: Stage) -> List<Spot?> {
+  claim result.size == wanted.size
+
   var settling =
     List.filled_by(wanted.size, at => at).filter(at => wanted[at].has_room(staying, stage.spacing))
 
@@ -170,6 +172,10 @@ fn settle(wanted: [Spot], staying: [Spot], stage: Stage) -> List<Spot?> {
 // How far each of the `wanted` outlines has to move to be clear of the others, and of those that
 // are `staying`. That's none if no room was found for it.
 pub fn find(wanted: [List<Point>], staying: [List<Point>], stage: Stage) -> List<Point?> {
+  proved require every points in wanted { points.size >= 1 }
+  proved require every points in staying { points.size >= 1 }
+  claim result.size == wanted.size
+
   places = wanted.map(points => Spot.new(points))
   var taken = staying.map(points => Spot.new(points)), spots = settle(places, taken, stage)
   taken.append(spots.filter_map(spot => spot))

@@ -1,6 +1,6 @@
 // Puts bodies straight in their places, on the first tick of a hold that snaps.
 
-import ./body { Body, Id, unposed }
+import ./body { Body, Id, are_same, have_own_ids, unposed }
 import ./cues { Playing }
 import ./holding
 import ./loads { Load }
@@ -22,18 +22,53 @@ const turning_steps = 32
 // A body as it's going to be, and its index.
 data Arrival { index: Size, body: Body }
 
+spec fn Arrival.is_from(self, bodies: [Body], playing: [Playing]) -> Bool {
+  @index < bodies.size
+    and @body.is_same(bodies[@index])
+    and holding.is_snapping(bodies[@index], playing)
+}
+
 // Moves each body whose hold snaps on this tick, and returns the ids of those that it moved.
 pub fn land(edit bodies: [Body], playing: [Playing], touching: Touches, stage: Stage) -> Set<Id> {
+  proved require have_own_ids(bodies)
+
+  // **A snap only moves a body.** It keeps its id, its resting area and its number of points.
+  claim are_same(bodies, old bodies)
+  claim every at, body in bodies { mending.is_as_whole(body.ring.positions, (old bodies)[at]) }
+
+  // No other body jumps, and with no snap, no impact is kept back.
+  claim every at, before in old bodies {
+    holding.is_snapping(before, playing) or identical(bodies[at], before)
+  }
+
+  claim if every one in playing { not (one.cue.action is :hold(hold) and hold.snap) } {
+    identical(bodies, old bodies) and result.is_empty()
+  }
+
   if not playing.any(one => one.starts_snap()) { return Set() }
 
   // One that finds no room stays where it is, and then the others have to keep clear of that.
   var planned = plan(bodies, playing, touching, stage), arrivals = fit_in(planned, bodies, stage)
   while arrivals.size < planned.size {
+    invariant every one in planned { one.is_from(bodies, playing) }
+    invariant every arrival in arrivals {
+      arrival.is_from(bodies, playing)
+        and mending.is_as_whole(arrival.body.ring.positions, bodies[arrival.index])
+    }
+
     planned.retain(one => arrivals.any(arrival => arrival.index == one.index))
     arrivals = fit_in(planned, bodies, stage)
   }
 
-  for arrival in arrivals { bodies[arrival.index] = arrival.body }
+  for arrival in arrivals {
+    invariant are_same(bodies, old bodies) and every at, before in old bodies {
+      mending.is_as_whole(bodies[at].ring.positions, before)
+        and (holding.is_snapping(before, playing) or identical(bodies[at], before))
+    }
+
+    bodies[arrival.index] = arrival.body
+  }
+
   ids_of(arrivals)
 }
 
@@ -41,6 +76,15 @@ fn ids_of(arrivals: [Arrival]) -> Set<Id> { Set.of(arrivals.map(arrival => arriv
 
 // Moves arrivals clear of each other and of the other bodies, and leaves out those with no room.
 fn fit_in(planned: [Arrival], bodies: [Body], stage: Stage) -> List<Arrival> {
+  proved require every one in planned { one.index < bodies.size }
+  claim every arrival in result {
+    arrival.index < bodies.size
+      and mending.is_as_whole(arrival.body.ring.positions, bodies[arrival.index])
+      and any one in planned {
+        arrival.index == one.index and arrival.body.is_same(one.body)
+      }
+  }
+
   moving = ids_of(planned)
   staying = bodies.filter(body => not moving.has(body.id)).map(body => body.ring.positions)
   shifts = room.find(planned.map(arrival => arrival.body.ring.positions), staying, stage)
@@ -62,6 +106,9 @@ fn fit_in(planned: [Arrival], bodies: [Body], stage: Stage) -> List<Arrival> {
 
 // Each body that snaps, as it would be in its place if it had the stage to itself.
 fn plan(bodies: [Body], playing: [Playing], touching: Touches, stage: Stage) -> List<Arrival> {
+  proved require have_own_ids(bodies)
+  claim every arrival in result { arrival.is_from(bodies, playing) }
+
   var planned = copy bodies, goals = List<Placement?>()
   for _ in 0..closing_ticks {
     leans = planned.map(body => body.lean)
@@ -83,6 +130,8 @@ fn plan(bodies: [Body], playing: [Playing], touching: Touches, stage: Stage) -> 
 
 // A body that's too long for the stage only turns as far as it fits, as a hold would leave it.
 fn put_within_walls(body: Body, goal: Placement, stage: Stage) -> Body? {
+  claim if result is some(moved) { moved.is_same(body) }
+
   // The walls may flatten it by a spacing, so that one that reaches across the stage can turn over.
   roomier = Stage {
     ..stage,
@@ -106,6 +155,8 @@ fn put_within_walls(body: Body, goal: Placement, stage: Stage) -> Body? {
 
 // A body as it would be if it had been carried to `goal`, with only its wobble left of its motion.
 fn put_at(take body: Body, goal: Placement) -> Body {
+  claim result.is_same(old body)
+
   // A squash's axis is fixed to the stage, so the squash is taken off for the turn, and put back.
   (squash, unsquash) = (body.pose.stretch(), (-body.pose).stretch())
   wanted = goal.apply_to(body.ring.resting_points())
