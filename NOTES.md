@@ -2,6 +2,7 @@
 
 ## Open questions
 - **What should a snap do when other jelly is in its place?** The ticket doesn't say, and landing inside it would break rules 5 and 11. It's taken that the snap gives way: the body lands as near as there's room, and the hold presses on from there. The other choice is to make whatever is in the way jump aside.
+- **May a snap of no length give a fused letter its shape back?** That changes its number of points, which a snap mustn't. So it's taken that the shape only starts to come back on the hold's second tick, and a snap that lasts one tick just moves the body.
 
 ## Rules that must always hold
 1. **No jelly is made or lost.** Splitting and fusing keep the total resting area exactly, in whole units.
@@ -66,15 +67,19 @@
 - A held body's wobble is damped while it swings the body's center by over half a spacing, and while the body takes a letter's shape back.
 - Each piece of a split goes to its own part of the place, turned as it was there. Pieces that were cut apart touch when they get there, and move toward each other and away from a wall as far as that takes. If either is a lump, they only close a gap of up to four spacings.
 - A held body that has all of one outline's jelly, and no other, takes that outline's shape back within two seconds, if it has room. It keeps that shape once it's let go.
-- A body starts to take a shape back once any pinch of it is over, and finishes even if it's let go meanwhile. It keeps its id, but gets as many points as the outline began with. It waits while it has no room, as a squash does. While it's changing, only a pinch splits it.
+- A body starts to take a shape back once any pinch of it is over, but not on the tick of a snap, and finishes even if it's let go meanwhile. It keeps its id, but gets as many points as the outline began with. It waits while it has no room, as a squash does. While it's changing, only a pinch splits it.
 - The pieces of a lump only count as one outline's jelly if their resting area is exactly the outline's. So letters that have fused with each other seldom get their shapes back.
 - A body with jelly from several outlines keeps its own shape. It's carried whole, to where the jelly that its hold names best fits its places. That's judged by the points of its outline. A hold for an outline that's buried, or nearly, goes by where that was buried.
 
 **Snaps**
 - On the first tick that a snapping hold shows, each body that follows it is where the hold would have carried it, and turned as it would be there. That goes for pieces and lumps too. From then on, it's an ordinary hold.
 - A hold only snaps as it starts, so not when it takes over again from a later one, or if it loses a tie.
-- A body snaps as a whole, and loses its drift and its spin. It keeps its wobble, and any squash, inflation or pinch goes on.
+- A body snaps as a whole, and loses its drift and its spin. It keeps its wobble, and any squash, inflation or pinch goes on. A squash keeps its axis on the stage, however the body is turned. A pinch that starts on the same tick grips the body as it is in its place.
 - It touches nothing along the way, and the trip makes no impact. Bodies that snap on the same tick go together, so they can trade places.
+- Bodies that snap to overlapping places are eased apart, and the smaller moves further. One whose place has other jelly in it lands about as near as there's room, on any side, and doesn't move that jelly. A gap that it only just fits may be missed.
+- A body snaps up against a wall that its place reaches past. If it's too long for the stage, it's only turned as far as it fits.
+- A body doesn't snap if no room is found for it, or if the walls would tangle it. Its hold is then an ordinary one from the start.
+- A split or a fusion that's due on the tick of a snap still happens, in the place.
 
 **Impacts**
-- An impact is reported when a body starts to touch another or a wall, at 5 spacings a second or more. Pressing harder on something that it already touches isn't one, and nor is anything that a body touches on its first tick after a split or a fusion.
+- An impact is reported when a body starts to touch another or a wall, at 5 spacings a second or more. Pressing harder on something that it already touches isn't one, and nor is anything that a body touches on its first tick after a split or a fusion, or on the tick that it snaps.

@@ -53,11 +53,13 @@ out/jelly.h describes every field and its range. Leave each list's `capacity` 0,
 | `push`, `pull` | Accelerates a body in a direction, or toward a point |
 | `pinch` | Squeezes a waist into a body, and moves the jelly aside. The body splits once the waist is under its material's `neck_width`, or can close no further. If `neck_width` is 0, it springs back |
 | `become` | Changes a body's material, such as to one that fuses |
-| `hold` | Carries a body to its *place*, and keeps it there, even in mid-air. That's its outline as drawn, turned clockwise about its center by `tilt` degrees, and then moved by `shift` |
+| `hold` | Carries a body to its *place*, and keeps it there, even in mid-air. That's its outline as drawn, turned clockwise about its center by `tilt` degrees, and then moved by `shift`. With `snap` set, the body skips the trip |
 
 A squash, a pinch or a hold gives way where it has no room, so that the jelly stays solid.
 
 To keep a word readable, hold it with `{.beat = 0, .beats = 16, .action = {.kind = jelly_Action_hold}}`. With a clear way, each letter is home within two seconds, and it still wobbles and follows its other cues. The pieces of a held letter go to their own parts of its place, and touch. If they fuse, the letter takes its shape back. The body's number of points can change as that starts, so read it on each frame.
+
+For a hard cut, add `.hold = {.snap = true}`. On the hold's first tick, each letter, piece or lump is already in its place, still wobbling, and it hits nothing on the way. If other jelly is in that place, it lands beside it. `snap` is off in any hold that has an initializer and doesn't set it. If you fill in a hold field by field, set this one too.
 
 Units are yours, and pixels suit it. Set `spacing` to about a quarter of a letter's stroke, since bodies much thinner than that can pass through each other. Make a stencil's slits at least half a spacing wide. NOTES.md has the finer rules.
 
@@ -69,15 +71,16 @@ out/demo 16 > out/beat16.ppm
 ```
 
 ## Speed and memory
-hosts/c/crowd.c piles up 160 letters, with 12,000 points, on a 1920 by 1080 stage. On one core of the machine that it was written on, that takes about 7 ms for each frame at 60 Hz. Bodies that have been pinched are checked for tangles on every tick from then on, which adds a fifth to a half to their time. Holding every letter adds up to about a fifth, but a held screen is usually quicker than a pile, since less of it touches. A saved moment takes about 50 bytes a point, so saving that pile twice a second takes 70 MB for each minute played, and a seek back takes up to 0.2 s. A seek past what has been played has to play up to there, so seek to the end while loading if you need to jump around. Running out of memory ends the process, unless the call is inside `jelly_TRY`.
+hosts/c/crowd.c piles up 160 letters, with 12,000 points, on a 1920 by 1080 stage. On one core of the machine that it was written on, that takes about 7 ms for each frame at 60 Hz. Bodies that have been pinched are checked for tangles on every tick from then on, which adds a fifth to a half to their time. Holding every letter adds up to about a fifth, but a held screen is usually quicker than a pile, since less of it touches. The tick on which they all snap takes about 5 ms, or 25 to 60 if they're in pieces or their places overlap. Snapping all 160 to one spot takes about 2 s. A saved moment takes about 50 bytes a point, so saving that pile twice a second takes 70 MB for each minute played, and a seek back takes up to 0.2 s. A seek past what has been played has to play up to there, so seek to the end while loading if you need to jump around. Running out of memory ends the process, unless the call is inside `jelly_TRY`.
 
 ## What's proved
-The first seven hold for every call that returns.
+The first eight hold for every call that returns.
 - **No jelly is made or lost.** At every tick, the resting areas of the bodies add up to exactly those of the score's outlines. Measuring and rounding an outline's area is only tested.
 - **Bodies fuse only when they may.** Each one's material lists the other's, and they've been recorded as touching, on every tick, for the longer of their two times. That the record matches the outlines is only tested, and so is that bodies do then fuse.
 - **Seeking is the same as playing.** Two shows of one score have exactly the same outlines and impacts at a tick, whatever steps and seeks took them there, and however often they save. A seek to a beat within the show ends on that beat's tick, and any other is refused and changes nothing. Turning a beat into a tick is only tested.
 - **No cue is lost.** At every tick, each outline has a body for its cues to act on. A fused body takes the cues of both its parts, and no others. Which pieces of a split take them is only tested.
 - **A body follows the right hold.** Of the holds that act on it, the one that's chosen started last, or in a tie comes later among the tick's cues. That those are in the score's order is only tested, and so is that the body goes to the place.
+- **A snap only moves a body.** The move keeps its id, its resting area and its number of points, and taking a shape back doesn't change them on that tick either. It only moves a body whose chosen hold has `snap` set and is on its first tick. With no such hold playing, it changes no body and keeps back no impact. That a body does snap, and where it lands, is only tested.
 - **Only a letter's own jelly takes its shape.** A body only starts to take an outline's shape back when its resting area is exactly the outline's, it's recorded as having jelly from that outline alone, and no other body is recorded as having any. Which pieces of a split get that record is only tested, and so is that the body does take the shape.
 - **No two bodies have the same id** at any tick.
 - **Every index is in range, and no sum overflows,** apart from the count of ids. That rests on seven checks that are made at run time, and would end the process. Four are that a position or a length is finite, which is only tested. The others are that the ids, the number of points and a fused body's area fit their integers, which they do in any show that fits in memory and time. It isn't proved that every call finishes.
@@ -109,7 +112,9 @@ The motion itself: that bodies keep their enclosed area, stay on the stage and o
 | A lone body with a damping of 0.1 or more, held against a wall | Within a minute, no point moves faster than a spacing a second |
 | A held body that's pinched in two | Three seconds later, its pieces touch |
 | A body that has been pinched, heaped up and fused, and is then held | Two seconds later, it's within a spacing of its drawn outline. If it's squeezed between two slabs, it stays solid, and has its shape after they leave |
-| Extreme settings, forces and holds | Nothing crashes or leaves the stage |
+| A body of any shape and material that snaps while it falls, bounces or rests | From the first tick, it's within 12 units and 3 degrees of its place, and makes no impact. After a quarter of a second, it's within a spacing |
+| A pile or a nearly full stage, whose bodies snap into the walls, each other or one spot | The same limits as for any pile |
+| Extreme settings, forces, holds and snaps | Nothing crashes or leaves the stage |
 
 ### Measured limits
 These searches were run once, at a spacing of 6. A score fails if it breaks the pile's limits above.
@@ -128,6 +133,8 @@ These searches were run once, at a spacing of 6. A score fails if it breaks the 
 | Bodies that nearly fill the stage, and are all squashed and pinched | 11 of 8,000, all after a pinch. Most leave a piece wedged and too small, and two leave one body in another |
 | Piles, head-on meetings and small bodies on the floor, with holds that send bodies into walls and each other | None of 8,000 |
 | Letters that are cut, fused and held on a stage with little room for them | None of 2,000 |
+| Piles whose bodies snap into the walls, each other or one spot | None of 16,000 |
+| The same on a nearly full stage | 1 of 8,000, during a later pinch |
 
 So a small body holds up about **4,000 times its area**, if it stands on the floor. Forces far beyond a pile's weight often crush bodies or push them into each other.
 
@@ -135,11 +142,13 @@ Of 2,755 lone bodies under gravity and not on ice, half settled within 8 seconds
 
 Of 4,000 held bodies with a clear way, all were home within two seconds. A long one whose place is on the floor has to lever itself over if it's upside down, which can take four. Of 2,400 held bodies that were pinched up to three times, 24 had pieces that weren't all touching about three seconds later. All of 2,000 whose pieces could then fuse took their shapes back within two seconds of becoming one body, and so did 2,000 that had melted on the floor. Pieces that fall and are called home can block each other, or catch a few degrees askew.
 
+Of 100 words that snapped home from a heap, all were within 12 units and 3 degrees on the next tick, and home two beats later. So were 100 whose letters were a spacing apart, though a third of those then wobbled into each other. Fallen pieces land a little way from where they settle. In 9 of 10 letters, that was at most 5 units after one pinch, 10 after two and 16 after three, and the worst was about 70.
+
 ### Known faults
 - On a nearly full stage, a pinch still splits a body whose pieces have no room, though solid jelly should come first. About 1 such stage in 700 leaves a piece wedged and too small, or rarely inside another, as the table shows.
 - Small, slippery pieces that a pull heaps up can stay over 10% under their size. That happened in 5 of those 2,000 melts, before any hold.
 
 ### Other checks
-The full screen in hosts/c/crowd.c is checked on each beat, both as a pile and with every letter held. Apart from inflations, its total area is within 3% and each body's is within 10%, or 35% on the three beats when it's a heap of small pieces. That a pinch makes a waist and springs back, or splits on time, is tested with four letters in twelve directions.
+The full screen in hosts/c/crowd.c is checked on each beat, as a pile, with every letter held, and with the letters, their pieces and their lump snapped home. Apart from inflations, its total area is within 3% and each body's is within 10%, or 35% on the three beats when it's a heap of small pieces. That a pinch makes a waist and springs back, or splits on time, is tested with four letters in twelve directions.
 
 That a bad score is refused, with the right reason, is tested with examples. An action whose `kind` isn't one of the header's would end the process, unless the call is inside `jelly_TRY`.
