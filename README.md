@@ -74,23 +74,23 @@ out/demo 16 > out/beat16.ppm
 hosts/c/crowd.c piles up 160 letters, with 12,000 points, on a 1920 by 1080 stage. On one core of the machine that it was written on, that takes about 7 ms for each frame at 60 Hz. Bodies that have been pinched are checked for tangles on every tick from then on, which adds a fifth to a half to their time. Holding every letter adds up to about a fifth, but a held screen is usually quicker than a pile, since less of it touches. The tick on which they all snap takes about 5 ms, or 25 to 60 if they're in pieces or their places overlap. Snapping all 160 to one spot takes about 2 s. A saved moment takes about 50 bytes a point, so saving that pile twice a second takes 70 MB for each minute played, and a seek back takes up to 0.2 s. A seek past what has been played has to play up to there, so seek to the end while loading if you need to jump around. Running out of memory ends the process, unless the call is inside `jelly_TRY`.
 
 ## What's proved
-The first eight hold for every call that returns.
+These hold for every call that returns. How long a cue lasts and how it moves a body are only tested.
 - **No jelly is made or lost.** At every tick, the resting areas of the bodies add up to exactly those of the score's outlines. Measuring and rounding an outline's area is only tested.
 - **Bodies fuse only when they may.** Each one's material lists the other's, and they've been recorded as touching, on every tick, for the longer of their two times. That the record matches the outlines is only tested, and so is that bodies do then fuse.
 - **Seeking is the same as playing.** Two shows of one score have exactly the same outlines and impacts at a tick, whatever steps and seeks took them there, and however often they save. A seek to a beat within the show ends on that beat's tick, and any other is refused and changes nothing. Turning a beat into a tick is only tested.
 - **No cue is lost.** At every tick, each outline has a body for its cues to act on. A fused body takes the cues of both its parts, and no others. Which pieces of a split take them is only tested.
-- **A body follows the right hold.** Of the holds that act on it, the one that's chosen started last, or in a tie comes later among the tick's cues. That those are in the score's order is only tested, and so is that the body goes to the place.
-- **A snap only moves a body.** The move keeps its id, its resting area and its number of points, and taking a shape back doesn't change them on that tick either. It only moves a body whose chosen hold has `snap` set and is on its first tick. With no such hold playing, it changes no body and keeps back no impact. That a body does snap, and where it lands, is only tested.
+- **A body follows the right hold.** Of the holds that act on it, it follows one that started last. That a tie goes to the later one in the score is only tested, and so is that the body goes to the place.
+- **A snap only moves a body.** The move keeps its id, its resting area and its number of points. Taking a shape back doesn't change them on that tick either, but a split or a fusion can. A body is only moved if the hold that it follows has `snap` set, and is on its first tick. That it does snap, where it lands, and that other impacts are still reported, are only tested.
 - **Only a letter's own jelly takes its shape.** A body only starts to take an outline's shape back when its resting area is exactly the outline's, it's recorded as having jelly from that outline alone, and no other body is recorded as having any. Which pieces of a split get that record is only tested, and so is that the body does take the shape.
 - **No two bodies have the same id** at any tick.
 - **Every index is in range, and no sum overflows,** apart from the count of ids. That rests on seven checks that are made at run time, and would end the process. Four are that a position or a length is finite, which is only tested. The others are that the ids, the number of points and a fused body's area fit their integers, which they do in any show that fits in memory and time. It isn't proved that every call finishes.
 
 **A pinch moves jelly aside.** This is checked on every tick, and it's proved that the check and its repairs cover the outlines that you get. From the tick on which a pinch reaches a body:
-- If its outline was untangled before a tick, it is afterward. So once a cue has pinched every body, outlines that are all untangled stay that way to the end.
-- If it was also within 10% of its resting area, it still is, unless it's swollen or shrunk by an inflation, or another body is recorded as touching it. To be let off in the first place, it or the body that it came from has to have been crushed, as NOTES.md describes.
+- If its outline was untangled before a tick, meaning that it didn't touch or cross itself, it is afterward. So once a cue has pinched every body, outlines that are all untangled stay that way to the end.
+- If it was also within 10% of its resting area, it still is, unless it's swollen or shrunk by an inflation, or another body is recorded as touching it. A touch only excuses it if it, or the body that it came from, was crushed: its pinch was over, and another body had been touching it for a quarter of a second.
 - Its pieces are covered in the same way, and so is a fused body of which it was the larger part. They're born untangled, and within 10% unless they're being inflated.
 
-The proof stops at finding a crossing, measuring an area, which pieces have a part of a cue's outline, and that only an `inflate` cue inflates. Those are only tested. So is repairing a body that was tangled or the wrong size before the tick, and that a mended body goes on moving.
+The proof stops at finding a crossing, measuring an area, which pieces have a part of a cue's outline, and that a body is only inflated by an `inflate` cue, and goes back down. Those are only tested. So is repairing a body that was tangled or the wrong size before the tick, and that a mended body goes on moving.
 
 ## What's only tested
 The motion itself: that bodies keep their enclosed area, stay on the stage and out of each other, follow their cues, split at necks, and report the right impacts. These tests measure outlines with their own geometry, on every tick of generated scores:
