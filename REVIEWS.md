@@ -36,3 +36,32 @@ README.md or NOTES.md names each of these, so they aren't counted as bugs.
 - **Snapping a full screen to one spot stalls the show.** That tick took 1 s for 160 letters, 4 s for their 320 pieces, and 6 s for 637. README.md only gives the first case.
 - **A body's id can change on the tick of its snap.** With `fuse_ticks` of 0, a box that snaps beside another has fused on that tick, so the caller never sees it land.
 - **An action with an unknown `kind` aborts the process,** as rule 6 allows.
+
+## 2027-01-09, at a795113
+The first review was mostly of snaps and holds, so I looked elsewhere. I called the built C library, and measured its outlines with my own geometry. I tried:
+- Known answers for impacts, friction, squashes, inflations, necks and pinches.
+- 1,800 melts of letters, tiles, discs and stars, some with two materials, 600 lumps left to settle, and ten minutes of pinching and fusing.
+- 4,000 scores that pinch boxes and discs, which all split, and 3,000 lone bodies that all got their shapes back after their cues.
+- Spirals, gears, pixel outlines, letters up to 700 high, spacings of 1 to 12, deep heaps, 12,800 bodies and 96,000 cues.
+- Freeing the score, writing over the blobs, and passing a show between threads, all under valgrind.
+
+One bug turned up. The inputs use the first review's defaults unless they say otherwise. I didn't retry its two bugs, and the code hasn't changed since.
+
+### Bug 3. A deep heap crushes its own bodies, and drives letters through each other
+**Input.** A screen of text at half the size of hosts/c/crowd.c's, with no cues. The stage is 1920 by 1080, and the spacing is 3, which is a quarter of a stroke, as README.md advises. Outline `i`, from 0 to 863, is `letter("JELLYBEAT"[i % 9], 10 + i % 48 * 39, 10 + i / 48 * 59, 52, …)`.
+
+**Right answer.** The letters fall into a heap. None stays over 10% off its size (rule 4), or over a spacing deep in another (rule 5). Rule 4 only excuses the small pieces of a split under a heap, and nothing here has split. Rule 5's stated load is one body and not a heap, but README.md says that it takes "forces far beyond a pile's weight" to do this, and lists no such fault.
+
+**What it did.** At beat 20, 118 letters are over 10% under their size, and 50 of them have been for over five seconds. Outline 772 encloses 1,127 of its 1,361 units. 16 pairs are over a spacing deep in each other, and 10 of them have been for over ten seconds, such as 437 and 485, or 671 and 719. Drawn, a stroke of one letter runs right through the other. 39 outlines cross themselves.
+
+It also happens within the rules' own spacing and gravity, and in smaller scores:
+- The same score with every length doubled, so that the spacing is 6, and gravity of (0, 1000). At beat 20, outlines 725 and 773 are 8.8 deep in each other, and have been over a spacing deep for 18 s. Four letters are over 10% under. With gravity of 700, neither fault shows at beat 20.
+- 144 of the small letters, with 8 in place of each 48, a stage 332 wide, and gravity of (0, 500). At beat 20, outlines 94 and 95 are 5.3 deep in each other, and have been over a spacing deep for 18 s.
+- 400 squares of side 24 on a 262 by 1080 stage, at the default spacing and gravity. Square `i` has its top left at `(2 + i % 10 * 26, 1055 - i / 10 * 26)`. At beat 20, 185 are over 10% under, and outline 3, on the floor, encloses 482 of its 576 units. It's no better at beat 60. Each square on the floor bears only 39 times its area. Under one slab of about that weight, from (2, 153) to (260, 1053), the bottom ten are within 3%.
+
+### For the owner to decide
+These aren't counted as bugs, since no rule forbids them, or README.md or NOTES.md names them.
+- **A pinch can launch a weightless letter.** With no gravity, `letter('Y', 280, 120, 120, …)` is pinched along (0, 1) from beat 1 for one beat. It springs back, and flies off to hit the floor at about 195 units a second. Of 168 such pinches, with and without a split, 16 left the jelly moving at over 50. A squash or an inflation left under 1. Rule 9 lets a weightless body coast, and a hold keeps it home.
+- **Fusing can add momentum.** With no gravity and `fuse_ticks` of 0, a 24-unit square hits a 240-unit one at 500 units a second. The lump leaves at 35, where the two together had 5.
+- **A pinch can take off a crumb, and leave the rest uncut.** A box from (170, 165) to (470, 195), with a neck width of 8, falls, and is pinched along (1, 0) from beat 3 for one beat. One piece gets 91% of it. NOTES.md lets a pinch end early if the body splits elsewhere.
+- **A fine spacing makes jelly less solid.** Five letters went through the demo's melt, pinches and pulls, 50 times at each of six spacings. One body stayed inside another in 7 of those at a spacing of 1, for up to 3.6 s, in 2 at 1.5, and in none from 2 up. The demo's own score stayed solid. README.md warns of strong forces, but doesn't say that the same force counts for more at a finer spacing.
