@@ -5,18 +5,11 @@
 //   crowd snapped   snaps the letters home from the pile, and later their pieces and their lump
 #include <math.h>
 #include <stdio.h>
-#include <stdlib.h>
-#include <time.h>
+#include "checks.h"
 #include "letters.h"
 
 enum { WIDTH = 1920, HEIGHT = 1080, COLUMNS = 20, ROWS = 8, LETTERS = COLUMNS * ROWS, BEATS = 40 };
 enum { FIRM, BRITTLE, MELTED };
-
-static void check(bool is_true, const char *problem) {
-  if (is_true) return;
-  fprintf(stderr, "Failed: %s.\n", problem);
-  exit(1);
-}
 
 static bool is_snap_beat(int beat) { return beat == 2 || beat == 19 || beat == 32; }
 
@@ -65,22 +58,6 @@ static jelly_Show make_show(bool is_held, bool is_snapped) {
   return made.ok;
 }
 
-// How far a point is inside an outline, which is 0 if it's outside.
-static double depth_in(jelly_Vec2F64List ring, jelly_Vec2F64 p) {
-  bool is_inside = false;
-  for (size_t i = 0, j = ring.size - 1; i < ring.size; j = i++) {
-    jelly_Vec2F64 a = ring.data[i], b = ring.data[j];
-    if ((a.y < p.y) != (b.y < p.y)) is_inside ^= p.x < a.x + (b.x - a.x) * (p.y - a.y) / (b.y - a.y);
-  }
-  if (!is_inside) return 0;
-
-  double depth = INFINITY;
-  for (size_t i = 0; i < ring.size; i++) {
-    depth = fmin(depth, hypot(ring.data[i].x - p.x, ring.data[i].y - p.y));
-  }
-  return depth;
-}
-
 typedef struct {
   size_t bodies, points, off_stage, sunk;
   int64_t rest_area;
@@ -110,12 +87,6 @@ static Survey survey(const jelly_Show *show) {
   }
   jelly_drop_BlobList(&blobs);
   return found;
-}
-
-static double timed_seek(jelly_Show *show, double beat) {
-  clock_t start = clock();
-  check(jelly_Show_seek(show, beat).kind == jelly_NothingOrBadBeat_ok, "a beat was refused");
-  return 1000.0 * (clock() - start) / CLOCKS_PER_SEC;
 }
 
 // The furthest that any point is from where it was drawn. No body may have split or fused.

@@ -1,0 +1,88 @@
+// Tests scores that are too large to play without optimizing. A beat is a second.
+#include "checks.h"
+#include "letters.h"
+
+enum { MAX_OUTLINES = 400, SCREEN_LETTERS = 160 };
+
+// The score that the next show is made from, and the lists that it borrows.
+static jelly_Score score;
+static jelly_Material material;
+static jelly_Vec2F64 corners[MAX_OUTLINES][MAX_CORNERS];
+static jelly_Outline outlines[MAX_OUTLINES];
+static jelly_Cue cues[MAX_OUTLINES];
+
+static void clear_score(double width, double height, double spacing, double gravity) {
+  material = (jelly_Material){.stiffness = 0.5, .damping = 0.1, .friction = 0.5};
+  score = (jelly_Score){
+    .stage = {.width = width, .height = height, .spacing = spacing, .gravity = {0, gravity}},
+    .beats_per_minute = 60,
+    .beats = 24,
+    .materials = {&material, 1, 0},
+    .outlines = {outlines, 0, 0},
+    .cues = {cues, 0, 0},
+  };
+}
+
+static void add_letter(double x, double y, double height) {
+  size_t i = score.outlines.size++;
+  outlines[i] = letter("JELLYBEAT"[i % 9], x, y, height, corners[i]);
+}
+
+static void add_cue(jelly_Cue cue) { cues[score.cues.size++] = cue; }
+
+// The letters of crowd.c, with none of their cues.
+static void fill_screen(void) {
+  clear_score(1920, 1080, 6, 500);
+  material = (jelly_Material){.stiffness = 0.6, .damping = 0.2, .friction = 0.3};
+  for (int i = 0; i < SCREEN_LETTERS; i++) {
+    add_letter(10 + i % 20 * 95 + i * 7 % 13, 100 + i / 20 * 122, 110);
+  }
+}
+
+static jelly_Show begin(void) {
+  jelly_ShowOrBadScore made = jelly_Show_new(&score, jelly_ticks_per_second / 2);
+  check(made.kind == jelly_ShowOrBadScore_ok, "the score was refused");
+  return made.ok;
+}
+
+static double tick_after(double beat) { return beat + 1.0 / jelly_ticks_per_second; }
+
+static jelly_Vec2F64 center_of(jelly_Vec2F64List ring) {
+  double twice = 0, x = 0, y = 0;
+  for (size_t i = 0, j = ring.size - 1; i < ring.size; j = i++) {
+    jelly_Vec2F64 a = ring.data[j], b = ring.data[i];
+    double cross = a.x * b.y - b.x * a.y;
+    twice += cross;
+    x += (a.x + b.x) * cross;
+    y += (a.y + b.y) * cross;
+  }
+  return (jelly_Vec2F64){x / (3 * twice), y / (3 * twice)};
+}
+
+// The furthest that a body's center is from where it was drawn. None may have split or fused.
+static double furthest_from_home(const jelly_Show *show) {
+  jelly_BlobList blobs = jelly_Show_blobs(show);
+  double furthest = 0;
+  for (size_t b = 0; b < blobs.size; b++) {
+    jelly_Vec2F64 now = center_of(blobs.data[b].points), home = center_of(outlines[b].corners);
+    furthest = fmax(furthest, hypot(now.x - home.x, now.y - home.y));
+  }
+  jelly_drop_BlobList(&blobs);
+  return furthest;
+}
+
+static void test_a_stretched_screen_snaps_home(void) {
+  fill_screen();
+  add_cue((jelly_Cue){2.8, 1, .action = {jelly_Action_squash, .squash = {{0, 1}, 1.3}}});
+  add_cue((jelly_Cue){3, 20, .action = {jelly_Action_hold, .hold = {.snap = true}}});
+  jelly_Show show = begin();
+  timed_seek(&show, tick_after(3));
+  check(furthest_from_home(&show) <= 30, "a stretched letter has landed out of order");
+  timed_seek(&show, 6);
+  check(furthest_from_home(&show) <= 6, "a letter isn't home after its stretch");
+  jelly_drop_Show(&show);
+}
+
+int main(void) {
+  test_a_stretched_screen_snaps_home();
+}
