@@ -1,12 +1,14 @@
 // Snaps text while it's squashed or inflated.
 
+import random { Rng }
 import ../jelly { Show }
 import ./cues { Action, Cue, Squash }
 import ./letters { text }
 import ./measures { center_of }
+import ./piles { any_material }
 import ./polygon { Point }
 import ./score { Score }
-import ./shapes { hold, point, snap, staged }
+import ./shapes { direction, hold, pick, point, snap, staged }
 
 // The furthest that a body's center is from where it was drawn, at a tick.
 fn Show.furthest_at(edit self, tick: Int, score: Score) -> F64 {
@@ -38,4 +40,54 @@ test "a word that snaps while it's squashed is home afterward" {
   score = staged(word, [hold(0.0, 3.0), flatten, snap(3.0, 23.0)])
   var show = Show.new(score, 1000)
   expect show.furthest_at(720, score) <= 6.0
+}
+
+// Up to twelve letters, which may be close to each other and to the walls. At beat 1, a squash or
+// an inflation or both are under way, and they're over by beat 2.
+fn distorted_text(edit rng: Rng) -> Score {
+  (columns, rows, margin) = (2 + rng.below(3), 1 + rng.below(3), pick(edit rng, [10.0, 100.0]))
+  pitch = point(52.0 + pick(edit rng, [2.0, 6.0, 22.0]), 80.0 + pick(edit rng, [2.0, 12.0]))
+  var score = staged(text(columns * rows, columns, point(margin, margin), pitch, 80.0), [])
+  score.stage.width = 2.0 * margin + F64(columns) * pitch.x
+  score.stage.height = 2.0 * margin + F64(rows) * pitch.y
+  score.materials[0] = any_material(edit rng)
+
+  axis = direction(pick(edit rng, [0.0, 0.25, rng.float()]))
+  flatten = Action.squash(Squash { axis, factor: pick(edit rng, [0.5, 0.75, 1.3, 2.0]) })
+  swell = Action.inflate(pick(edit rng, [1.3, 2.0, 3.0]))
+  (beat, kind) = (pick(edit rng, [0.8, 0.5 + 0.45 * rng.float()]), rng.below(3))
+  if kind != 0 { score.cues.push(Cue { beat, beats: 1.0, action: flatten }) }
+  if kind != 1 { score.cues.push(Cue { beat, beats: 1.0, action: swell }) }
+  score
+}
+
+test "any text snaps in order, however it's distorted, and is home afterward" (seed: u32) {
+  set_time_limit(120s)
+  var rng = random.new(seed)
+  var score = distorted_text(edit rng)
+  score.cues.push(snap(1.0, 9.0))
+  if rng.below(2) == 0 { score.cues.push(hold(0.0, 1.0)) }
+
+  var show = Show.new(score, 1000)
+  show.seek(121.0 / 120.0)
+  places = score.outlines.map(outline => center_of(outline.corners))
+  for at, blob in show.blobs() {
+    expect places.find_min_by(place => (center_of(blob.points) - place).length()) == at
+  }
+
+  expect show.furthest_at(420, score) <= 6.0
+}
+
+test "letters that snap between distorted neighbors aren't thrown out of their text" (seed: u32) {
+  set_time_limit(120s)
+  var rng = random.new(seed)
+  var score = distorted_text(edit rng)
+  score.cues.push(hold(0.0, 9.0))
+  for outline in 0..score.outlines.size {
+    if rng.below(2) == 0 { score.cues.push(snap(1.0, 9.0, outline: outline)) }
+  }
+
+  var show = Show.new(score, 1000)
+  before = show.furthest_at(120, score)
+  expect show.furthest_at(121, score) <= before + 20.0
 }
