@@ -1,9 +1,5 @@
 # Notes
 
-## Open questions
-- **What should a snap do when other jelly is in its place?** The ticket doesn't say, and landing inside it would break rules 5 and 11. It's taken that the snap gives way: the body lands as near as there's room, and the hold presses on from there. The other choice is to make whatever is in the way jump aside.
-- **May a snap of no length give a fused letter its shape back?** That changes its number of points, which a snap mustn't. So it's taken that the shape only starts to come back on the hold's second tick, and a snap that lasts one tick just moves the body.
-
 ## Rules that must always hold
 1. **No jelly is made or lost.** Splitting and fusing keep the total resting area exactly, in whole units.
 2. **Bodies fuse only when they may.** Both materials have to allow it, and the two have to have touched for long enough, without a break.
@@ -18,6 +14,7 @@
 11. **A hold gives way.** Wherever it sends or snaps jelly, rules 4 and 5 still hold.
 12. **Only a letter's own jelly takes its shape.** A body only takes back an outline's shape when it has all of that outline's jelly, and no other. A piece keeps its rounded shape.
 13. **A snap only moves a body.** It never changes its id, its resting area or its number of points. A score without a snap has exactly the outlines and impacts that it would if there were no such switch.
+14. **A snap keeps text in order,** also during a squash or an inflation. Letters that snap together, and whose places are clear at rest, each land at their own place, and are home once the cue is over.
 
 ## Other rules
 **Time and cues**
@@ -67,7 +64,7 @@
 - A held body's wobble is damped while it swings the body's center by over half a spacing, and while the body takes a letter's shape back.
 - Each piece of a split goes to its own part of the place, turned as it was there. Pieces that were cut apart touch when they get there, and move toward each other and away from a wall as far as that takes. If either is a lump, they only close a gap of up to four spacings.
 - A held body that has all of one outline's jelly, and no other, takes that outline's shape back within two seconds, if it has room. It keeps that shape once it's let go.
-- A body starts to take a shape back once any pinch of it is over, but not on the tick of a snap, and finishes even if it's let go meanwhile. It keeps its id, but gets as many points as the outline began with. It waits while it has no room, as a squash does. While it's changing, only a pinch splits it.
+- A body starts to take a shape back once any pinch of it is over, but not on the tick of a snap, so a snap of no length only moves it. It finishes even if it's let go meanwhile. It keeps its id, but gets as many points as the outline began with. It waits while it has no room, as a squash does. While it's changing, only a pinch splits it.
 - The pieces of a lump only count as one outline's jelly if their resting area is exactly the outline's. So letters that have fused with each other seldom get their shapes back.
 - A body with jelly from several outlines keeps its own shape. It's carried whole, to where the jelly that its hold names best fits its places. That's judged by the points of its outline. A hold for an outline that's buried, or nearly, goes by where that was buried.
 
@@ -75,6 +72,7 @@
 - On the first tick that a snapping hold shows, each body that follows it is where the hold would have carried it, and turned as it would be there. That goes for pieces and lumps too. From then on, it's an ordinary hold.
 - A hold only snaps as it starts, so not when it takes over again from a later one, or if it loses a tie.
 - A body snaps as a whole, and loses its drift and its spin. It keeps its wobble, and any squash, inflation or pinch goes on. A squash keeps its axis on the stage, however the body is turned. A pinch that starts on the same tick grips the body as it is in its place.
+- Where a snapping body would land in another, and wouldn't if it were at rest, it gives up as much of its squash, inflation, pinch and wobble as that takes, in eighths. If both are snapping, both do.
 - It touches nothing along the way, and the trip makes no impact. Bodies that snap on the same tick go together, so they can trade places.
 - Bodies that snap to overlapping places are eased apart, and the smaller moves further. One whose place has other jelly in it lands about as near as there's room, on any side, and doesn't move that jelly. A gap that it only just fits may be missed.
 - A body snaps up against a wall that its place reaches past. If it's too long for the stage, it's only turned as far as it fits.

@@ -69,6 +69,13 @@ pub fn Pinch.next(self) -> Pinch? {
 // The pinch without this tick's closing, for when that went too far.
 pub fn Pinch.stalled(self) -> Pinch { Pinch { ..self, width: @width + @closing } }
 
+// The pinch as it is once its waist has been let out to the width that it has in this ring.
+pub fn Pinch.reopened(self, ring: [Point]) -> Pinch {
+  proved require @grip.is_on(ring)
+
+  Pinch { ..self, width: max(@width, @grip.width(ring)) }
+}
+
 pub fn Pinch.blocked(self) -> Pinch { Pinch { ..self, is_blocked: true } }
 
 // Whether it has used up its time, or has found that it can close no further.

@@ -24,9 +24,9 @@ const widening = 1.0 / 16.0
 const sideways = Point { x: 1.0, y: 0.0 }
 
 // An outline, and the corners of the box around it.
-type Spot { points: List<Point>, low: Point, high: Point } where points.size >= 1
+pub type Spot { points: List<Point>, low: Point, high: Point } where points.size >= 1
 
-fn Spot.new(take points: List<Point>) -> Spot {
+pub fn Spot.new(take points: List<Point>) -> Spot {
   require points.size >= 1
 
   var low = points[0], high = points[0]
@@ -44,15 +44,19 @@ fn Spot.is_near(self, low: Point, high: Point, margin: F64) -> Bool {
 }
 
 // Whether either of two outlines is too deep in the other.
-fn Spot.clashes_with(self, other: Spot, spacing: F64) -> Bool {
-  @is_near(other.low, other.high, 0.0) and (@is_in(other, spacing) or other.is_in(self, spacing))
+pub fn Spot.clashes_with(self, other: Spot, spacing: F64) -> Bool {
+  @overlaps(other, max_depth * spacing)
+}
+
+pub fn Spot.overlaps(self, other: Spot, depth: F64) -> Bool {
+  @is_near(other.low, other.high, 0.0) and (@is_in(other, depth) or other.is_in(self, depth))
 }
 
 // This looks just under the surface, since outlines that coincide have no point inside each other.
-fn Spot.is_in(self, other: Spot, spacing: F64) -> Bool {
+fn Spot.is_in(self, other: Spot, depth: F64) -> Bool {
   for at, point in @points {
     if not other.is_near(point, point, 0.0) { continue }
-    under = point - contacts.facing(@points, at) * (max_depth * spacing)
+    under = point - contacts.facing(@points, at) * depth
     if polygon.winding(other.points, under) != 0 { return true }
   }
 

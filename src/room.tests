@@ -51,11 +51,11 @@ test "bodies that snap to one place land side by side, and make no impact" {
   expect show.impacts(0).is_empty()
 }
 
-test "a word that's squashed too wide for its places spreads out, in order" {
+test "a word that's squashed too wide for its places lands in them all the same" {
   word = List.filled_by(5, at => box(150.0 + 70.0 * F64(at), 100.0, 60.0, 100.0))
   show = expect_room(staged(word, [squash(2.0, 2.5), snap(2.5, 9.0)]), 301)
   for at, center in centers(show) {
-    expect center.y.is_near(150.0, 6.0) and center.x.is_near(320.0 + 95.0 * F64(at - 2), 20.0)
+    expect center.y.is_near(150.0, 6.0) and center.x.is_near(320.0 + 70.0 * F64(at - 2), 6.0)
   }
 }
 

@@ -10,6 +10,7 @@ import ./polygon { Point, zero }
 import ./room
 import ./score { Stage }
 import ./touches { Touches }
+import ./yielding
 
 // A hold closes up a row of pieces over several ticks. A snap does that at once, for at most this
 // many, or until no piece's goal moves over `closed` spacings.
@@ -19,8 +20,15 @@ const closed = 0.1
 // How many smaller turns are tried for a body that doesn't fit between the walls.
 const turning_steps = 32
 
-// A body as it's going to be, and its index.
-data Arrival { index: Size, body: Body }
+// A body as it's going to be, its index, and where its resting shape goes.
+data Arrival { index: Size, body: Body, goal: Placement }
+
+// Its outline at rest there.
+fn Arrival.place(self, stage: Stage) -> List<Point> {
+  claim result.size == @body.ring.size()
+
+  moved_on_stage(@goal.apply_to(@body.ring.resting_points()), zero, stage)
+}
 
 spec fn Arrival.is_from(self, bodies: [Body], playing: [Playing]) -> Bool {
   @index < bodies.size
@@ -30,7 +38,7 @@ spec fn Arrival.is_from(self, bodies: [Body], playing: [Playing]) -> Bool {
 
 // Moves each body whose hold snaps on this tick, and returns the ids of those that it moved.
 pub fn land(edit bodies: [Body], playing: [Playing], touching: Touches, stage: Stage) -> Set<Id> {
-  proved require have_own_ids(bodies)
+  proved require have_own_ids(bodies) and every body in bodies { body.has_its_grip() }
 
   // **A snap only moves a body.** It keeps its id, its resting area and its number of points.
   claim are_same(bodies, old bodies)
@@ -76,7 +84,7 @@ fn ids_of(arrivals: [Arrival]) -> Set<Id> { Set.of(arrivals.map(arrival => arriv
 
 // Moves arrivals clear of each other and of the other bodies, and leaves out those with no room.
 fn fit_in(planned: [Arrival], bodies: [Body], stage: Stage) -> List<Arrival> {
-  proved require every one in planned { one.index < bodies.size }
+  proved require every one in planned { one.index < bodies.size and one.body.has_its_grip() }
   claim every arrival in result {
     arrival.index < bodies.size
       and mending.is_as_whole(arrival.body.ring.positions, bodies[arrival.index])
@@ -87,13 +95,15 @@ fn fit_in(planned: [Arrival], bodies: [Body], stage: Stage) -> List<Arrival> {
 
   moving = ids_of(planned)
   staying = bodies.filter(body => not moving.has(body.id)).map(body => body.ring.positions)
-  shifts = room.find(planned.map(arrival => arrival.body.ring.positions), staying, stage)
+  var landing = planned.map(arrival => arrival.body)
+  yielding.give_way(edit landing, planned.map(arrival => arrival.place(stage)), staying, stage)
+  shifts = room.find(landing.map(body => body.ring.positions), staying, stage)
 
   var arrivals = List<Arrival>()
   for at, one in planned {
-    var arrival = one
     shift = shifts[at] else continue
-    arrival.body.ring.positions = moved_on_stage(one.body.ring.positions, shift, stage)
+    var arrival = Arrival { ..one, body: landing[at] }
+    arrival.body.ring.positions = moved_on_stage(landing[at].ring.positions, shift, stage)
 
     // The walls can fold a tip over, and even rounding could close a slit.
     if mending.is_as_whole(arrival.body.ring.positions, bodies[one.index]) {
@@ -120,8 +130,9 @@ fn plan(bodies: [Body], playing: [Playing], touching: Touches, stage: Stage) -> 
   var arrivals = List<Arrival>()
   for index, body in planned {
     if not holding.is_snapping(body, playing) { continue }
-    if goals[index] is some(goal) and put_within_walls(body, goal, stage) is some(moved) {
-      arrivals.push(Arrival { index, body: moved })
+    if goals[index] is some(wanted)
+        and put_within_walls(body, wanted, stage) is some((moved, goal)) {
+      arrivals.push(Arrival { index, body: moved, goal })
     }
   }
 
@@ -129,8 +140,8 @@ fn plan(bodies: [Body], playing: [Playing], touching: Touches, stage: Stage) -> 
 }
 
 // A body that's too long for the stage only turns as far as it fits, as a hold would leave it.
-fn put_within_walls(body: Body, goal: Placement, stage: Stage) -> Body? {
-  claim if result is some(moved) { moved.is_same(body) }
+fn put_within_walls(body: Body, goal: Placement, stage: Stage) -> (Body, Placement)? {
+  claim if result is some((moved, _)) { moved.is_same(body) }
 
   // The walls may flatten it by a spacing, so that one that reaches across the stage can turn over.
   roomier = Stage {
@@ -144,10 +155,11 @@ fn put_within_walls(body: Body, goal: Placement, stage: Stage) -> Body? {
   for step in 0..=turning_steps {
     radians = back.y.atan2(back.x) * F64(step) / F64(turning_steps)
     turn = goal.turn.rotate(Point { x: radians.cos(), y: radians.sin() })
-    var moved = put_at(body, Placement { ..goal, turn })
+    turned = Placement { ..goal, turn }
+    var moved = put_at(body, turned)
     if not roomier.has_room_for(moved.ring.positions) { continue }
     moved.ring.positions = moved_on_stage(moved.ring.positions, zero, stage)
-    return moved
+    return (moved, turned)
   }
 
   none

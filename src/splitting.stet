@@ -33,7 +33,7 @@ pub fn Neck.areas(self, ring: [Point]) -> (F64, F64) {
   if @first < @second { (inner, outer) } else { (outer, inner) }
 }
 
-fn Neck.width(self, ring: [Point]) -> F64 {
+pub fn Neck.width(self, ring: [Point]) -> F64 {
   proved require @is_on(ring)
 
   (ring[@first] - ring[@second]).length()

@@ -4,11 +4,11 @@ import random { Rng }
 import ../jelly { Show }
 import ./cues { Action, Cue, Squash }
 import ./letters { text }
-import ./measures { center_of }
+import ./measures { center_of, enclosed_area, extent }
 import ./piles { any_material }
 import ./polygon { Point }
 import ./score { Score }
-import ./shapes { direction, hold, pick, point, snap, staged }
+import ./shapes { box, direction, hold, pick, pinch, point, snap, staged }
 
 // The furthest that a body's center is from where it was drawn, at a tick.
 fn Show.furthest_at(edit self, tick: Int, score: Score) -> F64 {
@@ -40,6 +40,35 @@ test "a word that snaps while it's squashed is home afterward" {
   score = staged(word, [hold(0.0, 3.0), flatten, snap(3.0, 23.0)])
   var show = Show.new(score, 1000)
   expect show.furthest_at(720, score) <= 6.0
+}
+
+// Two boxes that are 60 by 100, which are stretched to 100 wide by beat 1.
+fn flattened_pair(gap: F64) -> Score {
+  flatten = Squash { axis: point(0.0, 1.0), factor: 0.6 }
+  cues = [Cue { beat: 0.0, beats: 5.0, action: :squash(flatten) }, snap(1.0, 9.0)]
+  var score = staged([box(200.0, 100.0, 60.0, 100.0), box(260.0 + gap, 100.0, 60.0, 100.0)], cues)
+  score.stage.gravity.y = 0.0
+  score
+}
+
+test "a squash only gives way as far as it has to, and keeps its area" {
+  (gap, width) = each((60.0, 100.0), (22.0, 80.0), (3.0, 60.0))
+  var show = Show.new(flattened_pair(gap), 1000)
+  expect show.furthest_at(121, flattened_pair(gap)) <= 1.0
+  for blob in show.blobs() {
+    expect extent(blob.points).x.is_near(width, 4.0)
+    expect enclosed_area(blob.points).is_near(6000.0, 120.0)
+  }
+}
+
+test "a pinch that gives way to a snap still cuts on the beat" {
+  var score = flattened_pair(3.0)
+  score.materials[0].neck_width = 8.0
+  score.cues.push(pinch(0.5, point(1.0, 0.0)))
+  var show = Show.new(score, 1000)
+  expect show.furthest_at(121, score) <= 6.0
+  show.seek(1.5)
+  expect show.blobs().size == 4
 }
 
 // Up to twelve letters, which may be close to each other and to the walls. At beat 1, a squash or

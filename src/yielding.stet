@@ -1,0 +1,96 @@
+// Fits snapping bodies into places that only have room for them at rest. Moving them aside instead
+// would put a text out of order, and a hold can't always sort it again.
+
+import ./body { Body, are_same }
+import ./mending { moved_on_stage }
+import ./polygon { Point, zero }
+import ./room { Spot }
+import ./score { Stage }
+
+// A body gives up its distortion in this many equal steps, and takes no more of them than it must.
+const steps = 8
+
+type Steps = Int where 0 <= it <= steps
+
+// Takes bodies toward the outlines that they'd have at rest in their `places`, for as far as that
+// gets them out of each other, and out of those that are `staying`.
+pub fn give_way(edit bodies: [Body], places: [List<Point>], staying: [List<Point>], stage: Stage) {
+  proved require places.size == bodies.size
+  proved require every at, body in bodies {
+    places[at].size == body.ring.size() and body.has_its_grip()
+  }
+
+  proved require every points in staying { points.size >= 1 }
+  claim are_same(bodies, old bodies)
+
+  fixed = staying.map(points => Spot.new(points))
+  at_rest = places.map(points => Spot.new(points)) + fixed
+  var spots = bodies.map(body => Spot.new(body.ring.positions)) + fixed
+  var left = List<Steps>.filled(bodies.size, steps), has_changed = List.filled(bodies.size, true)
+  while has_changed.has(true) {
+    var is_cramped = List.filled(spots.size, false)
+    for at in 0..bodies.size {
+      if not has_changed[at] { continue }
+      for other in 0..spots.size {
+        if other == at { continue }
+        if is_cramping(spots[at], spots[other], at_rest[at], at_rest[other], stage.spacing) {
+          (is_cramped[at], is_cramped[other]) = (true, true)
+        }
+      }
+    }
+
+    for at, edit body in bodies {
+      has_changed[at] = is_cramped[at] and left[at] > 0
+      if not has_changed[at] { continue }
+      left[at] = take_step(edit body, places[at], left[at], stage)
+      spots[at] = Spot.new(body.ring.positions)
+    }
+  }
+}
+
+// Whether two outlines are in each other's way, and wouldn't be at rest. Pieces that were cut apart
+// overlap a little even then, so for them it takes more.
+fn is_cramping(
+  one: Spot,
+  other: Spot,
+  one_at_rest: Spot,
+  other_at_rest: Spot,
+  spacing: F64,
+) -> Bool {
+  if not one.overlaps(other, 0.0) { return false }
+  if not one_at_rest.overlaps(other_at_rest, 0.0) { return true }
+  one.clashes_with(other, spacing) and not one_at_rest.clashes_with(other_at_rest, spacing)
+}
+
+// Takes a body a step toward its place, or more if it would be tangled there, as a stencil can be.
+// It returns how many steps are left.
+fn take_step(edit body: Body, place: [Point], steps_left: Steps, stage: Stage) -> Steps {
+  proved require place.size == body.ring.size() and body.has_its_grip()
+  claim body.is_same(old body)
+
+  for left in reverse 0..steps_left {
+    relax(edit body, place, F64(left) / F64(left + 1), stage)
+    if mending.is_untangled(body.ring.positions) { return left }
+  }
+
+  0
+}
+
+// Leaves a body this share of its squash, its inflation, its pinch and its wobble.
+fn relax(edit body: Body, place: [Point], share: F64, stage: Stage) {
+  proved require place.size == body.ring.size() and body.has_its_grip()
+  claim body.is_same(old body)
+
+  now = body.ring.positions
+  mixed = List.filled_by(now.size, at => place[at].mix(now[at], share))
+
+  // A mix of two shapes doesn't have a mix of their areas, and a squash has to keep its own.
+  area = polygon.signed_area(place) * (1.0 - share) + polygon.signed_area(now) * share
+  (middle, scale) = (polygon.mean(mixed), (area / polygon.signed_area(mixed)).sqrt())
+  sized = if scale.is_finite() { mixed.map(point => middle.mix(point, scale)) } else { mixed }
+  body.ring.positions = moved_on_stage(sized, zero, stage)
+
+  for edit motion in body.ring.motions { motion *= share }
+  body.pose *= share
+  body.pinch = body.pinch?.reopened(body.ring.positions)
+}
