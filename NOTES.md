@@ -73,6 +73,7 @@
 - A hold only snaps as it starts, so not when it takes over again from a later one, or if it loses a tie.
 - A body snaps as a whole, and loses its drift and its spin. It keeps its wobble, and any squash, inflation or pinch goes on. A squash keeps its axis on the stage, however the body is turned. A pinch that starts on the same tick grips the body as it is in its place.
 - Where a snapping body would land in another, and wouldn't if it were at rest, it gives up as much of its squash, inflation, pinch and wobble as that takes, in eighths. If both are snapping, both do.
+- A squash or an inflation that's under way at a snap only grows from then on while the body touches no other. That lasts until the cue has waned to what the body has, or the body is let go.
 - It touches nothing along the way, and the trip makes no impact. Bodies that snap on the same tick go together, so they can trade places.
 - Bodies that snap to overlapping places are eased apart, and the smaller moves further. One whose place has other jelly in it lands about as near as there's room, on any side, and doesn't move that jelly. A gap that it only just fits may be missed.
 - A body snaps up against a wall that its place reaches past. If it's too long for the stage, it's only turned as far as it fits.

@@ -27,6 +27,8 @@ pub type Body {
   pub ring: Ring,
   pub form: Form = :drawn,
   pub pose: Pose = Pose {},
+  // Whether it snapped in the middle of a squash or an inflation, which has yet to wane.
+  pub is_yielding: Bool = false,
   pub pinch: Pinch? = none,
   // What has pressed on it since the last tick began.
   pub load: Load = Load {},

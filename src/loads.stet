@@ -34,6 +34,8 @@ pub inline fn Load.add_body(edit self, direction: Point, mass: F64, is_jammed: B
 
 pub fn Load.is_touching(self) -> Bool { @pushes != zero or @is_trapping }
 
+pub fn Load.is_touching_a_body(self) -> Bool { @heaviest > 0.0 }
+
 // How many times its own mass a body pushes back with. Pressure and shape memory are only as strong
 // as its points are heavy, so a far heavier body would otherwise crush it. This mustn't lag behind
 // the squeeze, or the body would give back more of a bounce than it took.

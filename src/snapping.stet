@@ -7,6 +7,7 @@ import ./loads { Load }
 import ./mending { moved_on_stage }
 import ./placement { Placement, reversed }
 import ./polygon { Point, zero }
+import ./pose { Pose }
 import ./room
 import ./score { Stage }
 import ./touches { Touches }
@@ -185,5 +186,6 @@ fn put_at(take body: Body, goal: Placement) -> Body {
 
   // What pressed on it has been left behind.
   body.load = Load {}
+  body.is_yielding = body.pose != Pose {}
   body
 }

@@ -19,6 +19,7 @@ import ./splitting { Neck }
 import ./ticks { steps_per_tick, ticks_per_second }
 import ./touches { Impact, Pair, Press, Touches }
 import ./walls
+import ./yielding
 
 // A body takes a sixth of a second to halve its height. Any faster, and it shatters its neighbors.
 const max_pose_change = 4.0 / F64(ticks_per_second)
@@ -346,6 +347,8 @@ fn direct(edit body: Body, score: Score, playing: [Playing], place: Placement?) 
     goal.squash = last_pose.squash * (1.0 - squash_easing)
     body.pinch = body.pinch?.stalled()
   }
+
+  if body.is_yielding { goal = yielding.allowed_pose(edit body, goal, place is not none) }
 
   body.pinch = body.pinch?.next()
   body.pose = last_pose.toward(goal, max_pose_change)

@@ -4,6 +4,7 @@
 import ./body { Body, are_same }
 import ./mending { moved_on_stage }
 import ./polygon { Point, zero }
+import ./pose { Pose }
 import ./room { Spot }
 import ./score { Stage }
 
@@ -93,4 +94,17 @@ fn relax(edit body: Body, place: [Point], share: F64, stage: Stage) {
   for edit motion in body.ring.motions { motion *= share }
   body.pose *= share
   body.pinch = body.pinch?.reopened(body.ring.positions)
+}
+
+// After a snap, a squash or an inflation only grows while the body touches no other. It would
+// otherwise push letters out of their places again, where they could catch on each other. That
+// ends once the cues ask for no more than the body has, or it's let go.
+pub fn allowed_pose(edit body: Body, wanted: Pose, is_held: Bool) -> Pose {
+  claim body.is_same(old body)
+
+  var no_larger = Pose { ..wanted, swell: min(wanted.swell, max(body.pose.swell, 0.0)) }
+  if wanted.squash.length() > body.pose.squash.length() { no_larger.squash = body.pose.squash }
+
+  body.is_yielding = is_held and no_larger != wanted
+  if body.is_yielding and body.load.is_touching_a_body() { no_larger } else { wanted }
 }

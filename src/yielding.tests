@@ -61,6 +61,23 @@ test "a squash only gives way as far as it has to, and keeps its area" {
   }
 }
 
+test "a squash that has given way goes on when there's room" {
+  var score = flattened_pair(3.0)
+  score.cues.push(hold(1.1, 9.0, point(200.0, 0.0), outline: 1))
+  var show = Show.new(score, 1000)
+  expect show.furthest_at(132, score) <= 2.0
+  show.seek(1.75)
+  expect show.blobs().all(blob => extent(blob.points).x > 90.0)
+}
+
+test "the next squash after one that has given way has its full strength" {
+  var score = flattened_pair(3.0)
+  score.cues.push(Cue { ..score.cues[0], beat: 5.0 })
+  var show = Show.new(score, 1000)
+  show.seek(6.0)
+  expect show.blobs().all(blob => extent(blob.points).x > 90.0)
+}
+
 test "a pinch that gives way to a snap still cuts on the beat" {
   var score = flattened_pair(3.0)
   score.materials[0].neck_width = 8.0
