@@ -21,6 +21,9 @@ const closed = 0.1
 // How many smaller turns are tried for a body that doesn't fit between the walls.
 const turning_steps = 32
 
+// By this many spacings, so that a body that's only eased aside still snaps.
+const clearly_nearer = 1.0
+
 // A body as it's going to be, its index, and where its resting shape goes.
 data Arrival { index: Size, body: Body, goal: Placement }
 
@@ -96,6 +99,7 @@ fn fit_in(planned: [Arrival], bodies: [Body], stage: Stage) -> List<Arrival> {
 
   moving = ids_of(planned)
   staying = bodies.filter(body => not moving.has(body.id)).map(body => body.ring.positions)
+  is_among_distorted = bodies.any(body => not moving.has(body.id) and body.pose != Pose {})
   var landing = planned.map(arrival => arrival.body)
   yielding.give_way(edit landing, planned.map(arrival => arrival.place(stage)), staying, stage)
   shifts = room.find(landing.map(body => body.ring.positions), staying, stage)
@@ -103,6 +107,11 @@ fn fit_in(planned: [Arrival], bodies: [Body], stage: Stage) -> List<Arrival> {
   var arrivals = List<Arrival>()
   for at, one in planned {
     shift = shifts[at] else continue
+
+    // Distorted neighbors that don't snap can't give way, and the nearest gap may be in another
+    // row.
+    if is_among_distorted and one.is_nearer_already(bodies[one.index], shift, stage) { continue }
+
     var arrival = Arrival { ..one, body: landing[at] }
     arrival.body.ring.positions = moved_on_stage(landing[at].ring.positions, shift, stage)
 
@@ -113,6 +122,14 @@ fn fit_in(planned: [Arrival], bodies: [Body], stage: Stage) -> List<Arrival> {
   }
 
   arrivals
+}
+
+// Whether all of a body is clearly nearer its place than the room that was found `shift` away.
+fn Arrival.is_nearer_already(self, body: Body, shift: Point, stage: Stage) -> Bool {
+  resting = body.ring.resting_points()
+  now = placement.fit(resting, body.ring.positions)
+  limit = shift.length() - clearly_nearer * stage.spacing
+  resting.all(point => (now.apply(point) - @goal.apply(point)).length() < limit)
 }
 
 // Each body that snaps, as it would be in its place if it had the stage to itself.

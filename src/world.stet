@@ -348,7 +348,9 @@ fn direct(edit body: Body, score: Score, playing: [Playing], place: Placement?) 
     body.pinch = body.pinch?.stalled()
   }
 
-  if body.is_yielding { goal = yielding.allowed_pose(edit body, goal, place is not none) }
+  if body.is_yielding {
+    goal = yielding.allowed_pose(edit body, goal, place is not none)
+  }
 
   body.pinch = body.pinch?.next()
   body.pose = last_pose.toward(goal, max_pose_change)

@@ -42,6 +42,17 @@ test "a word that snaps while it's squashed is home afterward" {
   expect show.furthest_at(720, score) <= 6.0
 }
 
+test "letters that snap one by one stay in order, though swollen ones are in their places" {
+  set_time_limit(120s)
+  rows = text(27, 9, point(150.0, 150.0), point(74.0, 116.0), 104.0)
+  snaps = List.filled_by(27, at => snap(1.0 + 0.01 * F64(at), 9.0, outline: at))
+  swell = Cue { beat: 0.5, beats: 2.0, action: :inflate(3.0) }
+  var score = staged(rows, snaps + [hold(0.0, 9.0), swell])
+  (score.stage.width, score.stage.height) = (966.0, 648.0)
+  var show = Show.new(score, 1000)
+  expect show.furthest_at(480, score) <= 6.0
+}
+
 // Two boxes that are 60 by 100, which are stretched to 100 wide by beat 1.
 fn flattened_pair(gap: F64) -> Score {
   flatten = Squash { axis: point(0.0, 1.0), factor: 0.6 }
