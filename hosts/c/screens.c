@@ -28,6 +28,13 @@ static void add_letter(double x, double y, double height) {
   outlines[i] = letter("JELLYBEAT"[i % 9], x, y, height, corners[i]);
 }
 
+static void add_square(double x, double y, double side) {
+  size_t i = score.outlines.size++;
+  jelly_Vec2F64 square[] = {{x, y}, {x + side, y}, {x + side, y + side}, {x, y + side}};
+  memcpy(corners[i], square, sizeof square);
+  outlines[i] = (jelly_Outline){.corners = {corners[i], 4, 0}};
+}
+
 static void add_cue(jelly_Cue cue) { cues[score.cues.size++] = cue; }
 
 // The letters of crowd.c, with none of their cues.
@@ -71,6 +78,61 @@ static double furthest_from_home(const jelly_Show *show) {
   return furthest;
 }
 
+static double area_of(jelly_Vec2F64List ring) {
+  double twice = 0;
+  for (size_t i = 0, j = ring.size - 1; i < ring.size; j = i++) {
+    twice += ring.data[j].x * ring.data[i].y - ring.data[i].x * ring.data[j].y;
+  }
+  return twice / 2;
+}
+
+// Whether a body has a point that's over a spacing deep in another. None is 100 units across.
+static bool is_sunk(jelly_BlobList blobs, size_t b) {
+  jelly_Vec2F64List ring = blobs.data[b].points;
+  for (size_t other = 0; other < blobs.size; other++) {
+    jelly_Vec2F64List around = blobs.data[other].points;
+    double dx = around.data[0].x - ring.data[0].x, dy = around.data[0].y - ring.data[0].y;
+    if (other == b || dx * dx + dy * dy > 200 * 200) continue;
+    for (size_t i = 0; i < ring.size; i++) {
+      if (depth_in(around, ring.data[i]) > score.stage.spacing) return true;
+    }
+  }
+  return false;
+}
+
+// Checks rules 4 and 5 from beat 2 to beat 5, on every fourth tick. A body that's amiss twice
+// running counts as having been so in between, and for the three ticks on each side.
+static void check_heap(void) {
+  enum { STRIDE = 4 };
+  int ticks_off_size[MAX_OUTLINES] = {0}, ticks_sunk[MAX_OUTLINES] = {0};
+  jelly_Show show = begin();
+  for (int tick = 2 * jelly_ticks_per_second; tick <= 5 * jelly_ticks_per_second; tick += STRIDE) {
+    timed_seek(&show, (double)tick / jelly_ticks_per_second);
+    jelly_BlobList blobs = jelly_Show_blobs(&show);
+    for (size_t b = 0; b < blobs.size; b++) {
+      double error = fabs(area_of(blobs.data[b].points) / blobs.data[b].rest_area - 1);
+      ticks_off_size[b] = error > 0.1 ? ticks_off_size[b] + STRIDE : 0;
+      ticks_sunk[b] = is_sunk(blobs, b) ? ticks_sunk[b] + STRIDE : 0;
+      check(ticks_off_size[b] + STRIDE <= jelly_ticks_per_second / 3, "a heap has crushed a body");
+      check(ticks_sunk[b] + STRIDE <= jelly_ticks_per_second / 4, "a body has sunk in a heap");
+    }
+    jelly_drop_BlobList(&blobs);
+  }
+  jelly_drop_Show(&show);
+}
+
+static void test_a_stack_of_squares_stays_solid(void) {
+  clear_score(262, 1080, 6, 700);
+  for (int i = 0; i < 400; i++) add_square(2 + i % 10 * 26, 1055 - i / 10 * 26, 24);
+  check_heap();
+}
+
+static void test_a_heap_of_small_letters_stays_solid(void) {
+  clear_score(332, 1080, 3, 500);
+  for (int i = 0; i < 144; i++) add_letter(10 + i % 8 * 39, 10 + i / 8 * 59, 52);
+  check_heap();
+}
+
 static void test_a_stretched_screen_snaps_home(void) {
   fill_screen();
   add_cue((jelly_Cue){2.8, 1, .action = {jelly_Action_squash, .squash = {{0, 1}, 1.3}}});
@@ -84,5 +146,7 @@ static void test_a_stretched_screen_snaps_home(void) {
 }
 
 int main(void) {
+  test_a_stack_of_squares_stays_solid();
+  test_a_heap_of_small_letters_stays_solid();
   test_a_stretched_screen_snaps_home();
 }
