@@ -3,6 +3,7 @@
 import random { Rng }
 import ../jelly { Show }
 import ./cues { Cue }
+import ./letters { text }
 import ./measures { bounds, enclosed_area }
 import ./piles { any_material, any_shape }
 import ./polygon { Point }
@@ -83,4 +84,37 @@ test "small bodies stay solid under one of up to 250 times their area" (seed: u3
   set_time_limit(120s)
   var rng = random.new(seed)
   expect_solid(heavy_fall(edit rng))
+}
+
+// A narrow shaft with up to 40 rows of squares or discs that are four spacings across, or up to 12
+// rows of letters whose strokes are. Gravity is up to 233 spacings a second squared.
+fn deep_heap(edit rng: Rng) -> Score {
+  (spacing, kind) = (pick(edit rng, [3.0, 6.0]), rng.below(3))
+  rows = if kind == 0 { 6 + rng.below(7) } else { 20 + rng.below(21) }
+  pitch = (if kind == 0 { point(13.0, 19.0) } else { point(4.5, 4.5) }) * spacing
+  disc = List.filled_by(24, at => point(2.0, 2.0) + direction(F64(at) / 24.0) * 2.0)
+  (shape, corner) = (if kind == 1 { disc } else { box(0.0, 0.0, 4.0, 4.0) }, point(1.0, 1.0))
+  blocks = List.filled_by(rows, at => {
+    offset = corner + point(0.0, F64(at) * pitch.y)
+    shape.map(way => offset + way * spacing)
+  })
+
+  letters = text(rows, 1, corner, pitch, 17.0 * spacing)
+  var score = Score { ..score_of(if kind == 0 { letters } else { blocks }), beats: 2.0 }
+  (width, height) = (pitch.x + 2.0, pitch.y * F64(rows) + 2.0)
+  score.stage = Stage {
+    width,
+    height,
+    spacing,
+    gravity: point(0.0, pick(edit rng, [500.0, 700.0])),
+  }
+
+  score.materials = [any_material(edit rng)]
+  score
+}
+
+test "a deep heap stays solid, whatever it's made of" (seed: u32) {
+  set_time_limit(120s)
+  var rng = random.new(seed)
+  expect_solid(deep_heap(edit rng))
 }
