@@ -34,6 +34,8 @@ pub type Body {
   pub load: Load = Load {},
   // How many times its own mass it pushes back with. That's over 1 under a heavier body.
   pub firmness: F64 = 1.0,
+  // How many times harder still it pushes back, to bear a heap. This adds nothing to its weight.
+  pub bracing: F64 = 1.0,
   // A pinch sets this, and the bodies that are made from this one inherit it.
   pub needs_mending: Bool = false,
   // While this is set, mending keeps the body untangled, but doesn't hold it to its size.
@@ -97,6 +99,7 @@ pub fn Body.remade(
     pose,
     pinch: none,
     firmness: 1.0,
+    bracing: 1.0,
     outlines,
     lean: zero,
   }
@@ -143,8 +146,8 @@ pub fn Body.lost_share(self) -> F64 {
 // The mass that it pushes back with. All jelly is equally dense, until it firms up.
 pub fn Body.mass(self) -> F64 { @firmness * F64(@rest_area) }
 
-// That's spread evenly over its points.
-pub fn Body.point_mass(self) -> F64 { @mass() / F64(@ring.size()) }
+// That's spread evenly over its points, and bracing makes each of them harder to move.
+pub fn Body.point_mass(self) -> F64 { @bracing * @mass() / F64(@ring.size()) }
 
 // Whether the indexes that it keeps can be used with a score.
 pub spec fn Body.fits(self, score: Score) -> Bool {

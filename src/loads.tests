@@ -4,7 +4,7 @@ import random { Rng }
 import ../jelly { Show }
 import ./cues { Cue }
 import ./letters { text }
-import ./measures { bounds, enclosed_area }
+import ./measures { bounds, center_of, enclosed_area }
 import ./piles { any_material, any_shape }
 import ./polygon { Point }
 import ./score { Outline, Score, Stage }
@@ -117,4 +117,17 @@ test "a deep heap stays solid, whatever it's made of" (seed: u32) {
   set_time_limit(120s)
   var rng = random.new(seed)
   expect_solid(deep_heap(edit rng))
+}
+
+test "weightless bodies keep their momentum, though one is squeezed between the others" {
+  var score = score_of([100.0, 500.0, 562.0].map(left => box(left, 100.0, 60.0, 60.0)))
+  score.stage.width = 4000.0
+  score.cues.push(Cue { beat: 0.0, beats: 0.25, outline: 0, action: :push(point(3000.0, 0.0)) })
+  var show = Show.new(score, 1000)
+  [before, after] = [2.0, 3.0].map(beat => {
+    show.seek(beat)
+    polygon.mean(show.blobs().map(blob => center_of(blob.points)))
+  }) else panic("there are two")
+
+  expect (after - before).x.is_near(250.0, 1.0)
 }

@@ -3,6 +3,7 @@
 // and mended before it's shown.
 
 import ./body { Body }
+import ./cues { Playing }
 import ./polygon { Point, after, zero }
 import ./ring { Ring }
 import ./score { Score, Stage, Tick }
@@ -87,8 +88,11 @@ fn is_being_crushed(body: Body, score: Score, touching: Touches, now: Tick) -> B
 fn has_weight(score: Score, tick: Tick) -> Bool {
   proved require score.is_playable()
 
-  score.stage.gravity != zero
-    or score.playing_at(tick).any(playing => playing.cue.action is :push(_) | :pull(_) | :hold(_))
+  gives_weight(score.stage, score.playing_at(tick))
+}
+
+pub fn gives_weight(stage: Stage, playing: [Playing]) -> Bool {
+  stage.gravity != zero or playing.any(one => one.cue.action is :push(_) | :pull(_) | :hold(_))
 }
 
 // Whether an outline runs clockwise without meeting itself.

@@ -62,16 +62,24 @@ test "a body that has been pinched can still be inflated" {
   expect area(world.bodies[1]).is_near(4800.0 * factor, 240.0) and world.bodies[1].needs_mending
 }
 
+// The upper slab is five times as thick, and is then pushed down far harder than the lower can
+// bear.
+fn overloaded() -> Score {
+  var score = pinched_and_then(:push(point(0.0, 1e6)))
+  score.outlines[1].corners = box(100.0, 58.0, 120.0, 200.0)
+  score
+}
+
 test "a body keeps its size under a pile's weight, and gives way when it's crushed" {
-  score = pinched_and_then(:push(point(0.0, 1e6)))
+  score = overloaded()
   expect not played(score, 120).bodies[0].is_crushed
 
-  crushed = played(score, 150).bodies[0]
+  crushed = played(score, 170).bodies[0]
   expect crushed.is_crushed and area(crushed) < 0.9 * 4800.0
 }
 
 test "a crush ends when the load is lifted" {
-  var score = pinched_and_then(:push(point(0.0, 1e5)))
+  var score = overloaded()
   expect played(score, 170).bodies[0].is_crushed
 
   score.cues.push(Cue { beat: 2.0, beats: 1.0, outline: 1, action: :push(point(0.0, -3000.0)) })

@@ -109,6 +109,14 @@ pub inline fn Ring.nudge(edit self, at: Int, by: Point) {
   @motions[at] += by
 }
 
+// How far it travels in a step, as a whole.
+pub fn Ring.drift(self) -> Point { polygon.mean(@motions) }
+
+// Changes the motion of all its points alike.
+pub fn Ring.push(edit self, by: Point) {
+  for edit motion in @motions { motion += by }
+}
+
 // What acts on a ring throughout a tick, as amounts for each step.
 pub type Drive {
   pull: Point,

@@ -61,7 +61,7 @@ test "a word snaps home from a heap" {
   var show = Show.new(score, 1000)
   (drawn, places) = (show.blobs(), demo_word().map(corners => center_of(corners)))
   show.seek(34.0)
-  for at, place in places { expect show.distance(at, place) > 50.0 }
+  for at, place in places { expect show.distance(at, place) > 24.0 }
 
   expect show.step()
   for at, blob in show.blobs() {

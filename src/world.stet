@@ -354,7 +354,9 @@ fn direct(edit body: Body, score: Score, playing: [Playing], place: Placement?) 
 
   body.pinch = body.pinch?.next()
   body.pose = last_pose.toward(goal, max_pose_change)
-  (acceleration, spacing) = (influence.acceleration, score.stage.spacing)
+
+  // If bracing made a body heavier, each layer of a heap would have more to bear than the last.
+  (acceleration, spacing) = (influence.acceleration / body.bracing, score.stage.spacing)
   Drive.new(material, body.rest_area, last_pose, body.pose, acceleration, body.load, spacing)
 }
 
@@ -377,11 +379,12 @@ fn move(
     body.load = Load {}
   }
 
+  has_weight = mending.gives_weight(stage, playing)
   var watched = contacts.find(bodies, near), presses = List<Press>()
   for _ in 0..steps_per_tick {
     for at, edit body in bodies {
       body.ring.step(drives[at])
-      body.firmness = last_loads[at].firmness(body)
+      last_loads[at].resist(edit body, has_weight)
       if body.pinch is some(pinch) { pinch.squeeze(edit body.ring, stage.spacing) }
     }
 
