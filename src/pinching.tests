@@ -1,8 +1,10 @@
 import random { Rng }
 import ../jelly { Show }
 import ./cues { Cue, Squash }
+import ./letters { letter }
 import ./material { Material }
-import ./measures { bounds, crosses_itself, enclosed_area, gap, touches_itself }
+import ./measures { bounds, center_of, crosses_itself, enclosed_area, gap, touches_itself }
+import ./polygon { zero }
 import ./score { Score, Stage }
 import ./shapes { Letter, box, clamp_shape, direction, pick, played, point, score_of, zipped }
 import ./world { World }
@@ -330,4 +332,27 @@ test "a pinched body stays whole under gravity, against walls and through squash
   start = score.tick_at(delay) else panic("the pinch has a tick")
   if played(score, start).bodies.any(body => touches_itself(body.ring.positions)) { return }
   expect_whole_when_free(score)
+}
+
+// The mean of the bodies' centers at a beat, weighted by their resting areas.
+fn Show.common_center(edit self, beat: F64) -> Point {
+  @seek(beat)
+  var sum = zero
+  for blob in @blobs() { sum += center_of(blob.points) * F64(blob.rest_area) }
+  sum / F64(@blobs().sum(blob => blob.rest_area))
+}
+
+test "a pinch doesn't launch a weightless letter, or its pieces" {
+  (name, axis, neck_width, bodies) =
+    each((u8('Y'), point(0.0, 1.0), 0.0, 1), (u8('T'), point(-1.0, 2.0), 8.0, 2))
+  var score = score_of([letter(name, point(1280.0, 1120.0), 120.0)])
+  (score.stage.width, score.stage.height) = (2640.0, 2360.0)
+  score.materials[0].neck_width = neck_width
+  score.cues.push(Cue { beat: 1.0, beats: 1.0, action: :pinch(axis) })
+
+  var show = Show.new(score, 1000)
+  (start, before, after) =
+    (show.common_center(0.0), show.common_center(4.0), show.common_center(5.0))
+  expect (after - before).length() < 6.0 and (after - start).length() <= 30.0
+  expect show.blobs().size == bodies
 }
