@@ -356,3 +356,22 @@ test "a pinch doesn't launch a weightless letter, or its pieces" {
   expect (after - before).length() < 6.0 and (after - start).length() <= 30.0
   expect show.blobs().size == bodies
 }
+
+test "no pinch sets weightless jelly traveling, however it's cut or fuses again" (seed: u32) {
+  set_time_limit(120s)
+  var rng = random.new(seed)
+  var score = Score { ..wild_pinch(edit rng), beats: 8.0 }
+  if rng.below(2) == 0 {
+    score.outlines[0].corners = letter("JELYBAT".bytes[rng.below(7)], zero, 120.0)
+  }
+
+  // No piece gets as far as a wall.
+  (score.stage.width, score.stage.height) = (20_000.0, 20_000.0)
+  for edit corner in score.outlines[0].corners { corner += point(10_000.0, 10_000.0) }
+
+  // A beat is half a second, and the pinches are over by the fourth.
+  var show = Show.new(score, 1000)
+  (start, before) = (show.common_center(0.0), show.common_center(6.0))
+  expect (before - start).length() <= 30.0
+  expect (show.common_center(8.0) - before).length() <= score.stage.spacing
+}
