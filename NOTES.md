@@ -15,6 +15,7 @@
 12. **Only a letter's own jelly takes its shape.** A body only takes back an outline's shape when it has all of that outline's jelly, and no other. A piece keeps its rounded shape.
 13. **A snap only moves a body.** It never changes its id, its resting area or its number of points. A score without a snap has exactly the outlines and impacts that it would if there were no such switch.
 14. **A snap keeps text in order,** also during a squash or an inflation. Letters that snap together, and whose places are clear at rest, each land at their own place, and are home once the cue is over.
+15. **A pinch doesn't set weightless jelly traveling as a whole.** Its pieces may drift apart and spin, but with nothing else near, their common center stays still, to within a spacing a second.
 
 ## Other rules
 **Time and cues**
@@ -34,7 +35,7 @@
 - A corner that's within 0.001 of the one before it counts as a repeat, and is ignored.
 - An outline's points are spread evenly, so they may cut its corners slightly. Around a bend in a very narrow slit, that can make it cross itself as the show begins.
 - A hard knock can make an outline cross itself, unless it has been pinched. It comes untangled within a quarter of a second of being free.
-- A body that's squeezed from opposite sides firms up, until it pushes back as hard as the heaviest body that touches it. So a small one holds up or dents a large one, whatever its stiffness. Once it's 1% under its size, it firms up further, unless it's being pinched or nothing gives jelly weight. That adds nothing to its weight or its momentum, so a deep heap holds itself up, and a body that's squeezed on its way slows down.
+- A body that's squeezed from opposite sides firms up, until it pushes back as hard as the heaviest body that touches it. So a small one holds up or dents a large one, whatever its stiffness. Weightless pieces that touch only each other don't. Once it's 1% under its size, it firms up further, unless it's being pinched or nothing gives jelly weight. That adds nothing to its weight or its momentum, so a deep heap holds itself up, and a body that's squeezed on its way slows down.
 - A body's spin dies away in a second or two while it touches anything, whatever its material. So a round one stops rolling.
 - Between two bodies, the lower friction counts.
 
@@ -49,6 +50,7 @@
 - A body that already touches or crosses itself when its pinch starts has its dents smoothed out, if that untangles it. If not, it's left to work itself free.
 - A body doesn't fuse while it's being pinched. A body that's badly tangled waits to split or fuse until it isn't. A split or a fusion also waits if it would make a body at under half its size.
 - Time in contact counts from before a `become`, so bodies that are already together fuse on that cue. It starts again for a body that has just split or fused.
+- When two bodies that have both been pinched fuse, they keep their momentum.
 - A fused body has the material of the larger one, or in a tie, of the one with the lower id.
 - Bodies fuse along one seam. Where else they touched is left as a crack, since a body doesn't fuse with itself.
 - A joint is widened to two spacings more than 1.5 times `neck_width`, so that it holds. Where another body or a part of these two is in the way, it's left narrower, and may split again. Bodies that touch just at the mouth of a slit may fuse a few ticks late.

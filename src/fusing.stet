@@ -188,6 +188,13 @@ pub fn fuse(
   for widening in Widening.all {
     trace = joined_trace(a, b, bodies, site, min_width, widening, stage.spacing)
     var fused = larger.remade(id, trace, rest_area, outlines, site, stage) else continue
+
+    // Pieces that a pinch has flung about mustn't fly off together when they meet again.
+    if a.needs_mending and b.needs_mending {
+      drift = a.ring.drift().mix(b.ring.drift(), F64(b.rest_area) / F64(rest_area))
+      fused.ring.push(drift - fused.ring.drift())
+    }
+
     fused.lips = cuts.after_fusion(a, b)
     fused.burials.append(burials.inherited(smaller, fused))
     return fused

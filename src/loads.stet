@@ -18,19 +18,33 @@ pub data Load {
   is_trapping: Bool = false,
   // The greatest mass of any body that touches it.
   heaviest: F64 = 0.0,
+  // Whether it touches a wall, or a body that no pinch has reached.
+  is_backed: Bool = false,
   // Whether it has been forced into another body, or another into it.
   is_jammed: Bool = false,
 }
 
 // Notes that something touches the body, and would push it in this direction.
-pub inline fn Load.add(edit self, direction: Point) {
+inline fn Load.add(edit self, direction: Point) {
   if direction.dot(@pushes) < 0.0 { @is_trapping = true }
   @pushes += direction
 }
 
-pub inline fn Load.add_body(edit self, direction: Point, mass: F64, is_jammed: Bool) {
+pub inline fn Load.add_wall(edit self, direction: Point) {
+  @add(direction)
+  @is_backed = true
+}
+
+pub inline fn Load.add_body(
+  edit self,
+  direction: Point,
+  mass: F64,
+  is_pinched: Bool,
+  is_jammed: Bool,
+) {
   @add(direction)
   @heaviest = max(@heaviest, mass)
+  if not is_pinched { @is_backed = true }
   if is_jammed { @is_jammed = true }
 }
 
@@ -45,7 +59,11 @@ pub fn Load.is_touching_a_body(self) -> Bool { @heaviest > 0.0 }
 pub fn Load.resist(self, edit body: Body, has_weight: Bool) {
   claim body.is_same(old body)
 
-  lost = if @is_trapping and @is_touching_a_body() { body.lost_share() } else { 0.0 }
+  // Floating pieces that are only caught on each other have nothing to push against, so firming up
+  // would set them traveling. Mending keeps their size.
+  is_floating = body.needs_mending and not has_weight and not @is_backed
+  is_squeezed = @is_trapping and @is_touching_a_body() and not is_floating
+  lost = if is_squeezed { body.lost_share() } else { 0.0 }
   body.firmness = max(min(firming(lost, slack), @heaviest / F64(body.rest_area)), 1.0)
 
   // There are no heaps without weight. And a pinch takes some area by itself, so bracing for that

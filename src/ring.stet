@@ -177,13 +177,23 @@ pub inline fn Ring.spin(self, center: Point) -> F64 {
 fn Ring.coast(edit self, drive: Drive) {
   (center, drift) = (polygon.mean(@positions), polygon.mean(@motions))
   spin = @spin(center)
+  var is_speeding = false
   for at in 0..@size() {
     offset = @positions[at] - center
     turning = offset.perpendicular() * spin
     wobble = @motions[at] - drift - turning
     motion = @motions[at] - wobble * drive.damping - turning * drive.spin_damping + drive.pull
+    if motion.length_squared() > drive.max_motion * drive.max_motion { is_speeding = true }
     @motions[at] = shortened(motion, drive.max_motion)
     @positions[at] += shortened(@motions[at] + drive.flow.apply(offset) - offset, drive.max_motion)
+  }
+
+  // Slowing just its fastest points, as when a pinch lets go, would send the body the other way.
+  if is_speeding {
+    course = shortened(drift + drive.pull, drive.max_motion)
+    @push(course - @drift())
+    missed = center + course - polygon.mean(@positions)
+    for edit position in @positions { position += missed }
   }
 }
 

@@ -136,6 +136,13 @@ pub fn split(body: Body, neck: Neck, id: Id, stage: Stage) -> (Body, Body)? {
   var a = try body.remade(id, first, first_area, first_outlines, middle, stage)
   var b =
     try body.remade(id + 1, second, body.rest_area - first_area, second_outlines, middle, stage)
+
+  // The pieces share the jelly by their areas, and not by their points, so their momentum would be
+  // off if they each kept the drift that their own points have.
+  missing = body.ring.drift() - b.ring.drift().mix(a.ring.drift(), first_share)
+  a.ring.push(missing)
+  b.ring.push(missing)
+
   (a.lips, b.lips) = cuts.after_split(body, [neck.first, neck.second], a, b)
   (a, b)
 }

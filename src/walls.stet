@@ -27,7 +27,7 @@ pub fn confine(edit body: Body, stage: Stage, friction: F64, edit presses: List<
       }
 
       if gap <= margin {
-        body.load.add(inward)
+        body.load.add_wall(inward)
         pair = Pair { body: body.id, against: :wall(wall) }
         (speed, mass) = (-motion.dot(inward) / step_seconds, F64(body.rest_area))
         presses.push(Press { pair, position: inside, speed, mass })
