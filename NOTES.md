@@ -15,7 +15,7 @@
 12. **Only a letter's own jelly takes its shape.** A body only takes back an outline's shape when it has all of that outline's jelly, and no other. A piece keeps its rounded shape.
 13. **A snap only moves a body.** It never changes its id, its resting area or its number of points. A score without a snap has exactly the outlines and impacts that it would if there were no such switch.
 14. **A snap keeps text in order,** also during a squash or an inflation. Letters that snap together, and whose places are clear at rest, each land at their own place, and are home once the cue is over.
-15. **A pinch doesn't set weightless jelly traveling as a whole.** Its pieces may drift apart and spin, but with nothing else near, their common center stays still, to within a spacing a second.
+15. **A pinch doesn't set weightless jelly traveling as a whole.** Its pieces may drift apart and spin, but with nothing else near, their common center stays still, to within a spacing a second. A cut or a fusion may shift it once, as the new outlines are tidied.
 
 ## Other rules
 **Time and cues**

@@ -54,6 +54,38 @@ pub fn mend(edit body: Body, earlier: List<Point>, score: Score, touching: Touch
 
   body.is_crushed = is_being_crushed(body, score, touching, now)
 
+  // A ring bends and spins about the mean of its points. A pinch can take that far from the center
+  // of its area, which would then swing in circles. So the center moves as the mean would have.
+  course = polygon.center(earlier) + polygon.mean(body.ring.positions) - polygon.mean(earlier)
+  is_free = not body.load.is_touching() and has_a_center(earlier, body)
+  if is_free { body.ring.positions = centered(body, course, score.stage) }
+
+  unrepaired = body.ring.positions
+  repair(edit body, earlier, score)
+  if is_free and body.ring.positions != unrepaired {
+    outline = centered(body, course, score.stage)
+    if is_as_whole(outline, body) { body.ring.positions = outline }
+  }
+}
+
+// An outline that has collapsed has none to speak of.
+fn has_a_center(outline: [Point], body: Body) -> Bool {
+  polygon.signed_area(outline) > F64(body.rest_area) / 8.0
+}
+
+// A body's outline, with the center of its area moved to a point.
+fn centered(body: Body, center: Point, stage: Stage) -> List<Point> {
+  claim result.size == body.ring.size()
+
+  outline = body.ring.positions
+  if not has_a_center(outline, body) { return outline }
+  moved_on_stage(outline, center - polygon.center(outline), stage)
+}
+
+fn repair(edit body: Body, earlier: List<Point>, score: Score) {
+  proved require body.fits(score) and earlier.size == body.ring.size()
+  claim body.is_same(old body) and stays_whole(earlier, body)
+
   if not is_untangled(body.ring.positions) {
     if is_untangled(earlier) {
       untangle(edit body, earlier, score)

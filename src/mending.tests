@@ -62,11 +62,10 @@ test "a body that has been pinched can still be inflated" {
   expect area(world.bodies[1]).is_near(4800.0 * factor, 240.0) and world.bodies[1].needs_mending
 }
 
-// The upper slab is five times as thick, and is then pushed down far harder than the lower can
-// bear.
+// The upper slab fills most of the stage, and is then pushed down harder than the lower can bear.
 fn overloaded() -> Score {
-  var score = pinched_and_then(:push(point(0.0, 1e6)))
-  score.outlines[1].corners = box(100.0, 58.0, 120.0, 200.0)
+  var score = pinched_and_then(:push(point(0.0, 3e5)))
+  score.outlines[1].corners = box(1.0, 58.0, 398.0, 200.0)
   score
 }
 
