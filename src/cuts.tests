@@ -6,7 +6,7 @@ import ./measures { bounds, center_of, extent }
 import ./piles { any_material, any_shape }
 import ./score { Score }
 import ./settling { top_speed }
-import ./shapes { Letter, box, direction, hold, pick, pinch, point, staged }
+import ./shapes { Letter, box, direction, hold, pick, pinch, point, snap, staged }
 
 fn brittle(polygons: [List<Point>], take cues: List<Cue>) -> Score {
   Score { ..staged(polygons, cues), materials: [Material { neck_width: 8.0 }] }
@@ -95,4 +95,21 @@ test "letters that fused and were cut apart go to their own places, and not to e
   [left, right] = blobs_at(score, 7.0) else panic("it should be in two pieces")
   expect (center_of(left.points) - point(180.0, 180.0)).length() <= 30.0
   expect (center_of(right.points) - point(460.0, 180.0)).length() <= 30.0
+}
+
+test "pieces that were held against a wall get to their next place" {
+  (shift, last, ticks) = each(
+    (point(0.0, 170.0), snap(12.0, 52.0), (1441, 1680)),
+    (point(0.0, 170.0), hold(7.0, 52.0), (1080, 1080)),
+    (point(-310.0, 0.0), snap(7.0, 52.0), (841, 841)),
+  )
+
+  cues = [hold(0.0, 4.0), pinch(0.0, point(0.0, 1.0)), hold(4.0, 7.0, shift), last]
+  var show = Show.new(brittle([box(240.0, 140.0, 160.0, 80.0)], cues), 1000)
+  for tick in ticks.0..=ticks.1 {
+    show.seek(F64(tick) / 120.0)
+    [right, left] = show.blobs() else panic("it should be in two pieces")
+    expect (center_of(right.points) - point(370.0, 180.0)).length() <= 6.0
+    expect (center_of(left.points) - point(270.0, 180.0)).length() <= 6.0
+  }
 }
