@@ -113,3 +113,29 @@ test "pieces that were held against a wall get to their next place" {
     expect (center_of(left.points) - point(270.0, 180.0)).length() <= 6.0
   }
 }
+
+// The pieces are cut in mid-air, and sent into a wall or a corner, where they may be let go. The
+// same pieces, sent nowhere, say where their last place is.
+test "a piece's place doesn't depend on the walls that it was held against" (seed: u32) {
+  set_time_limit(120s)
+  var rng = random.new(seed)
+  corners = box(240.0, 140.0, 120.0 + 80.0 * rng.float(), 50.0 + 30.0 * rng.float())
+  var cues: List<Cue> = [
+    hold(0.0, 3.0),
+    pinch(0.0, direction(pick(edit rng, [0.25, 0.2 + 0.1 * rng.float()]))),
+  ]
+  if rng.below(2) == 0 { cues.push(pinch(1.5, point(0.0, 1.0))) }
+  cues.push(snap(5.0, 9.0, tilt: pick(edit rng, [0.0, 360.0 * rng.float()])))
+
+  (x, y) = (pick(edit rng, [1.0, 320.0, 639.0]), pick(edit rng, [1.0, 359.0]))
+  against = hold(3.0, pick(edit rng, [4.5, 5.0]), point(x, y) - center_of(corners))
+  var walled = Show.new(brittle([corners], cues + [against]), 1000)
+  var clear = Show.new(brittle([corners], cues + [hold(3.0, 5.0)]), 1000)
+  walled.seek(6.0)
+  clear.seek(6.0)
+
+  expect walled.blobs().size == clear.blobs().size
+  for at, blob in walled.blobs() {
+    expect (center_of(blob.points) - center_of(clear.blobs()[at].points)).length() <= 6.0
+  }
+}
