@@ -16,6 +16,7 @@
 13. **A snap only moves a body.** It never changes its id, its resting area or its number of points. A score without a snap has exactly the outlines and impacts that it would if there were no such switch.
 14. **A snap keeps text in order,** also during a squash or an inflation. Letters that snap together, and whose places are clear at rest, each land at their own place, and are home once the cue is over.
 15. **A pinch doesn't set weightless jelly traveling as a whole.** Its pieces may drift apart and spin, but with nothing else near, their common center stays still, to within a spacing a second. A cut or a fusion may shift it once, as the new outlines are tidied.
+16. **Where a piece's place is doesn't depend on the walls that it was held against before.**
 
 ## Other rules
 **Time and cues**

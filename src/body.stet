@@ -6,6 +6,7 @@ import ./cuts { Lip }
 import ./loads { Load }
 import ./mending
 import ./pinching { Pinch }
+import ./placement { Placement }
 import ./polygon { Point, zero }
 import ./pose { Pose }
 import ./reforming { Form }
@@ -48,6 +49,8 @@ pub type Body {
   // That's measured in its resting shape, so that it turns with the place.
   pub lips: List<Lip> = [],
   pub lean: Point = zero,
+  // If a wall has added to that lean, the goal that it was in the way of.
+  pub walled_goal: Placement? = none,
 }
 
 // The body that an outline starts as. Its id is the outline's index.

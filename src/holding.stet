@@ -117,6 +117,14 @@ pub fn goals(
 
   orders = bodies.map(body => order_for(body, playing))
   var goals = List.filled_by(bodies.size, at => orders[at]?.goal(bodies[at]))
+
+  // The walls that were in the way of one place have nothing to do with the next.
+  for at, edit body in bodies {
+    if body.walled_goal is some(goal) and goals[at] != goal {
+      (body.lean, body.walled_goal) = (zero, none)
+    }
+  }
+
   meetings = find_meetings(bodies, orders)
   var does_meet = List.filled(bodies.size, false)
   for meeting in meetings {
@@ -132,15 +140,21 @@ pub fn goals(
       are_touching,
       stage.spacing,
     )
+    is_walled = a.walled_goal is not none or b.walled_goal is not none
     share = F64(b.rest_area) / (F64(a.rest_area) + F64(b.rest_area))
     bodies[one].lean += (closing * share).rotate(reversed(one_goal.turn))
     bodies[other].lean -= (closing * (1.0 - share)).rotate(reversed(other_goal.turn))
     (does_meet[one], does_meet[other]) = (true, true)
+
+    // A piece that follows another away from a wall has that wall in its lean too.
+    if is_walled {
+      (bodies[one].walled_goal, bodies[other].walled_goal) = (one_goal, other_goal)
+    }
   }
 
   for at, edit body in bodies {
     goal = goals[at] else continue
-    body.lean = if does_meet[at] { eased_lean(body, goal, stage) } else { zero }
+    if does_meet[at] { ease_lean(edit body, goal, stage) } else { body.lean = zero }
     goals[at] = goal.moved(body.lean)
   }
 
@@ -148,10 +162,13 @@ pub fn goals(
 }
 
 // A piece also leans away from a wall, whose friction would keep it from the others.
-fn eased_lean(body: Body, goal: Placement, stage: Stage) -> Point {
+fn ease_lean(edit body: Body, goal: Placement, stage: Stage) {
+  claim body.is_same(old body)
+
   points = goal.moved(body.lean).apply_to(body.ring.resting_points())
   inward = polygon.mean(moved_on_stage(points, zero, stage)) - polygon.mean(points)
-  body.lean * (1.0 - lean_fading) + inward.rotate(reversed(goal.turn))
+  body.lean = body.lean * (1.0 - lean_fading) + inward.rotate(reversed(goal.turn))
+  if inward != zero { body.walled_goal = goal }
 }
 
 // Two bodies that were cut apart at a lip, by their indexes.
