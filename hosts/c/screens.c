@@ -145,7 +145,84 @@ static void test_a_stretched_screen_snaps_home(void) {
   jelly_drop_Show(&show);
 }
 
+// Snaps each outline's center to the next of some spots, in turn.
+static void snap_to(const jelly_Vec2F64 *spots, size_t count, double beat) {
+  for (size_t i = 0; i < score.outlines.size; i++) {
+    jelly_Vec2F64 from = center_of(outlines[i].corners), to = spots[i % count];
+    jelly_Hold snap = {.shift = {to.x - from.x, to.y - from.y}, .snap = true};
+    add_cue((jelly_Cue){beat, 2, {true, i}, {jelly_Action_hold, .hold = snap}});
+  }
+}
+
+static void pinch_in_two(void) {
+  material.neck_width = 6;
+  add_cue((jelly_Cue){0, 1, .action = {jelly_Action_pinch, .pinch = {1, 0}}});
+}
+
+// Plays the first tick of a snap, and then seeks back to it. It returns the least time that it took.
+static double time_snap(double beat) {
+  jelly_Show show = begin();
+  timed_seek(&show, beat);
+  double least = timed_seek(&show, tick_after(beat));
+  jelly_BlobList played = jelly_Show_blobs(&show);
+  for (int again = 0; again < 2; again++) {
+    timed_seek(&show, beat + 0.1);
+    timed_seek(&show, beat);
+    least = fmin(least, timed_seek(&show, tick_after(beat)));
+  }
+
+  jelly_BlobList sought = jelly_Show_blobs(&show);
+  check(sought.size == played.size, "seeking to a snap gives other bodies");
+  for (size_t b = 0; b < played.size; b++) {
+    jelly_Vec2F64List one = played.data[b].points, other = sought.data[b].points;
+    check(one.size == other.size && memcmp(one.data, other.data, one.size * sizeof *one.data) == 0,
+          "seeking to a snap gives other outlines");
+  }
+  jelly_drop_BlobList(&played);
+  jelly_drop_BlobList(&sought);
+  jelly_drop_Show(&show);
+  return least;
+}
+
+// That's a tenth of a second, on a machine where snapping the full screen home takes 6 ms.
+static double longest_snap_allowed(void) {
+  fill_screen();
+  add_cue((jelly_Cue){3, 2, .action = {jelly_Action_hold, .hold = {.snap = true}}});
+  return time_snap(3) * 100 / 6;
+}
+
+static const jelly_Vec2F64 middle = {960, 540};
+
+static void test_a_screen_snaps_to_one_spot_quickly(double limit) {
+  for (int is_pinched = 0; is_pinched <= 1; is_pinched++) {
+    fill_screen();
+    if (is_pinched) pinch_in_two();
+    snap_to(&middle, 1, 3);
+    double ms = time_snap(3);
+    printf("Snapping the screen to one spot: %.0f ms, of %.0f allowed\n", ms, limit);
+    check(ms < limit, "a snap to one spot has stalled the show");
+  }
+}
+
+static void test_a_word_snaps_to_one_spot_whole(void) {
+  clear_score(1920, 1080, 6, 0);
+  for (int i = 0; i < 5; i++) add_letter(110 + 84 * i, 120, 120);
+  snap_to(&middle, 1, 3);
+  jelly_Show show = begin();
+  timed_seek(&show, tick_after(3));
+  jelly_BlobList blobs = jelly_Show_blobs(&show);
+  for (size_t b = 0; b < blobs.size; b++) {
+    jelly_Vec2F64 center = center_of(blobs.data[b].points);
+    check(hypot(center.x - middle.x, center.y - middle.y) <= 200, "a letter of a word hasn't landed");
+  }
+  jelly_drop_BlobList(&blobs);
+  jelly_drop_Show(&show);
+}
+
 int main(void) {
+  double limit = longest_snap_allowed();
+  test_a_word_snaps_to_one_spot_whole();
+  test_a_screen_snaps_to_one_spot_quickly(limit);
   test_a_stack_of_squares_stays_solid();
   test_a_heap_of_small_letters_stays_solid();
   test_a_stretched_screen_snaps_home();
