@@ -204,6 +204,30 @@ static void test_a_screen_snaps_to_one_spot_quickly(double limit) {
   }
 }
 
+// The same numbers on every run, from 0 to 1.
+static double draw(void) {
+  static uint64_t state = 1;
+  state = state * 6364136223846793005u + 1442695040888963407u;
+  return (state >> 11) * 0x1p-53;
+}
+
+// The spots are anywhere on the stage, and the letters may be in pieces, or swollen.
+static void test_any_crowds_snap_quickly(double limit) {
+  for (size_t count = 1; count <= 32; count *= 2) {
+    for (int kind = 0; kind < 3; kind++) {
+      jelly_Vec2F64 spots[32];
+      for (size_t i = 0; i < count; i++) spots[i] = (jelly_Vec2F64){1920 * draw(), 1080 * draw()};
+      fill_screen();
+      if (kind == 1) pinch_in_two();
+      if (kind == 2) add_cue((jelly_Cue){0.8, 1, .action = {jelly_Action_inflate, .inflate = 2}});
+      snap_to(spots, count, 1);
+      double ms = time_snap(1);
+      if (ms >= limit) fprintf(stderr, "%zu crowds of kind %d took %.0f ms\n", count, kind, ms);
+      check(ms < limit, "a snap into crowds has stalled the show");
+    }
+  }
+}
+
 static void test_a_word_snaps_to_one_spot_whole(void) {
   clear_score(1920, 1080, 6, 0);
   for (int i = 0; i < 5; i++) add_letter(110 + 84 * i, 120, 120);
@@ -222,6 +246,7 @@ static void test_a_word_snaps_to_one_spot_whole(void) {
 int main(void) {
   double limit = longest_snap_allowed();
   test_a_word_snaps_to_one_spot_whole();
+  test_any_crowds_snap_quickly(limit);
   test_a_screen_snaps_to_one_spot_quickly(limit);
   test_a_stack_of_squares_stays_solid();
   test_a_heap_of_small_letters_stays_solid();
