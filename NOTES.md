@@ -81,6 +81,7 @@
 - Bodies that snap to overlapping places are eased apart, and the smaller moves further. One whose place has other jelly in it lands about as near as there's room, on any side, and doesn't move that jelly. A gap that it only just fits may be missed.
 - A body snaps up against a wall that its place reaches past. If it's too long for the stage, it's only turned as far as it fits.
 - A body doesn't snap if no room is found for it, or if the walls would tangle it. Nor does it while a body that isn't snapping is squashed or inflated, if it's already over a spacing nearer its place than the room that's found. Its hold is then an ordinary one from the start.
+- Two places share a spot if the middle of the box around each is in the other's box. README.md has the rule for crowds of those.
 - A split or a fusion that's due on the tick of a snap still happens, in the place.
 
 **Impacts**

@@ -61,6 +61,8 @@ To keep a word readable, hold it with `{.beat = 0, .beats = 16, .action = {.kind
 
 For a hard cut, add `.hold = {.snap = true}`. On the hold's first tick, each letter, piece or lump is already in its place, still wobbling, and it hits nothing on the way. If other jelly is in that place, it lands beside it. `snap` is off in any hold that has an initializer and doesn't set it. If you fill in a hold field by field, set this one too.
 
+**A large crowd doesn't snap.** A body is in a crowd if its place shares a spot with those of three or more others that snap on that tick. If over 32 bodies are in crowds, they all travel as under a plain hold, and so does any other whose place is taken.
+
 Units are yours, and pixels suit it. Set `spacing` to about a quarter of a letter's stroke, since bodies much thinner than that can pass through each other. Make a stencil's slits at least half a spacing wide. NOTES.md has the finer rules.
 
 ## The demo

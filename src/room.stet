@@ -20,6 +20,11 @@ const at_ease = 0.05
 const directions = 16
 const widening = 1.0 / 16.0
 
+// An outline that shares its spot with this many others is in a crowd. Making room in a crowd takes
+// time by the square of its size, so it's only done if no more than `max_crowded` are in one.
+const crowding_others = 3
+const max_crowded = 32
+
 // The way that outlines part if they have much the same middle.
 const sideways = Point { x: 1.0, y: 0.0 }
 
@@ -173,9 +178,37 @@ fn settle(wanted: [Spot], staying: [Spot], stage: Stage) -> List<Spot?> {
   }
 }
 
+// For each of some places, whether it's in a crowd that would take too long to make room for. Two
+// share a spot if each one's box has the middle of the other's in it.
+pub fn find_overcrowded(places: [List<Point>]) -> List<Bool> {
+  proved require every points in places { points.size >= 1 }
+  claim result.size == places.size
+
+  spots = places.map(points => Spot.new(points))
+
+  // Each shares its spot with itself too.
+  are_crowded = spots.map(spot => {
+    spots.count(other => spot.has_middle_of(other) and other.has_middle_of(spot)) > crowding_others
+  })
+
+  is_too_many = are_crowded.count(is_crowded => is_crowded) > max_crowded
+  are_crowded.map(is_crowded => is_crowded and is_too_many)
+}
+
+fn Spot.has_middle_of(self, other: Spot) -> Bool {
+  middle = other.low.mix(other.high, 0.5)
+  @is_near(middle, middle, 0.0)
+}
+
 // How far each of the `wanted` outlines has to move to be clear of the others, and of those that
-// are `staying`. That's none if no room was found for it.
-pub fn find(wanted: [List<Point>], staying: [List<Point>], stage: Stage) -> List<Point?> {
+// are `staying`. That's none if no room was found for it. Unless it `may_search`, it only
+// eases them apart.
+pub fn find(
+  wanted: [List<Point>],
+  staying: [List<Point>],
+  stage: Stage,
+  may_search: Bool,
+) -> List<Point?> {
   proved require every points in wanted { points.size >= 1 }
   proved require every points in staying { points.size >= 1 }
   claim result.size == wanted.size
@@ -184,7 +217,7 @@ pub fn find(wanted: [List<Point>], staying: [List<Point>], stage: Stage) -> List
   var taken = staying.map(points => Spot.new(points)), spots = settle(places, taken, stage)
   taken.append(spots.filter_map(spot => spot))
   for at, edit spot in spots {
-    if spot is not none { continue }
+    if spot is not none or not may_search { continue }
     spot = places[at].find_room(taken, stage)
     if spot is some(found) { taken.push(found) }
   }

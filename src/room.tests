@@ -126,6 +126,29 @@ test "a slab that reaches across the stage snaps, and can be turned over" {
   expect is_home(slab.points, drawn.points, point(320.0, 130.0), tilt)
 }
 
+// Some squares that all snap to one spot, and one more whose place is clear.
+fn crowd(size: Int) -> Score {
+  var squares = List.filled_by(
+    size,
+    at => box(5.0 + 30.0 * F64(at % 20), 5.0 + 30.0 * F64(at / 20), 24.0, 24.0),
+  )
+  var snaps = List.filled_by(size, at => {
+    snap(0.0, 9.0, point(200.0, 240.0) - center_of(squares[at]), outline: at)
+  })
+
+  squares.push(box(600.0, 100.0, 24.0, 24.0))
+  snaps.push(snap(0.0, 9.0, point(0.0, 200.0), outline: size))
+  weightless(squares, snaps)
+}
+
+test "a crowd of 32 lands, and one of 33 travels as under a plain hold" {
+  (size, landing) = each((32, 32), (33, 0))
+  landed = centers(show_at(crowd(size), 1))
+  expect landed[..size].count(center => center.y > 100.0) == landing
+  expect (landed[size] - point(612.0, 312.0)).length() <= 1.0
+  expect centers(show_at(crowd(size), 240)).all(center => center.y > 100.0)
+}
+
 test "jelly stays solid, wherever snaps send it" (seed: u32) {
   set_time_limit(120s)
   var rng = random.new(seed)

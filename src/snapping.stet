@@ -59,8 +59,13 @@ pub fn land(edit bodies: [Body], playing: [Playing], touching: Touches, stage: S
 
   if not playing.any(one => one.starts_snap()) { return Set() }
 
+  // A crowd that stays behind takes up the room that the rest would be searching for.
+  wanted = plan(bodies, playing, touching, stage)
+  var planned = uncrowded(wanted, stage)
+  may_search = planned.size == wanted.size
+
   // One that finds no room stays where it is, and then the others have to keep clear of that.
-  var planned = plan(bodies, playing, touching, stage), arrivals = fit_in(planned, bodies, stage)
+  var arrivals = fit_in(planned, bodies, stage, may_search)
   while arrivals.size < planned.size {
     invariant every one in planned { one.is_from(bodies, playing) }
     invariant every arrival in arrivals {
@@ -69,7 +74,7 @@ pub fn land(edit bodies: [Body], playing: [Playing], touching: Touches, stage: S
     }
 
     planned.retain(one => arrivals.any(arrival => arrival.index == one.index))
-    arrivals = fit_in(planned, bodies, stage)
+    arrivals = fit_in(planned, bodies, stage, may_search)
   }
 
   for arrival in arrivals {
@@ -86,8 +91,23 @@ pub fn land(edit bodies: [Body], playing: [Playing], touching: Touches, stage: S
 
 fn ids_of(arrivals: [Arrival]) -> Set<Id> { Set.of(arrivals.map(arrival => arrival.body.id)) }
 
+// Leaves out those that are in too large a crowd, since the show can't wait for them.
+fn uncrowded(planned: [Arrival], stage: Stage) -> List<Arrival> {
+  claim every arrival in result {
+    any one in planned { identical(arrival, one) }
+  }
+
+  are_overcrowded = room.find_overcrowded(planned.map(arrival => arrival.place(stage)))
+  var kept = List<Arrival>()
+  for at, arrival in planned {
+    if not are_overcrowded[at] { kept.push(arrival) }
+  }
+
+  kept
+}
+
 // Moves arrivals clear of each other and of the other bodies, and leaves out those with no room.
-fn fit_in(planned: [Arrival], bodies: [Body], stage: Stage) -> List<Arrival> {
+fn fit_in(planned: [Arrival], bodies: [Body], stage: Stage, may_search: Bool) -> List<Arrival> {
   proved require every one in planned { one.index < bodies.size and one.body.has_its_grip() }
   claim every arrival in result {
     arrival.index < bodies.size
@@ -102,7 +122,7 @@ fn fit_in(planned: [Arrival], bodies: [Body], stage: Stage) -> List<Arrival> {
   is_among_distorted = bodies.any(body => not moving.has(body.id) and body.pose != Pose {})
   var landing = planned.map(arrival => arrival.body)
   yielding.give_way(edit landing, planned.map(arrival => arrival.place(stage)), staying, stage)
-  shifts = room.find(landing.map(body => body.ring.positions), staying, stage)
+  shifts = room.find(landing.map(body => body.ring.positions), staying, stage, may_search)
 
   var arrivals = List<Arrival>()
   for at, one in planned {
