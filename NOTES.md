@@ -13,7 +13,7 @@
 10. **A held letter gets home.** With a clear way, its center is within a spacing of its place's in two seconds, and it's turned within 3 degrees of it. It stays there until something disturbs it or it's let go. That goes for any material, any starting angle, a body up to 50 spacings across and 100 away, and gravity up to 1000 at a spacing of 6. The floor counts as in the way of a bar that has to lever itself over. Apart from a snap's one move, it travels within the speed limit, and never jumps.
 11. **A hold gives way.** Wherever it sends or snaps jelly, rules 4 and 5 still hold.
 12. **Only a letter's own jelly takes its shape.** A body only takes back an outline's shape when it has all of that outline's jelly, and no other. A piece keeps its rounded shape.
-13. **A snap only moves a body.** It never changes its id, its resting area or its number of points. A score without a snap has exactly the outlines and impacts that it would if there were no such switch.
+13. **A snap only moves a body,** and takes away what distortion it has no room for. It never changes its id, its resting area or its number of points. A score without a snap has exactly the outlines and impacts that it would if there were no such switch.
 14. **A snap keeps text in order,** also during a squash or an inflation. Letters that snap together, and whose places are clear at rest, each land at their own place, and are home once the cue is over.
 15. **A pinch doesn't set weightless jelly traveling as a whole.** Its pieces may drift apart and spin, but with nothing else near, their common center stays still, to within a spacing a second. A cut or a fusion may shift it once, as the new outlines are tidied.
 16. **Where a piece's place is doesn't depend on the walls that it was held against before.**
@@ -74,12 +74,12 @@
 **Snaps**
 - On the first tick that a snapping hold shows, each body that follows it is where the hold would have carried it, and turned as it would be there. That goes for pieces and lumps too. From then on, it's an ordinary hold.
 - A hold only snaps as it starts, so not when it takes over again from a later one, or if it loses a tie.
-- A body snaps as a whole, and loses its drift and its spin. It keeps its wobble, and any squash, inflation or pinch goes on. A squash keeps its axis on the stage, however the body is turned. A pinch that starts on the same tick grips the body as it is in its place.
+- A body snaps as a whole, and loses its drift and its spin. Where there's room, it keeps its wobble, and any squash, inflation or pinch goes on. A squash keeps its axis on the stage, however the body is turned. A pinch that starts on the same tick grips the body as it is in its place.
 - Where a snapping body would land in another, and wouldn't if it were at rest, it gives up as much of its squash, inflation, pinch and wobble as that takes, in eighths. If both are snapping, both do.
 - A squash or an inflation that's under way at a snap only grows from then on while the body touches no other. That lasts until the cue has waned to what the body has, or the body is let go.
 - It touches nothing along the way, and the trip makes no impact. Bodies that snap on the same tick go together, so they can trade places.
 - Bodies that snap to overlapping places are eased apart, and the smaller moves further. One whose place has other jelly in it lands about as near as there's room, on any side, and doesn't move that jelly. A gap that it only just fits may be missed.
-- A body snaps up against a wall that its place reaches past. If it's too long for the stage, it's only turned as far as it fits.
+- A body snaps up against a wall that its place reaches past, or that its squash or inflation would. It doesn't give those up for a wall. If it's too long for the stage, it's only turned as far as it fits.
 - A body doesn't snap if no room is found for it, or if the walls would tangle it. Nor does it while a body that isn't snapping is squashed or inflated, if it's already over a spacing nearer its place than the room that's found. Its hold is then an ordinary one from the start.
 - Two places share a spot if the middle of the box around each is in the other's box. README.md has the rule for crowds of those.
 - A split or a fusion that's due on the tick of a snap still happens, in the place.

@@ -128,8 +128,7 @@ fn fit_in(planned: [Arrival], bodies: [Body], stage: Stage, may_search: Bool) ->
   for at, one in planned {
     shift = shifts[at] else continue
 
-    // Distorted neighbors that don't snap can't give way, and the nearest gap may be in another
-    // row.
+    // Distorted neighbors that don't snap can't give way, and the nearest gap may be rows away.
     if is_among_distorted and one.is_nearer_already(bodies[one.index], shift, stage) { continue }
 
     var arrival = Arrival { ..one, body: landing[at] }
