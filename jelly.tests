@@ -2,9 +2,10 @@ import random { Rng }
 import ./src/cues { Action, Cue, Hold, Pull, Squash }
 import ./src/limits { max_acceleration, max_side }
 import ./src/material { Material }
-import ./src/measures { center_of }
 import ./src/score { Outline, Stage }
-import ./src/shapes { box, direction, pick, point, score_of }
+import ./src/testing/measures { center_of }
+import ./src/testing/scores { score_of }
+import ./src/testing/shapes { box, direction, pick, point }
 
 test "a show starts with a body for each outline" {
   show = Show.new(score_of([box(10.0, 10.0, 60.0, 30.0), box(100.0, 10.0, 30.0, 30.02)]), 120)

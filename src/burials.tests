@@ -1,8 +1,9 @@
 import ../jelly { Show }
 import ./fusing { sandwich }
-import ./measures { center_of, extent }
 import ./score { Outline }
-import ./shapes { box, hold, point }
+import ./testing/measures { center_of, extent }
+import ./testing/scores { hold }
+import ./testing/shapes { box, point }
 
 // The crumb is drawn around (200, 244), and is buried about 13 over the center of the lump's area.
 test "a hold for a buried outline carries its lump by where that's buried" {

@@ -3,11 +3,12 @@
 import random
 import ../jelly { Show }
 import ./cues { Cue }
-import ./measures { crosses_itself, gap }
-import ./piles { add_cues, any_shape, packed, pile }
 import ./score { Score }
-import ./shapes { box, direction, pick, point, score_of, stencil }
-import ./solidity { area_error, depth, expect_solid }
+import ./testing/measures { crosses_itself, gap }
+import ./testing/piles { add_cues, any_shape, packed, pile }
+import ./testing/scores { score_of }
+import ./testing/shapes { box, direction, pick, point, stencil }
+import ./testing/solidity { area_error, depth, expect_solid }
 import ./ticks { ticks_per_second }
 
 fn cued_pile(seed: u32) -> Score {

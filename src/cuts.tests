@@ -2,11 +2,12 @@ import random
 import ../jelly { Blob, Show }
 import ./cues { Cue, Pull }
 import ./material { Material }
-import ./measures { bounds, center_of, extent }
-import ./piles { any_material, any_shape }
 import ./score { Score }
 import ./settling { top_speed }
-import ./shapes { Letter, box, direction, hold, pick, pinch, point, snap, staged }
+import ./testing/measures { bounds, center_of, extent }
+import ./testing/piles { any_material, any_shape }
+import ./testing/scores { hold, pinch, snap, staged }
+import ./testing/shapes { Letter, box, direction, pick, point }
 
 fn brittle(polygons: [List<Point>], take cues: List<Cue>) -> Score {
   Score { ..staged(polygons, cues), materials: [Material { neck_width: 8.0 }] }

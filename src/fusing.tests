@@ -1,10 +1,12 @@
 import random { Rng }
 import ../jelly { Blob, Show }
 import ./cues { Cue, Pull, Squash }
-import ./measures { bounds, gap }
-import ./piles { add_cues, any_shape, pile }
 import ./score { Outline, Score, Stage }
-import ./shapes { Letter, box, direction, pick, played, point, score_of, zipped }
+import ./testing/measures { bounds, gap }
+import ./testing/piles { add_cues, any_shape, pile }
+import ./testing/scores { score_of }
+import ./testing/shapes { Letter, box, direction, pick, point, zipped }
+import ./testing/shows { played }
 
 // A small box of material 1, which just touches the top of a large one of material 0.
 fn stacked(lower: Material, upper: Material) -> Score {

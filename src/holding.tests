@@ -2,12 +2,13 @@ import random
 import ../jelly { Show }
 import ./cues { Action, Cue, Pull, Squash }
 import ./material { Material }
-import ./measures { bounds, center_of, degrees_off, extent }
-import ./piles { add_cues, add_holds, any_material, any_shape, pile }
 import ./score { Score }
 import ./settling { top_speed }
-import ./solidity { expect_solid }
-import ./shapes { Letter, box, demo_word, direction, hold, pick, point, staged }
+import ./testing/measures { center_of, degrees_off, extent }
+import ./testing/piles { add_cues, add_holds, any_material, any_shape, pile }
+import ./testing/scores { hold, staged }
+import ./testing/shapes { Letter, box, demo_word, direction, pick, point }
+import ./testing/solidity { expect_solid }
 
 // Whether a body that has never split or fused is within a spacing and 3 degrees of its place.
 pub fn is_home(ring: [Point], drawn: [Point], center: Point, tilt: F64 = 0.0) -> Bool {

@@ -3,13 +3,14 @@
 import random { Rng }
 import ../jelly { Show }
 import ./cues { Cue }
-import ./letters { text }
-import ./measures { bounds, center_of, enclosed_area }
-import ./piles { any_material, any_shape }
 import ./polygon { Point }
 import ./score { Outline, Score, Stage }
-import ./shapes { box, direction, pick, point, score_of, standing }
-import ./solidity { expect_solid }
+import ./testing/letters { text }
+import ./testing/measures { bounds, center_of, enclosed_area }
+import ./testing/piles { any_material, any_shape }
+import ./testing/scores { score_of }
+import ./testing/shapes { box, direction, pick, point, standing }
+import ./testing/solidity { expect_solid }
 
 fn dropped(large: List<Point>, small: List<Point>) -> Score {
   stage = Stage { width: 800.0, height: 720.0, spacing: 6.0, gravity: point(0.0, 700.0) }

@@ -1,5 +1,7 @@
 import ./cues { Action, Cue }
-import ./shapes { box, played, point, score_of }
+import ./testing/scores { score_of }
+import ./testing/shapes { box, point }
+import ./testing/shows { played }
 
 // A square of side 60 that has been pinched. Its points start at its top left corner, 6 apart.
 fn square(left: F64) -> (Body, Score) {

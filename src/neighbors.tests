@@ -1,6 +1,6 @@
 import random
 import ./score { Outline }
-import ./shapes { box, point }
+import ./testing/shapes { box, point }
 
 // Compares every point with every other.
 fn plain_find(bodies: [Body], spacing: F64, reach: F64) -> List<Neighbor> {

@@ -1,12 +1,14 @@
 import random { Rng }
 import ../jelly { Show }
 import ./cues { Cue, Squash }
-import ./letters { letter }
 import ./material { Material }
-import ./measures { bounds, center_of, crosses_itself, enclosed_area, gap, touches_itself }
 import ./polygon { zero }
 import ./score { Score, Stage }
-import ./shapes { Letter, box, clamp_shape, direction, pick, played, point, score_of, zipped }
+import ./testing/letters { letter }
+import ./testing/measures { bounds, center_of, crosses_itself, enclosed_area, gap, touches_itself }
+import ./testing/scores { score_of }
+import ./testing/shapes { Letter, box, clamp_shape, direction, pick, point, zipped }
+import ./testing/shows { played }
 import ./world { World }
 
 // The pinch lasts from tick 30 to tick 90.

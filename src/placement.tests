@@ -1,6 +1,6 @@
 import random
-import ./piles { any_shape }
-import ./shapes { box, direction, point }
+import ./testing/piles { any_shape }
+import ./testing/shapes { box, direction, point }
 
 test "a fit finds how a shape was turned and moved, even if it has swollen" (seed: u32) {
   var rng = random.new(seed)

@@ -1,6 +1,6 @@
 import random
-import ./measures
-import ./shapes { box, direction, point }
+import ./testing/measures
+import ./testing/shapes { box, direction, point }
 
 test "a clockwise polygon has a positive area" {
   expect signed_area(box(5.0, 7.0, 30.0, 20.0)) == 600.0

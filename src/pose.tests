@@ -1,4 +1,4 @@
-import ./shapes { point }
+import ./testing/shapes { point }
 
 test "a squash shortens its axis and keeps the area" {
   axis = each(point(1.0, 0.0), point(0.0, -1.0), point(0.6, 0.8))

@@ -2,11 +2,13 @@ import random
 import ../jelly { Show }
 import ./cues { Cue, Pull }
 import ./material { Material }
-import ./measures { bounds, center_of, crosses_itself, mismatch }
-import ./piles { any_material, any_shape }
 import ./polygon { zero }
-import ./shapes { Letter, become, box, direction, hold, pick, pinch, played, point, snap, staged }
-import ./solidity { expect_solid }
+import ./testing/measures { center_of, crosses_itself, mismatch }
+import ./testing/piles { any_material, any_shape }
+import ./testing/scores { become, hold, pinch, snap, staged }
+import ./testing/shapes { Letter, box, direction, pick, point }
+import ./testing/shows { played }
+import ./testing/solidity { expect_solid }
 
 // Material 0 splits, and material 1 fuses too.
 fn healing(

@@ -1,8 +1,8 @@
 import random
-import ./piles { any_material, any_shape }
 import ./polygon { zero }
 import ./score { Outline }
-import ./shapes { box, direction, point }
+import ./testing/piles { any_material, any_shape }
+import ./testing/shapes { box, direction, point }
 
 fn bar() -> Ring {
   even = Trace.drawn(box(0.0, 0.0, 120.0, 30.0), 0).resampled(6.0)

@@ -2,12 +2,13 @@ import random
 import ../jelly { Show }
 import ./cues { Hold }
 import ./holding { is_home }
-import ./measures { center_of, degrees_off, gap }
-import ./piles { add_cues, add_holds, packed, pile }
 import ./score { Score }
-import ./shapes { box, demo_word, hold, pick, pinch, point, snap, staged }
 import ./snapping { show_at, squash, weightless }
-import ./solidity { area_error, depth, expect_solid }
+import ./testing/measures { center_of, degrees_off, gap }
+import ./testing/piles { add_cues, add_holds, packed, pile }
+import ./testing/scores { hold, pinch, snap, staged }
+import ./testing/shapes { box, demo_word, pick, point }
+import ./testing/solidity { area_error, depth, expect_solid }
 
 fn centers(show: Show) -> List<Point> { show.blobs().map(blob => center_of(blob.points)) }
 

@@ -1,7 +1,8 @@
 import random
 import ./cues { Action, Pull, Squash }
-import ./piles { any_shape }
-import ./shapes { Letter, box, direction, pick, point, score_of }
+import ./testing/piles { any_shape }
+import ./testing/scores { score_of }
+import ./testing/shapes { Letter, box, direction, pick, point }
 
 fn two_boxes() -> Score {
   score_of([box(0.0, 0.0, 50.0, 50.0), box(350.0, 250.0, 50.0, 50.0)])

@@ -4,11 +4,12 @@ import random
 import ../jelly { Show }
 import ./cues { Cue, Squash }
 import ./material { Material }
-import ./measures { bounds }
-import ./piles { add_cues, any_shape }
 import ./polygon { Point }
 import ./score { Score, Stage }
-import ./shapes { Letter, box, direction, pick, point, score_of, standing }
+import ./testing/measures { bounds }
+import ./testing/piles { add_cues, any_shape }
+import ./testing/scores { score_of }
+import ./testing/shapes { Letter, box, direction, pick, point, standing }
 import ./ticks { ticks_per_second }
 
 fn alone(corners: List<Point>) -> Score {

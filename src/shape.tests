@@ -1,5 +1,5 @@
 import ./pose { Pose }
-import ./shapes { box, point }
+import ./testing/shapes { box, point }
 
 fn spaced_box() -> List<Point> {
   corners = box(10.0, 10.0, 60.0, 20.0)

@@ -3,10 +3,11 @@ import ../jelly { Show }
 import ./cues { Cue, Squash }
 import ./holding { is_home, sticky }
 import ./material { Material }
-import ./measures { bounds, center_of, degrees_off, enclosed_area, extent, mismatch }
-import ./piles { any_material, any_shape }
 import ./score { Score }
-import ./shapes { Letter, box, demo_word, direction, hold, pick, pinch, point, snap, staged }
+import ./testing/measures { bounds, center_of, degrees_off, enclosed_area, extent, mismatch }
+import ./testing/piles { any_material, any_shape }
+import ./testing/scores { hold, pinch, snap, staged }
+import ./testing/shapes { Letter, box, demo_word, direction, pick, point }
 
 pub fn weightless(polygons: [List<Point>], take cues: List<Cue>) -> Score {
   var score = staged(polygons, cues)

@@ -1,6 +1,8 @@
 import ./material { Material }
 import ./score { Score }
-import ./shapes { Letter, box, clamp_shape, dumbbell, played, point, score_of }
+import ./testing/scores { score_of }
+import ./testing/shapes { Letter, box, clamp_shape, dumbbell, point }
+import ./testing/shows { played }
 
 fn brittle(corners: List<Point>, neck_width: F64) -> Score {
   var score = score_of([corners])

@@ -1,4 +1,4 @@
-import ./shapes { box, point }
+import ./testing/shapes { box, point }
 
 // A square of side 60, with more corners in the middle of its left side.
 fn square_with(detour: [Point]) -> Trace { Trace.drawn(box(100.0, 100.0, 60.0, 60.0) + detour, 0) }

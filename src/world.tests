@@ -1,9 +1,11 @@
 import random
 import ./cues { Action, Cue, Pull, Squash }
 import ./material { Material }
-import ./measures { enclosed_area }
 import ./polygon { Point }
-import ./shapes { Letter, box, clamp_shape, direction, pick, played, point, score_of }
+import ./testing/measures { enclosed_area }
+import ./testing/scores { score_of }
+import ./testing/shapes { Letter, box, clamp_shape, direction, pick, point }
+import ./testing/shows { played }
 
 fn World.center(self, at: Int) -> Point { polygon.mean(@bodies[at].ring.positions) }
 

@@ -3,12 +3,13 @@
 import random { Rng }
 import ../jelly { Show }
 import ./cues { Action, Cue, Squash }
-import ./letters { text }
-import ./measures { center_of, enclosed_area, extent }
-import ./piles { any_material }
 import ./polygon { Point }
 import ./score { Score }
-import ./shapes { box, direction, hold, pick, pinch, point, snap, staged }
+import ./testing/letters { text }
+import ./testing/measures { center_of, enclosed_area, extent }
+import ./testing/piles { any_material }
+import ./testing/scores { hold, pinch, snap, staged }
+import ./testing/shapes { box, direction, pick, point }
 
 // The furthest that a body's center is from where it was drawn, at a tick.
 fn Show.furthest_at(edit self, tick: Int, score: Score) -> F64 {

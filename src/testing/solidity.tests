@@ -1,10 +1,10 @@
 // Watches each body on every tick, as a caller sees it.
 
-import ../jelly { Blob, Show }
-import ./body { Id }
+import ../../jelly { Blob, Show }
+import ../body { Id }
+import ../score { Score }
+import ../ticks { ticks_per_second }
 import ./measures { enclosed_area, gap }
-import ./score { Score }
-import ./ticks { ticks_per_second }
 
 // What share of its resting area a body has lost or gained.
 pub fn area_error(blob: Blob) -> F64 {

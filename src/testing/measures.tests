@@ -1,6 +1,6 @@
 // Measures outlines as a caller would, in the plainest way, and shares nothing with the library.
 
-import ./polygon { Point }
+import ../polygon { Point }
 import ./shapes { box }
 
 fn edge(ring: [Point], at: Int) -> (Point, Point) { (ring[at], ring[(at + 1) % ring.size]) }

@@ -1,12 +1,13 @@
 // Generates scores in which several bodies fall into a pile, with forces that a demo might use.
 
 import random { Rng }
-import ./cues { Action, Cue, Pull, Squash }
-import ./material { Material }
+import ../cues { Action, Cue, Pull, Squash }
+import ../material { Material }
+import ../polygon { Point }
+import ../score { Outline, Score, Stage }
 import ./measures { center_of }
-import ./polygon { Point }
-import ./score { Outline, Score, Stage }
-import ./shapes { Letter, box, direction, hold, pick, point, score_of }
+import ./scores { hold, score_of }
+import ./shapes { Letter, box, direction, pick, point }
 
 // Each body starts in its own square with sides this long.
 const cell = 150.0

@@ -1,6 +1,6 @@
 // The letters of hosts/c/letters.h.
 
-import ./polygon { Point }
+import ../polygon { Point }
 import ./shapes { point, zipped }
 
 // A letter that's 650 wide and 1000 high.

@@ -1,13 +1,9 @@
-// Shapes and scores that several modules' tests use.
+// Points and outlines to build scores from.
 
 import math { tau }
 import random { Rng }
-import ./cues { Cue, Hold }
-import ./material { Material }
+import ../polygon { Point }
 import ./measures { bounds }
-import ./polygon { Point, zero }
-import ./score { Outline, Score, Stage }
-import ./world { World }
 
 pub fn point(x: F64, y: F64) -> Point { Point { x, y } }
 
@@ -24,44 +20,6 @@ pub fn box(left: F64, top: F64, width: F64, height: F64) -> List<Point> {
 pub fn standing(corners: [Point], foot: Point) -> List<Point> {
   (low, high) = bounds(corners)
   corners.map(corner => corner - point((low.x + high.x) / 2.0, high.y) + foot)
-}
-
-// A score with no gravity, in which a beat is a second.
-pub fn score_of(polygons: [List<Point>]) -> Score {
-  Score {
-    stage: Stage { width: 400.0, height: 300.0, spacing: 6.0 },
-    beats_per_minute: 60.0,
-    beats: 100.0,
-    materials: [Material {}],
-    outlines: polygons.map(corners => Outline { corners }),
-  }
-}
-
-// The same on a stage of 640 by 360, with gravity.
-pub fn staged(polygons: [List<Point>], take cues: List<Cue>) -> Score {
-  stage = Stage { width: 640.0, height: 360.0, spacing: 6.0, gravity: point(0.0, 700.0) }
-  Score { ..score_of(polygons), stage, cues }
-}
-
-// A hold from one beat to another.
-pub fn hold(from: F64, to: F64, shift: Point = zero, tilt: F64 = 0.0, outline: Int? = none) -> Cue {
-  Cue { beat: from, beats: to - from, outline, action: :hold(Hold { shift, tilt }) }
-}
-
-pub fn snap(from: F64, to: F64, shift: Point = zero, tilt: F64 = 0.0, outline: Int? = none) -> Cue {
-  Cue { ..hold(from, to, outline: outline), action: :hold(Hold { shift, tilt, snap: true }) }
-}
-
-pub fn pinch(beat: F64, axis: Point) -> Cue { Cue { beat, beats: 1.0, action: :pinch(axis) } }
-
-pub fn become(beat: F64, material: Int) -> Cue {
-  Cue { beat, beats: 0.0, action: :become(material) }
-}
-
-pub fn played(score: Score, ticks: Int) -> World {
-  var world = World.new(score)
-  for tick in 0..ticks { world.step(score, tick) }
-  world
 }
 
 // A letter C with a thick back and long arms, which are `gap` apart.
