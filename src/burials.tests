@@ -1,8 +1,7 @@
 import ../jelly { Show }
-import ./fusing { sandwich }
 import ./score { Outline }
 import ./testing/measures { center_of, extent }
-import ./testing/scores { hold }
+import ./testing/scores { hold, sandwich }
 import ./testing/shapes { box, point }
 
 // The crumb is drawn around (200, 244), and is buried about 13 over the center of the lump's area.

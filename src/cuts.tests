@@ -3,15 +3,11 @@ import ../jelly { Blob, Show }
 import ./cues { Cue, Pull }
 import ./material { Material }
 import ./score { Score }
-import ./settling { top_speed }
 import ./testing/measures { bounds, center_of, extent }
 import ./testing/piles { any_material, any_shape }
-import ./testing/scores { hold, pinch, snap, staged }
+import ./testing/scores { brittle, hold, pinch, snap, staged }
 import ./testing/shapes { Letter, box, direction, pick, point }
-
-fn brittle(polygons: [List<Point>], take cues: List<Cue>) -> Score {
-  Score { ..staged(polygons, cues), materials: [Material { neck_width: 8.0 }] }
-}
+import ./testing/shows { top_speed }
 
 // The bodies at a beat, from left to right.
 fn blobs_at(score: Score, beat: F64) -> List<Blob> {

@@ -1,28 +1,16 @@
 import random { Rng }
 import ../jelly { Blob, Show }
-import ./cues { Cue, Pull, Squash }
+import ./cues { Cue, Pull }
 import ./score { Outline, Score, Stage }
 import ./testing/measures { bounds, gap }
 import ./testing/piles { add_cues, any_shape, pile }
-import ./testing/scores { score_of }
+import ./testing/scores { fusing_after, sandwich, score_of, squash, stacked }
 import ./testing/shapes { Letter, box, direction, pick, point, zipped }
 import ./testing/shows { played }
 
-// A small box of material 1, which just touches the top of a large one of material 0.
-fn stacked(lower: Material, upper: Material) -> Score {
-  var score = score_of([box(140.0, 252.0, 120.0, 48.0), box(170.0, 214.0, 60.0, 36.0)])
-  score.stage.gravity = point(0.0, 300.0)
-  score.materials = [lower, upper]
-  score.outlines[1].material = 1
-  score
-}
-
-fn sticky(fuse_ticks: Int) -> Material {
-  Material { fuses_with: [0, 1], fuse_ticks, neck_width: 8.0 }
-}
-
 test "bodies fuse as soon as they've touched for the longer of their times" {
-  score = each(stacked(sticky(10), sticky(40)), stacked(sticky(40), sticky(0)))
+  score =
+    each(stacked(fusing_after(10), fusing_after(40)), stacked(fusing_after(40), fusing_after(0)))
 
   // They first touch at tick 1.
   expect played(score, 40).bodies.size == 2 and played(score, 41).bodies.size == 1
@@ -44,7 +32,7 @@ test "both materials have to allow it" {
 }
 
 test "a break in contact starts the time again" {
-  var score = stacked(sticky(100), sticky(100))
+  var score = stacked(fusing_after(100), fusing_after(100))
   expect played(score, 101).bodies.size == 1
 
   score.cues.push(Cue { beat: 0.5, beats: 0.1, outline: 1, action: :push(point(0.0, -900.0)) })
@@ -52,23 +40,15 @@ test "a break in contact starts the time again" {
 }
 
 test "bodies that are already touching fuse on the cue that melts them" {
-  var score = stacked(sticky(30), Material {})
+  var score = stacked(fusing_after(30), Material {})
   score.cues.push(Cue { beat: 1.0, beats: 0.0, outline: 1, action: :become(0) })
   expect played(score, 120).bodies.size == 2 and played(score, 121).bodies.size == 1
 }
 
 test "a cue for either outline acts on the fused body" {
-  var score = stacked(sticky(0), sticky(0))
+  var score = stacked(fusing_after(0), fusing_after(0))
   score.cues.push(Cue { beat: 0.5, beats: 0.0, outline: each(0, 1), action: :become(1) })
   expect played(score, 61).bodies.map(body => body.material) == [1]
-}
-
-// A crumb, which is outline 2, gets buried between the two boxes.
-pub fn sandwich() -> Score {
-  var score = stacked(sticky(20), sticky(20))
-  score.outlines[1].corners = box(170.0, 200.0, 60.0, 36.0)
-  score.outlines.push(Outline { corners: box(194.0, 238.0, 12.0, 12.0) })
-  score
 }
 
 test "a cue still reaches an outline that has been buried in a fused body" {
@@ -105,7 +85,7 @@ test "a joint at two corners is wide enough to hold" {
 }
 
 test "a body that's being pinched waits to fuse" {
-  var score = stacked(Material { fuses_with: [1] }, sticky(0))
+  var score = stacked(Material { fuses_with: [1] }, fusing_after(0))
   axis = each(point(0.0, 1.0), point(1.0, 0.0))
   score.cues.push(Cue { beat: 0.0, beats: 0.5, outline: 0, action: :pinch(axis) })
 
@@ -114,7 +94,7 @@ test "a body that's being pinched waits to fuse" {
 }
 
 test "a fused body doesn't hit the floor that its parent was on" {
-  var score = stacked(sticky(130), sticky(130))
+  var score = stacked(fusing_after(130), fusing_after(130))
   score.cues.push(Cue { beat: 1.05, beats: 0.1, action: :push(point(0.0, 3000.0)) })
   world = played(score, 135)
   expect world.bodies.size == 1 and world.impacts.is_empty()
@@ -124,8 +104,7 @@ test "a body that fuses while a part of it is stretched still fits the stage" {
   var score = score_of([box(30.0, 520.0, 90.0, 80.0), box(5.0, 488.0, 140.0, 30.0)])
   score.stage = Stage { width: 150.0, height: 600.0, spacing: 6.0, gravity: point(0.0, 1000.0) }
   score.materials = [Material { fuses_with: [0], fuse_ticks: 48 }]
-  stretch = Squash { axis: point(0.0, 1.0), factor: 1.5 }
-  score.cues.push(Cue { beat: 0.0, beats: 2.0, outline: 0, action: :squash(stretch) })
+  score.cues.push(Cue { ..squash(0.0, 2.0, 1.5), outline: 0 })
 
   [fused] = played(score, 300).bodies else panic("they should have fused")
   (low, high) = bounds(fused.ring.resting_points())

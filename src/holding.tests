@@ -3,28 +3,20 @@ import ../jelly { Show }
 import ./cues { Action, Cue, Pull, Squash }
 import ./material { Material }
 import ./score { Score }
-import ./settling { top_speed }
-import ./testing/measures { center_of, degrees_off, extent }
+import ./testing/measures { center_of, degrees_off, extent, is_home }
 import ./testing/piles { add_cues, add_holds, any_material, any_shape, pile }
-import ./testing/scores { hold, staged }
+import ./testing/scores { hold, squash, staged, sticky }
 import ./testing/shapes { Letter, box, demo_word, direction, pick, point }
+import ./testing/shows { first_outline, top_speed }
 import ./testing/solidity { expect_solid }
-
-// Whether a body that has never split or fused is within a spacing and 3 degrees of its place.
-pub fn is_home(ring: [Point], drawn: [Point], center: Point, tilt: F64 = 0.0) -> Bool {
-  (center_of(ring) - center).length() <= 6.0 and degrees_off(ring, drawn, tilt) <= 3.0
-}
-
-fn Show.first_outline(self) -> List<Point> { @blobs()[0].points }
 
 fn Show.center_at(edit self, beat: F64) -> Point {
   @seek(beat)
-  center_of(@first_outline())
+  center_of(first_outline(self))
 }
 
 test "a held word can be read while it bounces" {
-  squash = Action.squash(Squash { axis: point(0.0, 1.0), factor: 0.6 })
-  kicks = List.filled_by(31, at => Cue { beat: F64(at + 1), beats: 0.9, action: squash })
+  kicks = List.filled_by(31, at => squash(F64(at + 1), 0.9, 0.6))
   score = Score {
     ..staged(demo_word(), kicks + [hold(0.0, 36.0)]),
     beats_per_minute: 128.0,
@@ -50,10 +42,10 @@ test "a held word can be read while it bounces" {
 test "a fallen letter is carried to its place, settles there, and falls when it's let go" {
   score = staged([Letter.t.corners()], [hold(3.0, 10.0, point(200.0, -60.0), 90.0)])
   var show = Show.new(Score { ..score, beats: 12.0 }, 1000)
-  var before = show.first_outline(), has_landed_again = false
+  var before = first_outline(show), has_landed_again = false
   drawn = before
   while show.step() {
-    (ring, tick) = (show.first_outline(), show.tick())
+    (ring, tick) = (first_outline(show), show.tick())
     expect (center_of(ring) - center_of(before)).length() <= 10.0
     if 600 <= tick <= 1200 {
       expect is_home(ring, drawn, point(522.0, 105.2), 90.0)
@@ -109,10 +101,10 @@ test "a push, a pull or a knock moves a held body, and it comes back" {
   }
 
   var show = Show.new(score, 1000)
-  drawn = show.first_outline()
+  drawn = first_outline(show)
   expect (show.center_at(0.75) - point(320.0, 230.0)).length() > 12.0
   show.seek(3.0)
-  expect is_home(show.first_outline(), drawn, point(320.0, 230.0))
+  expect is_home(first_outline(show), drawn, point(320.0, 230.0))
 }
 
 test "a held body is squashed, inflated and set wobbling just as a weightless one is" {
@@ -124,7 +116,7 @@ test "a held body is squashed, inflated and set wobbling just as a weightless on
   var free = Show.new(score, 1000)
   for _ in 0..240 {
     expect held.step() and free.step()
-    expect (extent(held.first_outline()) - extent(free.first_outline())).length() < 0.1
+    expect (extent(first_outline(held)) - extent(first_outline(free))).length() < 0.1
   }
 }
 
@@ -149,11 +141,11 @@ test "any body is home in two seconds, and stays there" (seed: u32) {
   score.cues.push(hold(beat, 9.0, place - center_of(corners), tilt))
 
   var show = Show.new(score, 1000)
-  drawn = show.first_outline()
+  drawn = first_outline(show)
   var before = show.center_at(beat)
   for tick in 1..=360 {
     expect show.step()
-    ring = show.first_outline()
+    ring = first_outline(show)
     expect (center_of(ring) - before).length() <= 10.0
     if tick >= 240 { expect is_home(ring, drawn, place, tilt) }
     before = center_of(ring)
@@ -166,10 +158,10 @@ test "a large letter with no damping stays home, though it has just hit the floo
   (score.stage.width, score.stage.height, score.stage.gravity.y) = (1000.0, 1000.0, 1000.0)
   score.materials[0] = Material { stiffness: 0.0, damping: 0.0 }
   var show = Show.new(Score { ..score, beats: 6.0 }, 1000)
-  drawn = show.first_outline()
+  drawn = first_outline(show)
   show.seek(score.cues[0].beat + 2.0)
   while show.step() {
-    expect is_home(show.first_outline(), drawn, center_of(corners))
+    expect is_home(first_outline(show), drawn, center_of(corners))
   }
 }
 
@@ -179,9 +171,9 @@ test "a long bar that lies on the floor levers itself over" {
   var score = staged([corners], [hold(0.0, 9.0, tilt: 180.0)])
   score.materials[0].friction = each(0.0, 0.5, 1.0)
   var show = Show.new(score, 1000)
-  drawn = show.first_outline()
+  drawn = first_outline(show)
   show.seek(5.0)
-  expect is_home(show.first_outline(), drawn, center_of(corners), 180.0)
+  expect is_home(first_outline(show), drawn, center_of(corners), 180.0)
 }
 
 test "a lone body settles, even if it's held against a wall" (seed: u32) {
@@ -198,10 +190,6 @@ test "a lone body settles, even if it's held against a wall" (seed: u32) {
   }
 }
 
-pub fn sticky(polygons: [List<Point>], take cues: List<Cue>) -> Score {
-  Score { ..staged(polygons, cues), materials: [Material { fuses_with: [0], fuse_ticks: 12 }] }
-}
-
 test "a lump is carried whole, by the jelly that its hold names" {
   boxes = [box(200.0, 280.0, 100.0, 80.0), box(302.0, 280.0, 60.0, 80.0)]
   var show = Show.new(sticky(boxes, [hold(2.0, 6.0, point(0.0, -150.0), outline: 0)]), 1000)
@@ -210,7 +198,7 @@ test "a lump is carried whole, by the jelly that its hold names" {
 
   expect (show.center_at(5.0) - point(281.0, 170.0)).length() <= 12.0
   expect show.blobs().map(blob => blob.rest_area) == [12_800]
-  expect 155.0 <= extent(show.first_outline()).x <= 175.0
+  expect 155.0 <= extent(first_outline(show)).x <= 175.0
 }
 
 test "a lump is tilted about the center of the outline that's named" {
@@ -218,7 +206,7 @@ test "a lump is tilted about the center of the outline that's named" {
   (outline, center) = each((0, point(250.0, 201.0)), (1, point(332.0, 119.0)))
   var show = Show.new(sticky(boxes, [hold(2.0, 6.0, point(0.0, -150.0), 90.0, outline)]), 1000)
   expect (show.center_at(5.0) - center).length() <= 6.0
-  expect 155.0 <= extent(show.first_outline()).y <= 175.0
+  expect 155.0 <= extent(first_outline(show)).y <= 175.0
 }
 
 test "bodies with the same place meet, and stay two solid bodies" {

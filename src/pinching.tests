@@ -1,12 +1,12 @@
 import random { Rng }
 import ../jelly { Show }
-import ./cues { Cue, Squash }
+import ./cues { Cue }
 import ./material { Material }
 import ./polygon { zero }
 import ./score { Score, Stage }
 import ./testing/letters { letter }
 import ./testing/measures { bounds, center_of, crosses_itself, enclosed_area, gap, touches_itself }
-import ./testing/scores { score_of }
+import ./testing/scores { score_of, squash }
 import ./testing/shapes { Letter, box, clamp_shape, direction, pick, point, zipped }
 import ./testing/shows { played }
 import ./world { World }
@@ -250,16 +250,12 @@ fn is_wedged(ring: [Point], stage: Stage) -> Bool {
   (low.x < 2.0 and high.x > stage.width - 2.0) or (low.y < 2.0 and high.y > stage.height - 2.0)
 }
 
-fn squash(beat: F64, beats: F64, axis: Point, factor: F64) -> Cue {
-  Cue { beat, beats, action: :squash(Squash { axis, factor }) }
-}
-
 test "a piece that its sibling has crushed doesn't stay tangled or shriveled" {
   var score = pinched_alone(clamp_shape(0.0, 140.0, 30.0), point(0.0, 1.0), 0.1)
   (score.stage.spacing, score.stage.gravity) = (10.0, point(0.0, 300.0))
   (score.materials[0].damping, score.materials[0].friction) = (0.0, 0.0)
   (score.cues[0].beat, score.cues[0].beats) = (0.0, 0.0)
-  score.cues.push(squash(0.7, 2.0, point(0.3619882462001905, -0.9321826589316657), 0.25))
+  score.cues.push(squash(0.7, 2.0, 0.25, point(0.3619882462001905, -0.9321826589316657)))
   expect_whole_when_free(score)
 }
 
@@ -267,7 +263,7 @@ test "a body that's stretched from floor to ceiling keeps its size" {
   var score = pinched_alone(box(0.0, 200.0, 90.0, 160.0), point(1.0, 0.0), 0.0)
   (score.materials[0].stiffness, score.materials[0].friction) = (0.0, 0.0)
   (score.cues[0].beat, score.beats) = (0.0, 8.0)
-  score.cues.push(squash(0.5, 2.0, point(0.0, 1.0), 4.0))
+  score.cues.push(squash(0.5, 2.0, 4.0))
   worlds = played_whole(score)
 
   // Holding it there doesn't freeze it.
@@ -327,7 +323,7 @@ test "a pinched body stays whole under gravity, against walls and through squash
   for _ in 0..rng.below(3) {
     axis = direction(pick(edit rng, [0.0, 0.25, rng.float()]))
     factor = pick(edit rng, [0.25, 0.5, 0.75, 1.5, 4.0])
-    score.cues.push(squash(2.0 * rng.float(), pick(edit rng, [0.25, 1.0, 2.0]), axis, factor))
+    score.cues.push(squash(2.0 * rng.float(), pick(edit rng, [0.25, 1.0, 2.0]), factor, axis))
   }
 
   // NOTES.md makes no promise for a body that's tangled before it's pinched.

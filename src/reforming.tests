@@ -16,10 +16,10 @@ fn healing(
   take cues: List<Cue>,
   material: Material = Material {},
 ) -> Score {
-  brittle = Material { ..material, neck_width: 8.0 }
+  splitting = Material { ..material, neck_width: 8.0 }
   Score {
     ..staged(polygons, cues),
-    materials: [brittle, Material { ..brittle, fuses_with: [1], fuse_ticks: 12 }],
+    materials: [splitting, Material { ..splitting, fuses_with: [1], fuse_ticks: 12 }],
   }
 }
 

@@ -1,13 +1,12 @@
 import random
 import ../jelly { Show }
 import ./cues { Hold }
-import ./holding { is_home }
 import ./score { Score }
-import ./snapping { show_at, squash, weightless }
-import ./testing/measures { center_of, degrees_off, gap }
+import ./testing/measures { center_of, degrees_off, gap, is_home }
 import ./testing/piles { add_cues, add_holds, packed, pile }
-import ./testing/scores { hold, pinch, snap, staged }
+import ./testing/scores { brittle, hold, pinch, snap, squash, staged, weightless }
 import ./testing/shapes { box, demo_word, pick, point }
+import ./testing/shows { show_at }
 import ./testing/solidity { area_error, depth, expect_solid }
 
 fn centers(show: Show) -> List<Point> { show.blobs().map(blob => center_of(blob.points)) }
@@ -23,8 +22,7 @@ fn expect_room(score: Score, tick: Int) -> Show {
 
 test "a row of pieces snaps to where a plain hold would have closed it up" {
   cues = [hold(0.0, 4.0), pinch(0.0, point(0.0, 1.0)), pinch(2.0, point(0.0, 1.0))]
-  var score = staged([box(160.0, 140.0, 320.0, 60.0)], cues)
-  score.materials[0].neck_width = 8.0
+  var score = brittle([box(160.0, 140.0, 320.0, 60.0)], cues)
   held = show_at(Score { ..score, cues: cues + [hold(4.0, 9.0, point(0.0, -80.0))] }, 960)
 
   // The pieces are let go first, so that they lose their places.
@@ -54,7 +52,7 @@ test "bodies that snap to one place land side by side, and make no impact" {
 
 test "a word that's squashed too wide for its places lands in them all the same" {
   word = List.filled_by(5, at => box(150.0 + 70.0 * F64(at), 100.0, 60.0, 100.0))
-  show = expect_room(staged(word, [squash(2.0, 2.5), snap(2.5, 9.0)]), 301)
+  show = expect_room(staged(word, [squash(2.0, 2.5, 0.6), snap(2.5, 9.0)]), 301)
   for at, center in centers(show) {
     expect center.y.is_near(150.0, 6.0) and center.x.is_near(320.0 + 70.0 * F64(at - 2), 6.0)
   }

@@ -1,7 +1,7 @@
 import random
 import ./cues { Action, Pull, Squash }
 import ./testing/piles { any_shape }
-import ./testing/scores { score_of }
+import ./testing/scores { score_of, squash, weightless }
 import ./testing/shapes { Letter, box, direction, pick, point }
 
 fn two_boxes() -> Score {
@@ -121,10 +121,8 @@ test "a material can only fuse with ones that exist, after a time that isn't neg
 }
 
 fn holding_the_t(hold: Hold) -> Score {
-  squash = Squash { axis: point(0.0, 1.0), factor: 0.6 }
-  cues = [Action.squash(squash), :hold(hold)].map(action => Cue { beat: 0.0, beats: 4.0, action })
-  stage = Stage { width: 640.0, height: 360.0, spacing: 6.0 }
-  Score { ..score_of([Letter.t.corners()]), stage, cues }
+  held = Cue { beat: 0.0, beats: 4.0, action: :hold(hold) }
+  weightless([Letter.t.corners()], [squash(0.0, 4.0, 0.6), held])
 }
 
 test "a hold's shift and tilt have to be finite, even with nothing to hold" {

@@ -2,31 +2,19 @@
 
 import random
 import ../jelly { Show }
-import ./cues { Cue, Squash }
 import ./material { Material }
 import ./polygon { Point }
 import ./score { Score, Stage }
 import ./testing/measures { bounds }
 import ./testing/piles { add_cues, any_shape }
-import ./testing/scores { score_of }
+import ./testing/scores { score_of, squash }
 import ./testing/shapes { Letter, box, direction, pick, point, standing }
+import ./testing/shows { top_speed }
 import ./ticks { ticks_per_second }
 
 fn alone(corners: List<Point>) -> Score {
   stage = Stage { width: 640.0, height: 360.0, spacing: 6.0, gravity: point(0.0, 700.0) }
   Score { ..score_of([corners]), stage, beats: 120.0 }
-}
-
-// Plays a second, and returns the greatest speed of any point.
-pub fn top_speed(edit show: Show) -> F64 {
-  var fastest = 0.0
-  for _ in 0..ticks_per_second {
-    before = show.blobs()[0].points
-    expect show.step()
-    for at, now in show.blobs()[0].points { fastest = max(fastest, (now - before[at]).length()) }
-  }
-
-  fastest * F64(ticks_per_second)
 }
 
 test "a soft bar and a soft letter come to rest" {
@@ -78,8 +66,7 @@ test "a slab bounces clear of the floor" {
 test "a weightless slab is squashed all the way, and springs back" {
   var score = Score { ..alone(box(240.0, 140.0, 160.0, 80.0)), beats: 3.0 }
   score.stage.gravity = point(0.0, 0.0)
-  squash = Squash { axis: point(0.0, 1.0), factor: 0.6 }
-  score.cues.push(Cue { beat: 0.0, beats: 1.0, action: :squash(squash) })
+  score.cues.push(squash(0.0, 1.0, 0.6))
 
   var show = Show.new(score, 1000), height = 80.0, least = 80.0
   while show.step() {

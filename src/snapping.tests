@@ -1,34 +1,18 @@
 import random
 import ../jelly { Show }
-import ./cues { Cue, Squash }
-import ./holding { is_home, sticky }
+import ./cues { Cue }
 import ./material { Material }
 import ./score { Score }
-import ./testing/measures { bounds, center_of, degrees_off, enclosed_area, extent, mismatch }
+import ./testing/measures {
+  bounds, center_of, degrees_off, enclosed_area, extent, is_home, mismatch,
+}
 import ./testing/piles { any_material, any_shape }
-import ./testing/scores { hold, pinch, snap, staged }
+import ./testing/scores { brittle, hold, pinch, snap, squash, staged, sticky, weightless }
 import ./testing/shapes { Letter, box, demo_word, direction, pick, point }
-
-pub fn weightless(polygons: [List<Point>], take cues: List<Cue>) -> Score {
-  var score = staged(polygons, cues)
-  score.stage.gravity = zero
-  score
-}
-
-pub fn show_at(score: Score, tick: Int) -> Show {
-  var show = Show.new(score, 1000)
-  for _ in 0..tick { expect show.step() }
-  show
-}
-
-fn Show.first_outline(self) -> List<Point> { @blobs()[0].points }
+import ./testing/shows { first_outline, show_at }
 
 fn Show.distance(self, body: Int, place: Point) -> F64 {
   (center_of(@blobs()[body].points) - place).length()
-}
-
-pub fn squash(beat: F64, beats: F64) -> Cue {
-  Cue { beat, beats, action: :squash(Squash { axis: point(0.0, 1.0), factor: 0.6 }) }
 }
 
 fn fallen_t() -> Score {
@@ -37,11 +21,11 @@ fn fallen_t() -> Score {
 }
 
 test "a fallen letter is in its place on a snap's first tick, and stays there" {
-  drawn = show_at(fallen_t(), 0).first_outline()
+  drawn = first_outline(show_at(fallen_t(), 0))
   var show = show_at(fallen_t(), 360)
-  expect bounds(show.first_outline()).1.y > 359.0
+  expect bounds(first_outline(show)).1.y > 359.0
   while show.step() {
-    expect is_home(show.first_outline(), drawn, point(522.0, 105.2), 90.0)
+    expect is_home(first_outline(show), drawn, point(522.0, 105.2), 90.0)
     expect show.impacts(360).is_empty()
   }
 }
@@ -57,7 +41,7 @@ test "seeking back to either side of a snap gives what playing did" {
 }
 
 test "a word snaps home from a heap" {
-  kicks = List.filled_by(31, at => squash(F64(at + 1), 0.9))
+  kicks = List.filled_by(31, at => squash(F64(at + 1), 0.9, 0.6))
   score = Score { ..staged(demo_word(), kicks + [snap(34.0, 36.0)]), beats_per_minute: 128.0 }
   var show = Show.new(score, 1000)
   (drawn, places) = (show.blobs(), demo_word().map(corners => center_of(corners)))
@@ -101,20 +85,20 @@ test "a body that's let go as it snaps falls again from rest" {
 test "a snap takes away a body's drift and its spin" {
   cues = [hold(0.0, 0.25, point(200.0, 0.0), 170.0), snap(0.5, 0.5)]
   score = weightless([box(100.0, 100.0, 80.0, 60.0)], cues)
-  (drawn, later) = (show_at(score, 0).first_outline(), show_at(score, 300).first_outline())
-  expect degrees_off(show_at(score, 60).first_outline(), drawn, 0.0) > 45.0
+  (drawn, later) = (first_outline(show_at(score, 0)), first_outline(show_at(score, 300)))
+  expect degrees_off(first_outline(show_at(score, 60)), drawn, 0.0) > 45.0
   expect is_home(later, drawn, point(140.0, 130.0))
 }
 
 test "a body wobbles after a snap just as it would have, but turned" {
-  var score = weightless([box(240.0, 140.0, 162.0, 78.0)], [squash(0.0, 0.2)])
+  var score = weightless([box(240.0, 140.0, 162.0, 78.0)], [squash(0.0, 0.2, 0.6)])
   score.materials[0] = Material { stiffness: 0.1, damping: 0.0 }
   var free = show_at(score, 60), heights = List<F64>()
   score.cues.push(snap(0.5, 9.0, point(150.0, 0.0), 90.0))
   var snapped = show_at(score, 60)
   for _ in 0..120 {
     expect free.step() and snapped.step()
-    (plain, turned) = (extent(free.first_outline()), extent(snapped.first_outline()))
+    (plain, turned) = (extent(first_outline(free)), extent(first_outline(snapped)))
     expect turned.x.is_near(plain.y, 0.1) and turned.y.is_near(plain.x, 0.1)
     heights.push(plain.y)
   }
@@ -123,23 +107,23 @@ test "a body wobbles after a snap just as it would have, but turned" {
 }
 
 test "a squash goes on through a snap" {
-  cues = [squash(0.0, 2.0), snap(0.5, 3.5, point(280.0, 0.0))]
+  cues = [squash(0.0, 2.0, 0.6), snap(0.5, 3.5, point(280.0, 0.0))]
   score = weightless([box(100.0, 140.0, 160.0, 80.0)], cues)
   show = show_at(score, 61)
   expect show.distance(0, point(460.0, 180.0)) <= 6.0
-  expect 46.0 <= extent(show.first_outline()).y <= 51.0
-  expect 77.0 <= extent(show_at(score, 420).first_outline()).y <= 83.0
+  expect 46.0 <= extent(first_outline(show)).y <= 51.0
+  expect 77.0 <= extent(first_outline(show_at(score, 420))).y <= 83.0
 }
 
 test "a squashed body that's tilted by a snap is as a plain hold would have it" {
   (axis, tilt) = (direction(each(0.25, 0.1)), each(90.0, 40.0, 180.0))
-  flatten = Cue { beat: 2.0, beats: 5.0, action: :squash(Squash { axis, factor: 0.6 }) }
+  flatten = squash(2.0, 5.0, 0.6, axis)
   (letter, shift) = (Letter.l.corners(), point(150.0, 0.0))
   var held = show_at(weightless([letter], [flatten, hold(0.0, 9.0, shift, tilt)]), 360)
   var snapped = show_at(weightless([letter], [flatten, snap(3.0, 9.0, shift, tilt)]), 360)
   for _ in 0..60 {
     expect held.step() and snapped.step()
-    expect mismatch(held.first_outline(), snapped.first_outline()) <= 2.0
+    expect mismatch(first_outline(held), first_outline(snapped)) <= 2.0
   }
 }
 
@@ -150,7 +134,7 @@ test "an inflation goes on through a snap" {
   var snapped = show_at(weightless(boxes, [swell, turned]), 60)
   for _ in 0..200 {
     expect free.step() and snapped.step()
-    expect enclosed_area(snapped.first_outline()).is_near(enclosed_area(free.first_outline()), 10.0)
+    expect enclosed_area(first_outline(snapped)).is_near(enclosed_area(first_outline(free)), 10.0)
   }
 }
 
@@ -178,7 +162,7 @@ test "a pinch that starts with a snap grips the body as it's turned in its place
 // Plays up to a tick, and expects the first body never to move over 10 units at once.
 fn Show.glide_to(edit self, tick: Int) {
   while @tick() < tick {
-    before = center_of(@first_outline())
+    before = center_of(first_outline(self))
     expect @step() and @distance(0, before) <= 10.0
   }
 }
@@ -220,8 +204,7 @@ test "a lump snaps whole, by the jelly that its hold names" {
 
 test "pieces snap to their own parts of the place, and keep their ids" {
   cues = [hold(0.0, 4.0), pinch(0.0, point(0.0, 1.0)), snap(4.0, 8.0, point(-150.0, -60.0))]
-  var score = staged([box(240.0, 140.0, 160.0, 80.0)], cues)
-  score.materials[0].neck_width = 8.0
+  score = brittle([box(240.0, 140.0, 160.0, 80.0)], cues)
   (before, after) = (show_at(score, 480).blobs(), show_at(score, 481).blobs())
   expect after.map(blob => blob.id) == before.map(blob => blob.id)
 
@@ -232,12 +215,12 @@ test "pieces snap to their own parts of the place, and keep their ids" {
 }
 
 test "a wobbling body that snaps onto the floor makes no impact as it gets there" {
-  cues = [squash(0.0, 0.2), snap(F64(each(24..48)) / 120.0, 9.0, point(0.0, 215.0))]
+  cues = [squash(0.0, 0.2, 0.6), snap(F64(each(24..48)) / 120.0, 9.0, point(0.0, 215.0))]
   var score = weightless([box(100.0, 100.0, 80.0, 80.0)], cues)
   score.materials[0] = Material { stiffness: 0.1, damping: 0.0 }
   var show = Show.new(score, 1000)
   show.seek(cues[1].beat)
-  expect show.step() and bounds(show.first_outline()).1.y > 357.6
+  expect show.step() and bounds(first_outline(show)).1.y > 357.6
   expect show.impacts(0).is_empty()
 }
 

@@ -4,14 +4,15 @@ import ./testing/scores { score_of }
 import ./testing/shapes { Letter, box, clamp_shape, dumbbell, point }
 import ./testing/shows { played }
 
-fn brittle(corners: List<Point>, neck_width: F64) -> Score {
+// A lone, weightless body that splits where it's thinner than `neck_width`.
+fn splitting_under(corners: List<Point>, neck_width: F64) -> Score {
   var score = score_of([corners])
   score.materials[0].neck_width = neck_width
   score
 }
 
 test "a body splits at a thin neck, and its pieces share its area and drift apart" {
-  score = brittle(dumbbell(each(7.0, 14.0)), each(16.0, 20.0))
+  score = splitting_under(dumbbell(each(7.0, 14.0)), each(16.0, 20.0))
   pieces = played(score, 120).bodies.sorted_by(piece => piece.rest_area)
   expect pieces.size == 2 and pieces.map(piece => piece.id).sorted() == [1, 2]
   expect pieces[0].rest_area + pieces[1].rest_area == score.outlines[0].area()
@@ -26,17 +27,17 @@ test "a body splits at a thin neck, and its pieces share its area and drift apar
 }
 
 test "a neck that's thick enough for its material holds" {
-  expect played(brittle(dumbbell(7.0), each(0.0, 6.5)), 10).bodies.size == 1
+  expect played(splitting_under(dumbbell(7.0), each(0.0, 6.5)), 10).bodies.size == 1
 }
 
 test "a slit, a corner and a sharp tip aren't necks" {
   spike: List<Point> = [point(50.0, 100.0), point(200.0, 120.0), point(50.0, 140.0)]
   corners = each(clamp_shape(50.0, 50.0, 3.0), box(50.0, 50.0, 60.0, 60.0), spike)
-  expect played(brittle(corners, 8.0), 10).bodies.size == 1
+  expect played(splitting_under(corners, 8.0), 10).bodies.size == 1
 }
 
 test "a thread breaks into drops, and then stops breaking" {
-  score = brittle(box(20.0, 100.0, 360.0, 7.0), 10.0)
+  score = splitting_under(box(20.0, 100.0, 360.0, 7.0), 10.0)
   drops = played(score, 60).bodies
   expect 4 <= drops.size <= 12 and drops.sum(drop => drop.rest_area) == 2520
 }

@@ -3,7 +3,7 @@ import ./cues { Action, Cue, Pull, Squash }
 import ./material { Material }
 import ./polygon { Point }
 import ./testing/measures { enclosed_area }
-import ./testing/scores { score_of }
+import ./testing/scores { score_of, squash }
 import ./testing/shapes { Letter, box, clamp_shape, direction, pick, point }
 import ./testing/shows { played }
 
@@ -188,8 +188,7 @@ test "bodies with no room to inflate don't burst into each other" {
 
 // How low the first body gets when they're all squashed, and the worst that any is off its size.
 fn squashed_flat(take score: Score, factor: F64) -> (F64, F64) {
-  squash = Squash { axis: point(0.0, 1.0), factor }
-  score.cues.push(Cue { beat: 0.0, beats: 1.0, action: :squash(squash) })
+  score.cues.push(squash(0.0, 1.0, factor))
   var world = World.new(score), least = world.height(0), worst = 0.0
   for tick in 0..120 {
     world.step(score, tick)
@@ -238,11 +237,7 @@ test "a squash doesn't spin a tall letter that leans a little" {
   leaning =
     box(-15.0, -60.0, 30.0, 120.0).map(p => p.rotate(point(0.995, 0.1)) + point(200.0, 150.0))
   var score = score_of([leaning])
-  score.cues.push(Cue {
-    beat: 0.0,
-    beats: 0.5,
-    action: :squash(Squash { axis: point(0.0, 1.0), factor: 0.7 }),
-  })
+  score.cues.push(squash(0.0, 0.5, 0.7))
 
   (start, end) =
     (played(score, 0).bodies[0].ring.positions[0], played(score, 120).bodies[0].ring.positions[0])
@@ -259,11 +254,7 @@ test "a letter that has room keeps its size, however it's squashed" (seed: u32) 
   for _ in 0..=rng.below(3) {
     (axis, factor) = (direction(rng.float()), pick(edit rng, [0.25, 0.5, 0.75, 1.5, 4.0]))
     beats = pick(edit rng, [0.0, 0.1, 0.5, 1.0])
-    score.cues.push(Cue {
-      beat: 0.5 * rng.float(),
-      beats,
-      action: :squash(Squash { axis, factor }),
-    })
+    score.cues.push(squash(0.5 * rng.float(), beats, factor, axis))
   }
 
   var world = World.new(score)

@@ -8,7 +8,7 @@ import ./score { Score }
 import ./testing/letters { text }
 import ./testing/measures { center_of, enclosed_area, extent }
 import ./testing/piles { any_material }
-import ./testing/scores { hold, pinch, snap, staged }
+import ./testing/scores { hold, pinch, snap, squash, staged, weightless }
 import ./testing/shapes { box, direction, pick, point }
 
 // The furthest that a body's center is from where it was drawn, at a tick.
@@ -56,11 +56,8 @@ test "letters that snap one by one stay in order, though swollen ones are in the
 
 // Two boxes that are 60 by 100, which are stretched to 100 wide by beat 1.
 fn flattened_pair(gap: F64) -> Score {
-  flatten = Squash { axis: point(0.0, 1.0), factor: 0.6 }
-  cues = [Cue { beat: 0.0, beats: 5.0, action: :squash(flatten) }, snap(1.0, 9.0)]
-  var score = staged([box(200.0, 100.0, 60.0, 100.0), box(260.0 + gap, 100.0, 60.0, 100.0)], cues)
-  score.stage.gravity.y = 0.0
-  score
+  boxes = [box(200.0, 100.0, 60.0, 100.0), box(260.0 + gap, 100.0, 60.0, 100.0)]
+  weightless(boxes, [squash(0.0, 5.0, 0.6), snap(1.0, 9.0)])
 }
 
 test "a squash only gives way as far as it has to, and keeps its area" {

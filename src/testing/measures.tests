@@ -41,6 +41,11 @@ pub fn degrees_off(ring: [Point], drawn: [Point], tilt: F64) -> F64 {
   ((across.atan2(along).to_degrees() - tilt + 180.0).floor_mod(360.0) - 180.0).abs()
 }
 
+// Whether a body that has never split or fused is within a spacing and 3 degrees of its place.
+pub fn is_home(ring: [Point], drawn: [Point], center: Point, tilt: F64 = 0.0) -> Bool {
+  (center_of(ring) - center).length() <= 6.0 and degrees_off(ring, drawn, tilt) <= 3.0
+}
+
 // The width and the height of the box around an outline.
 pub fn extent(ring: [Point]) -> Point {
   (low, high) = bounds(ring)

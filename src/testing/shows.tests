@@ -1,10 +1,34 @@
 // Plays scores, and reads what they show.
 
+import ../../jelly { Show }
+import ../polygon { Point }
 import ../score { Score }
+import ../ticks { ticks_per_second }
 import ../world { World }
 
+// The world after some ticks, for a test that looks inside it.
 pub fn played(score: Score, ticks: Int) -> World {
   var world = World.new(score)
   for tick in 0..ticks { world.step(score, tick) }
   world
+}
+
+pub fn show_at(score: Score, tick: Int) -> Show {
+  var show = Show.new(score, 1000)
+  for _ in 0..tick { expect show.step() }
+  show
+}
+
+pub fn first_outline(show: Show) -> List<Point> { show.blobs()[0].points }
+
+// Plays a second, and returns the greatest speed of any point of the first body.
+pub fn top_speed(edit show: Show) -> F64 {
+  var fastest = 0.0
+  for _ in 0..ticks_per_second {
+    before = first_outline(show)
+    expect show.step()
+    for at, now in first_outline(show) { fastest = max(fastest, (now - before[at]).length()) }
+  }
+
+  fastest * F64(ticks_per_second)
 }
