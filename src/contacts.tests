@@ -5,7 +5,7 @@ import ../jelly { Show }
 import ./cues { Cue }
 import ./score { Score }
 import ./testing/measures { crosses_itself, gap }
-import ./testing/piles { add_cues, any_shape, packed, pile }
+import ./testing/piles { add_cues, add_splitting_and_fusing, any_shape, packed, pile }
 import ./testing/scores { score_of }
 import ./testing/shapes { box, direction, pick, point, stencil }
 import ./testing/solidity { area_error, depth, expect_solid }
@@ -14,11 +14,7 @@ import ./ticks { ticks_per_second }
 fn cued_pile(seed: u32) -> Score {
   var rng = random.new(seed)
   var score = pile(edit rng)
-  for edit material in score.materials {
-    material.neck_width = pick(edit rng, [0.0, 6.0])
-    (material.fuses_with, material.fuse_ticks) = ([0, 1].filter(_ => rng.below(2) == 0), 20)
-  }
-
+  add_splitting_and_fusing(edit rng, edit score, 6.0, 20)
   add_cues(edit rng, edit score, [:push, :pull, :squash, :pinch])
   score
 }

@@ -5,7 +5,7 @@ import ./material { Material }
 import ./score { Score }
 import ./testing/measures { bounds, center_of, extent }
 import ./testing/piles { any_material, any_shape }
-import ./testing/scores { brittle, hold, pinch, snap, staged }
+import ./testing/scores { brittle, hold, pinch, snap, weightless }
 import ./testing/shapes { Letter, box, direction, pick, point }
 import ./testing/shows { top_speed }
 
@@ -84,8 +84,7 @@ test "letters that fused and were cut apart go to their own places, and not to e
     pinch(2.0, point(0.0, 1.0)),
     hold(3.5, 9.0),
   ]
-  var score = staged([box(140.0, 150.0, 80.0, 60.0), box(420.0, 150.0, 80.0, 60.0)], cues)
-  score.stage.gravity = zero
+  var score = weightless([box(140.0, 150.0, 80.0, 60.0), box(420.0, 150.0, 80.0, 60.0)], cues)
   score.materials = [Material { fuses_with: [0] }, Material { neck_width: 8.0 }]
   expect blobs_at(score, 2.0).size == 1
 

@@ -2,7 +2,7 @@ import random { Rng }
 import ../jelly { Blob, Show }
 import ./cues { Cue, Pull }
 import ./score { Outline, Score, Stage }
-import ./testing/measures { bounds, gap }
+import ./testing/measures { extent, gap }
 import ./testing/piles { add_cues, any_shape, pile }
 import ./testing/scores { fusing_after, sandwich, score_of, squash, stacked }
 import ./testing/shapes { Letter, box, direction, pick, point, zipped }
@@ -107,8 +107,7 @@ test "a body that fuses while a part of it is stretched still fits the stage" {
   score.cues.push(Cue { ..squash(0.0, 2.0, 1.5), outline: 0 })
 
   [fused] = played(score, 300).bodies else panic("they should have fused")
-  (low, high) = bounds(fused.ring.resting_points())
-  expect high.x - low.x < 155.0
+  expect extent(fused.ring.resting_points()).x < 155.0
 }
 
 // A shape that stands on a slab. Their strokes are wider than a neck, but not by much.

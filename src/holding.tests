@@ -3,11 +3,12 @@ import ../jelly { Show }
 import ./cues { Action, Cue, Pull, Squash }
 import ./material { Material }
 import ./score { Score }
+import ./testing/letters { demo_word }
 import ./testing/measures { center_of, degrees_off, extent, is_home }
-import ./testing/piles { add_cues, add_holds, any_material, any_shape, pile }
-import ./testing/scores { hold, squash, staged, sticky }
-import ./testing/shapes { Letter, box, demo_word, direction, pick, point }
-import ./testing/shows { first_outline, top_speed }
+import ./testing/piles { add_holds_and_cues, any_material, any_shape, pile }
+import ./testing/scores { hold, squash, staged, sticky, weightless }
+import ./testing/shapes { Letter, box, direction, pick, point }
+import ./testing/shows { expect_to_settle, first_outline }
 import ./testing/solidity { expect_solid }
 
 fn Show.center_at(edit self, beat: F64) -> Point {
@@ -64,8 +65,7 @@ test "a fallen letter is carried to its place, settles there, and falls when it'
 }
 
 test "a body that's let go on its way keeps its speed" {
-  var score = staged([box(20.0, 100.0, 80.0, 60.0)], [hold(0.0, 0.25, point(500.0, 0.0))])
-  score.stage.gravity = zero
+  score = weightless([box(20.0, 100.0, 80.0, 60.0)], [hold(0.0, 0.25, point(500.0, 0.0))])
   var show = Show.new(score, 1000)
   speed = (show.center_at(0.25) - show.center_at(0.25 - 1.0 / 120.0)).x * 120.0
   expect speed > 200.0 and (show.center_at(1.25) - show.center_at(0.25)).x.is_near(speed, 0.01)
@@ -183,11 +183,8 @@ test "a lone body settles, even if it's held against a wall" (seed: u32) {
   place = point(pick(edit rng, [1.0, 320.0, 620.0]), pick(edit rng, [180.0, 340.0, 359.0]))
   var score = staged([corners], [hold(0.0, 99.0, place - center_of(corners), 360.0 * rng.float())])
   score.materials[0] = Material { ..any_material(edit rng), damping: pick(edit rng, [0.1, 1.0]) }
-  var show = Show.new(score, 100_000), still_seconds = 0
-  while still_seconds < 2 {
-    expect show.tick() < 60 * 120
-    still_seconds = if top_speed(edit show) <= 6.0 { still_seconds + 1 } else { 0 }
-  }
+  var show = Show.new(score, 100_000)
+  expect_to_settle(edit show, 2)
 }
 
 test "a lump is carried whole, by the jelly that its hold names" {
@@ -235,13 +232,6 @@ test "a large body that's sent into the floor doesn't crush a small one in its w
 test "a pile stays solid, wherever holds send it" (seed: u32) {
   set_time_limit(120s)
   var rng = random.new(seed), score = pile(edit rng)
-  if rng.below(3) == 0 { score.stage.gravity = zero }
-  for edit material in score.materials {
-    material.neck_width = pick(edit rng, [0.0, 8.0])
-    (material.fuses_with, material.fuse_ticks) = ([0, 1].filter(_ => rng.below(2) == 0), 30)
-  }
-
-  add_cues(edit rng, edit score, [:push, :pull, :squash, :pinch, :become])
-  add_holds(edit rng, edit score)
+  add_holds_and_cues(edit rng, edit score)
   expect_solid(score)
 }

@@ -9,7 +9,7 @@ import ./testing/letters { text }
 import ./testing/measures { bounds, center_of, enclosed_area }
 import ./testing/piles { any_material, any_shape }
 import ./testing/scores { score_of }
-import ./testing/shapes { box, direction, pick, point, standing }
+import ./testing/shapes { box, direction, disc, pick, point, standing }
 import ./testing/solidity { expect_solid }
 
 fn dropped(large: List<Point>, small: List<Point>) -> Score {
@@ -46,7 +46,7 @@ fn small_shape(edit rng: Rng) -> List<Point> {
   side = pick(edit rng, [24.0, 24.0 + 16.0 * rng.float()])
   match rng.below(5) {
     0 | 1 => box(0.0, 0.0, side, side)
-    2 | 3 => List.filled_by(24, at => direction(F64(at) / 24.0) * (side / 2.0))
+    2 | 3 => disc(side / 2.0)
     else => any_shape(edit rng)
   }
 }
@@ -93,8 +93,8 @@ fn deep_heap(edit rng: Rng) -> Score {
   (spacing, kind) = (pick(edit rng, [3.0, 6.0]), rng.below(3))
   rows = if kind == 0 { 6 + rng.below(7) } else { 20 + rng.below(21) }
   pitch = (if kind == 0 { point(13.0, 19.0) } else { point(4.5, 4.5) }) * spacing
-  disc = List.filled_by(24, at => point(2.0, 2.0) + direction(F64(at) / 24.0) * 2.0)
-  (shape, corner) = (if kind == 1 { disc } else { box(0.0, 0.0, 4.0, 4.0) }, point(1.0, 1.0))
+  ball = disc(2.0).map(way => point(2.0, 2.0) + way)
+  (shape, corner) = (if kind == 1 { ball } else { box(0.0, 0.0, 4.0, 4.0) }, point(1.0, 1.0))
   blocks = List.filled_by(rows, at => {
     offset = corner + point(0.0, F64(at) * pitch.y)
     shape.map(way => offset + way * spacing)

@@ -1,6 +1,7 @@
 import random
 import ./polygon { zero }
 import ./score { Outline }
+import ./testing/measures { extent }
 import ./testing/piles { any_material, any_shape }
 import ./testing/shapes { box, direction, point }
 
@@ -12,11 +13,6 @@ fn bar() -> Ring {
 fn Ring.run(edit self, seconds: F64, pose: Pose = Pose {}, acceleration: Point = zero) {
   drive = Drive.new(Material {}, 3600, pose, pose, acceleration, Load {}, 6.0)
   for _ in 0..Int((seconds / step_seconds).round()) { @step(drive) }
-}
-
-fn Ring.height(self) -> F64 {
-  heights = @positions.map(position => position.y).sorted()
-  heights[heights.size - 1] - heights[0]
 }
 
 fn Ring.area(self) -> F64 { polygon.signed_area(@positions) }
@@ -43,10 +39,10 @@ test "a falling ring reaches a top speed" {
 test "a squashed ring keeps its area, and then springs back" {
   var ring = bar()
   ring.run(1.0, Pose.squashed(point(0.0, 1.0), 0.5))
-  expect ring.height().is_near(15.0, 0.5) and ring.area().is_near(3600.0, 10.0)
+  expect extent(ring.positions).y.is_near(15.0, 0.5) and ring.area().is_near(3600.0, 10.0)
 
   ring.run(2.0)
-  expect ring.height().is_near(30.0, 0.5) and ring.area().is_near(3600.0, 10.0)
+  expect extent(ring.positions).y.is_near(30.0, 0.5) and ring.area().is_near(3600.0, 10.0)
 }
 
 test "an inflated ring grows by the factor given" {
@@ -59,7 +55,7 @@ test "a dent heals" {
   var ring = bar()
   ring.positions[10].y += 12.0
   ring.run(2.0)  // It's still wobbling after one.
-  expect ring.height().is_near(30.0, 0.02)
+  expect extent(ring.positions).y.is_near(30.0, 0.02)
 }
 
 test "a ring springs back from a deep dent by at most a spacing in a step" {

@@ -2,10 +2,11 @@ import random
 import ../jelly { Show }
 import ./cues { Hold }
 import ./score { Score }
+import ./testing/letters { demo_word }
 import ./testing/measures { center_of, degrees_off, gap, is_home }
-import ./testing/piles { add_cues, add_holds, packed, pile }
+import ./testing/piles { add_holds_and_cues, packed, pile }
 import ./testing/scores { brittle, hold, pinch, snap, squash, staged, weightless }
-import ./testing/shapes { box, demo_word, pick, point }
+import ./testing/shapes { box, pick, point }
 import ./testing/shows { show_at }
 import ./testing/solidity { area_error, depth, expect_solid }
 
@@ -152,14 +153,7 @@ test "jelly stays solid, wherever snaps send it" (seed: u32) {
   set_time_limit(120s)
   var rng = random.new(seed)
   var score = if rng.below(4) == 0 { packed(edit rng) } else { pile(edit rng) }
-  if rng.below(3) == 0 { score.stage.gravity = zero }
-  for edit material in score.materials {
-    material.neck_width = pick(edit rng, [0.0, 8.0])
-    (material.fuses_with, material.fuse_ticks) = ([0, 1].filter(_ => rng.below(2) == 0), 30)
-  }
-
-  add_cues(edit rng, edit score, [:push, :pull, :squash, :pinch, :become])
-  add_holds(edit rng, edit score)
+  add_holds_and_cues(edit rng, edit score)
   together = rng.float()
   for edit cue in score.cues {
     :hold(plain) = cue.action else continue

@@ -3,22 +3,16 @@
 import random
 import ../jelly { Show }
 import ./material { Material }
-import ./polygon { Point }
-import ./score { Score, Stage }
-import ./testing/measures { bounds }
+import ./score { Score }
+import ./testing/measures { bounds, extent }
 import ./testing/piles { add_cues, any_shape }
-import ./testing/scores { score_of, squash }
-import ./testing/shapes { Letter, box, direction, pick, point, standing }
-import ./testing/shows { top_speed }
-import ./ticks { ticks_per_second }
-
-fn alone(corners: List<Point>) -> Score {
-  stage = Stage { width: 640.0, height: 360.0, spacing: 6.0, gravity: point(0.0, 700.0) }
-  Score { ..score_of([corners]), stage, beats: 120.0 }
-}
+import ./testing/scores { squash, staged, weightless }
+import ./testing/shapes { Letter, box, direction, disc, pick, point, standing }
+import ./testing/shows { expect_to_settle, first_outline, top_speed }
 
 test "a soft bar and a soft letter come to rest" {
-  var score = alone(each(box(305.0, 100.0, 30.0, 120.0), Letter.t.corners()))
+  corners = each(box(305.0, 100.0, 30.0, 120.0), Letter.t.corners())
+  var score = Score { ..staged([corners], []), beats: 120.0 }
   score.materials[0].stiffness = 0.0
   var show = Show.new(score, 100_000)
   show.seek(119.0)
@@ -29,11 +23,10 @@ test "a soft bar and a soft letter come to rest" {
 test "a lone body comes to rest, whatever its shape and its cues" (seed: u32) {
   set_time_limit(120s)
   var rng = random.new(seed)
-  ball = List.filled_by(24, at => direction(F64(at) / 24.0) * 40.0)
-  shape = if rng.below(4) == 0 { ball } else { any_shape(edit rng) }
+  shape = if rng.below(4) == 0 { disc(40.0) } else { any_shape(edit rng) }
   turn = direction(pick(edit rng, [0.0, rng.float()]))
   foot = point(320.0, 359.0 - 100.0 * rng.float())
-  var score = alone(standing(shape.map(corner => corner.rotate(turn)), foot))
+  var score = staged([standing(shape.map(corner => corner.rotate(turn)), foot)], [])
   down = direction(pick(edit rng, [0.25, rng.float()]))
   score.stage.gravity = down * pick(edit rng, [300.0, 700.0, 1000.0])
   score.materials[0] = Material {
@@ -43,19 +36,16 @@ test "a lone body comes to rest, whatever its shape and its cues" (seed: u32) {
   }
 
   add_cues(edit rng, edit score, [:push, :pull, :squash, :pinch])
-  var show = Show.new(score, 100_000), still_seconds = 0
+  var show = Show.new(score, 100_000)
   show.seek(2.0)
-  while still_seconds < 3 {
-    expect show.tick() < 60 * ticks_per_second
-    still_seconds = if top_speed(edit show) <= 6.0 { still_seconds + 1 } else { 0 }
-  }
+  expect_to_settle(edit show, 3)
 }
 
 test "a slab bounces clear of the floor" {
-  var show = Show.new(Score { ..alone(box(240.0, 200.0, 160.0, 80.0)), beats: 2.0 }, 1000)
+  var show = Show.new(Score { ..staged([box(240.0, 200.0, 160.0, 80.0)], []), beats: 2.0 }, 1000)
   var has_landed = false, highest = 0.0
   while show.step() {
-    clearance = 360.0 - bounds(show.blobs()[0].points).1.y
+    clearance = 360.0 - bounds(first_outline(show)).1.y
     if clearance == 0.0 { has_landed = true }
     if has_landed { highest = max(highest, clearance) }
   }
@@ -64,14 +54,10 @@ test "a slab bounces clear of the floor" {
 }
 
 test "a weightless slab is squashed all the way, and springs back" {
-  var score = Score { ..alone(box(240.0, 140.0, 160.0, 80.0)), beats: 3.0 }
-  score.stage.gravity = point(0.0, 0.0)
-  score.cues.push(squash(0.0, 1.0, 0.6))
-
-  var show = Show.new(score, 1000), height = 80.0, least = 80.0
+  score = weightless([box(240.0, 140.0, 160.0, 80.0)], [squash(0.0, 1.0, 0.6)])
+  var show = Show.new(Score { ..score, beats: 3.0 }, 1000), height = 80.0, least = 80.0
   while show.step() {
-    (low, high) = bounds(show.blobs()[0].points)
-    height = high.y - low.y
+    height = extent(first_outline(show)).y
     least = min(least, height)
   }
 

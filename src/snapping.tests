@@ -3,12 +3,13 @@ import ../jelly { Show }
 import ./cues { Cue }
 import ./material { Material }
 import ./score { Score }
+import ./testing/letters { demo_word }
 import ./testing/measures {
   bounds, center_of, degrees_off, enclosed_area, extent, is_home, mismatch,
 }
 import ./testing/piles { any_material, any_shape }
 import ./testing/scores { brittle, hold, pinch, snap, squash, staged, sticky, weightless }
-import ./testing/shapes { Letter, box, demo_word, direction, pick, point }
+import ./testing/shapes { Letter, box, direction, pick, point }
 import ./testing/shows { first_outline, show_at }
 
 fn Show.distance(self, body: Int, place: Point) -> F64 {

@@ -2,7 +2,7 @@ import random
 import ./cues { Action, Cue, Pull, Squash }
 import ./material { Material }
 import ./polygon { Point }
-import ./testing/measures { enclosed_area }
+import ./testing/measures { enclosed_area, extent }
 import ./testing/scores { score_of, squash }
 import ./testing/shapes { Letter, box, clamp_shape, direction, pick, point }
 import ./testing/shows { played }
@@ -99,18 +99,15 @@ fn cued(action: Action) -> Score {
 
 fn World.area(self, at: Int) -> F64 { polygon.signed_area(@bodies[at].ring.positions) }
 
-fn World.height(self, at: Int) -> F64 {
-  heights = @bodies[at].ring.positions.map(position => position.y).sorted()
-  heights[heights.size - 1] - heights[0]
-}
+fn World.extent(self, at: Int) -> Point { extent(@bodies[at].ring.positions) }
 
 test "a squash flattens just its own outline, on the beat, and keeps the area throughout" {
   score = cued(:squash(Squash { axis: point(0.0, 5.0), factor: 0.5 }))
   var world = World.new(score)
   for tick in 0..360 {
-    if tick == 60 or tick == 359 { expect world.height(0).is_near(60.0, 0.5) }
-    if tick == 90 { expect world.height(0).is_near(30.0, 5.0) }
-    expect world.area(0).is_near(3600.0, 36.0) and world.height(1).is_near(60.0, 0.01)
+    if tick == 60 or tick == 359 { expect world.extent(0).y.is_near(60.0, 0.5) }
+    if tick == 90 { expect world.extent(0).y.is_near(30.0, 5.0) }
+    expect world.area(0).is_near(3600.0, 36.0) and world.extent(1).y.is_near(60.0, 0.01)
     world.step(score, tick)
   }
 }
@@ -169,7 +166,7 @@ test "a sudden squash doesn't overshoot" {
   var world = World.new(score)
   for tick in 0..180 {
     world.step(score, tick)
-    expect world.height(0) > 27.0
+    expect world.extent(0).y > 27.0
   }
 }
 
@@ -189,10 +186,10 @@ test "bodies with no room to inflate don't burst into each other" {
 // How low the first body gets when they're all squashed, and the worst that any is off its size.
 fn squashed_flat(take score: Score, factor: F64) -> (F64, F64) {
   score.cues.push(squash(0.0, 1.0, factor))
-  var world = World.new(score), least = world.height(0), worst = 0.0
+  var world = World.new(score), least = world.extent(0).y, worst = 0.0
   for tick in 0..120 {
     world.step(score, tick)
-    least = min(least, world.height(0))
+    least = min(least, world.extent(0).y)
     for at, body in world.bodies {
       worst = max(worst, (world.area(at) / F64(body.rest_area) - 1.0).abs())
     }

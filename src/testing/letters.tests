@@ -55,3 +55,10 @@ pub fn text(
     letter("JELLYBEAT".bytes[at % 9], top_left + offset, height)
   })
 }
+
+// The five letters of hosts/c/demo.c.
+pub fn demo_word() -> List<List<Point>> {
+  List.filled_by(5, at => {
+    letter("JELLY".bytes[at], point(45.0 + 118.0 * F64(at), 220.0 - 12.0 * F64(at)), 120.0)
+  })
+}

@@ -3,11 +3,11 @@
 import random { Rng }
 import ../cues { Action, Cue, Pull, Squash }
 import ../material { Material }
-import ../polygon { Point }
+import ../polygon { Point, zero }
 import ../score { Outline, Score, Stage }
 import ./measures { center_of }
 import ./scores { hold, score_of }
-import ./shapes { Letter, box, direction, pick, point }
+import ./shapes { Letter, box, direction, disc, pick, point }
 
 // Each body starts in its own square with sides this long.
 const cell = 150.0
@@ -69,7 +69,7 @@ pub fn packed(edit rng: Rng) -> Score {
   score.stage.gravity = point(0.0, pick(edit rng, [0.0, 700.0]))
   score.materials = [any_material(edit rng), any_material(edit rng)]
 
-  shapes = [box(-1.0, -1.0, 2.0, 2.0), List.filled_by(24, at => direction(F64(at) / 24.0))]
+  shapes = [box(-1.0, -1.0, 2.0, 2.0), disc(1.0)]
   for at in 0..columns * rows {
     center = point((F64(at % columns) + 0.5) * room.x, (F64(at / columns) + 0.5) * room.y)
     corners = shapes[rng.below(2)].map(way => center + point(way.x * half.x, way.y * half.y))
@@ -77,6 +77,20 @@ pub fn packed(edit rng: Rng) -> Score {
   }
 
   score
+}
+
+// Each material may split at this width, and may fuse with either after this many ticks.
+pub fn add_splitting_and_fusing(
+  edit rng: Rng,
+  edit score: Score,
+  neck_width: F64,
+  fuse_ticks: Int,
+) {
+  for edit material in score.materials {
+    material.neck_width = pick(edit rng, [0.0, neck_width])
+    material.fuses_with = [0, 1].filter(_ => rng.below(2) == 0)
+    material.fuse_ticks = fuse_ticks
+  }
 }
 
 pub type Kind = push | pull | squash | pinch | become
@@ -101,7 +115,7 @@ pub fn add_cues(edit rng: Rng, edit score: Score, kinds: [Kind]) {
 }
 
 // Holds most of the outlines. They may be sent into a wall, or all to one spot.
-pub fn add_holds(edit rng: Rng, edit score: Score) {
+fn add_holds(edit rng: Rng, edit score: Score) {
   (meeting, do_meet) = (point(rng.float(), rng.float()), rng.below(2) == 0)
   for at, outline in score.outlines {
     if rng.below(4) == 0 { continue }
@@ -111,4 +125,12 @@ pub fn add_holds(edit rng: Rng, edit score: Score) {
     end = beat + pick(edit rng, [1.0, 9.0, 9.0])
     score.cues.push(hold(beat, end, place - center_of(outline.corners), tilt, at))
   }
+}
+
+// Adds holds and cues of every kind above, to a pile that may be weightless, split and fuse.
+pub fn add_holds_and_cues(edit rng: Rng, edit score: Score) {
+  if rng.below(3) == 0 { score.stage.gravity = zero }
+  add_splitting_and_fusing(edit rng, edit score, 8.0, 30)
+  add_cues(edit rng, edit score, [:push, :pull, :squash, :pinch, :become])
+  add_holds(edit rng, edit score)
 }

@@ -16,6 +16,11 @@ pub fn box(left: F64, top: F64, width: F64, height: F64) -> List<Point> {
   [point(left, top), point(right, top), point(right, bottom), point(left, bottom)]
 }
 
+// A disc around the origin.
+pub fn disc(radius: F64) -> List<Point> {
+  List.filled_by(24, at => direction(F64(at) / 24.0) * radius)
+}
+
 // Moves an outline so that the middle of its bounds' bottom edge is at `foot`.
 pub fn standing(corners: [Point], foot: Point) -> List<Point> {
   (low, high) = bounds(corners)
@@ -57,27 +62,6 @@ pub fn Letter.corners(self) -> List<Point> {
       [120, 120, 146, 146, 167, 167, 193, 193, 240, 240],
     )
   }
-}
-
-// The five letters of hosts/c/demo.c.
-pub fn demo_word() -> List<List<Point>> {
-  j = zipped(
-    [40, 65, 65, 50, 15, 0, 0, 22, 22, 26, 36, 40],
-    [0, 0, 85, 100, 100, 85, 60, 60, 74, 78, 78, 74],
-  )
-
-  e = zipped(
-    [0, 65, 65, 24, 24, 55, 55, 24, 24, 65, 65, 0],
-    [0, 0, 22, 22, 39, 39, 61, 61, 78, 78, 100, 100],
-  )
-
-  l = zipped([0, 25, 25, 65, 65, 0], [0, 0, 76, 76, 100, 100])
-  var y = zipped([0, 24, 32, 41, 65, 46, 49, 16, 19], [0, 0, 30, 0, 0, 58, 100, 100, 58])
-  y[2].x += 0.5
-  letters = [j, e, l, l, y]
-  List.filled_by(5, at => {
-    letters[at].map(corner => corner * 1.2 + point(45.0 + 118.0 * F64(at), 220.0 - 12.0 * F64(at)))
-  })
 }
 
 pub fn zipped(xs: [Int], ys: [Int]) -> List<Point> {

@@ -32,3 +32,12 @@ pub fn top_speed(edit show: Show) -> F64 {
 
   fastest * F64(ticks_per_second)
 }
+
+// Expects the first body to be still for some seconds on end, within the show's first minute.
+pub fn expect_to_settle(edit show: Show, seconds: Int) {
+  var still_seconds = 0
+  while still_seconds < seconds {
+    expect show.tick() < 60 * ticks_per_second
+    still_seconds = if top_speed(edit show) <= 6.0 { still_seconds + 1 } else { 0 }
+  }
+}
