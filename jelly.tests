@@ -4,8 +4,9 @@ import ./src/limits { max_acceleration, max_side }
 import ./src/material { Material }
 import ./src/score { Outline, Stage }
 import ./src/testing/measures { center_of }
-import ./src/testing/scores { score_of }
-import ./src/testing/shapes { box, direction, pick, point }
+import ./src/testing/scores { inflate, score_of, staged }
+import ./src/testing/shapes { Letter, box, direction, pick, point }
+import ./src/testing/shows { show_at }
 
 test "a show starts with a body for each outline" {
   show = Show.new(score_of([box(10.0, 10.0, 60.0, 30.0), box(100.0, 10.0, 30.0, 30.02)]), 120)
@@ -23,6 +24,17 @@ test "a show stops at its last beat" {
 test "a bad score makes no show" {
   expect Show.new(score_of([box(390.0, 10.0, 60.0, 30.0)]), 120) fails :off_stage(0)
   expect Show.new(score_of([]), 0) fails :timing
+}
+
+fn short_show_of_t(take cues: List<Cue>) -> Score {
+  Score { ..staged([Letter.t.corners()], cues), beats: 2.0 }
+}
+
+test "a cue that starts after the end is ignored, but it still has to make sense" {
+  plain = show_at(short_show_of_t([]), 240)
+  cued = show_at(short_show_of_t([inflate(3.0, 1.0, 2.0)]), 240)
+  expect cued.blobs() == plain.blobs() and cued.impacts(0) == plain.impacts(0)
+  expect Show.new(short_show_of_t([inflate(3.0, 1.0, 5.0)]), 120) fails :cue(0)
 }
 
 fn busy_score() -> Score {

@@ -4,10 +4,11 @@ import random
 import ../jelly { Show }
 import ./cues { Cue }
 import ./score { Score }
-import ./testing/measures { crosses_itself, gap }
+import ./testing/measures { center_of, crosses_itself, gap }
 import ./testing/piles { add_cues, add_splitting_and_fusing, any_shape, packed, pile }
-import ./testing/scores { score_of }
+import ./testing/scores { score_of, staged }
 import ./testing/shapes { box, direction, pick, point, stencil }
+import ./testing/shows { show_at }
 import ./testing/solidity { area_error, depth, expect_solid }
 import ./ticks { ticks_per_second }
 
@@ -81,6 +82,15 @@ test "bodies that are packed tight stay solid, however they're squashed and pinc
   add_cues(edit rng, edit score, [:squash, :pinch])
   for edit cue in score.cues { cue.outline = none }
   expect_solid(score)
+}
+
+test "between two bodies, the lower friction counts" {
+  (lower, upper, x) = each((1.0, 1.0, 130.0), (0.0, 1.0, 242.5), (1.0, 0.0, 242.5))
+  var score = staged([box(0.0, 300.0, 640.0, 60.0), box(100.0, 268.0, 60.0, 30.0)], [])
+  score.stage.gravity.x = 100.0
+  score.materials = [Material { friction: lower }, Material { friction: upper }]
+  score.outlines[1].material = 1
+  expect center_of(show_at(score, 180).blobs()[1].points).x.is_near(x, 3.0)
 }
 
 // Two weightless bodies on a large stage, which are pushed at each other for half a second.

@@ -4,9 +4,9 @@ import ./cues { Cue, Pull }
 import ./score { Outline, Score, Stage }
 import ./testing/measures { extent, gap }
 import ./testing/piles { add_cues, any_shape, pile }
-import ./testing/scores { fusing_after, sandwich, score_of, squash, stacked }
+import ./testing/scores { fusing_after, sandwich, score_of, squash, stacked, staged }
 import ./testing/shapes { Letter, box, direction, pick, point, zipped }
-import ./testing/shows { played }
+import ./testing/shows { played, show_at }
 
 test "bodies fuse as soon as they've touched for the longer of their times" {
   score =
@@ -23,6 +23,15 @@ test "bodies fuse as soon as they've touched for the longer of their times" {
 
   // The seam is gone, which leaves 408 around the two boxes, less about 5 for each rounded corner.
   expect polygon.perimeter(fused.ring.positions).is_near(368.0, 15.0)
+}
+
+test "of two equal bodies, the one with the lower id gives its material" {
+  var score = staged([box(200.0, 300.0, 60.0, 60.0), box(262.0, 300.0, 60.0, 60.0)], [])
+  score.materials = List.filled(2, Material { fuses_with: [0, 1], fuse_ticks: 12 })
+  material = each(0, 1)
+  (score.outlines[0].material, score.outlines[1].material) = (material, 1 - material)
+  expect show_at(score, 120).blobs().map(blob => (blob.id, blob.rest_area, blob.material))
+    == [(2, 7200, material)]
 }
 
 test "both materials have to allow it" {

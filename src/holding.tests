@@ -8,7 +8,7 @@ import ./testing/measures { center_of, degrees_off, extent, is_home }
 import ./testing/piles { add_holds_and_cues, any_material, any_shape, pile }
 import ./testing/scores { hold, squash, staged, sticky, weightless }
 import ./testing/shapes { Letter, box, direction, pick, point }
-import ./testing/shows { expect_to_settle, first_outline }
+import ./testing/shows { expect_to_settle, first_outline, show_at }
 import ./testing/solidity { expect_solid }
 
 fn Show.center_at(edit self, beat: F64) -> Point {
@@ -62,6 +62,17 @@ test "a fallen letter is carried to its place, settles there, and falls when it'
   }
 
   expect has_landed_again
+}
+
+test "a hold turns a body by the shorter way" {
+  var show = show_at(staged([Letter.t.corners()], [hold(0.0, 9.0, tilt: 270.0)]), 0)
+  drawn = first_outline(show)
+  for _ in 0..240 {
+    // That's from 3 degrees clockwise to 93 counterclockwise.
+    expect show.step() and degrees_off(first_outline(show), drawn, -45.0) <= 48.0
+  }
+
+  expect degrees_off(first_outline(show), drawn, 270.0) <= 3.0
 }
 
 test "a body that's let go on its way keeps its speed" {

@@ -7,7 +7,7 @@ import ./testing/measures { center_of, crosses_itself, mismatch }
 import ./testing/piles { any_material, any_shape }
 import ./testing/scores { become, hold, pinch, snap, staged }
 import ./testing/shapes { Letter, box, direction, pick, point }
-import ./testing/shows { played }
+import ./testing/shows { played, show_at }
 import ./testing/solidity { expect_solid }
 
 // Material 0 splits, and material 1 fuses too.
@@ -94,6 +94,19 @@ test "a fused letter keeps its points as it snaps, and then takes its shape back
   [letter] = show.blobs() else panic("it should be in one piece")
   expect letter.points.size != before[0].2
   expect mismatch(letter.points, Letter.t.corners().map(at => at + point(100.0, 0.0))) <= 6.0
+}
+
+test "a snap of no length moves a fused letter, and doesn't give it its shape back" {
+  (shift, center) = (point(100.0, 0.0), point(422.0, 165.2))
+  var score = healed_t()
+  score.cues[0].beats = 4.0
+  score.cues.push(snap(6.0, 6.0, shift))
+  [before] = show_at(score, 720).blobs() else panic("it should be in one piece")
+
+  [after] = show_at(score, each(721, 1200)).blobs() else panic("it should be in one piece")
+  expect (center_of(after.points) - center).length() <= 6.0
+  expect after.id == before.id and after.points.size == before.points.size
+  expect mismatch(after.points, Letter.t.corners().map(corner => corner + shift)) > 9.0
 }
 
 test "neither a piece nor a lump takes a letter's shape" {

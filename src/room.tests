@@ -1,7 +1,7 @@
 import random
 import ../jelly { Show }
 import ./cues { Hold }
-import ./score { Score }
+import ./score { Outline, Score }
 import ./testing/letters { demo_word }
 import ./testing/measures { center_of, degrees_off, gap, is_home }
 import ./testing/piles { add_holds_and_cues, packed, pile }
@@ -126,19 +126,25 @@ test "a slab that reaches across the stage snaps, and can be turned over" {
   expect is_home(slab.points, drawn.points, point(320.0, 130.0), tilt)
 }
 
-// Some squares that all snap to one spot, and one more whose place is clear.
-fn crowd(size: Int) -> Score {
-  var squares = List.filled_by(
-    size,
-    at => box(5.0 + 30.0 * F64(at % 20), 5.0 + 30.0 * F64(at / 20), 24.0, 24.0),
-  )
-  var snaps = List.filled_by(size, at => {
-    snap(0.0, 9.0, point(200.0, 240.0) - center_of(squares[at]), outline: at)
+// Small squares along the top of the stage, which snap to these spots in turn.
+fn squares_snapping_to(spots: [Point]) -> Score {
+  squares = List.filled_by(spots.size, at => {
+    box(5.0 + 30.0 * F64(at % 20), 5.0 + 30.0 * F64(at / 20), 24.0, 24.0)
   })
 
-  squares.push(box(600.0, 100.0, 24.0, 24.0))
-  snaps.push(snap(0.0, 9.0, point(0.0, 200.0), outline: size))
+  snaps = List.filled_by(spots.size, at => {
+    snap(0.0, 9.0, spots[at] - center_of(squares[at]), outline: at)
+  })
+
   weightless(squares, snaps)
+}
+
+// Some squares that all snap to one spot, and one more whose place is clear.
+fn crowd(size: Int) -> Score {
+  var score = squares_snapping_to(List.filled(size, point(200.0, 240.0)))
+  score.outlines.push(Outline { corners: box(600.0, 100.0, 24.0, 24.0) })
+  score.cues.push(snap(0.0, 9.0, point(0.0, 200.0), outline: size))
+  score
 }
 
 test "a crowd of 32 lands, and one of 33 travels as under a plain hold" {
@@ -147,6 +153,14 @@ test "a crowd of 32 lands, and one of 33 travels as under a plain hold" {
   expect landed[..size].count(center => center.y > 100.0) == landing
   expect (landed[size] - point(612.0, 312.0)).length() <= 1.0
   expect centers(show_at(crowd(size), 240)).all(center => center.y > 100.0)
+}
+
+test "three bodies to a spot are no crowd, and four are" {
+  per_spot = each(3, 4)
+  spots = List.filled_by(36, at => point(40.0 + 50.0 * F64(at / per_spot), 240.0))
+  for center in centers(show_at(squares_snapping_to(spots), 1)) {
+    expect if per_spot == 3 { center.y > 200.0 } else { center.y < 60.0 }
+  }
 }
 
 test "jelly stays solid, wherever snaps send it" (seed: u32) {

@@ -1,6 +1,5 @@
 import random
 import ../jelly { Show }
-import ./cues { Cue }
 import ./material { Material }
 import ./score { Score }
 import ./testing/letters { demo_word }
@@ -8,7 +7,7 @@ import ./testing/measures {
   bounds, center_of, degrees_off, enclosed_area, extent, is_home, mismatch,
 }
 import ./testing/piles { any_material, any_shape }
-import ./testing/scores { brittle, hold, pinch, snap, squash, staged, sticky, weightless }
+import ./testing/scores { brittle, hold, inflate, pinch, snap, squash, staged, sticky, weightless }
 import ./testing/shapes { Letter, box, direction, pick, point }
 import ./testing/shows { first_outline, show_at }
 
@@ -129,7 +128,7 @@ test "a squashed body that's tilted by a snap is as a plain hold would have it" 
 }
 
 test "an inflation goes on through a snap" {
-  swell = Cue { beat: 0.0, beats: 2.0, action: :inflate(1.5) }
+  swell = inflate(0.0, 2.0, 1.5)
   (boxes, turned) = ([box(100.0, 140.0, 160.0, 80.0)], snap(0.5, 9.0, point(280.0, 0.0), 90.0))
   var free = show_at(weightless(boxes, [swell]), 60)
   var snapped = show_at(weightless(boxes, [swell, turned]), 60)

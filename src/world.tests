@@ -1,11 +1,12 @@
 import random
+import ../jelly { Show }
 import ./cues { Action, Cue, Pull, Squash }
 import ./material { Material }
 import ./polygon { Point }
-import ./testing/measures { enclosed_area, extent }
-import ./testing/scores { score_of, squash }
+import ./testing/measures { bounds, enclosed_area, extent }
+import ./testing/scores { inflate, score_of, squash, weightless }
 import ./testing/shapes { Letter, box, clamp_shape, direction, pick, point }
-import ./testing/shows { played }
+import ./testing/shows { first_outline, played, show_at }
 
 fn World.center(self, at: Int) -> Point { polygon.mean(@bodies[at].ring.positions) }
 
@@ -119,6 +120,16 @@ test "an inflated body returns to its resting area" {
   expect played(score, 84).bodies[0].rest_area == 3600
 }
 
+test "inflations that overlap multiply, up to a factor of 4" {
+  (one, other, area) = each((1.5, 2.0, 10_800.0), (3.0, 3.0, 14_400.0))
+  cues = [inflate(0.0, 5.0, one), inflate(0.0, 5.0, other)]
+  score = weightless([box(290.0, 150.0, 60.0, 60.0)], cues)
+  for (tick, expected) in [(120, area), (720, 3600.0)] {
+    blob = show_at(score, tick).blobs()[0]
+    expect enclosed_area(blob.points).is_near(expected, 0.01 * expected) and blob.rest_area == 3600
+  }
+}
+
 test "a push and a pull accelerate a body for as long as they last" {
   action = each(
     Action.push(point(40.0, 0.0)),
@@ -151,6 +162,20 @@ test "a landing's strength is the body's momentum, and resting isn't an impact" 
   expect played(score, 600).impacts.is_empty()
 }
 
+test "a body that meets a wall too slowly makes no impact" {
+  (acceleration, ticks) = each((96.0, List<Int>()), (144.0, [207]))
+  push = Cue { beat: 0.0, beats: 0.25, action: :push(point(acceleration, 0.0)) }
+  score = Score { ..weightless([box(520.0, 150.0, 60.0, 60.0)], [push]), beats: 4.0 }
+  var show = Show.new(score, 1000), hits = List<Impact>(), has_touched = false
+  while show.step() {
+    hits.append(show.impacts(show.tick() - 1))
+    if bounds(first_outline(show)).1.x > 637.6 { has_touched = true }
+  }
+
+  expect has_touched and hits.map(hit => hit.tick) == ticks
+  expect hits.all(hit => hit.against == :wall(:right) and hit.strength.is_near(129_600.0, 1296.0))
+}
+
 test "two bodies that collide make one impact" {
   var score = score_of([box(200.0, 100.0, 60.0, 60.0), box(50.0, 100.0, 60.0, 60.0)])
   score.cues.push(Cue { beat: 0.0, beats: 0.25, outline: 1, action: :push(point(800.0, 0.0)) })
@@ -173,7 +198,7 @@ test "a sudden squash doesn't overshoot" {
 test "bodies with no room to inflate don't burst into each other" {
   var score = score_of([box(1.0, 1.0, 60.0, 60.0), box(64.0, 1.0, 60.0, 60.0)])
   (score.stage.width, score.stage.height) = (126.0, 64.0)
-  score.cues.push(Cue { beat: 0.0, beats: 1.0, action: :inflate(4.0) })
+  score.cues.push(inflate(0.0, 1.0, 4.0))
   var world = World.new(score)
   for tick in 0..140 {
     world.step(score, tick)

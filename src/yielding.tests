@@ -8,7 +8,7 @@ import ./score { Score }
 import ./testing/letters { text }
 import ./testing/measures { center_of, enclosed_area, extent }
 import ./testing/piles { any_material }
-import ./testing/scores { hold, pinch, snap, squash, staged, weightless }
+import ./testing/scores { hold, inflate, pinch, snap, squash, staged, weightless }
 import ./testing/shapes { box, direction, pick, point }
 
 // The furthest that a body's center is from where it was drawn, at a tick.
@@ -47,7 +47,7 @@ test "letters that snap one by one stay in order, though swollen ones are in the
   set_time_limit(120s)
   rows = text(27, 9, point(150.0, 150.0), point(74.0, 116.0), 104.0)
   snaps = List.filled_by(27, at => snap(1.0 + 0.01 * F64(at), 9.0, outline: at))
-  swell = Cue { beat: 0.5, beats: 2.0, action: :inflate(3.0) }
+  swell = inflate(0.5, 2.0, 3.0)
   var score = staged(rows, snaps + [hold(0.0, 9.0), swell])
   (score.stage.width, score.stage.height) = (966.0, 648.0)
   var show = Show.new(score, 1000)

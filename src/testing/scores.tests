@@ -75,6 +75,10 @@ pub fn squash(beat: F64, beats: F64, factor: F64, axis: Point = Point { x: 0.0, 
   Cue { beat, beats, action: :squash(Squash { axis, factor }) }
 }
 
+pub fn inflate(beat: F64, beats: F64, factor: F64) -> Cue {
+  Cue { beat, beats, action: :inflate(factor) }
+}
+
 pub fn pinch(beat: F64, axis: Point) -> Cue { Cue { beat, beats: 1.0, action: :pinch(axis) } }
 
 pub fn become(beat: F64, material: Int) -> Cue {
