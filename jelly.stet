@@ -4,10 +4,10 @@
 must only panic explicitly
 
 import ./src/body { Id, have_every_outline, total_area }
-import ./src/mending
 import ./src/polygon { Point }
 import ./src/score { BadScore, Score, Tick }
 import ./src/touches { Impact }
+import ./src/wholeness
 import ./src/world { World }
 
 // A body, as it's drawn.
@@ -56,7 +56,7 @@ spec fn is_mending_all_if_due(world: World, score: Score, tick: Int) -> Bool {
 }
 
 spec fn are_untangled(blobs: [Blob]) -> Bool {
-  every blob in blobs { mending.is_untangled(blob.points) }
+  every blob in blobs { wholeness.is_untangled(blob.points) }
 }
 
 // A score that's being played.

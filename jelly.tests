@@ -2,7 +2,8 @@ import random { Rng }
 import ./src/cues { Action, Cue, Hold, Pull, Squash }
 import ./src/limits { max_acceleration, max_side }
 import ./src/material { Material }
-import ./src/score { Outline, Stage }
+import ./src/score { Outline }
+import ./src/stage { Stage }
 import ./src/testing/measures { center_of }
 import ./src/testing/scores { inflate, score_of, staged }
 import ./src/testing/shapes { Letter, box, direction, pick, point }

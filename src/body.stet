@@ -11,8 +11,10 @@ import ./polygon { Point, zero }
 import ./pose { Pose }
 import ./reforming { Form }
 import ./ring { Ring }
+import ./score { Outline, Score }
+import ./stage { Stage }
 import ./trace { Trace }
-import ./score { Outline, Score, Stage }
+import ./wholeness
 
 const rounding_passes = 4
 
@@ -79,7 +81,7 @@ pub fn Body.remade(
   claim if result is some(made) { made.id == id and made.is_heir_of(self) }
 
   even = try trace.tidied(stage.spacing)
-  if @needs_mending and not mending.is_untangled(even.positions) { return none }
+  if @needs_mending and not wholeness.is_untangled(even.positions) { return none }
 
   // One part of a fused body may never have been squashed. If undoing the squash would leave the
   // body no room on the stage, it keeps that for good.
@@ -109,7 +111,7 @@ pub fn Body.remade(
 
   if @needs_mending {
     mending.resize(edit made, site, stage)
-    if mending.is_wrong_size(made) { return none }
+    if wholeness.is_wrong_size(made) { return none }
   }
 
   // A cut can take most of a sliver with it.
@@ -130,7 +132,7 @@ pub spec fn Body.is_heir_of(self, parent: Body) -> Bool {
   @material == parent.material
     and @pinch is none
     and @needs_mending == parent.needs_mending
-    and (if @needs_mending { mending.is_born_whole(self) })
+    and (if @needs_mending { wholeness.is_born_whole(self) })
 }
 
 pub fn Body.obeys(self, cue: Cue) -> Bool {

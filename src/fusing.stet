@@ -5,8 +5,9 @@ import ./burials
 import ./cuts
 import ./material { Material }
 import ./polygon { Point }
-import ./score { Stage, Tick }
+import ./score { Tick }
 import ./splitting { span }
+import ./stage { Stage }
 import ./touches { Pair, Touches }
 import ./trace { Trace }
 

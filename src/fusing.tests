@@ -1,7 +1,7 @@
 import random { Rng }
 import ../jelly { Blob, Show }
 import ./cues { Cue, Pull }
-import ./score { Outline, Score, Stage }
+import ./score { Outline, Score }
 import ./testing/measures { extent, gap }
 import ./testing/piles { add_cues, any_shape, pile }
 import ./testing/scores { fusing_after, sandwich, score_of, squash, stacked, staged }

@@ -4,10 +4,9 @@
 import ./body { Body, Id, are_same, have_own_ids }
 import ./cues { Hold, Playing }
 import ./cuts { Lip }
-import ./mending { moved_on_stage }
 import ./placement { Placement, reversed }
 import ./polygon { Point, zero }
-import ./score { Stage }
+import ./stage { Stage, moved_on_stage }
 import ./ticks { step_seconds, steps_per_tick }
 import ./touches { Pair, Touches }
 

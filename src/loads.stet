@@ -1,7 +1,9 @@
 // What presses on a body during a tick, and how it bears that on the next.
 
 import ./body { Body }
+import ./cues { Playing }
 import ./polygon { Point, zero }
+import ./stage { Stage }
 
 // A body starts to firm up against a heavier one once it has lost this share of its area, and to
 // brace itself against any once it has lost the second.
@@ -51,6 +53,11 @@ pub inline fn Load.add_body(
 pub fn Load.is_touching(self) -> Bool { @pushes != zero or @is_trapping }
 
 pub fn Load.is_touching_a_body(self) -> Bool { @heaviest > 0.0 }
+
+// Whether anything gives jelly weight, while these cues are playing.
+pub fn gives_weight(stage: Stage, playing: [Playing]) -> Bool {
+  stage.gravity != zero or playing.any(one => one.cue.action is :push(_) | :pull(_) | :hold(_))
+}
 
 // Sets how hard a body pushes back, for one step. Pressure and shape memory are only as strong as
 // its points are heavy, so a far heavier body would otherwise crush it, and so would a heap of its

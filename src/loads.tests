@@ -4,7 +4,8 @@ import random { Rng }
 import ../jelly { Show }
 import ./cues { Cue }
 import ./polygon { Point }
-import ./score { Outline, Score, Stage }
+import ./score { Outline, Score }
+import ./stage { Stage }
 import ./testing/letters { text }
 import ./testing/measures { bounds, center_of, enclosed_area }
 import ./testing/piles { any_material, any_shape }

@@ -3,13 +3,15 @@
 // and mended before it's shown.
 
 import ./body { Body }
-import ./cues { Playing }
+import ./loads { gives_weight }
 import ./polygon { Point, after, zero }
 import ./ring { Ring }
-import ./score { Score, Stage, Tick }
+import ./score { Score, Tick }
+import ./stage { Stage, moved_on_stage }
 import ./ticks { ticks_per_second }
 import ./touches { Touches }
 import ./trace { max_twist }
+import ./wholeness { is_as_whole, is_untangled, is_whole, is_wrong_size, stays_whole }
 
 // How far a body's area may be from its resting area. A caller is promised 10%.
 const area_tolerance = 0.09
@@ -19,23 +21,6 @@ const ironing_passes = 5
 
 // Bodies that touch for this long are leaning on each other, and haven't just bumped.
 const leaning_ticks = ticks_per_second / 4
-
-// **A pinch moves jelly aside.** This is what a tick may do to a body whose outline was `earlier`.
-pub spec fn stays_whole(earlier: List<Point>, body: Body) -> Bool {
-  (if is_untangled(earlier) { is_untangled(body.ring.positions) })
-    and (if is_whole(earlier, body.rest_area) and not body.is_crushed { has_its_size(body) })
-}
-
-// A piece has no earlier outline, so it has to be whole from the start.
-pub spec fn is_born_whole(body: Body) -> Bool {
-  is_untangled(body.ring.positions) and has_its_size(body)
-}
-
-// It's within 10% of its resting area, unless it's being inflated.
-spec fn has_its_size(body: Body) -> Bool {
-  (area, rest_area) = (polygon.signed_area(body.ring.positions), F64(body.rest_area))
-  body.pose.swell != 0.0 or 0.9 * rest_area <= area <= 1.1 * rest_area
-}
 
 // Mends what a tick has done to a body, whose outline was `earlier`.
 pub fn mend(edit body: Body, earlier: List<Point>, score: Score, touching: Touches, now: Tick) {
@@ -48,7 +33,7 @@ pub fn mend(edit body: Body, earlier: List<Point>, score: Score, touching: Touch
   claim if body.is_crushed { touches.has_touched_a_body(touching, body.id, now) }
   claim if body.is_crushed and not old body.is_crushed {
     old body.pinch is none
-      and has_weight(score, now)
+      and gives_weight(score.stage, score.playing_at(now))
       and touches.has_touched_a_body(touching, body.id, now - 30)
   }
 
@@ -110,47 +95,12 @@ fn is_being_crushed(body: Body, score: Score, touching: Touches, now: Tick) -> B
   proved require score.is_playable()
 
   if body.is_crushed { return touches.is_leaned_on(touching, body.id, now) }
+
+  // Without weight, pieces that touch are only caught on each other.
   body.pinch is none
     and wanted_scale(body) is not none
-    and has_weight(score, now)
+    and gives_weight(score.stage, score.playing_at(now))
     and touches.is_leaned_on(touching, body.id, now - leaning_ticks)
-}
-
-// Whether anything gives jelly weight. If not, pieces that touch are only caught on each other.
-fn has_weight(score: Score, tick: Tick) -> Bool {
-  proved require score.is_playable()
-
-  gives_weight(score.stage, score.playing_at(tick))
-}
-
-pub fn gives_weight(stage: Stage, playing: [Playing]) -> Bool {
-  stage.gravity != zero or playing.any(one => one.cue.action is :push(_) | :pull(_) | :hold(_))
-}
-
-// Whether an outline runs clockwise without meeting itself.
-pub fn is_untangled(outline: List<Point>) -> Bool {
-  polygon.signed_area(outline) > 0.0 and polygon.find_crossing(outline) is none
-}
-
-// Whether an outline encloses what a caller is promised.
-pub fn is_sized(outline: List<Point>, rest_area: Int) -> Bool {
-  0.9 * F64(rest_area) <= polygon.signed_area(outline) <= 1.1 * F64(rest_area)
-}
-
-fn is_whole(outline: List<Point>, rest_area: Int) -> Bool {
-  is_sized(outline, rest_area) and is_untangled(outline)
-}
-
-// Whether a body would be no less whole with this outline.
-pub fn is_as_whole(outline: List<Point>, body: Body) -> Bool {
-  if not is_untangled(body.ring.positions) { return true }
-  is_untangled(outline)
-    and (is_sized(outline, body.rest_area) or not is_sized(body.ring.positions, body.rest_area))
-}
-
-// Whether a body is too large or too small, with no inflation to account for that.
-pub fn is_wrong_size(body: Body) -> Bool {
-  body.pose.swell == 0.0 and not is_sized(body.ring.positions, body.rest_area)
 }
 
 fn untangle(edit body: Body, earlier: List<Point>, score: Score) {
@@ -254,13 +204,4 @@ fn wanted_scale(body: Body) -> F64? {
   most = F64(body.rest_area) * max(inflation, 1.0) * (1.0 + area_tolerance)
   if least <= area <= most or area <= 0.0 { return none }
   (area.clamp(least, most) / area).sqrt()
-}
-
-// Moves points together, by as near to `wanted` as leaves them on the stage. If they span more than
-// the stage, its walls flatten them.
-pub fn moved_on_stage(points: [Point], wanted: Point, stage: Stage) -> List<Point> {
-  corner = Point { x: stage.width, y: stage.height }
-  var shift = wanted
-  for point in points { shift = shift.max(-point).min(corner - point) }
-  points.map(point => (point + shift).max(zero).min(corner))
 }

@@ -3,7 +3,8 @@ import ../jelly { Show }
 import ./cues { Cue }
 import ./material { Material }
 import ./polygon { zero }
-import ./score { Score, Stage }
+import ./score { Score }
+import ./stage { Stage }
 import ./testing/letters { letter }
 import ./testing/measures { bounds, center_of, crosses_itself, enclosed_area, gap, touches_itself }
 import ./testing/scores { score_of, squash }

@@ -3,13 +3,13 @@
 import ./body { Body, all_fit, unposed }
 import ./cues { Playing }
 import ./holding
-import ./mending
 import ./placement
 import ./polygon { Point }
 import ./ring { Ring }
 import ./score { Score }
 import ./ticks { ticks_per_second }
 import ./trace { Trace }
+import ./wholeness
 
 // How many ticks it takes a resting shape to change, if it has room, and for the body to follow.
 const changing_ticks = ticks_per_second * 3 / 4
@@ -49,7 +49,7 @@ pub spec fn is_kept(body: Body, before: Body) -> Bool {
     and body.needs_mending == before.needs_mending
     and body.is_crushed == before.is_crushed
     and identical(body.pose, before.pose)
-    and (identical(body.ring.positions, before.ring.positions) or mending.is_born_whole(body))
+    and (identical(body.ring.positions, before.ring.positions) or wholeness.is_born_whole(body))
 }
 
 // Starts the bodies that are ready on their way back, and takes the others a tick further.
@@ -112,8 +112,8 @@ fn begin(edit bodies: [Body], index: Size, source: Size, score: Score) {
   start = best_start(memory, even, drawn)
 
   (positions, motions) = (starting_at(even.positions, start), starting_at(even.motions, start))
-  if not mending.is_untangled(positions) { return }
-  if body.pose.swell == 0.0 and not mending.is_sized(positions, body.rest_area) { return }
+  if not wholeness.is_untangled(positions) { return }
+  if body.pose.swell == 0.0 and not wholeness.is_sized(positions, body.rest_area) { return }
 
   shape = starting_at(memory, start)
   upright = placement.fit(shape, drawn.positions).apply_to(shape)
@@ -127,7 +127,7 @@ fn respread(ring: Ring, count: Size, spacing: F64) -> Trace? {
 
   trace = ring.trace(ring.points_from(none))
   var even = trace.spread(count)
-  if not mending.is_untangled(even.positions) { even = (try trace.tidied(spacing)).spread(count) }
+  if not wholeness.is_untangled(even.positions) { even = (try trace.tidied(spacing)).spread(count) }
   if even.positions.size == count { even } else { none }
 }
 

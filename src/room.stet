@@ -3,9 +3,8 @@
 
 import math { tau }
 import ./contacts
-import ./mending { moved_on_stage }
 import ./polygon { Point, zero }
-import ./score { Stage }
+import ./stage { Stage, moved_on_stage }
 
 // An outline that's over this many spacings deep in another is too deep for contacts to free.
 const max_depth = 0.75

@@ -1,22 +1,13 @@
 // What the caller supplies, and the tests that it has to pass.
 
 import ./cues { Cue, Hold, Playing }
-import ./limits { max_acceleration, max_side }
+import ./limits { max_acceleration }
 import ./material { Material }
-import ./polygon { Point, zero }
+import ./polygon { Point }
 import ./pose { max_distortion }
-import ./trace { Trace }
+import ./stage { Stage }
 import ./ticks { ticks_per_second }
-
-// A box with solid walls. Its top left corner is (0, 0), and y points down.
-pub data Stage {
-  width: F64,
-  height: F64,
-  // The distance between a body's points, at least 1. Aim for a quarter of a letter's stroke.
-  spacing: F64,
-  // In units a second squared.
-  gravity: Point = zero,
-}
+import ./trace { Trace }
 
 // A body, as it is when the show begins and when it's at rest.
 pub data Outline {
@@ -101,17 +92,6 @@ fn Score.span(self, cue: Cue) -> (Int, Int)? {
   if cue.beats >= 0.0 { (start, max(end - start, 1)) } else { none }
 }
 
-pub fn Stage.has(self, point: Point) -> Bool {
-  0.0 <= point.x <= @width and 0.0 <= point.y <= @height
-}
-
-// Whether these points could be moved onto the stage, without turning them.
-pub fn Stage.has_room_for(self, points: [Point]) -> Bool {
-  var low = points.first() else return true
-  for point in points { low = low.min(point) }
-  points.all(point => @has(point - low))
-}
-
 // Corners this close are one corner and a rounding error, which may point in any direction.
 fn is_repeat(a: Point, b: Point) -> Bool { (a - b).length() < 0.001 }
 
@@ -181,12 +161,6 @@ pub fn Score.check(self) fails BadScore {
     followed = polygon.signed_area(outline.trace(at, @stage.spacing).positions)
     if followed < area / 2.0 { fail :too_small(at) }
   }
-}
-
-fn Stage.is_valid(self) -> Bool {
-  1.0 <= @spacing <= @width <= max_side
-    and @spacing <= @height <= max_side
-    and @gravity.length() <= max_acceleration
 }
 
 fn Score.allows(self, cue: Cue) -> Bool {

@@ -1,5 +1,6 @@
 import random
 import ./cues { Action, Pull, Squash }
+import ./polygon { zero }
 import ./testing/piles { any_shape }
 import ./testing/scores { score_of, squash, weightless }
 import ./testing/shapes { Letter, box, direction, pick, point }

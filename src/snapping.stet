@@ -4,13 +4,13 @@ import ./body { Body, Id, are_same, have_own_ids, unposed }
 import ./cues { Playing }
 import ./holding
 import ./loads { Load }
-import ./mending { moved_on_stage }
 import ./placement { Placement, reversed }
 import ./polygon { Point, zero }
 import ./pose { Pose }
 import ./room
-import ./score { Stage }
+import ./stage { Stage, moved_on_stage }
 import ./touches { Touches }
+import ./wholeness
 import ./yielding
 
 // A hold closes up a row of pieces over several ticks. A snap does that at once, for at most this
@@ -46,7 +46,7 @@ pub fn land(edit bodies: [Body], playing: [Playing], touching: Touches, stage: S
 
   // **A snap only moves a body.** It keeps its id, its resting area and its number of points.
   claim are_same(bodies, old bodies)
-  claim every at, body in bodies { mending.is_as_whole(body.ring.positions, (old bodies)[at]) }
+  claim every at, body in bodies { wholeness.is_as_whole(body.ring.positions, (old bodies)[at]) }
 
   // No other body jumps, and with no snap, no impact is kept back.
   claim every at, before in old bodies {
@@ -70,7 +70,7 @@ pub fn land(edit bodies: [Body], playing: [Playing], touching: Touches, stage: S
     invariant every one in planned { one.is_from(bodies, playing) }
     invariant every arrival in arrivals {
       arrival.is_from(bodies, playing)
-        and mending.is_as_whole(arrival.body.ring.positions, bodies[arrival.index])
+        and wholeness.is_as_whole(arrival.body.ring.positions, bodies[arrival.index])
     }
 
     planned.retain(one => arrivals.any(arrival => arrival.index == one.index))
@@ -79,7 +79,7 @@ pub fn land(edit bodies: [Body], playing: [Playing], touching: Touches, stage: S
 
   for arrival in arrivals {
     invariant are_same(bodies, old bodies) and every at, before in old bodies {
-      mending.is_as_whole(bodies[at].ring.positions, before)
+      wholeness.is_as_whole(bodies[at].ring.positions, before)
         and (holding.is_snapping(before, playing) or identical(bodies[at], before))
     }
 
@@ -111,7 +111,7 @@ fn fit_in(planned: [Arrival], bodies: [Body], stage: Stage, may_search: Bool) ->
   proved require every one in planned { one.index < bodies.size and one.body.has_its_grip() }
   claim every arrival in result {
     arrival.index < bodies.size
-      and mending.is_as_whole(arrival.body.ring.positions, bodies[arrival.index])
+      and wholeness.is_as_whole(arrival.body.ring.positions, bodies[arrival.index])
       and any one in planned {
         arrival.index == one.index and arrival.body.is_same(one.body)
       }
@@ -135,7 +135,7 @@ fn fit_in(planned: [Arrival], bodies: [Body], stage: Stage, may_search: Bool) ->
     arrival.body.ring.positions = moved_on_stage(landing[at].ring.positions, shift, stage)
 
     // The walls can fold a tip over, and even rounding could close a slit.
-    if mending.is_as_whole(arrival.body.ring.positions, bodies[one.index]) {
+    if wholeness.is_as_whole(arrival.body.ring.positions, bodies[one.index]) {
       arrivals.push(arrival)
     }
   }

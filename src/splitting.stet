@@ -4,7 +4,7 @@ import ./body { Body, Id }
 import ./cuts
 import ./neighbors { Neighbor }
 import ./polygon { Point, after, before, outward }
-import ./score { Stage }
+import ./stage { Stage }
 import ./ticks { step_seconds }
 
 // The least speed at which the pieces spring apart, in spacings a second.

@@ -2,7 +2,7 @@
 
 import ./body { Body }
 import ./polygon { Point, zero }
-import ./score { Stage }
+import ./stage { Stage }
 import ./ticks { step_seconds }
 import ./touches { Pair, Press, Wall, touch_distance }
 

@@ -13,12 +13,14 @@ import ./placement { Placement }
 import ./polygon { Point, zero }
 import ./reforming
 import ./ring { Drive }
-import ./score { Score, Stage, Tick }
+import ./score { Score, Tick }
 import ./snapping
 import ./splitting { Neck }
+import ./stage { Stage }
 import ./ticks { steps_per_tick, ticks_per_second }
 import ./touches { Impact, Pair, Press, Touches }
 import ./walls
+import ./wholeness
 import ./yielding
 
 // A body takes a sixth of a second to halve its height. Any faster, and it shatters its neighbors.
@@ -137,7 +139,7 @@ pub spec fn World.is_mended_from(self, earlier: World, score: Score, tick: Tick)
 }
 
 spec fn is_newborn(body: Body, first_id: Id) -> Bool {
-  body.id >= first_id and (if body.needs_mending { mending.is_born_whole(body) })
+  body.id >= first_id and (if body.needs_mending { wholeness.is_born_whole(body) })
 }
 
 // A body is mended from its first pinch on, and only another body's touch lets it off its size.
@@ -146,7 +148,7 @@ spec fn follows(body: Body, before: Body, score: Score, touching: Touches, tick:
     and body.rest_area == before.rest_area
     and body.needs_mending == is_pinched(before, score, tick)
     and (if body.needs_mending {
-      mending.stays_whole(before.ring.positions, body)
+      wholeness.stays_whole(before.ring.positions, body)
         and (if body.is_crushed { touches.has_touched_a_body(touching, body.id, tick + 1) })
     })
 }
@@ -379,7 +381,7 @@ fn move(
     body.load = Load {}
   }
 
-  has_weight = mending.gives_weight(stage, playing)
+  has_weight = loads.gives_weight(stage, playing)
   var watched = contacts.find(bodies, near), presses = List<Press>()
   for _ in 0..steps_per_tick {
     for at, edit body in bodies {

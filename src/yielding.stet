@@ -2,11 +2,11 @@
 // would put a text out of order, and a hold can't always sort it again.
 
 import ./body { Body, are_same }
-import ./mending { moved_on_stage }
 import ./polygon { Point, zero }
 import ./pose { Pose }
 import ./room { Spot }
-import ./score { Stage }
+import ./stage { Stage, moved_on_stage }
+import ./wholeness
 
 // A body gives up its distortion in this many equal steps, and takes no more of them than it must.
 const steps = 8
@@ -71,7 +71,7 @@ fn take_step(edit body: Body, place: [Point], steps_left: Steps, stage: Stage) -
 
   for left in reverse 0..steps_left {
     relax(edit body, place, F64(left) / F64(left + 1), stage)
-    if mending.is_untangled(body.ring.positions) { return left }
+    if wholeness.is_untangled(body.ring.positions) { return left }
   }
 
   0

@@ -4,7 +4,8 @@ import random { Rng }
 import ../cues { Action, Cue, Pull, Squash }
 import ../material { Material }
 import ../polygon { Point, zero }
-import ../score { Outline, Score, Stage }
+import ../score { Outline, Score }
+import ../stage { Stage }
 import ./measures { center_of }
 import ./scores { hold, score_of }
 import ./shapes { Letter, box, direction, disc, pick, point }

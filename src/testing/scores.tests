@@ -3,7 +3,8 @@
 import ../cues { Cue, Hold, Squash }
 import ../material { Material }
 import ../polygon { Point, zero }
-import ../score { Outline, Score, Stage }
+import ../score { Outline, Score }
+import ../stage { Stage }
 import ./shapes { box, point }
 
 // A score with no gravity, in which a beat is a second.
