@@ -11,7 +11,7 @@ import ./stage { Stage, moved_on_stage }
 import ./ticks { ticks_per_second }
 import ./touches { Touches }
 import ./trace { max_twist }
-import ./wholeness { is_as_whole, is_untangled, is_whole, is_wrong_size, stays_whole }
+import ./wholeness { is_untangled, is_whole, is_wrong_size, stays_whole }
 
 // How far a body's area may be from its resting area. A caller is promised 10%.
 const area_tolerance = 0.09
@@ -22,52 +22,21 @@ const ironing_passes = 5
 // Bodies that touch for this long are leaning on each other, and haven't just bumped.
 const leaning_ticks = ticks_per_second / 4
 
+// A crush lasts until the body is free, since it would otherwise spring back into its neighbors.
+pub fn is_being_crushed(body: Body, score: Score, touching: Touches, now: Tick) -> Bool {
+  proved require score.is_playable()
+
+  if body.is_crushed { return touches.is_leaned_on(touching, body.id, now) }
+
+  // Without weight, pieces that touch are only caught on each other.
+  body.pinch is none
+    and wanted_scale(body) is not none
+    and gives_weight(score.stage, score.playing_at(now))
+    and touches.is_leaned_on(touching, body.id, now - leaning_ticks)
+}
+
 // Mends what a tick has done to a body, whose outline was `earlier`.
-pub fn mend(edit body: Body, earlier: List<Point>, score: Score, touching: Touches, now: Tick) {
-  proved require score.is_playable() and body.fits(score) and earlier.size == body.ring.size()
-  claim body.is_same(old body)
-  claim stays_whole(earlier, body)
-
-  // Only a body that another is touching is let off its size. To be crushed in the first place, it
-  // has to be past its pinch, have weight, and have been leaned on for a quarter of a second.
-  claim if body.is_crushed { touches.has_touched_a_body(touching, body.id, now) }
-  claim if body.is_crushed and not old body.is_crushed {
-    old body.pinch is none
-      and gives_weight(score.stage, score.playing_at(now))
-      and touches.has_touched_a_body(touching, body.id, now - 30)
-  }
-
-  body.is_crushed = is_being_crushed(body, score, touching, now)
-
-  // A ring bends and spins about the mean of its points. A pinch can take that far from the center
-  // of its area, which would then swing in circles. So the center moves as the mean would have.
-  course = polygon.center(earlier) + polygon.mean(body.ring.positions) - polygon.mean(earlier)
-  is_free = not body.load.is_touching() and has_a_center(earlier, body)
-  if is_free { body.ring.positions = centered(body, course, score.stage) }
-
-  unrepaired = body.ring.positions
-  repair(edit body, earlier, score)
-  if is_free and body.ring.positions != unrepaired {
-    outline = centered(body, course, score.stage)
-    if is_as_whole(outline, body) { body.ring.positions = outline }
-  }
-}
-
-// An outline that has collapsed has none to speak of.
-fn has_a_center(outline: [Point], body: Body) -> Bool {
-  polygon.signed_area(outline) > F64(body.rest_area) / 8.0
-}
-
-// A body's outline, with the center of its area moved to a point.
-fn centered(body: Body, center: Point, stage: Stage) -> List<Point> {
-  claim result.size == body.ring.size()
-
-  outline = body.ring.positions
-  if not has_a_center(outline, body) { return outline }
-  moved_on_stage(outline, center - polygon.center(outline), stage)
-}
-
-fn repair(edit body: Body, earlier: List<Point>, score: Score) {
+pub fn mend(edit body: Body, earlier: List<Point>, score: Score) {
   proved require body.fits(score) and earlier.size == body.ring.size()
   claim body.is_same(old body) and stays_whole(earlier, body)
 
@@ -88,19 +57,6 @@ fn repair(edit body: Body, earlier: List<Point>, score: Score) {
   if is_wrong_size(body) and is_whole(earlier, body.rest_area) {
     hold_whole(edit body.ring, earlier, body.rest_area, score.stage)
   }
-}
-
-// A crush lasts until the body is free, since it would otherwise spring back into its neighbors.
-fn is_being_crushed(body: Body, score: Score, touching: Touches, now: Tick) -> Bool {
-  proved require score.is_playable()
-
-  if body.is_crushed { return touches.is_leaned_on(touching, body.id, now) }
-
-  // Without weight, pieces that touch are only caught on each other.
-  body.pinch is none
-    and wanted_scale(body) is not none
-    and gives_weight(score.stage, score.playing_at(now))
-    and touches.is_leaned_on(touching, body.id, now - leaning_ticks)
 }
 
 fn untangle(edit body: Body, earlier: List<Point>, score: Score) {

@@ -1,3 +1,4 @@
+import ./course
 import ./cues { Action, Cue }
 import ./testing/scores { score_of }
 import ./testing/shapes { box, point }
@@ -12,6 +13,11 @@ fn square(left: F64) -> (Body, Score) {
 }
 
 fn area(body: Body) -> F64 { polygon.signed_area(body.ring.positions) }
+
+// Mends a body as a tick does.
+fn mend_on_course(edit body: Body, earlier: List<Point>, score: Score) {
+  course.keep(edit body, earlier, score.stage, (edit moved) => mend(edit moved, earlier, score))
+}
 
 test "a twist is held where it was, and the rest of the ring moves on" {
   (body, score) = square(100.0)
@@ -29,7 +35,7 @@ test "a ring that flips right over is put back" {
   (body, score) = square(100.0)
   var flipped = copy body
   for edit position in flipped.ring.positions { position.x = 260.0 - position.x }
-  mend(edit flipped, body.ring.positions, score, Map(), 1)
+  mend_on_course(edit flipped, body.ring.positions, score)
   expect flipped.ring.positions == body.ring.positions
 }
 
@@ -37,7 +43,7 @@ test "a body beside a wall grows away from it" {
   (body, score) = square(0.0)
   var shrunk = copy body
   for edit position in shrunk.ring.positions { position.x /= 2.0 }
-  mend(edit shrunk, body.ring.positions, score, Map(), 1)
+  mend_on_course(edit shrunk, body.ring.positions, score)
   expect area(shrunk).is_near(0.91 * 3600.0, 0.01)
   expect shrunk.ring.positions.all(position => score.stage.has(position))
 }

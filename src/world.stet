@@ -2,11 +2,12 @@
 
 import ./body { Body, Id, all_fit, are_same, have_every_outline, have_own_ids, total_area }
 import ./contacts
+import ./course
 import ./cues { Influence, Playing }
 import ./fusing
 import ./holding
 import ./loads { Load }
-import ./mending
+import ./mending { is_being_crushed, mend }
 import ./neighbors { Neighbor }
 import ./pinching { Pinch }
 import ./placement { Placement }
@@ -108,7 +109,7 @@ pub fn World.step(edit self, score: Score, tick: Tick) {
       follows(@bodies[index], (old @bodies)[index], score, @touches, tick)
     }
 
-    if earlier[at] is some(outline) { mending.mend(edit body, outline, score, @touches, now) }
+    if earlier[at] is some(outline) { recover(edit body, outline, score, @touches, now) }
   }
 
   @first_newborn = @next_id
@@ -397,4 +398,23 @@ fn move(
   }
 
   presses + contacts.presses(bodies, watched)
+}
+
+// Looks after a pinched body that has just moved from the outline `earlier`.
+fn recover(edit body: Body, earlier: List<Point>, score: Score, touching: Touches, now: Tick) {
+  proved require score.is_playable() and body.fits(score) and earlier.size == body.ring.size()
+  claim body.is_same(old body)
+  claim wholeness.stays_whole(earlier, body)
+
+  // Only a body that another is touching is let off its size. To be crushed in the first place, it
+  // has to be past its pinch, have weight, and have been leaned on for a quarter of a second.
+  claim if body.is_crushed { touches.has_touched_a_body(touching, body.id, now) }
+  claim if body.is_crushed and not old body.is_crushed {
+    old body.pinch is none
+      and loads.gives_weight(score.stage, score.playing_at(now))
+      and touches.has_touched_a_body(touching, body.id, now - 30)
+  }
+
+  body.is_crushed = is_being_crushed(body, score, touching, now)
+  course.keep(edit body, earlier, score.stage, (edit moved) => mend(edit moved, earlier, score))
 }
