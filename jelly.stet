@@ -49,9 +49,9 @@ spec fn has_pinched_all(score: Score, tick: Int) -> Bool {
   }
 }
 
-spec fn is_mending_all_if_due(world: World, score: Score, tick: Int) -> Bool {
+spec fn are_all_pinched_if_due(world: World, score: Score, tick: Int) -> Bool {
   if has_pinched_all(score, tick) {
-    every body in world.bodies { body.needs_mending }
+    every body in world.bodies { body.has_been_pinched }
   }
 }
 
@@ -82,8 +82,8 @@ pub type Show {
   // **No cue is lost.** However bodies split and fuse, each outline has one for its cues to act on.
   claim have_every_outline(@world.bodies, @score)
   claim every moment in @saved { have_every_outline(moment.bodies, @score) }
-  claim is_mending_all_if_due(@world, @score, @tick)
-  claim every at, moment in @saved { is_mending_all_if_due(moment, @score, at * @save_every) }
+  claim are_all_pinched_if_due(@world, @score, @tick)
+  claim every at, moment in @saved { are_all_pinched_if_due(moment, @score, at * @save_every) }
   claim every method { identical(@score, old @score) }
 
 // Begins a show at beat 0, with its own copy of the score. As it plays, it saves a moment every

@@ -39,8 +39,9 @@ pub type Body {
   pub firmness: F64 = 1.0,
   // How many times harder still it pushes back, to bear a heap. This adds nothing to its weight.
   pub bracing: F64 = 1.0,
-  // A pinch sets this, and the bodies that are made from this one inherit it.
-  pub needs_mending: Bool = false,
+  // Whether a pinch has ever reached it, or the body that it was made from. It's mended from then
+  // on, and that also changes how it firms up and fuses. `pinch` is only set while one lasts.
+  pub has_been_pinched: Bool = false,
   // While this is set, mending keeps the body untangled, but doesn't hold it to its size.
   pub is_crushed: Bool = false,
   // The outlines that its jelly came from, each listed once. A buried one has no points left.
@@ -81,7 +82,7 @@ pub fn Body.remade(
   claim if result is some(made) { made.id == id and made.is_heir_of(self) }
 
   even = try trace.tidied(stage.spacing)
-  if @needs_mending and not wholeness.is_untangled(even.positions) { return none }
+  if @has_been_pinched and not wholeness.is_untangled(even.positions) { return none }
 
   // One part of a fused body may never have been squashed. If undoing the squash would leave the
   // body no room on the stage, it keeps that for good.
@@ -109,7 +110,7 @@ pub fn Body.remade(
     lean: zero,
   }
 
-  if @needs_mending {
+  if @has_been_pinched {
     mending.resize(edit made, site, stage)
     if wholeness.is_wrong_size(made) { return none }
   }
@@ -131,8 +132,8 @@ pub fn unposed(points: [Point], pose: Pose) -> List<Point> {
 pub spec fn Body.is_heir_of(self, parent: Body) -> Bool {
   @material == parent.material
     and @pinch is none
-    and @needs_mending == parent.needs_mending
-    and (if @needs_mending { wholeness.is_born_whole(self) })
+    and @has_been_pinched == parent.has_been_pinched
+    and (if @has_been_pinched { wholeness.is_born_whole(self) })
 }
 
 pub fn Body.obeys(self, cue: Cue) -> Bool {
@@ -170,7 +171,7 @@ pub spec fn Body.is_same(self, before: Body) -> Bool {
   @id == before.id
     and @rest_area == before.rest_area
     and @material == before.material
-    and @needs_mending == before.needs_mending
+    and @has_been_pinched == before.has_been_pinched
     and @outlines == before.outlines
     and @ring.size() == before.ring.size()
     and (if before.has_its_grip() { @has_its_grip() })

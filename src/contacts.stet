@@ -185,10 +185,9 @@ pub fn resolve(edit bodies: [Body], edit contacts: [Contact], materials: [Materi
     contact.closing = max(contact.closing else 0.0, -motion.dot(normal))
     if body != other {
       (mass, other_mass) = (bodies[body].mass(), bodies[other].mass())
-      (is_pinched, is_other_pinched) = (bodies[body].needs_mending, bodies[other].needs_mending)
       is_jammed = gap < -jam_depth * spacing
-      bodies[body].load.add_body(normal, other_mass, is_other_pinched, is_jammed)
-      bodies[other].load.add_body(-normal, mass, is_pinched, is_jammed)
+      bodies[body].load.add_body(normal, other_mass, bodies[other].has_been_pinched, is_jammed)
+      bodies[other].load.add_body(-normal, mass, bodies[body].has_been_pinched, is_jammed)
     }
 
     if gap >= skin * spacing { continue }

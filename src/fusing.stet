@@ -191,7 +191,7 @@ pub fn fuse(
     var fused = larger.remade(id, trace, rest_area, outlines, site, stage) else continue
 
     // Pieces that a pinch has flung about mustn't fly off together when they meet again.
-    if a.needs_mending and b.needs_mending {
+    if a.has_been_pinched and b.has_been_pinched {
       drift = a.ring.drift().mix(b.ring.drift(), F64(b.rest_area) / F64(rest_area))
       fused.ring.push(drift - fused.ring.drift())
     }

@@ -41,12 +41,12 @@ pub inline fn Load.add_body(
   edit self,
   direction: Point,
   mass: F64,
-  is_pinched: Bool,
+  has_been_pinched: Bool,
   is_jammed: Bool,
 ) {
   @add(direction)
   @heaviest = max(@heaviest, mass)
-  if not is_pinched { @is_backed = true }
+  if not has_been_pinched { @is_backed = true }
   if is_jammed { @is_jammed = true }
 }
 
@@ -68,7 +68,7 @@ pub fn Load.resist(self, edit body: Body, has_weight: Bool) {
 
   // Floating pieces that are only caught on each other have nothing to push against, so firming up
   // would set them traveling. Mending keeps their size.
-  is_floating = body.needs_mending and not has_weight and not @is_backed
+  is_floating = body.has_been_pinched and not has_weight and not @is_backed
   is_squeezed = @is_trapping and @is_touching_a_body() and not is_floating
   lost = if is_squeezed { body.lost_share() } else { 0.0 }
   body.firmness = max(min(firming(lost, slack), @heaviest / F64(body.rest_area)), 1.0)

@@ -8,7 +8,7 @@ import ./testing/shows { played }
 fn square(left: F64) -> (Body, Score) {
   score = score_of([box(left, 100.0, 60.0, 60.0)])
   var body = Body.of_outline(score.outlines[0], 0, 6.0)
-  body.needs_mending = true
+  body.has_been_pinched = true
   (body, score)
 }
 
@@ -67,7 +67,7 @@ fn pinched_and_then(action: Action) -> Score {
 test "a body that has been pinched can still be inflated" {
   factor = each(0.5, 1.5)
   world = played(pinched_and_then(:inflate(factor)), 150)
-  expect area(world.bodies[1]).is_near(4800.0 * factor, 240.0) and world.bodies[1].needs_mending
+  expect area(world.bodies[1]).is_near(4800.0 * factor, 240.0) and world.bodies[1].has_been_pinched
 }
 
 // The upper slab fills most of the stage, and is then pushed down harder than the lower can bear.
@@ -91,19 +91,19 @@ test "a crush ends when the load is lifted" {
 
   score.cues.push(Cue { beat: 2.0, beats: 1.0, outline: 1, action: :push(point(0.0, -3000.0)) })
   freed = played(score, 300).bodies[0]
-  expect freed.needs_mending and not freed.is_crushed
+  expect freed.has_been_pinched and not freed.is_crushed
 }
 
 test "a body that no pinch has reached isn't mended" {
   var score = pinched_and_then(:push(point(0.0, 0.0)))
   score.cues[0].outline = 1
-  expect played(score, 60).bodies.map(body => body.needs_mending) == [false, true]
+  expect played(score, 60).bodies.map(body => body.has_been_pinched) == [false, true]
 }
 
 test "no piece is born at under half its size, even if it has never been pinched" {
   (pinched, score) = square(100.0)
   var body = copy pinched
-  body.needs_mending = false
+  body.has_been_pinched = false
   trace = body.ring.trace(List.filled_by(40, at => at))
   expect body.remade(1, trace, 7000, [0], zero, score.stage) is not none
   expect body.remade(1, trace, 7400, [0], zero, score.stage) is none

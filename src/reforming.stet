@@ -46,7 +46,7 @@ pub spec fn is_kept(body: Body, before: Body) -> Bool {
   body.id == before.id
     and body.rest_area == before.rest_area
     and body.outlines == before.outlines
-    and body.needs_mending == before.needs_mending
+    and body.has_been_pinched == before.has_been_pinched
     and body.is_crushed == before.is_crushed
     and identical(body.pose, before.pose)
     and (identical(body.ring.positions, before.ring.positions) or wholeness.is_born_whole(body))

@@ -88,7 +88,8 @@ pub fn World.step(edit self, score: Score, tick: Tick) {
   landed = snapping.land(edit @bodies, playing, @touches, score.stage)
   for edit body in @bodies { start_cues(edit body, playing, score) }
 
-  earlier = @bodies.map(body => if body.needs_mending { some(body.ring.positions) } else { none })
+  earlier =
+    @bodies.map(body => if body.has_been_pinched { some(body.ring.positions) } else { none })
   near = neighbors.find(@bodies, score.stage.width, score.stage.spacing, reach(score.stage))
   pressing = touches.fastest(move(edit @bodies, near, score, playing, @touches))
 
@@ -134,29 +135,29 @@ pub spec fn World.is_mended_from(self, earlier: World, score: Score, tick: Tick)
     is_newborn(body, earlier.next_id)
       or any before in earlier.bodies { follows(body, before, score, @touches, tick) }
   })
-    and (if every before in earlier.bodies { is_pinched(before, score, tick) } {
-      every body in @bodies { body.needs_mending }
+    and (if every before in earlier.bodies { has_been_pinched_by(before, score, tick) } {
+      every body in @bodies { body.has_been_pinched }
     })
 }
 
 spec fn is_newborn(body: Body, first_id: Id) -> Bool {
-  body.id >= first_id and (if body.needs_mending { wholeness.is_born_whole(body) })
+  body.id >= first_id and (if body.has_been_pinched { wholeness.is_born_whole(body) })
 }
 
 // A body is mended from its first pinch on, and only another body's touch lets it off its size.
 spec fn follows(body: Body, before: Body, score: Score, touching: Touches, tick: Tick) -> Bool {
   body.id == before.id
     and body.rest_area == before.rest_area
-    and body.needs_mending == is_pinched(before, score, tick)
-    and (if body.needs_mending {
+    and body.has_been_pinched == has_been_pinched_by(before, score, tick)
+    and (if body.has_been_pinched {
       wholeness.stays_whole(before.ring.positions, body)
         and (if body.is_crushed { touches.has_touched_a_body(touching, body.id, tick + 1) })
     })
 }
 
-// Whether a pinch has reached a body, or starts to on this tick.
-spec fn is_pinched(body: Body, score: Score, tick: Tick) -> Bool {
-  body.needs_mending or any cue in score.cues {
+// Whether a pinch has reached a body by the end of this tick.
+spec fn has_been_pinched_by(body: Body, score: Score, tick: Tick) -> Bool {
+  body.has_been_pinched or any cue in score.cues {
     cue.action is :pinch(_) and score.tick_at(cue.beat) == tick and body.obeys(cue)
   }
 }
@@ -235,8 +236,8 @@ spec fn World.is_remade_from(self, earlier: World) -> Bool {
     and (every body in @bodies {
       is_newborn(body, earlier.next_id) or any before in earlier.bodies { identical(body, before) }
     })
-    and (if every before in earlier.bodies { before.needs_mending } {
-      every body in @bodies { body.needs_mending }
+    and (if every before in earlier.bodies { before.has_been_pinched } {
+      every body in @bodies { body.has_been_pinched }
     })
 }
 
@@ -306,8 +307,8 @@ fn start_cues(edit body: Body, playing: [Playing], score: Score) {
   }
 
   claim body.fits(score)
-  claim body.needs_mending
-    == (old body.needs_mending or any one in playing {
+  claim body.has_been_pinched
+    == (old body.has_been_pinched or any one in playing {
       one.elapsed <= 0 and one.cue.action is :pinch(_) and (old body).obeys(one.cue)
     })
 
@@ -318,7 +319,7 @@ fn start_cues(edit body: Body, playing: [Playing], score: Score) {
       :pinch(axis) => {
         (neck_width, spacing) = (score.materials[body.material].neck_width, score.stage.spacing)
         body.pinch = Pinch.new(body.ring.positions, axis, one.ticks, neck_width, spacing)
-        body.needs_mending = true
+        body.has_been_pinched = true
       }
       :squash(_) | :inflate(_) | :push(_) | :pull(_) | :hold(_) => {}
     }
