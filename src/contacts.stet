@@ -3,7 +3,7 @@
 import ./body { Body, are_same, has_point, have_own_ids }
 import ./material { Material }
 import ./neighbors { Neighbor, edges_between }
-import ./polygon { Place, Point, after, before, outward }
+import ./polygon { EdgePoint, Point, after, before, outward }
 import ./ring { Ring }
 import ./ticks { step_seconds }
 import ./touches { Pair, Press, touch_distance }
@@ -40,7 +40,7 @@ pub spec fn are_in(contacts: [Contact], bodies: [Body]) -> Bool {
 }
 
 // Where a point is in relation to a ring. The gap is negative if it's inside.
-data Approach { place: Place, normal: Point, gap: F64 }
+data Approach { nearest: EdgePoint, normal: Point, gap: F64 }
 
 // How far along an edge's line a point is, where the edge runs from 0 to 1.
 inline fn fraction_along(ring: [Point], edge: Int, point: Point) -> F64 {
@@ -50,7 +50,7 @@ inline fn fraction_along(ring: [Point], edge: Int, point: Point) -> F64 {
 }
 
 // Slides along a ring from an edge for as long as that comes nearer to the point.
-inline fn nearest_place(ring: [Point], start: Size, point: Point) -> Place {
+inline fn nearest_edge_point(ring: [Point], start: Size, point: Point) -> EdgePoint {
   require start < ring.size
   claim result.edge < ring.size
 
@@ -64,22 +64,25 @@ inline fn nearest_place(ring: [Point], start: Size, point: Point) -> Place {
     (edge, along) = (next, next_along)
   }
 
-  if along >= 1.0 { return Place { edge: after(edge, ring.size), along: 0.0 } }
-  Place { edge, along: max(along, 0.0) }
+  if along >= 1.0 {
+    return EdgePoint { edge: after(edge, ring.size), along: 0.0 }
+  }
+
+  EdgePoint { edge, along: max(along, 0.0) }
 }
 
-inline fn approach(ring: [Point], place: Place, point: Point) -> Approach {
-  corner = ring[place.edge]
-  ahead = unit(ring[after(place.edge, ring.size)] - corner)
-  if place.along > 0.0 {
-    return Approach { place, normal: outward(ahead), gap: (point - corner).dot(outward(ahead)) }
+inline fn approach(ring: [Point], nearest: EdgePoint, point: Point) -> Approach {
+  corner = ring[nearest.edge]
+  ahead = unit(ring[after(nearest.edge, ring.size)] - corner)
+  if nearest.along > 0.0 {
+    return Approach { nearest, normal: outward(ahead), gap: (point - corner).dot(outward(ahead)) }
   }
 
   // At a sharp corner, neither edge alone can tell inside from outside.
-  outside = outward(ahead + unit(corner - ring[before(place.edge, ring.size)]))
+  outside = outward(ahead + unit(corner - ring[before(nearest.edge, ring.size)]))
   offset = point - corner
   side = if offset.dot(outside) < 0.0 { -1.0 } else { 1.0 }
-  Approach { place, normal: unit(offset) * side, gap: offset.length() * side }
+  Approach { nearest, normal: unit(offset) * side, gap: offset.length() * side }
 }
 
 // Like normalize_or_zero, but without its care for lengths that no stage has.
@@ -98,12 +101,12 @@ pub fn facing(ring: [Point], at: Size) -> Point {
 // Measures from a point to the nearer of the two edges that meet at its neighbor.
 fn measure(bodies: [Body], neighbor: Neighbor) -> Approach {
   proved require neighbor.is_in(bodies)
-  claim has_point(bodies, neighbor.other, result.place.edge)
+  claim has_point(bodies, neighbor.other, result.nearest.edge)
 
   point = bodies[neighbor.body].ring.positions[neighbor.point]
   ring = bodies[neighbor.other].ring.positions[..]
-  ahead = nearest_place(ring, neighbor.other_point, point)
-  behind = nearest_place(ring, before(neighbor.other_point, ring.size), point)
+  ahead = nearest_edge_point(ring, neighbor.other_point, point)
+  behind = nearest_edge_point(ring, before(neighbor.other_point, ring.size), point)
   is_ahead = (ahead.between(ring) - point).length_squared()
     <= (behind.between(ring) - point).length_squared()
 
@@ -114,16 +117,16 @@ fn measure(bodies: [Body], neighbor: Neighbor) -> Approach {
 pub fn way_out(ring: [Point], point: Point, spacing: F64) -> Point {
   require ring.size >= 1
 
-  found = approach(ring, nearest_place(ring, polygon.nearest(ring, point), point), point)
+  found = approach(ring, nearest_edge_point(ring, polygon.nearest(ring, point), point), point)
   found.normal * max(skin * spacing - found.gap, 0.0)
 }
 
-// Whether a point is on the inner side of a place on its own ring, in the shape that it remembers.
-fn is_behind_at_rest(ring: Ring, point: Size, place: Place) -> Bool {
-  proved require point < ring.size() and place.edge < ring.size()
+// Whether a point is on the inner side of an edge of its own ring, in the shape that it remembers.
+fn is_behind_at_rest(ring: Ring, point: Size, nearest: EdgePoint) -> Bool {
+  proved require point < ring.size() and nearest.edge < ring.size()
 
   resting = ring.resting_points()
-  approach(resting, place, resting[point]).gap < 0.0
+  approach(resting, nearest, resting[point]).gap < 0.0
 }
 
 pub fn find(bodies: [Body], neighbors: [Neighbor]) -> List<Contact> {
@@ -132,7 +135,7 @@ pub fn find(bodies: [Body], neighbors: [Neighbor]) -> List<Contact> {
 
   var contacts = List<Contact>(), is_tangled = Map<Size, Bool>()
   for neighbor in neighbors {
-    Approach { place, normal, gap } = measure(bodies, neighbor)
+    Approach { nearest, normal, gap } = measure(bodies, neighbor)
 
     Neighbor { body, point, other, .. } = neighbor
 
@@ -151,14 +154,14 @@ pub fn find(bodies: [Body], neighbors: [Neighbor]) -> List<Contact> {
 
     // Where a stroke or a tip has been turned inside out, its two sides face each other, and a
     // contact would keep them so for good. So a tangled ring is free to go back to its shape.
-    if body == other and is_behind_at_rest(bodies[body].ring, point, place) {
+    if body == other and is_behind_at_rest(bodies[body].ring, point, nearest) {
       outline = bodies[body].ring.positions
       if is_tangled.get_or_insert_by(body, () => polygon.find_crossing(outline) is not none) {
         continue
       }
     }
 
-    contacts.push(Contact { body, point, other, edge: place.edge })
+    contacts.push(Contact { body, point, other, edge: nearest.edge })
   }
 
   contacts
@@ -174,14 +177,14 @@ pub fn resolve(edit bodies: [Body], edit contacts: [Contact], materials: [Materi
     Contact { body, point, other, .. } = contact
     position = bodies[body].ring.positions[point]
     size = bodies[other].ring.size()
-    place = nearest_place(bodies[other].ring.positions, contact.edge, position)
-    if body == other and edges_between(point, place.edge, size) <= 1 { continue }
-    contact.edge = place.edge
+    nearest = nearest_edge_point(bodies[other].ring.positions, contact.edge, position)
+    if body == other and edges_between(point, nearest.edge, size) <= 1 { continue }
+    contact.edge = nearest.edge
 
-    Approach { normal, gap, .. } = approach(bodies[other].ring.positions, place, position)
+    Approach { normal, gap, .. } = approach(bodies[other].ring.positions, nearest, position)
     if gap > touch_distance * spacing { continue }
 
-    motion = bodies[body].ring.motions[point] - place.between(bodies[other].ring.motions)
+    motion = bodies[body].ring.motions[point] - nearest.between(bodies[other].ring.motions)
     contact.closing = max(contact.closing else 0.0, -motion.dot(normal))
     if body != other {
       (mass, other_mass) = (bodies[body].mass(), bodies[other].mass())
@@ -199,15 +202,15 @@ pub fn resolve(edit bodies: [Body], edit contacts: [Contact], materials: [Materi
 
     // Each side moves in proportion to the other's mass, so momentum is kept.
     (mass, other_mass) = (bodies[body].point_mass(), bodies[other].point_mass())
-    (near, far) = (1.0 - place.along, place.along)
+    (near, far) = (1.0 - nearest.along, nearest.along)
     share = push / (other_mass + mass * (near * near + far * far))
     bodies[body].ring.nudge(point, share * other_mass)
-    bodies[other].ring.nudge(place.edge, share * (-mass * near))
-    bodies[other].ring.nudge(after(place.edge, size), share * (-mass * far))
+    bodies[other].ring.nudge(nearest.edge, share * (-mass * near))
+    bodies[other].ring.nudge(after(nearest.edge, size), share * (-mass * far))
   }
 }
 
-// The places where two different bodies have touched.
+// Where two different bodies have touched.
 pub fn presses(bodies: [Body], contacts: [Contact]) -> List<Press> {
   proved require are_in(contacts, bodies) and have_own_ids(bodies)
 

@@ -92,32 +92,32 @@ pub fn smoothed(corners: [Point]) -> List<Point> {
   })
 }
 
-// A place on a polygon: the edge from corner `edge` to the next, and the fraction of the way along.
-pub data Place { edge: Size, along: F64 }
+// A point on the edge from corner `edge` to the next, by the fraction of the way along that it is.
+pub data EdgePoint { edge: Size, along: F64 }
 
-// Reads a value at a place, from a list that has one for each corner.
-pub fn Place.between(self, values: [Point]) -> Point {
+// Reads a value at this point, from a list that has one for each corner.
+pub fn EdgePoint.between(self, values: [Point]) -> Point {
   require @edge < values.size
 
   values[@edge].mix(values[after(@edge, values.size)], @along)
 }
 
-// Returns `count` places at equal distances around a polygon, starting at its first corner.
-pub fn even_places(corners: [Point], count: Size) -> List<Place> {
-  claim result.all(place => place.edge < corners.size)
+// Returns `count` points at equal distances around a polygon, starting at its first corner.
+pub fn even_edge_points(corners: [Point], count: Size) -> List<EdgePoint> {
+  claim result.all(at => at.edge < corners.size)
 
   stride = perimeter(corners) / F64(count)
-  var places = List<Place>(), covered = 0.0
+  var found = List<EdgePoint>(), covered = 0.0
   for edge, corner in corners {
     length = (corners[after(edge, corners.size)] - corner).length()
-    while places.size < count and F64(places.size) * stride < covered + length {
-      places.push(Place { edge, along: (F64(places.size) * stride - covered) / length })
+    while found.size < count and F64(found.size) * stride < covered + length {
+      found.push(EdgePoint { edge, along: (F64(found.size) * stride - covered) / length })
     }
 
     covered += length
   }
 
-  places
+  found
 }
 
 data Edge { polygon: Size, index: Size, from: Point, to: Point }

@@ -16,9 +16,9 @@ test "the notch in a polygon is outside it" {
   expect winding(notched.reversed(), point(7.0, 5.0)) == -1
 }
 
-test "places are spread evenly, whatever the edges' lengths" {
+test "points are spread evenly, whatever the edges' lengths" {
   corners = box(0.0, 0.0, 4.0, 2.0)
-  expect even_places(corners, 4).map(place => place.between(corners))
+  expect even_edge_points(corners, 4).map(at => at.between(corners))
     == [point(0.0, 0.0), point(3.0, 0.0), point(4.0, 2.0), point(1.0, 2.0)]
 }
 

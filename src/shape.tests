@@ -3,7 +3,7 @@ import ./testing/shapes { box, point }
 
 fn spaced_box() -> List<Point> {
   corners = box(10.0, 10.0, 60.0, 20.0)
-  polygon.even_places(corners, 16).map(place => place.between(corners))
+  polygon.even_edge_points(corners, 16).map(at => at.between(corners))
 }
 
 fn largest_error(shape: Shape, modes: Modes, points: [Point]) -> F64 {

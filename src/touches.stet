@@ -29,7 +29,7 @@ pub fn Pair.youngest(self) -> Id {
 
 pub fn Pair.has_any(self, ids: Set<Id>) -> Bool { ids.has(@body) or ids.has(@youngest()) }
 
-// One place where a pair touched during a tick.
+// One point at which a pair touched during a tick.
 pub data Press {
   pair: Pair,
   position: Point,

@@ -1,6 +1,6 @@
 // The loose outline that a ring is made from.
 
-import ./polygon { Place, Point, after, before, zero }
+import ./polygon { EdgePoint, Point, after, before, zero }
 
 // The fewest points that a ring is given, however small it is.
 const min_points = 8
@@ -49,22 +49,22 @@ pub fn Trace.resampled(self, spacing: F64) -> Trace {
 
 // Spreads this many points evenly along a trace.
 pub fn Trace.spread(self, count: Size) -> Trace {
-  places = polygon.even_places(@positions, count)
+  edge_points = polygon.even_edge_points(@positions, count)
   Trace {
-    positions: places.map(place => place.between(@positions)),
-    motions: places.map(place => place.between(@motions)),
-    sources: places.map(place => @sources[place.edge]),
-    origins: places.map(place => @origin_at(place)),
+    positions: edge_points.map(at => at.between(@positions)),
+    motions: edge_points.map(at => at.between(@motions)),
+    sources: edge_points.map(at => @sources[at.edge]),
+    origins: edge_points.map(at => @origin_at(at)),
   }
 }
 
 // An edge that joins two outlines' jelly counts as the first one's.
-fn Trace.origin_at(self, place: Place) -> Origin {
-  require place.edge < @positions.size
+fn Trace.origin_at(self, at: EdgePoint) -> Origin {
+  require at.edge < @positions.size
 
-  (origin, next) = (@origins[place.edge], after(place.edge, @positions.size))
-  if @sources[next] != @sources[place.edge] { return origin }
-  Origin { ..origin, offset: origin.offset.mix(@origins[next].offset, place.along) }
+  (origin, next) = (@origins[at.edge], after(at.edge, @positions.size))
+  if @sources[next] != @sources[at.edge] { return origin }
+  Origin { ..origin, offset: origin.offset.mix(@origins[next].offset, at.along) }
 }
 
 // Spreads the points evenly, without the whiskers, cracks and twists that surgery leaves, since a

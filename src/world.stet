@@ -327,13 +327,13 @@ fn start_cues(edit body: Body, playing: [Playing], score: Score) {
 }
 
 // Puts a body in the pose that the cues ask for, and works out what acts on it.
-fn direct(edit body: Body, score: Score, playing: [Playing], place: Placement?) -> Drive {
+fn direct(edit body: Body, score: Score, playing: [Playing], goal: Placement?) -> Drive {
   proved require body.fits(score)
   claim body.is_same(old body)
 
   center = polygon.mean(body.ring.positions)
   var influence = Influence { acceleration: score.stage.gravity }
-  if place is some(held) {
+  if goal is some(held) {
     // A hold bears all of a body's weight, so it doesn't sag.
     influence.acceleration = zero
     holding.carry(edit body, held, score.stage.spacing)
@@ -344,20 +344,20 @@ fn direct(edit body: Body, score: Score, playing: [Playing], place: Placement?) 
   }
 
   (material, last_pose) = (score.materials[body.material], body.pose)
-  var goal = influence.pose.limited()
+  var wanted = influence.pose.limited()
 
   // Solid jelly matters more than a cue's full strength.
   if body.load.leaves_no_room(body) {
-    goal.squash = last_pose.squash * (1.0 - squash_easing)
+    wanted.squash = last_pose.squash * (1.0 - squash_easing)
     body.pinch = body.pinch?.stalled()
   }
 
   if body.is_yielding {
-    goal = yielding.allowed_pose(edit body, goal, place is not none)
+    wanted = yielding.allowed_pose(edit body, wanted, goal is not none)
   }
 
   body.pinch = body.pinch?.next()
-  body.pose = last_pose.toward(goal, max_pose_change)
+  body.pose = last_pose.toward(wanted, max_pose_change)
 
   // If bracing made a body heavier, each layer of a heap would have more to bear than the last.
   (acceleration, spacing) = (influence.acceleration / body.bracing, score.stage.spacing)
@@ -376,10 +376,10 @@ fn move(
   claim are_same(bodies, old bodies)
 
   (stage, last_loads) = (score.stage, bodies.map(body => body.load))
-  places = holding.goals(edit bodies, playing, touching, stage)
+  goals = holding.goals(edit bodies, playing, touching, stage)
   var drives = List<Drive>()
   for at, edit body in bodies {
-    drives.push(direct(edit body, score, playing, places[at]))
+    drives.push(direct(edit body, score, playing, goals[at]))
     body.load = Load {}
   }
 
