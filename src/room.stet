@@ -28,10 +28,11 @@ const max_crowded = 32
 const sideways = Point { x: 1.0, y: 0.0 }
 
 // An outline, and the corners of the box around it.
-pub type Spot { points: List<Point>, low: Point, high: Point } where points.size >= 1
+pub type Spot { pub readonly points: List<Point>, low: Point, high: Point } where points.size >= 1
 
 pub fn Spot.new(take points: List<Point>) -> Spot {
   require points.size >= 1
+  claim result.points.size == old points.size
 
   var low = points[0], high = points[0]
   for point in points { (low, high) = (low.min(point), high.max(point)) }
@@ -179,15 +180,12 @@ fn settle(wanted: [Spot], staying: [Spot], stage: Stage) -> List<Spot?> {
 
 // For each of some places, whether it's in a crowd that would take too long to make room for. Two
 // share a spot if each one's box has the middle of the other's in it.
-pub fn find_overcrowded(places: [List<Point>]) -> List<Bool> {
-  proved require every points in places { points.size >= 1 }
+pub fn find_overcrowded(places: [Spot]) -> List<Bool> {
   claim result.size == places.size
 
-  spots = places.map(points => Spot.new(points))
-
   // Each shares its spot with itself too.
-  are_crowded = spots.map(spot => {
-    spots.count(other => spot.has_middle_of(other) and other.has_middle_of(spot)) > crowding_others
+  are_crowded = places.map(one => {
+    places.count(other => one.has_middle_of(other) and other.has_middle_of(one)) > crowding_others
   })
 
   is_too_many = are_crowded.count(is_crowded => is_crowded) > max_crowded
@@ -202,24 +200,16 @@ fn Spot.has_middle_of(self, other: Spot) -> Bool {
 // How far each of the `wanted` outlines has to move to be clear of the others, and of those that
 // are `staying`. That's none if no room was found for it. Unless it `may_search`, it only
 // eases them apart.
-pub fn find(
-  wanted: [List<Point>],
-  staying: [List<Point>],
-  stage: Stage,
-  may_search: Bool,
-) -> List<Point?> {
-  proved require every points in wanted { points.size >= 1 }
-  proved require every points in staying { points.size >= 1 }
+pub fn find(wanted: [Spot], staying: [Spot], stage: Stage, may_search: Bool) -> List<Point?> {
   claim result.size == wanted.size
 
-  places = wanted.map(points => Spot.new(points))
-  var taken = staying.map(points => Spot.new(points)), spots = settle(places, taken, stage)
+  var taken = copy staying, spots = settle(wanted, staying, stage)
   taken.append(spots.filter_map(spot => spot))
   for at, edit spot in spots {
     if spot is not none or not may_search { continue }
-    spot = places[at].find_room(taken, stage)
+    spot = wanted[at].find_room(taken, stage)
     if spot is some(found) { taken.push(found) }
   }
 
-  List.filled_by(places.size, at => spots[at].map(spot => spot.low - places[at].low))
+  List.filled_by(wanted.size, at => spots[at].map(spot => spot.low - wanted[at].low))
 }

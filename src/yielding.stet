@@ -1,7 +1,8 @@
 // Fits snapping bodies into places that only have room for them at rest. Moving them aside instead
 // would put a text out of order, and a hold can't always sort it again.
 
-import ./body { Body, are_same }
+import ./arrivals { Arrival }
+import ./body { Body }
 import ./polygon { Point, zero }
 import ./pose { Pose }
 import ./room { Spot }
@@ -13,40 +14,41 @@ const steps = 8
 
 type Steps = Int where 0 <= it <= steps
 
-// Takes bodies toward the outlines that they'd have at rest in their `places`, for as far as that
-// gets them out of each other, and out of those that are `staying`.
-pub fn give_way(edit bodies: [Body], places: [List<Point>], staying: [List<Point>], stage: Stage) {
-  proved require places.size == bodies.size
-  proved require every at, body in bodies {
-    places[at].size == body.ring.size() and body.has_its_grip()
-  }
+// Takes arriving bodies toward the outlines that they'd have at rest in their places, for as far as
+// that gets them out of each other, and out of those that are `staying`. It returns the spots that
+// they then take up.
+pub fn give_way(edit arrivals: [Arrival], staying: [Spot], stage: Stage) -> List<Spot> {
+  proved require every arrival in arrivals { arrival.is_sound() }
+  claim result.size == arrivals.size == old arrivals.size
+  claim every at, arrival in arrivals { arrival.is_same((old arrivals)[at]) }
 
-  proved require every points in staying { points.size >= 1 }
-  claim are_same(bodies, old bodies)
-
-  fixed = staying.map(points => Spot.new(points))
-  at_rest = places.map(points => Spot.new(points)) + fixed
-  var spots = bodies.map(body => Spot.new(body.ring.positions)) + fixed
-  var left = List<Steps>.filled(bodies.size, steps), has_changed = List.filled(bodies.size, true)
+  var spots = arrivals.map(arrival => Spot.new(arrival.body.ring.positions))
+  var left = List<Steps>.filled(spots.size, steps), has_changed = List.filled(spots.size, true)
   while has_changed.has(true) {
     var is_cramped = List.filled(spots.size, false)
-    for at in 0..bodies.size {
+    for at, arrival in arrivals {
       if not has_changed[at] { continue }
-      for other in 0..spots.size {
-        if other == at { continue }
-        if is_cramping(spots[at], spots[other], at_rest[at], at_rest[other], stage.spacing) {
-          (is_cramped[at], is_cramped[other]) = (true, true)
+      for other_at, other in arrivals {
+        if other_at == at { continue }
+        if is_cramping(spots[at], spots[other_at], arrival.place, other.place, stage.spacing) {
+          (is_cramped[at], is_cramped[other_at]) = (true, true)
         }
+      }
+
+      if staying.any(other => is_cramping(spots[at], other, arrival.place, other, stage.spacing)) {
+        is_cramped[at] = true
       }
     }
 
-    for at, edit body in bodies {
+    for at, edit arrival in arrivals {
       has_changed[at] = is_cramped[at] and left[at] > 0
       if not has_changed[at] { continue }
-      left[at] = take_step(edit body, places[at], left[at], stage)
-      spots[at] = Spot.new(body.ring.positions)
+      left[at] = take_step(edit arrival.body, arrival.place.points, left[at], stage)
+      spots[at] = Spot.new(arrival.body.ring.positions)
     }
   }
+
+  spots
 }
 
 // Whether two outlines are in each other's way, and wouldn't be at rest. Pieces that were cut apart
