@@ -43,6 +43,9 @@ fn Spot.moved(self, by: Point, stage: Stage) -> Spot {
   Spot.new(moved_on_stage(@points, by, stage))
 }
 
+// The way to the same outline in another spot.
+pub fn Spot.way_to(self, moved: Spot) -> Point { moved.low - @low }
+
 // Whether its box comes within `margin` of another.
 fn Spot.is_near(self, low: Point, high: Point, margin: F64) -> Bool {
   max(max(low.x - @high.x, @low.x - high.x), max(low.y - @high.y, @low.y - high.y)) <= margin
@@ -156,7 +159,7 @@ fn Spot.crowding(self, taken: [Spot], spacing: F64) -> F64 {
 
 // Gives a spot to each outline that gets room just by being eased off the others. One that doesn't
 // is left out from the start, so that it can't crowd the rest out of their places.
-fn settle(wanted: [Spot], staying: [Spot], stage: Stage) -> List<Spot?> {
+pub fn settle(wanted: [Spot], staying: [Spot], stage: Stage) -> List<Spot?> {
   claim result.size == wanted.size
 
   var settling =
@@ -178,38 +181,33 @@ fn settle(wanted: [Spot], staying: [Spot], stage: Stage) -> List<Spot?> {
   }
 }
 
-// For each of some places, whether it's in a crowd that would take too long to make room for. Two
-// share a spot if each one's box has the middle of the other's in it.
-pub fn find_overcrowded(places: [Spot]) -> List<Bool> {
-  claim result.size == places.size
+// Searches further for each of the `wanted` outlines that no spot has been `found` for.
+pub fn search(edit found: [Spot?], wanted: [Spot], staying: [Spot], stage: Stage) {
+  proved require found.size == wanted.size
+
+  var taken = staying + found.filter_map(spot => spot)
+  for at, edit spot in found {
+    if spot is not none { continue }
+    spot = wanted[at].find_room(taken, stage)
+    if spot is some(roomy) { taken.push(roomy) }
+  }
+}
+
+// The indexes of the places that are in crowds, if it would take too long to make room for them.
+// Two share a spot if each one's box has the middle of the other's in it.
+pub fn find_overcrowded(places: [Spot]) -> List<Int> {
+  claim every at in result { 0 <= at < places.size }
 
   // Each shares its spot with itself too.
-  are_crowded = places.map(one => {
+  crowded = List.filled_by(places.size, at => at).filter(at => {
+    one = places[at]
     places.count(other => one.has_middle_of(other) and other.has_middle_of(one)) > crowding_others
   })
 
-  is_too_many = are_crowded.count(is_crowded => is_crowded) > max_crowded
-  are_crowded.map(is_crowded => is_crowded and is_too_many)
+  if crowded.size > max_crowded { crowded } else { [] }
 }
 
 fn Spot.has_middle_of(self, other: Spot) -> Bool {
   middle = other.low.mix(other.high, 0.5)
   @is_near(middle, middle, 0.0)
-}
-
-// How far each of the `wanted` outlines has to move to be clear of the others, and of those that
-// are `staying`. That's none if no room was found for it. Unless it `may_search`, it only
-// eases them apart.
-pub fn find(wanted: [Spot], staying: [Spot], stage: Stage, may_search: Bool) -> List<Point?> {
-  claim result.size == wanted.size
-
-  var taken = copy staying, spots = settle(wanted, staying, stage)
-  taken.append(spots.filter_map(spot => spot))
-  for at, edit spot in spots {
-    if spot is not none or not may_search { continue }
-    spot = wanted[at].find_room(taken, stage)
-    if spot is some(found) { taken.push(found) }
-  }
-
-  List.filled_by(wanted.size, at => spots[at].map(spot => spot.low - wanted[at].low))
 }

@@ -1,4 +1,8 @@
 // Puts bodies straight in their places, on the first tick of a hold that snaps.
+//
+// Each body's arrival is planned as if it were alone, and a large crowd is left out. The rest give
+// way to each other, and look for room. One that can't use the room that's found stays where it is,
+// and the others try again.
 
 import ./arrivals { Arrival, plan }
 import ./body { Body, Id, are_same, have_own_ids }
@@ -35,13 +39,12 @@ pub fn land(edit bodies: [Body], playing: [Playing], touching: Touches, stage: S
 
   if not playing.any(one => one.starts_snap()) { return Set() }
 
-  // A crowd that stays behind takes up the room that the rest would be searching for.
-  wanted = plan(bodies, playing, touching, stage)
-  var planned = uncrowded(wanted)
-  may_search = planned.size == wanted.size
+  var planned = plan(bodies, playing, touching, stage)
+  crowd = find_large_crowd(planned)
+  planned.retain(one => not crowd.has(one.body.id))
 
   // One that finds no room stays where it is, and then the others have to keep clear of that.
-  var arrivals = fit_in(planned, bodies, stage, may_search)
+  var arrivals = try_landing(planned, bodies, crowd, stage)
   while arrivals.size < planned.size {
     invariant every one in planned { one.is_from(bodies, playing) }
     invariant every arrival in arrivals {
@@ -50,7 +53,7 @@ pub fn land(edit bodies: [Body], playing: [Playing], touching: Touches, stage: S
     }
 
     planned.retain(one => arrivals.any(arrival => arrival.index == one.index))
-    arrivals = fit_in(planned, bodies, stage, may_search)
+    arrivals = try_landing(planned, bodies, crowd, stage)
   }
 
   for arrival in arrivals {
@@ -67,23 +70,26 @@ pub fn land(edit bodies: [Body], playing: [Playing], touching: Touches, stage: S
 
 fn ids_of(arrivals: [Arrival]) -> Set<Id> { Set.of(arrivals.map(arrival => arrival.body.id)) }
 
-// Leaves out those that are in too large a crowd, since the show can't wait for them.
-fn uncrowded(planned: [Arrival]) -> List<Arrival> {
-  claim every arrival in result {
-    any one in planned { identical(arrival, one) }
-  }
-
-  are_overcrowded = room.find_overcrowded(planned.map(arrival => arrival.place))
-  var kept = List<Arrival>()
-  for at, arrival in planned {
-    if not are_overcrowded[at] { kept.push(arrival) }
-  }
-
-  kept
+// The bodies that are in too large a crowd to snap, since the show can't wait for them.
+fn find_large_crowd(planned: [Arrival]) -> Set<Id> {
+  crowded = room.find_overcrowded(planned.map(arrival => arrival.place))
+  Set.of(crowded.map(at => planned[at].body.id))
 }
 
-// Moves arrivals clear of each other and of the other bodies, and leaves out those with no room.
-fn fit_in(planned: [Arrival], bodies: [Body], stage: Stage, may_search: Bool) -> List<Arrival> {
+// The bodies that don't snap, as far as those that do are concerned.
+data Bystanders { spots: List<Spot>, has_distorted: Bool, has_crowd: Bool }
+
+fn Bystanders.new(bodies: [Body], snapping: Set<Id>, crowd: Set<Id>) -> Bystanders {
+  staying = bodies.filter(body => not snapping.has(body.id))
+  Bystanders {
+    spots: staying.map(body => Spot.new(body.ring.positions)),
+    has_distorted: staying.any(body => body.pose != Pose {}),
+    has_crowd: not crowd.is_empty(),
+  }
+}
+
+// The arrivals that can land, if all of these try to. They're clear of each other and of the rest.
+fn try_landing(planned: [Arrival], bodies: [Body], crowd: Set<Id>, stage: Stage) -> List<Arrival> {
   proved require every one in planned { one.index < bodies.size and one.is_sound() }
   claim every arrival in result {
     arrival.index < bodies.size
@@ -91,33 +97,53 @@ fn fit_in(planned: [Arrival], bodies: [Body], stage: Stage, may_search: Bool) ->
       and any one in planned { arrival.is_same(one) }
   }
 
-  moving = ids_of(planned)
-  staying =
-    bodies.filter(body => not moving.has(body.id)).map(body => Spot.new(body.ring.positions))
-  is_among_distorted = bodies.any(body => not moving.has(body.id) and body.pose != Pose {})
-  var landing = copy planned
-  spots = yielding.give_way(edit landing, staying, stage)
-  shifts = room.find(spots, staying, stage, may_search)
+  bystanders = Bystanders.new(bodies, ids_of(planned), crowd)
+  var yielded = copy planned
+  spots = yielding.give_way(edit yielded, bystanders.spots, stage)
+  shifts = find_room(spots, bystanders, stage)
 
   var arrivals = List<Arrival>()
-  for at, one in landing {
+  for at, one in yielded {
     shift = shifts[at] else continue
-
-    // Distorted neighbors that don't snap can't give way, and the nearest gap may be rows away.
-    if is_among_distorted and is_nearer_already(bodies[one.index], one.goal, shift, stage) {
-      continue
-    }
-
-    var arrival = copy one
-    arrival.body.ring.positions = moved_on_stage(one.body.ring.positions, shift, stage)
-
-    // The walls can fold a tip over, and even rounding could close a slit.
-    if wholeness.is_as_whole(arrival.body.ring.positions, bodies[one.index]) {
-      arrivals.push(arrival)
-    }
+    arrival = try_room(one, shift, bodies[one.index], bystanders, stage) else continue
+    arrivals.push(arrival)
   }
 
   arrivals
+}
+
+// How far each spot has to move to be clear of the others, or none if no room is found for it.
+fn find_room(wanted: [Spot], bystanders: Bystanders, stage: Stage) -> List<Point?> {
+  claim result.size == wanted.size
+
+  var found = room.settle(wanted, bystanders.spots, stage)
+
+  // A crowd that stays behind takes up the room that the rest would be searching for.
+  if not bystanders.has_crowd { room.search(edit found, wanted, bystanders.spots, stage) }
+  List.filled_by(wanted.size, at => found[at].map(spot => wanted[at].way_to(spot)))
+}
+
+// Moves an arrival into the room that's `shift` away, unless it's better off as it was `before`.
+fn try_room(
+  take arrival: Arrival,
+  shift: Point,
+  before: Body,
+  bystanders: Bystanders,
+  stage: Stage,
+) -> Arrival? {
+  proved require arrival.is_sound()
+  claim if result is some(moved) {
+    moved.is_same(old arrival) and wholeness.is_as_whole(moved.body.ring.positions, before)
+  }
+
+  // Distorted neighbors that don't snap can't give way, and the nearest gap may be rows away.
+  if bystanders.has_distorted and is_nearer_already(before, arrival.goal, shift, stage) {
+    return none
+  }
+
+  // The walls can fold a tip over, and even rounding could close a slit.
+  arrival.body.ring.positions = moved_on_stage(arrival.body.ring.positions, shift, stage)
+  if wholeness.is_as_whole(arrival.body.ring.positions, before) { arrival } else { none }
 }
 
 // Whether all of a body is clearly nearer its place than the room that was found `shift` away.
