@@ -1,6 +1,7 @@
 // Works out how each snapping body would arrive in its place, if it had the stage to itself.
 
 import ./body { Body, have_own_ids, unposed }
+import ./closing
 import ./cues { Playing }
 import ./holding
 import ./loads { Load }
@@ -10,11 +11,6 @@ import ./pose { Pose }
 import ./room { Spot }
 import ./stage { Stage, moved_on_stage }
 import ./touches { Touches }
-
-// A hold closes up a row of pieces over several ticks. A snap does that at once, for at most this
-// many, or until no piece's goal moves over `closed` spacings.
-const closing_ticks = 32
-const closed = 0.1
 
 // How many smaller turns are tried for a body that doesn't fit between the walls.
 const turning_steps = 32
@@ -50,22 +46,17 @@ pub fn plan(bodies: [Body], playing: [Playing], touching: Touches, stage: Stage)
   proved require have_own_ids(bodies) and every body in bodies { body.has_its_grip() }
   claim every arrival in result { arrival.is_from(bodies, playing) }
 
-  var planned = copy bodies, goals = List<Placement?>()
-  for _ in 0..closing_ticks {
-    leans = planned.map(body => body.lean)
-    goals = holding.goals(edit planned, playing, touching, stage)
-    moves = List.filled_by(leans.size, at => (planned[at].lean - leans[at]).length())
-    if moves.all(move => move <= closed * stage.spacing) { break }
-  }
+  aims = holding.aims(bodies, playing)
+  var planned = copy bodies
+  closing.close_up_at_once(edit planned, aims, touching, stage)
 
   var arrivals = List<Arrival>()
   for index, body in planned {
     if not holding.is_snapping(body, playing) { continue }
-    if goals[index] is some(wanted)
-        and put_within_walls(body, wanted, stage) is some((moved, goal)) {
-      place = Spot.new(moved_on_stage(goal.apply_to(moved.ring.resting_points()), zero, stage))
-      arrivals.push(Arrival { index, body: moved, goal, place })
-    }
+    aim = aims[index] else continue
+    (moved, goal) = put_within_walls(body, body.cuts.leaned(aim.goal), stage) else continue
+    place = Spot.new(moved_on_stage(goal.apply_to(moved.ring.resting_points()), zero, stage))
+    arrivals.push(Arrival { index, body: moved, goal, place })
   }
 
   arrivals

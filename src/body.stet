@@ -2,11 +2,10 @@
 
 import ./burials { Burial }
 import ./cues { Cue }
-import ./cuts { Lip }
+import ./cuts { Cuts, uncut }
 import ./loads { Load }
 import ./mending
 import ./pinching { Pinch }
-import ./placement { Placement }
 import ./polygon { Point, zero }
 import ./pose { Pose }
 import ./reforming { Form }
@@ -48,12 +47,7 @@ pub type Body {
   pub readonly outlines: List<Size>,
   // Where those are that have few points left, or none.
   pub burials: List<Burial> = [],
-  // Where it was cut from other bodies, and how far from its place a hold moves it to meet them.
-  // That's measured in its resting shape, so that it turns with the place.
-  pub lips: List<Lip> = [],
-  pub lean: Point = zero,
-  // If a wall has added to that lean, the goal that it was in the way of.
-  pub walled_goal: Placement? = none,
+  pub cuts: Cuts = uncut,
 }
 
 // The body that an outline starts as. Its id is the outline's index.
@@ -107,9 +101,9 @@ pub fn Body.remade(
     firmness: 1.0,
     bracing: 1.0,
     outlines,
-    lean: zero,
   }
 
+  made.cuts.drop_lean()
   if @has_been_pinched {
     mending.resize(edit made, site, stage)
     if wholeness.is_wrong_size(made) { return none }

@@ -3,7 +3,7 @@
 // meet.
 
 import ./body { Body, Id }
-import ./placement { Placement }
+import ./placement { Placement, reversed }
 import ./polygon { Point, after, before, zero }
 import ./ring { Ring }
 import ./ticks { step_seconds }
@@ -16,9 +16,44 @@ const near = 4.0
 const still = 2.0
 const urging = 0.02
 
+// The share of its lean that a body gives up on each tick, so that it keeps only what it needs.
+const lean_fading = 0.001
+
 // One end of a cut, by where its jelly was drawn. The two bodies that meet there each have a copy.
 // A cut has two, since a later one may run between them.
 pub data Lip { id: Id, source: Size, offset: Point }
+
+// Where a body was cut from others, and how a hold leans it to meet them.
+pub type Cuts {
+  pub lips: List<Lip> = [],
+  // How far from its goal it's held. That's measured in its resting shape, so that it turns with
+  // the goal.
+  pub readonly lean: Point = zero,
+  // If a wall has added to that lean, the goal that it was in the way of.
+  walled_goal: Placement? = none,
+}
+
+pub const uncut = Cuts {}
+
+// Where a body is really carried, when a hold gives it this goal.
+pub fn Cuts.leaned(self, goal: Placement) -> Placement { goal.moved(@lean) }
+
+pub fn Cuts.is_walled(self) -> Bool { @walled_goal is not none }
+
+// Adds to the lean from a goal, by a way on the stage that may be a wall's doing.
+pub fn Cuts.lean_by(edit self, way: Point, goal: Placement, is_for_wall: Bool) {
+  @lean += way.rotate(reversed(goal.turn))
+  if is_for_wall { @walled_goal = goal }
+}
+
+// The walls that were in the way of one goal have nothing to do with the next.
+pub fn Cuts.forget_other_walls(edit self, goal: Placement?) {
+  if @is_walled() and @walled_goal != goal { (@lean, @walled_goal) = (zero, none) }
+}
+
+pub fn Cuts.fade_lean(edit self) { @lean *= 1.0 - lean_fading }
+
+pub fn Cuts.drop_lean(edit self) { @lean = zero }
 
 // The point of a ring that was drawn nearest to a lip, and the square of how near. That's infinite
 // if the ring has none of the lip's outline.
@@ -52,7 +87,7 @@ pub fn after_split(
   }
 
   var firsts = copy made, seconds = made
-  for lip in body.lips {
+  for lip in body.cuts.lips {
     if lip.find_on(first.ring).1 <= lip.find_on(second.ring).1 {
       firsts.push(lip)
     } else {
@@ -64,8 +99,8 @@ pub fn after_split(
 }
 
 // Fusing heals the cuts between two bodies.
-pub fn after_fusion(a: Body, b: Body) -> List<Lip> {
-  a.lips.filter(lip => not b.lips.has(lip)) + b.lips.filter(lip => not a.lips.has(lip))
+pub fn after_fusion(a: [Lip], b: [Lip]) -> List<Lip> {
+  a.filter(lip => not b.has(lip)) + b.filter(lip => not a.has(lip))
 }
 
 // How far the goal of one body has to move toward another's, for them to meet at a lip. Asking on

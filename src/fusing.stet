@@ -196,7 +196,7 @@ pub fn fuse(
       fused.ring.push(drift - fused.ring.drift())
     }
 
-    fused.lips = cuts.after_fusion(a, b)
+    fused.cuts.lips = cuts.after_fusion(a.cuts.lips, b.cuts.lips)
     fused.burials.append(burials.inherited(smaller, fused))
     return fused
   }

@@ -1,14 +1,11 @@
 // Carries bodies to their places. A hold moves and turns a body as a whole, so it's still free to
 // wobble and squash.
 
-import ./body { Body, Id, are_same, have_own_ids }
+import ./body { Body }
 import ./cues { Hold, Playing }
-import ./cuts { Lip }
 import ./placement { Placement, reversed }
-import ./polygon { Point, zero }
-import ./stage { Stage, moved_on_stage }
+import ./polygon { Point }
 import ./ticks { step_seconds, steps_per_tick }
-import ./touches { Pair, Touches }
 
 // How a hold closes a distance, in spacings and seconds.
 data Pace {
@@ -35,9 +32,6 @@ const max_spin = 4.0
 // taking a letter's shape back.
 const max_sway = 0.5
 const sway_damping = 0.1
-
-// The share of its lean that a body gives up on each tick, so that it keeps only what it needs.
-const lean_fading = 0.001
 
 // The hold that a body follows, the outline that it names, and whether it snaps on this tick.
 data Order { hold: Hold, outline: Int?, is_snapping: Bool }
@@ -104,91 +98,18 @@ fn Order.goal(self, body: Body) -> Placement {
   placement.fit(named.map(at => resting[at]), places)
 }
 
-// Where each body's resting shape is to go, if it's held.
-pub fn goals(
-  edit bodies: [Body],
-  playing: [Playing],
-  touching: Touches,
-  stage: Stage,
-) -> List<Placement?> {
-  proved require have_own_ids(bodies)
-  claim are_same(bodies, old bodies) and result.size == bodies.size
+// What a hold asks of a body: the hold, the outline that it names, and where the body's resting
+// shape is to go.
+pub data Aim { hold: Hold, outline: Int?, goal: Placement }
 
-  orders = bodies.map(body => order_for(body, playing))
-  var goals = List.filled_by(bodies.size, at => orders[at]?.goal(bodies[at]))
+// The aim of each body, if it's held.
+pub fn aims(bodies: [Body], playing: [Playing]) -> List<Aim?> {
+  claim result.size == bodies.size
 
-  // The walls that were in the way of one place have nothing to do with the next.
-  for at, edit body in bodies {
-    if body.walled_goal is some(goal) and goals[at] != goal {
-      (body.lean, body.walled_goal) = (zero, none)
-    }
-  }
-
-  meetings = find_meetings(bodies, orders)
-  var does_meet = List.filled(bodies.size, false)
-  for meeting in meetings {
-    Meeting { lip, one, other } = meeting
-    (one_goal, other_goal) = (goals[one] else continue, goals[other] else continue)
-    (a, b) = (bodies[one], bodies[other])
-    are_touching = touching.has(Pair.of_bodies(a.id, b.id))
-    closing = lip.closing(
-      a,
-      one_goal.moved(a.lean),
-      b,
-      other_goal.moved(b.lean),
-      are_touching,
-      stage.spacing,
-    )
-    is_walled = a.walled_goal is not none or b.walled_goal is not none
-    share = F64(b.rest_area) / (F64(a.rest_area) + F64(b.rest_area))
-    bodies[one].lean += (closing * share).rotate(reversed(one_goal.turn))
-    bodies[other].lean -= (closing * (1.0 - share)).rotate(reversed(other_goal.turn))
-    (does_meet[one], does_meet[other]) = (true, true)
-
-    // A piece that follows another away from a wall has that wall in its lean too.
-    if is_walled {
-      (bodies[one].walled_goal, bodies[other].walled_goal) = (one_goal, other_goal)
-    }
-  }
-
-  for at, edit body in bodies {
-    goal = goals[at] else continue
-    if does_meet[at] { ease_lean(edit body, goal, stage) } else { body.lean = zero }
-    goals[at] = goal.moved(body.lean)
-  }
-
-  goals
-}
-
-// A piece also leans away from a wall, whose friction would keep it from the others.
-fn ease_lean(edit body: Body, goal: Placement, stage: Stage) {
-  claim body.is_same(old body)
-
-  points = goal.moved(body.lean).apply_to(body.ring.resting_points())
-  inward = polygon.mean(moved_on_stage(points, zero, stage)) - polygon.mean(points)
-  body.lean = body.lean * (1.0 - lean_fading) + inward.rotate(reversed(goal.turn))
-  if inward != zero { body.walled_goal = goal }
-}
-
-// Two bodies that were cut apart at a lip, by their indexes.
-data Meeting { lip: Lip, one: Size, other: Size }
-
-// Finds the lips that are held in the same place from both sides.
-fn find_meetings(bodies: [Body], orders: [Order?]) -> List<Meeting> {
-  proved require orders.size == bodies.size
-  claim every meeting in result { meeting.one < meeting.other < bodies.size }
-
-  var meetings = List<Meeting>(), seen = Map<Id, (Size, Hold)>()
-  for at, body in bodies {
-    order = orders[at] else continue
-    for lip in body.lips {
-      if order.outline is some(named) and named != lip.source { continue }
-      (one, hold) = seen.get_or_insert(lip.id, (at, order.hold))
-      if one < at and hold == order.hold { meetings.push(Meeting { lip, one, other: at }) }
-    }
-  }
-
-  meetings
+  bodies.map(body => {
+    order = try order_for(body, playing)
+    Aim { hold: order.hold, outline: order.outline, goal: order.goal(body) }
+  })
 }
 
 // Changes how a body moves for a tick, to bring its resting shape to `goal`.

@@ -2,6 +2,7 @@ import random
 import ../jelly { Show }
 import ./cues { Action, Cue, Pull, Squash }
 import ./material { Material }
+import ./polygon { zero }
 import ./score { Score }
 import ./testing/letters { demo_word }
 import ./testing/measures { center_of, degrees_off, extent, is_home }

@@ -143,6 +143,6 @@ pub fn split(body: Body, neck: Neck, id: Id, stage: Stage) -> (Body, Body)? {
   a.ring.push(missing)
   b.ring.push(missing)
 
-  (a.lips, b.lips) = cuts.after_split(body, [neck.first, neck.second], a, b)
+  (a.cuts.lips, b.cuts.lips) = cuts.after_split(body, [neck.first, neck.second], a, b)
   (a, b)
 }

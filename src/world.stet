@@ -1,16 +1,16 @@
 // Everything that changes during a show, and the tick that changes it.
 
 import ./body { Body, Id, all_fit, are_same, have_every_outline, have_own_ids, total_area }
+import ./closing
 import ./contacts
 import ./course
 import ./cues { Influence, Playing }
 import ./fusing
-import ./holding
+import ./holding { Aim }
 import ./loads { Load }
 import ./mending { is_being_crushed, mend }
 import ./neighbors { Neighbor }
 import ./pinching { Pinch }
-import ./placement { Placement }
 import ./polygon { Point, zero }
 import ./reforming
 import ./ring { Drive }
@@ -327,16 +327,16 @@ fn start_cues(edit body: Body, playing: [Playing], score: Score) {
 }
 
 // Puts a body in the pose that the cues ask for, and works out what acts on it.
-fn direct(edit body: Body, score: Score, playing: [Playing], goal: Placement?) -> Drive {
+fn direct(edit body: Body, score: Score, playing: [Playing], aim: Aim?) -> Drive {
   proved require body.fits(score)
   claim body.is_same(old body)
 
   center = polygon.mean(body.ring.positions)
   var influence = Influence { acceleration: score.stage.gravity }
-  if goal is some(held) {
+  if aim is some(held) {
     // A hold bears all of a body's weight, so it doesn't sag.
     influence.acceleration = zero
-    holding.carry(edit body, held, score.stage.spacing)
+    holding.carry(edit body, body.cuts.leaned(held.goal), score.stage.spacing)
   }
 
   for one in playing {
@@ -353,7 +353,7 @@ fn direct(edit body: Body, score: Score, playing: [Playing], goal: Placement?) -
   }
 
   if body.is_yielding {
-    wanted = yielding.allowed_pose(edit body, wanted, goal is not none)
+    wanted = yielding.allowed_pose(edit body, wanted, aim is not none)
   }
 
   body.pinch = body.pinch?.next()
@@ -376,10 +376,12 @@ fn move(
   claim are_same(bodies, old bodies)
 
   (stage, last_loads) = (score.stage, bodies.map(body => body.load))
-  goals = holding.goals(edit bodies, playing, touching, stage)
+  aims = holding.aims(bodies, playing)
+  closing.close_up(edit bodies, aims, touching, stage)
+
   var drives = List<Drive>()
   for at, edit body in bodies {
-    drives.push(direct(edit body, score, playing, goals[at]))
+    drives.push(direct(edit body, score, playing, aims[at]))
     body.load = Load {}
   }
 
