@@ -97,11 +97,10 @@ fn put_at(take body: Body, goal: Placement) -> Body {
   wanted = goal.apply_to(body.ring.resting_points())
   turn = placement.fit(unposed(body.ring.positions, body.pose), unposed(wanted, body.pose)).turn
 
-  (center, drift) = (polygon.mean(body.ring.positions), polygon.mean(body.ring.motions))
-  spin = body.ring.spin(center)
+  whole = body.ring.movement()
   for at in 0..body.ring.size() {
-    offset = body.ring.positions[at] - center
-    wobble = body.ring.motions[at] - drift - offset.perpendicular() * spin
+    offset = body.ring.positions[at] - whole.center
+    wobble = whole.wobble(offset, body.ring.motions[at])
     body.ring.positions[at] = goal.shift + squash.apply(unsquash.apply(offset).rotate(turn))
     body.ring.motions[at] = squash.apply(unsquash.apply(wobble).rotate(turn))
   }

@@ -129,7 +129,7 @@ pub fn Lip.closing(
 
   // A third piece may keep them from their goals.
   actual = gap(one.ring.positions, other.ring.positions, start)
-  parting = (polygon.mean(one.ring.motions) - polygon.mean(other.ring.motions)) / step_seconds
+  parting = (one.ring.drift() - other.ring.drift()) / step_seconds
   if actual.length() > near * spacing or parting.length() > still * spacing { return planned }
   planned + actual.normalize_or_zero() * (urging * spacing)
 }

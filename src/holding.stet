@@ -116,13 +116,17 @@ pub fn aims(bodies: [Body], playing: [Playing]) -> List<Aim?> {
 pub fn carry(edit body: Body, goal: Placement, spacing: F64) {
   claim body.is_same(old body)
 
-  (center, drift) = (polygon.mean(body.ring.positions), polygon.mean(body.ring.motions))
-  way = (goal.shift - center) / spacing
-  acceleration = travel.acceleration(way, drift / (spacing * step_seconds)) * spacing
+  var whole = body.ring.movement()
+  way = (goal.shift - whole.center) / spacing
+  acceleration = travel.acceleration(way, whole.drift / (spacing * step_seconds)) * spacing
+
+  // A hold works in seconds. The wobble is measured from the spin as that rounds it, and leaving
+  // this out would change how existing shows play.
+  spin = whole.spin / step_seconds
+  whole.spin = spin * step_seconds
 
   now = placement.fit(body.ring.resting_points(), body.ring.positions)
-  spin = body.ring.spin(center) / step_seconds
-  radius = body.ring.positions.map(at => (at - center).length_squared()).max() else never
+  radius = body.ring.positions.map(at => (at - whole.center).length_squared()).max() else never
   twist = twist_for(goal.turn.rotate(reversed(now.turn)), spin, max(radius.sqrt() / spacing, 1.0))
   is_wild = body.form is :returning(_) or sway(body, now) > max_sway * spacing
   calming = if is_wild { sway_damping } else { 0.0 }
@@ -130,9 +134,9 @@ pub fn carry(edit body: Body, goal: Placement, spacing: F64) {
   per_tick = step_seconds * step_seconds * F64(steps_per_tick)
   for at, position in body.ring.positions {
     // Each point is drawn around its circle too, or a soft body would arrive wobbling.
-    offset = position - center
+    offset = position - whole.center
     circling = offset.perpendicular() * twist - offset * (spin * spin)
-    wobble = body.ring.motions[at] - drift - offset.perpendicular() * (spin * step_seconds)
+    wobble = whole.wobble(offset, body.ring.motions[at])
     body.ring.motions[at] += (acceleration + circling) * per_tick - wobble * calming
   }
 }

@@ -112,6 +112,33 @@ pub inline fn Ring.nudge(edit self, at: Int, by: Point) {
 // How far it travels in a step, as a whole.
 pub fn Ring.drift(self) -> Point { polygon.mean(@motions) }
 
+// How far it turns about its middle in a step, in radians.
+inline fn Ring.spin(self, center: Point) -> F64 {
+  var momentum = 0.0, inertia = 0.0
+  for at, position in @positions {
+    momentum += (position - center).cross(@motions[at])
+    inertia += (position - center).length_squared()
+  }
+
+  if inertia > 0.0 { momentum / inertia } else { 0.0 }
+}
+
+// How a ring moves as a whole in a step: it drifts, and spins about the mean of its points.
+pub data Movement { center: Point, drift: Point, spin: F64 }
+
+pub inline fn Ring.movement(self) -> Movement {
+  center = polygon.mean(@positions)
+  Movement { center, drift: @drift(), spin: @spin(center) }
+}
+
+// The motion that the spin gives a point at this offset from the center.
+inline fn Movement.turning(self, offset: Point) -> Point { offset.perpendicular() * @spin }
+
+// What's left of that point's motion without the drift and the spin.
+pub inline fn Movement.wobble(self, offset: Point, motion: Point) -> Point {
+  motion - @drift - @turning(offset)
+}
+
 // Changes the motion of all its points alike.
 pub fn Ring.push(edit self, by: Point) {
   for edit motion in @motions { motion += by }
@@ -162,26 +189,13 @@ pub fn Ring.step(edit self, drive: Drive) {
   @keep_area(drive)
 }
 
-// How far it turns about its middle in a step, in radians.
-pub inline fn Ring.spin(self, center: Point) -> F64 {
-  var momentum = 0.0, inertia = 0.0
-  for at, position in @positions {
-    momentum += (position - center).cross(@motions[at])
-    inertia += (position - center).length_squared()
-  }
-
-  if inertia > 0.0 { momentum / inertia } else { 0.0 }
-}
-
 // Damping only slows the wobble, so a body that touches nothing still flies and spins freely.
 fn Ring.coast(edit self, drive: Drive) {
-  (center, drift) = (polygon.mean(@positions), polygon.mean(@motions))
-  spin = @spin(center)
+  whole = @movement()
   var is_speeding = false
   for at in 0..@size() {
-    offset = @positions[at] - center
-    turning = offset.perpendicular() * spin
-    wobble = @motions[at] - drift - turning
+    offset = @positions[at] - whole.center
+    (turning, wobble) = (whole.turning(offset), whole.wobble(offset, @motions[at]))
     motion = @motions[at] - wobble * drive.damping - turning * drive.spin_damping + drive.pull
     if motion.length_squared() > drive.max_motion * drive.max_motion { is_speeding = true }
     @motions[at] = shortened(motion, drive.max_motion)
@@ -190,9 +204,9 @@ fn Ring.coast(edit self, drive: Drive) {
 
   // Slowing just its fastest points, as when a pinch lets go, would send the body the other way.
   if is_speeding {
-    course = shortened(drift + drive.pull, drive.max_motion)
+    course = shortened(whole.drift + drive.pull, drive.max_motion)
     @push(course - @drift())
-    missed = center + course - polygon.mean(@positions)
+    missed = whole.center + course - polygon.mean(@positions)
     for edit position in @positions { position += missed }
   }
 }

@@ -63,7 +63,7 @@ test "a ring springs back from a deep dent by at most a spacing in a step" {
   for at in 8..=12 { ring.positions[at].y += 60.0 }
   ring.remember_shape(Drive.new(Material {}, 3600, Pose {}, Pose {}, zero, Load {}, 6.0))
   expect ring.motions.map(motion => motion.length()).max() is some(most) and most.is_near(6.0, 1e-9)
-  expect polygon.mean(ring.motions).length() < 1e-9
+  expect ring.drift().length() < 1e-9
 }
 
 // If it did any, a body that went around that way again and again would feed its own wobble.

@@ -64,7 +64,7 @@ test "bodies that meet at top speed bounce, and keep their momentum" {
   }
 
   expect world.is_untangled()
-  expect polygon.mean(world.bodies[0].ring.motions).x < 0.0
+  expect world.bodies[0].ring.drift().x < 0.0
   expect (world.center(0) + world.center(1) - middle).length() < 5.0
 }
 
@@ -74,7 +74,7 @@ test "a small body that can get out of the way takes only its share of a hit" {
   world.bodies[0].ring.motions.fill(point(1.2, 0.0))
   for tick in 0..16 { world.step(score, tick) }
 
-  speeds = world.bodies.map(body => polygon.mean(body.ring.motions).x)
+  speeds = world.bodies.map(body => body.ring.drift().x)
   expect speeds[1] > 1.2
   expect (speeds[0] * 57_600.0 + speeds[1] * 576.0).is_near(1.2 * 57_600.0, 1.0)
 }
