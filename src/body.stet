@@ -9,6 +9,7 @@ import ./pinching { Pinch }
 import ./polygon { Point, zero }
 import ./pose { Pose }
 import ./reforming { Form }
+import ./resistance { Resistance, relaxed }
 import ./ring { Ring }
 import ./score { Outline, Score }
 import ./stage { Stage }
@@ -34,10 +35,8 @@ pub type Body {
   pub pinch: Pinch? = none,
   // What has pressed on it since the last tick began.
   pub load: Load = Load {},
-  // How many times its own mass it pushes back with. That's over 1 under a heavier body.
-  pub firmness: F64 = 1.0,
-  // How many times harder still it pushes back, to bear a heap. This adds nothing to its weight.
-  pub bracing: F64 = 1.0,
+  // How hard it pushes back against that.
+  pub resistance: Resistance = relaxed,
   // Whether a pinch has ever reached it, or the body that it was made from. It's mended from then
   // on, and that also changes how it firms up and fuses. `pinch` is only set while one lasts.
   pub has_been_pinched: Bool = false,
@@ -98,8 +97,7 @@ pub fn Body.remade(
     form: :remade,
     pose,
     pinch: none,
-    firmness: 1.0,
-    bracing: 1.0,
+    resistance: relaxed,
     outlines,
   }
 
@@ -142,12 +140,6 @@ pub fn Body.lost_share(self) -> F64 {
   full = F64(@rest_area) * min(@pose.swell, 0.0).exp()
   1.0 - polygon.signed_area(@ring.positions) / full
 }
-
-// The mass that it pushes back with. All jelly is equally dense, until it firms up.
-pub fn Body.mass(self) -> F64 { @firmness * F64(@rest_area) }
-
-// That's spread evenly over its points, and bracing makes each of them harder to move.
-pub fn Body.point_mass(self) -> F64 { @bracing * @mass() / F64(@ring.size()) }
 
 // Whether the indexes that it keeps can be used with a score.
 pub spec fn Body.fits(self, score: Score) -> Bool {

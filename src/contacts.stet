@@ -4,6 +4,7 @@ import ./body { Body, are_same, has_point, have_own_ids }
 import ./material { Material }
 import ./neighbors { Neighbor, edges_between }
 import ./polygon { EdgePoint, Point, after, before, outward }
+import ./resistance { point_mass }
 import ./ring { Ring }
 import ./ticks { step_seconds }
 import ./touches { Pair, Press, touch_distance }
@@ -187,7 +188,7 @@ pub fn resolve(edit bodies: [Body], edit contacts: [Contact], materials: [Materi
     motion = bodies[body].ring.motions[point] - nearest.between(bodies[other].ring.motions)
     contact.closing = max(contact.closing else 0.0, -motion.dot(normal))
     if body != other {
-      (mass, other_mass) = (bodies[body].mass(), bodies[other].mass())
+      (mass, other_mass) = (resistance.mass(bodies[body]), resistance.mass(bodies[other]))
       is_jammed = gap < -jam_depth * spacing
       bodies[body].load.add_body(normal, other_mass, bodies[other].has_been_pinched, is_jammed)
       bodies[other].load.add_body(-normal, mass, bodies[body].has_been_pinched, is_jammed)
@@ -201,7 +202,7 @@ pub fn resolve(edit bodies: [Body], edit contacts: [Contact], materials: [Materi
     push = normal * depth + drag(motion, normal, depth * friction)
 
     // Each side moves in proportion to the other's mass, so momentum is kept.
-    (mass, other_mass) = (bodies[body].point_mass(), bodies[other].point_mass())
+    (mass, other_mass) = (point_mass(bodies[body]), point_mass(bodies[other]))
     (near, far) = (1.0 - nearest.along, nearest.along)
     share = push / (other_mass + mass * (near * near + far * far))
     bodies[body].ring.nudge(point, share * other_mass)

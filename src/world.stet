@@ -13,6 +13,7 @@ import ./neighbors { Neighbor }
 import ./pinching { Pinch }
 import ./polygon { Point, zero }
 import ./reforming
+import ./resistance
 import ./ring { Drive }
 import ./score { Score, Tick }
 import ./snapping
@@ -359,8 +360,8 @@ fn direct(edit body: Body, score: Score, playing: [Playing], aim: Aim?) -> Drive
   body.pinch = body.pinch?.next()
   body.pose = last_pose.toward(wanted, max_pose_change)
 
-  // If bracing made a body heavier, each layer of a heap would have more to bear than the last.
-  (acceleration, spacing) = (influence.acceleration / body.bracing, score.stage.spacing)
+  acceleration = resistance.acceleration(body, influence.acceleration)
+  spacing = score.stage.spacing
   Drive.new(material, body.rest_area, last_pose, body.pose, acceleration, body.load, spacing)
 }
 
@@ -390,7 +391,7 @@ fn move(
   for _ in 0..steps_per_tick {
     for at, edit body in bodies {
       body.ring.step(drives[at])
-      last_loads[at].resist(edit body, has_weight)
+      resistance.firm_up_and_brace(edit body, last_loads[at], has_weight)
       if body.pinch is some(pinch) { pinch.squeeze(edit body.ring, stage.spacing) }
     }
 
