@@ -4,7 +4,7 @@
 1. **No jelly is made or lost.** Splitting and fusing keep the total resting area exactly, in whole units.
 2. **Bodies fuse only when they may.** Both materials have to allow it, and the two have to have touched for long enough, without a break.
 3. **Seeking is the same as playing.** A beat has exactly the same outlines however it was reached.
-4. **A body keeps its size.** However it's squashed, it's never over 10% off its resting area for more than a third of a second, unless a cue is inflating it. Under a heap, the small pieces of a split may be up to 35% under for longer, as hosts/c/crowd.c allows.
+4. **A body keeps its size.** However it's squashed, it's never over 10% off its resting area for more than a third of a second, unless a cue is inflating it. Under a heap, the small pieces of a split may be up to 35% under for longer, as hosts/c/full_show.c allows.
 5. **Jelly is solid.** Bodies don't pass through each other, or leave the stage. None is over a spacing deep in another for more than a quarter of a second. This rule and rule 4 hold for a body that's at least four spacings across, on the floor, under one of up to 250 times its area that falls up to 100 units, with gravity up to 1000 at a spacing of 6. They also hold in a heap of 400 squares of four spacings that's 40 deep, with gravity of 700 at a spacing of 6, and in one of 144 letters that's 18 deep, with gravity of 500 at a spacing of 3. In other heaps, and on other jelly, README.md's measured limits stand. On a nearly full stage, solid jelly outranks a split, and README.md lists today's failures there as a known fault.
 6. **Bad input never crashes the demo.** A score or a beat that makes no sense is refused, with the reason. The one exception is an action whose `kind` isn't in the header, which is the caller's mistake, as a bad pointer is.
 7. **A pinch moves jelly aside.** It doesn't shrink a body or turn any of it inside out. On every tick of a pinch and after it, a body that nothing else is pressing on or inflating encloses within 10% of its resting area, and its outline doesn't cross itself. That goes for each of its pieces too, from the tick on which it's born.

@@ -73,7 +73,7 @@ out/demo 16 > out/beat16.ppm
 ```
 
 ## Speed and memory
-hosts/c/crowd.c piles up 160 letters, with 12,000 points, on a 1920 by 1080 stage. On one core of the machine that it was written on, that takes about 7 ms for each frame at 60 Hz. Bodies that have been pinched are checked for tangles on every tick from then on, which adds a fifth to a half to their time. Holding every letter adds up to about a fifth, but a held screen is usually quicker than a pile, since less of it touches. The tick on which they all snap takes about 5 ms, or 15 to 60 if they're in pieces, swollen, or their places overlap a little. Snapping them all to one spot takes no longer, since a large crowd travels. The slowest snaps are to places that overlap a lot without making crowds: about 0.2 s for the screen drawn in to 70% of its size. A saved moment takes about 50 bytes a point, so saving that pile twice a second takes 70 MB for each minute played, and a seek back takes up to 0.2 s. A seek past what has been played has to play up to there, so seek to the end while loading if you need to jump around. Running out of memory ends the process, unless the call is inside `jelly_TRY`.
+hosts/c/full_show.c piles up 160 letters, with 12,000 points, on a 1920 by 1080 stage. On one core of the machine that it was written on, that takes about 7 ms for each frame at 60 Hz. Bodies that have been pinched are checked for tangles on every tick from then on, which adds a fifth to a half to their time. Holding every letter adds up to about a fifth, but a held screen is usually quicker than a pile, since less of it touches. The tick on which they all snap takes about 5 ms, or 15 to 60 if they're in pieces, swollen, or their places overlap a little. Snapping them all to one spot takes no longer, since a large crowd travels. The slowest snaps are to places that overlap a lot without making crowds: about 0.2 s for the screen drawn in to 70% of its size. A saved moment takes about 50 bytes a point, so saving that pile twice a second takes 70 MB for each minute played, and a seek back takes up to 0.2 s. A seek past what has been played has to play up to there, so seek to the end while loading if you need to jump around. Running out of memory ends the process, unless the call is inside `jelly_TRY`.
 
 ## What's proved
 These hold for every call that returns. How long a cue lasts and how it moves a body are only tested.
@@ -174,7 +174,7 @@ A screen of 864 letters, 52 high and in 18 rows, at a spacing of 3 and gravity o
 - Small, slippery pieces that a pull heaps up can stay over 10% under their size. That happened in 5 of those 2,000 melts, before any hold.
 
 ### Other checks
-The full screen in hosts/c/crowd.c is checked on each beat, as a pile, with every letter held, and with the letters, their pieces and their lump snapped home. Apart from inflations, its total area is within 3% and each body's is within 10%, or 35% on the three beats when it's a heap of small pieces. hosts/c/screens.c checks a stack of 400 squares, a heap of 144 small letters, and the full screen's snap during a stretch. It also times its snaps to from 1 to 32 spots, which may take a tenth of a second on a machine where a snap home takes 6 ms.
+The full screen in hosts/c/full_show.c is checked on each beat, as a pile, with every letter held, and with the letters, their pieces and their lump snapped home. Apart from inflations, its total area is within 3% and each body's is within 10%, or 35% on the three beats when it's a heap of small pieces. hosts/c/screens.c checks a stack of 400 squares, a heap of 144 small letters, and the full screen's snap during a stretch. It also times its snaps to from 1 to 32 spots, which may take a tenth of a second on a machine where a snap home takes 6 ms.
 
 That a pinch makes a waist and springs back, or splits on time, is tested with four letters in twelve directions.
 

@@ -16,7 +16,7 @@ compile demo
 dist/demo 32 > dist/sought.ppm
 dist/demo | tail -c "$(wc -c < dist/sought.ppm)" | cmp - dist/sought.ppm
 
-compile crowd
-dist/crowd
-dist/crowd held
-dist/crowd snapped
+compile full_show
+dist/full_show
+dist/full_show held
+dist/full_show snapped

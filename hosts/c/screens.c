@@ -1,70 +1,8 @@
 // Tests scores that are too large to play without optimizing. A beat is a second.
 #include "checks.h"
-#include "letters.h"
-
-enum { MAX_OUTLINES = 400, SCREEN_LETTERS = 160 };
-
-// The score that the next show is made from, and the lists that it borrows.
-static jelly_Score score;
-static jelly_Material material;
-static jelly_Vec2F64 corners[MAX_OUTLINES][MAX_CORNERS];
-static jelly_Outline outlines[MAX_OUTLINES];
-static jelly_Cue cues[MAX_OUTLINES];
-
-static void clear_score(double width, double height, double spacing, double gravity) {
-  material = (jelly_Material){.stiffness = 0.5, .damping = 0.1, .friction = 0.5};
-  score = (jelly_Score){
-    .stage = {.width = width, .height = height, .spacing = spacing, .gravity = {0, gravity}},
-    .beats_per_minute = 60,
-    .beats = 24,
-    .materials = {&material, 1, 0},
-    .outlines = {outlines, 0, 0},
-    .cues = {cues, 0, 0},
-  };
-}
-
-static void add_letter(double x, double y, double height) {
-  size_t i = score.outlines.size++;
-  outlines[i] = letter("JELLYBEAT"[i % 9], x, y, height, corners[i]);
-}
-
-static void add_square(double x, double y, double side) {
-  size_t i = score.outlines.size++;
-  jelly_Vec2F64 square[] = {{x, y}, {x + side, y}, {x + side, y + side}, {x, y + side}};
-  memcpy(corners[i], square, sizeof square);
-  outlines[i] = (jelly_Outline){.corners = {corners[i], 4, 0}};
-}
-
-static void add_cue(jelly_Cue cue) { cues[score.cues.size++] = cue; }
-
-// The letters of crowd.c, with none of their cues.
-static void fill_screen(void) {
-  clear_score(1920, 1080, 6, 500);
-  material = (jelly_Material){.stiffness = 0.6, .damping = 0.2, .friction = 0.3};
-  for (int i = 0; i < SCREEN_LETTERS; i++) {
-    add_letter(10 + i % 20 * 95 + i * 7 % 13, 100 + i / 20 * 122, 110);
-  }
-}
-
-static jelly_Show begin(void) {
-  jelly_ShowOrBadScore made = jelly_Show_new(&score, jelly_ticks_per_second / 2);
-  check(made.kind == jelly_ShowOrBadScore_ok, "the score was refused");
-  return made.ok;
-}
+#include "scores.h"
 
 static double tick_after(double beat) { return beat + 1.0 / jelly_ticks_per_second; }
-
-static jelly_Vec2F64 center_of(jelly_Vec2F64List ring) {
-  double twice = 0, x = 0, y = 0;
-  for (size_t i = 0, j = ring.size - 1; i < ring.size; j = i++) {
-    jelly_Vec2F64 a = ring.data[j], b = ring.data[i];
-    double cross = a.x * b.y - b.x * a.y;
-    twice += cross;
-    x += (a.x + b.x) * cross;
-    y += (a.y + b.y) * cross;
-  }
-  return (jelly_Vec2F64){x / (3 * twice), y / (3 * twice)};
-}
 
 // The furthest that a body's center is from where it was drawn. None may have split or fused.
 static double furthest_from_home(const jelly_Show *show) {
@@ -78,41 +16,21 @@ static double furthest_from_home(const jelly_Show *show) {
   return furthest;
 }
 
-static double area_of(jelly_Vec2F64List ring) {
-  double twice = 0;
-  for (size_t i = 0, j = ring.size - 1; i < ring.size; j = i++) {
-    twice += ring.data[j].x * ring.data[i].y - ring.data[i].x * ring.data[j].y;
-  }
-  return twice / 2;
-}
-
-// Whether a body has a point that's over a spacing deep in another. None is 100 units across.
-static bool is_sunk(jelly_BlobList blobs, size_t b) {
-  jelly_Vec2F64List ring = blobs.data[b].points;
-  for (size_t other = 0; other < blobs.size; other++) {
-    jelly_Vec2F64List around = blobs.data[other].points;
-    double dx = around.data[0].x - ring.data[0].x, dy = around.data[0].y - ring.data[0].y;
-    if (other == b || dx * dx + dy * dy > 200 * 200) continue;
-    for (size_t i = 0; i < ring.size; i++) {
-      if (depth_in(around, ring.data[i]) > score.stage.spacing) return true;
-    }
-  }
-  return false;
-}
-
-// Checks rules 4 and 5 from beat 2 to beat 5, on every fourth tick. A body that's amiss twice
+// Checks that jelly is solid from beat 2 to beat 5, on every fourth tick. A body that's amiss twice
 // running counts as having been so in between, and for the three ticks on each side.
 static void check_heap(void) {
   enum { STRIDE = 4 };
   int ticks_off_size[MAX_OUTLINES] = {0}, ticks_sunk[MAX_OUTLINES] = {0};
-  jelly_Show show = begin();
+  jelly_Show show = begin(score, SAVE_EVERY);
   for (int tick = 2 * jelly_ticks_per_second; tick <= 5 * jelly_ticks_per_second; tick += STRIDE) {
     timed_seek(&show, (double)tick / jelly_ticks_per_second);
     jelly_BlobList blobs = jelly_Show_blobs(&show);
+    bool is_sunk[blobs.size];
+    find_sunk(blobs, score.stage.spacing, is_sunk);
     for (size_t b = 0; b < blobs.size; b++) {
       double error = fabs(area_of(blobs.data[b].points) / blobs.data[b].rest_area - 1);
       ticks_off_size[b] = error > 0.1 ? ticks_off_size[b] + STRIDE : 0;
-      ticks_sunk[b] = is_sunk(blobs, b) ? ticks_sunk[b] + STRIDE : 0;
+      ticks_sunk[b] = is_sunk[b] ? ticks_sunk[b] + STRIDE : 0;
       check(ticks_off_size[b] + STRIDE <= jelly_ticks_per_second / 3, "a heap has crushed a body");
       check(ticks_sunk[b] + STRIDE <= jelly_ticks_per_second / 4, "a body has sunk in a heap");
     }
@@ -137,7 +55,7 @@ static void test_a_stretched_screen_snaps_home(void) {
   fill_screen();
   add_cue((jelly_Cue){2.8, 1, .action = {jelly_Action_squash, .squash = {{0, 1}, 1.3}}});
   add_cue((jelly_Cue){3, 20, .action = {jelly_Action_hold, .hold = {.snap = true}}});
-  jelly_Show show = begin();
+  jelly_Show show = begin(score, SAVE_EVERY);
   timed_seek(&show, tick_after(3));
   check(furthest_from_home(&show) <= 30, "a stretched letter has landed out of order");
   timed_seek(&show, 6);
@@ -155,13 +73,13 @@ static void snap_to(const jelly_Vec2F64 *spots, size_t count, double beat) {
 }
 
 static void pinch_in_two(void) {
-  material.neck_width = 6;
+  materials[0].neck_width = 6;
   add_cue((jelly_Cue){0, 1, .action = {jelly_Action_pinch, .pinch = {1, 0}}});
 }
 
 // Plays the first tick of a snap, and then seeks back to it. It returns the least time that it took.
 static double time_snap(double beat) {
-  jelly_Show show = begin();
+  jelly_Show show = begin(score, SAVE_EVERY);
   timed_seek(&show, beat);
   double least = timed_seek(&show, tick_after(beat));
   jelly_BlobList played = jelly_Show_blobs(&show);
@@ -171,15 +89,8 @@ static double time_snap(double beat) {
     least = fmin(least, timed_seek(&show, tick_after(beat)));
   }
 
-  jelly_BlobList sought = jelly_Show_blobs(&show);
-  check(sought.size == played.size, "seeking to a snap gives other bodies");
-  for (size_t b = 0; b < played.size; b++) {
-    jelly_Vec2F64List one = played.data[b].points, other = sought.data[b].points;
-    check(one.size == other.size && memcmp(one.data, other.data, one.size * sizeof *one.data) == 0,
-          "seeking to a snap gives other outlines");
-  }
+  check(shows_exactly(&show, played), "seeking to a snap gives other outlines");
   jelly_drop_BlobList(&played);
-  jelly_drop_BlobList(&sought);
   jelly_drop_Show(&show);
   return least;
 }
@@ -232,7 +143,7 @@ static void test_a_word_snaps_to_one_spot_whole(void) {
   clear_score(1920, 1080, 6, 0);
   for (int i = 0; i < 5; i++) add_letter(110 + 84 * i, 120, 120);
   snap_to(&middle, 1, 3);
-  jelly_Show show = begin();
+  jelly_Show show = begin(score, SAVE_EVERY);
   timed_seek(&show, tick_after(3));
   jelly_BlobList blobs = jelly_Show_blobs(&show);
   for (size_t b = 0; b < blobs.size; b++) {

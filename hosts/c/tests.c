@@ -1,13 +1,11 @@
 // Tests the library as a C program sees it.
-#include <math.h>
-#include <stdio.h>
-#include <stdlib.h>
-#include <string.h>
-#include "jelly.h"
+#include "checks.h"
 
 #define LIST(array) {array, sizeof array / sizeof *array, 0}
 #define BOX(x, y, w, h) {{x, y}, {x + w, y}, {x + w, y + h}, {x, y + h}}
 #define EXPECT(condition) expect(condition, #condition, __LINE__)
+
+enum { SAVE_EVERY = jelly_ticks_per_second };
 
 static void expect(bool is_true, const char *condition, int line) {
   if (is_true) return;
@@ -30,14 +28,8 @@ static jelly_Score falling_boxes(void) {
   };
 }
 
-static jelly_Show begin(jelly_Score score) {
-  jelly_ShowOrBadScore made = jelly_Show_new(&score, jelly_ticks_per_second);
-  EXPECT(made.kind == jelly_ShowOrBadScore_ok);
-  return made.ok;
-}
-
 static void test_a_show_plays_to_its_end(void) {
-  jelly_Show show = begin(falling_boxes());
+  jelly_Show show = begin(falling_boxes(), SAVE_EVERY);
   while (jelly_Show_step(&show)) {}
   EXPECT(jelly_Show_tick(&show) == 8 * jelly_ticks_per_second);
 
@@ -56,42 +48,28 @@ static void test_a_show_plays_to_its_end(void) {
 static void test_a_bad_score_is_refused(void) {
   jelly_Score score = falling_boxes();
   score.stage.height = 200;
-  jelly_ShowOrBadScore made = jelly_Show_new(&score, jelly_ticks_per_second);
+  jelly_ShowOrBadScore made = jelly_Show_new(&score, SAVE_EVERY);
   EXPECT(made.kind == jelly_ShowOrBadScore_failed);
   EXPECT(made.failed.kind == jelly_BadScore_off_stage && made.failed.off_stage == 0);
 }
 
-static bool look_the_same(const jelly_Show *first, const jelly_Show *second) {
-  jelly_BlobList a = jelly_Show_blobs(first), b = jelly_Show_blobs(second);
-  bool is_same = a.size == b.size;
-  for (size_t i = 0; is_same && i < a.size; i++) {
-    jelly_Vec2F64List p = a.data[i].points, q = b.data[i].points;
-    is_same = p.size == q.size && memcmp(p.data, q.data, p.size * sizeof *p.data) == 0;
-  }
-  jelly_drop_BlobList(&a);
-  jelly_drop_BlobList(&b);
-  return is_same;
-}
-
-static void seek(jelly_Show *show, double beat) {
-  EXPECT(jelly_Show_seek(show, beat).kind == jelly_NothingOrBadBeat_ok);
-}
-
 static void test_seeking_gives_the_same_bits_as_playing(void) {
-  jelly_Show played = begin(falling_boxes()), scrubbed = begin(falling_boxes());
+  jelly_Show played = begin(falling_boxes(), SAVE_EVERY), scrubbed = begin(falling_boxes(), SAVE_EVERY);
   for (int beat = 1; beat <= 16; beat++) {
     for (int tick = 0; tick < jelly_ticks_per_second / 2; tick++) jelly_Show_step(&played);
-    seek(&scrubbed, beat * 7 % 16 + 0.3);
-    EXPECT(!look_the_same(&played, &scrubbed));
-    seek(&scrubbed, beat);
-    EXPECT(look_the_same(&played, &scrubbed));
+    jelly_BlobList blobs = jelly_Show_blobs(&played);
+    timed_seek(&scrubbed, beat * 7 % 16 + 0.3);
+    EXPECT(!shows_exactly(&scrubbed, blobs));
+    timed_seek(&scrubbed, beat);
+    EXPECT(shows_exactly(&scrubbed, blobs));
+    jelly_drop_BlobList(&blobs);
   }
   jelly_drop_Show(&played);
   jelly_drop_Show(&scrubbed);
 }
 
 static void test_a_beat_outside_the_show_is_refused(void) {
-  jelly_Show show = begin(falling_boxes());
+  jelly_Show show = begin(falling_boxes(), SAVE_EVERY);
   double beats[] = {-1, 16.1, NAN, INFINITY};
   for (int i = 0; i < 4; i++) {
     EXPECT(jelly_Show_seek(&show, beats[i]).kind == jelly_NothingOrBadBeat_failed);
@@ -101,8 +79,8 @@ static void test_a_beat_outside_the_show_is_refused(void) {
 }
 
 static void test_the_boxes_hit_the_floor_and_then_each_other(void) {
-  jelly_Show show = begin(falling_boxes());
-  seek(&show, 1.2);
+  jelly_Show show = begin(falling_boxes(), SAVE_EVERY);
+  timed_seek(&show, 1.2);
   jelly_ImpactList hits = jelly_Show_impacts(&show, 0);
   EXPECT(hits.size >= 2);
 
@@ -119,8 +97,8 @@ static void test_a_hold_lifts_and_tilts_a_box_or_is_refused(void) {
   jelly_Cue cues[] = {{.beat = 0, .beats = 16, .outline = {true, 1}, .action = hold}};
   jelly_Score score = falling_boxes();
   score.cues = (jelly_CueList)LIST(cues);
-  jelly_Show show = begin(score);
-  seek(&show, 8);
+  jelly_Show show = begin(score, SAVE_EVERY);
+  timed_seek(&show, 8);
 
   // The box's top left corner has gone around to the top right.
   jelly_BlobList blobs = jelly_Show_blobs(&show);
@@ -130,7 +108,7 @@ static void test_a_hold_lifts_and_tilts_a_box_or_is_refused(void) {
   jelly_drop_Show(&show);
 
   cues[0].action.hold.shift.x = 201;
-  jelly_ShowOrBadScore made = jelly_Show_new(&score, jelly_ticks_per_second);
+  jelly_ShowOrBadScore made = jelly_Show_new(&score, SAVE_EVERY);
   EXPECT(made.kind == jelly_ShowOrBadScore_failed);
   EXPECT(made.failed.kind == jelly_BadScore_cue && made.failed.cue == 0);
 }
@@ -138,8 +116,8 @@ static void test_a_hold_lifts_and_tilts_a_box_or_is_refused(void) {
 static double first_x_on_the_tick_after(jelly_Cue cue) {
   jelly_Score score = falling_boxes();
   score.cues = (jelly_CueList){&cue, 1, 0};
-  jelly_Show show = begin(score);
-  seek(&show, cue.beat);
+  jelly_Show show = begin(score, SAVE_EVERY);
+  timed_seek(&show, cue.beat);
   EXPECT(jelly_Show_step(&show));
 
   jelly_BlobList blobs = jelly_Show_blobs(&show);
