@@ -104,7 +104,7 @@ NOTES.md has the finer rules.
 - **No two bodies have the same id** at any tick.
 - **Every index is in range, and no sum overflows,** apart from the count of ids. That rests on seven checks at run time, which would end the process. Four are that a position or a length is finite, which is only tested. The others are that the ids, the number of points and a fused body's area fit their integers.
 
-**A pinched body stays whole.** This is checked and repaired on every tick, and it's proved that the check and its repairs cover the outlines that you get. Once a pinch has reached a body, an outline that doesn't touch or cross itself stays that way. If it's also within 10% of its resting area, it stays so unless it's being inflated or crushed. It only counts as crushed after its pinch, once another body is recorded as having touched it for a quarter of a second, and only while some body still does. Its pieces are covered from birth in the same way, and so is a fused body of which it was the larger part. Finding a crossing, measuring an area, and that only an `inflate` cue inflates a body are only tested. So is repairing a body that was already tangled or the wrong size.
+**A pinched body stays whole.** This is checked and repaired on every tick, and it's proved that the check and its repairs cover the outlines that you get. Once a pinch has reached a body, an outline that doesn't touch or cross itself stays that way. If it's also within 10% of its resting area, it stays so unless it's being inflated or crushed. It only counts as crushed after its pinch, once another body is recorded as having touched it, or the body that it came from, for a quarter of a second, and only while some body still does. Its pieces are covered from birth in the same way, and so is a fused body of which it was the larger part. Finding a crossing, measuring an area, and that only an `inflate` cue inflates a body are only tested. So is repairing a body that was already tangled or the wrong size.
 
 ## What's only tested
 The motion itself isn't proved. `stet test --scripts` plays fixed and generated scores, up to a full screen of 160 letters, and measures the outlines with its own geometry. Apart from the limits and faults below, you can count on these.

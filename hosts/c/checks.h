@@ -73,7 +73,7 @@ static inline double depth_in(jelly_Vec2F64List ring, jelly_Vec2F64 p) {
   return depth;
 }
 
-// Notes which bodies have a point that's over a spacing deep in another, and returns whether any has.
+// Marks each body that has a point over a spacing deep in another, and returns whether any has.
 static inline bool find_sunk(jelly_BlobList blobs, double spacing, bool *is_sunk) {
   bool is_any_sunk = false;
   memset(is_sunk, 0, blobs.size * sizeof *is_sunk);
